@@ -1,0 +1,150 @@
+// Where every cell of sand is. Other modules can only move sand through these methods, so the rule
+// on `Sand` holds whatever they do.
+
+// How many columns the box has before the wall moves.
+pub const length = 320
+
+// A cell is nothing but the number of the place where it was laid, counted along each row from the
+// floor up. So it can't forget where it came from.
+pub type Cell = Size
+
+pub fn cell_from(column: Size, row: Size) -> Cell { row * length + column }
+pub fn home_column(cell: Cell) -> Size { cell % length }
+pub fn home_row(cell: Cell) -> Size { cell / length }
+
+// The columns run from the wall to the far end, and each lists its cells from the floor up. `depth`
+// is the number of rows that were laid.
+pub type Sand {
+  pub readonly depth: Size,
+  pub readonly columns: List<List<Cell>>,
+  pub readonly shaved: List<Cell> = [],
+}
+  claim 1 <= @columns.size <= length
+  // Each cell that was laid is in exactly one place, and there are no others.
+  claim every cell: Cell {
+    copies(@columns, cell) + @shaved.count_of(cell) == (if cell < @depth * length { 1 } else { 0 })
+  }
+
+spec fn copies(columns: [List<Cell>], cell: Cell) -> Int {
+  columns.sum(column => column.count_of(cell))
+}
+
+pub fn Sand.new(depth: Size) -> Sand {
+  claim result.depth == depth and result.wall() == 0 and result.shaved.is_empty()
+  claim every x, column in result.columns {
+    column.size == depth
+      and every y, cell in column { home_column(cell) == x and home_row(cell) == y }
+  }
+
+  var columns = List<List<Cell>>()
+  for x in 0..length {
+    invariant columns.size == x
+    invariant every k, column in columns { identical(column, flat_column(k, depth)) }
+    invariant every cell: Cell {
+      copies(columns, cell)
+        == (if home_column(cell) < x and home_row(cell) < depth { 1 } else { 0 })
+    }
+
+    columns.push(flat_column(x, depth))
+  }
+
+  Sand { depth, columns }
+}
+
+fn flat_column(x: Size, depth: Size) -> List<Cell> {
+  proved require x < length
+  claim result.size == depth and every y, cell in result { cell == y * length + x }
+  claim every cell: Cell {
+    result.count_of(cell) == (if home_column(cell) == x and home_row(cell) < depth { 1 } else { 0 })
+  }
+
+  var column = List<Cell>()
+  for y in 0..depth {
+    invariant column.size == y and every k, cell in column { cell == k * length + x }
+    invariant every cell: Cell {
+      column.count_of(cell) == (if home_column(cell) == x and home_row(cell) < y { 1 } else { 0 })
+    }
+
+    column.push(cell_from(x, y))
+  }
+
+  column
+}
+
+// How many columns the wall has moved in.
+pub fn Sand.wall(self) -> Int { length - @columns.size }
+
+pub fn Sand.peak(self) -> Size { @columns.map(column => column.size).max() else 0 }
+
+// How many cells of column x lie under a fault that has these heights. Past its tip, they all do.
+fn footwall(columns: [List<Cell>], cuts: [Size], x: Size) -> Size {
+  require x < columns.size
+
+  if x < cuts.size { min(cuts[x], columns[x].size) } else { columns[x].size }
+}
+
+// What stays in the column after x, with the top of column x on it.
+pub spec fn restacked(columns: [List<Cell>], cuts: [Size], x: Size) -> [Cell] {
+  require x + 1 < columns.size
+
+  (behind, ahead) = (columns[x], columns[x + 1])
+  stays = if x + 1 < cuts.size { ahead[..min(cuts[x + 1], ahead.size)] } else { ahead }
+  arrives = if x < cuts.size { behind[min(cuts[x], behind.size)..] } else { [] }
+  stays + arrives
+}
+
+// Moves the wall in by one column. `cuts` gives the height of a fault in each column from the wall
+// on. All that's above it moves one column along, and comes to rest on what's below it there.
+pub fn Sand.slide(edit self, cuts: [Size]) {
+  require 0 < cuts.size < @columns.size and cuts[0] == 0
+  claim @wall() == old @wall() + 1 and @depth == old @depth and @shaved == old @shaved
+  claim every x, column in @columns { column == restacked(old @columns, cuts, x) }
+
+  var moved = List<List<Cell>>(), carried = @columns[0][..]
+  for x in 1..@columns.size {
+    invariant moved.size == x - 1 and carried == @columns[x - 1][footwall(@columns, cuts, x - 1)..]
+    invariant every k, column in moved { column == restacked(@columns, cuts, k) }
+    invariant every cell: Cell {
+      copies(moved, cell) + carried.count_of(cell) == copies(@columns[..x], cell)
+    }
+
+    cut = footwall(@columns, cuts, x)
+    moved.push(@columns[x][..cut] + carried)
+    carried = @columns[x][cut..]
+  }
+
+  @columns = moved
+}
+
+// Loose sand won't stand in a step that's more than this many cells high.
+pub const steepest_step = 3
+
+// Tumbles one cell off each step that's too steep.
+pub fn Sand.slump(edit self) {
+  claim @wall() == old @wall() and @depth == old @depth and @shaved == old @shaved
+
+  for x in 1..@columns.size {
+    step = @columns[x - 1].size - @columns[x].size
+    if step > steepest_step { tumble(edit @columns, x - 1, x) }
+    if -step > steepest_step { tumble(edit @columns, x, x - 1) }
+  }
+}
+
+fn tumble(edit columns: List<List<Cell>>, from: Size, to: Size) {
+  cell = columns[from].pop() else return
+  columns[to].push(cell)
+}
+
+// Takes all but the lowest `keep` cells of a column out of the box.
+pub fn Sand.shave(edit self, x: Size, keep: Size) {
+  require x < @columns.size
+  spec kept = min(keep, old @columns[x].size)
+  claim @wall() == old @wall() and @depth == old @depth
+  claim @columns[x] == (old @columns)[x][..kept]
+  claim @shaved == old @shaved + (old @columns)[x][kept..]
+  claim every other, column in @columns { other == x or column == (old @columns)[other] }
+
+  if keep >= @columns[x].size { return }
+  @shaved.extend(@columns[x][keep..])
+  @columns[x].truncate(keep)
+}
