@@ -1,0 +1,173 @@
+// Finds the easiest path for sand to slip along. There are far too many paths to try each one, so
+// this works back from the far end, and notes the least work that's left from each place.
+import ./effort { Ground, Rise, bend_work, highest_rise, lowest_rise, slide_work, tip_work }
+import ./paths { is_easiest, is_path, is_tip, rise_into, work_from }
+
+pub data Slip { path: List<Size>, work: Int }
+
+pub fn easiest(ground: Ground) -> Slip {
+  require ground.size > 0
+  claim is_easiest(ground, result.path) and result.work == work_from(ground, result.path, 0)
+
+  table = work_table(ground)
+  var path: List<Size> = [0], x: Size = 0, y: Size = 0, rise: Rise = 0
+  while x < ground.size - 1 and y < ground[x].size {
+    invariant path.size == x + 1 and path[0] == 0 and path[x] == y and rise == rise_into(path, x)
+    invariant x < ground.size
+    invariant every k in 0..x { is_best_step(ground, path, k) }
+
+    rise = best_turn(ground, table[x], x, y, rise)
+    (x, y) = (x + 1, y + rise)
+    path.push(y)
+  }
+
+  proof best_steps_take_least(ground, path, 0)
+  prove every other: List<Size> {
+    if is_path(ground, other) { least(ground, 0, 0, 0) <= work_from(ground, other, 0) }
+  } by {
+    if is_path(ground, other) { none_takes_less(ground, other, 0) }
+  }
+
+  Slip { path, work: work_left(ground, table[0], 0, 0, 0) }
+}
+
+// A column's notes have a slot for each of its cells, and each rise by which a path can leave it.
+const rise_count = highest_rise - lowest_rise + 1
+
+fn slot(y: Size, rise: Rise) -> Int { y * rise_count + rise - lowest_rise }
+
+fn work_table(ground: Ground) -> List<List<Int>> {
+  proved require ground.size > 0
+  claim result.size == ground.size and every x, notes in result { are_right(ground, notes, x) }
+
+  var table = List.filled(ground.size, List<Int>())
+  for x in reverse 0..ground.size - 1 {
+    invariant table.size == ground.size
+    invariant every k in x + 1..ground.size { are_right(ground, table[k], k) }
+
+    table[x] = column_notes(ground, table[x + 1], x)
+  }
+
+  table
+}
+
+fn column_notes(ground: Ground, ahead: [Int], x: Size) -> List<Int> {
+  proved require x + 1 < ground.size and are_right(ground, ahead, x + 1)
+  claim are_right(ground, result, x)
+
+  var notes = List.filled(ground[x].size * rise_count, 0)
+  for y in 0..ground[x].size {
+    invariant notes.size == ground[x].size * rise_count
+    invariant every row in 0..y {
+      every rise: Rise { is_noted(ground, notes, x, row, rise) }
+    }
+
+    for next in max(lowest_rise, -y)..highest_rise + 1 {
+      invariant notes.size == ground[x].size * rise_count
+      invariant every row in 0..y {
+        every rise: Rise { is_noted(ground, notes, x, row, rise) }
+      }
+
+      invariant every rise: Rise { rise >= next or is_noted(ground, notes, x, y, rise) }
+
+      rest = work_left(ground, ahead, x + 1, y + next, next)
+      notes[slot(y, next)] = slide_work(ground, x, y, next) + rest
+    }
+  }
+
+  notes
+}
+
+// The least work that's left for a path that arrives at this place by this rise.
+fn work_left(ground: Ground, notes: [Int], x: Size, y: Size, rise: Rise) -> Int {
+  proved require x < ground.size and are_right(ground, notes, x)
+  claim result == least(ground, x, y, rise)
+
+  if x == ground.size - 1 or y >= ground[x].size { return tip_work(ground, x, y) }
+  next = best_turn(ground, notes, x, y, rise)
+  notes[slot(y, next)] + (if next == rise { 0 } else { bend_work(ground, x, y) })
+}
+
+// The rise by which such a path should leave. It has to level out if it has come down to the floor.
+fn best_turn(ground: Ground, notes: [Int], x: Size, y: Size, rise: Rise) -> Rise {
+  proved require x < ground.size and not is_tip(ground, x, y) and are_right(ground, notes, x)
+  claim -1 <= result - rise <= 1 and y + result >= 0
+  claim least(ground, x, y, rise) == least_by(ground, x, y, rise, result)
+
+  if y + rise < 0 { return 0 }
+  bending = bend_work(ground, x, y)
+  var best = rise, work = notes[slot(y, rise)]
+  if rise < highest_rise and notes[slot(y, rise + 1)] + bending < work {
+    (best, work) = (rise + 1, notes[slot(y, rise + 1)] + bending)
+  }
+
+  can_dive = rise > lowest_rise and y + rise > 0
+  if can_dive and notes[slot(y, rise - 1)] + bending < work { rise - 1 } else { best }
+}
+
+// ## Why that finds the easiest path
+
+// The least work that's left for a path that arrives at this place by this rise.
+spec fn least(ground: Ground, x: Size, y: Size, rise: Rise) -> Int {
+  require x < ground.size
+  decreases 2 * (ground.size - x) + 1
+
+  if is_tip(ground, x, y) { return tip_work(ground, x, y) }
+  lowest = max(max(rise - 1, lowest_rise), -y)
+  min(
+    min(least_by(ground, x, y, rise, lowest), least_by(ground, x, y, rise, max(rise, lowest))),
+    least_by(ground, x, y, rise, min(rise + 1, highest_rise)),
+  )
+}
+
+// The same, if it leaves by the rise `next`.
+spec fn least_by(ground: Ground, x: Size, y: Size, rise: Rise, next: Rise) -> Int {
+  require x < ground.size and not is_tip(ground, x, y) and y + next >= 0
+  decreases 2 * (ground.size - x)
+
+  bending = if next == rise { 0 } else { bend_work(ground, x, y) }
+  bending + slide_work(ground, x, y, next) + least(ground, x + 1, y + next, next)
+}
+
+spec fn is_noted(ground: Ground, notes: [Int], x: Size, y: Size, rise: Rise) -> Bool {
+  require x < ground.size and not is_tip(ground, x, y) and notes.size == ground[x].size * rise_count
+
+  y + rise < 0 or notes[slot(y, rise)] == least_by(ground, x, y, rise, rise)
+}
+
+spec fn are_right(ground: Ground, notes: [Int], x: Size) -> Bool {
+  require x < ground.size
+
+  x == ground.size - 1
+    or (notes.size == ground[x].size * rise_count and every y in 0..ground[x].size {
+      every rise: Rise { is_noted(ground, notes, x, y, rise) }
+    })
+}
+
+spec fn is_best_step(ground: Ground, path: [Size], x: Size) -> Bool {
+  require x + 1 < path.size <= ground.size
+
+  (y, rise, next) = (path[x], rise_into(path, x), rise_into(path, x + 1))
+  not is_tip(ground, x, y)
+    and lowest_rise <= rise <= highest_rise
+    and lowest_rise <= next <= highest_rise
+    and -1 <= next - rise <= 1
+    and least(ground, x, y, rise) == least_by(ground, x, y, rise, next)
+}
+
+proof fn none_takes_less(ground: Ground, path: [Size], x: Size) {
+  require is_path(ground, path) and x < path.size
+  claim least(ground, x, path[x], rise_into(path, x)) <= work_from(ground, path, x)
+  decreases path.size - x
+
+  if x + 1 < path.size { none_takes_less(ground, path, x + 1) }
+}
+
+proof fn best_steps_take_least(ground: Ground, path: [Size], x: Size) {
+  require is_path(ground, path) and x < path.size
+  require every k in 0..path.size - 1 { is_best_step(ground, path, k) }
+  claim least(ground, x, path[x], rise_into(path, x)) == work_from(ground, path, x)
+  decreases path.size - x
+
+  if x + 1 < path.size { best_steps_take_least(ground, path, x + 1) }
+}

@@ -1,0 +1,48 @@
+import ./effort { Friction }
+
+fn even_ground(columns: Size, depth: Size) -> List<List<Friction>> {
+  List.filled(columns, List<Friction>.filled(depth, 70))
+}
+
+test "in even sand, a path ramps up to the surface at about 30 degrees" {
+  path = easiest(even_ground(120, 60)).path
+  ramp = path.filter(y => y > 0)
+  expect path[path.size - 1] >= 60
+  expect 0.5 < 60.0 / F64(ramp.size * effort.cell_width) < 0.7
+}
+
+test "a path runs along a slippery floor, to get out from under a heavy load" {
+  var ground = List.filled(40, List<Friction>.filled(90, 70)) + even_ground(80, 30)
+  for edit column in ground { column[0] = 10 }
+  expect easiest(ground).path[..30].all(y => y == 0)
+}
+
+test "a path follows a weak line" {
+  var ground = even_ground(120, 20)
+  weak_line = List.filled_by(26, x => Size(max(x - 5, 0)))
+  for x, y in weak_line[..25] { ground[x][y] = 5 }
+  expect easiest(ground).path == weak_line
+}
+
+test "there's a path even with no sand at the wall, or no room to reach the surface" {
+  expect easiest(even_ground(9, 0)) == Slip { path: [0], work: 0 }
+  expect easiest(even_ground(4, 50)).path == [0, 1, 3, 6]
+}
+
+// Tries every way on from here.
+fn least_by_trying(ground: Ground, x: Size, y: Size, rise: Rise) -> Int {
+  if x + 1 == ground.size or y >= ground[x].size { return tip_work(ground, x, y) }
+  var works = List<Int>()
+  for turn in [-1, 0, 1] {
+    next = Rise.of(rise + turn) else continue
+    if y + next < 0 { continue }
+    here = turn.abs() * bend_work(ground, x, y) + slide_work(ground, x, y, next)
+    works.push(here + least_by_trying(ground, x + 1, y + next, next))
+  }
+
+  works.min() else panic("a path can always go on")
+}
+
+test "the search agrees with trying every path" (ground: [List<Friction>; 7]) {
+  expect easiest(ground).work == least_by_trying(ground, 0, 0, 0)
+}
