@@ -19,7 +19,7 @@ pub type Rise = Int where lowest_rise <= it <= highest_rise
 const cohesion = 8
 
 // The wall grips the sand in this many columns, which makes it harder to bend there.
-const grip_columns = 30
+const grip_columns = 24
 
 // The work of sliding cell y of column x, and all that's on it, up a rise into the next column.
 pub fn slide_work(ground: Ground, x: Size, y: Size, rise: Rise) -> Int {
@@ -36,7 +36,7 @@ pub fn bend_work(ground: Ground, x: Size, y: Size) -> Int {
   require x < ground.size and y < ground[x].size
 
   load = ground[x].size - y
-  stiffness = 22 + 2 * max(grip_columns - x, 0)
+  stiffness = 18 + 3 * max(grip_columns - x, 0)
   stiffness * load * (load + 2 * cohesion)
 }
 

@@ -25,7 +25,7 @@ pub type Sand {
     copies(@columns, cell) + @shaved.count_of(cell) == (if cell < @depth * length { 1 } else { 0 })
   }
 
-spec fn copies(columns: [List<Cell>], cell: Cell) -> Int {
+pub spec fn copies(columns: [List<Cell>], cell: Cell) -> Int {
   columns.sum(column => column.count_of(cell))
 }
 
@@ -96,7 +96,7 @@ pub spec fn restacked(columns: [List<Cell>], cuts: [Size], x: Size) -> [Cell] {
 // Moves the wall in by one column. `cuts` gives the height of a fault in each column from the wall
 // on. All that's above it moves one column along, and comes to rest on what's below it there.
 pub fn Sand.slide(edit self, cuts: [Size]) {
-  require 0 < cuts.size < @columns.size and cuts[0] == 0
+  require max(cuts.size, 1) < @columns.size and footwall(@columns, cuts, 0) == 0
   claim @wall() == old @wall() + 1 and @depth == old @depth and @shaved == old @shaved
   claim every x, column in @columns { column == restacked(old @columns, cuts, x) }
 

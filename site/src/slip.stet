@@ -5,6 +5,9 @@ import ./paths { is_easiest, is_path, is_tip, rise_into, work_from }
 
 pub data Slip { path: List<Size>, work: Int }
 
+// The path without its tip, which is its height in each column that has sand to move.
+pub fn Slip.cuts(self) -> [Size] { @path[..@path.size - 1] }
+
 pub fn easiest(ground: Ground) -> Slip {
   require ground.size > 0
   claim is_easiest(ground, result.path) and result.work == work_from(ground, result.path, 0)

@@ -8,7 +8,7 @@ test "in even sand, a path ramps up to the surface at about 30 degrees" {
   path = easiest(even_ground(120, 60)).path
   ramp = path.filter(y => y > 0)
   expect path[path.size - 1] >= 60
-  expect 0.5 < 60.0 / F64(ramp.size * effort.cell_width) < 0.7
+  expect 25.0 < (60.0 / F64(ramp.size * effort.cell_width)).atan().to_degrees() < 35.0
 }
 
 test "a path runs along a slippery floor, to get out from under a heavy load" {

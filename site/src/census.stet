@@ -1,0 +1,60 @@
+// Counts each bed's cells, wherever they are now.
+import ./beds { first_row }
+import ./sand { Cell, Sand, cell_from, copies, length }
+import ./sandbox { Sandbox }
+
+pub data Tally { in_box: Int, shaved: Int }
+
+pub fn tally(box: Sandbox, bed: Size) -> Tally {
+  require bed < box.beds.size
+
+  // Every bed keeps its exact number of cells, counting any that were shaved off.
+  claim result.in_box + result.shaved == box.beds[bed].thickness * length
+
+  from = cell_from(0, first_row(box.beds, bed))
+  to = cell_from(0, first_row(box.beds, bed + 1))
+  prove first_row(box.beds, bed) + box.beds[bed].thickness == first_row(box.beds, bed + 1)
+  prove first_row(box.beds, bed + 1) <= box.sand.depth
+  proof all_are_found(box.sand, from, to)
+  Tally {
+    in_box: box.sand.columns.sum(column => count_between(column, from, to)),
+    shaved: count_between(box.sand.shaved, from, to),
+  }
+}
+
+fn count_between(cells: [Cell], from: Int, to: Int) -> Int {
+  cells.count(cell => from <= cell < to)
+}
+
+// Each cell is in exactly one place, so widening the range by one finds one more.
+proof fn all_are_found(sand: Sand, from: Cell, to: Cell) {
+  require from <= to <= sand.depth * length
+  claim sand.columns.sum(column => count_between(column, from, to))
+      + count_between(sand.shaved, from, to)
+    == to - from
+  decreases to
+
+  if from < to {
+    all_are_found(sand, from, to - 1)
+    widen(sand.shaved, from, to - 1)
+    widen_columns(sand.columns, from, to - 1)
+  }
+}
+
+proof fn widen(cells: [Cell], from: Int, last: Cell) {
+  require from <= last
+  claim count_between(cells, from, last + 1)
+    == count_between(cells, from, last) + cells.count_of(last)
+}
+
+proof fn widen_columns(columns: [List<Cell>], from: Int, last: Cell) {
+  require from <= last
+  claim columns.sum(column => count_between(column, from, last + 1))
+    == columns.sum(column => count_between(column, from, last)) + copies(columns, last)
+  decreases columns.size
+
+  if columns.size > 0 {
+    widen(columns[columns.size - 1], from, last)
+    widen_columns(columns[..columns.size - 1], from, last)
+  }
+}

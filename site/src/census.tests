@@ -1,0 +1,20 @@
+import ./beds { Bed }
+
+test "shaved cells are counted against the beds that they came from" {
+  var box = Sandbox.new(
+    [
+      Bed { dye: :brick, kind: :weak, thickness: 5 },
+      Bed { dye: :teal, kind: :strong, thickness: 3 },
+    ],
+    1,
+  )
+  box.shave(200, 4)
+  box.shave(201, 6)
+  for _ in 0..20 {
+    _ = box.push()
+    box.settle()
+  }
+
+  expect tally(box, 0) == Tally { in_box: 1599, shaved: 1 }
+  expect tally(box, 1) == Tally { in_box: 955, shaved: 5 }
+}

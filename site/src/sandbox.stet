@@ -1,0 +1,107 @@
+// The experiment: beds of sand in a box, and a wall that pushes them.
+import shading
+import ./beds { Bed, bed_of_each_row, first_row }
+import ./effort { Friction }
+import ./paths { is_easiest }
+import ./sand { Cell, Sand, home_row, length }
+import ./slip { Slip }
+
+// The wall can move in by this many columns.
+pub const full_travel = 150
+
+const floor_friction = 36
+
+// For each cell, `strengths` has the friction that it was laid with, and `slips` counts the times
+// that it has slid over what was under it.
+pub type Sandbox {
+  pub readonly beds: List<Bed>,
+  pub readonly sand: Sand,
+  pub readonly slips: List<Size>,
+  strengths: Frozen<List<Friction>>,
+}
+  claim @sand.depth == first_row(@beds, @beds.size)
+
+// No two pours are quite alike, and the seed decides how this one's cells differ.
+pub fn Sandbox.new(beds: [Bed], seed: u32) -> Sandbox {
+  claim result.beds == beds
+
+  rows = bed_of_each_row(beds)
+  strengths = List<Friction>.filled_by(rows.size * length, cell => {
+    flaw = (shading.random(Int(seed) * 65_536 + cell) * 5).to_int_clamped(0, 4) - 2
+    beds[rows[home_row(cell)]].kind.friction + flaw
+  })
+
+  Sandbox {
+    beds,
+    sand: Sand.new(rows.size),
+    slips: List.filled(strengths.size, 0),
+    strengths: Frozen.of(strengths),
+  }
+}
+
+// What's left of a friction after some slips. The first takes off the most.
+fn worn(friction: Friction, slips: Size) -> Friction {
+  claim result <= friction
+  claim if slips == 0 { result == friction } else if friction >= 4 { result < friction }
+
+  percent = 45 + 55 / (slips + 1)
+  max(friction * percent / 100, 1)
+}
+
+// The friction under each cell. Where two kinds of sand meet, the weaker one gives way.
+pub fn Sandbox.ground(self) -> List<List<Friction>> {
+  @sand.columns.map(column => List<Friction>.filled_by(column.size, y => {
+    below = if y == 0 { floor_friction } else { @strengths[column[y - 1]] }
+    worn(min(@strengths[column[y]], below), @slips[column[y]])
+  }))
+}
+
+// The slip that the next push will make.
+pub fn Sandbox.next_slip(self) -> Slip { slip.easiest(@ground()) }
+
+pub fn Sandbox.can_push(self) -> Bool { @sand.wall() < full_travel }
+
+// Moves the wall in by one column, and returns the slip that made room for it.
+pub fn Sandbox.push(edit self) -> Slip {
+  require @can_push()
+  claim is_easiest(old @ground(), result.path)
+  claim @sand.wall() == old @sand.wall() + 1 and @beds == old @beds
+  claim @sand.shaved == old @sand.shaved
+  claim every x, column in @sand.columns {
+    column == sand.restacked(old @sand.columns, result.cuts(), x)
+  }
+
+  claim @slips.size == old @slips.size and every cell, count in @slips {
+    count == (old @slips)[cell] + soles(old @sand, result.cuts()).count_of(cell)
+  }
+
+  chosen = @next_slip()
+  wear(edit @slips, soles(@sand, chosen.cuts()))
+  @sand.slide(chosen.cuts())
+  chosen
+}
+
+// The cells that lie directly on a fault.
+fn soles(sand: Sand, cuts: [Size]) -> List<Cell> {
+  List.filled_by(cuts.size, x => sand.columns[x][cuts[x]])
+}
+
+fn wear(edit slips: List<Size>, cells: [Cell]) {
+  claim slips.size == old slips.size
+  claim every cell, count in slips { count == (old slips)[cell] + cells.count_of(cell) }
+
+  for at, sole in cells {
+    invariant slips.size == old slips.size
+    invariant every cell, count in slips { count == (old slips)[cell] + cells[..at].count_of(cell) }
+
+    slips[sole] += 1
+  }
+}
+
+// Lets steep slopes slump a little.
+pub fn Sandbox.settle(edit self) {
+  for _ in 0..3 { @sand.slump() }
+}
+
+// Takes away all but the lowest `keep` cells of a column, which is counted from the wall.
+pub fn Sandbox.shave(edit self, x: Size, keep: Size) { @sand.shave(x, keep) }

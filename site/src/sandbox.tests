@@ -1,0 +1,67 @@
+import ./beds { Recipe }
+
+const small_beds = [
+  Bed { dye: :brick, kind: :weak, thickness: 8 },
+  Bed { dye: :teal, kind: :strong, thickness: 8 },
+]
+
+// Pushes and settles, and returns the column of the box where each slip came out.
+fn push_times(edit box: Sandbox, times: Size) -> List<Int> {
+  var tips = List<Int>()
+  for _ in 0..times {
+    tips.push(box.sand.wall() + box.push().cuts().size)
+    box.settle()
+  }
+
+  tips
+}
+
+test "each cell has its bed's friction, or the weaker one where two things meet" {
+  ground = Sandbox.new(small_beds + [Bed { dye: :ice, kind: :slippery, thickness: 3 }], 1).ground()
+  for column in ground {
+    expect column[0] == floor_friction
+    expect column[1..9].all(friction => 53 <= friction <= 57)
+    expect column[9..16].all(friction => 78 <= friction <= 82)
+    expect column[16..].all(friction => 11 <= friction <= 15)
+  }
+}
+
+test "a slip weakens its path, so the next push is easier and takes the same ramp" {
+  var box = Sandbox.new(Recipe.thrust_belt.beds(), 1)
+  (first, second) = (box.push(), box.push())
+  expect second.work < first.work
+
+  // The wall has run over the ramp's foot, and its top has moved, so this compares the middle.
+  expect second.path[14..28] == first.path[15..29]
+}
+
+test "wedges stack up along one fault after another, each farther from the wall" {
+  var box = Sandbox.new(small_beds, 1)
+  tips = push_times(edit box, 60)
+  breaks = List.filled_by(59, k => tips[k + 1] - tips[k]).count(jump => jump >= 5)
+  expect 4 <= breaks <= 15
+  expect tips[59] > tips[30] > tips[0]
+  expect box.sand.peak() >= 32
+}
+
+test "a slippery floor makes a lower and longer range" {
+  var rough = Sandbox.new(small_beds, 1)
+  var slick = Sandbox.new([Bed { ..small_beds[0], kind: :slippery }, small_beds[1]], 1)
+  expect push_times(edit slick, 60)[59] > push_times(edit rough, 60)[59]
+  expect slick.sand.peak() < rough.sand.peak()
+}
+
+test "shaving the peaks brings the next fault back toward the wall" {
+  var box = Sandbox.new(small_beds, 1)
+  _ = push_times(edit box, 40)
+  reach = box.next_slip().path.size
+  for x in 0..reach { box.shave(x, 14) }
+  expect box.next_slip().path.size < reach / 2
+}
+
+test "the wall can push the thinnest bed all the way, even after it's shaved to the floor" {
+  var box = Sandbox.new([Bed { dye: :ice, kind: :slippery, thickness: 3 }], 1)
+  for x in 0..5 { box.shave(x, 0) }
+  _ = push_times(edit box, full_travel)
+  expect not box.can_push()
+}
