@@ -74,6 +74,8 @@ fn flat_column(x: Size, depth: Size) -> List<Cell> {
 // How many columns the wall has moved in.
 pub fn Sand.wall(self) -> Int { length - @columns.size }
 
+pub fn Sand.cell_count(self) -> Size { @depth * length }
+
 pub fn Sand.peak(self) -> Size { @columns.map(column => column.size).max() else 0 }
 
 // How many cells of column x lie under a fault that has these heights. Past its tip, they all do.

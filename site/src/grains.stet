@@ -1,0 +1,76 @@
+// Draws the sand, with a quad for each cell.
+import graphics as g
+import shading { Quad, Rgb, Rgba, Vec2, mix, noise, saturate, smoothstep, srgb, vec2 }
+import ./beds { bed_of_each_row }
+import ./camera { Projection }
+import ./places { column_mm }
+import ./poses { Pose }
+import ./sand { home_row }
+import ./timeline { Timeline }
+
+// `cover` is how many cells lie on this one.
+pub data Grain { before: Pose, after: Pose, home: Vec2, color: Rgb, cover: F32 }
+
+// A grain's skirt has to be covered by whatever is under it. So each column is listed from the top
+// down, and the sand that's moving comes before the sand that it rides over.
+pub fn list_grains(timeline: Timeline) -> List<Grain> {
+  box = timeline.box()
+  colors = bed_of_each_row(box.beds).map(bed => srgb(box.beds[bed].dye.hex))
+  var moving = List<Grain>(), still = List<Grain>()
+  for column in box.sand.columns {
+    for y, cell in reverse column {
+      after = timeline.after[cell] else panic("a cell in the box has a pose")
+      before = timeline.before[cell] else after
+      grain = Grain {
+        before,
+        after,
+        home: places.home(cell),
+        color: colors[home_row(cell)],
+        cover: F32(column.size - 1 - y),
+      }
+
+      if before.at == after.at { still.push(grain) } else { moving.push(grain) }
+    }
+  }
+
+  moving + still
+}
+
+// A cell's quad hangs down this many millimeters, and the cells below are drawn over it. That fills
+// the gaps that leaning cells would leave along a fault.
+const skirt: F32 = 5
+
+pub fn Grain.quad_in_box(self, view: Projection, progress: F32) -> Quad {
+  (left, right) =
+    (mix(@before.left, @after.left, progress), mix(@before.right, @after.right, progress))
+  top = @before.at.mix(@after.at, progress) + vec2(0, 1 + (left + right) / 4)
+  Quad {
+    center: view.to_window(top - vec2(0, skirt / 2)),
+    across: view.stretch(vec2(column_mm, (right - left) / 2) * 0.505),
+    down: view.stretch(vec2(0, -skirt / 2)),
+  }
+}
+
+pub fn Grain.color_in_box(self, pixel: g.Fragment, view: Projection) -> Rgba? {
+  if pixel.position_2d().y > view.origin.y { return none }
+
+  below_top = pixel.uv.y * skirt
+  lit = 0.74 + 0.26 * shading.exp(-@cover / 45) + 0.3 * smoothstep(2.5, 0, @cover)
+  spot = @home + vec2((pixel.uv.x - 0.5) * column_mm, 1 - below_top)
+  (@color * (lit * texture(spot))).with_alpha(saturate(below_top * view.scale.y))
+}
+
+pub fn Grain.quad_in_strip(self, view: Projection) -> Quad {
+  Quad.rectangle(view.to_window(@home), vec2(column_mm, 1) * view.scale * 1.02, 0)
+}
+
+pub fn Grain.color_in_strip(self, pixel: g.Fragment, view: Projection) -> Rgba? {
+  (@color * (0.8 * texture(view.to_box(pixel.position_2d())))).opaque()
+}
+
+// Speckles and fine laminae. They're tied to where the sand was laid, so they fold along with it.
+fn texture(spot: Vec2) -> F32 {
+  speckle = noise(spot * 1.15)
+  laminae = noise(vec2(spot.x * 0.012, spot.y * 0.55))
+  0.72 + speckle * 0.3 + laminae * 0.26
+}

@@ -1,0 +1,58 @@
+// Helpers for the tests that open the page and look at its picture.
+import shading { Rgb }
+import test_tabs { BrowserTab, TestColor, css, open_blank_tab, wait }
+import ./beds { Dye }
+
+// In this window, the box's floor and the bottom of the strip are at these heights, in pixels.
+pub const floor_y = 392
+pub const strip_y = 516
+
+// The GPU is drawn in software, so it only draws when a test is about to look.
+pub fn open_page() -> BrowserTab {
+  tab = open_blank_tab()
+  tab.add_gpu()
+  tab.resize(800, 600)
+  tab.set_frame_rate(10)
+  tab.visit("/")
+  tab.set_gpu_drawing(false)
+  wait(200ms)
+  tab
+}
+
+pub fn look(tab: BrowserTab) {
+  tab.set_gpu_drawing(true)
+  wait(200ms)
+}
+
+pub fn look_after(tab: BrowserTab, time: Duration) {
+  tab.set_gpu_drawing(false)
+  wait(time)
+  look(tab)
+}
+
+pub fn color(tab: BrowserTab, x: Int, y: Int) -> TestColor {
+  tab.color_at(css("canvas"), F64(x), F64(y))
+}
+
+// Which dye a pixel has, however it's lit.
+pub fn dye_at(tab: BrowserTab, x: Int, y: Int) -> Dye? {
+  seen = color(tab, x, y)
+  light = shading.srgb(u32(Int(seen.r) * 65_536 + Int(seen.g) * 256 + Int(seen.b)))
+  Dye.all.first_where(dye => is_shade_of(light, shading.srgb(dye.hex)))
+}
+
+fn is_shade_of(seen: Rgb, dye: Rgb) -> Bool {
+  brightness = (seen.r + seen.g + seen.b) / (dye.r + dye.g + dye.b)
+  error = seen / max(brightness, 0.01) - dye
+  0.5 < brightness < 1.5 and error.r.abs() + error.g.abs() + error.b.abs() < 0.06
+}
+
+// The beds that are met on the way up from `bottom` to `top`.
+pub fn dyes_up(tab: BrowserTab, x: Int, bottom: Int, top: Int) -> List<Dye> {
+  var dyes = List<Dye>()
+  for rise in 2..bottom - top by 4 {
+    if dye_at(tab, x, bottom - rise) is some(dye) and dyes.last() != dye { dyes.push(dye) }
+  }
+
+  dyes
+}

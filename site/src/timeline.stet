@@ -1,0 +1,61 @@
+// The box after each push so far. The wall glides between those, and can go back through them.
+import shading { Vec2 }
+import ./poses { Poses }
+import ./sand { Cell }
+import ./sandbox { Sandbox, full_travel }
+import ./slip { Slip }
+
+// `slip` is the one that led here.
+data Stage { box: Sandbox, slip: Slip? }
+
+// `travel` is how many columns the wall has moved. It's somewhere on its way from the stage before
+// to the latest one. `edition` changes whenever either of those does.
+pub type Timeline {
+  stages: List<Frozen<Stage>>,
+  pub readonly travel: F32 = 0,
+  pub readonly before: Frozen<Poses>,
+  pub readonly after: Frozen<Poses>,
+  pub readonly edition: Int = 0,
+}
+
+pub fn Timeline.new(box: Sandbox) -> Timeline {
+  flat = Frozen.of(poses.of_all(box.sand))
+  Timeline { stages: [Frozen.of(Stage { box, slip: none })], before: flat, after: flat }
+}
+
+pub fn Timeline.box(self) -> read Sandbox { @stages[@pushes()].box }
+
+pub fn Timeline.pushes(self) -> Int { @stages.size - 1 }
+
+// How much of the latest push has been shown, from 0 to 1.
+pub fn Timeline.progress(self) -> F32 { @travel - F32(@pushes() - 1) }
+
+// Where a cell is at this instant.
+pub fn Timeline.place_of(self, cell: Cell) -> Vec2? {
+  to = try @after[cell]
+  (@before[cell] else to).at.mix(to.at, @progress())
+}
+
+// Moves the wall as near to `goal` as it can go.
+pub fn Timeline.move_to(edit self, goal: F32) {
+  @travel = goal.clamp(0, F32(full_travel))
+  pushes = @pushes()
+  while F32(@pushes()) < @travel { @push() }
+  while F32(@pushes() - 1) >= @travel { _ = @stages.pop() }
+  if @pushes() == pushes { return }
+
+  @before = if @pushes() == pushes + 1 { @after } else { @poses_at(max(@pushes() - 1, 0)) }
+  @after = @poses_at(@pushes())
+  @edition += 1
+}
+
+fn Timeline.push(edit self) {
+  var box = copy @box()
+  slip = box.push()
+  box.settle()
+  @stages.push(Frozen.of(Stage { box, slip }))
+}
+
+fn Timeline.poses_at(self, stage: Size) -> Frozen<Poses> {
+  Frozen.of(poses.of_all(@stages[stage].box.sand))
+}

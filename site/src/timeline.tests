@@ -1,0 +1,30 @@
+import ./beds { Bed }
+import ./places
+
+fn start() -> Timeline {
+  Timeline.new(Sandbox.new([Bed { dye: :teal, kind: :weak, thickness: 9 }], 1))
+}
+
+test "sand at the wall glides with it between pushes, and far sand stays still" {
+  var timeline = start()
+  timeline.move_to(0.5)
+  expect timeline.place_of(0)?.x == 3
+  expect timeline.place_of(300) == places.home(300)
+}
+
+test "the wall stops at each end of its travel" {
+  var timeline = start()
+  timeline.move_to(999)
+  expect timeline.travel == 150 and timeline.box().sand.wall() == 150
+  timeline.move_to(-3)
+  expect timeline.travel == 0
+  expect every cell in 0..9 * sand.length { timeline.place_of(cell) == places.home(cell) }
+}
+
+test "the sand is the same however the wall got there" (stops: [u8; 4]) {
+  var wandering = start(), direct = start()
+  for stop in stops { wandering.move_to(F32(stop) / 32) }
+  direct.move_to(wandering.travel)
+  expect wandering.box() == direct.box()
+  expect wandering.before == direct.before and wandering.after == direct.after
+}
