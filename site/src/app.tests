@@ -1,6 +1,6 @@
 import test_tabs { open_tab, wait }
 import ./beds { Dye }
-import ./looking { dyes_up, floor_y, look, look_after, open_page, strip_y }
+import ./looking { color, dyes_up, floor_y, look, look_after, open_page, strip_y }
 
 const thrust_belt: List<Dye> = [:brick, :cream, :teal, :ochre, :plum, :coral]
 
@@ -13,6 +13,18 @@ test "the page opens on a range, with flat beds beyond it and in the strip below
 
   // A thrust has stacked the beds on top of themselves.
   expect dyes_up(tab, 190, floor_y, 150).count(dye => dye == :teal) == 2
+}
+
+test "the wall has a brass knob, the box has an oak base, and snowy peaks stand behind"
+    with test_tabs {
+  set_time_limit(2m)
+  tab = open_page()
+  look(tab)
+  (knob, base, sky) = (color(tab, 36, 288), color(tab, 400, floor_y + 17), color(tab, 400, 60))
+  expect knob.r > 200 and knob.g > 150 and knob.b < 140
+  expect base.r > base.g > base.b
+  expect sky.b > sky.g > sky.r
+  expect any x in 0..40 { color(tab, x * 20, 140).r > 120 }
 }
 
 test "the picture comes back after the GPU is lost" with test_tabs {

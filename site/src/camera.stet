@@ -13,10 +13,8 @@ pub fn Projection.to_box(self, pixel: Vec2) -> Vec2 {
   vec2(pixel.x - @origin.x, @origin.y - pixel.y) / @scale
 }
 
-// What has to be in view besides the sand, in millimeters.
-const behind_wall: F32 = 62
-const past_end: F32 = 22
-const over_peak: F32 = 24
+// This much sky stays in view above the sand, in millimeters.
+const over_peak: F32 = 16
 
 // What the page's own parts take up, in pixels.
 const header_height: F32 = 96
@@ -25,18 +23,13 @@ const bench_height: F32 = 64
 
 // The camera shows the box from `left` to its far end, and up to `top`. The beds were laid `depth`
 // deep. Those are in millimeters, and `window` is in pixels.
-pub type Camera {
-  pub window: Vec2 = vec2(1280, 800),
-  left: F32 = -behind_wall,
-  top: F32 = 0,
-  depth: F32 = 60,
-}
+pub type Camera { pub window: Vec2 = vec2(1280, 800), left: F32 = 0, top: F32 = 0, depth: F32 = 60 }
 
 pub fn Camera.new() -> Camera { Camera {} }
 
 pub fn Camera.follow(edit self, wall: F32, peak: F32, depth: F32, seconds: F32) {
   ease = 1 - exp(-seconds * 2.5)
-  @left = mix(@left, wall - behind_wall, ease)
+  @left = mix(@left, wall, ease)
   @top = mix(@top, peak + over_peak, ease)
   @depth = mix(@depth, depth, ease)
 }
@@ -44,23 +37,27 @@ pub fn Camera.follow(edit self, wall: F32, peak: F32, depth: F32, seconds: F32) 
 // A tall window would show only a sliver of sand, so there the beds are drawn thicker.
 fn Camera.exaggeration(self) -> F32 { (1.9 * @window.y / @window.x).clamp(1, 2.4) }
 
+// The pixels that are kept for the wall and its knob, and the pixels that are left for the sand.
+fn Camera.margin(self) -> F32 { max(@window.x * 0.07, 50) }
+fn Camera.room(self) -> F32 { max(@window.x * 0.975 - @margin(), 1) }
+
 // The box as it is now.
 pub fn Camera.on_box(self) -> Projection {
   floor = @on_strip().to_window(vec2(0, @depth)).y - bench_height
-  span = box_mm + past_end - @left
+  span = box_mm - @left
   headroom = max(floor - header_height, floor / 2) / max(@top, 1)
-  scale = min(@window.x / span, headroom / @exaggeration())
+  scale = min(@room() / span, headroom / @exaggeration())
   Projection {
-    origin: vec2((@window.x - span * scale) / 2 - @left * scale, floor),
+    origin: vec2(@margin() + (@room() - span * scale) / 2 - @left * scale, floor),
     scale: vec2(1, @exaggeration()) * scale,
   }
 }
 
 // The strip under the box, which shows the beds as they were laid.
 pub fn Camera.on_strip(self) -> Projection {
-  scale = @window.x / (behind_wall + box_mm + past_end)
+  scale = @room() / box_mm
   Projection {
-    origin: vec2(behind_wall * scale, max(@window.y - toolbar_height, @window.y * 0.8)),
+    origin: vec2(@margin(), max(@window.y - toolbar_height, @window.y * 0.8)),
     scale: vec2(scale, min(scale * @exaggeration(), @window.y * 0.1 / @depth)),
   }
 }

@@ -2,8 +2,11 @@
 import browser
 import gpu
 import graphics as g
-import shading { Camera2d, Vec2, srgb }
+import shading { Camera2d, Vec2, black }
+import ./backdrop { Backdrop }
 import ./grains { Grain, list_grains }
+import ./sandbox
+import ./shapes { Stroke, draw_plates, draw_strokes }
 import ./world { World }
 
 // The grains stay on the GPU, and are only sent again when the sand has changed.
@@ -15,9 +18,20 @@ pub fn Scene.new(world: World) -> Scene {
 
 pub fn Scene.draw(edit self, world: World, canvas: HTMLCanvasElement) {
   if @edition != world.timeline.edition { self = Scene.new(world) }
-  g.Frame.new(canvas).render_to_screen(srgb(0x141a2c), (edit pass) => {
+  rig = world.rig()
+  backdrop = Backdrop {
+    horizon: rig.view.origin.y,
+    uplift: world.timeline.travel / F32(sandbox.full_travel),
+    time: world.time,
+  }
+
+  g.Frame.new(canvas).render_to_screen(black, (edit pass) => {
     pass.camera = Camera2d { top_left: Vec2.zero(), size: world.camera.window }
+    pass.fill(pixel => backdrop.color_at(pixel.position_2d()))
+    draw_plates(edit pass, [rig.pane()])
     @draw_sand(edit pass, world)
+    draw_plates(edit pass, rig.plates())
+    draw_strokes(edit pass, strokes(world))
   })
 }
 
@@ -36,4 +50,10 @@ fn Scene.draw_sand(self, edit pass: g.RenderPass, world: World) {
     grain => grain.quad_in_strip(strip),
     (pixel, grain) => grain.color_in_strip(pixel, strip),
   )
+}
+
+fn strokes(world: World) -> List<Stroke> {
+  var all = List<Stroke>()
+  world.rig().add_markings(edit all)
+  all
 }
