@@ -1,6 +1,8 @@
 import test_tabs { open_tab, wait }
 import ./beds { Dye }
-import ./looking { color, dyes_up, floor_y, look, look_after, open_page, strip_y }
+import ./looking {
+  color, dyes_up, find_across, is_dark, is_white, floor_y, look, look_after, open_page, strip_y,
+}
 
 const thrust_belt: List<Dye> = [:brick, :cream, :teal, :ochre, :plum, :coral]
 
@@ -25,6 +27,18 @@ test "the wall has a brass knob, the box has an oak base, and snowy peaks stand 
   expect base.r > base.g > base.b
   expect sky.b > sky.g > sky.r
   expect any x in 0..40 { color(tab, x * 20, 140).r > 120 }
+}
+
+test "the active fault glows, and old ones leave scars in the box and in the strip" with test_tabs {
+  set_time_limit(2m)
+  tab = open_page()
+  look(tab)
+  expect find_across(tab, floor_y - 35, 345, 385, is_white) is not none
+
+  // These rows run through the cream bed, which has nothing else dark in it.
+  expect find_across(tab, floor_y - 20, 205, 230, is_dark) is not none
+  expect find_across(tab, strip_y - 15, 330, 345, is_dark) is not none
+  expect find_across(tab, strip_y - 15, 350, 365, is_dark) is none
 }
 
 test "the picture comes back after the GPU is lost" with test_tabs {

@@ -47,7 +47,7 @@ fn Backdrop.with_range(self, behind: Rgb, at: Vec2, nearness: F32) -> Rgb {
   // A crooked spur runs down from each peak, and the faces on its left catch the last light.
   spur = along + (skyline(at.y * 13 + along * 0.5) - 0.55) * below * 3.4
   lit = smoothstep(-0.02, 0.02, (spur * pi).sin())
-  snowline = 0.63 - skyline(spur * 9) * 0.13
+  snowline = 0.63 - skyline(along * 9) * 0.13
   snow = smoothstep(0, 0.004, at.y - snowline)
   face = (rock * (1 + lit * 1.3 * smoothstep(0.2, 0, below))).mix(
     shaded_snow.mix(lit_snow, lit) * 0.7,

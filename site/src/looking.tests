@@ -56,3 +56,21 @@ pub fn dyes_up(tab: BrowserTab, x: Int, bottom: Int, top: Int) -> List<Dye> {
 
   dyes
 }
+
+// The first column, from left to right, where a row of pixels passes a test.
+pub fn find_across(
+  tab: BrowserTab,
+  y: Int,
+  from: Int,
+  to: Int,
+  test_color: fn(TestColor) -> Bool,
+) -> Int? {
+  for x in from..to {
+    if test_color(color(tab, x, y)) { return x }
+  }
+
+  none
+}
+
+pub fn is_white(seen: TestColor) -> Bool { seen.r > 235 and seen.g > 235 and seen.b > 215 }
+pub fn is_dark(seen: TestColor) -> Bool { seen.r < 130 and seen.g < 130 and seen.b < 130 }

@@ -4,16 +4,21 @@ import gpu
 import graphics as g
 import shading { Camera2d, Vec2, black }
 import ./backdrop { Backdrop }
+import ./faults { Scar, add_active_fault, find_scars }
 import ./grains { Grain, list_grains }
 import ./sandbox
 import ./shapes { Stroke, draw_plates, draw_strokes }
 import ./world { World }
 
-// The grains stay on the GPU, and are only sent again when the sand has changed.
-pub type Scene { grains: gpu.Buffer<Grain>, edition: Int }
+// The grains and scars are only worked out again when the sand has changed.
+pub type Scene { grains: gpu.Buffer<Grain>, scars: List<Scar>, edition: Int }
 
 pub fn Scene.new(world: World) -> Scene {
-  Scene { grains: gpu.Buffer.of(list_grains(world.timeline)), edition: world.timeline.edition }
+  Scene {
+    grains: gpu.Buffer.of(list_grains(world.timeline)),
+    scars: find_scars(world.timeline.box()),
+    edition: world.timeline.edition,
+  }
 }
 
 pub fn Scene.draw(edit self, world: World, canvas: HTMLCanvasElement) {
@@ -31,7 +36,7 @@ pub fn Scene.draw(edit self, world: World, canvas: HTMLCanvasElement) {
     draw_plates(edit pass, [rig.pane()])
     @draw_sand(edit pass, world)
     draw_plates(edit pass, rig.plates())
-    draw_strokes(edit pass, strokes(world))
+    draw_strokes(edit pass, @strokes(world))
   })
 }
 
@@ -52,8 +57,11 @@ fn Scene.draw_sand(self, edit pass: g.RenderPass, world: World) {
   )
 }
 
-fn strokes(world: World) -> List<Stroke> {
+fn Scene.strokes(self, world: World) -> List<Stroke> {
+  (box, strip) = (world.camera.on_box(), world.camera.on_strip())
   var all = List<Stroke>()
+  for scar in @scars { scar.add_to(edit all, world.timeline, box, strip) }
+  add_active_fault(edit all, world.timeline, box, world.time)
   world.rig().add_markings(edit all)
   all
 }

@@ -16,6 +16,7 @@ pub type Timeline {
   pub readonly before: Frozen<Poses>,
   pub readonly after: Frozen<Poses>,
   pub readonly edition: Int = 0,
+  upcoming: Slip? = none,
 }
 
 pub fn Timeline.new(box: Sandbox) -> Timeline {
@@ -30,6 +31,13 @@ pub fn Timeline.pushes(self) -> Int { @stages.size - 1 }
 // How much of the latest push has been shown, from 0 to 1.
 pub fn Timeline.progress(self) -> F32 { @travel - F32(@pushes() - 1) }
 
+pub fn Timeline.is_between_pushes(self) -> Bool { @travel == F32(@pushes()) }
+
+// The slip that's under way, or between pushes, the one that's coming.
+pub fn Timeline.active_slip(self) -> read Slip? {
+  if @is_between_pushes() { @upcoming } else { @stages[@pushes()].slip }
+}
+
 // Where a cell is at this instant.
 pub fn Timeline.place_of(self, cell: Cell) -> Vec2? {
   to = try @after[cell]
@@ -42,11 +50,18 @@ pub fn Timeline.move_to(edit self, goal: F32) {
   pushes = @pushes()
   while F32(@pushes()) < @travel { @push() }
   while F32(@pushes() - 1) >= @travel { _ = @stages.pop() }
-  if @pushes() == pushes { return }
+  if @pushes() != pushes { @catch_up(pushes) }
+  if @is_between_pushes() and @upcoming is none and @box().can_push() {
+    @upcoming = @box().next_slip()
+  }
+}
 
+// Works out the poses again, since there were only this many pushes when that was last done.
+fn Timeline.catch_up(edit self, pushes: Int) {
   @before = if @pushes() == pushes + 1 { @after } else { @poses_at(max(@pushes() - 1, 0)) }
   @after = @poses_at(@pushes())
   @edition += 1
+  @upcoming = none
 }
 
 fn Timeline.push(edit self) {

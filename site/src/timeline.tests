@@ -28,3 +28,11 @@ test "the sand is the same however the wall got there" (stops: [u8; 4]) {
   expect wandering.box() == direct.box()
   expect wandering.before == direct.before and wandering.after == direct.after
 }
+
+test "between pushes, the active slip is the one that the next push makes" {
+  var timeline = start()
+  timeline.move_to(7)
+  foretold = copy timeline.active_slip()
+  timeline.move_to(7.5)
+  expect foretold is not none and timeline.active_slip() == foretold
+}
