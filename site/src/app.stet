@@ -1,10 +1,14 @@
-// The page: it steps the world and draws it on each frame.
+// The page: it passes input to the world, and steps and draws it on each frame.
 import browser
 import gpu
 import graphics
-import shading { vec2 }
+import shading { Vec2, vec2 }
+import widgets/shortcuts
+import widgets/tooltips
 import ./beds { Recipe }
+import ./readout { Header, StripCaption }
 import ./scene { Scene }
+import ./toolbar { Toolbar, commands, obey }
 import ./world { World }
 
 var screen: HTMLCanvasElement? = none
@@ -44,13 +48,33 @@ task play {
   }
 }
 
+fn place_of(event: PointerEvent) -> Vec2 { vec2(F32(event.x), F32(event.y)) }
+
 view Page() {
-  <main>
+  var keys = shortcuts.Listener()
+
+  <main
+    class="dark"
+    on.keydown={if @keys.press(event, commands) is some(order) { obey(edit @world, order) }}
+  >
     <canvas
       role="img"
       aria-label="Colored beds of sand in a glass box, which a wall pushes into mountains"
+      class.at-wall={@world.is_at_wall() or @world.grip is some(:wall(_))}
       on.mount={@screen = element}
+      on.pointerdown={if event.button == 0 { @world.press(place_of(event)) }}
+      on.pointermove={@world.point(place_of(event))}
+      on.pointerup={@world.release()}
+      on.pointercancel={@world.release()}
+      on.pointerleave={@world.point(none)}
     ></canvas>
-    if @has_gpu == false { <p role="alert">"This page needs WebGPU."</p> }
+    <Header world={@world}/>
+    if @has_gpu == false {
+      <p class="no-gpu" role="alert">"This page needs WebGPU."</p>
+    } else {
+      <StripCaption world={@world}/>
+      <Toolbar world={edit @world}/>
+    }
+    <tooltips.Tooltips/>
   </main>
 }

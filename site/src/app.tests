@@ -1,7 +1,8 @@
-import test_tabs { open_tab, wait }
+import test_tabs { css, open_tab, wait }
 import ./beds { Dye }
 import ./looking {
-  color, dyes_up, find_across, is_dark, is_white, floor_y, look, look_after, open_page, strip_y,
+  color, drag, dye_at, dyes_up, find_across, is_dark, is_white, floor_y, look, look_after,
+  open_page, strip_y,
 }
 
 const thrust_belt: List<Dye> = [:brick, :cream, :teal, :ochre, :plum, :coral]
@@ -39,6 +40,36 @@ test "the active fault glows, and old ones leave scars in the box and in the str
   expect find_across(tab, floor_y - 20, 205, 230, is_dark) is not none
   expect find_across(tab, strip_y - 15, 330, 345, is_dark) is not none
   expect find_across(tab, strip_y - 15, 350, 365, is_dark) is none
+}
+
+test "rewinding lays the beds flat, and dragging the wall crumples them again" with test_tabs {
+  set_time_limit(2m)
+  tab = open_page()
+  tab.click("Rewind")
+  look_after(tab, 4s)
+  expect tab.texts(css(".title dd"))[..2] == ["0.0 cm 0%", "6.0 cm"]
+  expect dyes_up(tab, 250, floor_y, 300) == thrust_belt
+  expect dye_at(tab, 190, 305) is none
+
+  // The box is 724 pixels long, so this is a tenth of it.
+  drag(tab, (30, 320), (102, 320))
+  look_after(tab, 0s)
+  expect tab.texts(css(".title dd"))[0] == "9.6 cm 10%"
+  expect dye_at(tab, 190, 305) is not none
+}
+
+test "the motor and the keys move the wall" with test_tabs {
+  set_time_limit(2m)
+  tab = open_page()
+  tab.click("Pause")
+  wait(1s)
+  expect tab.has_text(css(".title dd"), "22.8 cm")
+  for key in ["right", "right", "left"] { tab.press(key) }
+  wait(1s)
+  expect tab.has_text(css(".title dd"), "23.1 cm")
+  tab.click("Push")
+  wait(950ms)
+  expect tab.has_text(css(".title dd"), "24.0 cm")
 }
 
 test "the picture comes back after the GPU is lost" with test_tabs {

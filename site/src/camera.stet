@@ -23,13 +23,20 @@ const bench_height: F32 = 64
 
 // The camera shows the box from `left` to its far end, and up to `top`. The beds were laid `depth`
 // deep. Those are in millimeters, and `window` is in pixels.
-pub type Camera { pub window: Vec2 = vec2(1280, 800), left: F32 = 0, top: F32 = 0, depth: F32 = 60 }
+pub type Camera {
+  pub window: Vec2 = vec2(1280, 800),
+  pub readonly left: F32 = 0,
+  top: F32 = 0,
+  pub readonly depth: F32 = 60,
+}
 
 pub fn Camera.new() -> Camera { Camera {} }
 
-pub fn Camera.follow(edit self, wall: F32, peak: F32, depth: F32, seconds: F32) {
+pub fn Camera.follow(edit self, left: F32, peak: F32, depth: F32, seconds: F32) {
   ease = 1 - exp(-seconds * 2.5)
-  @left = mix(@left, wall, ease)
+
+  // It draws back faster than it closes in, to keep up with a rewind.
+  @left = mix(@left, left, if left < @left { 1 - exp(-seconds * 14) } else { ease })
   @top = mix(@top, peak + over_peak, ease)
   @depth = mix(@depth, depth, ease)
 }

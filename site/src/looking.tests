@@ -74,3 +74,16 @@ pub fn find_across(
 
 pub fn is_white(seen: TestColor) -> Bool { seen.r > 235 and seen.g > 235 and seen.b > 215 }
 pub fn is_dark(seen: TestColor) -> Bool { seen.r < 130 and seen.g < 130 and seen.b < 130 }
+
+pub fn point_at(tab: BrowserTab, x: Int, y: Int) { tab.point_at(css("canvas"), F64(x), F64(y)) }
+
+// Presses at one place, and holds the pointer at another for two seconds.
+pub fn drag(tab: BrowserTab, from: (Int, Int), to: (Int, Int)) {
+  tab.set_gpu_drawing(false)
+  point_at(tab, from.0, from.1)
+  tab.pointer_down()
+  wait(100ms)
+  point_at(tab, to.0, to.1)
+  wait(2s)
+  tab.pointer_up()
+}

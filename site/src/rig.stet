@@ -21,6 +21,14 @@ pub data Rig { view: Projection, wall: F32, height: F32 }
 // The middle of the knob on the wall, in pixels.
 pub fn Rig.knob(self) -> Vec2 { @at(@wall - wall_thickness, @height * 0.4) - vec2(17, 0) }
 
+// How far across the window the wall's face is.
+pub fn Rig.face(self) -> F32 { @at(@wall, 0).x }
+
+// The wall can be grabbed anywhere from its knob to its face.
+pub fn Rig.is_on_wall(self, pixel: Vec2) -> Bool {
+  @knob().x - 30 < pixel.x < @face() + 4 and @at(0, @height).y - 30 < pixel.y < @view.origin.y + 10
+}
+
 fn Rig.at(self, x: F32, y: F32) -> Vec2 { @view.to_window(vec2(x, y)) }
 
 // The back of the box, which goes behind the sand.

@@ -2,17 +2,22 @@
 import shading { Vec2 }
 import ./beds { Bed }
 import ./camera { Camera }
+import ./drive { Drive }
 import ./places { column_mm }
 import ./rig { Rig }
 import ./sandbox { Sandbox }
 import ./timeline { Timeline }
 
-// In columns a second.
-const motor_speed: F32 = 3
+// What a pressed pointer is doing. The wall's face stays `offset` pixels to its right.
+pub type Grip = wall(offset: F32)
 
+// `pointer` is in pixels.
 pub type World {
   pub readonly timeline: Timeline,
   pub readonly camera: Camera = Camera.new(),
+  pub readonly drive: Drive = :motor,
+  pub readonly pointer: Vec2? = none,
+  pub readonly grip: Grip? = none,
   pub readonly time: F32 = 0,
 }
 
@@ -33,13 +38,60 @@ pub fn World.rig(self) -> Rig {
   Rig { view: @camera.on_box(), wall: @timeline.travel * column_mm, height }
 }
 
+// ## The controls
+
+pub fn World.toggle_motor(edit self) {
+  if @drive is :motor { @nudge(0) } else { @drive = :motor }
+}
+
+pub fn World.rewind(edit self) { @drive = :rewind }
+
+// Stops the wall this many columns on from the end of the push that it's making.
+pub fn World.nudge(edit self, columns: Int) {
+  from = if @drive is :hand(_) { @drive.goal() } else { @timeline.pushes() }
+  @drive = :hand(from + columns)
+}
+
+// ## The pointer
+
+pub fn World.point(edit self, at: Vec2?) { @pointer = at }
+
+pub fn World.press(edit self, at: Vec2) {
+  @pointer = at
+  if @is_at_wall() { @grip = :wall(@rig().face() - at.x) }
+}
+
+pub fn World.release(edit self) {
+  @use_grip()
+  @grip = none
+}
+
+pub fn World.is_at_wall(self) -> Bool { @pointer is some(at) and @rig().is_on_wall(at) }
+
+fn World.use_grip(edit self) {
+  at = @pointer else return
+  match @grip else return {
+    :wall(offset) => {
+      face = @camera.on_box().to_box(at + shading.vec2(offset, 0)).x
+      @drive = :hand((face / column_mm).round().to_int_clamped(0, sandbox.full_travel))
+    }
+  }
+}
+
+// ## Time
+
 pub fn World.step(edit self, seconds: F32) {
   @time += seconds
-  @timeline.move_to(@timeline.travel + motor_speed * seconds)
+  @use_grip()
+  @timeline.move_to(@drive.advance(@timeline.travel, seconds))
+  if @timeline.travel == F32(@drive.goal()) { @drive = :hand(@drive.goal()) }
   @aim_camera(seconds)
 }
 
+// The camera doesn't close in while the wall is held, or the wall would slip out from under the
+// pointer. It does draw back, so that the wall can be pulled all the way out.
 fn World.aim_camera(edit self, seconds: F32) {
   (sand, rig) = (@timeline.box().sand, @rig())
-  @camera.follow(rig.wall, max(F32(sand.peak()), rig.height), F32(sand.depth), seconds)
+  left = if @grip is some(:wall(_)) { min(rig.wall, @camera.left) } else { rig.wall }
+  @camera.follow(left, max(F32(sand.peak()), rig.height), F32(sand.depth), seconds)
 }

@@ -1,0 +1,55 @@
+// The buttons along the bottom of the page, and the keys that do the same.
+import icons { Icon }
+import widgets/shortcuts { Command }
+import ./sandbox { full_travel }
+import ./world { World }
+
+pub type Order = toggle_motor | rewind | push | pull
+
+pub const commands: List<Command<Order>> = [
+  Command { id: :toggle_motor, label: "Start or stop the motor", keys: "p" },
+  Command { id: :rewind, label: "Rewind", keys: "r" },
+  Command { id: :push, label: "Push the wall in a little", keys: "right" },
+  Command { id: :pull, label: "Pull the wall back a little", keys: "left" },
+]
+
+pub fn obey(edit world: World, order: Order) {
+  match order {
+    :toggle_motor => world.toggle_motor()
+    :rewind => world.rewind()
+    :push => world.nudge(1)
+    :pull => world.nudge(-1)
+  }
+}
+
+pub view Toolbar(edit world: World) {
+  live is_running = @world.drive is :motor
+  live pushes = @world.timeline.pushes()
+
+  <footer class="toolbar">
+    <div role="group" aria-label="Wall">
+      <button
+        class="ghost"
+        disabled={@pushes == 0}
+        data-tip="Wind the wall back until the beds lie flat"
+        data-tip-keys="R"
+        on.click={@world.rewind()}
+      >
+        <Icon name={icons.rewind}/><span>"Rewind"</span>
+      </button>
+      <button
+        class="primary"
+        disabled={@pushes == full_travel}
+        data-tip="Start or stop the motor. The arrow keys move the wall too"
+        data-tip-keys="P"
+        on.click={@world.toggle_motor()}
+      >
+        if @is_running {
+          <Icon name={icons.pause}/><span>"Pause"</span>
+        } else {
+          <Icon name={icons.play}/><span>"Push"</span>
+        }
+      </button>
+    </div>
+  </footer>
+}

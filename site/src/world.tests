@@ -1,0 +1,55 @@
+import shading { vec2 }
+
+const two_beds = [
+  Bed { dye: :brick, kind: :weak, thickness: 10 },
+  Bed { dye: :teal, kind: :strong, thickness: 10 },
+]
+
+fn run_for(edit world: World, seconds: Int) {
+  for _ in 0..seconds * 10 { world.step(0.1) }
+}
+
+fn still_world(travel: F32) -> World {
+  var world = World.new(two_beds, travel: travel)
+  world.toggle_motor()
+  world
+}
+
+test "the motor pushes steadily, and stops at the end of a push" {
+  var world = World.new(two_beds)
+  world.step(0.5)
+  expect world.timeline.travel == 1.5
+  world.toggle_motor()
+  run_for(edit world, 2)
+  expect world.timeline.travel == 2
+}
+
+test "a dragged wall stays with the pointer, and the camera closes in when it's let go" {
+  var world = still_world(0)
+  (knob, face) = (world.rig().knob(), world.rig().face())
+  world.press(knob)
+  world.point(knob + vec2(200, 0))
+  run_for(edit world, 3)
+  expect (world.rig().face() - face - 200).abs() < 2
+
+  travel = world.timeline.travel
+  world.release()
+  run_for(edit world, 5)
+  expect world.timeline.travel == travel and (world.rig().face() - face).abs() < 1
+}
+
+test "holding the wall at the window's edge pulls it all the way out" {
+  var world = still_world(40)
+  world.press(world.rig().knob())
+  world.point(vec2(0, 300))
+  run_for(edit world, 6)
+  expect world.timeline.travel == 0
+}
+
+test "a press on the sand doesn't move the wall" {
+  var world = still_world(10)
+  world.press(world.camera.on_box().to_window(vec2(300, 10)))
+  world.point(vec2(900, 400))
+  run_for(edit world, 1)
+  expect world.timeline.travel == 10
+}
