@@ -14,7 +14,7 @@ canvas.at-wall { cursor: ew-resize; }
 .title h1 { margin: 0; font: 400 clamp(1.15rem, 2.3vw, 2rem) / 1.2 Georgia, serif; color: #fbeed2; }
 .hint { margin: 0.3rem 0 0; color: var(--quiet); }
 .title dl { display: flex; gap: 1.8rem; margin: 0.8rem 0 0; }
-.title dt, .caption { font-size: 0.7rem; letter-spacing: 0.09em; text-transform: uppercase; color: var(--quiet); }
+.title dt, .caption, .legend h2 { font-size: 0.7rem; letter-spacing: 0.09em; text-transform: uppercase; color: var(--quiet); }
 .title dd { margin: 0; font-size: 1.15rem; color: inherit; font-variant-numeric: tabular-nums; }
 .title dd small { color: var(--quiet); }
 .caption { translate: 0 -125%; }
@@ -22,3 +22,16 @@ canvas.at-wall { cursor: ew-resize; }
 .toolbar { position: fixed; inset: auto 0 1rem; display: flex; justify-content: center; gap: 0.7rem; pointer-events: none; }
 .toolbar > div { display: flex; gap: 0.2rem; padding: 0.25rem; border: 1px solid var(--edge); border-radius: 0.8rem; background: #141c31; pointer-events: auto; }
 .toolbar .primary { min-width: 6rem; }
+
+.legend { position: fixed; top: 1.2rem; right: 1.2rem; padding: 0.6rem 0.4rem 0.4rem; border: 1px solid var(--edge); border-radius: 0.8rem; background: var(--panel); }
+.legend h2 { margin: 0 0.4rem 0.2rem; font-weight: 400; }
+.legend ul { margin: 0; padding: 0; list-style: none; }
+.legend li { margin: 0; }
+.legend button { display: flex; align-items: center; gap: 0.5rem; width: 100%; padding: 0 0.4rem; border-radius: 0.3rem; font-size: 0.85rem; line-height: 1.35rem; }
+.legend .traced { background: var(--edge); }
+.legend i { width: 1.4rem; height: 0.7rem; border-radius: 2px; }
+.legend b { margin-left: auto; padding-left: 1rem; font-weight: 400; font-variant-numeric: tabular-nums; }
+.legend small, .tag small { font-size: 0.8rem; color: var(--quiet); }
+
+.tag { position: fixed; margin: 0; padding: 0.2rem 0.55rem; border: 1px solid var(--edge); border-radius: 0.5rem; background: rgb(10 16 34 / 0.88); font-size: 0.85rem; line-height: 1.3; white-space: nowrap; pointer-events: none; translate: -50% calc(-100% - 16px); }
+.tag small { display: block; }

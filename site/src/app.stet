@@ -6,7 +6,8 @@ import shading { Vec2, vec2 }
 import widgets/shortcuts
 import widgets/tooltips
 import ./beds { Recipe }
-import ./readout { Header, StripCaption }
+import ./legend { Legend }
+import ./readout { Header, StripCaption, TraceTag }
 import ./scene { Scene }
 import ./toolbar { Toolbar, commands, obey }
 import ./world { World }
@@ -73,6 +74,8 @@ view Page() {
       <p class="no-gpu" role="alert">"This page needs WebGPU."</p>
     } else {
       <StripCaption world={@world}/>
+      <Legend world={edit @world}/>
+      <TraceTag world={@world}/>
       <Toolbar world={edit @world}/>
     }
     <tooltips.Tooltips/>

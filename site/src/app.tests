@@ -2,7 +2,7 @@ import test_tabs { css, open_tab, wait }
 import ./beds { Dye }
 import ./looking {
   color, drag, dye_at, dyes_up, find_across, is_dark, is_white, floor_y, look, look_after,
-  open_page, strip_y,
+  open_page, point_at, strip_y,
 }
 
 const thrust_belt: List<Dye> = [:brick, :cream, :teal, :ochre, :plum, :coral]
@@ -70,6 +70,35 @@ test "the motor and the keys move the wall" with test_tabs {
   tab.click("Push")
   wait(950ms)
   expect tab.has_text(css(".title dd"), "24.0 cm")
+}
+
+test "pointing at a bed dims the others, and says how far its cell has come" with test_tabs {
+  set_time_limit(2m)
+  tab = open_page()
+  tab.click("Pause")
+  point_at(tab, 700, floor_y - 35)
+  look_after(tab, 1s)
+  expect tab.texts(css(".tag")) == ["Teal, a weak bed This cell hasn't moved"]
+  expect dyes_up(tab, 768, floor_y, 300) == [:teal]
+  expect dyes_up(tab, 62, strip_y, 456) == [:teal]
+
+  // The thread passes under the box, on its way to a place that's a little farther along.
+  expect find_across(tab, 440, 700, 720, is_white) is not none
+
+  // The sand at the wall has come as far as the wall has.
+  point_at(tab, 64, floor_y - 60)
+  wait(200ms)
+  expect tab.has_text(css(".tag"), "Carried 22.8 cm")
+}
+
+test "the legend counts each bed's cells, and traces the one that's pointed at" with test_tabs {
+  set_time_limit(2m)
+  tab = open_page()
+  rows = tab.texts(css(".legend li"))
+  expect rows.size == 6 and rows[0] == "Coral strong 3,200" and rows[5] == "Brick weak 3,200"
+  tab.hover("Ochre strong 3,200")
+  look_after(tab, 500ms)
+  expect dyes_up(tab, 62, strip_y, 456) == [:ochre]
 }
 
 test "the picture comes back after the GPU is lost" with test_tabs {

@@ -5,7 +5,11 @@ import ./sandbox { Sandbox }
 
 pub data Tally { in_box: Int, shaved: Int }
 
-pub fn tally(box: Sandbox, bed: Size) -> Tally {
+pub fn tally_all(box: Sandbox) -> List<Tally> {
+  List.filled_by(box.beds.size, bed => tally(box, bed))
+}
+
+fn tally(box: Sandbox, bed: Size) -> Tally {
   require bed < box.beds.size
 
   // Every bed keeps its exact number of cells, counting any that were shaved off.

@@ -1,6 +1,8 @@
 // Draws the sand, with a quad for each cell.
 import graphics as g
-import shading { Quad, Rgb, Rgba, Vec2, mix, noise, saturate, smoothstep, srgb, vec2 }
+import shading {
+  Quad, Rgb, Rgba, Vec2, exp, gray, mix, noise, rgb, saturate, smoothstep, srgb, vec2, white,
+}
 import ./beds { bed_of_each_row }
 import ./camera { Projection }
 import ./places { column_mm }
@@ -36,6 +38,21 @@ pub fn list_grains(timeline: Timeline) -> List<Grain> {
   moving + still
 }
 
+// Dims all the sand but the rows that were laid between two heights. `strength` is from 0 to 1.
+pub data Spotlight { bottom: F32 = 0, top: F32 = 0, strength: F32 = 0 }
+
+pub fn Spotlight.follow(edit self, rows: (Size, Size)?, seconds: F32) {
+  @strength = saturate(@strength + seconds * (if rows is none { -4 } else { 4 }))
+  if rows is some((bottom, top)) { (@bottom, @top) = (F32(bottom), F32(top)) }
+}
+
+fn Spotlight.on(self, grain: Grain) -> Rgb {
+  white.mix(
+    if @bottom < grain.home.y < @top { gray(1.25) } else { rgb(0.17, 0.21, 0.36) },
+    @strength,
+  )
+}
+
 // A cell's quad hangs down this many millimeters, and the cells below are drawn over it. That fills
 // the gaps that leaning cells would leave along a fault.
 const skirt: F32 = 5
@@ -51,21 +68,33 @@ pub fn Grain.quad_in_box(self, view: Projection, progress: F32) -> Quad {
   }
 }
 
-pub fn Grain.color_in_box(self, pixel: g.Fragment, view: Projection) -> Rgba? {
+pub fn Grain.color_in_box(
+  self,
+  pixel: g.Fragment,
+  view: Projection,
+  spotlight: Spotlight,
+) -> Rgba? {
   if pixel.position_2d().y > view.origin.y { return none }
 
   below_top = pixel.uv.y * skirt
-  lit = 0.74 + 0.26 * shading.exp(-@cover / 45) + 0.3 * smoothstep(2.5, 0, @cover)
+  lit = 0.74 + 0.26 * exp(-@cover / 45) + 0.3 * smoothstep(2.5, 0, @cover)
   spot = @home + vec2((pixel.uv.x - 0.5) * column_mm, 1 - below_top)
-  (@color * (lit * texture(spot))).with_alpha(saturate(below_top * view.scale.y))
+  (@color * spotlight.on(self) * (lit * texture(spot))).with_alpha(
+    saturate(below_top * view.scale.y)
+  )
 }
 
 pub fn Grain.quad_in_strip(self, view: Projection) -> Quad {
   Quad.rectangle(view.to_window(@home), vec2(column_mm, 1) * view.scale * 1.02, 0)
 }
 
-pub fn Grain.color_in_strip(self, pixel: g.Fragment, view: Projection) -> Rgba? {
-  (@color * (0.8 * texture(view.to_box(pixel.position_2d())))).opaque()
+pub fn Grain.color_in_strip(
+  self,
+  pixel: g.Fragment,
+  view: Projection,
+  spotlight: Spotlight,
+) -> Rgba? {
+  (@color * spotlight.on(self) * (0.8 * texture(view.to_box(pixel.position_2d())))).opaque()
 }
 
 // Speckles and fine laminae. They're tied to where the sand was laid, so they fold along with it.

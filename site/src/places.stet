@@ -12,3 +12,8 @@ pub fn middle(column: Int, row: Int) -> Vec2 {
 }
 
 pub fn home(cell: Cell) -> Vec2 { middle(home_column(cell), home_row(cell)) }
+
+// The cell that a place is in, which may be outside the box.
+pub fn column_and_row(place: Vec2) -> (Int, Int) {
+  ((place.x / column_mm).floor().to_int_clamped(), place.y.floor().to_int_clamped())
+}

@@ -1,5 +1,5 @@
 // The words and figures that are laid over the picture.
-import shading
+import shading { Vec2 }
 import ./places { box_mm, column_mm }
 import ./world { World }
 
@@ -11,7 +11,7 @@ pub view Header(world: World) {
 
   <header class="title">
     <h1>"Crumpling Sand Into Mountains"</h1>
-    <p class="hint">"Drag the brass knob to push the wall, or pull it back to undo."</p>
+    <p class="hint">"Drag the brass knob to move the wall. Point at a bed to see where it lay."</p>
     <dl>
       <div>
         <dt>"Shortened"</dt>
@@ -28,4 +28,33 @@ pub view StripCaption(world: World) {
   <p class="caption" style.left="{@corner.x.round()}px" style.top="{@corner.y.round()}px">
     "Where it all lay"
   </p>
+}
+
+// Says how far the cell under the pointer has come.
+pub view TraceTag(world: World) {
+  at = world.pointer else return
+  trace = world.trace() else return
+  cell = trace.cell else return
+  bed = world.timeline.box().beds[trace.bed]
+
+  <Tag at={at} window={world.camera.window}>
+    "{bed.dye.label}, a {bed.kind.name} bed "
+    <small>{journey(places.home(cell), world.timeline.place_of(cell))}</small>
+  </Tag>
+}
+
+fn journey(home: Vec2, now: Vec2?) -> Text {
+  moved = (now else return "This cell was shaved off") - home
+  if moved.length() < 0.5 { return "This cell hasn't moved" }
+  "Carried {in_cm(moved.x.abs())}, and {if moved.y < 0 { "lowered" } else { "raised" }} {in_cm(moved.y.abs())}"
+}
+
+expect journey(shading.vec2(10, 30), shading.vec2(133, 25)) == "Carried 12.3 cm, and lowered 0.5 cm"
+expect journey(shading.vec2(10, 30), none) == "This cell was shaved off"
+
+// A label above a pixel. It keeps clear of the window's sides.
+view Tag(at: Vec2, window: Vec2, children: view(), ...p) {
+  x = max(min(at.x, window.x - 115), 115)
+
+  <p class="tag" style.left="{x.round()}px" style.top="{at.y.round()}px" ...>children()</p>
 }

@@ -41,19 +41,19 @@ pub fn Scene.draw(edit self, world: World, canvas: HTMLCanvasElement) {
 }
 
 fn Scene.draw_sand(self, edit pass: g.RenderPass, world: World) {
-  (box, strip, progress) =
-    (world.camera.on_box(), world.camera.on_strip(), world.timeline.progress())
+  (box, strip) = (world.camera.on_box(), world.camera.on_strip())
+  (progress, spotlight) = (world.timeline.progress(), world.spotlight)
   pass.draw_quads(
     @grains,
     :alpha,
     grain => grain.quad_in_box(box, progress),
-    (pixel, grain) => grain.color_in_box(pixel, box),
+    (pixel, grain) => grain.color_in_box(pixel, box, spotlight),
   )
   pass.draw_quads(
     @grains,
     :alpha,
     grain => grain.quad_in_strip(strip),
-    (pixel, grain) => grain.color_in_strip(pixel, strip),
+    (pixel, grain) => grain.color_in_strip(pixel, strip, spotlight),
   )
 }
 
@@ -63,5 +63,9 @@ fn Scene.strokes(self, world: World) -> List<Stroke> {
   for scar in @scars { scar.add_to(edit all, world.timeline, box, strip) }
   add_active_fault(edit all, world.timeline, box, world.time)
   world.rig().add_markings(edit all)
+  if world.trace() is some(trace) {
+    trace.add_threads(edit all, world.timeline, world.camera, world.time)
+  }
+
   all
 }

@@ -1,6 +1,7 @@
 // The two shapes that everything but the sand and the sky is made of. They're in pixels.
 import gpu
 import graphics as g
+import math
 import shading { Quad, Rgba, Vec2, saturate, smoothstep, vec2 }
 
 // A line with round ends, or a dot. Its edge fades out over `blur`.
@@ -21,6 +22,11 @@ pub fn add_line(
   for k in 1..points.size {
     strokes.push(Stroke { from: points[k - 1], to: points[k], radius, color, blur })
   }
+}
+
+pub fn add_ring(edit strokes: List<Stroke>, center: Vec2, radius: F32, color: Rgba) {
+  points = List.filled_by(21, k => center + shading.direction(F32(k) / 20 * math.tau) * radius)
+  add_line(edit strokes, points, 0.9, color)
 }
 
 pub fn draw_strokes(edit pass: g.RenderPass, strokes: [Stroke]) {

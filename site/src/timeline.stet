@@ -1,5 +1,6 @@
 // The box after each push so far. The wall glides between those, and can go back through them.
 import shading { Vec2 }
+import ./census { Tally, tally_all }
 import ./poses { Poses }
 import ./sand { Cell }
 import ./sandbox { Sandbox, full_travel }
@@ -15,13 +16,19 @@ pub type Timeline {
   pub readonly travel: F32 = 0,
   pub readonly before: Frozen<Poses>,
   pub readonly after: Frozen<Poses>,
+  pub readonly tallies: List<Tally>,
   pub readonly edition: Int = 0,
   upcoming: Slip? = none,
 }
 
 pub fn Timeline.new(box: Sandbox) -> Timeline {
   flat = Frozen.of(poses.of_all(box.sand))
-  Timeline { stages: [Frozen.of(Stage { box, slip: none })], before: flat, after: flat }
+  Timeline {
+    stages: [Frozen.of(Stage { box, slip: none })],
+    before: flat,
+    after: flat,
+    tallies: tally_all(box),
+  }
 }
 
 pub fn Timeline.box(self) -> read Sandbox { @stages[@pushes()].box }
@@ -60,6 +67,7 @@ pub fn Timeline.move_to(edit self, goal: F32) {
 fn Timeline.catch_up(edit self, pushes: Int) {
   @before = if @pushes() == pushes + 1 { @after } else { @poses_at(max(@pushes() - 1, 0)) }
   @after = @poses_at(@pushes())
+  @tallies = tally_all(@box())
   @edition += 1
   @upcoming = none
 }

@@ -3,10 +3,12 @@ import shading { Vec2 }
 import ./beds { Bed }
 import ./camera { Camera }
 import ./drive { Drive }
+import ./grains { Spotlight }
 import ./places { column_mm }
 import ./rig { Rig }
 import ./sandbox { Sandbox }
 import ./timeline { Timeline }
+import ./tracing { Trace, trace_at }
 
 // What a pressed pointer is doing. The wall's face stays `offset` pixels to its right.
 pub type Grip = wall(offset: F32)
@@ -18,6 +20,8 @@ pub type World {
   pub readonly drive: Drive = :motor,
   pub readonly pointer: Vec2? = none,
   pub readonly grip: Grip? = none,
+  pub readonly spotlight: Spotlight = Spotlight {},
+  singled_out: Size? = none,
   pub readonly time: F32 = 0,
 }
 
@@ -78,6 +82,19 @@ fn World.use_grip(edit self) {
   }
 }
 
+// ## Tracing
+
+// Traces a whole bed, for as long as the pointer isn't on another.
+pub fn World.single_out(edit self, bed: Size?) { @singled_out = bed }
+
+pub fn World.trace(self) -> Trace? {
+  if @grip is none and @pointer is some(at) and trace_at(@timeline, @camera, at) is some(found) {
+    return found
+  }
+
+  Trace { bed: try @singled_out }
+}
+
 // ## Time
 
 pub fn World.step(edit self, seconds: F32) {
@@ -86,6 +103,7 @@ pub fn World.step(edit self, seconds: F32) {
   @timeline.move_to(@drive.advance(@timeline.travel, seconds))
   if @timeline.travel == F32(@drive.goal()) { @drive = :hand(@drive.goal()) }
   @aim_camera(seconds)
+  @spotlight.follow(@trace().map(trace => trace.rows(@timeline)), seconds)
 }
 
 // The camera doesn't close in while the wall is held, or the wall would slip out from under the

@@ -1,0 +1,34 @@
+// Lists the beds from the top down, with a count of each one's cells. Pointing at a bed traces it.
+import ./world { World }
+
+pub view Legend(edit world: World) {
+  live beds = @world.timeline.box().beds
+  live tallies = @world.timeline.tallies
+  live traced = @world.trace()?.bed
+
+  <section class="legend" aria-label="Cells in each bed">
+    <h2>"Cells in each bed"</h2>
+    <ul>
+      for index, bed in reverse @beds {
+        tally = @tallies[index]
+        <li>
+          <button
+            class="plain"
+            class.traced={@traced == index}
+            on.pointerenter={@world.single_out(index)}
+            on.pointerleave={@world.single_out(none)}
+            on.focus={@world.single_out(index)}
+            on.blur={@world.single_out(none)}
+          >
+            <i style.background-color={bed.dye.css}></i>
+            <span>"{bed.dye.label} " <small>"{bed.kind.name} "</small></span>
+            <b>
+              {tally.in_box.with_commas()}
+              if tally.shaved > 0 { <small>" + {tally.shaved.with_commas()} shaved"</small> }
+            </b>
+          </button>
+        </li>
+      }
+    </ul>
+  </section>
+}
