@@ -35,3 +35,4 @@ canvas.at-wall { cursor: ew-resize; }
 
 .tag { position: fixed; margin: 0; padding: 0.2rem 0.55rem; border: 1px solid var(--edge); border-radius: 0.5rem; background: rgb(10 16 34 / 0.88); font-size: 0.85rem; line-height: 1.3; white-space: nowrap; pointer-events: none; translate: -50% calc(-100% - 16px); }
 .tag small { display: block; }
+.toolbar [aria-pressed=true] { color: #ffd479; background: rgb(255 212 121 / 0.14); }

@@ -61,7 +61,7 @@ view Page() {
     <canvas
       role="img"
       aria-label="Colored beds of sand in a glass box, which a wall pushes into mountains"
-      class.at-wall={@world.is_at_wall() or @world.grip is some(:wall(_))}
+      class.at-wall={@world.is_at_wall()}
       on.mount={@screen = element}
       on.pointerdown={if event.button == 0 { @world.press(place_of(event)) }}
       on.pointermove={@world.point(place_of(event))}

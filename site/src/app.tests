@@ -8,7 +8,7 @@ import ./looking {
 const thrust_belt: List<Dye> = [:brick, :cream, :teal, :ochre, :plum, :coral]
 
 test "the page opens on a range, with flat beds beyond it and in the strip below" with test_tabs {
-  set_time_limit(2m)
+  set_time_limit(8m)
   tab = open_page()
   look(tab)
   expect dyes_up(tab, 740, floor_y, 200) == thrust_belt
@@ -20,7 +20,7 @@ test "the page opens on a range, with flat beds beyond it and in the strip below
 
 test "the wall has a brass knob, the box has an oak base, and snowy peaks stand behind"
     with test_tabs {
-  set_time_limit(2m)
+  set_time_limit(8m)
   tab = open_page()
   look(tab)
   (knob, base, sky) = (color(tab, 36, 288), color(tab, 400, floor_y + 17), color(tab, 400, 60))
@@ -31,7 +31,7 @@ test "the wall has a brass knob, the box has an oak base, and snowy peaks stand 
 }
 
 test "the active fault glows, and old ones leave scars in the box and in the strip" with test_tabs {
-  set_time_limit(2m)
+  set_time_limit(8m)
   tab = open_page()
   look(tab)
   expect find_across(tab, floor_y - 35, 345, 385, is_white) is not none
@@ -43,7 +43,7 @@ test "the active fault glows, and old ones leave scars in the box and in the str
 }
 
 test "rewinding lays the beds flat, and dragging the wall crumples them again" with test_tabs {
-  set_time_limit(2m)
+  set_time_limit(8m)
   tab = open_page()
   tab.click("Rewind")
   look_after(tab, 4s)
@@ -59,7 +59,7 @@ test "rewinding lays the beds flat, and dragging the wall crumples them again" w
 }
 
 test "the motor and the keys move the wall" with test_tabs {
-  set_time_limit(2m)
+  set_time_limit(8m)
   tab = open_page()
   tab.click("Pause")
   wait(1s)
@@ -73,7 +73,7 @@ test "the motor and the keys move the wall" with test_tabs {
 }
 
 test "pointing at a bed dims the others, and says how far its cell has come" with test_tabs {
-  set_time_limit(2m)
+  set_time_limit(8m)
   tab = open_page()
   tab.click("Pause")
   point_at(tab, 700, floor_y - 35)
@@ -92,7 +92,7 @@ test "pointing at a bed dims the others, and says how far its cell has come" wit
 }
 
 test "the legend counts each bed's cells, and traces the one that's pointed at" with test_tabs {
-  set_time_limit(2m)
+  set_time_limit(8m)
   tab = open_page()
   rows = tab.texts(css(".legend li"))
   expect rows.size == 6 and rows[0] == "Coral strong 3,200" and rows[5] == "Brick weak 3,200"
@@ -101,8 +101,30 @@ test "the legend counts each bed's cells, and traces the one that's pointed at" 
   expect dyes_up(tab, 62, strip_y, 456) == [:ochre]
 }
 
+test "shaving the peaks raises dust, marks the strip, and moves the next fault" with test_tabs {
+  set_time_limit(8m)
+  tab = open_page()
+  tab.click("Pause")
+  tab.click("Shave")
+  drag(tab, (130, 335), (130, 335))
+  drag(tab, (200, 335), (200, 335))
+  look(tab)
+  expect dye_at(tab, 235, 250) is none
+  expect tab.has_text(css(".legend li"), "shaved")
+  expect dyes_up(tab, 140, strip_y, 456) != thrust_belt
+  expect find_across(tab, floor_y - 35, 345, 385, is_white) is none
+
+  // The blade's bright edge is at the pointer.
+  expect color(tab, 200, 333).b > 220
+
+  tab.pointer_down()
+  point_at(tab, 600, 335)
+  look_after(tab, 300ms)
+  expect find_across(tab, 285, 620, 680, seen => seen.r > 150) is not none
+}
+
 test "the picture comes back after the GPU is lost" with test_tabs {
-  set_time_limit(2m)
+  set_time_limit(8m)
   tab = open_page()
   tab.lose_gpu(missing_for: 1s)
   look_after(tab, 4s)

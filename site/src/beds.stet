@@ -1,4 +1,5 @@
 // The beds that can be laid in the box, and some recipes for them.
+import shading { Rgb, srgb }
 import ./effort { Friction }
 
 pub table Kind | label: Str | friction: Friction {
@@ -43,6 +44,11 @@ pub fn bed_of_each_row(beds: [Bed]) -> List<Size> {
   var rows = List<Size>()
   for index, bed in beds { rows.grow_by(bed.thickness, index) }
   rows
+}
+
+// The color of each row.
+pub fn row_colors(beds: [Bed]) -> List<Rgb> {
+  bed_of_each_row(beds).map(bed => srgb(beds[bed].dye.hex))
 }
 
 pub table Recipe | label: Str {

@@ -8,8 +8,7 @@ test "shaved cells are counted against the beds that they came from" {
     ],
     1,
   )
-  box.shave(200, 4)
-  box.shave(201, 6)
+  box.shave(List<Size>.filled(200, 8) + [4, 6])
   for _ in 0..20 {
     _ = box.push()
     box.settle()

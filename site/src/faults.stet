@@ -37,7 +37,8 @@ pub fn find_scars(box: Sandbox) -> List<Scar> {
 fn slipped_rows(box: Sandbox, column: [Cell]) -> List<Size> {
   var rows = List<Size>()
   for y, cell in column {
-    if box.slips[cell] > 0 and 0 < y < column.size - 1 { rows.push(y) }
+    is_rubble = column.get(y + 1) != cell + sand.length
+    if box.slips[cell] > 0 and y > 0 and not is_rubble { rows.push(y) }
   }
 
   rows

@@ -1,9 +1,9 @@
 // Draws the sand, with a quad for each cell.
 import graphics as g
 import shading {
-  Quad, Rgb, Rgba, Vec2, exp, gray, mix, noise, rgb, saturate, smoothstep, srgb, vec2, white,
+  Quad, Rgb, Rgba, Vec2, exp, gray, mix, noise, rgb, saturate, smoothstep, vec2, white,
 }
-import ./beds { bed_of_each_row }
+import ./beds { row_colors }
 import ./camera { Projection }
 import ./places { column_mm }
 import ./poses { Pose }
@@ -17,7 +17,7 @@ pub data Grain { before: Pose, after: Pose, home: Vec2, color: Rgb, cover: F32 }
 // down, and the sand that's moving comes before the sand that it rides over.
 pub fn list_grains(timeline: Timeline) -> List<Grain> {
   box = timeline.box()
-  colors = bed_of_each_row(box.beds).map(bed => srgb(box.beds[bed].dye.hex))
+  colors = row_colors(box.beds)
   var moving = List<Grain>(), still = List<Grain>()
   for column in box.sand.columns {
     for y, cell in reverse column {
@@ -36,6 +36,15 @@ pub fn list_grains(timeline: Timeline) -> List<Grain> {
   }
 
   moving + still
+}
+
+// The cells that were shaved off, which are only drawn in the strip.
+pub fn list_shavings(timeline: Timeline) -> List<Grain> {
+  colors = row_colors(timeline.box().beds)
+  timeline.box().sand.shaved.map(cell => {
+    home = Pose { at: places.home(cell) }
+    Grain { before: home, after: home, home: home.at, color: colors[home_row(cell)], cover: 0 }
+  })
 }
 
 // Dims all the sand but the rows that were laid between two heights. `strength` is from 0 to 1.
@@ -95,6 +104,11 @@ pub fn Grain.color_in_strip(
   spotlight: Spotlight,
 ) -> Rgba? {
   (@color * spotlight.on(self) * (0.8 * texture(view.to_box(pixel.position_2d())))).opaque()
+}
+
+pub fn Grain.color_as_shaving(self, pixel: g.Fragment) -> Rgba? {
+  hatch = ((pixel.position_2d().x + pixel.position_2d().y) * 0.9).sin()
+  (@color * (0.03 + 0.4 * smoothstep(0.5, 0.95, hatch))).opaque()
 }
 
 // Speckles and fine laminae. They're tied to where the sand was laid, so they fold along with it.

@@ -11,7 +11,7 @@ pub view Header(world: World) {
 
   <header class="title">
     <h1>"Crumpling Sand Into Mountains"</h1>
-    <p class="hint">"Drag the brass knob to move the wall. Point at a bed to see where it lay."</p>
+    <p class="hint">{world.tool.hint}</p>
     <dl>
       <div>
         <dt>"Shortened"</dt>

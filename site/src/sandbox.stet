@@ -103,5 +103,7 @@ pub fn Sandbox.settle(edit self) {
   for _ in 0..3 { @sand.slump() }
 }
 
-// Takes away all but the lowest `keep` cells of a column, which is counted from the wall.
-pub fn Sandbox.shave(edit self, x: Size, keep: Size) { @sand.shave(x, keep) }
+// Takes away all but the lowest cells of each column. `keeps` says how many, from the wall on.
+pub fn Sandbox.shave(edit self, keeps: [Size]) {
+  for x, keep in keeps { @sand.shave(x, keep) }
+}

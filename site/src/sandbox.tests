@@ -55,13 +55,13 @@ test "shaving the peaks brings the next fault back toward the wall" {
   var box = Sandbox.new(small_beds, 1)
   _ = push_times(edit box, 40)
   reach = box.next_slip().path.size
-  for x in 0..reach { box.shave(x, 14) }
+  box.shave(List.filled(reach, 14))
   expect box.next_slip().path.size < reach / 2
 }
 
 test "the wall can push the thinnest bed all the way, even after it's shaved to the floor" {
   var box = Sandbox.new([Bed { dye: :ice, kind: :slippery, thickness: 3 }], 1)
-  for x in 0..5 { box.shave(x, 0) }
+  box.shave([0, 0, 0, 0, 0])
   _ = push_times(edit box, full_travel)
   expect not box.can_push()
 }

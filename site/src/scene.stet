@@ -5,17 +5,24 @@ import graphics as g
 import shading { Camera2d, Vec2, black }
 import ./backdrop { Backdrop }
 import ./faults { Scar, add_active_fault, find_scars }
-import ./grains { Grain, list_grains }
+import ./grains { Grain, list_grains, list_shavings }
 import ./sandbox
 import ./shapes { Stroke, draw_plates, draw_strokes }
+import ./tools { blade_plates }
 import ./world { World }
 
 // The grains and scars are only worked out again when the sand has changed.
-pub type Scene { grains: gpu.Buffer<Grain>, scars: List<Scar>, edition: Int }
+pub type Scene {
+  grains: gpu.Buffer<Grain>,
+  shavings: gpu.Buffer<Grain>,
+  scars: List<Scar>,
+  edition: Int,
+}
 
 pub fn Scene.new(world: World) -> Scene {
   Scene {
     grains: gpu.Buffer.of(list_grains(world.timeline)),
+    shavings: gpu.Buffer.of(list_shavings(world.timeline)),
     scars: find_scars(world.timeline.box()),
     edition: world.timeline.edition,
   }
@@ -37,6 +44,7 @@ pub fn Scene.draw(edit self, world: World, canvas: HTMLCanvasElement) {
     @draw_sand(edit pass, world)
     draw_plates(edit pass, rig.plates())
     draw_strokes(edit pass, @strokes(world))
+    if world.blade() is some(edge) { draw_plates(edit pass, blade_plates(edge, rig.view)) }
   })
 }
 
@@ -55,6 +63,12 @@ fn Scene.draw_sand(self, edit pass: g.RenderPass, world: World) {
     grain => grain.quad_in_strip(strip),
     (pixel, grain) => grain.color_in_strip(pixel, strip, spotlight),
   )
+  pass.draw_quads(
+    @shavings,
+    :alpha,
+    grain => grain.quad_in_strip(strip),
+    (pixel, grain) => grain.color_as_shaving(pixel),
+  )
 }
 
 fn Scene.strokes(self, world: World) -> List<Stroke> {
@@ -63,6 +77,7 @@ fn Scene.strokes(self, world: World) -> List<Stroke> {
   for scar in @scars { scar.add_to(edit all, world.timeline, box, strip) }
   add_active_fault(edit all, world.timeline, box, world.time)
   world.rig().add_markings(edit all)
+  world.dust.add_to(edit all, box)
   if world.trace() is some(trace) {
     trace.add_threads(edit all, world.timeline, world.camera, world.time)
   }

@@ -1,6 +1,7 @@
 // The box after each push so far. The wall glides between those, and can go back through them.
 import shading { Vec2 }
 import ./census { Tally, tally_all }
+import ./erosion { cut_by_wind }
 import ./poses { Poses }
 import ./sand { Cell }
 import ./sandbox { Sandbox, full_travel }
@@ -18,6 +19,7 @@ pub type Timeline {
   pub readonly after: Frozen<Poses>,
   pub readonly tallies: List<Tally>,
   pub readonly edition: Int = 0,
+  pub is_windy: Bool = false,
   upcoming: Slip? = none,
 }
 
@@ -57,25 +59,38 @@ pub fn Timeline.move_to(edit self, goal: F32) {
   pushes = @pushes()
   while F32(@pushes()) < @travel { @push() }
   while F32(@pushes() - 1) >= @travel { _ = @stages.pop() }
-  if @pushes() != pushes { @catch_up(pushes) }
+  if @pushes() != pushes {
+    @before = if @pushes() == pushes + 1 { @after } else { @poses_at(max(@pushes() - 1, 0)) }
+    @refresh()
+  }
+
   if @is_between_pushes() and @upcoming is none and @box().can_push() {
     @upcoming = @box().next_slip()
   }
 }
 
-// Works out the poses again, since there were only this many pushes when that was last done.
-fn Timeline.catch_up(edit self, pushes: Int) {
-  @before = if @pushes() == pushes + 1 { @after } else { @poses_at(max(@pushes() - 1, 0)) }
+// Shaves the latest stage, so going back past that brings the sand back.
+pub fn Timeline.shave(edit self, keeps: [Size]) {
+  var box = copy @box()
+  box.shave(keeps)
+  if box.sand.shaved.size == @box().sand.shaved.size { return }
+  @stages[@pushes()] = Frozen.of(Stage { box, slip: @stages[@pushes()].slip })
+  @refresh()
+}
+
+// Works out again all that depends on the latest stage.
+fn Timeline.refresh(edit self) {
   @after = @poses_at(@pushes())
   @tallies = tally_all(@box())
-  @edition += 1
   @upcoming = none
+  @edition += 1
 }
 
 fn Timeline.push(edit self) {
   var box = copy @box()
   slip = box.push()
   box.settle()
+  if @is_windy { box.shave(cut_by_wind(box.sand)) }
   @stages.push(Frozen.of(Stage { box, slip }))
 }
 

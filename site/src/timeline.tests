@@ -36,3 +36,13 @@ test "between pushes, the active slip is the one that the next push makes" {
   timeline.move_to(7.5)
   expect foretold is not none and timeline.active_slip() == foretold
 }
+
+test "going back past a shave brings its cells back" {
+  var timeline = start()
+  timeline.move_to(5)
+  timeline.shave([2, 2])
+  timeline.move_to(6)
+  expect timeline.tallies[0].shaved > 10
+  timeline.move_to(4)
+  expect timeline.tallies[0] == Tally { in_box: 2880, shaved: 0 }
+}

@@ -2,15 +2,19 @@
 import icons { Icon }
 import widgets/shortcuts { Command }
 import ./sandbox { full_travel }
+import ./tools { Tool }
 import ./world { World }
 
-pub type Order = toggle_motor | rewind | push | pull
+pub type Order = toggle_motor | rewind | push | pull | pick(Tool) | toggle_wind
 
 pub const commands: List<Command<Order>> = [
   Command { id: :toggle_motor, label: "Start or stop the motor", keys: "p" },
   Command { id: :rewind, label: "Rewind", keys: "r" },
   Command { id: :push, label: "Push the wall in a little", keys: "right" },
   Command { id: :pull, label: "Pull the wall back a little", keys: "left" },
+  Command { id: :pick(:trace), label: "Trace", keys: "1" },
+  Command { id: :pick(:shave), label: "Shave", keys: "2" },
+  Command { id: :toggle_wind, label: "Start or stop the wind", keys: "w" },
 ]
 
 pub fn obey(edit world: World, order: Order) {
@@ -19,6 +23,8 @@ pub fn obey(edit world: World, order: Order) {
     :rewind => world.rewind()
     :push => world.nudge(1)
     :pull => world.nudge(-1)
+    :pick(tool) => world.tool = tool
+    :toggle_wind => world.toggle_wind()
   }
 }
 
@@ -49,6 +55,34 @@ pub view Toolbar(edit world: World) {
         } else {
           <Icon name={icons.play}/><span>"Push"</span>
         }
+      </button>
+    </div>
+    <div role="group" aria-label="Tool">
+      for index, tool in Tool.all key tool {
+        <button
+          class="ghost"
+          aria-pressed={@world.tool == tool}
+          data-tip={tool.hint}
+          data-tip-keys="{index + 1}"
+          on.click={@world.tool = tool}
+        >
+          match tool {
+            :trace => <Icon name={icons.spline}/>
+            :shave => <Icon name={icons.slice}/>
+          }
+          <span>{tool.label}</span>
+        </button>
+      }
+    </div>
+    <div role="group" aria-label="Experiment">
+      <button
+        class="ghost"
+        aria-pressed={@world.timeline.is_windy}
+        data-tip="Shave the highest peaks a little at each push"
+        data-tip-keys="W"
+        on.click={@world.toggle_wind()}
+      >
+        <Icon name={icons.wind}/><span>"Wind"</span>
       </button>
     </div>
   </footer>

@@ -1,27 +1,34 @@
 // Everything that changes as the page runs. Nothing here is on the GPU, so it all outlasts one.
-import shading { Vec2 }
-import ./beds { Bed }
+import shading { Vec2, vec2 }
+import ./beds { Bed, row_colors }
 import ./camera { Camera }
 import ./drive { Drive }
+import ./dust { Dust }
+import ./erosion { cut_by_blade, surface_under }
 import ./grains { Spotlight }
 import ./places { column_mm }
+import ./poses { Poses }
 import ./rig { Rig }
+import ./sand { home_row }
 import ./sandbox { Sandbox }
 import ./timeline { Timeline }
+import ./tools { Tool }
 import ./tracing { Trace, trace_at }
 
 // What a pressed pointer is doing. The wall's face stays `offset` pixels to its right.
-pub type Grip = wall(offset: F32)
+pub type Grip = wall(offset: F32) | blade
 
 // `pointer` is in pixels.
 pub type World {
   pub readonly timeline: Timeline,
   pub readonly camera: Camera = Camera.new(),
   pub readonly drive: Drive = :motor,
+  pub tool: Tool = :trace,
   pub readonly pointer: Vec2? = none,
   pub readonly grip: Grip? = none,
   pub readonly spotlight: Spotlight = Spotlight {},
   singled_out: Size? = none,
+  pub readonly dust: Dust = Dust.new(),
   pub readonly time: F32 = 0,
 }
 
@@ -48,6 +55,8 @@ pub fn World.toggle_motor(edit self) {
   if @drive is :motor { @nudge(0) } else { @drive = :motor }
 }
 
+pub fn World.toggle_wind(edit self) { @timeline.is_windy = not @timeline.is_windy }
+
 pub fn World.rewind(edit self) { @drive = :rewind }
 
 // Stops the wall this many columns on from the end of the push that it's making.
@@ -62,23 +71,57 @@ pub fn World.point(edit self, at: Vec2?) { @pointer = at }
 
 pub fn World.press(edit self, at: Vec2) {
   @pointer = at
-  if @is_at_wall() { @grip = :wall(@rig().face() - at.x) }
+  if @is_at_wall() {
+    @grip = :wall(@rig().face() - at.x)
+  } else if @blade() is not none {
+    @grip = :blade
+  }
 }
 
 pub fn World.release(edit self) {
-  @use_grip()
+  @pull_wall()
   @grip = none
 }
 
-pub fn World.is_at_wall(self) -> Bool { @pointer is some(at) and @rig().is_on_wall(at) }
+pub fn World.is_at_wall(self) -> Bool {
+  @grip is some(:wall(_)) or (@grip is none and @pointer is some(at) and @rig().is_on_wall(at))
+}
 
-fn World.use_grip(edit self) {
-  at = @pointer else return
-  match @grip else return {
-    :wall(offset) => {
-      face = @camera.on_box().to_box(at + shading.vec2(offset, 0)).x
-      @drive = :hand((face / column_mm).round().to_int_clamped(0, sandbox.full_travel))
-    }
+fn World.pull_wall(edit self) {
+  (some(at), some(:wall(offset))) = (@pointer, @grip) else return
+  face = @camera.on_box().to_box(at + vec2(offset, 0)).x
+  @drive = :hand((face / column_mm).round().to_int_clamped(0, sandbox.full_travel))
+}
+
+// ## Shaving
+
+// In cells a second.
+const blade_speed: F32 = 170
+
+// The middle of the blade's edge, if it's in use. It rests on sand that it hasn't cut yet.
+pub fn World.blade(self) -> Vec2? {
+  (at, view) = (try @pointer, @camera.on_box())
+  if @tool is not :shave or @is_at_wall() or (@grip is none and at.y > view.origin.y) {
+    return none
+  }
+
+  place = view.to_box(at)
+  view.to_window(vec2(place.x, max(place.y, F32(surface_under(@timeline.box().sand, place)))))
+}
+
+fn World.use_blade(edit self, seconds: F32) {
+  (some(at), some(:blade)) = (@pointer, @grip) else return
+  bite = (blade_speed * seconds).ceil().to_int_clamped(0, 999)
+  @timeline.shave(cut_by_blade(@timeline.box().sand, @camera.on_box().to_box(at), bite))
+}
+
+// Turns all but the first `known` shaved cells to dust, at the places that they had in `poses`.
+fn World.raise_dust(edit self, known: Size, poses: Poses) {
+  box = @timeline.box()
+  if box.sand.shaved.size <= known { return }
+  colors = row_colors(box.beds)
+  for cell in box.sand.shaved[known..] {
+    if poses[cell] is some(pose) { @dust.raise(pose.at, colors[home_row(cell)], cell) }
   }
 }
 
@@ -88,7 +131,10 @@ fn World.use_grip(edit self) {
 pub fn World.single_out(edit self, bed: Size?) { @singled_out = bed }
 
 pub fn World.trace(self) -> Trace? {
-  if @grip is none and @pointer is some(at) and trace_at(@timeline, @camera, at) is some(found) {
+  if @tool is :trace
+      and @grip is none
+      and @pointer is some(at)
+      and trace_at(@timeline, @camera, at) is some(found) {
     return found
   }
 
@@ -99,9 +145,14 @@ pub fn World.trace(self) -> Trace? {
 
 pub fn World.step(edit self, seconds: F32) {
   @time += seconds
-  @use_grip()
+  (shaved, poses) = (@timeline.box().sand.shaved.size, copy @timeline.after)
+  @pull_wall()
+  @use_blade(seconds)
   @timeline.move_to(@drive.advance(@timeline.travel, seconds))
   if @timeline.travel == F32(@drive.goal()) { @drive = :hand(@drive.goal()) }
+
+  @raise_dust(shaved, poses)
+  @dust.step(seconds, @time)
   @aim_camera(seconds)
   @spotlight.follow(@trace().map(trace => trace.rows(@timeline)), seconds)
 }

@@ -1,5 +1,3 @@
-import shading { vec2 }
-
 const two_beds = [
   Bed { dye: :brick, kind: :weak, thickness: 10 },
   Bed { dye: :teal, kind: :strong, thickness: 10 },
@@ -52,4 +50,26 @@ test "a press on the sand doesn't move the wall" {
   world.point(vec2(900, 400))
   run_for(edit world, 1)
   expect world.timeline.travel == 10
+}
+
+test "the blade only cuts while it's pressed" {
+  var world = still_world(0)
+  world.tool = :shave
+  at = world.camera.on_box().to_window(places.middle(100, 15))
+  world.point(at)
+  run_for(edit world, 1)
+  expect world.timeline.box().sand.shaved.is_empty()
+
+  // It takes 5 cells from each of 15 columns, and 2 from the column on each side.
+  world.press(at)
+  run_for(edit world, 1)
+  expect world.timeline.tallies.map(tally => tally.shaved) == [0, 79]
+}
+
+test "the wind keeps a range lower" {
+  var calm = World.new(two_beds), windy = World.new(two_beds)
+  windy.toggle_wind()
+  run_for(edit calm, 30)
+  run_for(edit windy, 30)
+  expect windy.timeline.box().sand.peak() < calm.timeline.box().sand.peak() - 5
 }

@@ -1,0 +1,18 @@
+test "the blade cuts a flat notch with sloping sides, a bite at a time" {
+  (sand, blade) = (Sand.new(20), places.middle(100, 12))
+  expect cut_by_blade(sand, blade, 99)[106..111] == [12, 12, 15, 18, 20]
+  expect cut_by_blade(sand, blade, 2)[90..95] == [20, 20, 20, 18, 18]
+}
+
+test "the blade takes nothing from the air, and never bares the floor" {
+  sand = Sand.new(20)
+  expect cut_by_blade(sand, places.middle(100, 20), 99).all(keep => keep == 20)
+  expect cut_by_blade(sand, places.middle(100, -40), 99).min() == 3
+}
+
+test "the wind wears a peak, and leaves the plain alone" {
+  var sand = Sand.new(10)
+  sand.slide([0])
+  sand.slide([0])
+  expect cut_by_wind(sand)[..3] == [29, 10, 10]
+}
