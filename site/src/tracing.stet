@@ -2,6 +2,7 @@
 import shading { Vec2, fract, smoothstep, vec2, white }
 import ./beds { bed_of_each_row, first_row }
 import ./camera { Camera }
+import ./panels { panel_at }
 import ./places
 import ./sand { Cell, cell_from, home_row }
 import ./shapes { Stroke, add_line, add_ring, dot }
@@ -12,24 +13,10 @@ pub data Trace { bed: Size, cell: Cell? = none }
 
 // Traces the cell at a pixel, in the box or in the strip.
 pub fn trace_at(timeline: Timeline, camera: Camera, pixel: Vec2) -> Trace? {
-  cell = try (cell_in_box(timeline, camera.on_box().to_box(pixel))
-    else cell_in_strip(timeline, camera.on_strip().to_box(pixel)))
+  panel = panel_at(camera, pixel)
+  (column, row) = places.column_and_row(panel.view(camera).to_box(pixel))
+  cell = try panel.cell_at(timeline.box().sand, column, row)
   Trace { bed: bed_of_each_row(timeline.box().beds)[home_row(cell)], cell }
-}
-
-fn cell_in_box(timeline: Timeline, place: Vec2) -> Cell? {
-  (column, row) = places.column_and_row(place)
-  sand = timeline.box().sand
-  (try sand.columns.get(column - sand.wall())).get(row)
-}
-
-fn cell_in_strip(timeline: Timeline, place: Vec2) -> Cell? {
-  (column, row) = places.column_and_row(place)
-  if 0 <= column < sand.length and 0 <= row < timeline.box().sand.depth {
-    cell_from(column, row)
-  } else {
-    none
-  }
 }
 
 // The heights between which the bed was laid.

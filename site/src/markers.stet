@@ -1,0 +1,104 @@
+// Paint on the sand, and how far apart the faults have torn it.
+import graph { UnionFind }
+import shading { Vec2 }
+import ./poses { Poses }
+import ./sand { Cell }
+
+pub table Paint | hex: u32 | css: Literal {
+  magenta       | 0xff2bd6 | "#ff2bd6"
+  cyan          | 0x2ef2ff | "#2ef2ff"
+  lime          | 0xb6ff3c | "#b6ff3c"
+  blue          | 0x4a6bff | "#4a6bff"
+}
+
+// A bond joins two cells that touched when they were painted. It gives their positions in `cells`.
+pub type Marker {
+  pub readonly paint: Paint,
+  pub readonly cells: List<Cell> = [],
+  positions: Map<Cell, Size> = Map(),
+  bonds: List<(Size, Size)> = [],
+}
+
+pub fn Marker.new(paint: Paint) -> Marker { Marker { paint } }
+
+// Paints a cell, which is touching those neighbors.
+pub fn Marker.add(edit self, cell: Cell, neighbors: [Cell]) {
+  if @positions.has(cell) { return }
+  for neighbor in neighbors {
+    if @positions.get(neighbor) is some(position) { @bonds.push((position, @cells.size)) }
+  }
+
+  @positions[cell] = @cells.size
+  @cells.push(cell)
+}
+
+// The torn ends of two pieces, and the millimeters between them.
+pub data Tear { from: Cell, to: Cell, width: F32 }
+
+pub data Survey { paint: Paint, pieces: Size, tears: List<Tear> }
+
+// A fold can stretch a bond to this many millimeters, so only a longer one has broken.
+const longest_bond: F32 = 8
+
+// Anything with fewer cells than this is a crumb and not a piece.
+const smallest_piece = 8
+
+pub fn Marker.survey(self, poses: Poses) -> Survey {
+  places = @cells.map(cell => poses[cell]?.at)
+  pieces = @find_pieces(places)
+  anchors = @find_anchors(pieces)
+
+  // The tear between two pieces is the shortest of the bonds that joined them.
+  var tears = Map<(Size, Size), Tear>()
+  for (a, b) in @bonds {
+    (some(from), some(to)) = (anchors[a], anchors[b]) else continue
+    (some(first), some(second)) = (pieces[from], pieces[to]) else continue
+    if first == second { continue }
+    tear = Tear {
+      from: @cells[from],
+      to: @cells[to],
+      width: distance(places[from], places[to]) else continue,
+    }
+
+    edit shortest = tears.get_or_insert((min(first, second), max(first, second)), tear)
+    if tear.width < shortest.width { shortest = tear }
+  }
+
+  Survey {
+    paint: @paint,
+    pieces: Set.of(pieces.filter_map(piece => piece)).size,
+    tears: tears.values(),
+  }
+}
+
+fn distance(from: Vec2?, to: Vec2?) -> F32? { ((try to) - (try from)).length() }
+
+// Numbers the piece that each cell is in. A crumb or a shaved cell has none.
+fn Marker.find_pieces(self, places: [Vec2?]) -> List<Size?> {
+  var groups = UnionFind.new()
+  for (a, b) in @bonds {
+    if distance(places[a], places[b]) is some(span) and span <= longest_bond {
+      _ = groups.union(a, b)
+    }
+  }
+
+  labels = groups.labels(@cells.size)
+  var sizes = List.filled(@cells.size, 0)
+  for label in labels { sizes[label] += 1 }
+  labels.map(label => if sizes[label] >= smallest_piece { some(label) } else { none })
+}
+
+// A fault grinds off crumbs, which may be all that joined two pieces. So a crumb stands in for a
+// cell of a piece that it was painted near, which is its anchor. Any other cell is its own.
+fn Marker.find_anchors(self, pieces: [Size?]) -> List<Size?> {
+  var anchors = List<Size?>.filled_by(pieces.size, k => pieces[k].map(_ => k))
+  for _ in 0..4 {
+    known = copy anchors
+    for (a, b) in @bonds {
+      anchors[a] = anchors[a] else known[b]
+      anchors[b] = anchors[b] else known[a]
+    }
+  }
+
+  anchors
+}
