@@ -7,7 +7,7 @@ import widgets/shortcuts
 import widgets/tooltips
 import ./beds { Recipe }
 import ./legend { Legend }
-import ./readout { Header, StripCaption, TraceTag }
+import ./readout { Header, MarkerTags, StripCaption, TraceTag }
 import ./scene { Scene }
 import ./toolbar { Toolbar, commands, obey }
 import ./world { World }
@@ -75,6 +75,7 @@ view Page() {
     } else {
       <StripCaption world={@world}/>
       <Legend world={edit @world}/>
+      <MarkerTags world={@world}/>
       <TraceTag world={@world}/>
       <Toolbar world={edit @world}/>
     }

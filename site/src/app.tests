@@ -1,8 +1,8 @@
 import test_tabs { css, open_tab, wait }
 import ./beds { Dye }
 import ./looking {
-  color, drag, dye_at, dyes_up, find_across, is_dark, is_white, floor_y, look, look_after,
-  open_page, point_at, strip_y,
+  color, drag, dye_at, dyes_up, find_across, is_dark, is_magenta, is_white, floor_y, look,
+  look_after, open_page, point_at, strip_y,
 }
 
 const thrust_belt: List<Dye> = [:brick, :cream, :teal, :ochre, :plum, :coral]
@@ -34,7 +34,7 @@ test "the active fault glows, and old ones leave scars in the box and in the str
   set_time_limit(8m)
   tab = open_page()
   look(tab)
-  expect find_across(tab, floor_y - 35, 345, 385, is_white) is not none
+  expect find_across(tab, floor_y - 70, 385, 405, is_white) is not none
 
   // These rows run through the cream bed, which has nothing else dark in it.
   expect find_across(tab, floor_y - 20, 205, 230, is_dark) is not none
@@ -78,7 +78,7 @@ test "pointing at a bed dims the others, and says how far its cell has come" wit
   tab.click("Pause")
   point_at(tab, 700, floor_y - 35)
   look_after(tab, 1s)
-  expect tab.texts(css(".tag")) == ["Teal, a weak bed This cell hasn't moved"]
+  expect tab.texts(css(".trace")) == ["Teal, a weak bed This cell hasn't moved"]
   expect dyes_up(tab, 768, floor_y, 300) == [:teal]
   expect dyes_up(tab, 62, strip_y, 456) == [:teal]
 
@@ -88,7 +88,7 @@ test "pointing at a bed dims the others, and says how far its cell has come" wit
   // The sand at the wall has come as far as the wall has.
   point_at(tab, 64, floor_y - 60)
   wait(200ms)
-  expect tab.has_text(css(".tag"), "Carried 22.8 cm")
+  expect tab.has_text(css(".trace"), "Carried 22.8 cm")
 }
 
 test "the legend counts each bed's cells, and traces the one that's pointed at" with test_tabs {
@@ -112,7 +112,7 @@ test "shaving the peaks raises dust, marks the strip, and moves the next fault" 
   expect dye_at(tab, 235, 250) is none
   expect tab.has_text(css(".legend li"), "shaved")
   expect dyes_up(tab, 140, strip_y, 456) != thrust_belt
-  expect find_across(tab, floor_y - 35, 345, 385, is_white) is none
+  expect find_across(tab, floor_y - 70, 385, 405, is_white) is none
 
   // The blade's bright edge is at the pointer.
   expect color(tab, 200, 333).b > 220
@@ -121,6 +121,28 @@ test "shaving the peaks raises dust, marks the strip, and moves the next fault" 
   point_at(tab, 600, 335)
   look_after(tab, 300ms)
   expect find_across(tab, 285, 620, 680, seen => seen.r > 150) is not none
+}
+
+test "a painted marker shows in both panels, and says how far it's torn" with test_tabs {
+  set_time_limit(8m)
+  tab = open_page()
+  tab.click("Rewind")
+  wait(4s)
+  tab.click("Wipe")
+  tab.click("Paint")
+  drag(tab, (135, 320), (135, floor_y))
+  look(tab)
+  expect is_magenta(color(tab, 135, floor_y - 10)) and is_magenta(color(tab, 135, strip_y - 50))
+  expect not is_magenta(color(tab, 451, floor_y - 10)) and tab.count(css(".marker")) == 0
+
+  // Eight pushes up a ramp carry its top 24 mm along and 16 mm up. Its nearest cell is then a
+  // column less than that away, and 21 by 16 mm is 26 mm.
+  tab.set_gpu_drawing(false)
+  for _ in 0..8 { tab.press("right") }
+  look_after(tab, 3s)
+  expect tab.texts(css(".marker")) == ["Torn 2.6 cm apart 2 pieces"]
+  expect is_magenta(color(tab, 119, floor_y - 10)) and not is_magenta(color(tab, 119, floor_y - 55))
+  expect is_magenta(color(tab, 137, floor_y - 55))
 }
 
 test "the picture comes back after the GPU is lost" with test_tabs {

@@ -3,11 +3,9 @@ import graphics as g
 import shading {
   Quad, Rgb, Rgba, Vec2, exp, gray, mix, noise, rgb, saturate, smoothstep, vec2, white,
 }
-import ./beds { row_colors }
 import ./camera { Projection }
 import ./places { column_mm }
 import ./poses { Pose }
-import ./sand { home_row }
 import ./timeline { Timeline }
 
 // `cover` is how many cells lie on this one.
@@ -15,9 +13,8 @@ pub data Grain { before: Pose, after: Pose, home: Vec2, color: Rgb, cover: F32 }
 
 // A grain's skirt has to be covered by whatever is under it. So each column is listed from the top
 // down, and the sand that's moving comes before the sand that it rides over.
-pub fn list_grains(timeline: Timeline) -> List<Grain> {
+pub fn list_grains(timeline: Timeline, colors: [Rgb]) -> List<Grain> {
   box = timeline.box()
-  colors = row_colors(box.beds)
   var moving = List<Grain>(), still = List<Grain>()
   for column in box.sand.columns {
     for y, cell in reverse column {
@@ -27,7 +24,7 @@ pub fn list_grains(timeline: Timeline) -> List<Grain> {
         before,
         after,
         home: places.home(cell),
-        color: colors[home_row(cell)],
+        color: colors[cell],
         cover: F32(column.size - 1 - y),
       }
 
@@ -39,11 +36,10 @@ pub fn list_grains(timeline: Timeline) -> List<Grain> {
 }
 
 // The cells that were shaved off, which are only drawn in the strip.
-pub fn list_shavings(timeline: Timeline) -> List<Grain> {
-  colors = row_colors(timeline.box().beds)
+pub fn list_shavings(timeline: Timeline, colors: [Rgb]) -> List<Grain> {
   timeline.box().sand.shaved.map(cell => {
     home = Pose { at: places.home(cell) }
-    Grain { before: home, after: home, home: home.at, color: colors[home_row(cell)], cover: 0 }
+    Grain { before: home, after: home, home: home.at, color: colors[cell], cover: 0 }
   })
 }
 

@@ -73,6 +73,7 @@ pub fn find_across(
 }
 
 pub fn is_white(seen: TestColor) -> Bool { seen.r > 235 and seen.g > 235 and seen.b > 215 }
+pub fn is_magenta(seen: TestColor) -> Bool { seen.r > 190 and seen.g < 80 and seen.b > 150 }
 pub fn is_dark(seen: TestColor) -> Bool { seen.r < 130 and seen.g < 130 and seen.b < 130 }
 
 pub fn point_at(tab: BrowserTab, x: Int, y: Int) { tab.point_at(css("canvas"), F64(x), F64(y)) }

@@ -21,15 +21,16 @@ pub type Marker {
 
 pub fn Marker.new(paint: Paint) -> Marker { Marker { paint } }
 
-// Paints a cell, which is touching those neighbors.
-pub fn Marker.add(edit self, cell: Cell, neighbors: [Cell]) {
-  if @positions.has(cell) { return }
+// Paints a cell, which is touching those neighbors. Returns false if it was painted already.
+pub fn Marker.add(edit self, cell: Cell, neighbors: [Cell]) -> Bool {
+  if @positions.has(cell) { return false }
   for neighbor in neighbors {
     if @positions.get(neighbor) is some(position) { @bonds.push((position, @cells.size)) }
   }
 
   @positions[cell] = @cells.size
   @cells.push(cell)
+  true
 }
 
 // The torn ends of two pieces, and the millimeters between them.
@@ -41,7 +42,7 @@ pub data Survey { paint: Paint, pieces: Size, tears: List<Tear> }
 const longest_bond: F32 = 8
 
 // Anything with fewer cells than this is a crumb and not a piece.
-const smallest_piece = 8
+const smallest_piece = 10
 
 pub fn Marker.survey(self, poses: Poses) -> Survey {
   places = @cells.map(cell => poses[cell]?.at)

@@ -3,7 +3,7 @@ import ./poses { Pose }
 // Surveys a line of 21 painted cells, which now lie at these distances along the floor.
 fn survey_line(place: fn(Int) -> Int) -> Survey {
   var marker = Marker.new(:lime)
-  for cell in 0..21 { marker.add(cell, [max(cell - 1, 0)]) }
+  for cell in 0..21 { _ = marker.add(cell, [max(cell - 1, 0)]) }
   marker.survey(Poses.filled_by(21, cell => Pose { at: shading.vec2(F32(place(cell)), 0) }))
 }
 

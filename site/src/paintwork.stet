@@ -5,7 +5,7 @@ import ./camera { Projection }
 import ./markers { Marker, Paint, Survey }
 import ./panels { Panel }
 import ./places
-import ./sand { home_row }
+import ./sand { Sand, home_row }
 import ./shapes { Stroke, add_line, dot }
 import ./timeline { Timeline }
 
@@ -18,6 +18,7 @@ pub type Paintwork {
   pub readonly markers: List<Marker> = [],
   pub readonly surveys: List<Survey> = [],
   pub readonly edition: Int = 0,
+  is_wet: Bool = false,
   surveyed: (Int, Int) = (0, 0),
 }
 
@@ -26,45 +27,46 @@ pub fn Paintwork.new() -> Paintwork { Paintwork {} }
 // The paints are used in turn, and using one again wipes off its old marker.
 pub fn Paintwork.next_paint(self) -> Paint {
   latest = @markers.last() else return Paint.all[0]
+  if @is_wet { return latest.paint }
   Paint.all[(Int(latest.paint) + 1) % Paint.all.size]
 }
 
-pub fn Paintwork.start_marker(edit self) {
-  paint = @next_paint()
-  @markers.retain(marker => marker.paint != paint)
-  @markers.push(Marker.new(paint))
-  @edition += 1
+// The marker that's being painted. A stroke only starts one when it meets some sand.
+fn Paintwork.wet_marker(edit self) -> edit Marker {
+  if not @is_wet {
+    paint = @next_paint()
+    @markers.retain(marker => marker.paint != paint)
+    @markers.push(Marker.new(paint))
+    @is_wet = true
+  }
+
+  @markers[@markers.size - 1]
 }
+
+pub fn Paintwork.lift_brush(edit self) { @is_wet = false }
 
 pub fn Paintwork.wipe(edit self) {
   @markers.clear()
+  @lift_brush()
   @edition += 1
 }
 
-// Adds a line to the newest marker. Its ends are in millimeters.
-pub fn Paintwork.brush(edit self, timeline: Timeline, panel: Panel, from: Vec2, to: Vec2) {
-  edit marker = @markers.last() else return
-  painted = marker.cells.size
+// Paints a line, whose ends are in millimeters. It's all one marker until the brush is lifted.
+pub fn Paintwork.brush(edit self, sand: Sand, panel: Panel, from: Vec2, to: Vec2) {
   dabs = ((to - from).length() / 2).to_int_clamped(0, 999) + 1
-  for k in 0..=dabs {
-    dab(edit marker, timeline, panel, from.mix(to, F32(k) / F32(dabs)))
-  }
-
-  if marker.cells.size > painted { @edition += 1 }
+  for k in 0..=dabs { @dab(sand, panel, from.mix(to, F32(k) / F32(dabs))) }
 }
 
-fn dab(edit marker: Marker, timeline: Timeline, panel: Panel, center: Vec2) {
+fn Paintwork.dab(edit self, sand: Sand, panel: Panel, center: Vec2) {
   (left, bottom) = places.column_and_row(center - brush_radius)
   (right, top) = places.column_and_row(center + brush_radius)
-  sand = timeline.box().sand
   for x in left..=right {
     for y in bottom..=top {
       if (places.middle(x, y) - center).length() > brush_radius { continue }
+      cell = panel.cell_at(sand, x, y) else continue
       beside = [(x - 1, y), (x + 1, y), (x, y - 1), (x, y + 1)]
-      marker.add(
-        panel.cell_at(sand, x, y) else continue,
-        beside.filter_map(((column, row)) => panel.cell_at(sand, column, row)),
-      )
+      neighbors = beside.filter_map(((column, row)) => panel.cell_at(sand, column, row))
+      if @wet_marker().add(cell, neighbors) { @edition += 1 }
     }
   }
 }

@@ -6,8 +6,8 @@ import ./sandbox { Sandbox }
 fn with_stripe(x: F32) -> (Timeline, Paintwork) {
   timeline = Timeline.new(Sandbox.new(Recipe.thrust_belt.beds(), 1))
   var paintwork = Paintwork.new()
-  paintwork.start_marker()
-  paintwork.brush(timeline, :box, vec2(x, 0), vec2(x, 70))
+  paintwork.brush(timeline.box().sand, :box, vec2(x, 0), vec2(x, 70))
+  paintwork.lift_brush()
   (timeline, paintwork)
 }
 
@@ -41,9 +41,12 @@ test "a marker that's shaved away has no pieces" {
   expect survey_at(edit timeline, edit paintwork, 0).pieces == 0
 }
 
-test "a fifth marker replaces the first" {
-  var (_, paintwork) = with_stripe(105)
-  for _ in 0..4 { paintwork.start_marker() }
+test "a fifth marker replaces the first, but a stroke in the air doesn't count" {
+  var (timeline, paintwork) = with_stripe(105)
+  for y in [F32(10), 20, 500, 30, 40] {
+    paintwork.brush(timeline.box().sand, :box, vec2(300, y), vec2(300, y))
+    paintwork.lift_brush()
+  }
+
   expect paintwork.markers.map(marker => marker.paint) == [:cyan, :lime, :blue, :magenta]
-  expect paintwork.markers.all(marker => marker.cells.is_empty())
 }

@@ -18,6 +18,10 @@ pub fn Panel.view(self, camera: Camera) -> Projection {
 pub fn Panel.cell_at(self, sand: Sand, column: Int, row: Int) -> Cell? {
   match self {
     :box => (try sand.columns.get(column - sand.wall())).get(row)
-    :strip => if 0 <= column < length and 0 <= row < sand.depth { cell_from(column, row) } else { none }
+    :strip => if 0 <= column < length and 0 <= row < sand.depth {
+      cell_from(column, row)
+    } else {
+      none
+    }
   }
 }

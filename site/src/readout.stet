@@ -1,5 +1,7 @@
 // The words and figures that are laid over the picture.
-import shading { Vec2 }
+import shading { Vec2, vec2 }
+import ./erosion { surface_under }
+import ./markers { Paint }
 import ./places { box_mm, column_mm }
 import ./world { World }
 
@@ -23,7 +25,7 @@ pub view Header(world: World) {
 }
 
 pub view StripCaption(world: World) {
-  live corner = world.camera.on_strip().to_window(shading.vec2(0, world.camera.depth))
+  live corner = world.camera.on_strip().to_window(vec2(0, world.camera.depth))
 
   <p class="caption" style.left="{@corner.x.round()}px" style.top="{@corner.y.round()}px">
     "Where it all lay"
@@ -37,7 +39,7 @@ pub view TraceTag(world: World) {
   cell = trace.cell else return
   bed = world.timeline.box().beds[trace.bed]
 
-  <Tag at={at} window={world.camera.window}>
+  <Tag at={at} window={world.camera.window} class="trace">
     "{bed.dye.label}, a {bed.kind.name} bed "
     <small>{journey(places.home(cell), world.timeline.place_of(cell))}</small>
   </Tag>
@@ -49,8 +51,44 @@ fn journey(home: Vec2, now: Vec2?) -> Text {
   "Carried {in_cm(moved.x.abs())}, and {if moved.y < 0 { "lowered" } else { "raised" }} {in_cm(moved.y.abs())}"
 }
 
-expect journey(shading.vec2(10, 30), shading.vec2(133, 25)) == "Carried 12.3 cm, and lowered 0.5 cm"
-expect journey(shading.vec2(10, 30), none) == "This cell was shaved off"
+expect journey(vec2(10, 30), vec2(133, 25)) == "Carried 12.3 cm, and lowered 0.5 cm"
+expect journey(vec2(10, 30), none) == "This cell was shaved off"
+
+data MarkerLabel { key paint: Paint, at: Vec2, width: F32, pieces: Size }
+
+// Each torn marker has a label above the sand that's over its widest tear, or above another label
+// that's there already.
+fn marker_labels(world: World) -> List<MarkerLabel> {
+  var labels = List<MarkerLabel>()
+  for survey in world.paintwork.surveys {
+    tear = survey.tears.max_by(tear => tear.width) else continue
+    (some(from), some(to)) =
+      (world.timeline.place_of(tear.from), world.timeline.place_of(tear.to)) else continue
+    middle = from.mix(to, 0.5)
+    var at = world.camera.on_box()
+      .to_window(vec2(middle.x, F32(surface_under(world.timeline.box().sand, middle))))
+    for other in labels {
+      if (other.at.x - at.x).abs() < 135 { at.y = min(at.y, other.at.y - 46) }
+    }
+
+    labels.push(MarkerLabel { paint: survey.paint, at, width: tear.width, pieces: survey.pieces })
+  }
+
+  labels
+}
+
+pub view MarkerTags(world: World) {
+  for label in marker_labels(world) {
+    <Tag
+      at={label.at}
+      window={world.camera.window}
+      class="marker"
+      style.border-color={label.paint.css}
+    >
+      "Torn {in_cm(label.width)} apart " <small>{label.pieces.with_noun("piece", "pieces")}</small>
+    </Tag>
+  }
+}
 
 // A label above a pixel. It keeps clear of the window's sides.
 view Tag(at: Vec2, window: Vec2, children: view(), ...p) {

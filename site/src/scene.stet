@@ -6,9 +6,10 @@ import shading { Camera2d, Vec2, black }
 import ./backdrop { Backdrop }
 import ./faults { Scar, add_active_fault, find_scars }
 import ./grains { Grain, list_grains, list_shavings }
+import ./panels { panel_at }
 import ./sandbox
 import ./shapes { Stroke, draw_plates, draw_strokes }
-import ./tools { blade_plates }
+import ./tools { add_brush, blade_plates }
 import ./world { World }
 
 // The grains and scars are only worked out again when the sand has changed.
@@ -20,16 +21,17 @@ pub type Scene {
 }
 
 pub fn Scene.new(world: World) -> Scene {
+  colors = world.paintwork.cell_colors(world.timeline)
   Scene {
-    grains: gpu.Buffer.of(list_grains(world.timeline)),
-    shavings: gpu.Buffer.of(list_shavings(world.timeline)),
+    grains: gpu.Buffer.of(list_grains(world.timeline, colors)),
+    shavings: gpu.Buffer.of(list_shavings(world.timeline, colors)),
     scars: find_scars(world.timeline.box()),
-    edition: world.timeline.edition,
+    edition: world.edition(),
   }
 }
 
 pub fn Scene.draw(edit self, world: World, canvas: HTMLCanvasElement) {
-  if @edition != world.timeline.edition { self = Scene.new(world) }
+  if @edition != world.edition() { self = Scene.new(world) }
   rig = world.rig()
   backdrop = Backdrop {
     horizon: rig.view.origin.y,
@@ -77,6 +79,16 @@ fn Scene.strokes(self, world: World) -> List<Stroke> {
   for scar in @scars { scar.add_to(edit all, world.timeline, box, strip) }
   add_active_fault(edit all, world.timeline, box, world.time)
   world.rig().add_markings(edit all)
+  world.paintwork.add_ties(edit all, world.timeline, box)
+  if world.tool is :paint and not world.is_at_wall() and world.pointer is some(at) {
+    add_brush(
+      edit all,
+      at,
+      panel_at(world.camera, at).view(world.camera),
+      world.paintwork.next_paint(),
+    )
+  }
+
   world.dust.add_to(edit all, box)
   if world.trace() is some(trace) {
     trace.add_threads(edit all, world.timeline, world.camera, world.time)

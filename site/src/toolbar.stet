@@ -14,6 +14,7 @@ pub const commands: List<Command<Order>> = [
   Command { id: :pull, label: "Pull the wall back a little", keys: "left" },
   Command { id: :pick(:trace), label: "Trace", keys: "1" },
   Command { id: :pick(:shave), label: "Shave", keys: "2" },
+  Command { id: :pick(:paint), label: "Paint", keys: "3" },
   Command { id: :toggle_wind, label: "Start or stop the wind", keys: "w" },
 ]
 
@@ -69,12 +70,21 @@ pub view Toolbar(edit world: World) {
           match tool {
             :trace => <Icon name={icons.spline}/>
             :shave => <Icon name={icons.slice}/>
+            :paint => <Icon name={icons.paintbrush}/>
           }
           <span>{tool.label}</span>
         </button>
       }
     </div>
     <div role="group" aria-label="Experiment">
+      <button
+        class="ghost"
+        disabled={@world.paintwork.markers.is_empty()}
+        data-tip="Wipe off all the markers"
+        on.click={@world.paintwork.wipe()}
+      >
+        <Icon name={icons.eraser}/><span>"Wipe"</span>
+      </button>
       <button
         class="ghost"
         aria-pressed={@world.timeline.is_windy}

@@ -2,12 +2,15 @@
 import shading { Vec2, srgb, vec2, white }
 import ./camera { Projection }
 import ./erosion { blade_reach }
+import ./markers { Paint }
+import ./paintwork { brush_radius }
 import ./places { column_mm }
-import ./shapes { Plate }
+import ./shapes { Plate, Stroke, add_ring, dot }
 
 pub table Tool | label: Str | hint: Str {
   trace        | "Trace"    | "Drag the brass knob to move the wall. Point at a bed to see where it lay."
   shave        | "Shave"    | "Drag across the peaks, and watch where the glowing fault breaks next."
+  paint        | "Paint"    | "Paint a marker across the beds, then push to see how far it tears."
 }
 
 // A steel scraper with a wooden grip. `edge` is the middle of its edge, in pixels.
@@ -29,4 +32,10 @@ pub fn blade_plates(edge: Vec2, view: Projection) -> List<Plate> {
       rounding: 5,
     },
   ]
+}
+
+pub fn add_brush(edit strokes: List<Stroke>, at: Vec2, view: Projection, paint: Paint) {
+  radius = brush_radius * view.scale.x
+  strokes.push(dot(at, radius, srgb(paint.hex).with_alpha(0.6)))
+  add_ring(edit strokes, at, radius + 1, white.opaque())
 }

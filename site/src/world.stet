@@ -6,6 +6,8 @@ import ./drive { Drive }
 import ./dust { Dust }
 import ./erosion { cut_by_blade, surface_under }
 import ./grains { Spotlight }
+import ./paintwork { Paintwork }
+import ./panels { Panel, panel_at }
 import ./places { column_mm }
 import ./poses { Poses }
 import ./rig { Rig }
@@ -15,14 +17,14 @@ import ./timeline { Timeline }
 import ./tools { Tool }
 import ./tracing { Trace, trace_at }
 
-// What a pressed pointer is doing. The wall's face stays `offset` pixels to its right.
-pub type Grip = wall(offset: F32) | blade
+part pointer
 
 // `pointer` is in pixels.
 pub type World {
   pub readonly timeline: Timeline,
   pub readonly camera: Camera = Camera.new(),
   pub readonly drive: Drive = :motor,
+  pub paintwork: Paintwork = Paintwork.new(),
   pub tool: Tool = :trace,
   pub readonly pointer: Vec2? = none,
   pub readonly grip: Grip? = none,
@@ -35,10 +37,21 @@ pub type World {
 // Starts with the wall already pushed in by `travel` columns.
 pub fn World.new(beds: [Bed], travel: F32 = 0) -> World {
   var world = World { timeline: Timeline.new(Sandbox.new(beds, 1)) }
+  world.paint_borehole()
   world.timeline.move_to(travel)
   world.aim_camera(60)
   world
 }
+
+// Each experiment starts with one upright marker, for the faults to tear.
+fn World.paint_borehole(edit self) {
+  sand = @timeline.box().sand
+  @paintwork.brush(sand, :strip, vec2(523.5, 0), vec2(523.5, F32(sand.depth)))
+  @paintwork.lift_brush()
+}
+
+// This changes whenever the sand or its paint does.
+pub fn World.edition(self) -> Int { @timeline.edition + @paintwork.edition }
 
 pub fn World.resize(edit self, window: Vec2) { @camera.window = window }
 
@@ -65,82 +78,6 @@ pub fn World.nudge(edit self, columns: Int) {
   @drive = :hand(from + columns)
 }
 
-// ## The pointer
-
-pub fn World.point(edit self, at: Vec2?) { @pointer = at }
-
-pub fn World.press(edit self, at: Vec2) {
-  @pointer = at
-  if @is_at_wall() {
-    @grip = :wall(@rig().face() - at.x)
-  } else if @blade() is not none {
-    @grip = :blade
-  }
-}
-
-pub fn World.release(edit self) {
-  @pull_wall()
-  @grip = none
-}
-
-pub fn World.is_at_wall(self) -> Bool {
-  @grip is some(:wall(_)) or (@grip is none and @pointer is some(at) and @rig().is_on_wall(at))
-}
-
-fn World.pull_wall(edit self) {
-  (some(at), some(:wall(offset))) = (@pointer, @grip) else return
-  face = @camera.on_box().to_box(at + vec2(offset, 0)).x
-  @drive = :hand((face / column_mm).round().to_int_clamped(0, sandbox.full_travel))
-}
-
-// ## Shaving
-
-// In cells a second.
-const blade_speed: F32 = 170
-
-// The middle of the blade's edge, if it's in use. It rests on sand that it hasn't cut yet.
-pub fn World.blade(self) -> Vec2? {
-  (at, view) = (try @pointer, @camera.on_box())
-  if @tool is not :shave or @is_at_wall() or (@grip is none and at.y > view.origin.y) {
-    return none
-  }
-
-  place = view.to_box(at)
-  view.to_window(vec2(place.x, max(place.y, F32(surface_under(@timeline.box().sand, place)))))
-}
-
-fn World.use_blade(edit self, seconds: F32) {
-  (some(at), some(:blade)) = (@pointer, @grip) else return
-  bite = (blade_speed * seconds).ceil().to_int_clamped(0, 999)
-  @timeline.shave(cut_by_blade(@timeline.box().sand, @camera.on_box().to_box(at), bite))
-}
-
-// Turns all but the first `known` shaved cells to dust, at the places that they had in `poses`.
-fn World.raise_dust(edit self, known: Size, poses: Poses) {
-  box = @timeline.box()
-  if box.sand.shaved.size <= known { return }
-  colors = row_colors(box.beds)
-  for cell in box.sand.shaved[known..] {
-    if poses[cell] is some(pose) { @dust.raise(pose.at, colors[home_row(cell)], cell) }
-  }
-}
-
-// ## Tracing
-
-// Traces a whole bed, for as long as the pointer isn't on another.
-pub fn World.single_out(edit self, bed: Size?) { @singled_out = bed }
-
-pub fn World.trace(self) -> Trace? {
-  if @tool is :trace
-      and @grip is none
-      and @pointer is some(at)
-      and trace_at(@timeline, @camera, at) is some(found) {
-    return found
-  }
-
-  Trace { bed: try @singled_out }
-}
-
 // ## Time
 
 pub fn World.step(edit self, seconds: F32) {
@@ -148,9 +85,11 @@ pub fn World.step(edit self, seconds: F32) {
   (shaved, poses) = (@timeline.box().sand.shaved.size, copy @timeline.after)
   @pull_wall()
   @use_blade(seconds)
+  @use_brush()
   @timeline.move_to(@drive.advance(@timeline.travel, seconds))
   if @timeline.travel == F32(@drive.goal()) { @drive = :hand(@drive.goal()) }
 
+  @paintwork.survey(@timeline)
   @raise_dust(shaved, poses)
   @dust.step(seconds, @time)
   @aim_camera(seconds)
@@ -163,4 +102,14 @@ fn World.aim_camera(edit self, seconds: F32) {
   (sand, rig) = (@timeline.box().sand, @rig())
   left = if @grip is some(:wall(_)) { min(rig.wall, @camera.left) } else { rig.wall }
   @camera.follow(left, max(F32(sand.peak()), rig.height), F32(sand.depth), seconds)
+}
+
+// Turns all but the first `known` shaved cells to dust, at the places that they had in `poses`.
+fn World.raise_dust(edit self, known: Size, poses: Poses) {
+  box = @timeline.box()
+  if box.sand.shaved.size <= known { return }
+  colors = row_colors(box.beds)
+  for cell in box.sand.shaved[known..] {
+    if poses[cell] is some(pose) { @dust.raise(pose.at, colors[home_row(cell)], cell) }
+  }
 }

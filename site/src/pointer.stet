@@ -1,0 +1,87 @@
+// The part of the world that follows the pointer, which is given in pixels.
+part of world
+
+// What a pressed pointer is doing. The wall's face stays `offset` pixels to its right. The brush
+// stays in one panel, and was last at a place there.
+pub type Grip = wall(offset: F32) | blade | brush(panel: Panel, last: Vec2)
+
+pub fn World.point(edit self, at: Vec2?) { @pointer = at }
+
+pub fn World.press(edit self, at: Vec2) {
+  @pointer = at
+  if @is_at_wall() {
+    @grip = :wall(@rig().face() - at.x)
+  } else if @blade() is not none {
+    @grip = :blade
+  } else if @tool is :paint {
+    panel = panel_at(@camera, at)
+    @grip = :brush(panel, panel.view(@camera).to_box(at))
+    @use_brush()
+  }
+}
+
+pub fn World.release(edit self) {
+  @pull_wall()
+  @use_brush()
+  @paintwork.lift_brush()
+  @grip = none
+}
+
+// ## The wall
+
+pub fn World.is_at_wall(self) -> Bool {
+  @grip is some(:wall(_)) or (@grip is none and @pointer is some(at) and @rig().is_on_wall(at))
+}
+
+fn World.pull_wall(edit self) {
+  (some(at), some(:wall(offset))) = (@pointer, @grip) else return
+  face = @camera.on_box().to_box(at + vec2(offset, 0)).x
+  @drive = :hand((face / column_mm).round().to_int_clamped(0, sandbox.full_travel))
+}
+
+// ## Shaving
+
+// In cells a second.
+const blade_speed: F32 = 170
+
+// The middle of the blade's edge, if it's in use. It rests on sand that it hasn't cut yet.
+pub fn World.blade(self) -> Vec2? {
+  (at, view) = (try @pointer, @camera.on_box())
+  if @tool is not :shave or @is_at_wall() or (@grip is none and at.y > view.origin.y) {
+    return none
+  }
+
+  place = view.to_box(at)
+  view.to_window(vec2(place.x, max(place.y, F32(surface_under(@timeline.box().sand, place)))))
+}
+
+fn World.use_blade(edit self, seconds: F32) {
+  (some(at), some(:blade)) = (@pointer, @grip) else return
+  bite = (blade_speed * seconds).ceil().to_int_clamped(0, 999)
+  @timeline.shave(cut_by_blade(@timeline.box().sand, @camera.on_box().to_box(at), bite))
+}
+
+// ## Painting
+
+fn World.use_brush(edit self) {
+  (some(at), some(:brush(panel, last))) = (@pointer, @grip) else return
+  place = panel.view(@camera).to_box(at)
+  @paintwork.brush(@timeline.box().sand, panel, last, place)
+  @grip = :brush(panel, place)
+}
+
+// ## Tracing
+
+// Traces a whole bed, for as long as the pointer isn't on another.
+pub fn World.single_out(edit self, bed: Size?) { @singled_out = bed }
+
+pub fn World.trace(self) -> Trace? {
+  if @tool is :trace
+      and @grip is none
+      and @pointer is some(at)
+      and trace_at(@timeline, @camera, at) is some(found) {
+    return found
+  }
+
+  Trace { bed: try @singled_out }
+}
