@@ -35,4 +35,14 @@ canvas.at-wall { cursor: ew-resize; }
 
 .tag { position: fixed; margin: 0; padding: 0.2rem 0.55rem; border: 1px solid var(--edge); border-radius: 0.5rem; background: rgb(10 16 34 / 0.88); font-size: 0.85rem; line-height: 1.3; white-space: nowrap; pointer-events: none; translate: -50% calc(-100% - 16px); }
 .tag small { display: block; }
-.toolbar [aria-pressed=true] { color: #ffd479; background: rgb(255 212 121 / 0.14); }
+button[aria-pressed=true] { color: #ffd479; background: rgb(255 212 121 / 0.14); }
+
+/* The box stays in plain sight beside the drawer. */
+dialog.beds { width: min(26rem, 100vw); background: #0d1326; --card: #18213a; }
+dialog.beds::backdrop { background: none; backdrop-filter: none; }
+.beds h2 { font: 400 1.5rem Georgia, serif; color: #fbeed2; }
+.recipes { display: flex; flex-wrap: wrap; gap: 0.4rem; }
+.bed { display: grid; flex: 1; grid-template-columns: 1.8rem 6.5rem 1fr 3rem auto; align-items: center; gap: 0.5rem; min-width: 0; }
+.bed i { border-radius: 2px; }
+.bed input { min-width: 0; }
+.bed small { text-align: right; white-space: nowrap; color: var(--quiet); }

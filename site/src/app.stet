@@ -5,6 +5,7 @@ import graphics
 import shading { Vec2, vec2 }
 import widgets/shortcuts
 import widgets/tooltips
+import ./bed_editor { BedEditor }
 import ./beds { Recipe }
 import ./legend { Legend }
 import ./readout { Header, MarkerTags, StripCaption, TraceTag }
@@ -53,6 +54,7 @@ fn place_of(event: PointerEvent) -> Vec2 { vec2(F32(event.x), F32(event.y)) }
 
 view Page() {
   var keys = shortcuts.Listener()
+  var is_laying_beds = false
 
   <main
     class="dark"
@@ -77,7 +79,10 @@ view Page() {
       <Legend world={edit @world}/>
       <MarkerTags world={@world}/>
       <TraceTag world={@world}/>
-      <Toolbar world={edit @world}/>
+      <Toolbar world={edit @world} on.open_beds={@is_laying_beds = true}/>
+    }
+    if @is_laying_beds {
+      <BedEditor world={edit @world} on.close={@is_laying_beds = false}/>
     }
     <tooltips.Tooltips/>
   </main>

@@ -39,7 +39,7 @@ fn stars(pixel: Vec2, time: F32) -> Rgb {
 // nearest.
 fn Backdrop.with_range(self, behind: Rgb, at: Vec2, nearness: F32) -> Rgb {
   along = at.x * (2.4 + nearness * 0.9) + nearness * 17.3 + 2.2
-  relief = (0.05 + 0.6 * @uplift.sqrt()) * (1 - 0.55 * nearness)
+  relief = (0.05 + 0.56 * @uplift * (2 - @uplift)) * (1 - 0.55 * nearness)
   crest = 0.26 - 0.08 * nearness + relief * skyline(along)
   below = crest - at.y
   if below < -0.01 { return behind }
@@ -49,7 +49,7 @@ fn Backdrop.with_range(self, behind: Rgb, at: Vec2, nearness: F32) -> Rgb {
   lit = smoothstep(-0.02, 0.02, (spur * pi).sin())
   snowline = 0.63 - skyline(along * 9) * 0.13
   snow = smoothstep(0, 0.004, at.y - snowline)
-  face = (rock * (1 + lit * 1.3 * smoothstep(0.2, 0, below))).mix(
+  face = (rock * (1 + lit * 3 * relief * smoothstep(relief * 0.5, 0, below))).mix(
     shaded_snow.mix(lit_snow, lit) * 0.7,
     snow,
   )

@@ -51,11 +51,18 @@ pub fn row_colors(beds: [Bed]) -> List<Rgb> {
   bed_of_each_row(beds).map(bed => srgb(beds[bed].dye.hex))
 }
 
+// Adds a bed on top, in a dye that isn't in use, if there is one.
+pub fn with_new_bed(beds: [Bed]) -> List<Bed> {
+  dye = Dye.all.first_where(dye => beds.all(laid => laid.dye != dye)) else return beds
+  beds + [bed(dye, :weak, 8)]
+}
+
 pub table Recipe | label: Str {
   thrust_belt    | "Thrust belt"
   salt_floor     | "Salt floor"
   two_stories    | "Two stories"
   thin_skin      | "Thin skin"
+  layer_cake     | "Layer cake"
 }
 
 pub fn Recipe.beds(self) -> List<Bed> {
@@ -71,6 +78,11 @@ pub fn Recipe.beds(self) -> List<Bed> {
     :two_stories => [
       bed(:plum, :strong, 14), bed(:brick, :strong, 12), bed(:ochre, :strong, 12),
       bed(:ice, :slippery, 5), bed(:teal, :weak, 9), bed(:cream, :strong, 9), bed(:moss, :weak, 9),
+    ]
+    :layer_cake => [
+      bed(:moss, :weak, 9), bed(:cream, :strong, 9), bed(:teal, :strong, 10),
+      bed(:ice, :slippery, 3), bed(:plum, :strong, 10), bed(:coral, :strong, 9),
+      bed(:ochre, :slippery, 3), bed(:brick, :weak, 12),
     ]
     :thin_skin => [
       bed(:teal, :weak, 8), bed(:cream, :weak, 7), bed(:brick, :weak, 7),

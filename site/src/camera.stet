@@ -38,7 +38,7 @@ pub fn Camera.follow(edit self, left: F32, peak: F32, depth: F32, seconds: F32) 
   // It draws back faster than it closes in, to keep up with a rewind.
   @left = mix(@left, left, if left < @left { 1 - exp(-seconds * 14) } else { ease })
   @top = mix(@top, peak + over_peak, ease)
-  @depth = mix(@depth, depth, ease)
+  @depth = depth
 }
 
 // A tall window would show only a sliver of sand, so there the beds are drawn thicker.
@@ -60,11 +60,11 @@ pub fn Camera.on_box(self) -> Projection {
   }
 }
 
-// The strip under the box, which shows the beds as they were laid.
+// The strip under the box, which shows the beds as they were laid. It's always the same height.
 pub fn Camera.on_strip(self) -> Projection {
   scale = @room() / box_mm
   Projection {
     origin: vec2(@margin(), max(@window.y - toolbar_height, @window.y * 0.8)),
-    scale: vec2(scale, min(scale * @exaggeration(), @window.y * 0.1 / @depth)),
+    scale: vec2(scale, @window.y * 0.1 / @depth),
   }
 }

@@ -4,7 +4,7 @@ import shading {
   Quad, Rgb, Rgba, Vec2, exp, gray, mix, noise, rgb, saturate, smoothstep, vec2, white,
 }
 import ./camera { Projection }
-import ./places { column_mm }
+import ./places { box_mm, column_mm }
 import ./poses { Pose }
 import ./timeline { Timeline }
 
@@ -58,11 +58,35 @@ fn Spotlight.on(self, grain: Grain) -> Rgb {
   )
 }
 
+// Beds that are `depth` deep in all began to fall into the box this many seconds ago.
+pub data Pour { seconds: F32, depth: F32 }
+
+pub const pour_seconds: F32 = 2.6
+
+// How far above its place a grain still is. The beds land in order, each from left to right.
+fn Pour.height_of(self, grain: Grain) -> F32 {
+  order = 0.15
+    + 0.5 * grain.home.y / @depth
+    + 0.31 * grain.home.x / box_mm
+    + 0.03 * noise(grain.home * 7.3)
+  max(order * pour_seconds - @seconds, 0) * 700
+}
+
 // A cell's quad hangs down this many millimeters, and the cells below are drawn over it. That fills
 // the gaps that leaning cells would leave along a fault.
 const skirt: F32 = 5
 
-pub fn Grain.quad_in_box(self, view: Projection, progress: F32) -> Quad {
+pub fn Grain.quad_in_box(self, view: Projection, progress: F32, pour: Pour) -> Quad {
+  falling = pour.height_of(self)
+  if falling > 0 {
+    sway = (noise(@home * 3.1) - 0.5) * 9
+    return Quad.rectangle(
+      view.to_window(@after.at + vec2(sway, falling)),
+      vec2(0.8, 2.4) * view.scale,
+      0,
+    )
+  }
+
   (left, right) =
     (mix(@before.left, @after.left, progress), mix(@before.right, @after.right, progress))
   top = @before.at.mix(@after.at, progress) + vec2(0, 1 + (left + right) / 4)

@@ -5,19 +5,19 @@ import graphics as g
 import shading { Camera2d, Vec2, black }
 import ./backdrop { Backdrop }
 import ./faults { Scar, add_active_fault, find_scars }
-import ./grains { Grain, list_grains, list_shavings }
+import ./grains { Grain, Pour, list_grains, list_shavings }
 import ./panels { panel_at }
 import ./sandbox
 import ./shapes { Stroke, draw_plates, draw_strokes }
 import ./tools { add_brush, blade_plates }
-import ./world { World }
+import ./world { Edition, World }
 
 // The grains and scars are only worked out again when the sand has changed.
 pub type Scene {
   grains: gpu.Buffer<Grain>,
   shavings: gpu.Buffer<Grain>,
   scars: List<Scar>,
-  edition: Int,
+  edition: Edition,
 }
 
 pub fn Scene.new(world: World) -> Scene {
@@ -52,11 +52,12 @@ pub fn Scene.draw(edit self, world: World, canvas: HTMLCanvasElement) {
 
 fn Scene.draw_sand(self, edit pass: g.RenderPass, world: World) {
   (box, strip) = (world.camera.on_box(), world.camera.on_strip())
+  pour = Pour { seconds: world.since_pour, depth: F32(world.timeline.box().sand.depth) }
   (progress, spotlight) = (world.timeline.progress(), world.spotlight)
   pass.draw_quads(
     @grains,
     :alpha,
-    grain => grain.quad_in_box(box, progress),
+    grain => grain.quad_in_box(box, progress, pour),
     (pixel, grain) => grain.color_in_box(pixel, box, spotlight),
   )
   pass.draw_quads(
@@ -77,7 +78,10 @@ fn Scene.strokes(self, world: World) -> List<Stroke> {
   (box, strip) = (world.camera.on_box(), world.camera.on_strip())
   var all = List<Stroke>()
   for scar in @scars { scar.add_to(edit all, world.timeline, box, strip) }
-  add_active_fault(edit all, world.timeline, box, world.time)
+  if world.since_pour > grains.pour_seconds {
+    add_active_fault(edit all, world.timeline, box, world.time)
+  }
+
   world.rig().add_markings(edit all)
   world.paintwork.add_ties(edit all, world.timeline, box)
   if world.tool is :paint and not world.is_at_wall() and world.pointer is some(at) {

@@ -29,7 +29,7 @@ pub fn obey(edit world: World, order: Order) {
   }
 }
 
-pub view Toolbar(edit world: World) {
+pub view Toolbar(edit world: World, on.open_beds) {
   live is_running = @world.drive is :motor
   live pushes = @world.timeline.pushes()
 
@@ -93,6 +93,13 @@ pub view Toolbar(edit world: World) {
         on.click={@world.toggle_wind()}
       >
         <Icon name={icons.wind}/><span>"Wind"</span>
+      </button>
+      <button
+        class="ghost"
+        data-tip="Lay down strong, weak and slippery beds"
+        on.click={on.open_beds()}
+      >
+        <Icon name={icons.layers}/><span>"Beds"</span>
       </button>
     </div>
   </footer>

@@ -19,7 +19,8 @@ import ./tracing { Trace, trace_at }
 
 part pointer
 
-// `pointer` is in pixels.
+// `pointer` is in pixels. `layings` counts the times that beds have been laid, and `since_pour` is
+// the seconds since they were last poured in from above.
 pub type World {
   pub readonly timeline: Timeline,
   pub readonly camera: Camera = Camera.new(),
@@ -32,6 +33,8 @@ pub type World {
   singled_out: Size? = none,
   pub readonly dust: Dust = Dust.new(),
   pub readonly time: F32 = 0,
+  layings: u32 = 1,
+  pub readonly since_pour: F32 = 60,
 }
 
 // Starts with the wall already pushed in by `travel` columns.
@@ -43,6 +46,22 @@ pub fn World.new(beds: [Bed], travel: F32 = 0) -> World {
   world
 }
 
+// Starts a new experiment, with the wall standing at the end of the box.
+pub fn World.lay(edit self, beds: [Bed]) {
+  @layings = @layings +% 1
+  var timeline = Timeline.new(Sandbox.new(beds, @layings))
+  timeline.is_windy = @timeline.is_windy
+  (@timeline, @paintwork, @drive) = (timeline, Paintwork.new(), :hand(0))
+  (@grip, @singled_out) = (none, none)
+  @paint_borehole()
+}
+
+// The same, but the sand is seen to fall in.
+pub fn World.pour(edit self, beds: [Bed]) {
+  @lay(beds)
+  @since_pour = 0
+}
+
 // Each experiment starts with one upright marker, for the faults to tear.
 fn World.paint_borehole(edit self) {
   sand = @timeline.box().sand
@@ -51,7 +70,9 @@ fn World.paint_borehole(edit self) {
 }
 
 // This changes whenever the sand or its paint does.
-pub fn World.edition(self) -> Int { @timeline.edition + @paintwork.edition }
+pub type Edition = (u32, Int, Int)
+
+pub fn World.edition(self) -> Edition { (@layings, @timeline.edition, @paintwork.edition) }
 
 pub fn World.resize(edit self, window: Vec2) { @camera.window = window }
 
@@ -82,6 +103,7 @@ pub fn World.nudge(edit self, columns: Int) {
 
 pub fn World.step(edit self, seconds: F32) {
   @time += seconds
+  @since_pour += seconds
   (shaved, poses) = (@timeline.box().sand.shaved.size, copy @timeline.after)
   @pull_wall()
   @use_blade(seconds)

@@ -73,3 +73,12 @@ test "the wind keeps a range lower" {
   run_for(edit windy, 30)
   expect windy.timeline.box().sand.peak() < calm.timeline.box().sand.peak() - 5
 }
+
+test "laying new beds forgets the old experiment, even one that's in the middle of a trace" {
+  var world = World.new(two_beds, travel: 20)
+  world.single_out(1)
+  edition = world.edition()
+  world.lay(two_beds[..1])
+  run_for(edit world, 1)
+  expect world.timeline.travel == 0 and world.trace() is none and world.edition() != edition
+}

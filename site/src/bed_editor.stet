@@ -1,0 +1,90 @@
+// A drawer for laying down beds. Each change lays the box afresh, so it shows at once.
+import icons { Icon }
+import extra/sortable { Sortable }
+import widgets/dialog
+import ./beds { Bed, Dye, Kind, Recipe, Thickness, thickest, thinnest, with_new_bed }
+import ./world { World }
+
+pub view BedEditor(edit world: World, on.close) {
+  live beds = @world.timeline.box().beds
+
+  fn replace_bed(changed: Bed) {
+    @world.lay(@beds.map(bed => if bed.dye == changed.dye { changed } else { bed }))
+  }
+
+  // The list on the page runs from the top down, as the beds are seen.
+  fn reorder(move: sortable.Move<Dye>) {
+    var top_down = @beds.reversed()
+    move.apply(edit top_down, bed => bed.dye)
+    @world.lay(top_down.reversed())
+  }
+
+  <dialog.Sheet side={:right} class="beds" aria-label="Lay down beds" on.close={on.close()}>
+    <h2>"Lay down beds"</h2>
+    <p class="muted">
+      "Faults cut steeply up through strong beds, and run along slippery ones. Any change starts the box afresh."
+    </p>
+    <div class="recipes" role="group" aria-label="Recipes">
+      for recipe in Recipe.all key recipe {
+        <button aria-pressed={recipe.beds() == @beds} on.click={@world.pour(recipe.beds())}>
+          {recipe.label}
+        </button>
+      }
+    </div>
+    <Sortable
+      items={@beds.reversed()}
+      id={bed => bed.dye}
+      name={bed => bed.dye.label}
+      label="Beds, from the top down"
+      by_handle_only
+      on.move={reorder(value)}
+    >
+      view row(bed) {
+        <BedRow
+          bed={bed}
+          is_last={@beds.size == 1}
+          on.change={replace_bed(value)}
+          on.remove={@world.lay(@beds.filter(other => other.dye != bed.dye))}
+        />
+      }
+    </Sortable>
+    <footer>
+      <button disabled={@beds.size == Dye.all.size} on.click={@world.lay(with_new_bed(@beds))}>
+        <Icon name={icons.plus}/>"Add a bed"
+      </button>
+      <button class="primary" on.click={on.close()}>"Done"</button>
+    </footer>
+  </dialog.Sheet>
+}
+
+view BedRow(bed: Bed, is_last: Bool, on.change: Bed, on.remove) {
+  name = bed.dye.label
+
+  <div class="bed">
+    <i style.background-color={bed.dye.css} style.height="{bed.thickness * 2}px"></i>
+    <select
+      aria-label="Kind of {name}"
+      value={bed.kind}
+      on.change={on.change(Bed { ..bed, kind: value })}
+    >
+      for kind in Kind.all key kind { <option value={kind.name}>{kind.label}</option> }
+    </select>
+    <input
+      type="range"
+      aria-label="Thickness of {name}"
+      min={thinnest}
+      max={thickest}
+      value={bed.thickness}
+      on.input={on.change(Bed { ..bed, thickness: value })}
+    />
+    <small>"{bed.thickness} mm"</small>
+    <button
+      class="ghost icon small"
+      aria-label="Remove {name}"
+      disabled={is_last}
+      on.click={on.remove()}
+    >
+      <Icon name={icons.x}/>
+    </button>
+  </div>
+}
