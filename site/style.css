@@ -46,3 +46,6 @@ dialog.beds::backdrop { background: none; backdrop-filter: none; }
 .bed i { border-radius: 2px; }
 .bed input { min-width: 0; }
 .bed small { text-align: right; white-space: nowrap; color: var(--quiet); }
+
+.title svg { display: block; margin-top: 2px; overflow: visible; fill: none; stroke: var(--edge); }
+.title polyline { stroke: #ffb347; stroke-width: 1.5; stroke-linejoin: round; }

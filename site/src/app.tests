@@ -67,6 +67,7 @@ test "the motor and the keys move the wall" with test_tabs {
   for key in ["right", "right", "left"] { tab.press(key) }
   wait(1s)
   expect tab.has_text(css(".title dd"), "23.1 cm")
+  expect (tab.attribute(css("polyline"), "points") else "").words().list().size == 77
   tab.click("Push")
   wait(950ms)
   expect tab.has_text(css(".title dd"), "24.0 cm")

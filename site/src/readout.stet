@@ -1,6 +1,7 @@
 // The words and figures that are laid over the picture.
 import shading { Vec2, vec2 }
 import ./erosion { surface_under }
+import ./force_chart { ForceChart }
 import ./markers { Paint }
 import ./places { box_mm, column_mm }
 import ./world { World }
@@ -20,6 +21,7 @@ pub view Header(world: World) {
         <dd>"{in_cm(@pushed)}" <small>" {F64(@pushed / box_mm * 100).to_fixed(0)}%"</small></dd>
       </div>
       <div><dt>"Highest peak"</dt><dd>{in_cm(@peak)}</dd></div>
+      <div><dt>"Push needed"</dt><dd><ForceChart world={world}/></dd></div>
     </dl>
   </header>
 }

@@ -18,6 +18,7 @@ pub type Timeline {
   pub readonly before: Frozen<Poses>,
   pub readonly after: Frozen<Poses>,
   pub readonly tallies: List<Tally>,
+  pub readonly works: List<Int> = [],
   pub readonly edition: Int = 0,
   pub is_windy: Bool = false,
   upcoming: Slip? = none,
@@ -82,6 +83,7 @@ pub fn Timeline.shave(edit self, keeps: [Size]) {
 fn Timeline.refresh(edit self) {
   @after = @poses_at(@pushes())
   @tallies = tally_all(@box())
+  @works = @stages.filter_map(stage => stage.slip?.work)
   @upcoming = none
   @edition += 1
 }
