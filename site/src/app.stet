@@ -11,6 +11,7 @@ import ./legend { Legend }
 import ./readout { Header, MarkerTags, StripCaption, TraceTag }
 import ./scene { Scene }
 import ./toolbar { Toolbar, commands, obey }
+import ./tour { Tour }
 import ./world { World }
 
 var screen: HTMLCanvasElement? = none
@@ -18,6 +19,7 @@ var has_gpu: Bool? = none
 
 // The page opens partway through an experiment, so that there's a range to see at once.
 var world = World.new(Recipe.thrust_belt.beds(), travel: 75)
+var tour: Tour? = Tour.new(:thrust_belt)
 
 // A browser may take its GPU away, as after a long sleep, and then have none for a while.
 task find_gpu {
@@ -45,9 +47,15 @@ task play {
     last_frame = now
     graphics.resize_to_display(canvas)
     @world.resize(vec2(F32(max(canvas.client_width, 1)), F32(max(canvas.client_height, 1))))
+    if edit @tour is some(tour) { tour.step(edit @world, seconds) }
     @world.step(seconds)
     scene.draw(@world, canvas)
   }
+}
+
+// The bed that the tour was tracing mustn't stay lit.
+fn end_tour() {
+  if @tour.take() is not none { @world.single_out(none) }
 }
 
 fn place_of(event: PointerEvent) -> Vec2 { vec2(F32(event.x), F32(event.y)) }
@@ -58,7 +66,12 @@ view Page() {
 
   <main
     class="dark"
-    on.keydown={if @keys.press(event, commands) is some(order) { obey(edit @world, order) }}
+    on.pointerdown={end_tour()}
+    on.click={end_tour()}
+    on.keydown={
+      end_tour()
+      if @keys.press(event, commands) is some(order) { obey(edit @world, order) }
+    }
   >
     <canvas
       role="img"

@@ -14,7 +14,13 @@ pub view Header(world: World) {
 
   <header class="title">
     <h1>"Crumpling Sand Into Mountains"</h1>
-    <p class="hint">{world.tool.hint}</p>
+    <p class="hint">
+      if world.tool is :trace and not world.timeline.box().can_push() {
+        "The wall is all the way in. Trace a bed, rewind, or lay new beds."
+      } else {
+        {world.tool.hint}
+      }
+    </p>
     <dl>
       <div>
         <dt>"Shortened"</dt>
