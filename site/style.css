@@ -1,7 +1,7 @@
 @import "stet/look";
 @palette { color: #f0b04a; gray: cool }
 
-:root { color-scheme: dark; --panel: rgb(10 16 34 / 0.72); --edge: rgb(190 210 255 / 0.14); --quiet: #a3b3d1; --font-size: 15px; }
+:root { color-scheme: dark; --panel: rgb(10 16 34 / 0.86); --edge: rgb(190 210 255 / 0.14); --quiet: #a3b3d1; --font-size: 15px; }
 html, body { margin: 0; height: 100%; overflow: hidden; color: #eef2fb; background: #0b101d; }
 
 canvas { position: fixed; inset: 0; width: 100%; height: 100%; touch-action: none; }
@@ -49,3 +49,30 @@ dialog.beds::backdrop { background: none; backdrop-filter: none; }
 
 .title svg { display: block; margin-top: 2px; overflow: visible; fill: none; stroke: var(--edge); }
 .title polyline { stroke: #ffb347; stroke-width: 1.5; stroke-linejoin: round; }
+
+/* In a small window, the buttons' words go under their icons. */
+@media (max-width: 760px) {
+  .toolbar { gap: 0.25rem; bottom: 0.6rem; }
+  .toolbar > div { gap: 0; padding: 0.15rem; }
+  .toolbar button { flex-direction: column; gap: 0.1rem; min-width: 0; width: min(11.2vw, 4rem); height: 3.2rem; padding: 0; font-size: 0.68rem; }
+  .toolbar .primary { min-width: 0; }
+  .title { inset: 0.9rem 1rem auto; }
+  .title dl { gap: 1rem; white-space: nowrap; }
+  .title svg { width: min(150px, 28vw); }
+  .hint { font-size: 0.85rem; }
+  .legend { inset: 9.6rem 0.6rem auto; padding: 0.3rem; }
+  .legend ul { columns: 2; column-gap: 0; }
+  .legend button, .legend small { gap: 0.3rem; font-size: 0.7rem; line-height: 1.2rem; }
+  .legend i { width: 0.7rem; flex: none; }
+  .legend b { padding-left: 0; white-space: nowrap; }
+  .legend span small, .bed small { display: none; }
+  dialog.beds { max-width: none; padding: 1rem; }
+  .bed { grid-template-columns: 1.4rem 6.5rem 1fr auto; }
+}
+
+/* A short window needs all of its height for the sand. */
+@media (max-height: 520px) {
+  .title { top: 0.5rem; }
+  .title dl, .legend { display: none; }
+  .hint { margin: 0; font-size: 0.8rem; }
+}

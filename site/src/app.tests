@@ -189,6 +189,18 @@ test "after a touch, the page stops at the end of the experiment" with test_tabs
   expect tab.is_disabled("Push") and tab.has_text(css(".hint"), "The wall is all the way in.")
 }
 
+test "on a phone, every button is in reach and the legend is clear of the title" with test_tabs {
+  set_time_limit(8m)
+  tab = open_page()
+  tab.resize(390, 800)
+  for button in tab.bounding_boxes(css(".toolbar button")) {
+    expect button.x >= 0.0 and button.x + button.width <= 390.0
+  }
+
+  title = tab.bounding_box(css(".title"))
+  expect tab.bounding_box(css(".legend")).y >= title.y + title.height
+}
+
 test "the picture comes back after the GPU is lost" with test_tabs {
   set_time_limit(8m)
   tab = open_page()

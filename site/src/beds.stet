@@ -79,14 +79,14 @@ pub fn Recipe.beds(self) -> List<Bed> {
       bed(:plum, :strong, 14), bed(:brick, :strong, 12), bed(:ochre, :strong, 12),
       bed(:ice, :slippery, 5), bed(:teal, :weak, 9), bed(:cream, :strong, 9), bed(:moss, :weak, 9),
     ]
-    :layer_cake => [
-      bed(:moss, :weak, 9), bed(:cream, :strong, 9), bed(:teal, :strong, 10),
-      bed(:ice, :slippery, 3), bed(:plum, :strong, 10), bed(:coral, :strong, 9),
-      bed(:ochre, :slippery, 3), bed(:brick, :weak, 12),
-    ]
     :thin_skin => [
       bed(:teal, :weak, 8), bed(:cream, :weak, 7), bed(:brick, :weak, 7),
       bed(:ochre, :weak, 7), bed(:moss, :weak, 7),
+    ]
+    :layer_cake => [
+      bed(:moss, :weak, 11), bed(:teal, :strong, 14), bed(:ice, :slippery, 3),
+      bed(:plum, :strong, 10), bed(:coral, :strong, 10), bed(:cream, :slippery, 3),
+      bed(:brick, :weak, 7), bed(:ochre, :weak, 7),
     ]
   }
 }

@@ -17,7 +17,6 @@ pub fn Projection.to_box(self, pixel: Vec2) -> Vec2 {
 const over_peak: F32 = 16
 
 // What the page's own parts take up, in pixels.
-const header_height: F32 = 96
 const toolbar_height: F32 = 84
 const bench_height: F32 = 64
 
@@ -52,7 +51,8 @@ fn Camera.room(self) -> F32 { max(@window.x * 0.975 - @margin(), 1) }
 pub fn Camera.on_box(self) -> Projection {
   floor = @on_strip().to_window(vec2(0, @depth)).y - bench_height
   span = box_mm - @left
-  headroom = max(floor - header_height, floor / 2) / max(@top, 1)
+  header_height = min(@window.y * 0.15, 130)
+  headroom = max(floor - header_height, 1) / max(@top, 1)
   scale = min(@room() / span, headroom / @exaggeration())
   Projection {
     origin: vec2(@margin() + (@room() - span * scale) / 2 - @left * scale, floor),
