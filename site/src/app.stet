@@ -67,7 +67,6 @@ view Page() {
   <main
     class="dark"
     on.pointerdown={end_tour()}
-    on.click={end_tour()}
     on.keydown={
       end_tour()
       if @keys.press(event, commands) is some(order) { obey(edit @world, order) }
@@ -89,13 +88,22 @@ view Page() {
       <p class="no-gpu" role="alert">"This page needs WebGPU."</p>
     } else {
       <StripCaption world={@world}/>
-      <Legend world={edit @world}/>
+      <Legend world={@world} on.single_out={@world.single_out(value)}/>
       <MarkerTags world={@world}/>
       <TraceTag world={@world}/>
-      <Toolbar world={edit @world} on.open_beds={@is_laying_beds = true}/>
+      <Toolbar
+        world={@world}
+        on.order={obey(edit @world, value)}
+        on.open_beds={@is_laying_beds = true}
+      />
     }
     if @is_laying_beds {
-      <BedEditor world={edit @world} on.close={@is_laying_beds = false}/>
+      <BedEditor
+        beds={@world.timeline.box().beds}
+        on.lay={@world.lay(value)}
+        on.pour={@world.pour(value)}
+        on.close={@is_laying_beds = false}
+      />
     }
     <tooltips.Tooltips/>
   </main>

@@ -3,20 +3,17 @@ import icons { Icon }
 import extra/sortable { Sortable }
 import widgets/dialog
 import ./beds { Bed, Dye, Kind, Recipe, Thickness, thickest, thinnest, with_new_bed }
-import ./world { World }
 
-pub view BedEditor(edit world: World, on.close) {
-  live beds = @world.timeline.box().beds
-
+pub view BedEditor(beds: [Bed], on.lay: List<Bed>, on.pour: List<Bed>, on.close) {
   fn replace_bed(changed: Bed) {
-    @world.lay(@beds.map(bed => if bed.dye == changed.dye { changed } else { bed }))
+    on.lay(beds.map(bed => if bed.dye == changed.dye { changed } else { bed }))
   }
 
   // The list on the page runs from the top down, as the beds are seen.
   fn reorder(move: sortable.Move<Dye>) {
-    var top_down = @beds.reversed()
+    var top_down = beds.reversed()
     move.apply(edit top_down, bed => bed.dye)
-    @world.lay(top_down.reversed())
+    on.lay(top_down.reversed())
   }
 
   <dialog.Sheet side={:right} class="beds" aria-label="Lay down beds" on.close={on.close()}>
@@ -26,13 +23,13 @@ pub view BedEditor(edit world: World, on.close) {
     </p>
     <div class="recipes" role="group" aria-label="Recipes">
       for recipe in Recipe.all key recipe {
-        <button aria-pressed={recipe.beds() == @beds} on.click={@world.pour(recipe.beds())}>
+        <button aria-pressed={recipe.beds() == beds} on.click={on.pour(recipe.beds())}>
           {recipe.label}
         </button>
       }
     </div>
     <Sortable
-      items={@beds.reversed()}
+      items={beds.reversed()}
       id={bed => bed.dye}
       name={bed => bed.dye.label}
       label="Beds, from the top down"
@@ -42,14 +39,14 @@ pub view BedEditor(edit world: World, on.close) {
       view row(bed) {
         <BedRow
           bed={bed}
-          is_last={@beds.size == 1}
+          is_last={beds.size == 1}
           on.change={replace_bed(value)}
-          on.remove={@world.lay(@beds.filter(other => other.dye != bed.dye))}
+          on.remove={on.lay(beds.filter(other => other.dye != bed.dye))}
         />
       }
     </Sortable>
     <footer>
-      <button disabled={@beds.size == Dye.all.size} on.click={@world.lay(with_new_bed(@beds))}>
+      <button disabled={beds.size == Dye.all.size} on.click={on.lay(with_new_bed(beds))}>
         <Icon name={icons.plus}/>"Add a bed"
       </button>
       <button class="primary" on.click={on.close()}>"Done"</button>

@@ -1,10 +1,10 @@
 // Lists the beds from the top down, with a count of each one's cells. Pointing at a bed traces it.
 import ./world { World }
 
-pub view Legend(edit world: World) {
-  live beds = @world.timeline.box().beds
-  live tallies = @world.timeline.tallies
-  live traced = @world.trace()?.bed
+pub view Legend(world: World, on.single_out: Size?) {
+  live beds = world.timeline.box().beds
+  live tallies = world.timeline.tallies
+  live traced = world.trace()?.bed
 
   <section class="legend" aria-label="Cells in each bed">
     <h2>"Cells in each bed"</h2>
@@ -15,10 +15,10 @@ pub view Legend(edit world: World) {
           <button
             class="plain"
             class.traced={@traced == index}
-            on.pointerenter={@world.single_out(index)}
-            on.pointerleave={@world.single_out(none)}
-            on.focus={@world.single_out(index)}
-            on.blur={@world.single_out(none)}
+            on.pointerenter={on.single_out(index)}
+            on.pointerleave={on.single_out(none)}
+            on.focus={on.single_out(index)}
+            on.blur={on.single_out(none)}
           >
             <i style.background-color={bed.dye.css}></i>
             <span>"{bed.dye.label} " <small>"{bed.kind.name} "</small></span>

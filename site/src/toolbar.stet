@@ -5,7 +5,7 @@ import ./sandbox { full_travel }
 import ./tools { Tool }
 import ./world { World }
 
-pub type Order = toggle_motor | rewind | push | pull | pick(Tool) | toggle_wind
+pub type Order = toggle_motor | rewind | push | pull | pick(Tool) | wipe | toggle_wind
 
 pub const commands: List<Command<Order>> = [
   Command { id: :toggle_motor, label: "Start or stop the motor", keys: "p" },
@@ -25,13 +25,14 @@ pub fn obey(edit world: World, order: Order) {
     :push => world.nudge(1)
     :pull => world.nudge(-1)
     :pick(tool) => world.tool = tool
+    :wipe => world.paintwork.wipe()
     :toggle_wind => world.toggle_wind()
   }
 }
 
-pub view Toolbar(edit world: World, on.open_beds) {
-  live is_running = @world.drive is :motor
-  live pushes = @world.timeline.pushes()
+pub view Toolbar(world: World, on.order: Order, on.open_beds) {
+  live is_running = world.drive is :motor
+  live pushes = world.timeline.pushes()
 
   <footer class="toolbar">
     <div role="group" aria-label="Wall">
@@ -40,7 +41,7 @@ pub view Toolbar(edit world: World, on.open_beds) {
         disabled={@pushes == 0}
         data-tip="Wind the wall back until the beds lie flat"
         data-tip-keys="R"
-        on.click={@world.rewind()}
+        on.click={on.order(:rewind)}
       >
         <Icon name={icons.rewind}/><span>"Rewind"</span>
       </button>
@@ -49,7 +50,7 @@ pub view Toolbar(edit world: World, on.open_beds) {
         disabled={@pushes == full_travel}
         data-tip="Start or stop the motor. The arrow keys move the wall too"
         data-tip-keys="P"
-        on.click={@world.toggle_motor()}
+        on.click={on.order(:toggle_motor)}
       >
         if @is_running {
           <Icon name={icons.pause}/><span>"Pause"</span>
@@ -62,10 +63,10 @@ pub view Toolbar(edit world: World, on.open_beds) {
       for index, tool in Tool.all key tool {
         <button
           class="ghost"
-          aria-pressed={@world.tool == tool}
+          aria-pressed={world.tool == tool}
           data-tip={tool.hint}
           data-tip-keys="{index + 1}"
-          on.click={@world.tool = tool}
+          on.click={on.order(:pick(tool))}
         >
           match tool {
             :trace => <Icon name={icons.spline}/>
@@ -79,18 +80,18 @@ pub view Toolbar(edit world: World, on.open_beds) {
     <div role="group" aria-label="Experiment">
       <button
         class="ghost"
-        disabled={@world.paintwork.markers.is_empty()}
+        disabled={world.paintwork.markers.is_empty()}
         data-tip="Wipe off all the markers"
-        on.click={@world.paintwork.wipe()}
+        on.click={on.order(:wipe)}
       >
         <Icon name={icons.eraser}/><span>"Wipe"</span>
       </button>
       <button
         class="ghost"
-        aria-pressed={@world.timeline.is_windy}
+        aria-pressed={world.timeline.is_windy}
         data-tip="Shave the highest peaks a little at each push"
         data-tip-keys="W"
-        on.click={@world.toggle_wind()}
+        on.click={on.order(:toggle_wind)}
       >
         <Icon name={icons.wind}/><span>"Wind"</span>
       </button>
