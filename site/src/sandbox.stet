@@ -48,6 +48,12 @@ fn worn(friction: Friction, slips: Size) -> Friction {
   max(friction * percent / 100, 1)
 }
 
+// A fault never heals by slipping.
+pub proof fn wear_only_weakens(friction: Friction, slips: Size, more_slips: Size) {
+  require slips <= more_slips
+  claim worn(friction, more_slips) <= worn(friction, slips)
+}
+
 // The friction under each cell. Where two kinds of sand meet, the weaker one gives way.
 pub fn Sandbox.ground(self) -> List<List<Friction>> {
   @sand.columns.map(column => List<Friction>.filled_by(column.size, y => {

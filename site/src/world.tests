@@ -82,3 +82,57 @@ test "laying new beds forgets the old experiment, even one that's in the middle 
   run_for(edit world, 1)
   expect world.timeline.travel == 0 and world.trace() is none and world.edition() != edition
 }
+
+type Gesture =
+  | point(x: u8, y: u8)
+  | press(x: u8, y: u8)
+  | release
+  | pick(Tool)
+  | rewind
+  | motor
+  | wind
+  | wipe
+  | lay(bed: Bed)
+  | resize(width: u8, height: u8)
+
+fn make(edit world: World, gesture: Gesture) {
+  // The pointer can go a little way outside the window.
+  window = world.camera.window
+  match gesture {
+    :point(x, y) => world.point((vec2(F32(x), F32(y)) / 200 - 0.1) * window)
+    :press(x, y) => world.press(vec2(F32(x), F32(y)) / 255 * window)
+    :release => world.release()
+    :pick(tool) => world.tool = tool
+    :rewind => world.rewind()
+    :motor => world.toggle_motor()
+    :wind => world.toggle_wind()
+    :wipe => world.paintwork.wipe()
+    :lay(bed) => world.pour([bed])
+    :resize(width, height) => world.resize(vec2(F32(width), F32(height)) * 8 + 1)
+  }
+}
+
+test "whatever a person does, each cell is shown in one place or counted as shaved" (
+  gestures: [Gesture; 12],
+) {
+  set_time_limit(4m)
+  var world = World.new(two_beds, travel: 3)
+  for gesture in gestures {
+    make(edit world, gesture)
+    world.step(0.1)
+    _ = (world.trace(), world.blade())
+  }
+
+  shown =
+    world.timeline.after.filter_map(pose => pose.map(found => places.column_and_row(found.at)))
+  expect Set.of(shown).size == shown.size
+  expect shown.size == world.timeline.tallies.sum(tally => tally.in_box)
+}
+
+test "the thickest and strongest beds can be pushed all the way" {
+  set_time_limit(4m)
+  world = World.new(beds.Dye.all.map(dye => Bed { dye, kind: :strong, thickness: 16 }), travel: 150)
+  expect world.timeline.tallies.all(tally => tally.in_box == 16 * 320)
+  peak = vec2(0, F32(world.timeline.box().sand.peak()))
+  expect world.camera.on_box().to_window(peak).y > 100
+}
