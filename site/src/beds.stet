@@ -84,9 +84,9 @@ pub fn Recipe.beds(self) -> List<Bed> {
       bed(:ochre, :weak, 7), bed(:moss, :weak, 7),
     ]
     :layer_cake => [
-      bed(:moss, :weak, 11), bed(:teal, :strong, 14), bed(:ice, :slippery, 3),
-      bed(:plum, :strong, 10), bed(:coral, :strong, 10), bed(:cream, :slippery, 3),
-      bed(:brick, :weak, 7), bed(:ochre, :weak, 7),
+      bed(:ice, :slippery, 3), bed(:plum, :strong, 14), bed(:teal, :strong, 14),
+      bed(:moss, :weak, 8), bed(:cream, :slippery, 3), bed(:brick, :weak, 7),
+      bed(:ochre, :strong, 7), bed(:coral, :weak, 7),
     ]
   }
 }

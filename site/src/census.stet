@@ -7,7 +7,9 @@ pub data Tally { in_box: Int, shaved: Int }
 
 pub fn tally_all(box: Sandbox) -> List<Tally> {
   claim result.size == box.beds.size
-  claim every bed, counted in result { counted.in_box + counted.shaved == box.beds[bed].thickness * length }
+  claim every bed, counted in result {
+    counted.in_box + counted.shaved == box.beds[bed].thickness * length
+  }
 
   List.filled_by(box.beds.size, bed => tally(box, bed))
 }

@@ -1,8 +1,6 @@
 // Draws the sand, with a quad for each cell.
 import graphics as g
-import shading {
-  Quad, Rgb, Rgba, Vec2, exp, gray, mix, noise, rgb, saturate, smoothstep, vec2, white,
-}
+import shading { Quad, Rgb, Rgba, Vec2, exp, mix, noise, rgb, saturate, smoothstep, vec2 }
 import ./camera { Projection }
 import ./places { box_mm, column_mm }
 import ./poses { Pose }
@@ -51,11 +49,12 @@ pub fn Spotlight.follow(edit self, rows: (Size, Size)?, seconds: F32) {
   if rows is some((bottom, top)) { (@bottom, @top) = (F32(bottom), F32(top)) }
 }
 
-fn Spotlight.on(self, grain: Grain) -> Rgb {
-  white.mix(
-    if @bottom < grain.home.y < @top { gray(1.25) } else { rgb(0.17, 0.21, 0.36) },
-    @strength,
-  )
+// A dark bed needs more light to stand out. The rest fade to slate, since dim dyes look muddy.
+fn Spotlight.color_of(self, grain: Grain) -> Rgb {
+  dye = grain.color
+  lit = dye * max(0.6 / max(max(dye.r, dye.g), dye.b), 1.1)
+  faded = rgb(0.5, 0.68, 1.2) * (0.045 + 0.05 * (dye.r + dye.g + dye.b)) + dye * 0.07
+  dye.mix(if @bottom < grain.home.y < @top { lit } else { faded }, @strength)
 }
 
 // Beds that are `depth` deep in all began to fall into the box this many seconds ago.
@@ -108,9 +107,7 @@ pub fn Grain.color_in_box(
   below_top = pixel.uv.y * skirt
   lit = 0.74 + 0.26 * exp(-@cover / 45) + 0.3 * smoothstep(2.5, 0, @cover)
   spot = @home + vec2((pixel.uv.x - 0.5) * column_mm, 1 - below_top)
-  (@color * spotlight.on(self) * (lit * texture(spot))).with_alpha(
-    saturate(below_top * view.scale.y)
-  )
+  (spotlight.color_of(self) * (lit * texture(spot))).with_alpha(saturate(below_top * view.scale.y))
 }
 
 pub fn Grain.quad_in_strip(self, view: Projection) -> Quad {
@@ -123,7 +120,7 @@ pub fn Grain.color_in_strip(
   view: Projection,
   spotlight: Spotlight,
 ) -> Rgba? {
-  (@color * spotlight.on(self) * (0.8 * texture(view.to_box(pixel.position_2d())))).opaque()
+  (spotlight.color_of(self) * (0.8 * texture(view.to_box(pixel.position_2d())))).opaque()
 }
 
 pub fn Grain.color_as_shaving(self, pixel: g.Fragment) -> Rgba? {

@@ -44,7 +44,7 @@ pub fn dye_at(tab: BrowserTab, x: Int, y: Int) -> Dye? {
 fn is_shade_of(seen: Rgb, dye: Rgb) -> Bool {
   brightness = (seen.r + seen.g + seen.b) / (dye.r + dye.g + dye.b)
   error = seen / max(brightness, 0.01) - dye
-  0.5 < brightness < 1.5 and error.r.abs() + error.g.abs() + error.b.abs() < 0.06
+  0.5 < brightness < 2.5 and error.r.abs() + error.g.abs() + error.b.abs() < 0.06
 }
 
 // The beds that are met on the way up from `bottom` to `top`.
