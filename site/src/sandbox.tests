@@ -65,3 +65,11 @@ test "the wall can push the thinnest bed all the way, even after it's shaved to 
   _ = push_times(edit box, full_travel)
   expect not box.can_push()
 }
+
+test "a push wears the cells that lay on its path, and no others" {
+  var box = Sandbox.new(small_beds, 1)
+  pushed = box.push()
+  cuts = pushed.cuts()
+  expect box.slips.sum() == cuts.size
+  for x, y in cuts { expect box.slips[sand.cell_from(x, y)] == 1 }
+}
