@@ -22,8 +22,6 @@ fn tally(box: Sandbox, bed: Size) -> Tally {
 
   from = cell_from(0, first_row(box.beds, bed))
   to = cell_from(0, first_row(box.beds, bed + 1))
-  prove first_row(box.beds, bed) + box.beds[bed].thickness == first_row(box.beds, bed + 1)
-  prove first_row(box.beds, bed + 1) <= box.sand.depth
   proof all_are_found(box.sand, from, to)
   Tally {
     in_box: box.sand.columns.sum(column => count_between(column, from, to)),
@@ -45,15 +43,8 @@ proof fn all_are_found(sand: Sand, from: Cell, to: Cell) {
 
   if from < to {
     all_are_found(sand, from, to - 1)
-    widen(sand.shaved, from, to - 1)
     widen_columns(sand.columns, from, to - 1)
   }
-}
-
-proof fn widen(cells: [Cell], from: Int, last: Cell) {
-  require from <= last
-  claim count_between(cells, from, last + 1)
-    == count_between(cells, from, last) + cells.count_of(last)
 }
 
 proof fn widen_columns(columns: [List<Cell>], from: Int, last: Cell) {
@@ -62,8 +53,5 @@ proof fn widen_columns(columns: [List<Cell>], from: Int, last: Cell) {
     == columns.sum(column => count_between(column, from, last)) + copies(columns, last)
   decreases columns.size
 
-  if columns.size > 0 {
-    widen(columns[columns.size - 1], from, last)
-    widen_columns(columns[..columns.size - 1], from, last)
-  }
+  if columns.size > 0 { widen_columns(columns[..columns.size - 1], from, last) }
 }

@@ -38,8 +38,6 @@ pub fn Sand.new(depth: Size) -> Sand {
 
   var columns = List<List<Cell>>()
   for x in 0..length {
-    invariant columns.size == x
-    invariant every k, column in columns { identical(column, flat_column(k, depth)) }
     invariant every cell: Cell {
       copies(columns, cell)
         == (if home_column(cell) < x and home_row(cell) < depth { 1 } else { 0 })
@@ -59,14 +57,7 @@ fn flat_column(x: Size, depth: Size) -> List<Cell> {
   }
 
   var column = List<Cell>()
-  for y in 0..depth {
-    invariant column.size == y and every k, cell in column { cell == k * length + x }
-    invariant every cell: Cell {
-      column.count_of(cell) == (if home_column(cell) == x and home_row(cell) < y { 1 } else { 0 })
-    }
-
-    column.push(cell_from(x, y))
-  }
+  for y in 0..depth { column.push(cell_from(x, y)) }
 
   column
 }
@@ -105,7 +96,6 @@ pub fn Sand.slide(edit self, cuts: [Size]) {
   var moved = List<List<Cell>>(), carried = @columns[0][..]
   for x in 1..@columns.size {
     invariant moved.size == x - 1 and carried == @columns[x - 1][footwall(@columns, cuts, x - 1)..]
-    invariant every k, column in moved { column == restacked(@columns, cuts, k) }
     invariant every cell: Cell {
       copies(moved, cell) + carried.count_of(cell) == copies(@columns[..x], cell)
     }

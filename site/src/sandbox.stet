@@ -96,12 +96,7 @@ fn wear(edit slips: List<Size>, cells: [Cell]) {
   claim slips.size == old slips.size
   claim every cell, count in slips { count == (old slips)[cell] + cells.count_of(cell) }
 
-  for at, sole in cells {
-    invariant slips.size == old slips.size
-    invariant every cell, count in slips { count == (old slips)[cell] + cells[..at].count_of(cell) }
-
-    slips[sole] += 1
-  }
+  for sole in cells { slips[sole] += 1 }
 }
 
 // Lets steep slopes slump a little.

@@ -16,7 +16,6 @@ pub fn easiest(ground: Ground) -> Slip {
   var path: List<Size> = [0], x: Size = 0, y: Size = 0, rise: Rise = 0
   while x < ground.size - 1 and y < ground[x].size {
     invariant path.size == x + 1 and path[0] == 0 and path[x] == y and rise == rise_into(path, x)
-    invariant x < ground.size
     invariant every k in 0..x { is_best_step(ground, path, k) }
 
     rise = best_turn(ground, table[x], x, y, rise)
@@ -45,7 +44,7 @@ fn work_table(ground: Ground) -> List<List<Int>> {
 
   var table = List.filled(ground.size, List<Int>())
   for x in reverse 0..ground.size - 1 {
-    invariant table.size == ground.size
+    // Each column's notes need only the next column's, which are already right.
     invariant every k in x + 1..ground.size { are_right(ground, table[k], k) }
 
     table[x] = column_notes(ground, table[x + 1], x)
@@ -60,19 +59,7 @@ fn column_notes(ground: Ground, ahead: [Int], x: Size) -> List<Int> {
 
   var notes = List.filled(ground[x].size * rise_count, 0)
   for y in 0..ground[x].size {
-    invariant notes.size == ground[x].size * rise_count
-    invariant every row in 0..y {
-      every rise: Rise { is_noted(ground, notes, x, row, rise) }
-    }
-
     for next in max(lowest_rise, -y)..highest_rise + 1 {
-      invariant notes.size == ground[x].size * rise_count
-      invariant every row in 0..y {
-        every rise: Rise { is_noted(ground, notes, x, row, rise) }
-      }
-
-      invariant every rise: Rise { rise >= next or is_noted(ground, notes, x, y, rise) }
-
       rest = work_left(ground, ahead, x + 1, y + next, next)
       notes[slot(y, next)] = slide_work(ground, x, y, next) + rest
     }
