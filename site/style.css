@@ -11,7 +11,7 @@ canvas.at-wall { cursor: ew-resize; }
 /* The words over the picture let the pointer through to it. */
 .title, .caption { position: fixed; margin: 0; pointer-events: none; user-select: none; }
 .title { top: 1.3rem; left: 1.7rem; text-shadow: 0 1px 6px #070d22; }
-.title h1 { margin: 0; font: 400 clamp(1.15rem, 2.3vw, 2rem) / 1.2 Georgia, serif; color: #fbeed2; }
+.title h1 { margin: 0; font: 400 clamp(1.15rem, 2.3vw, 2rem) / 1.2 Georgia, serif; letter-spacing: normal; color: #fbeed2; }
 .hint { margin: 0.3rem 0 0; color: var(--quiet); }
 .title dl { display: flex; gap: 1.8rem; margin: 0.8rem 0 0; }
 .title dt, .caption, .legend h2 { font-size: 0.7rem; letter-spacing: 0.09em; text-transform: uppercase; color: var(--quiet); }
@@ -40,7 +40,7 @@ button[aria-pressed=true] { color: #ffd479; background: rgb(255 212 121 / 0.14);
 /* The box stays in plain sight beside the drawer. */
 dialog.beds { width: min(26rem, 100vw); background: #0d1326; --card: #18213a; }
 dialog.beds::backdrop { background: none; backdrop-filter: none; }
-.beds h2 { font: 400 1.5rem Georgia, serif; color: #fbeed2; }
+.beds h2 { font: 400 1.5rem Georgia, serif; letter-spacing: normal; color: #fbeed2; }
 .recipes { display: flex; flex-wrap: wrap; gap: 0.4rem; }
 .bed { display: grid; flex: 1; grid-template-columns: 1.8rem 6.5rem 1fr 3rem auto; align-items: center; gap: 0.5rem; min-width: 0; }
 .bed i { border-radius: 2px; }

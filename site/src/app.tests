@@ -25,6 +25,7 @@ test "the wall has a brass knob, the box has an oak base, and snowy peaks stand 
   look(tab)
   (knob, base, sky) = (color(tab, 36, 288), color(tab, 400, floor_y + 17), color(tab, 400, 60))
   expect knob.r > 200 and knob.g > 150 and knob.b < 140
+  expect color(tab, 52, 180).r > 140  // This is the wall's steel.
   expect base.r > base.g > base.b
   expect sky.b > sky.g > sky.r
   expect any x in 0..40 { color(tab, x * 20, 140).r > 120 }
@@ -50,6 +51,9 @@ test "rewinding lays the beds flat, and dragging the wall crumples them again" w
   expect tab.texts(css(".title dd"))[..2] == ["0.0 cm 0%", "6.0 cm"]
   expect dyes_up(tab, 250, floor_y, 300) == thrust_belt
   expect dye_at(tab, 190, 305) is none
+
+  // The mountains behind have sunk too, which leaves bright sky where they stood.
+  expect color(tab, 440, 235).b > 130
 
   // The box is 724 pixels long, so this is a tenth of it.
   drag(tab, (30, 320), (102, 320))
@@ -100,6 +104,9 @@ test "the legend counts each bed's cells, and traces the one that's pointed at" 
   tab.hover("Ochre strong 3,200")
   look_after(tab, 500ms)
   expect dyes_up(tab, 62, strip_y, 456) == [:ochre]
+
+  // The bed's threads cross the dark gap between the box and the strip.
+  expect find_across(tab, 430, 700, 735, seen => seen.r > 80) is not none
 }
 
 test "shaving the peaks raises dust, marks the strip, and moves the next fault" with test_tabs {
@@ -112,8 +119,14 @@ test "shaving the peaks raises dust, marks the strip, and moves the next fault" 
   look(tab)
   expect dye_at(tab, 235, 250) is none
   expect tab.has_text(css(".legend li"), "shaved")
-  expect dyes_up(tab, 140, strip_y, 456) != thrust_belt
+
+  // The strip is hatched where the coral bed has gone.
+  expect find_across(tab, 460, 100, 110, is_dark) is not none
+  expect find_across(tab, 460, 100, 110, seen => seen.r > 120) is not none
+
+  // The slip has left the front of the range, and comes out where the blade was.
   expect find_across(tab, floor_y - 70, 385, 405, is_white) is none
+  expect find_across(tab, floor_y - 35, 150, 170, is_white) is not none
 
   // The blade's bright edge is at the pointer.
   expect color(tab, 200, 333).b > 220
@@ -144,6 +157,12 @@ test "a painted marker shows in both panels, and says how far it's torn" with te
   expect tab.texts(css(".marker")) == ["Torn 2.6 cm apart 2 pieces"]
   expect is_magenta(color(tab, 119, floor_y - 10)) and not is_magenta(color(tab, 119, floor_y - 55))
   expect is_magenta(color(tab, 137, floor_y - 55))
+
+  // A tie covers the glowing fault between the torn ends, and the brush has the next paint on it.
+  expect is_magenta(color(tab, 128, 354))
+  point_at(tab, 600, 250)
+  look(tab)
+  expect color(tab, 600, 250).g > 180
 }
 
 test "beds can be changed, added, removed and put in another order" with test_tabs {
