@@ -11,7 +11,8 @@ import ./slip { Slip }
 data Stage { box: Sandbox, slip: Slip? }
 
 // `travel` is how many columns the wall has moved. It's somewhere on its way from the stage before
-// to the latest one. `edition` changes whenever either of those does.
+// to the latest one, whose poses are `before` and `after`. `edition` changes whenever those do.
+// `works` has the work of each push so far.
 pub type Timeline {
   stages: List<Frozen<Stage>>,
   pub readonly travel: F32 = 0,

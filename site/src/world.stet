@@ -62,10 +62,13 @@ pub fn World.pour(edit self, beds: [Bed]) {
   @since_pour = 0
 }
 
-// Each experiment starts with one upright marker, for the faults to tear.
+// Each experiment starts with one upright marker, for the faults to tear. It's placed across the
+// fault that's slipping as the page opens.
+const borehole_mm: F32 = 523.5
+
 fn World.paint_borehole(edit self) {
   sand = @timeline.box().sand
-  @paintwork.brush(sand, :strip, vec2(523.5, 0), vec2(523.5, F32(sand.depth)))
+  @paintwork.brush(sand, :strip, vec2(borehole_mm, 0), vec2(borehole_mm, F32(sand.depth)))
   @paintwork.lift_brush()
 }
 
