@@ -7,6 +7,9 @@ fn run_for(edit world: World, seconds: Int) {
   for _ in 0..seconds * 10 { world.step(0.1) }
 }
 
+// Lets other tests shave to exact heights, without going through the pointer.
+pub fn shave(edit world: World, keeps: [Size]) { world.timeline.shave(keeps) }
+
 fn still_world(travel: F32) -> World {
   var world = World.new(two_beds, travel: travel)
   world.toggle_motor()
