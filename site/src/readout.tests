@@ -1,5 +1,8 @@
+import random { Rng }
 import ./beds { Bed, Recipe }
 import ./erosion { cut_by_blade }
+import ./panels { Panel }
+import ./plain_marker { PlainMarker, squared_distance }
 import ./world { shave }
 
 fn flat_world(beds: [Bed]) -> World {
@@ -9,9 +12,9 @@ fn flat_world(beds: [Bed]) -> World {
 }
 
 // Paints one marker through these places.
-fn paint(edit world: World, places: [Vec2]) {
+fn paint(edit world: World, places: [Vec2], panel: Panel = :box) {
   for k in 1..places.size {
-    world.paintwork.brush(world.timeline.box().sand, :box, places[k - 1], places[k])
+    world.paintwork.brush(world.timeline.box().sand, panel, places[k - 1], places[k])
   }
 
   world.paintwork.lift_brush()
@@ -76,4 +79,51 @@ test "a marker with one piece left has no label" {
   var world = torn_bed()
   level(edit world, 50, 10)
   expect read_labels(edit world).is_empty() and world.paintwork.surveys[0].pieces == 1
+}
+
+const thin_beds = [
+  Bed { dye: :brick, kind: :weak, thickness: 14 },
+  Bed { dye: :teal, kind: :strong, thickness: 14 },
+]
+
+// Pushes, rewinds or shaves, near enough to the wall that these all meet the same sand.
+fn disturb(edit world: World, edit rng: Rng) {
+  match rng.below(6) {
+    0 | 1 => push_to(edit world, rng.below(25))
+    2 | 3 => notch(edit world, rng.below(100), rng.between(3, 30))
+    4 => level(edit world, rng.below(200), rng.between(15, 40))
+    else => world.toggle_wind()
+  }
+}
+
+fn expect_right_label(edit world: World, plain: PlainMarker) {
+  labels = labels_now(edit world)
+  survey = world.paintwork.surveys[0]
+  spots = plain.spots(world.timeline.box().sand)
+  gap = plain.squared_gaps(spots).max() else {
+    expect labels.is_empty()
+    return
+  }
+
+  expect labels.map(label => label.pieces) == [plain.pieces(spots).size]
+  figure = (labels[0].width * labels[0].width).round().to_int_clamped()
+  if survey.tears.is_empty() { expect figure == gap }
+  expect spots.any((_, a) => spots.any((_, b) => squared_distance(a, b) == figure))
+}
+
+test "a marker has a true label just when it has related pieces, whatever is done to it" (
+  seed: u32,
+) {
+  set_time_limit(4m)
+  var world = flat_world(thin_beds), rng = random.new(seed)
+  for _ in 0..rng.below(3) { disturb(edit world, edit rng) }
+  panel = if rng.chance(0.2) { Panel.strip } else { :box }
+  corners = List.filled_by(rng.between(2, 5), _ => places.middle(rng.below(120), rng.below(32)))
+  paint(edit world, corners, panel: panel)
+  marker = world.paintwork.markers.first() else return
+  plain = PlainMarker.new(marker.cells, world.timeline.box().sand, panel)
+  for _ in 0..6 {
+    disturb(edit world, edit rng)
+    expect_right_label(edit world, plain)
+  }
 }
