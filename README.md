@@ -12,13 +12,20 @@ Left alone, it tours five recipes. At any time you can take over:
 - **Lay beds.** Stack up to eight strong, weak and slippery ones, or pour a recipe.
 - **Trace** (1). Point at a bed in the box, the strip or the legend. Threads lead back to where it lay.
 - **Shave** (2). Drag the blade across the peaks, and the next fault jumps. The wind (W) shaves a little at each push.
-- **Paint** (3). Draw a marker. It's labeled with how far its pieces have been torn apart. Paint stays on through a rewind.
+- **Paint** (3). Draw a marker. It's labeled with how far its pieces have been torn apart, or with the gap that's left between them. Paint stays on through a rewind.
 
 ## How it moves
 
 The sand is 320 columns of cells, each 3 mm wide and 1 mm high. At each push, all the sand above one *slip path* moves a column along. A path starts at the foot of the wall, and ends at the surface or the far end. From column to column it drops at most one cell or climbs at most three, and that rise changes by at most one. Its work is the rubbing along it, the lifting of the sand on it, and the bending of that sand where it turns. After a push, steep slopes slump.
 
 It's a toy model. Faults only lean one way, and sand only bends by sliding up or down, which can leave an upright seam near the wall when a slippery bed lies partway up.
+
+## What a marker's label says
+
+A *piece* is ten or more painted cells that still hold together. Two pieces are *related* if unbroken paint joined them, by any route, when it was painted. The parts of a stroke that crossed a valley aren't. A marker has a label just when it has two related pieces in the box. Its figure is the distance between the middles of two of its cells there, which a tie joins, and beneath that it counts all of its pieces.
+
+- **"Torn 6.7 cm apart"** gives the widest tear that can still be measured. A wider one may have lost its ends.
+- **"Gap of 1.7 cm",** with "ends lost", means that no tear can be measured, because the torn ends are gone or the blade alone cut the marker. Each piece has a shortest distance to a related piece, and the gap is the largest of those. It's only what's left between the pieces, and not how far the fault slipped.
 
 ## The rules
 
@@ -33,7 +40,7 @@ The rest is only tested:
 
 - Faults break one after another, a slippery floor makes a longer and lower range, and shaving moves the next fault.
 - Which cells slump, and which ones the blade and the wind take.
-- Rewinding, tracing, and measuring a marker's tears.
+- Rewinding, tracing, and measuring a marker's tears. Labels and gaps are compared with a slow model, after random strokes, pushes, shaves and rewinds.
 - All that the page shows. app.tests opens it with a GPU that's drawn in software, reads its text, and looks in the picture for the beds, faults, wall, threads, blade, dust and paint. It hasn't been run on a real GPU.
 
 ## The code

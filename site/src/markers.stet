@@ -1,6 +1,7 @@
 // Paint on the sand, and how far apart the faults have torn it.
 import graph { UnionFind }
 import shading { Vec2 }
+import ./gaps { Speck, widest_gap }
 import ./poses { Poses }
 import ./sand { Cell }
 
@@ -33,10 +34,17 @@ pub fn Marker.add(edit self, cell: Cell, neighbors: [Cell]) -> Bool {
   true
 }
 
-// The torn ends of two pieces, and the millimeters between them.
+// A cell of each of two pieces, and the millimeters between them. Except in a gap, they're the
+// pieces' torn ends.
 pub data Tear { from: Cell, to: Cell, width: F32 }
 
-pub data Survey { paint: Paint, pieces: Size, tears: List<Tear> }
+// There's a gap only if the marker has related pieces, but no tear that can be measured.
+pub data Survey { paint: Paint, pieces: Size, tears: List<Tear>, gap: Tear? = none }
+
+// What's tied together in the picture. The label gives the widest.
+pub fn Survey.ties(self) -> List<Tear> {
+  if @gap is some(gap) { [gap] } else { @tears }
+}
 
 // A fold can stretch a bond to this many millimeters, so only a longer one has broken.
 const longest_bond: F32 = 8
@@ -65,11 +73,21 @@ pub fn Marker.survey(self, poses: Poses) -> Survey {
     if tear.width < shortest.width { shortest = tear }
   }
 
-  Survey {
-    paint: @paint,
-    pieces: Set.of(pieces.filter_map(piece => piece)).size,
-    tears: tears.values(),
+  count = Set.of(pieces.filter_map(piece => piece)).size
+  gap = if count > 1 and tears.is_empty() { widest_gap(@find_specks(places, pieces)) } else { none }
+  Survey { paint: @paint, pieces: count, tears: tears.values(), gap }
+}
+
+// A family is all that the bonds joined when it was painted, whatever has become of them since.
+fn Marker.find_specks(self, places: [Vec2?], pieces: [Size?]) -> List<Speck> {
+  var families = UnionFind.new(), specks = List<Speck>()
+  for (a, b) in @bonds { _ = families.union(a, b) }
+  for k, cell in @cells {
+    (some(at), some(piece)) = (places[k], pieces[k]) else continue
+    specks.push(Speck { cell, at, piece, family: families.find(k) })
   }
+
+  specks
 }
 
 fn distance(from: Vec2?, to: Vec2?) -> F32? { ((try to) - (try from)).length() }

@@ -89,12 +89,12 @@ pub fn Paintwork.cell_colors(self, timeline: Timeline) -> List<Rgb> {
   colors
 }
 
-// Ties the two ends of each tear together.
+// Ties the two ends of each tear or gap together.
 pub fn Paintwork.add_ties(self, edit strokes: List<Stroke>, timeline: Timeline, view: Projection) {
   for survey in @surveys {
     color = srgb(survey.paint.hex).opaque()
-    for tear in survey.tears {
-      ends = [tear.from, tear.to]
+    for tie in survey.ties() {
+      ends = [tie.from, tie.to]
         .filter_map(cell => timeline.place_of(cell))
         .map(end => view.to_window(end))
       add_line(edit strokes, ends, 2.4, shading.black.with_alpha(0.8))

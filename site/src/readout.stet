@@ -62,24 +62,42 @@ fn journey(home: Vec2, now: Vec2?) -> Text {
 expect journey(vec2(10, 30), vec2(133, 25)) == "Carried 12.3 cm, and lowered 0.5 cm"
 expect journey(vec2(10, 30), none) == "This cell was shaved off"
 
-data MarkerLabel { key paint: Paint, at: Vec2, width: F32, pieces: Size }
+data MarkerLabel { key paint: Paint, at: Vec2, width: F32, pieces: Size, is_gap: Bool }
 
-// Each torn marker has a label above the sand that's over its widest tear, or above another label
-// that's there already.
+fn MarkerLabel.headline(self) -> Text {
+  if @is_gap { "Gap of {in_cm(@width)}" } else { "Torn {in_cm(@width)} apart" }
+}
+
+fn MarkerLabel.footnote(self) -> Text {
+  pieces = @pieces.with_noun("piece", "pieces")
+  if @is_gap { "{pieces}, ends lost" } else { pieces }
+}
+
+// Each marker with a tie has a label above the sand that's over its widest one, or above another
+// label that's there already.
 fn marker_labels(world: World) -> List<MarkerLabel> {
   var labels = List<MarkerLabel>()
   for survey in world.paintwork.surveys {
-    tear = survey.tears.max_by(tear => tear.width) else continue
+    tie = survey.ties().max_by(tie => tie.width) else continue
     (some(from), some(to)) =
-      (world.timeline.place_of(tear.from), world.timeline.place_of(tear.to)) else continue
-    middle = from.mix(to, 0.5)
-    var at = world.camera.on_box()
-      .to_window(vec2(middle.x, F32(surface_under(world.timeline.box().sand, middle))))
+      (world.timeline.place_of(tie.from), world.timeline.place_of(tie.to)) else continue
+    (middle, is_gap) = (from.mix(to, 0.5), survey.gap is not none)
+    ground = F32(surface_under(world.timeline.box().sand, middle))
+
+    // A gap's tie may cross a valley, where a label on the ground would hide it.
+    height = if is_gap { max(ground, max(from.y, to.y)) } else { ground }
+    var at = world.camera.on_box().to_window(vec2(middle.x, height))
     for other in labels {
       if (other.at.x - at.x).abs() < 135 { at.y = min(at.y, other.at.y - 46) }
     }
 
-    labels.push(MarkerLabel { paint: survey.paint, at, width: tear.width, pieces: survey.pieces })
+    labels.push(MarkerLabel {
+      paint: survey.paint,
+      at,
+      width: tie.width,
+      pieces: survey.pieces,
+      is_gap,
+    })
   }
 
   labels
@@ -93,7 +111,7 @@ pub view MarkerTags(world: World) {
       class="marker"
       style.border-color={label.paint.css}
     >
-      "Torn {in_cm(label.width)} apart " <small>{label.pieces.with_noun("piece", "pieces")}</small>
+      "{label.headline()} " <small>{label.footnote()}</small>
     </Tag>
   }
 }

@@ -39,8 +39,16 @@ fn labels_now(edit world: World) -> List<MarkerLabel> {
   marker_labels(world)
 }
 
-fn read_labels(edit world: World) -> List<(Text, Size)> {
-  labels_now(edit world).map(label => (in_cm(label.width), label.pieces))
+fn read_labels(edit world: World) -> List<(Text, Text)> {
+  labels_now(edit world).map(label => (label.headline(), label.footnote()))
+}
+
+// The columns at the two ends of each tie.
+fn tied_columns(world: World) -> List<List<Int>> {
+  world.paintwork.surveys[0].ties().map(tie => {
+    ends = [tie.from, tie.to].filter_map(cell => world.timeline.place_of(cell))
+    ends.map(end => places.column_and_row(end).0).sorted()
+  })
 }
 
 fn torn_bed() -> World {
@@ -52,20 +60,27 @@ fn torn_bed() -> World {
 
 test "a marker keeps a label when its torn end is shaved off, and a rewind brings the tear back" {
   var world = torn_bed()
-  expect read_labels(edit world) == [("6.7 cm", 2)]
+  expect read_labels(edit world) == [("Torn 6.7 cm apart", "2 pieces")]
   level(edit world, 300, 60)
-  expect read_labels(edit world) == [("1.7 cm", 2)]
+  expect read_labels(edit world) == [("Gap of 1.7 cm", "2 pieces, ends lost")]
+  expect tied_columns(world).size == 1
   push_to(edit world, 19)
-  expect read_labels(edit world) == [("6.4 cm", 2)]
+  expect read_labels(edit world) == [("Torn 6.4 cm apart", "2 pieces")]
 }
 
 test "a marker that the blade cuts through is labeled with its widest gap" {
   var world = flat_world(Recipe.thrust_belt.beds())
   paint(edit world, [vec2(100, 55), vec2(800, 55)])
   notch(edit world, 100, 40)
-  expect read_labels(edit world) == [("6.6 cm", 2)]
+  expect read_labels(edit world) == [("Gap of 6.6 cm", "2 pieces, ends lost")]
+  expect tied_columns(world) == [[89, 111]]
   notch(edit world, 200, 20)
-  expect read_labels(edit world) == [("10.8 cm", 3)]
+  expect read_labels(edit world) == [("Gap of 10.8 cm", "3 pieces, ends lost")]
+  expect tied_columns(world) == [[182, 218]]
+
+  // The label stands over the tie, which is at least 50 mm up, and not down in the notch.
+  over = world.camera.on_box().to_box(labels_now(edit world)[0].at)
+  expect places.column_and_row(over).0 == 200 and 50 < over.y < 60
 }
 
 test "a stroke across a valley has no label" {
@@ -73,12 +88,24 @@ test "a stroke across a valley has no label" {
   notch(edit world, 100, 40)
   paint(edit world, [vec2(100, 55), vec2(800, 55)])
   expect read_labels(edit world).is_empty() and world.paintwork.surveys[0].pieces == 2
+  expect tied_columns(world).is_empty()
 }
 
 test "a marker with one piece left has no label" {
   var world = torn_bed()
   level(edit world, 50, 10)
   expect read_labels(edit world).is_empty() and world.paintwork.surveys[0].pieces == 1
+  expect tied_columns(world).is_empty()
+}
+
+test "a gap is only measured to a related piece, even if another is nearer" {
+  var world = flat_world(Recipe.thrust_belt.beds())
+  notch(edit world, 100, 40)
+  paint(edit world, [vec2(100, 55), vec2(900, 55)])
+  notch(edit world, 200, 20)
+  notch(edit world, 260, 40)
+  expect read_labels(edit world) == [("Gap of 10.8 cm", "4 pieces, ends lost")]
+  expect tied_columns(world) == [[182, 218]]
 }
 
 const thin_beds = [
@@ -101,14 +128,17 @@ fn expect_right_label(edit world: World, plain: PlainMarker) {
   survey = world.paintwork.surveys[0]
   spots = plain.spots(world.timeline.box().sand)
   gap = plain.squared_gaps(spots).max() else {
-    expect labels.is_empty()
+    expect labels.is_empty() and survey.ties().is_empty()
     return
   }
 
   expect labels.map(label => label.pieces) == [plain.pieces(spots).size]
   figure = (labels[0].width * labels[0].width).round().to_int_clamped()
-  if survey.tears.is_empty() { expect figure == gap }
-  expect spots.any((_, a) => spots.any((_, b) => squared_distance(a, b) == figure))
+  expect labels[0].is_gap == survey.tears.is_empty()
+  if labels[0].is_gap { expect figure == gap and survey.ties().size == 1 }
+
+  // The figure is the length of the longest tie, and each tie joins two painted cells in the box.
+  expect survey.ties().map(tie => squared_distance(spots[tie.from], spots[tie.to])).max() == figure
 }
 
 test "a marker has a true label just when it has related pieces, whatever is done to it" (
