@@ -108,6 +108,13 @@ test "a gap is only measured to a related piece, even if another is nearer" {
   expect tied_columns(world) == [[182, 218]]
 }
 
+test "a blade that only just cuts through an arch leaves a gap, and not a tear" {
+  var world = flat_world(Recipe.thrust_belt.beds())
+  paint(edit world, [vec2(270, 10), vec2(300, 50), vec2(330, 10)])
+  notch(edit world, 100, 40)
+  expect read_labels(edit world) == [("Gap of 0.9 cm", "2 pieces, ends lost")]
+}
+
 const thin_beds = [
   Bed { dye: :brick, kind: :weak, thickness: 14 },
   Bed { dye: :teal, kind: :strong, thickness: 14 },
