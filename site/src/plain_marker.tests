@@ -59,6 +59,24 @@ pub fn PlainMarker.pieces(self, spots: Spots) -> List<List<Cell>> {
   pieces
 }
 
+// A tear can be measured if two pieces were painted touching, or with no more than eight cells
+// between them, which are all still in the box.
+pub fn PlainMarker.has_measurable_tear(self, spots: Spots) -> Bool {
+  pieces = @pieces(spots)
+  pieces.any(piece => {
+    var near = Set.of(piece)
+    for _ in 0..=8 {
+      for cell in copy near {
+        for other in @touching[cell] {
+          if spots.has(other) { _ = near.add(other) }
+        }
+      }
+    }
+
+    pieces.any(other => other != piece and other.any(cell => near.has(cell)))
+  })
+}
+
 // For each piece that has a related one, the square of its distance from the nearest.
 pub fn PlainMarker.squared_gaps(self, spots: Spots) -> List<Int> {
   pieces = @pieces(spots)

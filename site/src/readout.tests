@@ -141,7 +141,7 @@ fn expect_right_label(edit world: World, plain: PlainMarker) {
 
   expect labels.map(label => label.pieces) == [plain.pieces(spots).size]
   figure = (labels[0].width * labels[0].width).round().to_int_clamped()
-  expect labels[0].is_gap == survey.tears.is_empty()
+  expect labels[0].is_gap == not plain.has_measurable_tear(spots)
   if labels[0].is_gap { expect figure == gap and survey.ties().size == 1 }
 
   // The figure is the length of the longest tie, and each tie joins two painted cells in the box.
