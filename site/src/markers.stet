@@ -13,11 +13,13 @@ pub table Paint | hex: u32 | css: Literal {
 }
 
 // A bond joins two cells that touched when they were painted. It gives their positions in `cells`.
+type Bond = (Size, Size)
+
 pub type Marker {
   pub readonly paint: Paint,
   pub readonly cells: List<Cell> = [],
   positions: Map<Cell, Size> = Map(),
-  bonds: List<(Size, Size)> = [],
+  bonds: List<Bond> = [],
 }
 
 pub fn Marker.new(paint: Paint) -> Marker { Marker { paint } }
@@ -55,11 +57,25 @@ const smallest_piece = 10
 pub fn Marker.survey(self, poses: Poses) -> Survey {
   places = @cells.map(cell => poses[cell]?.at)
   pieces = @find_pieces(places)
-  anchors = @find_anchors(pieces)
+  count = Set.of(pieces.filter_map(piece => piece)).size
+  if count < 2 { return Survey { paint: @paint, pieces: count, tears: [] } }
 
-  // The tear between two pieces is the shortest of the bonds that joined them.
+  // A tear that's only found through shaved cells may be a cut, or have lost its ends. So it takes
+  // one that's wholly in the box to call the marker torn.
+  in_box = @bonds.filter(((a, b)) => places[a] is not none and places[b] is not none)
+  if @find_tears(in_box, places, pieces).is_empty() {
+    gap = widest_gap(@find_specks(places, pieces))
+    return Survey { paint: @paint, pieces: count, tears: [], gap }
+  }
+
+  Survey { paint: @paint, pieces: count, tears: @find_tears(@bonds, places, pieces) }
+}
+
+// The tear between two pieces is the shortest of the bonds that joined them.
+fn Marker.find_tears(self, bonds: [Bond], places: [Vec2?], pieces: [Size?]) -> List<Tear> {
+  anchors = find_anchors(bonds, pieces)
   var tears = Map<(Size, Size), Tear>()
-  for (a, b) in @bonds {
+  for (a, b) in bonds {
     (some(from), some(to)) = (anchors[a], anchors[b]) else continue
     (some(first), some(second)) = (pieces[from], pieces[to]) else continue
     if first == second { continue }
@@ -73,9 +89,7 @@ pub fn Marker.survey(self, poses: Poses) -> Survey {
     if tear.width < shortest.width { shortest = tear }
   }
 
-  count = Set.of(pieces.filter_map(piece => piece)).size
-  gap = if count > 1 and tears.is_empty() { widest_gap(@find_specks(places, pieces)) } else { none }
-  Survey { paint: @paint, pieces: count, tears: tears.values(), gap }
+  tears.values()
 }
 
 // A family is all that the bonds joined when it was painted, whatever has become of them since.
@@ -109,11 +123,11 @@ fn Marker.find_pieces(self, places: [Vec2?]) -> List<Size?> {
 
 // A fault grinds off crumbs, which may be all that joined two pieces. So a crumb stands in for a
 // cell of a piece that it was painted near, which is its anchor. Any other cell is its own.
-fn Marker.find_anchors(self, pieces: [Size?]) -> List<Size?> {
+fn find_anchors(bonds: [Bond], pieces: [Size?]) -> List<Size?> {
   var anchors = List<Size?>.filled_by(pieces.size, k => pieces[k].map(_ => k))
   for _ in 0..4 {
     known = copy anchors
-    for (a, b) in @bonds {
+    for (a, b) in bonds {
       anchors[a] = anchors[a] else known[b]
       anchors[b] = anchors[b] else known[a]
     }
