@@ -165,6 +165,28 @@ test "a painted marker shows in both panels, and says how far it's torn" with te
   expect color(tab, 600, 250).g > 180
 }
 
+test "a marker that the blade cuts through is tied across its widest gap" with test_tabs {
+  set_time_limit(8m)
+  tab = open_page()
+  tab.click("Rewind")
+  wait(4s)
+  tab.click("Wipe")
+  tab.click("Paint")
+  drag(tab, (130, 333), (660, 333))
+  tab.click("Shave")
+  drag(tab, (283, 349), (283, 349))
+  expect tab.texts(css(".marker")) == ["Gap of 6.6 cm 2 pieces, ends lost"]
+  drag(tab, (509, 370), (509, 370))
+  point_at(tab, 700, 250)
+  look_after(tab, 2s)
+  expect tab.texts(css(".marker")) == ["Gap of 10.8 cm 3 pieces, ends lost"]
+
+  // Only the wider notch has a tie across it, and the label is over that without hiding it.
+  expect is_magenta(color(tab, 509, 337)) and not is_magenta(color(tab, 283, 337))
+  label = tab.bounding_box(css(".marker"))
+  expect label.x < 509.0 < label.x + label.width and 310.0 < label.y + label.height < 333.0
+}
+
 test "beds can be changed, added, removed and put in another order" with test_tabs {
   set_time_limit(8m)
   tab = open_page()
