@@ -37,6 +37,7 @@ These are proved for any beds, and for any order of pushes, slumps and shaves. T
 - **Every bed keeps its exact number of cells,** counting any that were shaved off (census.stet).
 - **Each push uses the easiest path.** No path of the kind described above takes less work than the one that's chosen (paths.stet, slip.stet). The push moves just the sand that's above that path (sandbox.stet). The formulas for work, and finding the friction under each cell, are only tested.
 - **Each slip wears its path.** A push adds one slip to each cell that lies on its path, and to no other. The formula for worn friction gives less after a first slip, and never more after a later one. It levels off at about 45%.
+- **The search for a gap finds one just when it's given two related pieces,** and that gap runs from a cell of one to a cell of the other (gaps.stet). Finding the pieces and which are related, the gap's width, that it's the right one of those gaps, and the label are only tested.
 
 The rest is only tested:
 
