@@ -14,29 +14,48 @@ fn between(a: Speck, b: Speck) -> Tear {
 
 // Each piece has a shortest way to a related one, and this is the longest of those.
 pub fn widest_gap(specks: [Speck]) -> Tear? {
-  claim (result is not none) == any a in specks { any b in specks { are_related(a, b) } }
+  claim (result is not none) == any a in specks {
+    any b in specks { are_related(a, b) }
+  }
+
   claim if result is some(gap) {
-    any a in specks { any b in specks { are_related(a, b) and identical(gap, between(a, b)) } }
+    any a in specks {
+      any b in specks { are_related(a, b) and identical(gap, between(a, b)) }
+    }
   }
 
   sorted = specks.sorted_by(speck => (speck.at.x, speck.at.y))
-  prove every a in sorted { any b in specks { identical(a, b) } }
   var gaps = List<Tear>()
   pieces = sorted.group_by(speck => (speck.family, speck.piece))
   for label, own in pieces {
     invariant every gap in gaps {
-      any a in specks { any b in specks { are_related(a, b) and identical(gap, between(a, b)) } }
-    }
-    invariant if gaps.is_empty() {
-      every a in sorted { _rest.has((a.family, a.piece)) or every b in sorted { not are_related(a, b) } }
+      any a in specks {
+        any b in specks { are_related(a, b) and identical(gap, between(a, b)) }
+      }
     }
 
+    invariant if gaps.is_empty() {
+      every a in sorted {
+        _rest.has((a.family, a.piece)) or every b in sorted { not are_related(a, b) }
+      }
+    }
+
+    // Any speck can speak for its piece, and all of them are among those that were given.
     prove every a in own { a.family == own[0].family and a.piece == own[0].piece }
     prove identical(own, sorted.filter(a => (a.family, a.piece) == label))
-    prove every a in own { any b in sorted { identical(a, b) } }
-    prove every a in own { any b in specks { identical(a, b) } }
+    prove every a in own {
+      any b in sorted { identical(a, b) }
+    }
+
+    prove every a in own {
+      any b in specks { identical(a, b) }
+    }
+
     related = sorted.filter(speck => are_related(own[0], speck))
-    prove every a in related { any b in specks { identical(a, b) } }
+    prove every a in related {
+      any b in specks { identical(a, b) }
+    }
+
     if not related.is_empty() { gaps.push(shortest_way(own, related)) }
   }
 
@@ -47,7 +66,9 @@ pub fn widest_gap(specks: [Speck]) -> Tear? {
 // are near enough to matter, and in each of those, the two cells that are nearest its height.
 fn shortest_way(own: [Speck], others: [Speck]) -> Tear {
   require not own.is_empty() and not others.is_empty()
-  claim any a in own { any b in others { identical(result, between(a, b)) } }
+  claim any a in own {
+    any b in others { identical(result, between(a, b)) }
+  }
 
   columns = others.chunks_by(other => other.at.x)
   var shortest = between(own[0], others[0])

@@ -84,7 +84,8 @@ pub fn PlainMarker.squared_gaps(self, spots: Spots) -> List<Int> {
     joined = reachable(piece, cell => @touching[cell])
     related = pieces.filter(other => other != piece and joined.has(other[0]))
     theirs = related.flat_map(other => other.map(cell => spots[cell]))
-    piece.map(cell => spots[cell])
+    piece
+      .map(cell => spots[cell])
       .filter_map(own => theirs.map(spot => squared_distance(own, spot)).min())
       .min()
   })
