@@ -24,10 +24,10 @@ It's a toy model. Faults only lean one way, and sand only bends by sliding up or
 
 A *piece* is ten or more painted cells that still hold together. Two pieces are *related* if unbroken paint joined them, by any route, when it was painted. The parts of a stroke that crossed a valley aren't. A marker has a label just when it has two related pieces in the box. Its figure is the distance between the middles of two of its cells there, which a tie joins, and beneath that it counts all of its pieces.
 
-- **"Torn 6.7 cm apart"** gives the widest tear that can still be measured. A wider one may have lost its ends. It takes a tear whose ends are both in the box, with any crumbs that were painted between them.
+- **"Torn 6.7 cm apart"** gives the widest tear that can still be measured. A wider one may have lost its ends. A marker reads this way as long as one of its tears has had nothing shaved from its ends.
 - **"Gap of 1.7 cm",** with "ends lost", means that no tear can be measured, because the torn ends are gone or the blade alone cut the marker. Each piece has a shortest distance to a related piece, and the gap is the largest of those. It's only what's left between the pieces, and not how far the fault slipped.
 
-An open question: should a marker that reads "Torn" ignore its shaved cells altogether? For now it doesn't, since those labels and ties were to stay as they were. So a tear that has lost up to four cells at an end is measured from what's left of that end, and shaving can change the figure by a centimeter or more before it turns into a gap.
+An open question: should a marker that reads "Torn" ignore its shaved cells altogether? For now it doesn't, since those labels and ties were to stay as they were. So a tear that has lost up to four cells at an end is measured from what's left of that end, and shaving can shift the figure, as from 6.7 to 5.9 cm, before it turns into a gap.
 
 ## The rules
 
