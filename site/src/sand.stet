@@ -1,5 +1,6 @@
 // Where every cell of sand is. Other modules can only move sand through these methods, so the rule
 // on `Sand` holds whatever they do.
+import ./slopes { can_stand, is_steep, keeps_buried, loftiness, slumped, slumped_to }
 
 // How many columns the box has before the wall moves.
 pub const length = 320
@@ -114,8 +115,29 @@ pub const steepest_step = 3
 // Tumbles one cell off each step that's too steep.
 pub fn Sand.slump(edit self) {
   claim @wall() == old @wall() and @depth == old @depth and @shaved == old @shaved
+  claim @columns == slumped(old @columns)
+
+  // It never stirs the inside of a column, which can only lose one cell to each side.
+  claim every x, column in @columns { keeps_buried((old @columns)[x], column, 2) }
+
+  // Sand that can stand is left alone, and any other ends up lower on the whole.
+  claim if can_stand(old @columns) {
+    @columns == old @columns
+  } else {
+    loftiness(@columns) < loftiness(old @columns)
+  }
 
   for x in 1..@columns.size {
+    invariant @columns == slumped_to(old @columns, x - 1)
+    invariant every k in x..@columns.size { @columns[k] == (old @columns)[k] }
+    invariant keeps_buried((old @columns)[x - 1], @columns[x - 1], 1)
+    invariant every k in 0..x { keeps_buried((old @columns)[k], @columns[k], 2) }
+    invariant if every k in 1..x { not is_steep(old @columns, k) } {
+      @columns == old @columns
+    } else {
+      loftiness(@columns) < loftiness(old @columns)
+    }
+
     step = @columns[x - 1].size - @columns[x].size
     if step > steepest_step { tumble(edit @columns, x - 1, x) }
     if -step > steepest_step { tumble(edit @columns, x, x - 1) }

@@ -27,6 +27,15 @@ test "the sides of a trench slump into it, until they can stand" {
   expect sand.columns[..5].map(column => column.size) == [8, 6, 4, 6, 8]
 }
 
+test "a step of three cells stands, and one of four loses its top cell" {
+  var sand = Sand.new(8)
+  sand.shave(2, 5)
+  sand.shave(6, 4)
+  sand.slump()
+  expect sand.columns[..9].map(column => column.size) == [8, 8, 5, 8, 8, 7, 5, 8, 8]
+  expect homes(sand.columns[6]) == [(6, 0), (6, 1), (6, 2), (6, 3), (5, 7)]
+}
+
 type Move = slide(cuts: List<u8>) | slump | shave(x: u8, keep: u8)
 
 test "no cell is lost or copied" (moves: List<Move>) {

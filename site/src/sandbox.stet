@@ -5,6 +5,7 @@ import ./effort { Friction }
 import ./paths { is_easiest }
 import ./sand { Cell, Sand, home_row, length }
 import ./slip { Slip }
+import ./slopes { settled }
 
 // The wall can move in by this many columns.
 pub const full_travel = 150
@@ -99,12 +100,44 @@ fn wear(edit slips: List<Size>, cells: [Cell]) {
   for sole in cells { slips[sole] += 1 }
 }
 
+// Whether two boxes differ only in where their cells are. Each has the same beds, and each cell has
+// the same strength and wear.
+pub spec fn has_same_cells(a: Sandbox, b: Sandbox) -> Bool {
+  a.beds == b.beds and a.strengths == b.strengths and a.slips == b.slips
+}
+
 // Lets steep slopes slump a little.
 pub fn Sandbox.settle(edit self) {
+  claim @sand.columns == settled(old @sand.columns) and @sand.shaved == old @sand.shaved
+  claim has_same_cells(self, old self)
+
   for _ in 0..3 { @sand.slump() }
+}
+
+// How many of its cells column x has left after a shave.
+pub spec fn kept(columns: [List<Cell>], keeps: [Size], x: Int) -> Int {
+  require 0 <= x < columns.size
+
+  if x < keeps.size { min(keeps[x], columns[x].size) } else { columns[x].size }
+}
+
+// The cells that a shave takes from its first `count` columns.
+pub spec fn shavings(columns: [List<Cell>], keeps: [Size], count: Int) -> [Cell] {
+  require 0 <= count <= columns.size
+  decreases count
+
+  if count == 0 { return [] }
+  shavings(columns, keeps, count - 1) + columns[count - 1][kept(columns, keeps, count - 1)..]
 }
 
 // Takes away all but the lowest cells of each column. `keeps` says how many, from the wall on.
 pub fn Sandbox.shave(edit self, keeps: [Size]) {
+  require keeps.size <= @sand.columns.size
+  spec before = old @sand.columns
+  claim @sand.columns.size == before.size
+  claim every x, column in @sand.columns { column == before[x][..kept(before, keeps, x)] }
+  claim @sand.shaved == old @sand.shaved + shavings(before, keeps, keeps.size)
+  claim has_same_cells(self, old self)
+
   for x, keep in keeps { @sand.shave(x, keep) }
 }
