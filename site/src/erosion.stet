@@ -9,8 +9,21 @@ pub const blade_reach = 7
 // The blade leaves at least this much sand on the floor.
 const lowest_cut = 3
 
+// How far column x is beyond the nearer end of the blade, which is 0 for those under it.
+spec fn columns_beside(sand: Sand, blade: Vec2, x: Int) -> Int {
+  max((sand.wall() + x - places.column_and_row(blade).0).abs() - blade_reach, 0)
+}
+
 // The height of the highest sand under a blade that's held at this place.
 pub fn surface_under(sand: Sand, blade: Vec2) -> Size {
+  claim every x, column in sand.columns {
+    if columns_beside(sand, blade, x) == 0 { column.size <= result }
+  }
+
+  claim result == 0 or any x, column in sand.columns {
+    columns_beside(sand, blade, x) == 0 and column.size == result
+  }
+
   middle = places.column_and_row(blade).0 - sand.wall()
   var highest: Size = 0
   for x in middle - blade_reach..=middle + blade_reach {
@@ -23,6 +36,20 @@ pub fn surface_under(sand: Sand, blade: Vec2) -> Size {
 // The blade sinks toward where it's held, by at most `bite` cells. Beside it, the sand falls away
 // to a slope that can stand.
 pub fn cut_by_blade(sand: Sand, blade: Vec2, bite: Size) -> List<Size> {
+  spec held = places.column_and_row(blade).1
+  spec sunk = max(max(held, lowest_cut), surface_under(sand, blade) - bite)
+  claim result.size == sand.columns.size and every x, keep in result {
+    keep == min(sand.columns[x].size, sunk + columns_beside(sand, blade, x) * steepest_step)
+  }
+
+  // It never bares the floor, or takes a cell that's lower than it's held.
+  claim every x, keep in result { keep >= min(sand.columns[x].size, max(held, 3)) }
+
+  // No column that's under it loses more than one bite.
+  claim every x, keep in result {
+    if columns_beside(sand, blade, x) == 0 { keep >= sand.columns[x].size - bite }
+  }
+
   (column, row) = places.column_and_row(blade)
   edge = max(max(row, lowest_cut), surface_under(sand, blade) - bite)
   List.filled_by(sand.columns.size, x => {
@@ -31,9 +58,20 @@ pub fn cut_by_blade(sand: Sand, blade: Vec2, bite: Size) -> List<Size> {
   })
 }
 
-// At each push, a gust takes one cell off all that stands above it. The gusts come at many heights,
-// so the higher a peak is, the faster it wears.
+// The gusts come at many heights, so the higher a peak is, the faster it wears.
+pub fn gust_height(sand: Sand) -> Int {
+  // No gust is as low as the plain.
+  claim result >= sand.depth + sand.depth / 5
+
+  sand.depth + sand.depth / 5 + sand.wall() * 13 % 21 * sand.depth / 16
+}
+
+// At each push, a gust takes one cell off all that stands above it.
 pub fn cut_by_wind(sand: Sand) -> List<Size> {
-  gust = sand.depth + sand.depth / 5 + sand.wall() * 13 % 21 * sand.depth / 16
+  claim result.size == sand.columns.size and every x, column in sand.columns {
+    result[x] == if column.size > gust_height(sand) { column.size - 1 } else { column.size }
+  }
+
+  gust = gust_height(sand)
   sand.columns.map(column => if column.size > gust { column.size - 1 } else { column.size })
 }

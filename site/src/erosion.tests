@@ -16,3 +16,15 @@ test "the wind wears a peak, and leaves the plain alone" {
   sand.slide([0])
   expect cut_by_wind(sand)[..3] == [29, 10, 10]
 }
+
+// The proofs take the gusts' heights as given.
+test "in any 21 pushes, the gusts come at 21 heights, from 1.2 to 2.45 times the plain's" {
+  var sand = Sand.new(80), gusts = List<Int>()
+  for _ in 0..42 {
+    gusts.push(gust_height(sand))
+    sand.slide([0])
+  }
+
+  expect gusts[..4] == [96, 161, 121, 186] and gusts[21..] == gusts[..21]
+  expect gusts[..21].sorted() == List.filled_by(21, k => 96 + 5 * k)
+}
