@@ -34,12 +34,15 @@ pub fn first_row(beds: [Bed], bed: Size) -> Size {
   beds[..bed].sum(below => below.thickness)
 }
 
+// Whether a row is one of a bed's.
+pub spec fn is_row_of(beds: [Bed], bed: Size, row: Int) -> Bool {
+  bed < beds.size and first_row(beds, bed) <= row < first_row(beds, bed + 1)
+}
+
 // Which bed each row belongs to.
 pub fn bed_of_each_row(beds: [Bed]) -> List<Size> {
   claim result.size == first_row(beds, beds.size)
-  claim every row, bed in result {
-    bed < beds.size and first_row(beds, bed) <= row < first_row(beds, bed + 1)
-  }
+  claim every row, bed in result { is_row_of(beds, bed, row) }
 
   var rows = List<Size>()
   for index, bed in beds { rows.grow_by(bed.thickness, index) }

@@ -31,6 +31,13 @@ pub fn slide_work(ground: Ground, x: Size, y: Size, rise: Rise) -> Int {
   rubbing + lifting
 }
 
+// Less friction under a cell always makes it easier to slide.
+pub proof fn weaker_is_easier(ground: Ground, weaker: Ground, x: Size, y: Size, rise: Rise) {
+  require x < ground.size and x < weaker.size and y < ground[x].size
+  require weaker[x].size == ground[x].size and weaker[x][y] < ground[x][y]
+  claim slide_work(weaker, x, y, rise) < slide_work(ground, x, y, rise)
+}
+
 // The work of a turn under cell y of column x, where all the sand above has to shear.
 pub fn bend_work(ground: Ground, x: Size, y: Size) -> Int {
   require x < ground.size and y < ground[x].size

@@ -1,9 +1,9 @@
 // The experiment: beds of sand in a box, and a wall that pushes them.
 import shading
-import ./beds { Bed, bed_of_each_row, first_row }
+import ./beds { Bed, bed_of_each_row, first_row, is_row_of }
 import ./effort { Friction }
-import ./paths { is_easiest }
-import ./sand { Cell, Sand, home_row, length }
+import ./paths { is_easiest, work_from }
+import ./sand { Cell, Sand, home_row, is_only_at, length }
 import ./slip { Slip }
 import ./slopes { settled }
 
@@ -21,10 +21,20 @@ pub type Sandbox {
   strengths: Frozen<List<Friction>>,
 }
   claim @sand.depth == first_row(@beds, @beds.size)
+  claim @slips.size == @sand.depth * length and @strengths.size == @slips.size
+  // Each cell is as strong as its bed's kind, give or take a flaw.
+  claim every cell, strength in @strengths { is_strength_of(@beds, cell, strength) }
+
+spec fn is_strength_of(beds: [Bed], cell: Cell, strength: Int) -> Bool {
+  any index, bed in beds {
+    is_row_of(beds, index, home_row(cell)) and (strength - bed.kind.friction).abs() <= 2
+  }
+}
 
 // No two pours are quite alike, and the seed decides how this one's cells differ.
 pub fn Sandbox.new(beds: [Bed], seed: u32) -> Sandbox {
-  claim result.beds == beds
+  claim result.beds == beds and result.sand == Sand.new(first_row(beds, beds.size))
+  claim every count in result.slips { count == 0 }
 
   rows = bed_of_each_row(beds)
   strengths = List<Friction>.filled_by(rows.size * length, cell => {
@@ -55,8 +65,30 @@ pub proof fn wear_only_weakens(friction: Friction, slips: Size, more_slips: Size
   claim worn(friction, more_slips) <= worn(friction, slips)
 }
 
-// The friction under each cell. Where two kinds of sand meet, the weaker one gives way.
+// The friction that there'd be under a cell if it had never slipped. Where two kinds of sand meet,
+// the weaker one gives way.
+pub spec fn unworn(box: Sandbox, x: Size, y: Size) -> Friction {
+  require x < box.sand.columns.size and y < box.sand.columns[x].size
+
+  column = box.sand.columns[x]
+  is_only_at(box.sand, x, y)
+  if y == 0 { return min(box.strengths[column[0]], floor_friction) }
+  is_only_at(box.sand, x, y - 1)
+  min(box.strengths[column[y]], box.strengths[column[y - 1]])
+}
+
+// The friction under each cell, which is all that the next push is chosen on.
 pub fn Sandbox.ground(self) -> List<List<Friction>> {
+  claim result.size == @sand.columns.size and every x, column in @sand.columns {
+    result[x].size == column.size
+      and every y, cell in column { result[x][y] == worn(unworn(self, x, y), @slips[cell]) }
+  }
+
+  // Wherever a cell has got to, it's weakened just if it has slipped.
+  claim every x, column in @sand.columns {
+    every y, cell in column { (result[x][y] < unworn(self, x, y)) == (@slips[cell] > 0) }
+  }
+
   @sand.columns.map(column => List<Friction>.filled_by(column.size, y => {
     below = if y == 0 { floor_friction } else { @strengths[column[y - 1]] }
     worn(min(@strengths[column[y]], below), @slips[column[y]])
@@ -64,16 +96,72 @@ pub fn Sandbox.ground(self) -> List<List<Friction>> {
 }
 
 // The slip that the next push will make.
-pub fn Sandbox.next_slip(self) -> Slip { slip.easiest(@ground()) }
+pub fn Sandbox.next_slip(self) -> Slip {
+  claim is_easiest(@ground(), result.path) and result.work == work_from(@ground(), result.path, 0)
+
+  slip.easiest(@ground())
+}
 
 pub fn Sandbox.can_push(self) -> Bool { @sand.wall() < full_travel }
+
+// Whether the cell at a place lies directly on a fault.
+spec fn is_on(cuts: [Size], x: Size, y: Size) -> Bool { x < cuts.size and y == cuts[x] }
+
+// Whether `later` has the cells of `earlier`, with one more slip for each that lay on this fault.
+pub spec fn is_worn_by(later: Sandbox, earlier: Sandbox, cuts: [Size]) -> Bool {
+  later.beds == earlier.beds
+    and later.strengths == earlier.strengths
+    and every x, column in earlier.sand.columns {
+      every y, cell in column {
+        cell < later.slips.size
+          and later.slips[cell] == earlier.slips[cell] + Int(is_on(cuts, x, y))
+      }
+    }
+}
+
+// Each slip weakens its path. This follows any cell from its place before a slip to its place at
+// any time before the next one, and compares the friction that each push is chosen on.
+pub proof fn a_slip_weakens_its_path(
+  earlier: Sandbox,
+  later: Sandbox,
+  cuts: [Size],
+  from: (Size, Size),
+  to: (Size, Size),
+) {
+  require is_worn_by(later, earlier, cuts)
+  require from.0 < earlier.sand.columns.size and from.1 < earlier.sand.columns[from.0].size
+  require to.0 < later.sand.columns.size and to.1 < later.sand.columns[to.0].size
+
+  spec cell = earlier.sand.columns[from.0][from.1]
+
+  require later.sand.columns[to.0][to.1] == cell
+
+  spec has_slipped = is_on(cuts, from.0, from.1)
+  spec was = earlier.ground()[from.0][from.1]
+  spec now = later.ground()[to.0][to.1]
+  spec unworn_was = unworn(earlier, from.0, from.1)
+  spec unworn_now = unworn(later, to.0, to.1)
+
+  // A cell on the path is weaker than fresh sand would be, whatever it has come to lie on.
+  claim if has_slipped { now < unworn_now }
+
+  // No cell gets stronger unless it has come to lie on something stronger, and a first slip tells.
+  claim if unworn_now <= unworn_was {
+    now <= was and if has_slipped and earlier.slips[cell] == 0 { now < was }
+  }
+
+  // Off the path, nothing is worn.
+  claim if not has_slipped and unworn_now == unworn_was { now == was }
+
+  wear_only_weakens(unworn_now, earlier.slips[cell], later.slips[cell])
+}
 
 // Moves the wall in by one column, and returns the slip that made room for it.
 pub fn Sandbox.push(edit self) -> Slip {
   require @can_push()
-  claim is_easiest(old @ground(), result.path)
+  claim is_easiest(old @ground(), result.path) and result == old @next_slip()
   claim @sand.wall() == old @sand.wall() + 1 and @beds == old @beds
-  claim @sand.shaved == old @sand.shaved
+  claim @sand.shaved == old @sand.shaved and is_worn_by(self, old self, result.cuts())
   claim every x, column in @sand.columns {
     column == sand.restacked(old @sand.columns, result.cuts(), x)
   }
@@ -83,14 +171,38 @@ pub fn Sandbox.push(edit self) -> Slip {
   }
 
   chosen = @next_slip()
-  wear(edit @slips, soles(@sand, chosen.cuts()))
+  on_path = soles(@sand, chosen.cuts())
+  prove every x, column in @sand.columns {
+    every y, cell in column {
+      cell < @slips.size and on_path.count_of(cell) == Int(is_on(chosen.cuts(), x, y))
+    }
+  } by {
+    is_only_at(@sand, x, y)
+    count_among_soles(@sand, chosen.cuts(), on_path, x, y)
+  }
+
+  wear(edit @slips, on_path)
   @sand.slide(chosen.cuts())
   chosen
 }
 
 // The cells that lie directly on a fault.
 fn soles(sand: Sand, cuts: [Size]) -> List<Cell> {
+  claim result.size == cuts.size and every x, y in cuts { result[x] == sand.columns[x][y] }
+
   List.filled_by(cuts.size, x => sand.columns[x][cuts[x]])
+}
+
+// A cell is in one place, so it's among a fault's soles once or not at all.
+proof fn count_among_soles(sand: Sand, cuts: [Size], cells: [Cell], x: Size, y: Size) {
+  require x < sand.columns.size and y < sand.columns[x].size
+  require cells.size <= cuts.size <= sand.columns.size
+  require every k, cell in cells { sand.columns[k].get(cuts[k]) == cell }
+  claim cells.count_of(sand.columns[x][y]) == Int(x < cells.size and y == cuts[x])
+  decreases cells.size
+
+  is_only_at(sand, x, y)
+  if cells.size > 0 { count_among_soles(sand, cuts, cells[..cells.size - 1], x, y) }
 }
 
 fn wear(edit slips: List<Size>, cells: [Cell]) {

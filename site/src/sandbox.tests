@@ -26,6 +26,11 @@ test "each cell has its bed's friction, or the weaker one where two things meet"
   }
 }
 
+test "a first slip takes off over a quarter of the friction, and wear levels off at 45%" {
+  expect [Size(0), 1, 2, 10, 54, 55, 9999].map(slips => worn(100, slips))
+    == [100, 72, 63, 50, 46, 45, 45]
+}
+
 test "a slip weakens its path, so the next push is easier and takes the same ramp" {
   var box = Sandbox.new(Recipe.thrust_belt.beds(), 1)
   (first, second) = (box.push(), box.push())

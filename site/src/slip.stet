@@ -6,7 +6,11 @@ import ./paths { is_easiest, is_path, is_tip, rise_into, work_from }
 pub data Slip { path: List<Size>, work: Int }
 
 // The path without its tip, which is its height in each column that has sand to move.
-pub fn Slip.cuts(self) -> [Size] { @path[..@path.size - 1] }
+pub fn Slip.cuts(self) -> [Size] {
+  claim result.size == @path.size - 1 and result.is_prefix_of(@path)
+
+  @path[..@path.size - 1]
+}
 
 pub fn easiest(ground: Ground) -> Slip {
   require ground.size > 0
