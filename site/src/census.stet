@@ -1,12 +1,23 @@
 // Counts each bed's cells, wherever they are now.
-import ./beds { first_row }
-import ./sand { Cell, Sand, cell_from, copies, length }
+import ./beds { Bed, first_row, is_row_of }
+import ./sand { Cell, Sand, cell_from, copies, home_row, length }
 import ./sandbox { Sandbox }
 
 pub data Tally { in_box: Int, shaved: Int }
 
+// How many of these cells were laid in a bed.
+spec fn count_from(beds: [Bed], bed: Size, cells: [Cell]) -> Int {
+  cells.count(cell => is_row_of(beds, bed, home_row(cell)))
+}
+
+pub spec fn is_tally_of(box: Sandbox, bed: Size, counted: Tally) -> Bool {
+  counted.in_box == box.sand.columns.sum(column => count_from(box.beds, bed, column))
+    and counted.shaved == count_from(box.beds, bed, box.sand.shaved)
+}
+
 pub fn tally_all(box: Sandbox) -> List<Tally> {
   claim result.size == box.beds.size
+  claim every bed, counted in result { is_tally_of(box, bed, counted) }
   claim every bed, counted in result {
     counted.in_box + counted.shaved == box.beds[bed].thickness * length
   }
@@ -16,6 +27,7 @@ pub fn tally_all(box: Sandbox) -> List<Tally> {
 
 fn tally(box: Sandbox, bed: Size) -> Tally {
   require bed < box.beds.size
+  claim is_tally_of(box, bed, result)
 
   // Every bed keeps its exact number of cells, counting any that were shaved off.
   claim result.in_box + result.shaved == box.beds[bed].thickness * length
