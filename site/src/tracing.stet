@@ -1,6 +1,6 @@
 // Follows a bed back to where it lay, by threads from the box down to the strip.
 import shading { Vec2, fract, smoothstep, vec2, white }
-import ./beds { bed_of_each_row, first_row }
+import ./beds { bed_of_each_row, first_row, is_row_of }
 import ./camera { Camera }
 import ./panels { panel_at }
 import ./places
@@ -13,6 +13,11 @@ pub data Trace { bed: Size, cell: Cell? = none }
 
 // Traces the cell at a pixel, in the box or in the strip.
 pub fn trace_at(timeline: Timeline, camera: Camera, pixel: Vec2) -> Trace? {
+  // The bed that's traced is the one in which that cell was laid.
+  claim if result is some(trace) {
+    trace.cell is some(cell) and is_row_of(timeline.box().beds, trace.bed, home_row(cell))
+  }
+
   panel = panel_at(camera, pixel)
   (column, row) = places.column_and_row(panel.view(camera).to_box(pixel))
   cell = try panel.cell_at(timeline.box().sand, column, row)
