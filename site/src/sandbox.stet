@@ -214,7 +214,7 @@ fn wear(edit slips: List<Size>, cells: [Cell]) {
 
 // Whether two boxes differ only in where their cells are. Each has the same beds, and each cell has
 // the same strength and wear.
-pub spec fn has_same_cells(a: Sandbox, b: Sandbox) -> Bool {
+spec fn has_same_cells(a: Sandbox, b: Sandbox) -> Bool {
   a.beds == b.beds and a.strengths == b.strengths and a.slips == b.slips
 }
 
@@ -227,14 +227,14 @@ pub fn Sandbox.settle(edit self) {
 }
 
 // How many of its cells column x has left after a shave.
-pub spec fn kept(columns: [List<Cell>], keeps: [Size], x: Int) -> Int {
+spec fn kept(columns: [List<Cell>], keeps: [Size], x: Int) -> Int {
   require 0 <= x < columns.size
 
   if x < keeps.size { min(keeps[x], columns[x].size) } else { columns[x].size }
 }
 
 // The cells that a shave takes from its first `count` columns.
-pub spec fn shavings(columns: [List<Cell>], keeps: [Size], count: Int) -> [Cell] {
+spec fn shavings(columns: [List<Cell>], keeps: [Size], count: Int) -> [Cell] {
   require 0 <= count <= columns.size
   decreases count
 
@@ -242,14 +242,19 @@ pub spec fn shavings(columns: [List<Cell>], keeps: [Size], count: Int) -> [Cell]
   shavings(columns, keeps, count - 1) + columns[count - 1][kept(columns, keeps, count - 1)..]
 }
 
+// Whether a shave left `after` where there was `before`.
+pub spec fn is_shaved_from(after: Sandbox, before: Sandbox, keeps: [Size]) -> Bool {
+  columns = before.sand.columns
+  has_same_cells(after, before)
+    and keeps.size <= columns.size == after.sand.columns.size
+    and after.sand.shaved == before.sand.shaved + shavings(columns, keeps, keeps.size)
+    and every x, column in after.sand.columns { column == columns[x][..kept(columns, keeps, x)] }
+}
+
 // Takes away all but the lowest cells of each column. `keeps` says how many, from the wall on.
 pub fn Sandbox.shave(edit self, keeps: [Size]) {
   require keeps.size <= @sand.columns.size
-  spec before = old @sand.columns
-  claim @sand.columns.size == before.size
-  claim every x, column in @sand.columns { column == before[x][..kept(before, keeps, x)] }
-  claim @sand.shaved == old @sand.shaved + shavings(before, keeps, keeps.size)
-  claim has_same_cells(self, old self)
+  claim is_shaved_from(self, old self, keeps)
 
   for x, keep in keeps { @sand.shave(x, keep) }
 }
