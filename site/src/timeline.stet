@@ -1,10 +1,10 @@
 // The box after each push so far. The wall glides between those, and can go back through them.
 import shading { Vec2 }
-import ./census { Tally, tally_all }
-import ./history { History }
-import ./poses { Poses }
+import ./census { Tally, is_tally_of, tally_all }
+import ./history { History, is_fresh_from }
+import ./poses { Poses, are_true, only_shavings_are_nowhere }
 import ./sand { Cell }
-import ./sandbox { Sandbox, full_travel }
+import ./sandbox { Sandbox, full_travel, is_shaved_from }
 import ./slip { Slip }
 
 // `travel` is how many columns the wall has moved. It's somewhere on its way from the stage before
@@ -21,6 +21,18 @@ pub type Timeline {
   pub is_windy: Bool = false,
   upcoming: Slip? = none,
 }
+  // Nothing that's kept for the page to show is ever out of date.
+  claim are_true(@after, @history.box().sand)
+  claim if @history.pushes() > 0 {
+    are_true(@before, @history.stages[@history.pushes() - 1].box.sand)
+  }
+  claim @tallies.size == @history.box().beds.size and every bed, counted in @tallies {
+    is_tally_of(@history.box(), bed, counted)
+      and counted.in_box + counted.shaved == @history.box().beds[bed].thickness * sand.length
+  }
+  claim @works.size == @history.pushes()
+    and every k, work in @works { @history.stages[k + 1].slip?.work == work }
+  claim if @upcoming is some(slip) { slip == @history.box().next_slip() }
 
 pub fn Timeline.new(box: Sandbox) -> Timeline {
   flat = Frozen.of(poses.of_all(box.sand))
@@ -38,23 +50,60 @@ pub fn Timeline.is_between_pushes(self) -> Bool { @travel == F32(@pushes()) }
 
 // The slip that's under way, or between pushes, the one that's coming.
 pub fn Timeline.active_slip(self) -> read Slip? {
+  claim if result is some(slip) {
+    if @is_between_pushes() {
+      slip == @box().next_slip()
+    } else {
+      slip == @history.stages[@pushes()].slip
+    }
+  }
+
   if @is_between_pushes() { @upcoming } else { @history.stages[@pushes()].slip }
 }
 
 // Where a cell is at this instant.
 pub fn Timeline.place_of(self, cell: Cell) -> Vec2? {
+  require cell < @after.size
+  claim (result is none) == @box().sand.shaved.has(cell)
+
+  proof only_shavings_are_nowhere(@after, @box().sand, cell)
   to = try @after[cell]
   (@before[cell] else to).at.mix(to.at, @progress())
 }
 
+// How many pushes the wall has made or begun, when it has moved this far.
+fn pushes_begun(travel: F32) -> Size {
+  claim result <= full_travel
+  claim if 0 <= travel <= F32(full_travel) { F32(result - 1) < travel <= F32(result) }
+
+  pushes = travel.ceil().to_int_clamped(0, full_travel)
+  prove if 0 <= travel <= F32(full_travel) { F32(pushes) == travel.ceil() }
+  prove if 0 <= travel <= F32(full_travel) { travel <= F32(pushes) }
+  prove if 0 <= travel <= F32(full_travel) { F32(pushes - 1) < travel } by { cases pushes }
+  pushes
+}
+
 // Moves the wall as near to `goal` as it can go.
 pub fn Timeline.move_to(edit self, goal: F32) {
+  claim identical(@travel, goal.clamp(0, F32(full_travel))) and @pushes() == pushes_begun(@travel)
+  claim every k in 0..=min(@pushes(), old @pushes()) {
+    @history.stages[k] == (old @history).stages[k]
+  }
+
+  claim every k in old @pushes() + 1..=@pushes() {
+    is_fresh_from(@history.stages[k], @history.stages[k - 1].box, old @is_windy)
+  }
+
+  claim @box() == old @box() or @edition > old @edition
+  claim if @is_between_pushes() and @box().can_push() { @upcoming is not none }
+
   @travel = goal.clamp(0, F32(full_travel))
-  pushes = @pushes()
-  @history.go_to(@travel.ceil().to_int_clamped(0, full_travel), @is_windy)
-  if @pushes() != pushes {
-    @before = if @pushes() == pushes + 1 { @after } else { @poses_at(max(@pushes() - 1, 0)) }
-    @refresh()
+  pushes = pushes_begun(@travel)
+  if pushes != @pushes() {
+    var history = copy @history
+    history.go_to(pushes, @is_windy)
+    before = if pushes == @pushes() + 1 { @after } else { poses_at(history, max(pushes - 1, 0)) }
+    @show(history, before)
   }
 
   if @is_between_pushes() and @upcoming is none and @box().can_push() {
@@ -63,20 +112,29 @@ pub fn Timeline.move_to(edit self, goal: F32) {
 }
 
 pub fn Timeline.shave(edit self, keeps: [Size]) {
-  known = @box().sand.shaved.size
-  @history.shave(keeps)
-  if @box().sand.shaved.size != known { @refresh() }
+  claim @pushes() == old @pushes() and is_shaved_from(@box(), old @box(), keeps)
+  claim every k in 0..@pushes() { @history.stages[k] == (old @history).stages[k] }
+  claim @box() == old @box() or @edition > old @edition
+
+  var history = copy @history
+  history.shave(keeps)
+  if history.box().sand.shaved.size != @box().sand.shaved.size { @show(history, @before) }
 }
 
-// Works out again all that depends on the latest stage.
-fn Timeline.refresh(edit self) {
-  @after = @poses_at(@pushes())
-  @tallies = tally_all(@box())
-  @works = @history.stages.filter_map(stage => stage.slip?.work)
+// Takes on a changed history, and works out again all that depends on its latest stage.
+fn Timeline.show(edit self, take history: History, take before: Frozen<Poses>) {
+  proved require if history.pushes() > 0 {
+    are_true(before, history.stages[history.pushes() - 1].box.sand)
+  }
+
+  (@before, @after) = (before, poses_at(history, history.pushes()))
+  @tallies = tally_all(history.box())
+  @works = history.stages[1..].map(stage => stage.slip?.work else panic("a push has a slip"))
+  @history = history
   @upcoming = none
   @edition += 1
 }
 
-fn Timeline.poses_at(self, stage: Size) -> Frozen<Poses> {
-  Frozen.of(poses.of_all(@history.stages[stage].box.sand))
+fn poses_at(history: History, stage: Size) -> Frozen<Poses> {
+  Frozen.of(poses.of_all(history.stages[stage].box.sand))
 }

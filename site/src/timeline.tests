@@ -1,3 +1,4 @@
+import shading
 import ./beds { Bed }
 import ./places
 
@@ -45,4 +46,28 @@ test "going back past a shave brings its cells back" {
   expect timeline.tallies[0].shaved > 10
   timeline.move_to(4)
   expect timeline.tallies[0] == Tally { in_box: 2880, shaved: 0 }
+}
+
+test "after a push, a shave or a rewind, each cell is shown at its own place to the millimeter" {
+  var timeline = start()
+  timeline.is_windy = true
+  for goal in [F32(12), 13, 7, 0] {
+    timeline.move_to(goal)
+    timeline.shave([9, 9, 2])
+    for x, column in timeline.box().sand.columns {
+      for y, cell in column {
+        expect timeline.place_of(cell) == shading.vec2((goal + F32(x)) * 3 + 1.5, F32(y) + 0.5)
+      }
+    }
+  }
+}
+
+test "the wall makes a push as soon as it's past a column, and undoes it only when it's back" {
+  var timeline = start(), counts = List<Int>()
+  for goal in [F32(0.001), 1, 1.001, 3.5, 3.001, 3, 0.001, 0] {
+    timeline.move_to(goal)
+    counts.push(timeline.pushes())
+  }
+
+  expect counts == [1, 1, 2, 4, 4, 3, 1, 0]
 }
