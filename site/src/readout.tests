@@ -133,6 +133,7 @@ fn disturb(edit world: World, edit rng: Rng) {
 fn expect_right_label(edit world: World, plain: PlainMarker) {
   labels = labels_now(edit world)
   survey = world.paintwork.surveys[0]
+  plain.expect_survey(survey, world.timeline.box().sand)
   spots = plain.spots(world.timeline.box().sand)
   gap = plain.squared_gaps(spots).max() else {
     expect labels.is_empty() and survey.ties().is_empty()
@@ -142,7 +143,11 @@ fn expect_right_label(edit world: World, plain: PlainMarker) {
   expect labels.map(label => label.pieces) == [plain.pieces(spots).size]
   figure = (labels[0].width * labels[0].width).round().to_int_clamped()
   expect labels[0].is_gap == not plain.has_measurable_tear(spots)
-  if labels[0].is_gap { expect figure == gap and survey.ties().size == 1 }
+  if labels[0].is_gap {
+    expect figure == gap and survey.ties().size == 1
+  } else {
+    expect figure == plain.squared_tears(spots).map(tear => tear.2).max()
+  }
 
   // The figure is the length of the longest tie, and each tie joins two painted cells in the box.
   expect survey.ties().map(tie => squared_distance(spots[tie.from], spots[tie.to])).max() == figure
@@ -163,4 +168,21 @@ test "a marker has a true label just when it has related pieces, whatever is don
     disturb(edit world, edit rng)
     expect_right_label(edit world, plain)
   }
+}
+
+test "a bed that's painted from end to end has a true label all through a push in the wind" {
+  set_time_limit(4m)
+  var world = flat_world(thin_beds)
+  paint(edit world, [vec2(0, 20), vec2(960, 20)])
+  plain = PlainMarker.new(world.paintwork.markers[0].cells, world.timeline.box().sand, :box)
+  world.toggle_wind()
+  for pushes in [10, 60, 150] {
+    push_to(edit world, pushes)
+    expect_right_label(edit world, plain)
+  }
+
+  // There are several tears to choose the label's figure from.
+  expect Set.of(
+    plain.squared_tears(plain.spots(world.timeline.box().sand)).map(tear => tear.2)
+  ).size > 3
 }
