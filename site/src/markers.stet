@@ -54,7 +54,19 @@ const longest_bond: F32 = 8
 // Anything with fewer cells than this is a crumb and not a piece.
 const smallest_piece = 10
 
+// Whether a tie joins two painted cells that are in the box, and its width is their distance.
+spec fn is_measured(tie: Tear, cells: [Cell], poses: Poses) -> Bool {
+  cells.has(tie.from)
+    and cells.has(tie.to)
+    and poses.get(tie.from) is some(some(from))
+    and poses.get(tie.to) is some(some(to))
+    and identical(tie.width, (to.at - from.at).length())
+}
+
 pub fn Marker.survey(self, poses: Poses) -> Survey {
+  claim every tear in result.tears { is_measured(tear, @cells, poses) }
+  claim if result.gap is some(gap) { is_measured(gap, @cells, poses) and result.tears.is_empty() }
+
   places = @cells.map(cell => poses[cell]?.at)
   pieces = @find_pieces(places)
   count = Set.of(pieces.filter_map(piece => piece)).size
@@ -71,11 +83,30 @@ pub fn Marker.survey(self, poses: Poses) -> Survey {
   Survey { paint: @paint, pieces: count, tears: @find_tears(@bonds, places, pieces) }
 }
 
+spec fn joins_two_pieces(tear: Tear, cells: [Cell], places: [Vec2?], pieces: [Size?]) -> Bool {
+  any a, from in cells {
+    any b, to in cells {
+      tear.from == from
+        and tear.to == to
+        and pieces.get(a) is some(some(first))
+        and pieces.get(b) is some(some(second))
+        and first != second
+        and places.get(a) is some(some(start))
+        and places.get(b) is some(some(end))
+        and identical(tear.width, (end - start).length())
+    }
+  }
+}
+
 // The tear between two pieces is the shortest of the bonds that joined them.
 fn Marker.find_tears(self, bonds: [Bond], places: [Vec2?], pieces: [Size?]) -> List<Tear> {
+  claim every tear in result { joins_two_pieces(tear, @cells, places, pieces) }
+
   anchors = find_anchors(bonds, pieces)
   var tears = Map<(Size, Size), Tear>()
   for (a, b) in bonds {
+    invariant every _, tear in tears { joins_two_pieces(tear, @cells, places, pieces) }
+
     (some(from), some(to)) = (anchors[a], anchors[b]) else continue
     (some(first), some(second)) = (pieces[from], pieces[to]) else continue
     if first == second { continue }
@@ -94,6 +125,12 @@ fn Marker.find_tears(self, bonds: [Bond], places: [Vec2?], pieces: [Size?]) -> L
 
 // A family is all that the bonds joined when it was painted, whatever has become of them since.
 fn Marker.find_specks(self, places: [Vec2?], pieces: [Size?]) -> List<Speck> {
+  claim every speck in result {
+    any k, cell in @cells {
+      speck.cell == cell and identical(places.get(k), some(some(speck.at)))
+    }
+  }
+
   var families = UnionFind.new(), specks = List<Speck>()
   for (a, b) in @bonds { _ = families.union(a, b) }
   for k, cell in @cells {
