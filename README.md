@@ -41,7 +41,8 @@ These are proved for any beds, and for any order of pushes, slumps and shaves. T
 
 The rest is only tested:
 
-- Faults break one after another, a slippery floor makes a longer and lower range, and shaving moves the next fault.
+- Faults break one after another, and shaving moves the next fault. Each is tested on a few examples.
+- A slippery floor tends to make a longer and lower range, which is tested on each recipe after 60 pushes. It's only a tendency. It doesn't show in the first wedge, and a new wedge can reverse it for a while. And once the range meets the far end, it can only grow upward: Thrust belt on a slippery bed is lower at 40, 75 and 110 pushes, but at 150 it's 144 mm against 137.
 - Which cells slump, and which ones the blade and the wind take.
 - Rewinding, tracing, and measuring a marker's tears. Labels and gaps are compared with a slow model, after random strokes, pushes, shaves and rewinds.
 - All that the page shows. app.tests opens it with a GPU that's drawn in software, reads its text, and looks in the picture for the beds, faults, wall, threads, blade, dust and paint. It hasn't been run on a real GPU.

@@ -56,6 +56,41 @@ test "a slippery floor makes a lower and longer range" {
   expect slick.sand.peak() < rough.sand.peak()
 }
 
+// A recipe on a slippery lowest bed, and on one that isn't.
+fn slick_and_rough(recipe: Recipe, seed: u32) -> (Sandbox, Sandbox) {
+  beds = recipe.beds()
+  rough = if beds[0].kind is :slippery { Bed { ..beds[0], kind: :weak } } else { beds[0] }
+  slick = Bed { ..beds[0], kind: :slippery }
+  (Sandbox.new([slick] + beds[1..], seed), Sandbox.new([rough] + beds[1..], seed))
+}
+
+// How many columns there are from the wall to where the plain begins.
+fn range_length(box: Sandbox) -> Int {
+  (box.sand.columns.find_last_where(column => column.size > box.sand.depth) else -1) + 1
+}
+
+test "after 60 pushes, each recipe's range is lower and longer on a slippery floor" {
+  set_time_limit(4m)
+  var (slick, rough) = slick_and_rough(each(Recipe.all), each(1, 2, 3))
+  _ = (push_times(edit slick, 60), push_times(edit rough, 60))
+  expect slick.sand.peak() < rough.sand.peak() and range_length(slick) > range_length(rough)
+}
+
+test "a range on a slippery floor piles up once it meets the far end, and can end up higher" {
+  set_time_limit(4m)
+  var (slick, rough) = slick_and_rough(:thrust_belt, 1)
+  var peaks = List<(Size, Size)>(), at_far_end = List<(Bool, Bool)>()
+  for pushes in [40, 35, 35, 40] {
+    _ = (push_times(edit slick, pushes), push_times(edit rough, pushes))
+    peaks.push((slick.sand.peak(), rough.sand.peak()))
+    room = slick.sand.columns.size
+    at_far_end.push((range_length(slick) == room, range_length(rough) == room))
+  }
+
+  expect peaks == [(99, 115), (105, 129), (116, 129), (144, 137)]
+  expect at_far_end == [(false, false), (false, false), (true, false), (true, false)]
+}
+
 test "shaving the peaks brings the next fault back toward the wall" {
   var box = Sandbox.new(small_beds, 1)
   _ = push_times(edit box, 40)
