@@ -1,3 +1,7 @@
+import ./beds { Bed, row_colors }
+import ./sand { length }
+import ./sandbox { Sandbox }
+
 const view = Projection { origin: vec2(0, 100), scale: vec2(2, 2) }
 const landed = Pour { seconds: 60, depth: 10 }
 
@@ -18,4 +22,25 @@ test "a grain glides from where it was to where it's going" {
 test "a grain on a ramp leans up it" {
   expect climber.quad_in_box(view, 0, landed).across.y == 0
   expect -2.1 < climber.quad_in_box(view, 1, landed).across.y < -1.9
+}
+
+test "each cell has one grain, which has its bed's color, its home and its place" {
+  beds = [
+    Bed { dye: :brick, kind: :weak, thickness: 5 },
+    Bed { dye: :teal, kind: :strong, thickness: 4 },
+  ]
+  var timeline = Timeline.new(Sandbox.new(beds, 1))
+  timeline.move_to(12)
+  timeline.shave([9, 9, 2])
+  rows = row_colors(beds)
+  colors = List.filled_by(9 * length, cell => rows[cell / length])
+  (in_box, shavings) = (list_grains(timeline, colors), list_shavings(timeline, colors))
+  all = (in_box + shavings).sorted_by(grain => (grain.home.y, grain.home.x))
+  expect all.size == 9 * length
+  expect shavings.map(grain => grain.home) == timeline.box().sand.shaved.map(places.home)
+  for cell, grain in all {
+    expect grain.home == vec2(F32(cell % length) * 3 + 1.5, F32(cell / length) + 0.5)
+    expect grain.color == shading.srgb(if cell < 5 * length { 0xb8432f } else { 0x23808c })
+    expect grain.after.at == (timeline.place_of(cell) else grain.home)
+  }
 }

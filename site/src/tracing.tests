@@ -30,3 +30,18 @@ test "there's nothing to trace in the air, behind the wall or beside the strip" 
 
   expect trace_at(timeline, camera, camera.on_strip().to_window(vec2(-1, 5))) is none
 }
+
+test "a traced bed is lit from its first row to its last, and its threads lead back to those rows" {
+  (timeline, camera) = pushed_box()
+  expect Trace { bed: 0 }.rows(timeline) == (0, 10) and Trace { bed: 1 }.rows(timeline) == (10, 16)
+
+  var strokes = List<Stroke>()
+  Trace { bed: 1 }.add_threads(edit strokes, timeline, camera, 0)
+  for column in 5..sand.length by 10 {
+    cell = cell_from(column, 13)
+    now = camera.on_box().to_window(timeline.place_of(cell) else panic("nothing was shaved"))
+    laid = camera.on_strip().to_window(places.middle(column, 13))
+    expect strokes.any(stroke => (stroke.from - now).length() < 0.01)
+    expect strokes.any(stroke => (stroke.to - laid).length() < 0.01)
+  }
+}

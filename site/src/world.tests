@@ -86,6 +86,59 @@ test "laying new beds forgets the old experiment, even one that's in the middle 
   expect world.timeline.travel == 0 and world.trace() is none and world.edition() != edition
 }
 
+test "the wind keeps blowing when new beds are laid" {
+  var world = World.new(two_beds)
+  world.toggle_wind()
+  world.lay(two_beds)
+  expect world.timeline.is_windy
+}
+
+// Paints an upright stroke by the pointer, this many millimeters along the box.
+fn stroke_at(edit world: World, x: F32) {
+  world.tool = :paint
+  world.press(world.camera.on_box().to_window(vec2(x, 1)))
+  world.point(world.camera.on_box().to_window(vec2(x, 19)))
+  world.release()
+}
+
+test "each stroke is a marker of its own, and paint stays on its cells through a rewind" {
+  var world = still_world(20)
+  stroke_at(edit world, 120)
+  stroke_at(edit world, 600)
+  painted = copy world.paintwork.markers
+  expect painted.map(marker => marker.paint) == [:magenta, :cyan, :lime]
+  world.rewind()
+  run_for(edit world, 3)
+  expect world.timeline.travel == 0 and world.paintwork.markers == painted
+}
+
+type Change = push | pull | shave | paint | wipe | lay | swap_beds
+
+// The picture is only worked out again when the edition changes, and a survey when its own does.
+test "after any two changes, neither the picture nor a survey is left as it was before" {
+  var world = still_world(0)
+  for change in [each(Change.all), each(Change.all)] {
+    (edition, poses) = (world.edition(), copy world.timeline.after)
+    colors = world.paintwork.cell_colors(world.timeline)
+    match change {
+      :push => world.nudge(1)
+      :pull => world.nudge(-1)
+      :shave => shave(edit world, List.filled(200, 15))
+      :paint => stroke_at(edit world, 300)
+      :wipe => world.paintwork.wipe()
+      :lay => world.lay(two_beds)
+      :swap_beds => world.lay(two_beds.reversed())
+    }
+
+    world.step(1)
+    looks_the_same =
+      world.timeline.after == poses and world.paintwork.cell_colors(world.timeline) == colors
+    expect looks_the_same or world.edition() != edition
+    expect world.paintwork.surveys
+      == world.paintwork.markers.map(marker => marker.survey(world.timeline.after))
+  }
+}
+
 type Gesture =
   | point(x: u8, y: u8)
   | press(x: u8, y: u8)
