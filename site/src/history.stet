@@ -39,11 +39,9 @@ pub spec fn follows(stage: Stage, box: Sandbox) -> Bool {
 pub spec fn is_fresh_from(stage: Stage, box: Sandbox, is_windy: Bool) -> Bool {
   slip = stage.slip else return false
   (heaps, sand) = (heaped(box.sand.columns, slip.cuts()), stage.box.sand)
-  slip == box.next_slip()
-    and sand.columns.size == heaps.size
-    and every x, column in sand.columns {
-      column.size == heaps[x].size - Int(is_windy and heaps[x].size > gust_height(sand))
-    }
+  slip == box.next_slip() and sand.columns.size == heaps.size and every x, column in sand.columns {
+    column.size == heaps[x].size - Int(is_windy and heaps[x].size > gust_height(sand))
+  }
 }
 
 // The whole of one push, as the page makes it.

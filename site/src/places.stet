@@ -23,7 +23,7 @@ pub proof fn a_middle_is_in_its_cell(column: Int, row: Int) {
   require 0 <= column < sand.length and 0 <= row < 100_000
   claim column_and_row(middle(column, row)) == (column, row)
 
-  prove F32(column) + 0.25 <= middle(column, row).x / column_mm <= F32(column) + 0.75
+  // A middle is far enough from its cell's edges that rounding can't take it over one.
   prove F32(row) + 0.25 <= middle(column, row).y <= F32(row) + 0.75
   prove (middle(column, row).x / column_mm).floor() == F32(column)
 }

@@ -17,7 +17,8 @@ pub fn PlainMarker.new(cells: [Cell], sand: Sand, panel: Panel) -> PlainMarker {
   PlainMarker {
     touching: Map.of(cells, cell => {
       (x, y) = spots[cell]
-      beside = [(x - 3, y), (x + 3, y), (x, y - 1), (x, y + 1)].filter_map(spot => cell_at.get(spot))
+      beside =
+        [(x - 3, y), (x + 3, y), (x, y - 1), (x, y + 1)].filter_map(spot => cell_at.get(spot))
       (cell, beside.sorted_by(other => max(turns[cell], turns[other])))
     }),
   }
@@ -82,10 +83,13 @@ pub fn PlainMarker.has_measurable_tear(self, spots: Spots) -> Bool {
   })
 }
 
-// The cell of a piece that's reached from this one in just so many steps along the paint. Of several,
-// it's the one that's reached by the earliest joins.
+// The cell of a piece that's reached from this one in just so many steps along the paint. Of
+// several, it's the one that's reached by the earliest joins.
 fn PlainMarker.piece_cell_at(self, piece_of: Map<Cell, Size>, cell: Cell, steps: Size) -> Cell? {
-  if steps == 0 { return if piece_of.has(cell) { cell } else { none } }
+  if steps == 0 {
+    return if piece_of.has(cell) { cell } else { none }
+  }
+
   @touching[cell].filter_map(other => @piece_cell_at(piece_of, other, steps - 1)).first()
 }
 

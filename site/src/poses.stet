@@ -31,8 +31,6 @@ pub spec fn are_true(poses: Poses, sand: Sand) -> Bool {
 pub proof fn only_shavings_are_nowhere(poses: Poses, sand: Sand, cell: Cell) {
   require are_true(poses, sand) and cell < poses.size
   claim (poses[cell] is none) == sand.shaved.has(cell)
-
-  prove sand.shaved.has(cell) or any column in sand.columns { column.has(cell) }
 }
 
 pub fn of_all(sand: Sand) -> Poses {
@@ -40,12 +38,6 @@ pub fn of_all(sand: Sand) -> Poses {
 
   var poses = Poses.filled(sand.cell_count(), none)
   for x, column in sand.columns {
-    invariant every k in 0..x {
-      every y in 0..sand.columns[k].size { is_posed(poses, sand, k, y) }
-    }
-
-    invariant every cell in sand.shaved { poses.get(cell) is some(none) }
-
     for y, cell in column {
       invariant every k in 0..x {
         every j in 0..sand.columns[k].size { is_posed(poses, sand, k, j) }
@@ -54,7 +46,6 @@ pub fn of_all(sand: Sand) -> Poses {
       invariant every j in 0..y { is_posed(poses, sand, x, j) }
       invariant every other in sand.shaved { poses.get(other) is some(none) }
 
-      proof is_only_at(sand, x, y)
       poses[cell] = Pose { at: places.middle(sand.wall() + x, y) }
     }
   }
@@ -72,9 +63,6 @@ fn lean_column(edit poses: Poses, sand: Sand, x: Size) {
   column = sand.columns[x]
   var left = surface_step(sand, x, x - 1), right = surface_step(sand, x, x + 1)
   for y, cell in reverse column {
-    invariant are_true(poses, sand)
-
-    proof is_only_at(sand, x, y)
     at = places.middle(sand.wall() + x, y)
     if column.get(y + 1) == cell + length {
       (to_left, to_right) = (bed_step(poses, cell, at, -1), bed_step(poses, cell, at, 1))

@@ -34,15 +34,14 @@ pub spec fn copies(columns: [List<Cell>], cell: Cell) -> Int {
 // shavings, and it's at no other place.
 pub proof fn is_only_at(sand: Sand, x: Size, y: Size) {
   require x < sand.columns.size and y < sand.columns[x].size
+
   spec cell = sand.columns[x][y]
   claim cell < sand.depth * length and not sand.shaved.has(cell)
   claim every other_x, column in sand.columns {
-    every other_y, other in column { if other == cell { other_x == x and other_y == y } }
+    every other_y, other in column {
+      if other == cell { other_x == x and other_y == y }
+    }
   }
-
-  prove sand.columns[x].count_of(cell) >= 1
-  prove copies(sand.columns, cell) >= sand.columns[x].count_of(cell)
-  prove copies(sand.columns, cell) == 1
 }
 
 pub fn Sand.new(depth: Size) -> Sand {

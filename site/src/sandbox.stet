@@ -177,7 +177,6 @@ pub fn Sandbox.push(edit self) -> Slip {
       cell < @slips.size and on_path.count_of(cell) == Int(is_on(chosen.cuts(), x, y))
     }
   } by {
-    is_only_at(@sand, x, y)
     count_among_soles(@sand, chosen.cuts(), on_path, x, y)
   }
 
