@@ -35,6 +35,8 @@ pub type Timeline {
   claim if @upcoming is some(slip) { slip == @history.box().next_slip() }
 
 pub fn Timeline.new(box: Sandbox) -> Timeline {
+  claim result.pushes() == 0 and result.box() == box
+
   flat = Frozen.of(poses.of_all(box.sand))
   Timeline { history: History.new(box), before: flat, after: flat, tallies: tally_all(box) }
 }
