@@ -24,32 +24,36 @@ It's a toy model. Faults only lean one way, and sand only bends by sliding up or
 
 A *piece* is ten or more painted cells that still hold together. Two pieces are *related* if unbroken paint joined them, by any route, when it was painted. The parts of a stroke that crossed a valley aren't. A marker has a label just when it has two related pieces in the box. Its figure is the distance between the middles of two of its cells there, which a tie joins, and beneath that it counts all of its pieces.
 
-- **"Torn 6.7 cm apart"** gives the widest tear that can still be measured. A wider one may have lost its ends. A marker reads this way as long as one of its tears has had nothing shaved from its ends.
+- **"Torn 6.7 cm apart"** gives the widest tear that can still be measured. A wider one may have lost its ends. The tear between two pieces is the least distance between two of their cells that were painted touching, and a crumb stands in for the nearest cell of a piece, up to four cells along the paint. A marker reads this way as long as one of its tears has had nothing shaved from its ends.
 - **"Gap of 1.7 cm",** with "ends lost", means that no tear can be measured, because the torn ends are gone or the blade alone cut the marker. Each piece has a shortest distance to a related piece, and the gap is the largest of those. It's only what's left between the pieces, and not how far the fault slipped.
 
 An open question: should a marker that reads "Torn" ignore its shaved cells altogether? For now it doesn't, since those labels and ties were to stay as they were. So a tear that has lost up to four cells at an end is measured from what's left of that end, and shaving can shift the figure, as from 6.7 to 5.9 cm, before it turns into a gap.
 
 ## The rules
 
-These are proved for any beds, and for any order of pushes, slumps and shaves. The proofs are about calls that return, and don't rule out a panic.
+These are proved for any beds, and for any order of pushes, shaves and rewinds, with or without the wind. The proofs are about calls that return, and don't rule out a panic.
 
 - **Every cell remembers its original position.** A cell is just the number of the place where it was laid. Each one is always in exactly one place, in the box or among the shavings (sand.stet).
-- **Every bed keeps its exact number of cells,** counting any that were shaved off (census.stet).
-- **Each push uses the easiest path.** No path of the kind described above takes less work than the one that's chosen (paths.stet, slip.stet). The push moves just the sand that's above that path (sandbox.stet). The formulas for work, and finding the friction under each cell, are only tested.
-- **Each slip wears its path.** A push adds one slip to each cell that lies on its path, and to no other. The formula for worn friction gives less after a first slip, and never more after a later one. It levels off at about 45%.
-- **The search for a gap finds one just when it's given two related pieces,** and that gap runs from a cell of one to a cell of the other (gaps.stet). Finding the pieces and which are related, the gap's width, that it's the right one of those gaps, and the label are only tested.
+- **Each cell is said to be just where it is,** and a shaved one to be nowhere (poses.stet, timeline.stet). The cell that's found at a column and row is the one that's there, or in the strip, the one that was laid there (panels.stet). The bed that's traced from a cell is the one that it was laid in (tracing.stet). Gliding and leaning, and turning pixels into places, are only tested.
+- **Every bed keeps its exact number of cells,** counting any that were shaved off. One of its two figures counts its cells in the box, and the other its cells among the shavings (census.stet).
+- **Each push uses the easiest path.** No path of the kind described above takes less work than the one that's chosen (paths.stet, slip.stet). The push moves just the sand that's above that path (sandbox.stet). Less friction always makes a cell easier to slide, but otherwise the formulas for work are only tested.
+- **Each slip weakens its path** (sandbox.stet). A push adds one slip to each cell that lies on its path, and to no other. The next push is chosen on the friction under each cell, which is that of the weaker of the two things that meet there, worn by that cell's slips. So a cell that has slipped always has less than if it never had, wherever it has got to, and no later slip raises that. The wear goes with the cell and not with the place, so its friction can rise if it comes to lie on stronger sand. That wear levels off, at 45%, is only tested.
+- **A slump moves only the top cell of a step that's over three cells high,** onto the lower side, one step after another from the wall (slopes.stet, sand.stet). It leaves all but the top two cells of each column in place. If every slope can stand, nothing moves, and otherwise the sand ends up lower on the whole.
+- **A shave takes just the tops of columns,** and adds them to the shavings (sandbox.stet). The blade cuts a flat notch with sloping sides, and never bares the floor or cuts below where it's held. The wind takes one cell off each column that's higher than its gust, and never reaches the plain (erosion.stet). The gusts' exact heights are only tested. Neither a shave nor a slump changes the beds, or any cell's strength or wear.
+- **The page's push is that push, then three slumps, then the wind if it's on** (history.stet). A rewind gives back the very box that the wall left at that place, with its wear and its shavings. The places, tallies, works and coming slip that the timeline keeps are never out of date (timeline.stet). Which goal the keys, the motor and the pointer give the wall is only tested.
+- **Any tie joins two of the marker's cells that are in the box, and its width is their distance** (markers.stet). The search for a gap finds one just when it's given two related pieces, and that gap runs from a cell of one to a cell of the other (gaps.stet). Finding the pieces and which are related, that no tear is missed, that it's the right tear or gap, and the label are only tested.
 
 The rest is only tested:
 
 - Faults break one after another, and shaving moves the next fault. Each is tested on a few examples.
-- A slippery floor tends to make a longer and lower range, which is tested on each recipe after 60 pushes. It's only a tendency. It doesn't show in the first wedge, and a new wedge can reverse it for a while. And once the range meets the far end, it can only grow upward: Thrust belt on a slippery bed is lower at 40, 75 and 110 pushes, but at 150 it's 144 mm against 137.
-- Which cells slump, and which ones the blade and the wind take.
-- Rewinding, tracing, and measuring a marker's tears. Labels and gaps are compared with a slow model, after random strokes, pushes, shaves and rewinds.
+- A slippery floor tends to make a longer and lower range, which is tested on each recipe after 60 pushes. It's only a tendency. It may not show in the first 30 pushes or so, and now and then it's reversed later. Once the range meets the far end, it can only grow upward: Thrust belt on a slippery bed is lower at 40, 75 and 110 pushes, but at 150 it's 144 mm against 137.
+- A marker's pieces, each of its tears, its gap and its label are compared with a slow model, after random strokes, pushes, shaves and rewinds, and on random patches of paint under ragged faults.
+- Paint stays on through a rewind, and the labels and the picture follow each change to the sand or the paint.
 - All that the page shows. app.tests opens it with a GPU that's drawn in software, reads its text, and looks in the picture for the beds, faults, wall, threads, blade, dust and paint. It hasn't been run on a real GPU.
 
 ## The code
 
-It's all in site/src. The rules are in whole numbers, in sand, beds, effort, paths, slip, sandbox and census. timeline.stet keeps the box after each push, and world.stet has all that changes as the page runs. scene.stet draws that, and app.stet is the page.
+It's all in site/src. The rules are in whole numbers, in sand, slopes, beds, effort, paths, slip, sandbox and census. history.stet keeps the box after each push, timeline.stet glides through those, and world.stet has all that changes as the page runs. scene.stet draws that, and app.stet is the page.
 
 The page uses Stet's look, icons, dialog, tooltips, shortcuts and extra/sortable. It leaves out three parts that might have fit:
 
