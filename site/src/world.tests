@@ -47,6 +47,19 @@ test "holding the wall at the window's edge pulls it all the way out" {
   expect world.timeline.travel == 0
 }
 
+test "a wall that's pulled back by two columns stays there, and keeps the shaving before that" {
+  var world = still_world(30)
+  shave(edit world, List.filled(40, 25))
+  world.nudge(10)
+  run_for(edit world, 5)
+  (knob, shaved) = (world.rig().knob(), copy world.timeline.box().sand.shaved)
+  world.press(knob)
+  world.point(knob - world.camera.on_box().stretch(vec2(2 * column_mm, 0)))
+  run_for(edit world, 3)
+  expect world.timeline.travel == 38
+  expect not shaved.is_empty() and world.timeline.box().sand.shaved == shaved
+}
+
 test "a press on the sand doesn't move the wall" {
   var world = still_world(10)
   world.press(world.camera.on_box().to_window(vec2(300, 10)))
