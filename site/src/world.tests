@@ -198,6 +198,29 @@ test "whatever a person does, each cell is shown in one place or counted as shav
   expect shown.size == world.timeline.tallies.sum(tally => tally.in_box)
 }
 
+test "a held wall goes as far as the pointer has, however the box was moving when it was grabbed" (
+  gestures: [Gesture; 4],
+  drags: [i8; 2],
+) {
+  set_time_limit(4m)
+  var world = World.new(two_beds[..1], travel: 12)
+  for gesture in gestures[..] + [Gesture.release] {
+    make(edit world, gesture)
+    world.step(0.1)
+  }
+
+  (knob, travel) = (world.rig().knob(), world.timeline.travel)
+  column_pixels = column_mm * world.camera.on_box().scale.x
+  world.press(knob)
+  for drag in drags {
+    // The pointer keeps clear of the window's edge, where it would pull the wall all the way out.
+    x = max(knob.x + F32(drag) / 10 * column_pixels, 15)
+    world.point(vec2(x, knob.y))
+    run_for(edit world, 2)
+    expect (world.timeline.travel - max(travel + (x - knob.x) / column_pixels, 0)).abs() < 0.55
+  }
+}
+
 test "the thickest and strongest beds can be pushed all the way" {
   set_time_limit(4m)
   world = World.new(beds.Dye.all.map(dye => Bed { dye, kind: :strong, thickness: 16 }), travel: 150)
