@@ -8,7 +8,7 @@ A geology teacher's squeeze box, drawn in the browser by WebGPU. A wall pushes i
 
 Left alone, it tours five recipes. At any time you can take over:
 
-- **Push.** Drag the brass knob, run the motor (P), or use the arrow keys. Pulling the wall back, or Rewind (R), undoes the pushes and any shaving since.
+- **Push.** Drag the brass knob, run the motor (P), or use the arrow keys. Pulling the wall back, or Rewind (R), undoes the pushes and any shaving since. Held at the window's left edge, the wall runs all the way out.
 - **Lay beds.** Stack up to eight strong, weak and slippery ones, or pour a recipe.
 - **Trace** (1). Point at a bed in the box, the strip or the legend. Threads lead back to where it lay.
 - **Shave** (2). Drag the blade across the peaks, and the next fault jumps. The wind (W) shaves a little at each push.

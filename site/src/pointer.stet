@@ -33,6 +33,11 @@ pub fn World.is_at_wall(self) -> Bool {
   @grip is some(:wall(_)) or (@grip is none and @pointer is some(at) and @rig().is_on_wall(at))
 }
 
+// This is less than the room beside the knob, of which a phone has the least.
+const edge_pixels: F32 = 12
+
+fn World.is_at_left_edge(self) -> Bool { @pointer is some(at) and at.x < edge_pixels }
+
 fn World.pull_wall(edit self) {
   (some(at), some(:wall(offset))) = (@pointer, @grip) else return
   face = @camera.on_box().to_box(at + vec2(offset, 0)).x

@@ -121,11 +121,13 @@ pub fn World.step(edit self, seconds: F32) {
   @spotlight.follow(@trace().map(trace => trace.rows(@timeline)), seconds)
 }
 
-// The camera doesn't close in while the wall is held, or the wall would slip out from under the
-// pointer. It does draw back, so that the wall can be pulled all the way out.
+// A held wall stays under the pointer, so it would move if the camera did. The camera therefore
+// keeps still, except to draw back when the pointer has no more room to pull.
 fn World.aim_camera(edit self, seconds: F32) {
+  is_held = @grip is some(:wall(_))
+  if is_held and not @is_at_left_edge() { return }
   (sand, rig) = (@timeline.box().sand, @rig())
-  left = if @grip is some(:wall(_)) { min(rig.wall, @camera.left) } else { rig.wall }
+  left = if is_held { min(rig.wall, @camera.left) } else { rig.wall }
   @camera.follow(left, max(F32(sand.peak()), rig.height), F32(sand.depth), seconds)
 }
 
