@@ -62,6 +62,24 @@ test "rewinding lays the beds flat, and dragging the wall crumples them again" w
   expect dye_at(tab, 190, 305) is not none
 }
 
+test "a second finger on the glass doesn't move a wall that the first is holding" with test_tabs {
+  set_time_limit(8m)
+  tab = open_page()
+  tab.click("Pause")
+  wait(2s)
+  tab.finger_down(css("canvas"), 36.0, 288.0)
+  tab.finger_down(css("canvas"), 600.0, 430.0, finger: 2)
+  tab.finger_move(css("canvas"), 36.0, 290.0)
+  wait(1s)
+  expect tab.texts(css(".title dd"))[0] == "22.8 cm 24%"
+
+  // Nor does lifting it let go of the wall. A column is three pixels wide here.
+  tab.finger_up(finger: 2)
+  tab.finger_move(css("canvas"), 66.0, 290.0)
+  wait(2s)
+  expect tab.texts(css(".title dd"))[0] == "25.8 cm 27%"
+}
+
 test "the motor and the keys move the wall" with test_tabs {
   set_time_limit(8m)
   tab = open_page()
