@@ -77,11 +77,11 @@ view Page() {
       aria-label="Colored beds of sand in a glass box, which a wall pushes into mountains"
       class.at-wall={@world.is_at_wall()}
       on.mount={@screen = element}
-      on.pointerdown={if event.button == 0 { @world.press(place_of(event)) }}
-      on.pointermove={@world.point(place_of(event))}
-      on.pointerup={@world.release()}
-      on.pointercancel={@world.release()}
-      on.pointerleave={@world.point(none)}
+      on.pointerdown={if event.button == 0 { @world.press(place_of(event), id: event.id) }}
+      on.pointermove={@world.point(place_of(event), id: event.id)}
+      on.pointerup={@world.release(id: event.id)}
+      on.pointercancel={@world.release(id: event.id)}
+      on.pointerleave={@world.point(none, id: event.id)}
     ></canvas>
     <Header world={@world}/>
     if @has_gpu == false {

@@ -5,9 +5,9 @@ part of world
 // stays in one panel, and was last at a place there.
 pub type Grip = wall(offset: F32) | blade | brush(panel: Panel, last: Vec2)
 
-pub fn World.point(edit self, at: Vec2?) { @pointer = at }
+pub fn World.point(edit self, at: Vec2?, id: Int = 0) { @pointer = at }
 
-pub fn World.press(edit self, at: Vec2) {
+pub fn World.press(edit self, at: Vec2, id: Int = 0) {
   @pointer = at
   if @is_at_wall() {
     @grip = :wall(@rig().face() - at.x)
@@ -20,7 +20,7 @@ pub fn World.press(edit self, at: Vec2) {
   }
 }
 
-pub fn World.release(edit self) {
+pub fn World.release(edit self, id: Int = 0) {
   @pull_wall()
   @use_brush()
   @paintwork.lift_brush()

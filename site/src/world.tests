@@ -221,6 +221,42 @@ test "a held wall goes as far as the pointer has, however the box was moving whe
   }
 }
 
+type Touch = down | move | up | leave
+
+test "while one finger holds the wall, the blade or the brush, no other changes anything" (
+  strays: [(Touch, u8, u8); 4],
+) {
+  set_time_limit(4m)
+  var alone = still_world(3)
+  alone.tool = each(Tool.all)
+  in_sand = alone.camera.on_box().to_window(vec2(100, 10))
+  start = if alone.tool is :trace { alone.rig().knob() } else { in_sand }
+  alone.press(start, id: 1)
+
+  var crowded = copy alone
+  for k, (touch, x, y) in strays {
+    (own, stray) = (start + vec2(F32(k) * 4, 0), vec2(F32(x), F32(y)) / 255 * alone.camera.window)
+    alone.point(own, id: 1)
+    crowded.point(own, id: 1)
+    match touch {
+      :down => crowded.press(stray, id: 2)
+      :move => crowded.point(stray, id: 2)
+      :up => crowded.release(id: 2)
+      :leave => crowded.point(none, id: 2)
+    }
+
+    alone.step(0.1)
+    crowded.step(0.1)
+    expect crowded.pointer == alone.pointer and crowded.grip == alone.grip
+    expect crowded == alone
+  }
+
+  // Once it has let go, another can take over.
+  crowded.release(id: 1)
+  crowded.press(crowded.rig().knob(), id: 2)
+  expect crowded.grip is some(:wall(_))
+}
+
 test "the thickest and strongest beds can be pushed all the way" {
   set_time_limit(4m)
   world = World.new(beds.Dye.all.map(dye => Bed { dye, kind: :strong, thickness: 16 }), travel: 150)
