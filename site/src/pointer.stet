@@ -5,10 +5,16 @@ part of world
 // stays in one panel, and was last at a place there.
 pub type Grip = wall(offset: F32) | blade | brush(panel: Panel, last: Vec2)
 
-pub fn World.point(edit self, at: Vec2?, id: Int = 0) { @pointer = at }
+// Each finger has an id of its own. While one has a grip, the others are ignored.
+fn World.ignores(self, id: Int) -> Bool { @grip is not none and id != @holder }
+
+pub fn World.point(edit self, at: Vec2?, id: Int = 0) {
+  if not @ignores(id) { @pointer = at }
+}
 
 pub fn World.press(edit self, at: Vec2, id: Int = 0) {
-  @pointer = at
+  if @ignores(id) { return }
+  (@pointer, @holder) = (at, id)
   if @is_at_wall() {
     @grip = :wall(@rig().face() - at.x)
   } else if @blade() is not none {
@@ -21,6 +27,7 @@ pub fn World.press(edit self, at: Vec2, id: Int = 0) {
 }
 
 pub fn World.release(edit self, id: Int = 0) {
+  if @ignores(id) { return }
   @pull_wall()
   @use_brush()
   @paintwork.lift_brush()

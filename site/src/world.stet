@@ -19,8 +19,9 @@ import ./tracing { Trace, trace_at }
 
 part pointer
 
-// `pointer` is in pixels. `layings` counts the times that beds have been laid, and `since_pour` is
-// the seconds since they were last poured in from above.
+// `pointer` is in pixels, and `holder` is the id of the pointer that has the grip. `layings` counts
+// the times that beds have been laid, and `since_pour` is the seconds since they were last poured
+// in from above.
 pub type World {
   pub readonly timeline: Timeline,
   pub readonly camera: Camera = Camera.new(),
@@ -29,6 +30,7 @@ pub type World {
   pub tool: Tool = :trace,
   pub readonly pointer: Vec2? = none,
   pub readonly grip: Grip? = none,
+  holder: Int = 0,
   pub readonly spotlight: Spotlight = Spotlight {},
   singled_out: Size? = none,
   pub readonly dust: Dust = Dust.new(),
