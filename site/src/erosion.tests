@@ -10,6 +10,12 @@ test "the blade takes nothing from the air, and never bares the floor" {
   expect cut_by_blade(sand, places.middle(100, -40), 99).min() == 3
 }
 
+test "a blade in the air takes nothing from a cliff beside it" {
+  var sand = Sand.new(20)
+  for x in 90..=110 { sand.shave(x, 5) }
+  expect cut_by_blade(sand, places.middle(103, 7), 1)[109..113] == [5, 5, 20, 20]
+}
+
 test "the wind wears a peak, and leaves the plain alone" {
   var sand = Sand.new(10)
   sand.slide([0])

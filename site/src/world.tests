@@ -82,6 +82,16 @@ test "the blade only cuts while it's pressed" {
   expect world.timeline.tallies.map(tally => tally.shaved) == [0, 79]
 }
 
+test "a click in the empty space behind the wall shaves nothing" {
+  var world = World.new(beds.Recipe.thrust_belt.beds(), travel: 20)
+  world.toggle_motor()
+  world.tool = :shave
+  world.press(vec2(20, world.camera.on_box().origin.y - 8))
+  expect world.grip is some(:blade)
+  world.step(0.02)
+  expect world.timeline.box().sand.shaved.size == 0
+}
+
 test "the wind keeps a range lower" {
   var calm = World.new(two_beds), windy = World.new(two_beds)
   windy.toggle_wind()
