@@ -45,6 +45,11 @@ pub fn cut_by_blade(sand: Sand, blade: Vec2, bite: Size) -> List<Size> {
   // It never bares the floor, or takes a cell that's lower than it's held.
   claim every x, keep in result { keep >= min(sand.columns[x].size, max(held, 3)) }
 
+  // It only takes sand, from anywhere, if some of the sand that's under it reaches its edge.
+  claim if any x, keep in result { keep < sand.columns[x].size } {
+    any x, column in sand.columns { columns_beside(sand, blade, x) == 0 and column.size > held }
+  }
+
   // No column that's under it loses more than one bite.
   claim every x, keep in result {
     if columns_beside(sand, blade, x) == 0 { keep >= sand.columns[x].size - bite }
