@@ -34,12 +34,17 @@ pub fn surface_under(sand: Sand, blade: Vec2) -> Size {
 }
 
 // The blade sinks toward where it's held, by at most `bite` cells. Beside it, the sand falls away
-// to a slope that can stand.
+// to a slope that can stand. A blade that has nothing to sink into cuts no slope either.
 pub fn cut_by_blade(sand: Sand, blade: Vec2, bite: Size) -> List<Size> {
   spec held = places.column_and_row(blade).1
   spec sunk = max(max(held, lowest_cut), surface_under(sand, blade) - bite)
-  claim result.size == sand.columns.size and every x, keep in result {
-    keep == min(sand.columns[x].size, sunk + columns_beside(sand, blade, x) * steepest_step)
+  claim result.size == sand.columns.size
+  claim if sunk < surface_under(sand, blade) {
+    every x, keep in result {
+      keep == min(sand.columns[x].size, sunk + columns_beside(sand, blade, x) * steepest_step)
+    }
+  } else {
+    every x, keep in result { keep == sand.columns[x].size }
   }
 
   // It never bares the floor, or takes a cell that's lower than it's held.
@@ -56,7 +61,9 @@ pub fn cut_by_blade(sand: Sand, blade: Vec2, bite: Size) -> List<Size> {
   }
 
   (column, row) = places.column_and_row(blade)
-  edge = max(max(row, lowest_cut), surface_under(sand, blade) - bite)
+  surface = surface_under(sand, blade)
+  edge = max(max(row, lowest_cut), surface - bite)
+  if edge >= surface { return sand.columns.map(untouched => untouched.size) }
   List.filled_by(sand.columns.size, x => {
     beside = max((sand.wall() + x - column).abs() - blade_reach, 0)
     min(sand.columns[x].size, edge + beside * steepest_step)
