@@ -1,3 +1,5 @@
+import ./toolbar { obey }
+
 const two_beds = [
   Bed { dye: :brick, kind: :weak, thickness: 10 },
   Bed { dye: :teal, kind: :strong, thickness: 10 },
@@ -80,6 +82,16 @@ test "the blade only cuts while it's pressed" {
   world.press(at)
   run_for(edit world, 1)
   expect world.timeline.tallies.map(tally => tally.shaved) == [0, 79]
+}
+
+test "a blade that's put away in the middle of a drag stops cutting" {
+  var world = still_world(0)
+  obey(edit world, :pick(:shave))
+  world.press(world.camera.on_box().to_window(places.middle(100, 40)))
+  obey(edit world, :pick(:trace))
+  world.point(world.camera.on_box().to_window(places.middle(100, 15)))
+  run_for(edit world, 1)
+  expect world.blade() is none and world.timeline.box().sand.shaved.size == 0
 }
 
 test "a click in the empty space behind the wall shaves nothing" {
