@@ -24,7 +24,7 @@ pub fn obey(edit world: World, order: Order) {
     :rewind => world.rewind()
     :push => world.nudge(1)
     :pull => world.nudge(-1)
-    :pick(tool) => world.tool = tool
+    :pick(tool) => world.pick(tool)
     :wipe => world.paintwork.wipe()
     :toggle_wind => world.toggle_wind()
   }

@@ -27,7 +27,7 @@ pub type World {
   pub readonly camera: Camera = Camera.new(),
   pub readonly drive: Drive = :motor,
   pub paintwork: Paintwork = Paintwork.new(),
-  pub tool: Tool = :trace,
+  pub readonly tool: Tool = :trace,
   pub readonly pointer: Vec2? = none,
   pub readonly grip: Grip? = none,
   holder: Int = 0,
@@ -38,6 +38,9 @@ pub type World {
   layings: u32 = 1,
   pub readonly since_pour: F32 = 60,
 }
+  // The pointer only cuts or paints with the tool that's picked, which is the one that's shown.
+  claim if @grip is some(:blade) { @tool is :shave }
+  claim if @grip is some(:brush(_, _)) { @tool is :paint }
 
 // Starts with the wall already pushed in by `travel` columns.
 pub fn World.new(beds: [Bed], travel: F32 = 0) -> World {
@@ -93,6 +96,8 @@ pub fn World.rig(self) -> Rig {
 pub fn World.toggle_motor(edit self) {
   if @drive is :motor { @nudge(0) } else { @drive = :motor }
 }
+
+pub fn World.pick(edit self, tool: Tool) { @tool = tool }
 
 pub fn World.toggle_wind(edit self) { @timeline.is_windy = not @timeline.is_windy }
 

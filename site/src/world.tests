@@ -1,5 +1,3 @@
-import ./toolbar { obey }
-
 const two_beds = [
   Bed { dye: :brick, kind: :weak, thickness: 10 },
   Bed { dye: :teal, kind: :strong, thickness: 10 },
@@ -72,7 +70,7 @@ test "a press on the sand doesn't move the wall" {
 
 test "the blade only cuts while it's pressed" {
   var world = still_world(0)
-  world.tool = :shave
+  world.pick(:shave)
   at = world.camera.on_box().to_window(places.middle(100, 15))
   world.point(at)
   run_for(edit world, 1)
@@ -86,9 +84,9 @@ test "the blade only cuts while it's pressed" {
 
 test "a blade that's put away in the middle of a drag stops cutting" {
   var world = still_world(0)
-  obey(edit world, :pick(:shave))
+  world.pick(:shave)
   world.press(world.camera.on_box().to_window(places.middle(100, 40)))
-  obey(edit world, :pick(:trace))
+  world.pick(:trace)
   world.point(world.camera.on_box().to_window(places.middle(100, 15)))
   run_for(edit world, 1)
   expect world.blade() is none and world.timeline.box().sand.shaved.size == 0
@@ -97,7 +95,7 @@ test "a blade that's put away in the middle of a drag stops cutting" {
 test "a click in the empty space behind the wall shaves nothing" {
   var world = World.new(beds.Recipe.thrust_belt.beds(), travel: 20)
   world.toggle_motor()
-  world.tool = :shave
+  world.pick(:shave)
   world.press(vec2(20, world.camera.on_box().origin.y - 8))
   expect world.grip is some(:blade)
   world.step(0.02)
@@ -130,7 +128,7 @@ test "the wind keeps blowing when new beds are laid" {
 
 // Paints an upright stroke by the pointer, this many millimeters along the box.
 fn stroke_at(edit world: World, x: F32) {
-  world.tool = :paint
+  world.pick(:paint)
   world.press(world.camera.on_box().to_window(vec2(x, 1)))
   world.point(world.camera.on_box().to_window(vec2(x, 19)))
   world.release()
@@ -193,7 +191,7 @@ fn make(edit world: World, gesture: Gesture) {
     :point(x, y) => world.point((vec2(F32(x), F32(y)) / 200 - 0.1) * window)
     :press(x, y) => world.press(vec2(F32(x), F32(y)) / 255 * window)
     :release => world.release()
-    :pick(tool) => world.tool = tool
+    :pick(tool) => world.pick(tool)
     :rewind => world.rewind()
     :motor => world.toggle_motor()
     :wind => world.toggle_wind()
@@ -250,7 +248,7 @@ test "while one finger holds the wall, the blade or the brush, no other changes 
 ) {
   set_time_limit(4m)
   var alone = still_world(3)
-  alone.tool = each(Tool.all)
+  alone.pick(each(Tool.all))
   in_sand = alone.camera.on_box().to_window(vec2(100, 10))
   start = if alone.tool is :trace { alone.rig().knob() } else { in_sand }
   alone.press(start, id: 1)
