@@ -97,7 +97,11 @@ pub fn World.toggle_motor(edit self) {
   if @drive is :motor { @nudge(0) } else { @drive = :motor }
 }
 
-pub fn World.pick(edit self, tool: Tool) { @tool = tool }
+// Another tool ends a cut or a stroke that's under way, but the wall can stay held.
+pub fn World.pick(edit self, tool: Tool) {
+  if tool != @tool and @grip is some(:blade | :brush(_, _)) { @release(id: @holder) }
+  @tool = tool
+}
 
 pub fn World.toggle_wind(edit self) { @timeline.is_windy = not @timeline.is_windy }
 
