@@ -260,6 +260,29 @@ test "on a phone, every button is in reach and the legend is clear of the title"
   expect tab.bounding_box(css(".legend")).y >= title.y + title.height
 }
 
+test "on a phone, either way up, each of four markers' labels can be read" with test_tabs {
+  set_time_limit(8m)
+  tab = open_page()
+  tab.click("Pause")
+  tab.click("Paint")
+  for x in [110, 130, 150] { drag(tab, (x, strip_y - 60), (x, strip_y)) }
+  for (width, height) in [(844, 390), (390, 800)] {
+    tab.resize(width, height)
+    wait(1s)
+    labels = tab.bounding_boxes(css(".marker"))
+    expect labels.size == 4
+    for k, a in labels {
+      expect a.y >= 0.0 and a.x >= 0.0 and a.x + a.width <= F64(width)
+      for b in labels[..k] {
+        expect a.x + a.width <= b.x
+          or b.x + b.width <= a.x
+          or a.y + a.height <= b.y
+          or b.y + b.height <= a.y
+      }
+    }
+  }
+}
+
 test "the picture comes back after the GPU is lost" with test_tabs {
   set_time_limit(8m)
   tab = open_page()
