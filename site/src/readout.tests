@@ -186,3 +186,30 @@ test "a bed that's painted from end to end has a true label all through a push i
     plain.squared_tears(plain.spots(world.timeline.box().sand)).map(tear => tear.2)
   ).size > 3
 }
+
+test "in any window, each torn marker's label is wholly in view and clear of the others" (
+  seed: u32,
+) {
+  set_time_limit(4m)
+  var world = flat_world(thin_beds), rng = random.new(seed)
+  for _ in 0..4 {
+    (from, row) = (rng.below(50), rng.between(3, 25))
+    paint(edit world, [places.middle(from, row), places.middle(from + 40, row)])
+  }
+
+  push_to(edit world, 30)
+  for _ in 0..8 {
+    window = vec2(F32(rng.between(320, 1400)), F32(rng.between(320, 900)))
+    world.resize(window)
+    labels = labels_now(edit world)
+    expect labels.size == world.paintwork.surveys.count(survey => not survey.ties().is_empty())
+
+    // On the page, the longest is 133 by 43 pixels, and it's drawn 16 pixels above its place.
+    for k, label in labels {
+      expect 67 <= label.at.x <= window.x - 67 and 43 + 16 <= label.at.y <= window.y + 16
+      for other in labels[..k] {
+        expect (other.at.x - label.at.x).abs() >= 133 or (other.at.y - label.at.y).abs() >= 43
+      }
+    }
+  }
+}
