@@ -73,8 +73,8 @@ fn MarkerLabel.footnote(self) -> Text {
   if @is_gap { "{pieces}, ends lost" } else { pieces }
 }
 
-// Each marker with a tie has a label above the sand that's over its widest one, or above another
-// label that's there already.
+// Each marker with a tie has a label above the sand that's over its widest one, or as near to that
+// as there's room.
 fn marker_labels(world: World) -> List<MarkerLabel> {
   var labels = List<MarkerLabel>()
   for survey in world.paintwork.surveys {
@@ -86,11 +86,8 @@ fn marker_labels(world: World) -> List<MarkerLabel> {
 
     // A gap's tie may cross a valley, where a label on the ground would hide it.
     height = if is_gap { max(ground, max(from.y, to.y)) } else { ground }
-    var at = world.camera.on_box().to_window(vec2(middle.x, height))
-    for other in labels {
-      if (other.at.x - at.x).abs() < 135 { at.y = min(at.y, other.at.y - 46) }
-    }
-
+    wanted = world.camera.on_box().to_window(vec2(middle.x, height))
+    at = find_room(wanted, labels.map(other => other.at), world.camera.window)
     labels.push(MarkerLabel {
       paint: survey.paint,
       at,
@@ -101,6 +98,25 @@ fn marker_labels(world: World) -> List<MarkerLabel> {
   }
 
   labels
+}
+
+// The pixels that a marker's label takes up, with a little to spare.
+const label_size = vec2(140, 46)
+
+// The nearest place that's in view and clear of the labels at `taken`. A lower place would hide
+// some sand, so that's the last resort.
+fn find_room(wanted: Vec2, taken: [Vec2], window: Vec2) -> Vec2 {
+  own = in_view(wanted, window)
+  around = taken.flat_map(other => [
+    vec2(own.x, other.y - label_size.y), vec2(own.x, other.y + label_size.y),
+    vec2(other.x - label_size.x, own.y), vec2(other.x + label_size.x, own.y),
+  ])
+
+  free = ([own] + around).map(at => in_view(at, window)).filter(at => taken.all(other => {
+    (other.x - at.x).abs() >= label_size.x or (other.y - at.y).abs() >= label_size.y
+  }))
+
+  free.min_by(at => (at.y > own.y, (at - own).length())) else panic("there's room under the lowest")
 }
 
 pub view MarkerTags(world: World) {
@@ -116,9 +132,14 @@ pub view MarkerTags(world: World) {
   }
 }
 
-// A label above a pixel. It keeps clear of the window's sides.
-view Tag(at: Vec2, window: Vec2, children: view(), ...p) {
-  x = max(min(at.x, window.x - 115), 115)
+// The nearest whole pixel at which a tag is clear of the window's sides and top.
+fn in_view(at: Vec2, window: Vec2) -> Vec2 {
+  vec2(max(min(at.x, window.x - 115), 115).round(), max(at.y, 62).round())
+}
 
-  <p class="tag" style.left="{x.round()}px" style.top="{at.y.round()}px" ...>children()</p>
+// A label above a pixel.
+view Tag(at: Vec2, window: Vec2, children: view(), ...p) {
+  place = in_view(at, window)
+
+  <p class="tag" style.left="{place.x}px" style.top="{place.y}px" ...>children()</p>
 }
