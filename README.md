@@ -14,6 +14,18 @@ Left alone, it tours five recipes. At any time you can take over:
 - **Shave** (2). Drag the blade across the peaks, and the next fault jumps. The wind (W) shaves a little at each push.
 - **Paint** (3). Draw a marker. It's labeled with how far its pieces have been torn apart, or with the gap that's left between them. Paint stays on through a rewind.
 
+While one finger has hold of the wall, the blade or the brush, any others are ignored. Picking another tool ends a cut or a stroke.
+
+## Open questions
+
+The spec doesn't settle these, so each stays as it's described here until the owner decides.
+
+1. **Should a marker that reads "Torn" ignore its shaved cells?** It doesn't, since those labels and ties were to stay as they were. So a tear that has lost up to four cells at an end is measured from what's left of that end, and a narrow cut by the blade is tied as a tear, and may give the figure. Ignoring them would change 36 of 135 figures that were tried along beds in the wind, at most from 10.9 to 6.7 cm.
+2. **Should there be a way to get work back?** There are four paints, and a fifth marker wipes off the oldest without warning. The one that's there at the start counts, and so does a single dab. Wipe, a change to the beds, a recipe and a reload can't be undone. Nor can shaving before the first push, since there's nothing to rewind.
+3. **Should the tools work from the keyboard?** The blade, the brush and tracing a single cell need a pointer. Keys can only shave by the wind, follow the marker that's there at the start, and trace a whole bed from the legend, which a short window hides. A cursor that keys move would close the gap.
+4. **Should wear stay with the place?** It goes with the cell, so a path isn't weaker after every push. In 26 of the five recipes' 750 pushes, the friction along it rose, by up to about 1%.
+5. **Are the upright seams acceptable?** Make Thrust belt's Brick strong and its Teal slippery, and by 90 pushes the beds near the wall are cut by upright steps that have no scar. Removing them needs another way for sand to bend.
+
 ## How it moves
 
 The sand is 320 columns of cells, each 3 mm wide and 1 mm high. At each push, all the sand above one *slip path* moves a column along. A path starts at the foot of the wall, and ends at the surface or the far end. From column to column it drops at most one cell or climbs at most three, and that rise changes by at most one. Its work is the rubbing along it, the lifting of the sand on it, and the bending of that sand where it turns. After a push, steep slopes slump.
@@ -24,10 +36,8 @@ It's a toy model. Faults only lean one way, and sand only bends by sliding up or
 
 A *piece* is ten or more painted cells that still hold together. Two pieces are *related* if unbroken paint joined them, by any route, when it was painted. The parts of a stroke that crossed a valley aren't. A marker has a label just when it has two related pieces in the box. Its figure is the distance between the middles of two of its cells there, which a tie joins, and beneath that it counts all of its pieces.
 
-- **"Torn 6.7 cm apart"** gives the widest tear that can still be measured. A wider one may have lost its ends. The tear between two pieces is the least distance between two of their cells that were painted touching, and a crumb stands in for the nearest cell of a piece, up to four cells along the paint. A marker reads this way as long as one of its tears has had nothing shaved from its ends.
+- **"Torn 6.7 cm apart"** gives the widest tear that can still be measured. A wider one may have lost its ends. The tear between two pieces is the least distance between two of their cells that were painted touching, and a crumb stands in for the nearest cell of a piece, up to four cells along the paint. A marker reads this way as long as one of its tears has had nothing shaved from its ends. Its other tears may have, as the first open question says.
 - **"Gap of 1.7 cm",** with "ends lost", means that no tear can be measured, because the torn ends are gone or the blade alone cut the marker. Each piece has a shortest distance to a related piece, and the gap is the largest of those. It's only what's left between the pieces, and not how far the fault slipped.
-
-An open question: should a marker that reads "Torn" ignore its shaved cells altogether? For now it doesn't, since those labels and ties were to stay as they were. So a tear that has lost up to four cells at an end is measured from what's left of that end, and shaving can shift the figure, as from 6.7 to 5.9 cm, before it turns into a gap.
 
 ## The rules
 
@@ -37,17 +47,18 @@ These are proved for any beds, and for any order of pushes, shaves and rewinds, 
 - **Each cell is said to be just where it is,** and a shaved one to be nowhere (poses.stet, timeline.stet). The cell that's found at a column and row is the one that's there, or in the strip, the one that was laid there (panels.stet). The bed that's traced from a cell is the one that it was laid in (tracing.stet). Gliding and leaning, and turning pixels into places, are only tested.
 - **Every bed keeps its exact number of cells,** counting any that were shaved off. One of its two figures counts its cells in the box, and the other its cells among the shavings (census.stet).
 - **Each push uses the easiest path.** No path of the kind described above takes less work than the one that's chosen (paths.stet, slip.stet). The push moves just the sand that's above that path (sandbox.stet). Less friction always makes a cell easier to slide, but otherwise the formulas for work are only tested.
-- **Each slip weakens its path** (sandbox.stet). A push adds one slip to each cell that lies on its path, and to no other. The next push is chosen on the friction under each cell, which is that of the weaker of the two things that meet there, worn by that cell's slips. So a cell that has slipped always has less than if it never had, wherever it has got to, and no later slip raises that. The wear goes with the cell and not with the place, so its friction can rise if it comes to lie on stronger sand. That wear levels off, at 45%, is only tested.
+- **Each slip weakens its path** (sandbox.stet). A push adds one slip to each cell that lies on its path, and to no other. The next push is chosen on the friction under each cell, which is that of the weaker of the two things that meet there, worn by that cell's slips. So a cell that has slipped always has less than if it never had, wherever it has got to. Later slips never add to its friction, but may take nothing more off it. The wear goes with the cell and not with the place, so its friction can rise if it comes to lie on stronger sand. That wear levels off, at 45%, is only tested.
 - **A slump moves only the top cell of a step that's over three cells high,** onto the lower side, one step after another from the wall (slopes.stet, sand.stet). It leaves all but the top two cells of each column in place. If every slope can stand, nothing moves, and otherwise the sand ends up lower on the whole.
-- **A shave takes just the tops of columns,** and adds them to the shavings (sandbox.stet). The blade cuts a flat notch with sloping sides, and never bares the floor or cuts below where it's held. If it touches no sand, it takes none. The wind takes one cell off each column that's higher than its gust, and never reaches the plain (erosion.stet). The gusts' exact heights are only tested. Neither a shave nor a slump changes the beds, or any cell's strength or wear.
+- **A shave takes just the tops of columns,** and adds them to the shavings (sandbox.stet). The blade cuts a flat notch with sloping sides, and never bares the floor or cuts below where it's held. If it touches no sand, it takes none, and the pointer only holds the blade or the brush while that tool is picked (world.stet). The wind takes one cell off each column that's higher than its gust, and never reaches the plain (erosion.stet). The gusts' exact heights are only tested. Neither a shave nor a slump changes the beds, or any cell's strength or wear.
 - **The page's push is that push, then three slumps, then the wind if it's on** (history.stet). A rewind gives back the very box that the wall left at that place, with its wear and its shavings. The places, tallies, works and coming slip that the timeline keeps are never out of date (timeline.stet). Which goal the keys, the motor and the pointer give the wall is only tested.
 - **Any tie joins two of the marker's cells that are in the box, and its width is their distance** (markers.stet). The search for a gap finds one just when it's given two related pieces, and that gap runs from a cell of one to a cell of the other (gaps.stet). Finding the pieces and which are related, that no tear is missed, that it's the right tear or gap, and the label are only tested.
 
 The rest is only tested:
 
-- Faults break one after another, and shaving moves the next fault. Each is tested on a few examples.
+- Faults break one after another, and shaving moves the next fault. Each is tested on a few examples. Shaving doesn't always move it, and on Two stories it seldom does.
 - A slippery floor tends to make a longer and lower range, which is tested on each recipe after 60 pushes. It's only a tendency. It may not show in the first 30 pushes or so, and now and then it's reversed later. Once the range meets the far end, it can only grow upward: Thrust belt on a slippery bed is lower at 40, 75 and 110 pushes, but at 150 it's 144 mm against 137.
 - A marker's pieces, each of its tears, its gap and its label are compared with a slow model, after random strokes, pushes, shaves and rewinds, and on random patches of paint under ragged faults.
+- A held wall goes just as far as the pointer does, a second finger changes nothing, and the markers' labels stay in view and apart. Each is tested on random gestures or windows.
 - Paint stays on through a rewind, and the labels and the picture follow each change to the sand or the paint.
 - All that the page shows. app.tests opens it with a GPU that's drawn in software, reads its text, and looks in the picture for the beds, faults, wall, threads, blade, dust and paint. It hasn't been run on a real GPU.
 
