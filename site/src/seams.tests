@@ -1,0 +1,81 @@
+// Looks for upright seams in the sand, by the rule in README.md. It shares no code with the push.
+import ./beds { Bed, Kind, Recipe, bed_of_each_row }
+import ./sand { Sand, home_column, home_row, length }
+import ./sandbox { Sandbox, full_travel }
+
+// A step is ten cells in a row up one column, whose neighbors as laid are ten in a row up the next.
+// Its height is how far the two rows have slid past each other.
+fn tallest_step(sand: Sand) -> Int {
+  var places = List.filled(sand.cell_count(), (-1, -1)), tallest = 0
+  for x, column in sand.columns {
+    for y, cell in column { places[cell] = (x, y) }
+  }
+
+  for x, column in sand.columns {
+    for y in 0..column.size - 9 {
+      if home_column(column[y]) == length - 1 { continue }
+      (next_x, next_y) = places[column[y] + 1]
+      if next_x != x + 1 or (next_y - y).abs() <= tallest { continue }
+      if every k in 1..10 { sand.columns[next_x].get(next_y + k) == column[y + k] + 1 } {
+        tallest = (next_y - y).abs()
+      }
+    }
+  }
+
+  tallest
+}
+
+test "a step is measured between ten neighbors, and nine aren't enough" {
+  var (deep, shallow) = (Sand.new(10), Sand.new(9))
+  expect tallest_step(deep) == 0
+  for _ in 0..4 {
+    deep.slide([0, 0, 2, 4, 6, 8])
+    shallow.slide([0, 0, 2, 4, 6, 8])
+  }
+
+  expect tallest_step(deep) == 8 and tallest_step(shallow) == 0
+}
+
+// The tallest upright edge that has one bed all up its left side, and another all up its right.
+// Rubble can stand in such blocks without having any step.
+fn tallest_edge(box: Sandbox) -> Int {
+  bed_of = bed_of_each_row(box.beds)
+  columns = box.sand.columns.map(column => column.map(cell => bed_of[home_row(cell)]))
+  var tallest = 0
+  for x in 1..columns.size {
+    (left, right) = (columns[x - 1], columns[x])
+    pairs = List.filled_by(min(left.size, right.size), y => (left[y], right[y]))
+    for edge in pairs.chunks_by(pair => pair) {
+      if edge[0].0 != edge[0].1 { tallest = max(tallest, edge.size) }
+    }
+  }
+
+  tallest
+}
+
+// Pushes the wall all the way in, and returns the tallest step that there was after any push.
+fn tallest_on_the_way(edit box: Sandbox) -> Int {
+  var tallest = 0
+  for _ in 0..full_travel {
+    _ = box.push()
+    box.settle()
+    tallest = max(tallest, tallest_step(box.sand))
+  }
+
+  tallest
+}
+
+fn with_slippery_teal(brick: Kind) -> List<Bed> {
+  Recipe.thrust_belt.beds().map(bed => match bed.dye {
+    :brick => Bed { ..bed, kind: brick }
+    :teal => Bed { ..bed, kind: :slippery }
+    else => bed
+  })
+}
+
+test "over a slippery bed that's partway up, sand folds without upright steps or square blocks" {
+  set_time_limit(4m)
+  var box = Sandbox.new(with_slippery_teal(each(Kind.strong, :weak)), each(1, 2, 3, 4))
+  expect tallest_on_the_way(edit box) <= 10
+  expect tallest_edge(box) <= 10
+}
