@@ -1,5 +1,8 @@
 // Looks for upright seams in the sand, by the rule in README.md. It shares no code with the push.
-import ./beds { Bed, Kind, Recipe, bed_of_each_row }
+import random { Rng }
+import ./beds { Bed, Dye, Kind, Recipe, bed_of_each_row, thickest, thinnest }
+import ./erosion { cut_by_blade, cut_by_wind }
+import ./places
 import ./sand { Sand, home_column, home_row, length }
 import ./sandbox { Sandbox, full_travel }
 
@@ -78,4 +81,51 @@ test "over a slippery bed that's partway up, sand folds without upright steps or
   var box = Sandbox.new(with_slippery_teal(each(Kind.strong, :weak)), each(1, 2, 3, 4))
   expect tallest_on_the_way(edit box) <= 10
   expect tallest_edge(box) <= 10
+}
+
+test "no step passes 10 mm where Salt floor drops off a fault's tip, or Layer cake meets the wall" {
+  set_time_limit(4m)
+  (recipe, laying) =
+    each((Recipe.salt_floor, 108), (:salt_floor, 152), (:layer_cake, 1_071_941_757))
+  var box = Sandbox.new(recipe.beds(), u32(laying))
+  expect tallest_on_the_way(edit box) <= 10
+}
+
+test "no recipe ever has a step over 10 mm, however it's laid" (laying: u32) {
+  set_time_limit(4m)
+  var box = Sandbox.new(each(Recipe.all).beds(), laying)
+  expect tallest_on_the_way(edit box) <= 10
+}
+
+fn drawn_beds(edit rng: Rng) -> List<Bed> {
+  Dye.all[..rng.between(1, 8)].map(dye => {
+    Bed { dye, kind: Kind.all[rng.below(3)], thickness: rng.between(thinnest, thickest) }
+  })
+}
+
+// The tallest step in an experiment that's all drawn from the seed. Half of them are never shaved.
+fn tallest_in_drawn(seed: u32) -> Int {
+  var rng = random.new(seed), tallest = 0
+  var box = Sandbox.new(drawn_beds(edit rng), seed)
+  (is_windy, has_blade) = (seed % 4 == 2, seed % 4 == 3)
+  for _ in 0..full_travel {
+    if has_blade and rng.chance(0.07) {
+      blade = places.middle(box.sand.wall() + rng.below(120), rng.below(box.sand.peak()))
+      box.shave(cut_by_blade(box.sand, blade, 999))
+    }
+
+    _ = box.push()
+    box.settle()
+    if is_windy { box.shave(cut_by_wind(box.sand)) }
+    tallest = max(tallest, tallest_step(box.sand))
+  }
+
+  tallest
+}
+
+test "no stack of beds ever has a step over 10 mm, even in the wind or under the blade" (
+  seed: u32,
+) {
+  set_time_limit(4m)
+  expect tallest_in_drawn(seed) <= 10
 }
