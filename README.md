@@ -24,13 +24,14 @@ The spec doesn't settle these, so each stays as it's described here until the ow
 2. **Should there be a way to get work back?** There are four paints, and a fifth marker wipes off the oldest without warning. The one that's there at the start counts, and so does a single dab. Wipe, a change to the beds, a recipe and a reload can't be undone. Nor can shaving before the first push, since there's nothing to rewind.
 3. **Should the tools work from the keyboard?** The blade, the brush and tracing a single cell need a pointer. Keys can only shave by the wind, follow the marker that's there at the start, and trace a whole bed from the legend, which a short window hides. A cursor that keys move would close the gap.
 4. **Should wear stay with the place?** It goes with the cell, so a path isn't weaker after every push. In 26 of the five recipes' 750 pushes, the friction along it rose, by up to about 1%.
-5. **Are the upright seams acceptable?** Make Thrust belt's Brick strong and its Teal slippery, and by 90 pushes the beds near the wall are cut by upright steps that have no scar. Removing them needs another way for sand to bend.
 
 ## How it moves
 
 The sand is 320 columns of cells, each 3 mm wide and 1 mm high. At each push, all the sand above one *slip path* moves a column along. A path starts at the foot of the wall, and ends at the surface or the far end. From column to column it drops at most one cell or climbs at most three, and that rise changes by at most one. Its work is the rubbing along it, the lifting of the sand on it, and the bending of that sand where it turns. After a push, steep slopes slump.
 
-It's a toy model. Faults only lean one way, and sand only bends by sliding up or down, which can leave an upright seam near the wall when a slippery bed lies partway up.
+Sand bends by sliding up or down past the next column, and that leaves a *step*: ten cells in a row up one column, whose neighbors as laid are ten in a row up the next. Its height is how far the two rows have slid past each other. Sand *jams* where a step climbs 6 mm away from the wall or drops 3 mm, and where it has risen 6 mm up the wall itself. Bending it any farther takes far more work, so the fold spreads or a new fault breaks. Dropping off a path's tip counts as a bend, and so does climbing the far end.
+
+It's a toy model. Faults only lean one way, and folds never overturn. When a slippery bed lies partway up, the sand at the foot of the wall is sliced into rubble, where one bed can meet another at a ragged edge. On Thrust belt with Teal slippery, 600 layings left that upright for 13 mm at most, and usually for 6.
 
 ## What a marker's label says
 
@@ -46,8 +47,8 @@ These are proved for any beds, and for any order of pushes, shaves and rewinds, 
 - **Every cell remembers its original position.** A cell is just the number of the place where it was laid. Each one is always in exactly one place, in the box or among the shavings (sand.stet).
 - **Each cell is said to be just where it is,** and a shaved one to be nowhere (poses.stet, timeline.stet). The cell that's found at a column and row is the one that's there, or in the strip, the one that was laid there (panels.stet). The bed that's traced from a cell is the one that it was laid in (tracing.stet). Gliding and leaning, and turning pixels into places, are only tested.
 - **Every bed keeps its exact number of cells,** counting any that were shaved off. One of its two figures counts its cells in the box, and the other its cells among the shavings (census.stet).
-- **Each push uses the easiest path.** No path of the kind described above takes less work than the one that's chosen (paths.stet, slip.stet). The push moves just the sand that's above that path (sandbox.stet). Less friction always makes a cell easier to slide, but otherwise the formulas for work are only tested.
-- **Each slip weakens its path** (sandbox.stet). A push adds one slip to each cell that lies on its path, and to no other. The next push is chosen on the friction under each cell, which is that of the weaker of the two things that meet there, worn by that cell's slips. So a cell that has slipped always has less than if it never had, wherever it has got to. Later slips never add to its friction, but may take nothing more off it. The wear goes with the cell and not with the place, so its friction can rise if it comes to lie on stronger sand. That wear levels off, at 45%, is only tested.
+- **Each push uses the easiest path.** No path of the kind described above takes less work than the one that's chosen (paths.stet, slip.stet). The push moves just the sand that's above that path (sandbox.stet). Less friction always makes a cell easier to slide, but otherwise the formulas for work are only tested, and so is finding where the sand is jammed.
+- **Each slip weakens its path** (sandbox.stet). A push adds one slip to each cell that lies on its path, and to no other. The next push is chosen on the steps, and on the friction under each cell, which is that of the weaker of the two things that meet there, worn by that cell's slips. So a cell that has slipped always has less than if it never had, wherever it has got to. Later slips never add to its friction, but may take nothing more off it. The wear goes with the cell and not with the place, so its friction can rise if it comes to lie on stronger sand. That wear levels off, at 45%, is only tested.
 - **A slump moves only the top cell of a step that's over three cells high,** onto the lower side, one step after another from the wall (slopes.stet, sand.stet). It leaves all but the top two cells of each column in place. If every slope can stand, nothing moves, and otherwise the sand ends up lower on the whole.
 - **A shave takes just the tops of columns,** and adds them to the shavings (sandbox.stet). The blade cuts a flat notch with sloping sides, and never bares the floor or cuts below where it's held. If it touches no sand, it takes none, and the pointer only holds the blade or the brush while that tool is picked (world.stet). The wind takes one cell off each column that's higher than its gust, and never reaches the plain (erosion.stet). The gusts' exact heights are only tested. Neither a shave nor a slump changes the beds, or any cell's strength or wear.
 - **The page's push is that push, then three slumps, then the wind if it's on** (history.stet). A rewind gives back the very box that the wall left at that place, with its wear and its shavings. The places, tallies, works and coming slip that the timeline keeps are never out of date (timeline.stet). Which goal the keys, the motor and the pointer give the wall is only tested.
@@ -55,6 +56,7 @@ These are proved for any beds, and for any order of pushes, shaves and rewinds, 
 
 The rest is only tested:
 
+- **No step is over 10 mm after any push.** That's tested on the recipes, on Thrust belt with Teal slippery and Brick weak or strong, and on drawn stacks of beds. **The tallest that's left is 6 mm,** in 300 layings of each of those seven, and in 3,000 drawn stacks, half of them in the wind or under the blade. A jam is a cost and not a ban, so a taller one isn't ruled out.
 - Faults break one after another, and shaving moves the next fault. Each is tested on a few examples. Shaving doesn't always move it, and on Two stories it seldom does.
 - A slippery floor tends to make a longer and lower range, which is tested on each recipe after 60 pushes. It's only a tendency. It may not show in the first 30 pushes or so, and now and then it's reversed later. Once the range meets the far end, it can only grow upward: Thrust belt on a slippery bed is lower at 40, 75 and 110 pushes, but at 150 it's 144 mm against 137.
 - A marker's pieces, each of its tears, its gap and its label are compared with a slow model, after random strokes, pushes, shaves and rewinds, and on random patches of paint under ragged faults.
@@ -64,7 +66,7 @@ The rest is only tested:
 
 ## The code
 
-It's all in site/src. The rules are in whole numbers, in sand, slopes, beds, effort, paths, slip, sandbox and census. history.stet keeps the box after each push, timeline.stet glides through those, and world.stet has all that changes as the page runs. scene.stet draws that, and app.stet is the page.
+It's all in site/src. The rules are in whole numbers, in sand, slopes, beds, folds, effort, paths, slip, sandbox and census. history.stet keeps the box after each push, timeline.stet glides through those, and world.stet has all that changes as the page runs. scene.stet draws that, and app.stet is the page.
 
 The page uses Stet's look, icons, dialog, tooltips, shortcuts and extra/sortable. It leaves out three parts that might have fit:
 

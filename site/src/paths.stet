@@ -1,6 +1,6 @@
 // Says which slip paths are considered, and what makes one the easiest. A path is its height in
 // each column, from the foot of the wall to its tip. This is all that slip.stet is proved against.
-import ./effort { Ground, bend_work, highest_rise, lowest_rise, slide_work, tip_work }
+import ./effort { Ground, highest_rise, lowest_rise, overburden, slide_work, tip_work }
 
 // A path ends where it comes out at the surface or meets the far end.
 pub spec fn is_tip(ground: Ground, x: Int, y: Int) -> Bool {
@@ -32,7 +32,7 @@ pub spec fn work_from(ground: Ground, path: [Size], x: Size) -> Int {
 
   if x == path.size - 1 { return tip_work(ground, x, path[x]) }
   next = rise_into(path, x + 1)
-  bending = if next == rise_into(path, x) { 0 } else { bend_work(ground, x, path[x]) }
+  bending = overburden(ground, x, path[x]).bend_work(rise_into(path, x), next)
   bending + slide_work(ground, x, path[x], next) + work_from(ground, path, x + 1)
 }
 

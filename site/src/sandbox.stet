@@ -1,7 +1,8 @@
 // The experiment: beds of sand in a box, and a wall that pushes them.
 import shading
 import ./beds { Bed, bed_of_each_row, first_row, is_row_of }
-import ./effort { Friction }
+import ./effort { Footing, Friction }
+import ./folds
 import ./paths { is_easiest, work_from }
 import ./sand { Cell, Sand, home_row, is_only_at, length }
 import ./slip { Slip }
@@ -77,22 +78,30 @@ pub spec fn unworn(box: Sandbox, x: Size, y: Size) -> Friction {
   min(box.strengths[column[y]], box.strengths[column[y - 1]])
 }
 
-// The friction under each cell, which is all that the next push is chosen on.
-pub fn Sandbox.ground(self) -> List<List<Friction>> {
+// The friction under each cell and the slack above it, which are all that the next push is chosen
+// on.
+pub fn Sandbox.ground(self) -> List<List<Footing>> {
   claim result.size == @sand.columns.size and every x, column in @sand.columns {
-    result[x].size == column.size
-      and every y, cell in column { result[x][y] == worn(unworn(self, x, y), @slips[cell]) }
+    result[x].size == column.size and every y, cell in column {
+      result[x][y].friction == worn(unworn(self, x, y), @slips[cell])
+    }
   }
 
   // Wherever a cell has got to, it's weakened just if it has slipped.
   claim every x, column in @sand.columns {
-    every y, cell in column { (result[x][y] < unworn(self, x, y)) == (@slips[cell] > 0) }
+    every y, cell in column {
+      (result[x][y].friction < unworn(self, x, y)) == (@slips[cell] > 0)
+    }
   }
 
-  @sand.columns.map(column => List<Friction>.filled_by(column.size, y => {
-    below = if y == 0 { floor_friction } else { @strengths[column[y - 1]] }
-    worn(min(@strengths[column[y]], below), @slips[column[y]])
-  }))
+  List.filled_by(@sand.columns.size, x => {
+    (column, slacks) = (@sand.columns[x], folds.slacks(@sand, x))
+    List.filled_by(column.size, y => {
+      below = if y == 0 { floor_friction } else { @strengths[column[y - 1]] }
+      friction = worn(min(@strengths[column[y]], below), @slips[column[y]])
+      Footing { friction, slack: slacks[y] }
+    })
+  })
 }
 
 // The slip that the next push will make.
@@ -137,8 +146,8 @@ pub proof fn a_slip_weakens_its_path(
   require later.sand.columns[to.0][to.1] == cell
 
   spec has_slipped = is_on(cuts, from.0, from.1)
-  spec was = earlier.ground()[from.0][from.1]
-  spec now = later.ground()[to.0][to.1]
+  spec was = earlier.ground()[from.0][from.1].friction
+  spec now = later.ground()[to.0][to.1].friction
   spec unworn_was = unworn(earlier, from.0, from.1)
   spec unworn_now = unworn(later, to.0, to.1)
 

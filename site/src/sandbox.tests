@@ -18,7 +18,8 @@ fn push_times(edit box: Sandbox, times: Size) -> List<Int> {
 
 test "each cell has its bed's friction, or the weaker one where two things meet" {
   ground = Sandbox.new(small_beds + [Bed { dye: :ice, kind: :slippery, thickness: 3 }], 1).ground()
-  for column in ground {
+  for footings in ground {
+    column = footings.map(footing => footing.friction)
     expect column[0] == floor_friction
     expect column[1..9].all(friction => 53 <= friction <= 57)
     expect column[9..16].all(friction => 78 <= friction <= 82)

@@ -91,9 +91,9 @@ test "no step passes 10 mm where Salt floor drops off a fault's tip, or Layer ca
   expect tallest_on_the_way(edit box) <= 10
 }
 
-test "no recipe ever has a step over 10 mm, however it's laid" (laying: u32) {
+test "no recipe ever has a step over 10 mm, however it's laid" (recipe: Recipe, laying: u32) {
   set_time_limit(4m)
-  var box = Sandbox.new(each(Recipe.all).beds(), laying)
+  var box = Sandbox.new(recipe.beds(), laying)
   expect tallest_on_the_way(edit box) <= 10
 }
 

@@ -1,6 +1,8 @@
 // Finds the easiest path for sand to slip along. There are far too many paths to try each one, so
 // this works back from the far end, and notes the least work that's left from each place.
-import ./effort { Ground, Rise, bend_work, highest_rise, lowest_rise, slide_work, tip_work }
+import ./effort {
+  Ground, Overburden, Rise, highest_rise, lowest_rise, overburden, slide_work, tip_work,
+}
 import ./paths { is_easiest, is_path, is_tip, rise_into, work_from }
 
 pub data Slip { path: List<Size>, work: Int }
@@ -22,7 +24,7 @@ pub fn easiest(ground: Ground) -> Slip {
     invariant path.size == x + 1 and path[0] == 0 and path[x] == y and rise == rise_into(path, x)
     invariant every k in 0..x { is_best_step(ground, path, k) }
 
-    rise = best_turn(ground, table[x], x, y, rise)
+    rise = next_rise(ground, table[x + 1], x, y, rise)
     (x, y) = (x + 1, y + rise)
     path.push(y)
   }
@@ -37,7 +39,8 @@ pub fn easiest(ground: Ground) -> Slip {
   Slip { path, work: work_left(ground, table[0], 0, 0, 0) }
 }
 
-// A column's notes have a slot for each of its cells, and each rise by which a path can leave it.
+// A column's notes have a slot for each of its cells, and each rise by which a path can arrive
+// there.
 const rise_count = highest_rise - lowest_rise + 1
 
 fn slot(y: Size, rise: Rise) -> Int { y * rise_count + rise - lowest_rise }
@@ -63,9 +66,24 @@ fn column_notes(ground: Ground, ahead: [Int], x: Size) -> List<Int> {
 
   var notes = List.filled(ground[x].size * rise_count, 0)
   for y in 0..ground[x].size {
-    for next in max(lowest_rise, -y)..highest_rise + 1 {
-      rest = work_left(ground, ahead, x + 1, y + next, next)
-      notes[slot(y, next)] = slide_work(ground, x, y, next) + rest
+    invariant notes.size == ground[x].size * rise_count
+    invariant every k in 0..y {
+      every r: Rise { is_noted(ground, notes, x, k, r) }
+    }
+
+    fork = fork_at(ground, ahead, x, y)
+    for rise in lowest_rise..=highest_rise {
+      invariant notes.size == ground[x].size * rise_count
+      invariant every k in 0..y {
+        every r: Rise { is_noted(ground, notes, x, k, r) }
+      }
+
+      invariant every r in lowest_rise..rise { is_noted(ground, notes, x, y, r) }
+
+      (next, work) = fork.best_turn(rise)
+      prove work == least_by(ground, x, y, rise, next)
+      prove least(ground, x, y, rise) == least_by(ground, x, y, rise, next)
+      notes[slot(y, rise)] = work
     }
   }
 
@@ -78,25 +96,70 @@ fn work_left(ground: Ground, notes: [Int], x: Size, y: Size, rise: Rise) -> Int 
   claim result == least(ground, x, y, rise)
 
   if x == ground.size - 1 or y >= ground[x].size { return tip_work(ground, x, y) }
-  next = best_turn(ground, notes, x, y, rise)
-  notes[slot(y, next)] + (if next == rise { 0 } else { bend_work(ground, x, y) })
+  notes[slot(y, rise)]
 }
 
-// The rise by which such a path should leave. It has to level out if it has come down to the floor.
-fn best_turn(ground: Ground, notes: [Int], x: Size, y: Size, rise: Rise) -> Rise {
-  proved require x < ground.size and not is_tip(ground, x, y) and are_right(ground, notes, x)
+// The rise by which such a path should leave.
+fn next_rise(ground: Ground, ahead: [Int], x: Size, y: Size, rise: Rise) -> Rise {
+  proved require x < ground.size and not is_tip(ground, x, y) and are_right(ground, ahead, x + 1)
   claim -1 <= result - rise <= 1 and y + result >= 0
   claim least(ground, x, y, rise) == least_by(ground, x, y, rise, result)
 
-  if y + rise < 0 { return 0 }
-  bending = bend_work(ground, x, y)
-  var best = rise, work = notes[slot(y, rise)]
-  if rise < highest_rise and notes[slot(y, rise + 1)] + bending < work {
-    (best, work) = (rise + 1, notes[slot(y, rise + 1)] + bending)
+  fork_at(ground, ahead, x, y).best_turn(rise).0
+}
+
+// The ways on from a cell. For each rise from `lowest` up, `onward` has the work of sliding by it,
+// and the least that's left after that. A push makes one for every cell, so it's all inline.
+type Fork { above: Overburden, lowest: Rise, onward: [Int; rise_count] }
+
+inline fn fork_at(ground: Ground, ahead: [Int], x: Size, y: Size) -> Fork {
+  proved require x + 1 < ground.size and y < ground[x].size and are_right(ground, ahead, x + 1)
+  claim result.lowest == max(lowest_rise, -y) and identical(result.above, overburden(ground, x, y))
+  claim every next in result.lowest..=highest_rise {
+    result.onward[next - lowest_rise]
+      == slide_work(ground, x, y, next) + least(ground, x + 1, y + next, next)
   }
 
-  can_dive = rise > lowest_rise and y + rise > 0
-  if can_dive and notes[slot(y, rise - 1)] + bending < work { rise - 1 } else { best }
+  lowest = max(lowest_rise, -y)
+  var onward = [0; rise_count]
+  for next in lowest..=highest_rise {
+    invariant every k in lowest..next {
+      onward[k - lowest_rise] == slide_work(ground, x, y, k) + least(ground, x + 1, y + k, k)
+    }
+
+    rest = work_left(ground, ahead, x + 1, y + next, next)
+    onward[next - lowest_rise] = slide_work(ground, x, y, next) + rest
+  }
+
+  Fork { above: overburden(ground, x, y), lowest, onward }
+}
+
+inline fn Fork.work(self, rise: Rise, next: Rise) -> Int {
+  @above.bend_work(rise, next) + @onward[next - lowest_rise]
+}
+
+// The rise by which a path should leave if it arrives by this one, and the work that's then left.
+// It has to level out if it has come down to the floor.
+inline fn Fork.best_turn(self, rise: Rise) -> (Rise, Int) {
+  spec lowest = max(rise - 1, @lowest)
+  spec highest = max(min(rise + 1, highest_rise), @lowest)
+  claim lowest <= result.0 <= highest
+  claim result.1 == @work(rise, result.0)
+  claim every next in lowest..=highest { result.1 <= @work(rise, next) }
+
+  if rise < @lowest { return (@lowest, @work(rise, @lowest)) }
+  var best = rise, work = @work(rise, rise)
+  if rise < highest_rise {
+    climbing = @work(rise, rise + 1)
+    if climbing < work { (best, work) = (rise + 1, climbing) }
+  }
+
+  if rise > @lowest {
+    diving = @work(rise, rise - 1)
+    if diving < work { (best, work) = (rise - 1, diving) }
+  }
+
+  (best, work)
 }
 
 // ## Why that finds the easiest path
@@ -119,14 +182,14 @@ spec fn least_by(ground: Ground, x: Size, y: Size, rise: Rise, next: Rise) -> In
   require x < ground.size and not is_tip(ground, x, y) and y + next >= 0
   decreases 2 * (ground.size - x)
 
-  bending = if next == rise { 0 } else { bend_work(ground, x, y) }
+  bending = overburden(ground, x, y).bend_work(rise, next)
   bending + slide_work(ground, x, y, next) + least(ground, x + 1, y + next, next)
 }
 
 spec fn is_noted(ground: Ground, notes: [Int], x: Size, y: Size, rise: Rise) -> Bool {
   require x < ground.size and not is_tip(ground, x, y) and notes.size == ground[x].size * rise_count
 
-  y + rise < 0 or notes[slot(y, rise)] == least_by(ground, x, y, rise, rise)
+  notes[slot(y, rise)] == least(ground, x, y, rise)
 }
 
 spec fn are_right(ground: Ground, notes: [Int], x: Size) -> Bool {

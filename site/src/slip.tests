@@ -1,7 +1,7 @@
-import ./effort { Friction }
+import ./effort { Footing, Friction, Slack }
 
-fn even_ground(columns: Size, depth: Size) -> List<List<Friction>> {
-  List.filled(columns, List<Friction>.filled(depth, 70))
+fn even_ground(columns: Size, depth: Size) -> List<List<Footing>> {
+  List.filled(columns, List.filled(depth, Footing { friction: 70 }))
 }
 
 test "in even sand, a path ramps up to the surface at about 30 degrees" {
@@ -12,16 +12,23 @@ test "in even sand, a path ramps up to the surface at about 30 degrees" {
 }
 
 test "a path runs along a slippery floor, to get out from under a heavy load" {
-  var ground = List.filled(40, List<Friction>.filled(90, 70)) + even_ground(80, 30)
-  for edit column in ground { column[0] = 10 }
+  var ground = even_ground(40, 90) + even_ground(80, 30)
+  for edit column in ground { column[0].friction = 10 }
   expect easiest(ground).path[..30].all(y => y == 0)
 }
 
 test "a path follows a weak line" {
   var ground = even_ground(120, 20)
   weak_line = List.filled_by(26, x => Size(max(x - 5, 0)))
-  for x, y in weak_line[..25] { ground[x][y] = 5 }
+  for x, y in weak_line[..25] { ground[x][y].friction = 5 }
   expect easiest(ground).path == weak_line
+}
+
+test "a path turns somewhere else if the sand is jammed where it would have" {
+  var ground = even_ground(120, 20)
+  foot = easiest(ground).path.find_last_where(y => y == 0) else panic("it starts on the floor")
+  for edit footing in ground[foot] { footing.slack = Slack { up: 0, down: 9 } }
+  expect easiest(ground).path.find_last_where(y => y == 0) == foot + 1
 }
 
 test "there's a path even with no sand at the wall, or no room to reach the surface" {
@@ -36,13 +43,17 @@ fn least_by_trying(ground: Ground, x: Size, y: Size, rise: Rise) -> Int {
   for turn in [-1, 0, 1] {
     next = Rise.of(rise + turn) else continue
     if y + next < 0 { continue }
-    here = turn.abs() * bend_work(ground, x, y) + slide_work(ground, x, y, next)
+    here = overburden(ground, x, y).bend_work(rise, next) + slide_work(ground, x, y, next)
     works.push(here + least_by_trying(ground, x + 1, y + next, next))
   }
 
   works.min() else panic("a path can always go on")
 }
 
-test "the search agrees with trying every path" (ground: [List<Friction>; 7]) {
+test "the search agrees with trying every path" (columns: [List<(Friction, (u8, u8)?)>; 7]) {
+  ground = columns.map(column => column.map(((friction, room)) => {
+    Footing { friction, slack: room.map(((up, down)) => Slack { up: up % 4, down: down % 4 }) }
+  }))
+
   expect easiest(ground).work == least_by_trying(ground, 0, 0, 0)
 }
