@@ -68,6 +68,36 @@ test "a marker keeps a label when its torn end is shaved off, and a rewind bring
   expect read_labels(edit world) == [("Torn 6.4 cm apart", "2 pieces")]
 }
 
+test "a tear is measured from what's left of its ends, and not through cells that were shaved" {
+  var world = torn_bed(), labels = List<(Text, Text)>()
+  for height in [Size(65), 64, 60] {
+    level(edit world, 300, height)
+    labels.extend(read_labels(edit world))
+  }
+
+  expect labels == [
+    ("Torn 6.8 cm apart", "2 pieces"),
+    ("Torn 6.9 cm apart", "2 pieces"),
+    ("Gap of 1.7 cm", "2 pieces, ends lost"),
+  ]
+}
+
+test "a narrow cut through a torn marker isn't tied as a tear" {
+  var world = torn_bed()
+  shave(edit world, List<Size>.filled(130, 999) + List.filled(6, 10))
+  expect read_labels(edit world) == [("Torn 6.7 cm apart", "3 pieces")]
+  expect tied_columns(world).size == 1
+}
+
+test "a tear's figure owes nothing to the paint that the wind has taken" {
+  set_time_limit(4m)
+  var world = flat_world(Recipe.thrust_belt.beds())
+  paint(edit world, [vec2(0, 30), vec2(700, 30)])
+  world.toggle_wind()
+  push_to(edit world, 150)
+  expect read_labels(edit world) == [("Torn 17.1 cm apart", "5 pieces")]
+}
+
 test "a marker that the blade cuts through is labeled with its widest gap" {
   var world = flat_world(Recipe.thrust_belt.beds())
   paint(edit world, [vec2(100, 55), vec2(800, 55)])
