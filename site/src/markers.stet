@@ -54,6 +54,9 @@ const longest_bond: F32 = 8
 // Anything with fewer cells than this is a crumb and not a piece.
 const smallest_piece = 10
 
+// A crumb can stand in for a cell that's this many bonds away.
+const crumb_reach = 4
+
 // Whether a tie joins two painted cells that are in the box, and its width is their distance.
 spec fn is_measured(tie: Tear, cells: [Cell], poses: Poses) -> Bool {
   cells.has(tie.from)
@@ -63,8 +66,40 @@ spec fn is_measured(tie: Tear, cells: [Cell], poses: Poses) -> Bool {
     and identical(tie.width, (to.at - from.at).length())
 }
 
+// The bonds that have neither of their cells shaved off.
+spec fn Marker.unshaved_bonds(self, poses: Poses) -> [Bond] {
+  spec is_in_box = @cells.map(cell => poses.get(cell) is some(some(_)))
+  @bonds.filter(((a, b)) => is_in_box.get(a) == true and is_in_box.get(b) == true)
+}
+
+// Whether no more than `steps` of these bonds lead from one position to another.
+spec fn leads(bonds: [Bond], from: Size, to: Size, steps: Int) -> Bool {
+  decreases steps
+
+  from == to
+    or (steps > 0 and any (a, b) in bonds {
+      (a == to and leads(bonds, from, b, steps - 1))
+        or (b == to and leads(bonds, from, a, steps - 1))
+    })
+}
+
+// Whether a tear's ends are within a crumb's reach of the two cells of a bond, by these bonds
+// alone.
+spec fn runs_along(tear: Tear, cells: [Cell], bonds: [Bond]) -> Bool {
+  any from in 0..cells.size {
+    any to in 0..cells.size {
+      cells[from] == tear.from and cells[to] == tear.to and any (a, b) in bonds {
+        leads(bonds, from, a, crumb_reach) and leads(bonds, to, b, crumb_reach)
+      }
+    }
+  }
+}
+
 pub fn Marker.survey(self, poses: Poses) -> Survey {
   claim every tear in result.tears { is_measured(tear, @cells, poses) }
+
+  // A tear is measured only through paint that's still in the box.
+  claim every tear in result.tears { runs_along(tear, @cells, @unshaved_bonds(poses)) }
   claim if result.gap is some(gap) { is_measured(gap, @cells, poses) and result.tears.is_empty() }
 
   places = @cells.map(cell => poses[cell]?.at)
@@ -162,7 +197,7 @@ fn Marker.find_pieces(self, places: [Vec2?]) -> List<Size?> {
 // cell of a piece that it was painted near, which is its anchor. Any other cell is its own.
 fn find_anchors(bonds: [Bond], pieces: [Size?]) -> List<Size?> {
   var anchors = List<Size?>.filled_by(pieces.size, k => pieces[k].map(_ => k))
-  for _ in 0..4 {
+  for _ in 0..crumb_reach {
     known = copy anchors
     for (a, b) in bonds {
       anchors[a] = anchors[a] else known[b]

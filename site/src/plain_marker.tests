@@ -83,14 +83,15 @@ pub fn PlainMarker.has_measurable_tear(self, spots: Spots) -> Bool {
   })
 }
 
-// The cell of a piece that's reached from this one in just so many steps along the paint. Of
-// several, it's the one that's reached by the earliest joins.
-fn PlainMarker.piece_cell_at(self, piece_of: Map<Cell, Size>, cell: Cell, steps: Size) -> Cell? {
+// The cell of a piece that's reached from this one in just so many steps along the paint, none of
+// them on a shaved cell. Of several, it's the one that's reached by the earliest joins.
+fn PlainMarker.piece_cell_at(self, spots: Spots, piece_of: Map<Cell, Size>, cell: Cell, steps: Size) -> Cell? {
+  if not spots.has(cell) { return none }
   if steps == 0 {
     return if piece_of.has(cell) { cell } else { none }
   }
 
-  @touching[cell].filter_map(other => @piece_cell_at(piece_of, other, steps - 1)).first()
+  @touching[cell].filter_map(other => @piece_cell_at(spots, piece_of, other, steps - 1)).first()
 }
 
 // The number of each cell's piece, if it's in one.
@@ -106,14 +107,14 @@ pub fn PlainMarker.piece_numbers(self, spots: Spots) -> Map<Cell, Size> {
 // The numbers of two pieces, lower first, and the square of the width of the tear between them.
 pub type PlainTear = (Int, Int, Int)
 
-// A tear is the least distance between two pieces' cells that were painted touching. A cell that's
-// in no piece stands for the nearest one that is, up to four steps along the paint.
+// A tear is the least distance between two pieces' cells that were painted touching. A crumb stands
+// for the nearest cell of a piece, up to four steps along the paint. A shaved cell isn't a crumb.
 pub fn PlainMarker.squared_tears(self, spots: Spots) -> List<PlainTear> {
   piece_of = @piece_numbers(spots)
   var stands_for = Map<Cell, Cell>(), all = List<PlainTear>()
   for cell, _ in @touching {
     for steps in 0..=4 {
-      stands_for[cell] = @piece_cell_at(piece_of, cell, steps) else continue
+      stands_for[cell] = @piece_cell_at(spots, piece_of, cell, steps) else continue
       break
     }
   }
