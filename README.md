@@ -20,10 +20,9 @@ While one finger has hold of the wall, the blade or the brush, any others are ig
 
 The spec doesn't settle these, so each stays as it's described here until the owner decides.
 
-1. **Should a marker that reads "Torn" ignore its shaved cells?** It doesn't, since those labels and ties were to stay as they were. So a tear that has lost up to four cells at an end is measured from what's left of that end, and a narrow cut by the blade is tied as a tear, and may give the figure. Ignoring them would change 36 of 135 figures that were tried along beds in the wind, at most from 10.9 to 6.7 cm.
-2. **Should there be a way to get work back?** There are four paints, and a fifth marker wipes off the oldest without warning. The one that's there at the start counts, and so does a single dab. Wipe, a change to the beds, a recipe and a reload can't be undone. Nor can shaving before the first push, since there's nothing to rewind.
-3. **Should the tools work from the keyboard?** The blade, the brush and tracing a single cell need a pointer. Keys can only shave by the wind, follow the marker that's there at the start, and trace a whole bed from the legend, which a short window hides. A cursor that keys move would close the gap.
-4. **Should wear stay with the place?** It goes with the cell, so a path isn't weaker after every push. In 26 of the five recipes' 750 pushes, the friction along it rose, by up to about 1%.
+1. **Should there be a way to get work back?** There are four paints, and a fifth marker wipes off the oldest without warning. The one that's there at the start counts, and so does a single dab. Wipe, a change to the beds, a recipe and a reload can't be undone. Nor can shaving before the first push, since there's nothing to rewind.
+2. **Should the tools work from the keyboard?** The blade, the brush and tracing a single cell need a pointer. Keys can only shave by the wind, follow the marker that's there at the start, and trace a whole bed from the legend, which a short window hides. A cursor that keys move would close the gap.
+3. **Should wear stay with the place?** It goes with the cell, so a path isn't weaker after every push. In 26 of the five recipes' 750 pushes, the friction along it rose, by up to about 1%.
 
 ## How it moves
 
@@ -37,7 +36,7 @@ It's a toy model. Faults only lean one way, and folds never overturn. When a sli
 
 A *piece* is ten or more painted cells that still hold together. Two pieces are *related* if unbroken paint joined them, by any route, when it was painted. The parts of a stroke that crossed a valley aren't. A marker has a label just when it has two related pieces in the box. Its figure is the distance between the middles of two of its cells there, which a tie joins, and beneath that it counts all of its pieces.
 
-- **"Torn 6.7 cm apart"** gives the widest tear that can still be measured. A wider one may have lost its ends. The tear between two pieces is the least distance between two of their cells that were painted touching, and a crumb stands in for the nearest cell of a piece, up to four cells along the paint. A marker reads this way as long as one of its tears has had nothing shaved from its ends. Its other tears may have, as the first open question says.
+- **"Torn 6.7 cm apart"** gives the widest tear that can still be measured. A wider one may have lost its ends. The tear between two pieces is the least distance between two of their cells that were painted touching, and a crumb stands in for the nearest cell of a piece, up to four cells along the paint. Shaved cells play no part: they aren't crumbs, and no route along the paint passes through one. So shaving some of a tear's end can widen it, since it's then measured between the cells that are left.
 - **"Gap of 1.7 cm",** with "ends lost", means that no tear can be measured, because the torn ends are gone or the blade alone cut the marker. Each piece has a shortest distance to a related piece, and the gap is the largest of those. It's only what's left between the pieces, and not how far the fault slipped.
 
 ## The rules
@@ -52,6 +51,7 @@ These are proved for any beds, and for any order of pushes, shaves and rewinds, 
 - **A slump moves only the top cell of a step that's over three cells high,** onto the lower side, one step after another from the wall (slopes.stet, sand.stet). It leaves all but the top two cells of each column in place. If every slope can stand, nothing moves, and otherwise the sand ends up lower on the whole.
 - **A shave takes just the tops of columns,** and adds them to the shavings (sandbox.stet). The blade cuts a flat notch with sloping sides, and never bares the floor or cuts below where it's held. If it touches no sand, it takes none, and the pointer only holds the blade or the brush while that tool is picked (world.stet). The wind takes one cell off each column that's higher than its gust, and never reaches the plain (erosion.stet). The gusts' exact heights are only tested. Neither a shave nor a slump changes the beds, or any cell's strength or wear.
 - **The page's push is that push, then three slumps, then the wind if it's on** (history.stet). A rewind gives back the very box that the wall left at that place, with its wear and its shavings. The places, tallies, works and coming slip that the timeline keeps are never out of date (timeline.stet). Which goal the keys, the motor and the pointer give the wall is only tested.
+- **A tear is measured only through paint that's still in the box** (markers.stet). Its two ends are joined by a short chain of cells that were painted touching, and none of those has been shaved. Which cells touched is only tested.
 - **Any tie joins two of the marker's cells that are in the box, and its width is their distance** (markers.stet). The search for a gap finds one just when it's given two related pieces, and that gap runs from a cell of one to a cell of the other (gaps.stet). Finding the pieces and which are related, that no tear is missed, that it's the right tear or gap, and the label are only tested.
 
 The rest is only tested:

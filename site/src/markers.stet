@@ -107,15 +107,10 @@ pub fn Marker.survey(self, poses: Poses) -> Survey {
   count = Set.of(pieces.filter_map(piece => piece)).size
   if count < 2 { return Survey { paint: @paint, pieces: count, tears: [] } }
 
-  // A tear that's only found through shaved cells may be a cut, or have lost its ends. So it takes
-  // one that's wholly in the box to call the marker torn.
   in_box = @bonds.filter(((a, b)) => places[a] is not none and places[b] is not none)
-  if @find_tears(in_box, places, pieces).is_empty() {
-    gap = widest_gap(@find_specks(places, pieces))
-    return Survey { paint: @paint, pieces: count, tears: [], gap }
-  }
-
-  Survey { paint: @paint, pieces: count, tears: @find_tears(@bonds, places, pieces) }
+  tears = @find_tears(in_box, places, pieces)
+  gap = if tears.is_empty() { widest_gap(@find_specks(places, pieces)) } else { none }
+  Survey { paint: @paint, pieces: count, tears, gap }
 }
 
 spec fn joins_two_pieces(tear: Tear, cells: [Cell], places: [Vec2?], pieces: [Size?]) -> Bool {
@@ -136,11 +131,13 @@ spec fn joins_two_pieces(tear: Tear, cells: [Cell], places: [Vec2?], pieces: [Si
 // The tear between two pieces is the shortest of the bonds that joined them.
 fn Marker.find_tears(self, bonds: [Bond], places: [Vec2?], pieces: [Size?]) -> List<Tear> {
   claim every tear in result { joins_two_pieces(tear, @cells, places, pieces) }
+  claim every tear in result { runs_along(tear, @cells, bonds) }
 
   anchors = find_anchors(bonds, pieces)
   var tears = Map<(Size, Size), Tear>()
   for (a, b) in bonds {
     invariant every _, tear in tears { joins_two_pieces(tear, @cells, places, pieces) }
+    invariant every _, tear in tears { runs_along(tear, @cells, bonds) }
 
     (some(from), some(to)) = (anchors[a], anchors[b]) else continue
     (some(first), some(second)) = (pieces[from], pieces[to]) else continue
@@ -193,13 +190,26 @@ fn Marker.find_pieces(self, places: [Vec2?]) -> List<Size?> {
   labels.map(label => if sizes[label] >= smallest_piece { some(label) } else { none })
 }
 
+// Whether these bonds lead from each anchor to its cell, in no more than so many steps.
+spec fn are_within(anchors: [Size?], bonds: [Bond], steps: Int) -> Bool {
+  every k, anchor in anchors {
+    if anchor is some(from) { leads(bonds, from, k, steps) }
+  }
+}
+
 // A fault grinds off crumbs, which may be all that joined two pieces. So a crumb stands in for a
 // cell of a piece that it was painted near, which is its anchor. Any other cell is its own.
 fn find_anchors(bonds: [Bond], pieces: [Size?]) -> List<Size?> {
+  claim are_within(result, bonds, crumb_reach)
+
   var anchors = List<Size?>.filled_by(pieces.size, k => pieces[k].map(_ => k))
-  for _ in 0..crumb_reach {
+  for steps in 0..crumb_reach {
+    invariant are_within(anchors, bonds, steps)
+
     known = copy anchors
     for (a, b) in bonds {
+      invariant are_within(anchors, bonds, steps + 1)
+
       anchors[a] = anchors[a] else known[b]
       anchors[b] = anchors[b] else known[a]
     }
