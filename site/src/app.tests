@@ -205,6 +205,33 @@ test "a marker that the blade cuts through is tied across its widest gap" with t
   expect label.x < 509.0 < label.x + label.width and 310.0 < label.y + label.height < 333.0
 }
 
+test "Rewind, by its button or by R, undoes shaving that came before the first push"
+    with test_tabs {
+  set_time_limit(8m)
+  tab = open_page()
+  tab.click("Rewind")
+  wait(4s)
+  tab.click("Wipe")
+  tab.click("Paint")
+  drag(tab, (130, 333), (660, 333))
+  tab.click("Shave")
+  for by_key in [false, true] {
+    expect tab.is_disabled("Rewind")
+    drag(tab, (283, 349), (283, 349))
+    expect tab.has_text(css(".legend li"), "240 shaved") and tab.count(css(".marker")) == 1
+    expect not tab.is_disabled("Rewind")
+    if by_key { tab.press("r") } else { tab.click("Rewind") }
+    wait(200ms)
+    expect tab.texts(css(".legend b")) == List.filled(6, "3,200") and tab.count(css(".marker")) == 0
+  }
+
+  // The notch is filled in the picture too, and the cells that came back still have their paint.
+  point_at(tab, 700, 250)
+  look_after(tab, 3s)
+  expect tab.is_disabled("Rewind") and is_magenta(color(tab, 283, 333))
+  expect dyes_up(tab, 283, floor_y, 338) == thrust_belt[..5]
+}
+
 test "beds can be changed, added, removed and put in another order" with test_tabs {
   set_time_limit(8m)
   tab = open_page()

@@ -113,6 +113,21 @@ test "a marker that the blade cuts through is labeled with its widest gap" {
   expect places.column_and_row(over).0 == 200 and 50 < over.y < 60
 }
 
+test "Rewind fills a notch that was cut before the first push, and makes its marker whole" {
+  var world = flat_world(Recipe.thrust_belt.beds())
+  paint(edit world, [vec2(100, 55), vec2(800, 55)])
+  notch(edit world, 100, 40)
+  expect world.timeline.tallies.map(tally => tally.shaved) == [0, 0, 0, 0, 174, 240]
+  expect read_labels(edit world) == [("Gap of 6.6 cm", "2 pieces, ends lost")]
+
+  painted = copy world.paintwork.markers
+  world.rewind()
+  world.step(0.1)
+  expect world.timeline.tallies.map(tally => tally.in_box) == List.filled(6, 3200)
+  expect world.paintwork.markers == painted and world.paintwork.surveys[0].pieces == 1
+  expect marker_labels(world).is_empty()
+}
+
 test "a stroke across a valley has no label" {
   var world = flat_world(Recipe.thrust_belt.beds())
   notch(edit world, 100, 40)

@@ -60,6 +60,31 @@ test "a wall that's pulled back by two columns stays there, and keeps the shavin
   expect not shaved.is_empty() and world.timeline.box().sand.shaved == shaved
 }
 
+fn notched_world(beds: [Bed]) -> World {
+  var world = World.new(beds)
+  world.toggle_motor()
+  shave(edit world, cut_by_blade(world.timeline.box().sand, places.middle(100, 40), 999))
+  world
+}
+
+fn shaved_counts(world: World) -> List<Int> { world.timeline.tallies.map(tally => tally.shaved) }
+
+test "the arrow keys keep a notch that was cut before the first push, and Rewind fills it" {
+  var world = notched_world(beds.Recipe.thrust_belt.beds())
+  for columns in [1, -1] {
+    for _ in 0..10 { world.nudge(columns) }
+    run_for(edit world, 2)
+  }
+
+  expect world.timeline.travel == 0 and shaved_counts(world) == [0, 0, 0, 0, 174, 240]
+  world.nudge(10)
+  run_for(edit world, 2)
+  world.rewind()
+  run_for(edit world, 2)
+  expect shaved_counts(world) == [0, 0, 0, 0, 0, 0]
+  expect world.timeline.box() == Sandbox.new(beds.Recipe.thrust_belt.beds(), 1)
+}
+
 test "a press on the sand doesn't move the wall" {
   var world = still_world(10)
   world.press(world.camera.on_box().to_window(vec2(300, 10)))
