@@ -4,7 +4,7 @@ import ./beds { Bed, bed_of_each_row, first_row, is_row_of }
 import ./effort { Footing, Friction }
 import ./folds
 import ./paths { is_easiest, work_from }
-import ./sand { Cell, Sand, home_row, is_only_at, length }
+import ./sand { Cell, Sand, home_column, home_row, is_only_at, length }
 import ./slip { Slip }
 import ./slopes { settled }
 
@@ -49,6 +49,22 @@ pub fn Sandbox.new(beds: [Bed], seed: u32) -> Sandbox {
     slips: List.filled(strengths.size, 0),
     strengths: Frozen.of(strengths),
   }
+}
+
+// Whether every cell is in the box, just where it was laid, and has never slipped.
+pub spec fn is_as_laid(box: Sandbox) -> Bool {
+  box.sand.wall() == 0
+    and box.sand.shaved.is_empty()
+    and box.slips.all(count => count == 0)
+    and every x, column in box.sand.columns {
+      column.size == box.sand.depth
+        and every y, cell in column { home_column(cell) == x and home_row(cell) == y }
+    }
+}
+
+// Whether two boxes hold the same beds, with the same flaws.
+pub spec fn is_same_laying(a: Sandbox, b: Sandbox) -> Bool {
+  a.beds == b.beds and a.strengths == b.strengths
 }
 
 // What's left of a friction after some slips. The first takes off the most.

@@ -12,7 +12,7 @@ import ./places { column_mm }
 import ./poses { Poses }
 import ./rig { Rig }
 import ./sand { home_row }
-import ./sandbox { Sandbox }
+import ./sandbox { Sandbox, is_as_laid, is_same_laying }
 import ./timeline { Timeline }
 import ./tools { Tool }
 import ./tracing { Trace, trace_at }
@@ -116,6 +116,13 @@ pub fn World.nudge(edit self, columns: Int) {
 // ## Time
 
 pub fn World.step(edit self, seconds: F32) {
+  // A finished Rewind leaves every cell where it was laid, unworn, whatever was pushed or shaved. A
+  // hand on the wall interrupts it.
+  spec is_rewinding = old @drive is :rewind and old @grip is not some(:wall(_))
+  claim if is_rewinding and (@timeline.travel == 0 or @drive is not :rewind) {
+    is_as_laid(@timeline.box()) and is_same_laying(@timeline.box(), old @timeline.box())
+  }
+
   @time += seconds
   @since_pour += seconds
   (shaved, poses) = (@timeline.box().sand.shaved.size, copy @timeline.after)

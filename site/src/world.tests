@@ -243,6 +243,26 @@ test "whatever a person does, each cell is shown in one place or counted as shav
   expect shown.size == world.timeline.tallies.sum(tally => tally.in_box)
 }
 
+test "whatever a person has done, Rewind gives back the box as it was laid, and keeps the paint" (
+  gestures: [Gesture; 8],
+  keeps: [u8; 4],
+) {
+  set_time_limit(4m)
+  var world = World.new(two_beds)
+  shave(edit world, keeps.map(keep => Size(keep % 24)))
+  for gesture in gestures[..] + [Gesture.release] {
+    make(edit world, gesture)
+    world.step(0.3)
+  }
+
+  (laid, painted) =
+    (Sandbox.new(world.timeline.box().beds, world.layings), copy world.paintwork.markers)
+  world.rewind()
+  run_for(edit world, 2)
+  expect world.timeline.box() == laid and world.paintwork.markers == painted
+  expect world.timeline.active_slip() == laid.next_slip()
+}
+
 test "a held wall goes as far as the pointer has, however the box was moving when it was grabbed" (
   gestures: [Gesture; 4],
   drags: [i8; 2],
