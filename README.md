@@ -8,11 +8,12 @@ A geology teacher's squeeze box, drawn in the browser by WebGPU. A wall pushes i
 
 Left alone, it tours five recipes. At any time you can take over:
 
-- **Push.** Drag the brass knob, run the motor (P), or use the arrow keys. Pulling the wall back, or Rewind (R), undoes the pushes and any shaving since. Held at the window's left edge, the wall runs all the way out.
+- **Push.** Drag the brass knob, run the motor (P), or use the arrow keys. Pulling the wall back undoes the pushes and any shaving since. Held at the window's left edge, the wall runs all the way out. A notch that was cut before the first push stays, so that one valley can be tried again.
+- **Rewind** (R). It gives back the box just as it was laid, with nothing shaved. If it's interrupted, that first notch stays. It's disabled only when the wall is all the way out and nothing is shaved.
 - **Lay beds.** Stack up to eight strong, weak and slippery ones, or pour a recipe.
 - **Trace** (1). Point at a bed in the box, the strip or the legend. Threads lead back to where it lay.
 - **Shave** (2). Drag the blade across the peaks, and the next fault jumps. The wind (W) shaves a little at each push.
-- **Paint** (3). Draw a marker. It's labeled with how far its pieces have been torn apart, or with the gap that's left between them. Paint stays on through a rewind.
+- **Paint** (3). Draw a marker. It's labeled with how far its pieces have been torn apart, or with the gap that's left between them. Paint stays on through a rewind, also on the cells that come back.
 
 While one finger has hold of the wall, the blade or the brush, any others are ignored. Picking another tool ends a cut or a stroke.
 
@@ -20,7 +21,7 @@ While one finger has hold of the wall, the blade or the brush, any others are ig
 
 The spec doesn't settle these, so each stays as it's described here until the owner decides.
 
-1. **Should there be a way to get work back?** There are four paints, and a fifth marker wipes off the oldest without warning. The one that's there at the start counts, and so does a single dab. Wipe, a change to the beds, a recipe and a reload can't be undone. Nor can shaving before the first push, since there's nothing to rewind.
+1. **Should there be a way to get work back?** There are four paints, and a fifth marker wipes off the oldest without warning. The one that's there at the start counts, and so does a single dab. Wipe, a change to the beds, a recipe and a reload can't be undone.
 2. **Should the tools work from the keyboard?** The blade, the brush and tracing a single cell need a pointer. Keys can only shave by the wind, follow the marker that's there at the start, and trace a whole bed from the legend, which a short window hides. A cursor that keys move would close the gap.
 3. **Should wear stay with the place?** It goes with the cell, so a path isn't weaker after every push. In 26 of the five recipes' 750 pushes, the friction along it rose, by up to about 1%.
 
@@ -50,7 +51,8 @@ These are proved for any beds, and for any order of pushes, shaves and rewinds, 
 - **Each slip weakens its path** (sandbox.stet). A push adds one slip to each cell that lies on its path, and to no other. The next push is chosen on the steps, and on the friction under each cell, which is that of the weaker of the two things that meet there, worn by that cell's slips. So a cell that has slipped always has less than if it never had, wherever it has got to. Later slips never add to its friction, but may take nothing more off it. The wear goes with the cell and not with the place, so its friction can rise if it comes to lie on stronger sand. That wear levels off, at 45%, is only tested.
 - **A slump moves only the top cell of a step that's over three cells high,** onto the lower side, one step after another from the wall (slopes.stet, sand.stet). It leaves all but the top two cells of each column in place. If every slope can stand, nothing moves, and otherwise the sand ends up lower on the whole.
 - **A shave takes just the tops of columns,** and adds them to the shavings (sandbox.stet). The blade cuts a flat notch with sloping sides, and never bares the floor or cuts below where it's held. If it touches no sand, it takes none, and the pointer only holds the blade or the brush while that tool is picked (world.stet). The wind takes one cell off each column that's higher than its gust, and never reaches the plain (erosion.stet). The gusts' exact heights are only tested. Neither a shave nor a slump changes the beds, or any cell's strength or wear.
-- **The page's push is that push, then three slumps, then the wind if it's on** (history.stet). A rewind gives back the very box that the wall left at that place, with its wear and its shavings. The places, tallies, works and coming slip that the timeline keeps are never out of date (timeline.stet). Which goal the keys, the motor and the pointer give the wall is only tested.
+- **The page's push is that push, then three slumps, then the wind if it's on** (history.stet). Pulling the wall back gives the very box that the wall left at that place, with its wear and its shavings. The places, tallies, works and coming slip that the timeline keeps are never out of date (timeline.stet). Which goal the keys, the motor and the pointer give the wall is only tested.
+- **A finished Rewind leaves every cell where it was laid, unworn,** whatever was pushed or shaved, and each cell is as strong as it was (world.stet). That it does finish, when its button is enabled, and that nothing else fills the first notch are only tested.
 - **A tear is measured only through paint that's still in the box** (markers.stet). Its two ends are joined by a short chain of cells that were painted touching, and none of those has been shaved. Which cells touched is only tested.
 - **Any tie joins two of the marker's cells that are in the box, and its width is their distance** (markers.stet). The search for a gap finds one just when it's given two related pieces, and that gap runs from a cell of one to a cell of the other (gaps.stet). Finding the pieces and which are related, that no tear is missed, that it's the right tear or gap, and the label are only tested.
 

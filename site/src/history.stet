@@ -3,7 +3,7 @@
 import ./erosion { cut_by_wind, gust_height }
 import ./paths { is_easiest, work_from }
 import ./sand { Cell, restacked }
-import ./sandbox { Sandbox, full_travel, is_shaved_from, is_worn_by }
+import ./sandbox { Sandbox, full_travel, is_same_laying, is_shaved_from, is_worn_by }
 import ./slip { Slip }
 import ./slopes { settled }
 
@@ -13,6 +13,7 @@ pub data Stage { box: Sandbox, slip: Slip? }
 pub type History { pub readonly stages: List<Frozen<Stage>> }
   claim 1 <= @stages.size <= full_travel + 1 and @stages[0].slip is none
   claim every k, stage in @stages { stage.box.sand.wall() == k }
+  claim every stage in @stages { is_same_laying(stage.box, @stages[0].box) }
   claim every k in 1..@stages.size { follows(@stages[k], @stages[k - 1].box) }
 
 // The columns once the sand above a fault has moved along, and its slopes have slumped.

@@ -67,6 +67,13 @@ pub spec fn is_same_laying(a: Sandbox, b: Sandbox) -> Bool {
   a.beds == b.beds and a.strengths == b.strengths
 }
 
+// The box as it was before anything was pushed or shaved.
+pub fn Sandbox.as_laid(self) -> Sandbox {
+  claim is_as_laid(result) and is_same_laying(result, self)
+
+  Sandbox { ..self, sand: Sand.new(@sand.depth), slips: List.filled(@slips.size, 0) }
+}
+
 // What's left of a friction after some slips. The first takes off the most.
 fn worn(friction: Friction, slips: Size) -> Friction {
   claim result <= friction

@@ -4,7 +4,7 @@ import ./census { Tally, is_tally_of, tally_all }
 import ./history { History, is_fresh_from }
 import ./poses { Poses, are_true, only_shavings_are_nowhere }
 import ./sand { Cell }
-import ./sandbox { Sandbox, full_travel, is_shaved_from }
+import ./sandbox { Sandbox, full_travel, is_as_laid, is_same_laying, is_shaved_from }
 import ./slip { Slip }
 
 // `travel` is how many columns the wall has moved. It's somewhere on its way from the stage before
@@ -121,6 +121,17 @@ pub fn Timeline.shave(edit self, keeps: [Size]) {
   var history = copy @history
   history.shave(keeps)
   if history.box().sand.shaved.size != @box().sand.shaved.size { @show(history, @before) }
+}
+
+// Puts the wall all the way out, and every cell back where it was laid. Going back to the first
+// stage doesn't do that, since the blade may have cut that one too.
+pub fn Timeline.start_over(edit self) {
+  claim @travel == 0 and is_as_laid(@box()) and is_same_laying(@box(), old @box())
+  claim @edition > old @edition
+
+  history = History.new(@box().as_laid())
+  @show(history, poses_at(history, 0))
+  @move_to(0)
 }
 
 // Takes on a changed history, and works out again all that depends on its latest stage.

@@ -38,7 +38,7 @@ pub view Toolbar(world: World, on.order: Order, on.open_beds) {
     <div role="group" aria-label="Wall">
       <button
         class="ghost"
-        disabled={@pushes == 0}
+        disabled={not world.can_rewind()}
         data-tip="Wind the wall back until the beds lie flat"
         data-tip-keys="R"
         on.click={on.order(:rewind)}

@@ -107,6 +107,10 @@ pub fn World.toggle_wind(edit self) { @timeline.is_windy = not @timeline.is_wind
 
 pub fn World.rewind(edit self) { @drive = :rewind }
 
+pub fn World.can_rewind(self) -> Bool {
+  @timeline.pushes() > 0 or not @timeline.box().sand.shaved.is_empty()
+}
+
 // Stops the wall this many columns on from the end of the push that it's making.
 pub fn World.nudge(edit self, columns: Int) {
   from = if @drive is :hand(_) { @drive.goal() } else { @timeline.pushes() }
@@ -129,14 +133,21 @@ pub fn World.step(edit self, seconds: F32) {
   @pull_wall()
   @use_blade(seconds)
   @use_brush()
-  @timeline.move_to(@drive.advance(@timeline.travel, seconds))
-  if @timeline.travel == F32(@drive.goal()) { @drive = :hand(@drive.goal()) }
+  @move_wall(seconds)
 
   @paintwork.survey(@timeline)
   @raise_dust(shaved, poses)
   @dust.step(seconds, @time)
   @aim_camera(seconds)
   @spotlight.follow(@trace().map(trace => trace.rows(@timeline)), seconds)
+}
+
+// Only a Rewind that runs to its end undoes the shaving that came before the first push.
+fn World.move_wall(edit self, seconds: F32) {
+  @timeline.move_to(@drive.advance(@timeline.travel, seconds))
+  if @timeline.travel != F32(@drive.goal()) { return }
+  if @drive is :rewind { @timeline.start_over() }
+  @drive = :hand(@drive.goal())
 }
 
 // A held wall stays under the pointer, so it would move if the camera did. The camera therefore

@@ -60,8 +60,8 @@ test "a wall that's pulled back by two columns stays there, and keeps the shavin
   expect not shaved.is_empty() and world.timeline.box().sand.shaved == shaved
 }
 
-fn notched_world(beds: [Bed]) -> World {
-  var world = World.new(beds)
+fn notched_world() -> World {
+  var world = World.new(beds.Recipe.thrust_belt.beds())
   world.toggle_motor()
   shave(edit world, cut_by_blade(world.timeline.box().sand, places.middle(100, 40), 999))
   world
@@ -70,7 +70,7 @@ fn notched_world(beds: [Bed]) -> World {
 fn shaved_counts(world: World) -> List<Int> { world.timeline.tallies.map(tally => tally.shaved) }
 
 test "the arrow keys keep a notch that was cut before the first push, and Rewind fills it" {
-  var world = notched_world(beds.Recipe.thrust_belt.beds())
+  var world = notched_world()
   for columns in [1, -1] {
     for _ in 0..10 { world.nudge(columns) }
     run_for(edit world, 2)
@@ -83,6 +83,40 @@ test "the arrow keys keep a notch that was cut before the first push, and Rewind
   run_for(edit world, 2)
   expect shaved_counts(world) == [0, 0, 0, 0, 0, 0]
   expect world.timeline.box() == Sandbox.new(beds.Recipe.thrust_belt.beds(), 1)
+}
+
+type Interruption = arrow | motor | hand
+
+test "a Rewind that's interrupted keeps the first notch, and so does pulling the wall out by hand" {
+  var world = notched_world()
+  notched = copy world.timeline.box()
+  world.nudge(10)
+  run_for(edit world, 2)
+  world.rewind()
+  world.step(0.1)
+  expect 0 < world.timeline.travel < 10
+  match each(Interruption.all) {
+    :arrow => world.nudge(-1)
+    :motor => world.toggle_motor()
+    :hand => world.press(world.rig().knob())
+  }
+
+  world.step(0.1)
+  world.press(world.rig().knob())
+  world.point(vec2(0, 300))
+  run_for(edit world, 6)
+  expect world.timeline.travel == 0 and world.timeline.box() == notched and world.can_rewind()
+}
+
+test "there's something to rewind as soon as the wall moves, and until it's all the way out" {
+  var world = still_world(0)
+  var seen: List<Bool> = [world.can_rewind()]
+  for goal in [F32(0.01), 3, 0] {
+    world.timeline.move_to(goal)
+    seen.push(world.can_rewind())
+  }
+
+  expect seen == [false, true, true, false]
 }
 
 test "a press on the sand doesn't move the wall" {
@@ -170,7 +204,7 @@ test "each stroke is a marker of its own, and paint stays on its cells through a
   expect world.timeline.travel == 0 and world.paintwork.markers == painted
 }
 
-type Change = push | pull | shave | paint | wipe | lay | swap_beds
+type Change = push | pull | rewind | shave | paint | wipe | lay | swap_beds
 
 // The picture is only worked out again when the edition changes, and a survey when its own does.
 test "after any two changes, neither the picture nor a survey is left as it was before" {
@@ -181,6 +215,7 @@ test "after any two changes, neither the picture nor a survey is left as it was 
     match change {
       :push => world.nudge(1)
       :pull => world.nudge(-1)
+      :rewind => world.rewind()
       :shave => shave(edit world, List.filled(200, 15))
       :paint => stroke_at(edit world, 300)
       :wipe => world.paintwork.wipe()
