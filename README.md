@@ -13,7 +13,7 @@ Left alone, it tours five recipes. At any time you can take over:
 - **Lay beds.** Stack up to eight strong, weak and slippery ones, or pour a recipe.
 - **Trace** (1). Point at a bed in the box, the strip or the legend. Threads lead back to where it lay.
 - **Shave** (2). Drag the blade across the peaks, and the next fault jumps. The wind (W) shaves a little at each push.
-- **Paint** (3). Draw a marker. It's labeled with how far its pieces have been torn apart, or with the gap that's left between them. Paint stays on through a rewind, also on the cells that come back.
+- **Paint** (3). Draw a marker. It's labeled with how far its pieces have been torn apart, or with the gap that's left between them. Paint stays on through a rewind, also on the cells that come back. There are four paints, and while all are in use, the hint says that the next marker replaces the oldest.
 
 While one finger has hold of the wall, the blade or the brush, any others are ignored. Picking another tool ends a cut or a stroke.
 
@@ -21,7 +21,7 @@ While one finger has hold of the wall, the blade or the brush, any others are ig
 
 The spec doesn't settle these, so each stays as it's described here until the owner decides.
 
-1. **Should there be a way to get work back?** There are four paints, and a fifth marker wipes off the oldest without warning. The one that's there at the start counts, and so does a single dab. Wipe, a change to the beds, a recipe and a reload can't be undone.
+1. **Should there be a way to get work back?** There are four paints, and a fifth marker wipes off the oldest. The one that's there at the start counts, and so does a single dab. Wipe, a change to the beds, a recipe and a reload can't be undone.
 2. **Should the tools work from the keyboard?** The blade, the brush and tracing a single cell need a pointer. Keys can only shave by the wind, follow the marker that's there at the start, and trace a whole bed from the legend, which a short window hides. A cursor that keys move would close the gap.
 3. **Should wear stay with the place?** It goes with the cell, so a path isn't weaker after every push. In 26 of the five recipes' 750 pushes, the friction along it rose, by up to about 1%.
 

@@ -232,6 +232,24 @@ test "Rewind, by its button or by R, undoes shaving that came before the first p
   expect dyes_up(tab, 283, floor_y, 338) == thrust_belt[..5]
 }
 
+test "while there are four markers, Paint's hint says that the next replaces the oldest"
+    with test_tabs {
+  set_time_limit(8m)
+  usual = "Paint a marker across the beds, then push to see how far it tears."
+  warning = "There are four markers, so the next one replaces the oldest."
+  tab = open_page()
+  for button in ["Pause", "Wipe", "Paint"] { tab.click(button) }
+  for k, hint in [usual, usual, usual, warning, warning] {
+    drag(tab, (200 + 40 * k, strip_y - 60), (200 + 40 * k, strip_y))
+    expect tab.texts(css(".hint")) == [hint] and tab.attribute("Paint", "data-tip") == hint
+  }
+
+  tab.click("Shave")
+  expect tab.has_text(css(".hint"), "Drag across the peaks")
+  for button in ["Paint", "Wipe"] { tab.click(button) }
+  expect tab.texts(css(".hint")) == [usual] and tab.attribute("Paint", "data-tip") == usual
+}
+
 test "beds can be changed, added, removed and put in another order" with test_tabs {
   set_time_limit(8m)
   tab = open_page()

@@ -18,7 +18,7 @@ pub view Header(world: World) {
       if world.tool is :trace and not world.timeline.box().can_push() {
         "The wall is all the way in. Trace a bed, rewind, or lay new beds."
       } else {
-        {world.tool.hint}
+        {world.tool.hint(world.paintwork)}
       }
     </p>
     <dl>

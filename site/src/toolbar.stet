@@ -64,7 +64,7 @@ pub view Toolbar(world: World, on.order: Order, on.open_beds) {
         <button
           class="ghost"
           aria-pressed={world.tool == tool}
-          data-tip={tool.hint}
+          data-tip={tool.hint(world.paintwork)}
           data-tip-keys="{index + 1}"
           on.click={on.order(:pick(tool))}
         >

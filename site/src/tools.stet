@@ -3,14 +3,23 @@ import shading { Vec2, srgb, vec2, white }
 import ./camera { Projection }
 import ./erosion { blade_reach }
 import ./markers { Paint }
-import ./paintwork { brush_radius }
+import ./paintwork { Paintwork, brush_radius }
 import ./places { column_mm }
 import ./shapes { Plate, Stroke, add_ring, dot }
 
-pub table Tool | label: Str | hint: Str {
+pub table Tool | label: Str | usual_hint: Str {
   trace        | "Trace"    | "Drag the brass knob to move the wall. Point at a bed to see where it lay."
   shave        | "Shave"    | "Drag across the peaks, and watch where the glowing fault breaks next."
   paint        | "Paint"    | "Paint a marker across the beds, then push to see how far it tears."
+}
+
+// A marker that's replaced can't be brought back, so the brush gives a warning first.
+pub fn Tool.hint(self, paintwork: Paintwork) -> Str {
+  if self is :paint and paintwork.markers.size == Paint.all.size {
+    return "There are four markers, so the next one replaces the oldest."
+  }
+
+  @usual_hint
 }
 
 // A steel scraper with a wooden grip. `edge` is the middle of its edge, in pixels.
