@@ -17,13 +17,11 @@ Left alone, it tours five recipes. At any time you can take over:
 
 While one finger has hold of the wall, the blade or the brush, any others are ignored. Picking another tool ends a cut or a stroke.
 
-## Open questions
+## Limits
 
-The spec doesn't settle these, so each stays as it's described here until the owner decides.
-
-1. **Should there be a way to get work back?** There are four paints, and a fifth marker wipes off the oldest. The one that's there at the start counts, and so does a single dab. Wipe, a change to the beds, a recipe and a reload can't be undone.
-2. **Should the tools work from the keyboard?** The blade, the brush and tracing a single cell need a pointer. Keys can only shave by the wind, follow the marker that's there at the start, and trace a whole bed from the legend, which a short window hides. A cursor that keys move would close the gap.
-3. **Should wear stay with the place?** It goes with the cell, so a path isn't weaker after every push. In 26 of the five recipes' 750 pushes, the friction along it rose, by up to about 1%.
+- Wipe, a change to the beds, a recipe, a reload and a fifth marker can't be undone. The marker that's there at the start counts toward the four, and so does a single dab.
+- The blade, the brush and tracing a single cell need a pointer. Keys can shave by the wind, follow the marker that's there at the start, and trace a whole bed from the legend, which a short window hides.
+- Wear stays with the cell and not with the place, so a path isn't weaker after every push. Now and then the friction along it rises a little.
 
 ## How it moves
 
