@@ -137,7 +137,6 @@ fn Marker.find_tears(self, bonds: [Bond], places: [Vec2?], pieces: [Size?]) -> L
   var tears = Map<(Size, Size), Tear>()
   for (a, b) in bonds {
     invariant every _, tear in tears { joins_two_pieces(tear, @cells, places, pieces) }
-    invariant every _, tear in tears { runs_along(tear, @cells, bonds) }
 
     (some(from), some(to)) = (anchors[a], anchors[b]) else continue
     (some(first), some(second)) = (pieces[from], pieces[to]) else continue

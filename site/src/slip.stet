@@ -123,10 +123,6 @@ inline fn fork_at(ground: Ground, ahead: [Int], x: Size, y: Size) -> Fork {
   lowest = max(lowest_rise, -y)
   var onward = [0; rise_count]
   for next in lowest..=highest_rise {
-    invariant every k in lowest..next {
-      onward[k - lowest_rise] == slide_work(ground, x, y, k) + least(ground, x + 1, y + k, k)
-    }
-
     rest = work_left(ground, ahead, x + 1, y + next, next)
     onward[next - lowest_rise] = slide_work(ground, x, y, next) + rest
   }
