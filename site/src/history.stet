@@ -73,7 +73,7 @@ pub fn History.go_to(edit self, pushes: Size, is_windy: Bool) {
   require pushes <= full_travel
   claim @pushes() == pushes
 
-  // A rewind gives back the very box that the wall left there, and a push changes none of the past.
+  // Going back restores the very box that the wall left there, and a push changes none of the past.
   claim every k in 0..=min(pushes, old @pushes()) { @stages[k] == (old @stages)[k] }
   claim every k in old @pushes() + 1..=pushes {
     is_fresh_from(@stages[k], @stages[k - 1].box, is_windy)
