@@ -85,7 +85,13 @@ pub fn PlainMarker.has_measurable_tear(self, spots: Spots) -> Bool {
 
 // The cell of a piece that's reached from this one in just so many steps along the paint, none of
 // them on a shaved cell. Of several, it's the one that's reached by the earliest joins.
-fn PlainMarker.piece_cell_at(self, spots: Spots, piece_of: Map<Cell, Size>, cell: Cell, steps: Size) -> Cell? {
+fn PlainMarker.piece_cell_at(
+  self,
+  spots: Spots,
+  piece_of: Map<Cell, Size>,
+  cell: Cell,
+  steps: Size,
+) -> Cell? {
   if not spots.has(cell) { return none }
   if steps == 0 {
     return if piece_of.has(cell) { cell } else { none }
