@@ -6,7 +6,7 @@ A geology teacher's squeeze box, drawn in the browser by WebGPU. A wall pushes i
     stet prove   # proves the claims
     stet test    # runs the tests
 
-Left alone, it tours five recipes. At any time you can take over:
+Left alone, and with no run kept, it tours five recipes. At any time you can take over:
 
 - **Push.** Drag the brass knob, run the motor (P), or use the arrow keys. Pulling the wall back undoes the pushes and any shaving since. Held at the window's left edge, the wall runs all the way out. A notch that was cut before the first push stays, so that one valley can be tried again.
 - **Rewind** (R). It gives back the box just as it was laid, with nothing shaved. If it's interrupted, that first notch stays. It's disabled only when the wall is all the way out and nothing is shaved.
@@ -17,9 +17,21 @@ Left alone, it tours five recipes. At any time you can take over:
 
 While one finger has hold of the wall, the blade or the brush, any others are ignored. Picking another tool ends a cut or a stroke.
 
+The header's **Width** runs from the wall to the far side of the last column that's higher than the beds were laid. Wherever heights are stretched, in the boxes or in the strip, the page says by how much.
+
+## Comparing two runs
+
+- **Keep** (K) copies the run so far: its beds, its box after every push, its markers and its wind switch. A push that's under way counts as made. It needs a first push, and it replaces any run that's kept already. **Forget** drops the kept run.
+- **The kept box** lies above the live one, at the same scale. Its wall follows the live wall both ways, and it shows what pulling its own wall back to there would have shown. Past its last push it stands still, and says where it ends. The blade, the brush, the wind, Wipe and Rewind act only on the live run, which the legend and the strip describe.
+- **The chart** draws the kept run's work as a dashed line, on the live one's scale. "60% of kept" compares the work of the current push, if both have made it. "First slipped differently at 4.8 cm" is the shortening after the first push whose two paths differ at all, among those that both have made up to the wall.
+- **It's a fair test.** While a run is kept, new beds or a recipe reuse its *laying*, so each place gets the same flaw. After Forget, each laying is fresh again.
+- **Trace** rings, in both boxes, the cell that was laid at one place, and gives each one's bed and journey.
+- **Swap** (S) exchanges the two runs whole. The wall goes to the last push of the run that's now live, the motor stops, and any drag ends.
+- **The kept run outlasts a reload.** The page then opens with no tour and no wind, the wall out, and the kept run's beds lying flat in the live box, in the same laying. A saved run that can't be read is ignored. If the browser won't save a run, the page says so and keeps it until it closes. Another tab's Keep, Swap or Forget counts only at the next reload.
+
 ## Limits
 
-- Wipe, a change to the beds, a recipe, a reload and a fifth marker can't be undone. The marker that's there at the start counts toward the four, and so does a single dab.
+- Wipe, a change to the beds, a recipe, a fifth marker, Forget and a second Keep can't be undone, and a reload loses the live run. The marker that's there at the start counts toward the four, and so does a single dab.
 - The blade, the brush and tracing a single cell need a pointer. Keys can shave by the wind, follow the marker that's there at the start, and trace a whole bed from the legend, which a short window hides.
 - Wear stays with the cell and not with the place, so a path isn't weaker after every push. Now and then the friction along it rises a little.
 
