@@ -50,6 +50,14 @@ dialog.beds::backdrop { background: none; backdrop-filter: none; }
 .title svg { display: block; margin-top: 2px; overflow: visible; fill: none; stroke: var(--edge); }
 .title polyline { stroke: #ffb347; stroke-width: 1.5; stroke-linejoin: round; }
 
+/* The figures close up, to stay clear of the legend. */
+@media (max-width: 1120px) {
+  .title dl { gap: 0.9rem; white-space: nowrap; }
+  .title dt { letter-spacing: 0.02em; }
+  .title dd { font-size: 1rem; }
+  .title svg { width: min(120px, 22vw); }
+}
+
 /* In a small window, the buttons' words go under their icons. */
 @media (max-width: 760px) {
   .toolbar { gap: 0.25rem; bottom: 0.6rem; }
@@ -57,8 +65,7 @@ dialog.beds::backdrop { background: none; backdrop-filter: none; }
   .toolbar button { flex-direction: column; gap: 0.1rem; min-width: 0; width: min(11.2vw, 4rem); height: 3.2rem; padding: 0; font-size: 0.68rem; }
   .toolbar .primary { min-width: 0; }
   .title { inset: 0.9rem 1rem auto; }
-  .title dl { gap: 1rem; white-space: nowrap; }
-  .title svg { width: min(150px, 28vw); }
+  .title dl { gap: 0.6rem; }
   .hint { font-size: 0.85rem; }
   .legend { inset: 9.6rem 0.6rem auto; padding: 0.3rem; }
   .legend ul { columns: 2; column-gap: 0; }

@@ -48,7 +48,7 @@ test "rewinding lays the beds flat, and dragging the wall crumples them again" w
   tab = open_page()
   tab.click("Rewind")
   look_after(tab, 4s)
-  expect tab.texts(css(".title dd"))[..2] == ["0.0 cm 0%", "6.0 cm"]
+  expect tab.texts(css(".title dd"))[..3] == ["0.0 cm 0%", "6.0 cm", "0.0 cm"]
   expect dyes_up(tab, 250, floor_y, 300) == thrust_belt
   expect dye_at(tab, 190, 305) is none
 

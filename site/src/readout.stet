@@ -8,9 +8,12 @@ import ./world { World }
 
 pub fn in_cm(millimeters: F32) -> Text { "{F64(millimeters / 10).to_fixed(1)} cm" }
 
+pub fn columns_in_cm(columns: Int) -> Text { in_cm(F32(columns) * column_mm) }
+
 pub view Header(world: World) {
   live pushed = F32(world.timeline.pushes()) * column_mm
   live peak = F32(world.timeline.box().sand.peak())
+  live width = world.timeline.box().sand.range_width()
 
   <header class="title">
     <h1>"Crumpling Sand Into Mountains"</h1>
@@ -27,6 +30,7 @@ pub view Header(world: World) {
         <dd>"{in_cm(@pushed)}" <small>" {F64(@pushed / box_mm * 100).to_fixed(0)}%"</small></dd>
       </div>
       <div><dt>"Highest peak"</dt><dd>{in_cm(@peak)}</dd></div>
+      <div><dt>"Width"</dt><dd>{columns_in_cm(@width)}</dd></div>
       <div><dt>"Push needed"</dt><dd><ForceChart world={world}/></dd></div>
     </dl>
   </header>

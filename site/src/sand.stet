@@ -84,6 +84,14 @@ pub fn Sand.cell_count(self) -> Size { @depth * length }
 
 pub fn Sand.peak(self) -> Size { @columns.map(column => column.size).max() else 0 }
 
+// How many columns there are from the wall to the last one that's higher than the beds were laid.
+pub fn Sand.range_width(self) -> Size {
+  claim result <= @columns.size and (result == 0 or @columns[result - 1].size > @depth)
+  claim every x in result..@columns.size { @columns[x].size <= @depth }
+
+  (@columns.find_last_where(column => column.size > @depth) else return 0) + 1
+}
+
 // How many cells of column x lie under a fault that has these heights. Past its tip, they all do.
 fn footwall(columns: [List<Cell>], cuts: [Size], x: Size) -> Size {
   require x < columns.size

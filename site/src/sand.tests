@@ -51,3 +51,15 @@ test "no cell is lost or copied" (moves: List<Move>) {
   expect (sand.columns.flat_map(column => column) + sand.shaved).sorted()
     == List.filled_by(5 * length, k => k)
 }
+
+test "a range is as wide as its last raised column is far from the wall, past any valley" {
+  var sand = Sand.new(4)
+  expect sand.range_width() == 0
+  sand.slide([0, 0, 0, 1, 3])
+  expect sand.columns[..6].map(column => column.size) == [4, 4, 5, 6, 5, 4]
+  expect sand.range_width() == 5
+  sand.shave(3, 1)
+  expect sand.range_width() == 5
+  sand.shave(4, 4)
+  expect sand.range_width() == 3
+}
