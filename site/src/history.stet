@@ -68,6 +68,11 @@ pub fn History.pushes(self) -> Int { @stages.size - 1 }
 
 pub fn History.box(self) -> read Sandbox { @stages[@pushes()].box }
 
+// Whether pulling another history's wall back could have left this one.
+pub spec fn History.is_start_of(self, longer: History) -> Bool {
+  @stages.size <= longer.stages.size and every k, stage in @stages { stage == longer.stages[k] }
+}
+
 // Pushes or rewinds, until the wall has moved in by this many columns.
 pub fn History.go_to(edit self, pushes: Size, is_windy: Bool) {
   require pushes <= full_travel

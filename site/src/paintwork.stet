@@ -24,6 +24,9 @@ pub type Paintwork {
 
 pub fn Paintwork.new() -> Paintwork { Paintwork {} }
 
+// Markers that are dry, and have yet to be surveyed.
+pub fn Paintwork.of(markers: [Marker]) -> Paintwork { Paintwork { markers, edition: 1 } }
+
 // The paints are used in turn, and using one again wipes off its old marker.
 pub fn Paintwork.next_paint(self) -> Paint {
   latest = @markers.last() else return Paint.all[0]

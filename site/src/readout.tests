@@ -5,14 +5,14 @@ import ./panels { Panel }
 import ./plain_marker { PlainMarker, squared_distance }
 import ./world { shave }
 
-fn flat_world(beds: [Bed]) -> World {
+pub fn flat_world(beds: [Bed]) -> World {
   var world = World.new(beds)
   world.paintwork.wipe()
   world
 }
 
 // Paints one marker through these places.
-fn paint(edit world: World, places: [Vec2], panel: Panel = :box) {
+pub fn paint(edit world: World, places: [Vec2], panel: Panel = :box) {
   for k in 1..places.size {
     world.paintwork.brush(world.timeline.box().sand, panel, places[k - 1], places[k])
   }
@@ -20,7 +20,7 @@ fn paint(edit world: World, places: [Vec2], panel: Panel = :box) {
   world.paintwork.lift_brush()
 }
 
-fn push_to(edit world: World, pushes: Int) {
+pub fn push_to(edit world: World, pushes: Int) {
   world.nudge(pushes - world.timeline.pushes())
   world.step(60)
 }
@@ -30,7 +30,7 @@ fn level(edit world: World, columns: Size, height: Size) {
   shave(edit world, List.filled(columns, height))
 }
 
-fn notch(edit world: World, column: Int, height: Int) {
+pub fn notch(edit world: World, column: Int, height: Int) {
   shave(edit world, cut_by_blade(world.timeline.box().sand, places.middle(column, height), 999))
 }
 
@@ -39,7 +39,7 @@ fn labels_now(edit world: World) -> List<MarkerLabel> {
   marker_labels(world)
 }
 
-fn read_labels(edit world: World) -> List<(Text, Text)> {
+pub fn read_labels(edit world: World) -> List<(Text, Text)> {
   labels_now(edit world).map(label => (label.headline(), label.footnote()))
 }
 

@@ -11,7 +11,7 @@ import ./slip { Slip }
 // to the latest one, whose poses are `before` and `after`. `edition` changes whenever those do.
 // `works` has the work of each push so far.
 pub type Timeline {
-  history: History,
+  pub readonly history: History,
   pub readonly travel: F32 = 0,
   pub readonly before: Frozen<Poses>,
   pub readonly after: Frozen<Poses>,
@@ -74,7 +74,7 @@ pub fn Timeline.place_of(self, cell: Cell) -> Vec2? {
 }
 
 // How many pushes the wall has made or begun, when it has moved this far.
-fn pushes_begun(travel: F32) -> Size {
+pub fn pushes_begun(travel: F32) -> Size {
   claim result <= full_travel
   claim if 0 <= travel <= F32(full_travel) { F32(result - 1) < travel <= F32(result) }
 
@@ -111,6 +111,23 @@ pub fn Timeline.move_to(edit self, goal: F32) {
   if @is_between_pushes() and @upcoming is none and @box().can_push() {
     @upcoming = @box().next_slip()
   }
+}
+
+// Moves the wall through pushes that were made before, and no farther than the last of them.
+pub fn Timeline.retrace(edit self, made: History, goal: F32) {
+  proved require @history.is_start_of(made)
+  claim @history.is_start_of(made) and @is_windy == old @is_windy
+  claim @pushes() == min(pushes_begun(goal), made.pushes())
+  claim @box() == old @box() or @edition > old @edition
+
+  pushes = min(pushes_begun(goal), made.pushes())
+  if pushes > @pushes() {
+    var history = copy made
+    history.go_to(pushes, @is_windy)
+    @show(history, if pushes == @pushes() + 1 { @after } else { poses_at(history, pushes - 1) })
+  }
+
+  @move_to(min(goal, F32(pushes)))
 }
 
 pub fn Timeline.shave(edit self, keeps: [Size]) {

@@ -11,19 +11,23 @@ import ./panels { Panel, panel_at }
 import ./places { column_mm }
 import ./poses { Poses }
 import ./rig { Rig }
+import ./runs { Kept, Run }
 import ./sand { home_row }
 import ./sandbox { Sandbox, is_as_laid, is_same_laying }
 import ./timeline { Timeline }
 import ./tools { Tool }
 import ./tracing { Trace, trace_at }
 
+part keeping
 part pointer
 
 // `pointer` is in pixels, and `holder` is the id of the pointer that has the grip. `layings` counts
 // the times that beds have been laid, and `since_pour` is the seconds since they were last poured
-// in from above.
+// in from above. `keepings` counts the times that the kept run has been replaced or dropped.
 pub type World {
   pub readonly timeline: Timeline,
+  pub readonly kept: Kept? = none,
+  pub readonly keepings: Int = 0,
   pub readonly camera: Camera = Camera.new(),
   pub readonly drive: Drive = :motor,
   pub paintwork: Paintwork = Paintwork.new(),
@@ -57,6 +61,7 @@ pub fn World.lay(edit self, beds: [Bed]) {
   var timeline = Timeline.new(Sandbox.new(beds, @layings))
   timeline.is_windy = @timeline.is_windy
   (@timeline, @paintwork, @drive) = (timeline, Paintwork.new(), :hand(0))
+  if edit @kept is some(kept) { kept.follow(0) }
   (@grip, @singled_out) = (none, none)
   @paint_borehole()
 }
@@ -145,6 +150,7 @@ pub fn World.step(edit self, seconds: F32) {
 // Only a Rewind that runs to its end undoes the shaving that came before the first push.
 fn World.move_wall(edit self, seconds: F32) {
   @timeline.move_to(@drive.advance(@timeline.travel, seconds))
+  if edit @kept is some(kept) { kept.follow(@timeline.travel) }
   if @timeline.travel != F32(@drive.goal()) { return }
   if @drive is :rewind { @timeline.start_over() }
   @drive = :hand(@drive.goal())

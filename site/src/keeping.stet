@@ -1,0 +1,31 @@
+// The part of the world that keeps a run. Nothing else changes which run is kept.
+part of world
+
+// The live run so far. A push that's under way counts as made.
+pub fn World.run(self) -> Run {
+  Run { history: @timeline.history, markers: @paintwork.markers, is_windy: @timeline.is_windy }
+}
+
+pub fn World.can_keep(self) -> Bool { @timeline.pushes() > 0 }
+
+pub fn World.keep(edit self) {
+  claim @run() == old @run()
+  claim if old @timeline.pushes() > 0 {
+    @kept is some(kept) and kept.run.value == old @run()
+  } else {
+    identical(self, old self)
+  }
+
+  if @can_keep() { @set_kept(Kept.new(@run(), @timeline.travel)) }
+}
+
+pub fn World.forget(edit self) {
+  claim @kept is none and @run() == old @run()
+
+  if @kept is not none { @set_kept(none) }
+}
+
+fn World.set_kept(edit self, take kept: Kept?) {
+  @kept = kept
+  @keepings += 1
+}

@@ -1,0 +1,109 @@
+import random { Rng }
+import shading { vec2 }
+import ./beds { Bed, Recipe }
+import ./readout { flat_world, notch, paint, push_to }
+import ./world { World }
+import ./places
+
+pub const shallow_beds = [
+  Bed { dye: :brick, kind: :weak, thickness: 7 },
+  Bed { dye: :teal, kind: :strong, thickness: 7 },
+]
+
+pub fn kept_of(world: World) -> read Kept { world.kept else panic("no run is kept") }
+
+pub fn rewind(edit world: World) {
+  world.rewind()
+  world.step(60)
+}
+
+// Does one thing to the live run, near enough to the wall that these all meet the same sand.
+pub fn disturb(edit world: World, edit rng: Rng) {
+  match rng.below(10) {
+    0 | 1 | 2 => push_to(edit world, rng.below(14))
+    3 | 4 => notch(edit world, rng.below(40), rng.between(3, 16))
+    5 | 6 => paint(edit world, List.filled_by(2, _ => places.middle(rng.below(50), rng.below(16))))
+    7 => world.toggle_wind()
+    8 => if rng.chance(0.5) { world.paintwork.wipe() } else { rewind(edit world) }
+    else => world.lay(if rng.chance(0.5) { shallow_beds[..1] } else { shallow_beds[..] })
+  }
+}
+
+// A world whose run has at least one push.
+pub fn drawn_world(edit rng: Rng) -> World {
+  var world = flat_world(shallow_beds)
+  for _ in 0..8 { disturb(edit world, edit rng) }
+  push_to(edit world, world.timeline.pushes() + 1)
+  world
+}
+
+test "whatever is done to the live run, the kept box shows what pulling its wall back would have" (
+  seed: u32,
+) {
+  set_time_limit(4m)
+  var rng = random.new(seed)
+  var world = drawn_world(edit rng)
+  was = copy world
+  world.keep()
+  for _ in 0..8 {
+    disturb(edit world, edit rng)
+    world.nudge(rng.between(-1, 1))
+    world.step(0.05)
+
+    var (pulled, painted) = (copy was.timeline, copy was.paintwork)
+    pulled.move_to(min(world.timeline.travel, pulled.travel))
+    painted.survey(pulled)
+    shown = kept_of(world).timeline
+    expect shown.travel == pulled.travel and shown.box() == pulled.box()
+    expect every cell in 0..pulled.after.size { shown.place_of(cell) == pulled.place_of(cell) }
+    expect shown.active_slip() == pulled.active_slip() and shown.works == pulled.works
+    expect kept_of(world).paintwork.surveys == painted.surveys
+    expect kept_of(world).run.value == was.run()
+  }
+}
+
+test "Keep needs a first push, and counts one that's under way as made" {
+  var world = flat_world(shallow_beds)
+  notch(edit world, 10, 5)
+  world.keep()
+  expect not world.can_keep() and world.kept is none
+  world.step(0.1)
+  world.keep()
+  expect world.timeline.travel < 1 and kept_of(world).last_push() == 1
+  expect kept_of(world).timeline.travel == world.timeline.travel and world.drive is :motor
+}
+
+test "keeping again replaces the kept run, and Forget drops it" {
+  var world = flat_world(shallow_beds)
+  for pushes in [9, 4] {
+    push_to(edit world, pushes)
+    world.keep()
+    expect kept_of(world).last_push() == pushes
+  }
+
+  world.forget()
+  expect world.kept is none and world.timeline.pushes() == 4
+}
+
+// The ticket's case 5, up to its Rewind.
+pub fn beside_a_notched_run() -> World {
+  var world = flat_world(Recipe.thrust_belt.beds())
+  notch(edit world, 100, 40)
+  push_to(edit world, 40)
+  world.keep()
+  rewind(edit world)
+  world
+}
+
+test "Rewind leaves the kept run its notch, and past its last push it stands still" {
+  var world = beside_a_notched_run()
+  (live_sand, kept_sand) = (world.timeline.box().sand, kept_of(world).timeline.box().sand)
+  expect live_sand.shaved.is_empty() and live_sand.peak() == 60
+  expect kept_sand.shaved.size == 414 and kept_sand.range_width() == 0
+  expect kept_sand.columns[100].size == 40
+
+  push_to(edit world, 40)
+  at_its_end = copy kept_of(world)
+  push_to(edit world, 60)
+  expect kept_of(world) == at_its_end and at_its_end.timeline.travel == 40
+}
