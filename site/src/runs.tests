@@ -3,6 +3,7 @@ import shading { vec2 }
 import ./beds { Bed, Recipe }
 import ./readout { flat_world, notch, paint, push_to }
 import ./world { World }
+import ./effort { Footing }
 import ./places
 
 pub const shallow_beds = [
@@ -106,4 +107,44 @@ test "Rewind leaves the kept run its notch, and past its last push it stands sti
   at_its_end = copy kept_of(world)
   push_to(edit world, 60)
   expect kept_of(world) == at_its_end and at_its_end.timeline.travel == 40
+}
+
+test "while a run is kept, the same beds with the same pushes and shaving give the same box" (
+  seed: u32,
+) {
+  set_time_limit(4m)
+  var rng = random.new(seed), world = flat_world(shallow_beds)
+  for _ in 0..rng.below(3) { world.lay(shallow_beds) }
+  moves = List.filled_by(4, _ => (rng.below(40), rng.between(3, 16), rng.between(1, 14)))
+  for is_first in [true, false] {
+    for (column, height, pushes) in moves {
+      notch(edit world, column, height)
+      push_to(edit world, pushes)
+    }
+
+    if not is_first { break }
+    world.keep()
+    for _ in 0..4 { disturb(edit world, edit rng) }
+    if world.timeline.is_windy { world.toggle_wind() }
+    world.pour(shallow_beds)
+  }
+
+  expect world.timeline.history == kept_of(world).run.history
+}
+
+test "before Keep and after Forget, no laying comes again" {
+  var world = flat_world(shallow_beds), seen = List<List<List<Footing>>>()
+  for round in 0..6 {
+    ground = world.timeline.box().ground()
+    expect not seen.has(ground)
+    seen.push(ground)
+    if round % 2 == 1 {
+      push_to(edit world, 1)
+      world.keep()
+      world.lay(shallow_beds)
+      world.forget()
+    }
+
+    world.lay(shallow_beds)
+  }
 }

@@ -14,37 +14,45 @@ pub const full_travel = 150
 const floor_friction = 36
 
 // For each cell, `strengths` has the friction that it was laid with, and `slips` counts the times
-// that it has slid over what was under it.
+// that it has slid over what was under it. `laying` decides the flaw at each place.
 pub type Sandbox {
   pub readonly beds: List<Bed>,
+  pub readonly laying: u32,
   pub readonly sand: Sand,
   pub readonly slips: List<Size>,
   strengths: Frozen<List<Friction>>,
 }
   claim @sand.depth == first_row(@beds, @beds.size)
   claim @slips.size == @sand.depth * length and @strengths.size == @slips.size
-  // Each cell is as strong as its bed's kind, give or take a flaw.
-  claim every cell, strength in @strengths { is_strength_of(@beds, cell, strength) }
+  // Each cell is as strong as its bed's kind, give or take the flaw that this laying has there.
+  claim every cell, strength in @strengths { is_strength_of(@beds, @laying, cell, strength) }
 
-spec fn is_strength_of(beds: [Bed], cell: Cell, strength: Int) -> Bool {
+spec fn is_strength_of(beds: [Bed], laying: u32, cell: Cell, strength: Int) -> Bool {
   any index, bed in beds {
-    is_row_of(beds, index, home_row(cell)) and (strength - bed.kind.friction).abs() <= 2
+    is_row_of(beds, index, home_row(cell)) and strength == bed.kind.friction + flaw(laying, cell)
   }
 }
 
-// No two pours are quite alike, and the seed decides how this one's cells differ.
-pub fn Sandbox.new(beds: [Bed], seed: u32) -> Sandbox {
+// No two layings are quite alike. A flaw belongs to the place, whichever bed is laid there.
+fn flaw(laying: u32, cell: Cell) -> Int {
+  claim result.abs() <= 2
+
+  (shading.random(Int(laying) * 65_536 + cell) * 5).to_int_clamped(0, 4) - 2
+}
+
+pub fn Sandbox.new(beds: [Bed], laying: u32) -> Sandbox {
   claim result.beds == beds and result.sand == Sand.new(first_row(beds, beds.size))
+  claim result.laying == laying
   claim every count in result.slips { count == 0 }
 
   rows = bed_of_each_row(beds)
   strengths = List<Friction>.filled_by(rows.size * length, cell => {
-    flaw = (shading.random(Int(seed) * 65_536 + cell) * 5).to_int_clamped(0, 4) - 2
-    beds[rows[home_row(cell)]].kind.friction + flaw
+    beds[rows[home_row(cell)]].kind.friction + flaw(laying, cell)
   })
 
   Sandbox {
     beds,
+    laying,
     sand: Sand.new(rows.size),
     slips: List.filled(strengths.size, 0),
     strengths: Frozen.of(strengths),
@@ -64,7 +72,13 @@ pub spec fn is_as_laid(box: Sandbox) -> Bool {
 
 // Whether two boxes hold the same beds, with the same flaws.
 pub spec fn is_same_laying(a: Sandbox, b: Sandbox) -> Bool {
-  a.beds == b.beds and a.strengths == b.strengths
+  a.beds == b.beds and a.laying == b.laying and a.strengths == b.strengths
+}
+
+// So long as the laying is the same, the same beds start as the same box, cell for cell.
+pub proof fn same_beds_start_alike(a: Sandbox, b: Sandbox) {
+  require a.beds == b.beds and a.laying == b.laying
+  claim a.as_laid() == b.as_laid()
 }
 
 // The box as it was before anything was pushed or shaved.
@@ -141,14 +155,11 @@ spec fn is_on(cuts: [Size], x: Size, y: Size) -> Bool { x < cuts.size and y == c
 
 // Whether `later` has the cells of `earlier`, with one more slip for each that lay on this fault.
 pub spec fn is_worn_by(later: Sandbox, earlier: Sandbox, cuts: [Size]) -> Bool {
-  later.beds == earlier.beds
-    and later.strengths == earlier.strengths
-    and every x, column in earlier.sand.columns {
-      every y, cell in column {
-        cell < later.slips.size
-          and later.slips[cell] == earlier.slips[cell] + Int(is_on(cuts, x, y))
-      }
+  is_same_laying(later, earlier) and every x, column in earlier.sand.columns {
+    every y, cell in column {
+      cell < later.slips.size and later.slips[cell] == earlier.slips[cell] + Int(is_on(cuts, x, y))
     }
+  }
 }
 
 // Each slip weakens its path. This follows any cell from its place before a slip to its place at
@@ -246,7 +257,7 @@ fn wear(edit slips: List<Size>, cells: [Cell]) {
 // Whether two boxes differ only in where their cells are. Each has the same beds, and each cell has
 // the same strength and wear.
 spec fn has_same_cells(a: Sandbox, b: Sandbox) -> Bool {
-  a.beds == b.beds and a.strengths == b.strengths and a.slips == b.slips
+  is_same_laying(a, b) and a.slips == b.slips
 }
 
 // Lets steep slopes slump a little.

@@ -114,3 +114,16 @@ test "a push wears the cells that lay on its path, and no others" {
   expect box.slips.sum() == cuts.size
   for x, y in cuts { expect box.slips[sand.cell_from(x, y)] == 1 }
 }
+
+test "in one laying, each place has the same flaw, whatever is laid there" (laying: u32) {
+  (thin, thick) = (Recipe.thin_skin.beds(), Recipe.salt_floor.beds())
+  flaws = [thin, thick].map(beds => {
+    (rows, box) = (bed_of_each_row(beds), Sandbox.new(beds, laying))
+    List.filled_by(
+      36 * length,
+      cell => box.strengths[cell] - beds[rows[cell / length]].kind.friction,
+    )
+  })
+
+  expect flaws[0] == flaws[1] and Set.of(flaws[0]) == Set.of([-2, -1, 0, 1, 2])
+}

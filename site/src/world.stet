@@ -21,9 +21,9 @@ import ./tracing { Trace, trace_at }
 part keeping
 part pointer
 
-// `pointer` is in pixels, and `holder` is the id of the pointer that has the grip. `layings` counts
-// the times that beds have been laid, and `since_pour` is the seconds since they were last poured
-// in from above. `keepings` counts the times that the kept run has been replaced or dropped.
+// `pointer` is in pixels, and `holder` is the id of the pointer that has the grip. `runs` counts
+// the runs that have been live, and `since_pour` is the seconds since beds were last poured in from
+// above. `keepings` counts the times that the kept run has been replaced or dropped.
 pub type World {
   pub readonly timeline: Timeline,
   pub readonly kept: Kept? = none,
@@ -39,12 +39,14 @@ pub type World {
   singled_out: Size? = none,
   pub readonly dust: Dust = Dust.new(),
   pub readonly time: F32 = 0,
-  layings: u32 = 1,
+  runs: Int = 1,
   pub readonly since_pour: F32 = 60,
 }
   // The pointer only cuts or paints with the tool that's picked, which is the one that's shown.
   claim if @grip is some(:blade) { @tool is :shave }
   claim if @grip is some(:brush(_, _)) { @tool is :paint }
+  // The two runs always have one laying.
+  claim if @kept is some(kept) { kept.run.history.box().laying == @timeline.box().laying }
 
 // Starts with the wall already pushed in by `travel` columns.
 pub fn World.new(beds: [Bed], travel: F32 = 0) -> World {
@@ -57,8 +59,12 @@ pub fn World.new(beds: [Bed], travel: F32 = 0) -> World {
 
 // Starts a new experiment, with the wall standing at the end of the box.
 pub fn World.lay(edit self, beds: [Bed]) {
-  @layings = @layings +% 1
-  var timeline = Timeline.new(Sandbox.new(beds, @layings))
+  claim (@timeline.box().laying == old @timeline.box().laying) == (@kept is not none)
+
+  // While a run is kept, each place gets the same flaw again, so that the test is fair.
+  laying = @timeline.box().laying +% (if @kept is none { 1 } else { 0 })
+  @runs += 1
+  var timeline = Timeline.new(Sandbox.new(beds, laying))
   timeline.is_windy = @timeline.is_windy
   (@timeline, @paintwork, @drive) = (timeline, Paintwork.new(), :hand(0))
   if edit @kept is some(kept) { kept.follow(0) }
@@ -83,9 +89,9 @@ fn World.paint_borehole(edit self) {
 }
 
 // This changes whenever the sand or its paint does.
-pub type Edition = (u32, Int, Int)
+pub type Edition = (Int, Int, Int)
 
-pub fn World.edition(self) -> Edition { (@layings, @timeline.edition, @paintwork.edition) }
+pub fn World.edition(self) -> Edition { (@runs, @timeline.edition, @paintwork.edition) }
 
 pub fn World.resize(edit self, window: Vec2) { @camera.window = window }
 

@@ -290,8 +290,8 @@ test "whatever a person has done, Rewind gives back the box as it was laid, and 
     world.step(0.3)
   }
 
-  (laid, painted) =
-    (Sandbox.new(world.timeline.box().beds, world.layings), copy world.paintwork.markers)
+  laying = u32(1 + gestures.count(gesture => gesture is :lay(_)))
+  (laid, painted) = (Sandbox.new(world.timeline.box().beds, laying), copy world.paintwork.markers)
   world.rewind()
   run_for(edit world, 2)
   expect world.timeline.box() == laid and world.paintwork.markers == painted
