@@ -25,6 +25,26 @@ pub fn World.forget(edit self) {
   if @kept is not none { @set_kept(none) }
 }
 
+// Exchanges the two runs whole, and leaves the wall standing at the last push of the new live one.
+pub fn World.swap(edit self) {
+  claim if old @kept is some(was) {
+    @run() == was.run.value and @kept is some(kept) and kept.run.value == old @run()
+  } else {
+    identical(self, old self)
+  }
+
+  claim if @kept is not none { @grip is none and @drive == :hand(@timeline.pushes()) }
+
+  var incoming = copy (@kept else return)
+  (outgoing, end) = (@run(), incoming.last_push())
+  incoming.follow(F32(end))
+  (@timeline, @paintwork, @drive) = (incoming.timeline, incoming.paintwork, :hand(end))
+  (@grip, @singled_out, @dust, @since_pour) = (none, none, Dust.new(), long_ago)
+  @runs += 1
+  @set_kept(Kept.new(outgoing, @timeline.travel))
+  @aim_camera(long_ago)
+}
+
 fn World.set_kept(edit self, take kept: Kept?) {
   @kept = kept
   @keepings += 1

@@ -2,6 +2,7 @@ import random { Rng }
 import shading { vec2 }
 import ./beds { Bed, Recipe }
 import ./readout { flat_world, notch, paint, push_to }
+import ./tools { Tool }
 import ./world { World }
 import ./effort { Footing }
 import ./places
@@ -147,4 +148,75 @@ test "before Keep and after Forget, no laying comes again" {
 
     world.lay(shallow_beds)
   }
+}
+
+test "Swap carries on with the kept run from its last push, and swapping again undoes that" {
+  var world = beside_a_notched_run()
+  push_to(edit world, 60)
+  before = copy world
+  world.toggle_motor()
+  world.swap()
+  world.step(1)
+  expect world.timeline.travel == 40 and world.drive is :hand(40)
+  expect world.timeline.tallies.map(tally => tally.shaved) == [0, 0, 0, 0, 174, 240]
+  other = kept_of(world).timeline.box().sand
+  expect kept_of(world).last_push() == 60 and other.wall() == 40
+  expect other.peak() == 115 and other.range_width() == 71
+
+  world.swap()
+  expect world.run() == before.run() and world.timeline.travel == 60
+  expect kept_of(world).run == kept_of(before).run and kept_of(world).timeline.travel == 40
+
+  rewind(edit world)
+  world.swap()
+  expect world.timeline.box().sand.shaved.size == 414 and world.timeline.travel == 40
+  expect kept_of(world).last_push() == 0 and kept_of(world).timeline.box().sand.peak() == 60
+}
+
+test "a run that's swapped back in goes on just as if it had never been kept" (seed: u32) {
+  set_time_limit(4m)
+  var rng = random.new(seed)
+  var world = drawn_world(edit rng)
+  var never_kept = copy world
+  world.keep()
+  for _ in 0..4 { disturb(edit world, edit rng) }
+  (outgoing, edition) = (world.run(), world.edition())
+  world.swap()
+  expect world.edition() != edition
+
+  goal = rng.below(20)
+  push_to(edit world, goal)
+  push_to(edit never_kept, goal)
+  expect world.run() == never_kept.run() and kept_of(world).run.value == outgoing
+  expect world.paintwork.surveys == never_kept.paintwork.surveys
+  expect world.paintwork.next_paint() == never_kept.paintwork.next_paint()
+}
+
+test "Swap ends a Rewind, a drag of any kind, and the trace of a bed that may not be there" {
+  var world = flat_world(shallow_beds[..1])
+  push_to(edit world, 5)
+  world.keep()
+  kept = world.run()
+  world.lay(shallow_beds)
+  push_to(edit world, 9)
+  world.single_out(1)
+  world.pick(each(Tool.all))
+  in_sand = world.camera.on_box().to_window(vec2(100, 5))
+  world.press(if world.tool is :trace { world.rig().knob() } else { in_sand })
+  world.rewind()
+  expect world.grip is not none
+
+  world.swap()
+  world.point(in_sand + vec2(50, 0))
+  world.step(1)
+  world.point(none)
+  expect world.grip is none and world.run() == kept and world.trace() is none
+}
+
+test "Swap and Forget need a kept run" {
+  var world = World.new(shallow_beds, travel: 3)
+  before = copy world
+  world.swap()
+  world.forget()
+  expect world == before
 }

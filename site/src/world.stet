@@ -21,6 +21,9 @@ import ./tracing { Trace, trace_at }
 part keeping
 part pointer
 
+// After this many seconds, all that moves by itself has come to rest.
+const long_ago: F32 = 60
+
 // `pointer` is in pixels, and `holder` is the id of the pointer that has the grip. `runs` counts
 // the runs that have been live, and `since_pour` is the seconds since beds were last poured in from
 // above. `keepings` counts the times that the kept run has been replaced or dropped.
@@ -40,7 +43,7 @@ pub type World {
   pub readonly dust: Dust = Dust.new(),
   pub readonly time: F32 = 0,
   runs: Int = 1,
-  pub readonly since_pour: F32 = 60,
+  pub readonly since_pour: F32 = long_ago,
 }
   // The pointer only cuts or paints with the tool that's picked, which is the one that's shown.
   claim if @grip is some(:blade) { @tool is :shave }
@@ -53,7 +56,7 @@ pub fn World.new(beds: [Bed], travel: F32 = 0) -> World {
   var world = World { timeline: Timeline.new(Sandbox.new(beds, 1)) }
   world.paint_borehole()
   world.timeline.move_to(travel)
-  world.aim_camera(60)
+  world.aim_camera(long_ago)
   world
 }
 
