@@ -68,6 +68,13 @@ pub fn History.pushes(self) -> Int { @stages.size - 1 }
 
 pub fn History.box(self) -> read Sandbox { @stages[@pushes()].box }
 
+// The first push is number 1.
+pub fn History.slip_of(self, push: Int) -> read Slip {
+  require 1 <= push <= @pushes()
+
+  @stages[push].slip else panic("a push has a slip")
+}
+
 // Whether pulling another history's wall back could have left this one.
 pub spec fn History.is_start_of(self, longer: History) -> Bool {
   @stages.size <= longer.stages.size and every k, stage in @stages { stage == longer.stages[k] }

@@ -1,0 +1,87 @@
+import shading { vec2 }
+import ./beds { Bed, Dye, Kind, Recipe }
+import ./readout { flat_world, notch, paint, push_to }
+import ./runs { beside_a_notched_run, kept_of, rewind, shallow_beds }
+import ./world { World }
+
+fn compare(world: World) -> (Int?, Int?) {
+  (live, kept) = (world.timeline.history, kept_of(world).run.history)
+  (first_difference(live, kept), percent_of_kept(live, kept))
+}
+
+// The highest peak and the width in millimeters, live and then kept.
+fn sizes(world: World) -> List<(Int, Int)> {
+  sands = [world.timeline.box().sand, kept_of(world).timeline.box().sand]
+  sands.map(sand => (sand.peak(), sand.range_width() * 3))
+}
+
+// Keeps the ticket's plain run, with a level stroke on it, and rewinds.
+pub fn beside_the_plain_run() -> World {
+  var world = flat_world(Recipe.thrust_belt.beds())
+  paint(edit world, [vec2(0, 30), vec2(700, 30)])
+  push_to(edit world, 150)
+  world.keep()
+  rewind(edit world)
+  world
+}
+
+fn thrust_belt_with(dye: Dye, kind: Kind) -> List<Bed> {
+  Recipe.thrust_belt.beds().map(bed => if bed.dye == dye { Bed { ..bed, kind } } else { bed })
+}
+
+test "the wind takes cells for three pushes before a slip differs, and leaves a smaller range" {
+  set_time_limit(4m)
+  var world = beside_the_plain_run()
+  world.toggle_wind()
+  expect compare(world) == (none, none)
+  push_to(edit world, 13)
+  expect not world.timeline.box().sand.shaved.is_empty()
+  push_to(edit world, 15)
+  expect compare(world).0 is none
+  push_to(edit world, 16)
+  expect compare(world).0 == 16
+  push_to(edit world, 150)
+  expect compare(world) == (16, 60) and sizes(world) == [(126, 390), (137, 474)]
+  expect kept_of(world).timeline.box().sand.shaved.is_empty()
+  push_to(edit world, 15)
+  expect compare(world).0 is none
+}
+
+test "a slippery bed changes the slips, and making it weak again gives the kept run's back" {
+  set_time_limit(4m)
+  var world = beside_the_plain_run()
+  world.lay(thrust_belt_with(:teal, :slippery))
+  push_to(edit world, 150)
+  expect compare(world).0 == 23 and sizes(world).map(size => size.0) == [176, 137]
+  world.lay(thrust_belt_with(:teal, :weak))
+  for pushes in 1..=150 {
+    push_to(edit world, pushes)
+    expect compare(world) == (none, 100)
+  }
+}
+
+test "a slippery floor differs from the first push, and makes a wider and lower range" {
+  set_time_limit(4m)
+  var world = beside_the_plain_run()
+  world.lay(thrust_belt_with(:brick, :slippery))
+  push_to(edit world, 60)
+  expect compare(world) == (1, 68) and sizes(world) == [(102, 420), (129, 285)]
+}
+
+test "there's no percentage past the kept run's last push" {
+  var world = beside_a_notched_run()
+  push_to(edit world, 40)
+  (first, percent) = compare(world)
+  expect first is not none and percent is not none
+  push_to(edit world, 41)
+  expect compare(world) == (first, none)
+}
+
+test "a push that only the live run has made is no difference" {
+  var world = flat_world(shallow_beds)
+  push_to(edit world, 5)
+  world.keep()
+  notch(edit world, 12, 3)
+  push_to(edit world, 12)
+  expect compare(world) == (none, none)
+}
