@@ -2,6 +2,8 @@
 import shading { Vec2, exp, mix, vec2 }
 import ./places { box_mm }
 
+part layout
+
 // Turns millimeters in the box into pixels in the window. `origin` is the box's bottom left corner.
 pub data Projection { origin: Vec2, scale: Vec2 }
 
@@ -16,27 +18,29 @@ pub fn Projection.to_box(self, pixel: Vec2) -> Vec2 {
 // This much sky stays in view above the sand, in millimeters.
 const over_peak: F32 = 16
 
-// What the page's own parts take up, in pixels.
-const toolbar_height: F32 = 84
-const bench_height: F32 = 64
-
-// The camera shows the box from `left` to its far end, and up to `top`. The beds were laid `depth`
-// deep. Those are in millimeters, and `window` is in pixels.
+// The camera shows the box from `left` to its far end, and up to `top`. The sand reaches `peak`,
+// and was laid `depth` deep. Those are in millimeters, and `window` is in pixels. `beds` is how
+// many the legend lists.
 pub type Camera {
   pub window: Vec2 = vec2(1280, 800),
+  pub has_kept: Bool = false,
+  pub beds: Size = 6,
   pub readonly left: F32 = 0,
   top: F32 = 0,
+  peak: F32 = 0,
   pub readonly depth: F32 = 60,
 }
 
 pub fn Camera.new() -> Camera { Camera {} }
 
-pub fn Camera.follow(edit self, left: F32, peak: F32, depth: F32, seconds: F32) {
+// `height` is that of the glass.
+pub fn Camera.follow(edit self, left: F32, peak: F32, height: F32, depth: F32, seconds: F32) {
   ease = 1 - exp(-seconds * 2.5)
 
   // It draws back faster than it closes in, to keep up with a rewind.
   @left = mix(@left, left, if left < @left { 1 - exp(-seconds * 14) } else { ease })
-  @top = mix(@top, peak + over_peak, ease)
+  @top = mix(@top, max(peak, height) + over_peak, ease)
+  @peak = mix(@peak, peak, ease)
   @depth = depth
 }
 
@@ -47,24 +51,52 @@ fn Camera.exaggeration(self) -> F32 { (1.9 * @window.y / @window.x).clamp(1, 2.4
 fn Camera.margin(self) -> F32 { max(@window.x * 0.07, 50) }
 fn Camera.room(self) -> F32 { max(@window.x * 0.975 - @margin(), 1) }
 
-// The box as it is now.
+// How far down the window the live box's floor is, and the pixels above it that each box may fill.
+fn Camera.floor(self) -> F32 { @on_strip().to_window(vec2(0, @depth)).y - bench_height }
+
+fn Camera.story(self) -> F32 {
+  height = @floor() - @ceiling()
+  max(if @has_kept { (height - nameplate_height) / 2 } else { height }, 1)
+}
+
+// The live box as it is now. One box keeps its peak under the legend. Two stay beside it, and have
+// so little height that they give up their stretch before any width.
 pub fn Camera.on_box(self) -> Projection {
-  floor = @on_strip().to_window(vec2(0, @depth)).y - bench_height
   span = box_mm - @left
-  header_height = min(@window.y * 0.15, 130)
-  headroom = max(floor - header_height, 1) / max(@top, 1)
-  scale = min(@room() / span, headroom / @exaggeration())
-  Projection {
-    origin: vec2(@margin() + (@room() - span * scale) / 2 - @left * scale, floor),
-    scale: vec2(1, @exaggeration()) * scale,
+  var headroom = @story() / max(@top, 1), right = @margin() + @room()
+  if @corner_legend() is some(legend) {
+    if @has_kept {
+      right = legend.from.x
+    } else {
+      headroom = min(headroom, max(@floor() - legend.to.y, 1) / max(@peak, 1))
+    }
   }
+
+  least_stretch = if @has_kept { 1 } else { @exaggeration() }
+  scale = min((right - @margin()) / span, headroom / least_stretch)
+  wall = min(@margin() + (@room() - span * scale) / 2, right - span * scale)
+  Projection {
+    origin: vec2(wall - @left * scale, @floor()),
+    scale: vec2(scale, min(scale * @exaggeration(), headroom)),
+  }
+}
+
+// The kept box lies straight above the live one, at the same scale.
+pub fn Camera.on_kept(self) -> Projection {
+  live = @on_box()
+  Projection { ..live, origin: live.origin - vec2(0, @story() + nameplate_height) }
+}
+
+// Whether a pixel is level with the kept box and its base, or above them.
+pub fn Camera.is_over_kept(self, pixel: Vec2) -> Bool {
+  @has_kept and pixel.y < @floor() - @story()
 }
 
 // The strip under the box, which shows the beds as they were laid. It's always the same height.
 pub fn Camera.on_strip(self) -> Projection {
   scale = @room() / box_mm
   Projection {
-    origin: vec2(@margin(), max(@window.y - toolbar_height, @window.y * 0.8)),
+    origin: vec2(@margin(), max(@window.y - @toolbar_height(), @window.y * 0.8)),
     scale: vec2(scale, @window.y * 0.1 / @depth),
   }
 }

@@ -45,7 +45,20 @@ pub fn World.swap(edit self) {
   @aim_camera(long_ago)
 }
 
+// The live box moves when another comes or goes. That mustn't move a held wall, or drag the blade
+// or the brush through the sand.
 fn World.set_kept(edit self, take kept: Kept?) {
+  (was, has_kept) = (@camera.on_box(), kept is not none)
+  if has_kept != @camera.has_kept {
+    @camera.has_kept = has_kept
+    if @pointer is some(at) and @grip is some(:wall(offset)) {
+      @grip = :wall(@camera.on_box().to_window(was.to_box(at + vec2(offset, 0))).x - at.x)
+    } else {
+      @grip = none
+      @paintwork.lift_brush()
+    }
+  }
+
   @kept = kept
   @keepings += 1
 }

@@ -8,6 +8,11 @@ pub type Grip = wall(offset: F32) | blade | brush(panel: Panel, last: Vec2)
 // Each finger has an id of its own. While one has a grip, the others are ignored.
 fn World.ignores(self, id: Int) -> Bool { @grip is not none and id != @holder }
 
+// The pointer, unless it's over the kept box, where no tool can touch anything.
+pub fn World.live_pointer(self) -> Vec2? {
+  if @pointer is some(at) and not @camera.is_over_kept(at) { at } else { none }
+}
+
 pub fn World.point(edit self, at: Vec2?, id: Int = 0) {
   if not @ignores(id) { @pointer = at }
 }
@@ -37,7 +42,8 @@ pub fn World.release(edit self, id: Int = 0) {
 // ## The wall
 
 pub fn World.is_at_wall(self) -> Bool {
-  @grip is some(:wall(_)) or (@grip is none and @pointer is some(at) and @rig().is_on_wall(at))
+  @grip is some(:wall(_))
+    or (@grip is none and @live_pointer() is some(at) and @rig().is_on_wall(at))
 }
 
 // This is less than the room beside the knob, of which a phone has the least.
@@ -58,7 +64,7 @@ const blade_speed: F32 = 170
 
 // The middle of the blade's edge, if it's in use. It rests on sand that it hasn't cut yet.
 pub fn World.blade(self) -> Vec2? {
-  (at, view) = (try @pointer, @camera.on_box())
+  (at, view) = (try @live_pointer(), @camera.on_box())
   if @tool is not :shave or @is_at_wall() or (@grip is none and at.y > view.origin.y) {
     return none
   }
@@ -68,7 +74,7 @@ pub fn World.blade(self) -> Vec2? {
 }
 
 fn World.use_blade(edit self, seconds: F32) {
-  (some(at), some(:blade)) = (@pointer, @grip) else return
+  (some(at), some(:blade)) = (@live_pointer(), @grip) else return
   bite = (blade_speed * seconds).ceil().to_int_clamped(0, 999)
   @timeline.shave(cut_by_blade(@timeline.box().sand, @camera.on_box().to_box(at), bite))
 }
@@ -77,8 +83,12 @@ fn World.use_blade(edit self, seconds: F32) {
 
 fn World.use_brush(edit self) {
   (some(at), some(:brush(panel, last))) = (@pointer, @grip) else return
-  place = panel.view(@camera).to_box(at)
-  @paintwork.brush(@timeline.box().sand, panel, last, place)
+  view = panel.view(@camera)
+  place = view.to_box(at)
+  if not (@camera.is_over_kept(at) and @camera.is_over_kept(view.to_window(last))) {
+    @paintwork.brush(@timeline.box().sand, panel, last, place)
+  }
+
   @grip = :brush(panel, place)
 }
 

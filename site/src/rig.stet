@@ -1,8 +1,9 @@
 // The apparatus: a glass box on a ruled base, and a wall on the end of a screw.
 import shading { Vec2, srgb, vec2, white }
 import ./camera { Projection }
-import ./places { box_mm }
+import ./places { box_mm, column_mm }
 import ./shapes { Plate, Stroke, add_line }
+import ./timeline { Timeline }
 
 const steel = srgb(0xaab4c4)
 const dark_steel = srgb(0x434c60)
@@ -17,6 +18,13 @@ const base_pixels: F32 = 20
 
 // `wall` is how far in the wall's face is, and `height` is that of the box, both in millimeters.
 pub data Rig { view: Projection, wall: F32, height: F32 }
+
+// The box is built to suit its beds, and its wall is always higher than the sand against it.
+pub fn Rig.around(timeline: Timeline, view: Projection) -> Rig {
+  sand = timeline.box().sand
+  height = F32(max(sand.depth * 2 + 40, sand.columns[0].size))
+  Rig { view, wall: timeline.travel * column_mm, height }
+}
 
 // The middle of the knob on the wall, in pixels.
 pub fn Rig.knob(self) -> Vec2 { @at(@wall - wall_thickness, @height * 0.4) - vec2(17, 0) }

@@ -1,6 +1,6 @@
 import random { Rng }
 import shading { vec2 }
-import ./beds { Bed, Recipe }
+import ./beds { Bed, Dye, Recipe }
 import ./readout { flat_world, notch, paint, push_to }
 import ./tools { Tool }
 import ./world { World }
@@ -219,4 +219,42 @@ test "Swap and Forget need a kept run" {
   world.swap()
   world.forget()
   expect world == before
+}
+
+test "dragging the blade or the brush over the kept box changes neither run" {
+  var world = beside_a_notched_run()
+  if each(false, true) {
+    // The camera has yet to make room for these, so at first they reach up behind the kept box.
+    world = flat_world(shallow_beds[..1])
+    push_to(edit world, 1)
+    world.keep()
+    world.lay(Dye.all.map(dye => Bed { dye, kind: :weak, thickness: 16 }))
+  }
+
+  (live, kept) = (world.run(), copy kept_of(world))
+  world.pick(each(Tool.shave, :paint))
+  world.press(world.camera.on_kept().to_window(vec2(each(-20, 100), 1)))
+  for x in [F32(300), 500] {
+    world.point(world.camera.on_kept().to_window(vec2(x, 30)))
+    world.step(0.1)
+    expect world.blade() is none
+  }
+
+  world.release()
+  world.step(1)
+  expect world.run() == live and kept_of(world) == kept
+}
+
+test "a second box that comes or goes doesn't move a held wall, or drag a tool through the sand" {
+  var world = flat_world(Recipe.thrust_belt.beds())
+  push_to(edit world, 40)
+  if each(false, true) { world.keep() }
+  world.pick(each(Tool.all))
+  in_sand = world.camera.on_box().to_window(vec2(700, 30))
+  world.press(if world.tool is :trace { world.rig().knob() } else { in_sand })
+  world.step(1)
+  before = world.run()
+  if world.kept is none { world.keep() } else { world.forget() }
+  world.step(1)
+  expect world.run() == before and (world.grip is some(:wall(_))) == (world.tool is :trace)
 }

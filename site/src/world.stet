@@ -98,12 +98,7 @@ pub fn World.edition(self) -> Edition { (@runs, @timeline.edition, @paintwork.ed
 
 pub fn World.resize(edit self, window: Vec2) { @camera.window = window }
 
-// The box is built to suit its beds, and its wall is always higher than the sand against it.
-pub fn World.rig(self) -> Rig {
-  sand = @timeline.box().sand
-  height = F32(max(sand.depth * 2 + 40, sand.columns[0].size))
-  Rig { view: @camera.on_box(), wall: @timeline.travel * column_mm, height }
-}
+pub fn World.rig(self) -> Rig { Rig.around(@timeline, @camera.on_box()) }
 
 // ## The controls
 
@@ -170,9 +165,17 @@ fn World.move_wall(edit self, seconds: F32) {
 fn World.aim_camera(edit self, seconds: F32) {
   is_held = @grip is some(:wall(_))
   if is_held and not @is_at_left_edge() { return }
-  (sand, rig) = (@timeline.box().sand, @rig())
-  left = if is_held { min(rig.wall, @camera.left) } else { rig.wall }
-  @camera.follow(left, max(F32(sand.peak()), rig.height), F32(sand.depth), seconds)
+  (box, rig) = (@timeline.box(), @rig())
+  var left = if is_held { min(rig.wall, @camera.left) } else { rig.wall }
+  var peak = box.sand.peak(), height = rig.height
+  if @kept is some(kept) {
+    other = Rig.around(kept.timeline, @camera.on_kept())
+    (left, height) = (min(left, other.wall), max(height, other.height))
+    peak = max(peak, kept.timeline.box().sand.peak())
+  }
+
+  @camera.beds = box.beds.size
+  @camera.follow(left, F32(peak), height, F32(box.sand.depth), seconds)
 }
 
 // Turns all but the first `known` shaved cells to dust, at the places that they had in `poses`.

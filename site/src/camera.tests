@@ -1,0 +1,65 @@
+import ./beds { Bed, Dye, Kind, Recipe }
+import ./readout { flat_world, push_to }
+import ./runs { kept_of }
+import ./timeline { Timeline }
+import ./world { World }
+
+pub fn thickest_beds(kind: Kind) -> List<Bed> {
+  Dye.all.map(dye => Bed { dye, kind, thickness: 16 })
+}
+
+// Each column is in the window, under `ceiling`, and clear of the header and the legend.
+fn expect_in_view(camera: Camera, view: Projection, timeline: Timeline, ceiling: F32) {
+  sand = timeline.box().sand
+  for x, column in sand.columns {
+    top = view.to_window(places.middle(sand.wall() + x, column.size))
+    expect 0 < top.x < camera.window.x and ceiling < top.y
+    for part in [camera.header(), camera.legend() else panic("there's a legend")] {
+      expect not (part.from.x < top.x < part.to.x and top.y < part.to.y)
+    }
+  }
+}
+
+fn expect_both_in_view(edit world: World) {
+  for window in [vec2(1280, 720), vec2(390, 800)] {
+    world.resize(window)
+    (camera, live, kept) = (world.camera, world.camera.on_box(), world.camera.on_kept())
+    if world.kept is none {
+      expect_in_view(camera, live, world.timeline, 0)
+      continue
+    }
+
+    expect live.scale == kept.scale and live.origin.x == kept.origin.x
+    expect_in_view(camera, kept, kept_of(world).timeline, 0)
+    expect_in_view(camera, live, world.timeline, kept.origin.y + nameplate_height)
+  }
+}
+
+test "alone or beside any other, a range is wholly in view, even if the other has ended" {
+  set_time_limit(4m)
+  stacks = [
+    Recipe.two_stories.beds(),
+    Recipe.salt_floor.beds(),
+    thickest_beds(:strong),
+    thickest_beds(:slippery),
+    [Bed { dye: :ice, kind: :slippery, thickness: 3 }],
+  ]
+
+  first = each(0..stacks.size)
+  var world = flat_world(stacks[first])
+  for pushes in [0, 40, 150] {
+    push_to(edit world, pushes)
+    expect_both_in_view(edit world)
+  }
+
+  push_to(edit world, each(20, 150))
+  world.keep()
+  world.lay(stacks[(first + 1) % stacks.size])
+  for pushes in [0, 40, 150] {
+    push_to(edit world, pushes)
+    expect_both_in_view(edit world)
+  }
+
+  world.swap()
+  expect_both_in_view(edit world)
+}
