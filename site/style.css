@@ -50,24 +50,24 @@ dialog.beds::backdrop { background: none; backdrop-filter: none; }
 .title svg { display: block; margin-top: 2px; overflow: visible; fill: none; stroke: var(--edge); }
 .title polyline { stroke: #ffb347; stroke-width: 1.5; stroke-linejoin: round; }
 
-/* The figures close up, to stay clear of the legend. */
+/* In a smaller window, the buttons' words go under their icons, and the figures close up. */
 @media (max-width: 1120px) {
+  .toolbar { gap: 0.25rem; bottom: 0.6rem; }
+  .toolbar > div { gap: 0; padding: 0.15rem; }
+  .toolbar button { flex-direction: column; gap: 0.1rem; min-width: 0; width: min(8.2vw, 4rem); height: 3.2rem; padding: 0; font-size: 0.68rem; }
+  .toolbar .primary { min-width: 0; }
   .title dl { gap: 0.9rem; white-space: nowrap; }
   .title dt { letter-spacing: 0.02em; }
   .title dd { font-size: 1rem; }
   .title svg { width: min(120px, 22vw); }
 }
 
-/* In a small window, the buttons' words go under their icons. */
+/* In a narrow one, the legend goes under the figures. */
 @media (max-width: 760px) {
-  .toolbar { gap: 0.25rem; bottom: 0.6rem; }
-  .toolbar > div { gap: 0; padding: 0.15rem; }
-  .toolbar button { flex-direction: column; gap: 0.1rem; min-width: 0; width: min(11.2vw, 4rem); height: 3.2rem; padding: 0; font-size: 0.68rem; }
-  .toolbar .primary { min-width: 0; }
   .title { inset: 0.9rem 1rem auto; }
   .title dl { gap: 0.6rem; }
   .hint { font-size: 0.85rem; }
-  .legend { inset: 9.6rem 0.6rem auto; padding: 0.3rem; }
+  .legend { inset: 9.2rem 0.6rem auto; padding: 0.3rem; }
   .legend ul { columns: 2; column-gap: 0; }
   .legend button, .legend small { gap: 0.3rem; font-size: 0.7rem; line-height: 1.2rem; }
   .legend i { width: 0.7rem; flex: none; }
@@ -75,6 +75,13 @@ dialog.beds::backdrop { background: none; backdrop-filter: none; }
   .legend span small, .bed small { display: none; }
   dialog.beds { max-width: none; padding: 1rem; }
   .bed { grid-template-columns: 1.4rem 6.5rem 1fr auto; }
+}
+
+/* A phone needs a second row for the kept run's buttons. */
+@media (max-width: 560px) {
+  .toolbar { flex-wrap: wrap; bottom: 0.4rem; }
+  .toolbar button { width: 11.2vw; }
+  .toolbar .keeping button { flex-direction: row; gap: 0.3rem; width: 24vw; height: 2.1rem; }
 }
 
 /* A short window needs all of its height for the sand. */

@@ -1,5 +1,5 @@
 // Draws the faults: a dark scar wherever sand has slipped, and a bright line along the active one.
-import shading { Vec2, fract, saturate, srgb, vec2 }
+import shading { Rgba, Vec2, fract, saturate, srgb, vec2 }
 import ./camera { Projection }
 import ./places { column_mm }
 import ./sand { Cell }
@@ -46,28 +46,25 @@ fn slipped_rows(box: Sandbox, column: [Cell]) -> List<Size> {
 
 const underside = vec2(0, -0.5)
 
-// In the strip, a scar shows where its fault cut the beds as they were laid.
-pub fn Scar.add_to(
-  self,
-  edit strokes: List<Stroke>,
-  timeline: Timeline,
-  box: Projection,
-  strip: Projection,
-) {
-  weight = saturate(F32(@slips) / 6)
-  color = soot.with_alpha(0.25 + 0.7 * weight)
+fn Scar.weight(self) -> F32 { saturate(F32(@slips) / 6) }
+fn Scar.color(self) -> Rgba { soot.with_alpha(0.25 + 0.7 * @weight()) }
+
+pub fn Scar.add_to_box(self, edit strokes: List<Stroke>, timeline: Timeline, box: Projection) {
   if timeline.place_of(@from) is some(from) and timeline.place_of(@to) is some(to) {
     ends = [from, to].map(end => box.to_window(end + underside))
-    add_line(edit strokes, ends, box.scale.x * (0.25 + 0.45 * weight), color)
+    add_line(edit strokes, ends, box.scale.x * (0.25 + 0.45 * @weight()), @color())
   }
+}
 
+// In the strip, a scar shows where its fault cut the beds as they were laid.
+pub fn Scar.add_to_strip(self, edit strokes: List<Stroke>, strip: Projection) {
   (from_home, to_home) = (places.home(@from), places.home(@to))
   if (to_home - from_home).length() < 3 * column_mm {
     add_line(
       edit strokes,
       [from_home, to_home].map(end => strip.to_window(end + underside)),
-      0.4 + 0.4 * weight,
-      color,
+      0.4 + 0.4 * @weight(),
+      @color(),
     )
   }
 }

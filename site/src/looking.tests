@@ -8,10 +8,10 @@ pub const floor_y = 392
 pub const strip_y = 516
 
 // The GPU is drawn in software, so it only draws when a test is about to look.
-pub fn open_page() -> BrowserTab {
+pub fn open_page(width: Int = 800, height: Int = 600) -> BrowserTab {
   tab = open_blank_tab()
   tab.add_gpu()
-  tab.resize(800, 600)
+  tab.resize(width, height)
   tab.set_frame_rate(10)
   tab.visit("/")
   tab.set_gpu_drawing(false)
@@ -87,4 +87,20 @@ pub fn drag(tab: BrowserTab, from: (Int, Int), to: (Int, Int)) {
   point_at(tab, to.0, to.1)
   wait(2s)
   tab.pointer_up()
+}
+
+// Moves the wall by the arrow keys, and waits until it has got there.
+pub fn nudge(tab: BrowserTab, columns: Int) {
+  tab.set_gpu_drawing(false)
+  for _ in 0..columns.abs() { tab.press(if columns > 0 { "right" } else { "left" }) }
+  wait(1s + 25ms * columns.abs())
+}
+
+// The sand that the page opens with, after a Rewind and a Wipe.
+pub fn open_flat_page(width: Int = 800, height: Int = 600) -> BrowserTab {
+  tab = open_page(width: width, height: height)
+  tab.click("Rewind")
+  wait(4s)
+  tab.click("Wipe")
+  tab
 }

@@ -49,17 +49,16 @@ pub fn Rig.pane(self) -> Plate {
   }
 }
 
-pub fn Rig.plates(self) -> List<Plate> {
-  (knob, metal, shadow) = (@knob(), steel.opaque(), dark_steel.opaque())
+// The screw and the knob. A kept box has neither, since its wall can't be held.
+pub fn Rig.handle(self) -> List<Plate> {
+  knob = @knob()
   [
-    Plate { from: vec2(-9, knob.y - 5), to: knob + vec2(0, 5), top: metal, bottom: shadow },
     Plate {
-      from: @at(@wall - wall_thickness, @height + 4),
-      to: @at(@wall, 0),
-      top: metal,
-      bottom: shadow,
+      from: vec2(-9, knob.y - 5),
+      to: knob + vec2(0, 5),
+      top: steel.opaque(),
+      bottom: dark_steel.opaque(),
     },
-    Plate { from: @at(box_mm, @height + 4), to: @at(box_mm + 6, 0), top: metal, bottom: shadow },
     Plate {
       from: knob - vec2(17, 24),
       to: knob + vec2(18, 24),
@@ -67,6 +66,20 @@ pub fn Rig.plates(self) -> List<Plate> {
       bottom: dark_brass.opaque(),
       rounding: 8,
     },
+  ]
+}
+
+// The wall, the far end and the base.
+pub fn Rig.plates(self) -> List<Plate> {
+  (metal, shadow) = (steel.opaque(), dark_steel.opaque())
+  [
+    Plate {
+      from: @at(@wall - wall_thickness, @height + 4),
+      to: @at(@wall, 0),
+      top: metal,
+      bottom: shadow,
+    },
+    Plate { from: @at(box_mm, @height + 4), to: @at(box_mm + 6, 0), top: metal, bottom: shadow },
     Plate {
       from: @at(-48, 0),
       to: @at(box_mm + 14, 0) + vec2(0, base_pixels),

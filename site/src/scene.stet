@@ -4,34 +4,57 @@ import gpu
 import graphics as g
 import shading { Camera2d, Vec2, black }
 import ./backdrop { Backdrop }
+import ./camera { Projection }
 import ./faults { Scar, add_active_fault, find_scars }
-import ./grains { Grain, Pour, list_grains, list_shavings }
+import ./grains { Grain, Pour, Spotlight, list_grains, list_shavings }
+import ./paintwork { Paintwork }
 import ./panels { panel_at }
+import ./rig { Rig }
 import ./sandbox
 import ./shapes { Stroke, draw_plates, draw_strokes }
+import ./timeline { Timeline }
 import ./tools { add_brush, blade_plates }
-import ./world { Edition, World }
+import ./world { Edition, World, long_ago }
 
-// The grains and scars are only worked out again when the sand has changed.
-pub type Scene {
+// One run's grains and scars, which are only worked out again when its sand has changed.
+type Pile {
   grains: gpu.Buffer<Grain>,
   shavings: gpu.Buffer<Grain>,
   scars: List<Scar>,
   edition: Edition,
 }
 
-pub fn Scene.new(world: World) -> Scene {
-  colors = world.paintwork.cell_colors(world.timeline)
-  Scene {
-    grains: gpu.Buffer.of(list_grains(world.timeline, colors)),
-    shavings: gpu.Buffer.of(list_shavings(world.timeline, colors)),
-    scars: find_scars(world.timeline.box()),
-    edition: world.edition(),
+fn Pile.new(timeline: Timeline, paintwork: Paintwork, edition: Edition) -> Pile {
+  colors = paintwork.cell_colors(timeline)
+  Pile {
+    grains: gpu.Buffer.of(list_grains(timeline, colors)),
+    shavings: gpu.Buffer.of(list_shavings(timeline, colors)),
+    scars: find_scars(timeline.box()),
+    edition,
   }
 }
 
+pub type Scene { live: Pile, kept: Pile? = none }
+
+pub fn Scene.new(world: World) -> Scene {
+  Scene { live: Pile.new(world.timeline, world.paintwork, world.edition()) }
+}
+
+fn Scene.catch_up(edit self, world: World) {
+  if @live.edition != world.edition() {
+    @live = Pile.new(world.timeline, world.paintwork, world.edition())
+  }
+
+  (some(kept), some(edition)) = (world.kept, world.kept_edition()) else {
+    @kept = none
+    return
+  }
+
+  if @kept?.edition != edition { @kept = Pile.new(kept.timeline, kept.paintwork, edition) }
+}
+
 pub fn Scene.draw(edit self, world: World, canvas: HTMLCanvasElement) {
-  if @edition != world.edition() { self = Scene.new(world) }
+  @catch_up(world)
   rig = world.rig()
   backdrop = Backdrop {
     horizon: rig.view.origin.y,
@@ -42,24 +65,39 @@ pub fn Scene.draw(edit self, world: World, canvas: HTMLCanvasElement) {
   g.Frame.new(canvas).render_to_screen(black, (edit pass) => {
     pass.camera = Camera2d { top_left: Vec2.zero(), size: world.camera.window }
     pass.fill(pixel => backdrop.color_at(pixel.position_2d()))
-    draw_plates(edit pass, [rig.pane()])
-    @draw_sand(edit pass, world)
-    draw_plates(edit pass, rig.plates())
+    if @kept is some(pile) and world.kept is some(kept) {
+      pile.draw_box(edit pass, kept.timeline, world.camera.on_kept(), long_ago, Spotlight {})
+    }
+
+    @live.draw_box(edit pass, world.timeline, rig.view, world.since_pour, world.spotlight)
+    @live.draw_strip(edit pass, world.camera.on_strip(), world.spotlight)
+    draw_plates(edit pass, rig.handle())
     draw_strokes(edit pass, @strokes(world))
     if world.blade() is some(edge) { draw_plates(edit pass, blade_plates(edge, rig.view)) }
   })
 }
 
-fn Scene.draw_sand(self, edit pass: g.RenderPass, world: World) {
-  (box, strip) = (world.camera.on_box(), world.camera.on_strip())
-  pour = Pour { seconds: world.since_pour, depth: F32(world.timeline.box().sand.depth) }
-  (progress, spotlight) = (world.timeline.progress(), world.spotlight)
+fn Pile.draw_box(
+  self,
+  edit pass: g.RenderPass,
+  timeline: Timeline,
+  view: Projection,
+  since_pour: F32,
+  spotlight: Spotlight,
+) {
+  (rig, progress) = (Rig.around(timeline, view), timeline.progress())
+  pour = Pour { seconds: since_pour, depth: F32(timeline.box().sand.depth) }
+  draw_plates(edit pass, [rig.pane()])
   pass.draw_quads(
     @grains,
     :alpha,
-    grain => grain.quad_in_box(box, progress, pour),
-    (pixel, grain) => grain.color_in_box(pixel, box, spotlight),
+    grain => grain.quad_in_box(view, progress, pour),
+    (pixel, grain) => grain.color_in_box(pixel, view, spotlight),
   )
+  draw_plates(edit pass, rig.plates())
+}
+
+fn Pile.draw_strip(self, edit pass: g.RenderPass, strip: Projection, spotlight: Spotlight) {
   pass.draw_quads(
     @grains,
     :alpha,
@@ -77,14 +115,25 @@ fn Scene.draw_sand(self, edit pass: g.RenderPass, world: World) {
 fn Scene.strokes(self, world: World) -> List<Stroke> {
   (box, strip) = (world.camera.on_box(), world.camera.on_strip())
   var all = List<Stroke>()
-  for scar in @scars { scar.add_to(edit all, world.timeline, box, strip) }
+  if @kept is some(pile) and world.kept is some(kept) {
+    view = world.camera.on_kept()
+    for scar in pile.scars { scar.add_to_box(edit all, kept.timeline, view) }
+    add_active_fault(edit all, kept.timeline, view, world.time)
+    kept.paintwork.add_ties(edit all, kept.timeline, view)
+  }
+
+  for scar in @live.scars {
+    scar.add_to_box(edit all, world.timeline, box)
+    scar.add_to_strip(edit all, strip)
+  }
+
   if world.since_pour > grains.pour_seconds {
     add_active_fault(edit all, world.timeline, box, world.time)
   }
 
   world.rig().add_markings(edit all)
   world.paintwork.add_ties(edit all, world.timeline, box)
-  if world.tool is :paint and not world.is_at_wall() and world.pointer is some(at) {
+  if world.tool is :paint and not world.is_at_wall() and world.live_pointer() is some(at) {
     add_brush(
       edit all,
       at,

@@ -5,7 +5,17 @@ import ./sandbox { full_travel }
 import ./tools { Tool }
 import ./world { World }
 
-pub type Order = toggle_motor | rewind | push | pull | pick(Tool) | wipe | toggle_wind
+pub type Order =
+  | toggle_motor
+  | rewind
+  | push
+  | pull
+  | pick(Tool)
+  | wipe
+  | toggle_wind
+  | keep
+  | swap
+  | forget
 
 pub const commands: List<Command<Order>> = [
   Command { id: :toggle_motor, label: "Start or stop the motor", keys: "p" },
@@ -16,6 +26,8 @@ pub const commands: List<Command<Order>> = [
   Command { id: :pick(:shave), label: "Shave", keys: "2" },
   Command { id: :pick(:paint), label: "Paint", keys: "3" },
   Command { id: :toggle_wind, label: "Start or stop the wind", keys: "w" },
+  Command { id: :keep, label: "Keep this run", keys: "k" },
+  Command { id: :swap, label: "Swap the two runs", keys: "s" },
 ]
 
 pub fn obey(edit world: World, order: Order) {
@@ -27,6 +39,9 @@ pub fn obey(edit world: World, order: Order) {
     :pick(tool) => world.pick(tool)
     :wipe => world.paintwork.wipe()
     :toggle_wind => world.toggle_wind()
+    :keep => world.keep()
+    :swap => world.swap()
+    :forget => world.forget()
   }
 }
 
@@ -101,6 +116,34 @@ pub view Toolbar(world: World, on.order: Order, on.open_beds) {
         on.click={on.open_beds()}
       >
         <Icon name={icons.layers}/><span>"Beds"</span>
+      </button>
+    </div>
+    <div role="group" aria-label="Kept run" class="keeping">
+      <button
+        class="ghost"
+        disabled={not world.can_keep()}
+        data-tip="Keep this run, to push the next one beside it. It replaces any run that's kept now"
+        data-tip-keys="K"
+        on.click={on.order(:keep)}
+      >
+        <Icon name={icons.pin}/><span>"Keep"</span>
+      </button>
+      <button
+        class="ghost"
+        disabled={world.kept is none}
+        data-tip="Exchange the two runs, and carry on with the kept one"
+        data-tip-keys="S"
+        on.click={on.order(:swap)}
+      >
+        <Icon name={icons.arrow_up_down}/><span>"Swap"</span>
+      </button>
+      <button
+        class="ghost"
+        disabled={world.kept is none}
+        data-tip="Drop the kept run for good"
+        on.click={on.order(:forget)}
+      >
+        <Icon name={icons.pin_off}/><span>"Forget"</span>
       </button>
     </div>
   </footer>

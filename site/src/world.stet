@@ -22,7 +22,7 @@ part keeping
 part pointer
 
 // After this many seconds, all that moves by itself has come to rest.
-const long_ago: F32 = 60
+pub const long_ago: F32 = 60
 
 // `pointer` is in pixels, and `holder` is the id of the pointer that has the grip. `runs` counts
 // the runs that have been live, and `since_pour` is the seconds since beds were last poured in from
@@ -95,6 +95,11 @@ fn World.paint_borehole(edit self) {
 pub type Edition = (Int, Int, Int)
 
 pub fn World.edition(self) -> Edition { (@runs, @timeline.edition, @paintwork.edition) }
+
+pub fn World.kept_edition(self) -> Edition? {
+  kept = try @kept
+  (@keepings, kept.timeline.edition, kept.paintwork.edition)
+}
 
 pub fn World.resize(edit self, window: Vec2) { @camera.window = window }
 
