@@ -1,7 +1,7 @@
 @import "stet/look";
 @palette { color: #f0b04a; gray: cool }
 
-:root { color-scheme: dark; --panel: rgb(10 16 34 / 0.86); --edge: rgb(190 210 255 / 0.14); --quiet: #a3b3d1; --font-size: 15px; }
+:root { color-scheme: dark; --panel: rgb(10 16 34 / 0.86); --edge: rgb(190 210 255 / 0.14); --quiet: #a3b3d1; --kept: #bfe3f2; --font-size: 15px; }
 html, body { margin: 0; height: 100%; overflow: hidden; color: #eef2fb; background: #0b101d; }
 
 canvas { position: fixed; inset: 0; width: 100%; height: 100%; touch-action: none; }
@@ -49,6 +49,18 @@ dialog.beds::backdrop { background: none; backdrop-filter: none; }
 
 .title svg { display: block; margin-top: 2px; overflow: visible; fill: none; stroke: var(--edge); }
 .title polyline { stroke: #ffb347; stroke-width: 1.5; stroke-linejoin: round; }
+.title polyline.dashed { stroke: var(--kept); stroke-dasharray: 3 3; }
+
+.comparison { position: absolute; top: calc(100% - 3.3rem); left: 32.5rem; font-size: 0.85rem; line-height: 1.15rem; white-space: nowrap; font-variant-numeric: tabular-nums; }
+.comparison p { margin: 0; }
+.key { font-size: 0.7rem; color: var(--quiet); }
+.key i { display: inline-block; width: 1rem; margin-right: 0.25rem; border-top: 2px solid #ffb347; vertical-align: middle; }
+.key i.dashed { margin-left: 0.25rem; border-top: 2px dashed var(--kept); }
+
+.nameplate { position: fixed; left: 0; display: flex; justify-content: end; min-width: max-content; pointer-events: none; user-select: none; }
+.nameplate p { display: flex; gap: 0.9rem; margin: 3px 0 0; padding: 0 0.4rem; border-radius: 3px; background: #1d1310; font-size: 0.8rem; line-height: 16px; font-variant-numeric: tabular-nums; }
+.nameplate b { color: #ffb347; }
+.nameplate.kept b, .nameplate em { color: var(--kept); }
 
 /* In a smaller window, the buttons' words go under their icons, and the figures close up. */
 @media (max-width: 1120px) {
@@ -60,6 +72,7 @@ dialog.beds::backdrop { background: none; backdrop-filter: none; }
   .title dt { letter-spacing: 0.02em; }
   .title dd { font-size: 1rem; }
   .title svg { width: min(120px, 22vw); }
+  .comparison { position: static; display: flex; gap: 0.7rem; margin-top: 0.25rem; font-size: 0.7rem; }
 }
 
 /* In a narrow one, the legend goes under the figures. */
@@ -68,6 +81,8 @@ dialog.beds::backdrop { background: none; backdrop-filter: none; }
   .title dl { gap: 0.6rem; }
   .hint { font-size: 0.85rem; }
   .legend { inset: 9.2rem 0.6rem auto; padding: 0.3rem; }
+  .has-kept .legend { top: 10.1rem; }
+  .nameplate p { gap: 0.6rem; font-size: 0.7rem; }
   .legend ul { columns: 2; column-gap: 0; }
   .legend button, .legend small { gap: 0.3rem; font-size: 0.7rem; line-height: 1.2rem; }
   .legend i { width: 0.7rem; flex: none; }
@@ -87,6 +102,6 @@ dialog.beds::backdrop { background: none; backdrop-filter: none; }
 /* A short window needs all of its height for the sand. */
 @media (max-height: 520px) {
   .title { top: 0.5rem; }
-  .title dl, .legend { display: none; }
+  .title dl, .comparison, .legend { display: none; }
   .hint { margin: 0; font-size: 0.8rem; }
 }

@@ -7,6 +7,7 @@ import widgets/shortcuts
 import widgets/tooltips
 import ./bed_editor { BedEditor }
 import ./beds { Recipe }
+import ./kept_readout { Nameplates }
 import ./legend { Legend }
 import ./readout { Header, MarkerTags, StripCaption, TraceTag }
 import ./scene { Scene }
@@ -66,6 +67,7 @@ view Page() {
 
   <main
     class="dark"
+    class.has-kept={@world.kept is not none}
     on.pointerdown={end_tour()}
     on.keydown={
       end_tour()
@@ -88,6 +90,7 @@ view Page() {
       <p class="no-gpu" role="alert">"This page needs WebGPU."</p>
     } else {
       <StripCaption world={@world}/>
+      <Nameplates world={@world}/>
       <Legend world={@world} on.single_out={@world.single_out(value)}/>
       <MarkerTags world={@world}/>
       <TraceTag world={@world}/>

@@ -96,6 +96,12 @@ pub fn nudge(tab: BrowserTab, columns: Int) {
   wait(1s + 25ms * columns.abs())
 }
 
+pub fn push_all_the_way(tab: BrowserTab) {
+  tab.set_gpu_drawing(false)
+  tab.click("Push")
+  wait(51s)
+}
+
 // The sand that the page opens with, after a Rewind and a Wipe.
 pub fn open_flat_page(width: Int = 800, height: Int = 600) -> BrowserTab {
   tab = open_page(width: width, height: height)

@@ -2,6 +2,7 @@
 import shading { Vec2, vec2 }
 import ./erosion { surface_under }
 import ./force_chart { ForceChart }
+import ./kept_readout { Comparison }
 import ./markers { Paint }
 import ./places { box_mm, column_mm }
 import ./world { World }
@@ -33,6 +34,7 @@ pub view Header(world: World) {
       <div><dt>"Width"</dt><dd>{columns_in_cm(@width)}</dd></div>
       <div><dt>"Push needed"</dt><dd><ForceChart world={world}/></dd></div>
     </dl>
+    <Comparison world={world}/>
   </header>
 }
 
