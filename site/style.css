@@ -33,8 +33,11 @@ canvas.at-wall { cursor: ew-resize; }
 .legend b { margin-left: auto; padding-left: 1rem; font-weight: 400; font-variant-numeric: tabular-nums; }
 .legend small, .tag small { font-size: 0.8rem; color: var(--quiet); }
 
-.tag { position: fixed; margin: 0; padding: 0.2rem 0.55rem; border: 1px solid var(--edge); border-radius: 0.5rem; background: rgb(10 16 34 / 0.88); font-size: 0.85rem; line-height: 1.3; white-space: nowrap; pointer-events: none; translate: -50% calc(-100% - 16px); }
+.tag { position: fixed; margin: 0; padding: 0.2rem 0.55rem; border: 1px solid var(--edge); border-radius: 0.5rem; background: rgb(10 16 34 / 0.88); font-size: 0.85rem; line-height: 1.3; white-space: nowrap; pointer-events: none; translate: -50% -100%; }
 .tag small { display: block; }
+.has-kept .marker { padding: 0 0.35rem; border-radius: 0.3rem; font-size: 0.72rem; line-height: 16px; }
+.has-kept .marker small { display: inline; font-size: inherit; }
+.marker.kept { border-style: dashed; }
 button[aria-pressed=true] { color: #ffd479; background: rgb(255 212 121 / 0.14); }
 
 /* The box stays in plain sight beside the drawer. */

@@ -63,7 +63,8 @@ fn Camera.story(self) -> F32 {
 // so little height that they give up their stretch before any width.
 pub fn Camera.on_box(self) -> Projection {
   span = box_mm - @left
-  var headroom = @story() / max(@top, 1), right = @margin() + @room()
+  var headroom = min(@story() / max(@top, 1), max(@story() - @label_room(), 1) / max(@peak, 1))
+  var right = @margin() + @room()
   if @corner_legend() is some(legend) {
     if @has_kept {
       right = legend.from.x

@@ -4,6 +4,22 @@ part of camera
 
 pub data Area { from: Vec2, to: Vec2 }
 
+pub fn Area.overlaps(self, other: Area) -> Bool {
+  @from.x < other.to.x and other.from.x < @to.x and @from.y < other.to.y and other.from.y < @to.y
+}
+
+// The places that have the chart or a figure in them, which no tag may cover.
+pub fn Camera.figures(self) -> List<Area> {
+  var areas: List<Area> = [@header()]
+  if @legend() is some(legend) { areas.push(legend) }
+  if @has_kept {
+    base = @on_kept().origin.y
+    areas.push(Area { from: vec2(0, base), to: vec2(@window.x, base + nameplate_height) })
+  }
+
+  areas
+}
+
 fn Camera.is_short(self) -> Bool { @window.y <= 520 }
 fn Camera.is_narrow(self) -> Bool { @window.x <= 760 }
 
@@ -55,3 +71,8 @@ const bench_height: F32 = 64
 
 // The kept box's figures lie along its base.
 const nameplate_height: F32 = 22
+
+// A marker's label fits in this much sky. With two boxes, it's all on one line.
+fn Camera.label_room(self) -> F32 {
+  if @is_short() { 0 } else if @has_kept { 25 } else { 62 }
+}

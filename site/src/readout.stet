@@ -1,10 +1,14 @@
 // The words and figures that are laid over the picture.
 import shading { Vec2, vec2 }
+import ./camera { Camera }
 import ./erosion { surface_under }
 import ./force_chart { ForceChart }
 import ./kept_readout { Comparison }
 import ./markers { Paint }
+import ./paintwork { Paintwork }
 import ./places { box_mm, column_mm }
+import ./tags { Shape, Tag }
+import ./timeline { Timeline }
 import ./world { World }
 
 pub fn in_cm(millimeters: F32) -> Text { "{F64(millimeters / 10).to_fixed(1)} cm" }
@@ -52,8 +56,9 @@ pub view TraceTag(world: World) {
   trace = world.trace() else return
   cell = trace.cell else return
   bed = world.timeline.box().beds[trace.bed]
+  shape = Shape { size: vec2(240, 46) }
 
-  <Tag at={at} window={world.camera.window} class="trace">
+  <Tag at={shape.find_room(at, [], world.camera)} shape={shape} class="trace">
     "{bed.dye.label}, a {bed.kind.name} bed "
     <small>{journey(places.home(cell), world.timeline.place_of(cell))}</small>
   </Tag>
@@ -68,7 +73,15 @@ fn journey(home: Vec2, now: Vec2?) -> Text {
 expect journey(vec2(10, 30), vec2(133, 25)) == "Carried 12.3 cm, and lowered 0.5 cm"
 expect journey(vec2(10, 30), none) == "This cell was shaved off"
 
-data MarkerLabel { key paint: Paint, at: Vec2, width: F32, pieces: Size, is_gap: Bool }
+data MarkerLabel {
+  paint: Paint,
+  is_kept: Bool,
+  at: Vec2,
+  shape: Shape,
+  width: F32,
+  pieces: Size,
+  is_gap: Bool,
+}
 
 fn MarkerLabel.headline(self) -> Text {
   if @is_gap { "Gap of {in_cm(@width)}" } else { "Torn {in_cm(@width)} apart" }
@@ -79,73 +92,64 @@ fn MarkerLabel.footnote(self) -> Text {
   if @is_gap { "{pieces}, ends lost" } else { pieces }
 }
 
-// Each marker with a tie has a label above the sand that's over its widest one, or as near to that
-// as there's room.
 fn marker_labels(world: World) -> List<MarkerLabel> {
   var labels = List<MarkerLabel>()
-  for survey in world.paintwork.surveys {
-    tie = survey.ties().max_by(tie => tie.width) else continue
-    (some(from), some(to)) =
-      (world.timeline.place_of(tie.from), world.timeline.place_of(tie.to)) else continue
-    (middle, is_gap) = (from.mix(to, 0.5), survey.gap is not none)
-    ground = F32(surface_under(world.timeline.box().sand, middle))
-
-    // A gap's tie may cross a valley, where a label on the ground would hide it.
-    height = if is_gap { max(ground, max(from.y, to.y)) } else { ground }
-    wanted = world.camera.on_box().to_window(vec2(middle.x, height))
-    at = find_room(wanted, labels.map(other => other.at), world.camera.window)
-    labels.push(MarkerLabel {
-      paint: survey.paint,
-      at,
-      width: tie.width,
-      pieces: survey.pieces,
-      is_gap,
-    })
+  add_labels(edit labels, world.timeline, world.paintwork, world.camera, is_kept: false)
+  if world.kept is some(kept) {
+    add_labels(edit labels, kept.timeline, kept.paintwork, world.camera, is_kept: true)
   }
 
   labels
 }
 
-// The pixels that a marker's label takes up, with a little to spare.
-const label_size = vec2(140, 46)
+// Each marker with a tie has a label above the sand that's over its widest one, or as near to that
+// as there's room.
+fn add_labels(
+  edit labels: List<MarkerLabel>,
+  timeline: Timeline,
+  paintwork: Paintwork,
+  camera: Camera,
+  is_kept: Bool,
+) {
+  (sand, view) = (timeline.box().sand, if is_kept { camera.on_kept() } else { camera.on_box() })
+  for survey in paintwork.surveys {
+    tie = survey.ties().max_by(tie => tie.width) else continue
+    (some(from), some(to)) = (timeline.place_of(tie.from), timeline.place_of(tie.to)) else continue
+    (middle, is_gap) = (from.mix(to, 0.5), survey.gap is not none)
 
-// The nearest place that's in view and clear of the labels at `taken`. A lower place would hide
-// some sand, so that's the last resort.
-fn find_room(wanted: Vec2, taken: [Vec2], window: Vec2) -> Vec2 {
-  own = in_view(wanted, window)
-  around = taken.flat_map(other => [
-    vec2(own.x, other.y - label_size.y), vec2(own.x, other.y + label_size.y),
-    vec2(other.x - label_size.x, own.y), vec2(other.x + label_size.x, own.y),
-  ])
+    // With two boxes, a range is so small that a label on its flank would hide much of it.
+    ground = F32(if camera.has_kept { sand.peak() } else { surface_under(sand, middle) })
 
-  free = ([own] + around).map(at => in_view(at, window)).filter(at => taken.all(other => {
-    (other.x - at.x).abs() >= label_size.x or (other.y - at.y).abs() >= label_size.y
-  }))
+    // A gap's tie may cross a valley, where a label on the ground would hide it.
+    height = if is_gap { max(ground, max(from.y, to.y)) } else { ground }
+    (shape, taken) = (label_shape(camera, is_gap), labels.map(other => other.shape.at(other.at)))
+    labels.push(MarkerLabel {
+      paint: survey.paint,
+      is_kept,
+      at: shape.find_room(view.to_window(vec2(middle.x, height)), taken, camera),
+      shape,
+      width: tie.width,
+      pieces: survey.pieces,
+      is_gap,
+    })
+  }
+}
 
-  free.min_by(at => (at.y > own.y, (at - own).length())) else panic("there's room under the lowest")
+fn label_shape(camera: Camera, is_gap: Bool) -> Shape {
+  if not camera.has_kept { return Shape { size: vec2(140, 46) } }
+  Shape { size: vec2(if is_gap { 206 } else { 164 }, 20), lift: 4 }
 }
 
 pub view MarkerTags(world: World) {
-  for label in marker_labels(world) {
+  for label in marker_labels(world) key (label.is_kept, label.paint) {
     <Tag
       at={label.at}
-      window={world.camera.window}
+      shape={label.shape}
       class="marker"
+      class.kept={label.is_kept}
       style.border-color={label.paint.css}
     >
       "{label.headline()} " <small>{label.footnote()}</small>
     </Tag>
   }
-}
-
-// The nearest whole pixel at which a tag is clear of the window's sides and top.
-fn in_view(at: Vec2, window: Vec2) -> Vec2 {
-  vec2(max(min(at.x, window.x - 115), 115).round(), max(at.y, 62).round())
-}
-
-// A label above a pixel.
-view Tag(at: Vec2, window: Vec2, children: view(), ...p) {
-  place = in_view(at, window)
-
-  <p class="tag" style.left="{place.x}px" style.top="{place.y}px" ...>children()</p>
 }

@@ -1,5 +1,6 @@
 import random { Rng }
 import ./beds { Bed, Recipe }
+import ./comparison { beside_the_plain_run }
 import ./erosion { cut_by_blade }
 import ./panels { Panel }
 import ./plain_marker { PlainMarker, squared_distance }
@@ -255,6 +256,46 @@ test "in any window, each torn marker's label is wholly in view and clear of the
       for other in labels[..k] {
         expect (other.at.x - label.at.x).abs() >= 133 or (other.at.y - label.at.y).abs() >= 43
       }
+    }
+  }
+}
+
+test "each box has its own labels, and Wipe takes only the live ones" {
+  set_time_limit(4m)
+  var world = beside_the_plain_run()
+  world.toggle_wind()
+  push_to(edit world, 150)
+  expect read_labels(edit world)
+    == [("Torn 17.1 cm apart", "5 pieces"), ("Torn 10.7 cm apart", "6 pieces")]
+  expect labels_now(edit world).map(label => label.is_kept) == [false, true]
+  world.paintwork.wipe()
+  expect read_labels(edit world) == [("Torn 10.7 cm apart", "6 pieces")]
+}
+
+test "with one box or two, a label is by its own box, and covers no figure and no other label" (
+  seed: u32,
+) {
+  set_time_limit(4m)
+  var rng = random.new(seed)
+  var world = flat_world(Recipe.all[rng.below(Recipe.all.size)].beds())
+  for _ in 0..4 {
+    (from, row) = (rng.below(50), rng.between(3, 33))
+    paint(edit world, [places.middle(from, row), places.middle(from + 40, row)])
+  }
+
+  push_to(edit world, 12)
+  if rng.chance(0.5) { notch(edit world, rng.between(20, 70), 3) }
+  if rng.chance(0.8) { world.keep() }
+  for window in [vec2(1280, 720), vec2(390, 800)] {
+    world.resize(window)
+    var taken = world.camera.figures()
+    for label in labels_now(edit world) {
+      area = label.shape.at(label.at)
+      expect 0 <= area.from.x and area.to.x <= window.x and 0 <= area.from.y
+      expect area.to.y <= world.camera.on_box().origin.y
+      expect world.camera.is_over_kept(area.from) == label.is_kept
+      expect not taken.any(other => other.overlaps(area))
+      taken.push(area)
     }
   }
 }

@@ -1,0 +1,51 @@
+// Small labels that are laid over the picture, and where there's room for them.
+import shading { Vec2, vec2 }
+import ./camera { Area, Camera }
+
+// The pixels that a tag takes up, with a little to spare. It's drawn `lift` pixels above its place.
+pub data Shape { size: Vec2, lift: F32 = 16 }
+
+pub fn Shape.at(self, place: Vec2) -> Area {
+  foot = place - vec2(0, @lift)
+  Area { from: foot - vec2(@size.x / 2, @size.y), to: foot + vec2(@size.x / 2, 0) }
+}
+
+// The nearest place that's in view, and clear of the page's figures and of all that's `taken`. A
+// lower place would hide some sand, so that's only better than one that's level with the other box.
+pub fn Shape.find_room(self, wanted: Vec2, taken: [Area], camera: Camera) -> Vec2 {
+  (own, in_the_way) = (@in_view(wanted, camera.window), camera.figures() + taken)
+  if @is_clear(own, in_the_way) { return own }
+
+  reach = @size.x / 2
+  xs = in_the_way.flat_map(area => [(area.from.x - reach).floor(), (area.to.x + reach).ceil()])
+  ys = in_the_way.flat_map(area => {
+    [area.from.y.floor() + @lift, area.to.y.ceil() + @lift + @size.y]
+  })
+
+  var free = List<Vec2>()
+  for x in xs + [own.x] {
+    for y in ys + [own.y] {
+      place = @in_view(vec2(x, y), camera.window)
+      if @is_clear(place, in_the_way) { free.push(place) }
+    }
+  }
+
+  free.min_by(place => {
+    has_strayed = camera.is_over_kept(@at(place).to) != camera.is_over_kept(wanted)
+    (has_strayed, place.y > own.y, (place - own).length())
+  }) else panic("there's room under the lowest")
+}
+
+fn Shape.is_clear(self, place: Vec2, areas: [Area]) -> Bool {
+  not areas.any(area => area.overlaps(@at(place)))
+}
+
+// The nearest whole pixel at which it's clear of the window's sides and top.
+fn Shape.in_view(self, place: Vec2, window: Vec2) -> Vec2 {
+  side = @size.x / 2 + 4
+  vec2(max(min(place.x, window.x - side), side).round(), max(place.y, @lift + @size.y).round())
+}
+
+pub view Tag(at: Vec2, shape: Shape, children: view(), ...p) {
+  <p class="tag" style.left="{at.x}px" style.top="{at.y - shape.lift}px" ...>children()</p>
+}
