@@ -97,13 +97,34 @@ fn World.use_brush(edit self) {
 // Traces a whole bed, for as long as the pointer isn't on another.
 pub fn World.single_out(edit self, bed: Size?) { @singled_out = bed }
 
-pub fn World.trace(self) -> Trace? {
-  if @tool is :trace
-      and @grip is none
-      and @pointer is some(at)
-      and trace_at(@timeline, @camera, at) is some(found) {
-    return found
+// The cell that's pointed at, in either box or the strip.
+pub fn World.traced_cell(self) -> Cell? {
+  if @tool is not :trace or @grip is not none { return none }
+  at = try @pointer
+  if @kept is some(kept) and @camera.is_over_kept(at) {
+    return trace_at(kept.timeline, @camera, at)?.cell
   }
 
-  Trace { bed: try @singled_out }
+  trace_at(@timeline, @camera, at)?.cell
+}
+
+pub fn World.trace(self) -> Trace? {
+  if @traced_cell() is some(cell) { trace_of(@timeline, cell) } else { Trace { bed: try @singled_out } }
+}
+
+// The pixels at which that cell is ringed, in each box that has it.
+pub fn World.rings(self) -> List<Vec2> {
+  cell = @traced_cell() else return []
+  var rings = List<Vec2>()
+  if ring_in(@timeline, @camera.on_box(), cell) is some(ring) { rings.push(ring) }
+  if @kept is some(kept) and ring_in(kept.timeline, @camera.on_kept(), cell) is some(ring) {
+    rings.push(ring)
+  }
+
+  rings
+}
+
+fn ring_in(timeline: Timeline, view: Projection, cell: Cell) -> Vec2? {
+  if cell >= timeline.after.size { return none }
+  view.to_window(try timeline.place_of(cell))
 }

@@ -1,14 +1,16 @@
 // The words and figures that are laid over the picture.
 import shading { Vec2, vec2 }
-import ./camera { Camera }
+import ./camera { Area, Camera }
 import ./erosion { surface_under }
 import ./force_chart { ForceChart }
 import ./kept_readout { Comparison }
 import ./markers { Paint }
 import ./paintwork { Paintwork }
 import ./places { box_mm, column_mm }
+import ./sand { Cell }
 import ./tags { Shape, Tag }
 import ./timeline { Timeline }
+import ./tracing { ring_radius, trace_of }
 import ./world { World }
 
 pub fn in_cm(millimeters: F32) -> Text { "{F64(millimeters / 10).to_fixed(1)} cm" }
@@ -50,18 +52,33 @@ pub view StripCaption(world: World) {
   </p>
 }
 
-// Says how far the cell under the pointer has come.
+// Says how far the cell under the pointer has come, in each run.
 pub view TraceTag(world: World) {
   at = world.pointer else return
-  trace = world.trace() else return
-  cell = trace.cell else return
-  bed = world.timeline.box().beds[trace.bed]
-  shape = Shape { size: vec2(240, 46) }
+  stories = trace_stories(world)
 
-  <Tag at={shape.find_room(at, [], world.camera)} shape={shape} class="trace">
-    "{bed.dye.label}, a {bed.kind.name} bed "
-    <small>{journey(places.home(cell), world.timeline.place_of(cell))}</small>
+  if stories.is_empty() { return }
+
+  shape = Shape { size: vec2(244, 8 + 36 * F32(stories.size)) }
+  rings = world.rings().map(ring => Area { from: ring - ring_radius, to: ring + ring_radius })
+
+  <Tag at={shape.find_room(at, rings, world.camera)} shape={shape} class="trace">
+    for k, (bed, fate) in stories key k { <span>"{bed} " <small>{fate}</small></span> }
   </Tag>
+}
+
+// The traced cell's bed and journey. With a kept run, there's one for each, in the boxes' order.
+fn trace_stories(world: World) -> List<(Text, Text)> {
+  cell = world.traced_cell() else return []
+  live = story(world.timeline, cell)
+  kept = story((world.kept else return [live]).timeline, cell)
+  [("Kept: {kept.0}", kept.1), ("Live: {live.0}", live.1)]
+}
+
+fn story(timeline: Timeline, cell: Cell) -> (Text, Text) {
+  trace = trace_of(timeline, cell) else return ("no bed", "This run laid no cell there")
+  bed = timeline.box().beds[trace.bed]
+  ("{bed.dye.label}, a {bed.kind.name} bed", journey(places.home(cell), timeline.place_of(cell)))
 }
 
 fn journey(home: Vec2, now: Vec2?) -> Text {

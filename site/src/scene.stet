@@ -2,7 +2,7 @@
 import browser
 import gpu
 import graphics as g
-import shading { Camera2d, Vec2, black }
+import shading { Camera2d, Vec2, black, white }
 import ./backdrop { Backdrop }
 import ./camera { Projection }
 import ./faults { Scar, add_active_fault, find_scars }
@@ -11,9 +11,10 @@ import ./paintwork { Paintwork }
 import ./panels { panel_at }
 import ./rig { Rig }
 import ./sandbox
-import ./shapes { Stroke, draw_plates, draw_strokes }
+import ./shapes { Stroke, add_ring, draw_plates, draw_strokes }
 import ./timeline { Timeline }
 import ./tools { add_brush, blade_plates }
+import ./tracing { ring_radius }
 import ./world { Edition, World, long_ago }
 
 // One run's grains and scars, which are only worked out again when its sand has changed.
@@ -145,6 +146,12 @@ fn Scene.strokes(self, world: World) -> List<Stroke> {
   world.dust.add_to(edit all, box)
   if world.trace() is some(trace) {
     trace.add_threads(edit all, world.timeline, world.camera, world.time)
+  }
+
+  for ring in world.rings() {
+    // The kept box isn't dimmed, so a ring needs a dark edge to show on a pale bed.
+    add_ring(edit all, ring, ring_radius + 1.5, black.opaque())
+    add_ring(edit all, ring, ring_radius, white.opaque())
   }
 
   all

@@ -11,17 +11,30 @@ import ./timeline { Timeline }
 // The bed that's traced, and the cell of it that's pointed at, if any.
 pub data Trace { bed: Size, cell: Cell? = none }
 
-// Traces the cell at a pixel, in the box or in the strip.
-pub fn trace_at(timeline: Timeline, camera: Camera, pixel: Vec2) -> Trace? {
+// Traces the cell that was laid at a place, if this run laid one there. A cell is the number of its
+// place, so it means the same in every run.
+pub fn trace_of(timeline: Timeline, cell: Cell) -> Trace? {
+  claim (result is none) == (home_row(cell) >= timeline.box().sand.depth)
+
   // The bed that's traced is the one in which that cell was laid.
+  claim if result is some(trace) {
+    trace.cell == cell and is_row_of(timeline.box().beds, trace.bed, home_row(cell))
+  }
+
+  Trace { bed: try bed_of_each_row(timeline.box().beds).get(home_row(cell)), cell }
+}
+
+// Traces the cell at a pixel, in the strip or in the box that's there. That one's run is
+// `timeline`.
+pub fn trace_at(timeline: Timeline, camera: Camera, pixel: Vec2) -> Trace? {
   claim if result is some(trace) {
     trace.cell is some(cell) and is_row_of(timeline.box().beds, trace.bed, home_row(cell))
   }
 
   panel = panel_at(camera, pixel)
-  (column, row) = places.column_and_row(panel.view(camera).to_box(pixel))
-  cell = try panel.cell_at(timeline.box().sand, column, row)
-  Trace { bed: bed_of_each_row(timeline.box().beds)[home_row(cell)], cell }
+  view = if camera.is_over_kept(pixel) { camera.on_kept() } else { panel.view(camera) }
+  (column, row) = places.column_and_row(view.to_box(pixel))
+  trace_of(timeline, try panel.cell_at(timeline.box().sand, column, row))
 }
 
 // The heights between which the bed was laid.
@@ -30,6 +43,9 @@ pub fn Trace.rows(self, timeline: Timeline) -> (Size, Size) {
 }
 
 const thread_spacing = 10
+
+// In pixels.
+pub const ring_radius: F32 = 6
 
 // Faint threads leave the whole bed, and a bright one leaves the cell that's pointed at.
 pub fn Trace.add_threads(
@@ -56,10 +72,14 @@ pub fn Trace.add_threads(
   }
 
   cell = @cell else return
-  add_ring(edit strokes, camera.on_strip().to_window(places.home(cell)), 6, white.opaque())
+  add_ring(
+    edit strokes,
+    camera.on_strip().to_window(places.home(cell)),
+    ring_radius,
+    white.opaque(),
+  )
   points = thread(timeline, camera, cell) else return
   add_line(edit strokes, points, 1.1, white.opaque())
-  add_ring(edit strokes, points[0], 6, white.opaque())
 }
 
 const thread_pieces = 20

@@ -1,7 +1,8 @@
 // Opens the page, and keeps a run there.
 import test_tabs { BrowserTab, css, wait }
 import ./looking {
-  color, drag, dyes_up, floor_y, is_magenta, look_after, nudge, open_flat_page, push_all_the_way,
+  color, drag, dyes_up, find_across, floor_y, is_magenta, is_white, look_after, nudge,
+  open_flat_page, point_at, push_all_the_way,
 }
 
 with test_tabs
@@ -113,4 +114,23 @@ test "a notched run is kept, ends before the live one, and is swapped back and f
   wait(3s)
   tab.click("Swap")
   expect kept_figures(tab) == ["Kept", "Peak 6.0 cm", "Width 0.0 cm", "0 shaved", "Ends at 0.0 cm"]
+}
+
+test "pointing at the kept box rings a cell in both, and the tag speaks of each" {
+  set_time_limit(8m)
+  tab = open_flat_page()
+  nudge(tab, 1)
+  tab.click("Keep")
+  tab.click("Rewind")
+  wait(3s)
+  point_at(tab, 300, kept_y - 15)
+  look_after(tab, 1s)
+  expect tab.texts(css(".trace span"))
+    == ["Kept", "Live"].map(run => "{run}: Teal, a weak bed This cell hasn't moved")
+
+  // This row runs through the top of each ring, and above the dots that the threads hang from.
+  for floor in [kept_y, floor_y] {
+    expect find_across(tab, floor - 21, 295, 305, is_white) is not none
+    expect find_across(tab, floor - 21, 270, 290, is_white) is none
+  }
 }

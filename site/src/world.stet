@@ -1,7 +1,7 @@
 // Everything that changes as the page runs. Nothing here is on the GPU, so it all outlasts one.
 import shading { Vec2, vec2 }
 import ./beds { Bed, row_colors }
-import ./camera { Camera }
+import ./camera { Camera, Projection }
 import ./drive { Drive }
 import ./dust { Dust }
 import ./erosion { cut_by_blade, surface_under }
@@ -12,11 +12,11 @@ import ./places { column_mm }
 import ./poses { Poses }
 import ./rig { Rig }
 import ./runs { Kept, Run }
-import ./sand { home_row }
+import ./sand { Cell, home_row }
 import ./sandbox { Sandbox, is_as_laid, is_same_laying }
 import ./timeline { Timeline }
 import ./tools { Tool }
-import ./tracing { Trace, trace_at }
+import ./tracing { Trace, trace_at, trace_of }
 
 part keeping
 part pointer
