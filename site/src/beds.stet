@@ -1,4 +1,5 @@
 // The beds that can be laid in the box, and some recipes for them.
+import json { Json }
 import shading { Rgb, srgb }
 import ./effort { Friction }
 
@@ -25,6 +26,7 @@ pub const thickest = 16
 pub type Thickness = Int where thinnest <= it <= thickest
 
 pub data Bed { key dye: Dye, kind: Kind, thickness: Thickness }
+pub Bed is Json
 
 // Beds are listed from the floor up. This is the lowest row of one, or for `beds.size`, the number
 // of rows in all.

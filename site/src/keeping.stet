@@ -1,6 +1,19 @@
 // The part of the world that keeps a run. Nothing else changes which run is kept.
 part of world
 
+// Starts with a run that was kept before, and its beds lying flat and still in the same laying.
+pub fn World.beside(run: Run) -> World {
+  claim result.kept is some(kept) and kept.run.value == run
+  claim is_as_laid(result.timeline.box()) and is_same_laying(result.timeline.box(), run.history.box())
+  claim not result.timeline.is_windy and result.drive is :hand(0)
+
+  var world = World { timeline: Timeline.new(run.history.box().as_laid()), drive: :hand(0) }
+  world.paint_borehole()
+  world.set_kept(Kept.new(run, 0))
+  world.aim_camera(long_ago)
+  world
+}
+
 // The live run so far. A push that's under way counts as made.
 pub fn World.run(self) -> Run {
   Run { history: @timeline.history, markers: @paintwork.markers, is_windy: @timeline.is_windy }

@@ -36,6 +36,14 @@ pub fn Marker.add(edit self, cell: Cell, neighbors: [Cell]) -> Bool {
   true
 }
 
+// Each cell, and then the earlier ones that it was painted touching. Adding those in turn makes this
+// marker again.
+pub fn Marker.touches(self) -> List<List<Cell>> {
+  var touches = @cells.map(cell => List<Cell>.filled(1, cell))
+  for (earlier, later) in @bonds { touches[later].push(@cells[earlier]) }
+  touches
+}
+
 // A cell of each of two pieces, and the millimeters between them. Except in a gap, they're the
 // pieces' torn ends.
 pub data Tear { from: Cell, to: Cell, width: F32 }

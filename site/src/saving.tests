@@ -1,0 +1,112 @@
+import random
+import shading { vec2 }
+import ./beds { Kind }
+import ./camera { thickest_beds }
+import ./readout { flat_world, paint, push_to }
+import ./runs { drawn_world, kept_of }
+import ./world { World }
+
+// The shavings are a heap, so their order is left out.
+fn expect_same(read_back: Run?, run: Run) {
+  again = read_back else panic("it can be read")
+  expect again.markers == run.markers and again.is_windy == run.is_windy
+  expect again.history.pushes() == run.history.pushes()
+  for k, stage in run.history.stages {
+    (box, other) = (stage.box, again.history.stages[k].box)
+    expect again.history.stages[k].slip == stage.slip and other.as_laid() == box.as_laid()
+    expect other.sand.columns == box.sand.columns and other.slips == box.slips
+    expect other.sand.shaved.sorted() == box.sand.shaved.sorted()
+  }
+}
+
+fn drawn_run(seed: u32) -> Run {
+  var rng = random.new(seed)
+  drawn_world(edit rng).run()
+}
+
+test "a run that's read back has the same box at every push, and the same markers" (seed: u32) {
+  set_time_limit(4m)
+  run = drawn_run(seed)
+  expect_same(from_text(to_text(run)), run)
+}
+
+test "a run with no push is read back too, since Swap can keep one" {
+  run = flat_world(thickest_beds(:weak)).run()
+  expect_same(from_text(to_text(run)), run)
+}
+
+test "the largest run, with every cell under four paints, fits in a browser's 5 MB" {
+  set_time_limit(4m)
+  var world = flat_world(thickest_beds(Kind.strong))
+  world.toggle_wind()
+  push_to(edit world, 150)
+  zigzag = List.filled_by(48, k => vec2(F32((k + 1) / 2 % 2 * 960), F32(k / 2 * 6)))
+  for _ in 0..4 { paint(edit world, zigzag, panel: :strip) }
+  expect world.paintwork.markers.map(marker => marker.cells.size) == List.filled(4, 128 * 320)
+
+  text = to_text(world.run())
+  expect text.size < 4_000_000
+  expect_same(from_text(text), world.run())
+}
+
+test "text that's cut short or is nonsense isn't a run" (share: u8, nonsense: Text) {
+  text = to_text(drawn_run(1))
+  expect from_text(text[..text.size * share / 256]) is none
+  for other in [nonsense[..], "", "null", "[]", `{}`] { expect from_text(other) is none }
+}
+
+test "a run that the page couldn't have made, or whose pushes come out otherwise, isn't read" {
+  var world = flat_world(runs.shallow_beds)
+  paint(edit world, [vec2(50, 5), vec2(60, 5)])
+  push_to(edit world, 150)
+  var saved = describe(world.run())
+  match each(0..13) {
+    0 => saved.beds.clear()
+    1 => saved.beds[1].dye = saved.beds[0].dye
+    2 => saved.beds[0].thickness += 1
+    3 => saved.laying += 1
+    4 => saved.stages.clear()
+    5 => saved.stages.push(saved.stages[150])
+    6 => saved.stages[3].heights.push(14)
+    7 => saved.stages[150].heights[20] += 1
+    8 => saved.stages[150].heights[20] -= 1
+    9 => saved.stages[0].heights.fill(0)
+    10 => saved.markers.push(saved.markers[0])
+    11 => saved.markers[0].touches.push([14 * 320])
+    else => saved.markers[0].touches.push([])
+  }
+
+  expect from_text(json.encode(saved)) is none
+}
+
+test "whichever digit is changed, the text is refused or gives a run that can be shown" (
+  seed: u32,
+) {
+  set_time_limit(4m)
+  var rng = random.new(seed), bytes = to_text(drawn_run(seed)).into_bytes()
+  digits = List.filled_by(bytes.size, k => k).filter(k => bytes[k].is_digit())
+
+  // The markers are at the end, and take up little of the text.
+  from_end = rng.below(if rng.chance(0.5) { 200 } else { digits.size })
+  bytes[digits[digits.size - 1 - from_end]] = u8(48 + rng.below(10))
+  var world = World.beside(from_text(bytes.utf8_lossy()) else return)
+  push_to(edit world, 15)
+  expect kept_of(world).paintwork.cell_colors(kept_of(world).timeline).size > 0
+}
+
+test "beside a run from before, the same beds lie flat and still, and keep its laying" {
+  var first = flat_world(runs.shallow_beds)
+  first.lay(runs.shallow_beds.reversed())
+  push_to(edit first, 9)
+  first.toggle_wind()
+
+  var world = World.beside(first.run())
+  world.step(5)
+  expect world.timeline.travel == 0 and not world.timeline.is_windy
+  expect world.timeline.box() == first.timeline.history.stages[0].box
+  world.lay(runs.shallow_beds.reversed())
+  push_to(edit world, 9)
+  expect world.timeline.history == first.timeline.history
+  world.swap()
+  expect world.timeline.is_windy
+}
