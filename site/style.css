@@ -60,6 +60,10 @@ dialog.beds::backdrop { background: none; backdrop-filter: none; }
 .key i { display: inline-block; width: 1rem; margin-right: 0.25rem; border-top: 2px solid #ffb347; vertical-align: middle; }
 .key i.dashed { margin-left: 0.25rem; border-top: 2px dashed var(--kept); }
 
+.notes { position: fixed; left: max(7vw, 50px); right: 2.5vw; display: flex; gap: 0.6rem; margin-top: 23px; font-size: 0.8rem; line-height: 1rem; white-space: nowrap; pointer-events: none; user-select: none; }
+.notes p { margin: 0; }
+.notes [role=alert] { color: #ffd479; }
+
 .nameplate { position: fixed; left: 0; display: flex; justify-content: end; min-width: max-content; pointer-events: none; user-select: none; }
 .nameplate p { display: flex; gap: 0.9rem; margin: 3px 0 0; padding: 0 0.4rem; border-radius: 3px; background: #1d1310; font-size: 0.8rem; line-height: 16px; font-variant-numeric: tabular-nums; }
 .nameplate b { color: #ffb347; }
@@ -85,6 +89,7 @@ dialog.beds::backdrop { background: none; backdrop-filter: none; }
   .hint { font-size: 0.85rem; }
   .legend { inset: 9.2rem 0.6rem auto; padding: 0.3rem; }
   .has-kept .legend { top: 10.1rem; }
+  .notes { left: 0.6rem; font-size: 0.7rem; }
   .nameplate p { gap: 0.6rem; font-size: 0.7rem; }
   .legend ul { columns: 2; column-gap: 0; }
   .legend button, .legend small { gap: 0.3rem; font-size: 0.7rem; line-height: 1.2rem; }

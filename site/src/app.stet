@@ -9,18 +9,46 @@ import ./bed_editor { BedEditor }
 import ./beds { Recipe }
 import ./kept_readout { Nameplates }
 import ./legend { Legend }
-import ./readout { Header, MarkerTags, StripCaption, TraceTag }
+import ./readout { Header, MarkerTags, Notes, StripCaption, TraceTag }
+import ./saving
 import ./scene { Scene }
-import ./toolbar { Toolbar, commands, obey }
+import ./toolbar { Order, Toolbar, commands, obey }
 import ./tour { Tour }
 import ./world { World }
 
 var screen: HTMLCanvasElement? = none
 var has_gpu: Bool? = none
 
-// The page opens partway through an experiment, so that there's a range to see at once.
-var world = World.new(Recipe.thrust_belt.beds(), travel: 75)
-var tour: Tour? = Tour.new(:thrust_belt)
+var world = opening_world()
+var tour: Tour? = if @world.kept is none { Tour.new(:thrust_belt) } else { none }
+var is_unsaved = false
+
+// It's only read as the page opens, so what another tab keeps counts at the next reload.
+const kept_key = "kept run"
+
+// With no run from before, the page opens partway through an experiment, so that there's a range to
+// see at once.
+fn opening_world() -> World {
+  if Storage.get(:local, kept_key) is some(text) and saving.from_text(text) is some(run) {
+    return World.beside(run)
+  }
+
+  World.new(Recipe.thrust_belt.beds(), travel: 75)
+}
+
+fn carry_out(order: Order) {
+  end_tour()
+  keepings = @world.keepings
+  obey(edit @world, order)
+  if @world.keepings != keepings { save_kept_run() }
+}
+
+// If a run can't be saved, the one that it replaced mustn't come back in its place.
+fn save_kept_run() {
+  text = @world.kept.map(kept => saving.to_text(kept.run))
+  @is_unsaved = text is some(saved) and not Storage.set(:local, kept_key, saved)
+  if text is none or @is_unsaved { _ = Storage.set(:local, kept_key, none) }
+}
 
 // A browser may take its GPU away, as after a long sleep, and then have none for a while.
 task find_gpu {
@@ -71,7 +99,7 @@ view Page() {
     on.pointerdown={end_tour()}
     on.keydown={
       end_tour()
-      if @keys.press(event, commands) is some(order) { obey(edit @world, order) }
+      if @keys.press(event, commands) is some(order) { carry_out(order) }
     }
   >
     <canvas
@@ -91,12 +119,13 @@ view Page() {
     } else {
       <StripCaption world={@world}/>
       <Nameplates world={@world}/>
+      <Notes world={@world} is_unsaved={@is_unsaved}/>
       <Legend world={@world} on.single_out={@world.single_out(value)}/>
       <MarkerTags world={@world}/>
       <TraceTag world={@world}/>
       <Toolbar
         world={@world}
-        on.order={obey(edit @world, value)}
+        on.order={carry_out(value)}
         on.open_beds={@is_laying_beds = true}
       />
     }

@@ -32,10 +32,10 @@ pub view Nameplates(world: World) {
   sand = kept.timeline.box().sand
 
   <Nameplate box={world.camera.on_kept()} class="kept">
-    <b>"Kept"</b>
-    <span>"Peak {in_cm(F32(sand.peak()))}"</span>
-    <span>"Width {columns_in_cm(sand.range_width())}"</span>
-    <span>"{sand.shaved.size.with_commas()} shaved"</span>
+    <b>"Kept "</b>
+    <span>"Peak {in_cm(F32(sand.peak()))} "</span>
+    <span>"Width {columns_in_cm(sand.range_width())} "</span>
+    <span>"{sand.shaved.size.with_commas()} shaved "</span>
     if world.timeline.pushes() > kept.last_push() {
       <em>"Ends at {columns_in_cm(kept.last_push())}"</em>
     }

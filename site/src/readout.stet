@@ -52,6 +52,13 @@ pub view StripCaption(world: World) {
   </p>
 }
 
+// A line under the live box.
+pub view Notes(world: World, is_unsaved: Bool) {
+  <div class="notes" style.top="{world.camera.on_box().origin.y.round()}px">
+    if is_unsaved { <p role="alert">"Couldn't save. Kept until this page closes."</p> }
+  </div>
+}
+
 // Says how far the cell under the pointer has come, in each run.
 pub view TraceTag(world: World) {
   at = world.pointer else return

@@ -1,0 +1,113 @@
+// Opens the page, keeps a run, and comes back to it.
+import shading
+import test_tabs { BrowserTab, css, open_blank_tab, role, wait }
+import ./looking { nudge, open_flat_page, open_page, push_all_the_way }
+import ./readout { flat_world, paint, push_to }
+import ./saving { to_text }
+import ./two_boxes { compared, header_figures, kept_figures }
+import ./beds
+
+with test_tabs
+
+const key = "kept run"
+
+fn reload(tab: BrowserTab) {
+  tab.reload()
+  tab.set_gpu_drawing(false)
+  wait(200ms)
+}
+
+// The page has opened on its usual range, and is pushing it on by itself.
+fn expect_tour(tab: BrowserTab) {
+  expect tab.is_disabled("Forget") and kept_figures(tab).is_empty() and tab.is_visible("Pause")
+  expect header_figures(tab)[0].starts_with("22.")
+}
+
+// The ticket's windy run with its marker, whose stroke is more exact than a pointer's.
+fn windy_run(pushes: Int) -> Text {
+  var world = flat_world(beds.Recipe.thrust_belt.beds())
+  paint(edit world, [shading.vec2(0, 30), shading.vec2(700, 30)])
+  world.toggle_wind()
+  push_to(edit world, pushes)
+  to_text(world.run())
+}
+
+test "a kept run outlasts a reload with its wind and its marker, until it's forgotten" {
+  set_time_limit(8m)
+  tab = open_page()
+  tab.store(:local, key, windy_run(150))
+  reload(tab)
+
+  // The page itself saves it again, after it has been live.
+  tab.click("Swap")
+  expect tab.attribute("Wind", "aria-pressed") == "true"
+  tab.click("Keep")
+  reload(tab)
+  wait(10s)
+  expect header_figures(tab) == ["0.0 cm 0%", "6.0 cm", "0.0 cm"]
+  expect kept_figures(tab) == ["Kept", "Peak 6.0 cm", "Width 0.0 cm", "0 shaved"]
+  expect tab.attribute("Wind", "aria-pressed") == "false"
+
+  push_all_the_way(tab)
+  expect header_figures(tab)[1] == "13.7 cm"
+  expect kept_figures(tab) == ["Kept", "Peak 12.6 cm", "Width 39.0 cm", "4,243 shaved"]
+  expect tab.texts(css(".marker.kept")) == ["Torn 17.1 cm apart 5 pieces"]
+  expect compared(tab)[1] == "First slipped differently at 4.8 cm"
+
+  tab.click("Forget")
+  reload(tab)
+  expect_tour(tab)
+}
+
+test "a saved run that's cut short or is nonsense is ignored" {
+  set_time_limit(8m)
+  (tab, whole) = (open_page(), windy_run(3))
+  for text in [whole[..whole.size - 1], "sand"] {
+    tab.store(:local, key, text)
+    reload(tab)
+    expect_tour(tab)
+  }
+}
+
+test "a run that the browser won't save is kept until the page closes, and the page says so" {
+  set_time_limit(8m)
+  tab = open_flat_page()
+  nudge(tab, 1)
+  tab.click("Keep")
+  expect tab.count(role(:alert)) == 0 and tab.stored(:local, key) is not none
+
+  tab.set_storage_full(true)
+  nudge(tab, 1)
+  tab.click("Keep")
+  nudge(tab, 1)
+  expect tab.texts(role(:alert)) == ["Couldn't save. Kept until this page closes."]
+  expect kept_figures(tab).last() == "Ends at 0.6 cm" and tab.stored(:local, key) is none
+
+  tab.set_storage_full(false)
+  tab.click("Swap")
+  expect tab.count(role(:alert)) == 0 and tab.stored(:local, key) is not none
+}
+
+test "another tab's Keep, Swap or Forget counts only at the next reload" {
+  set_time_limit(8m)
+  (first, second) = (open_flat_page(), open_flat_page())
+  nudge(first, 2)
+  first.click("Keep")
+  nudge(first, 1)
+
+  // These do nothing in a tab with no push and no kept run, so they save nothing either.
+  for unable in ["k", "s"] { second.press(unable) }
+  expect kept_figures(second).is_empty()
+  reload(second)
+  nudge(second, 4)
+  expect kept_figures(second).last() == "Ends at 0.6 cm"
+
+  for button in ["Swap", "Forget"] {
+    second.click(button)
+    wait(1s)
+    expect kept_figures(first).last() == "Ends at 0.6 cm"
+  }
+
+  reload(first)
+  expect_tour(first)
+}
