@@ -17,7 +17,8 @@ canvas.at-wall { cursor: ew-resize; }
 .title dt, .caption, .legend h2 { font-size: 0.7rem; letter-spacing: 0.09em; text-transform: uppercase; color: var(--quiet); }
 .title dd { margin: 0; font-size: 1.15rem; color: inherit; font-variant-numeric: tabular-nums; }
 .title dd small { color: var(--quiet); }
-.caption { translate: 0 -125%; }
+.caption { translate: 0 -125%; white-space: nowrap; }
+.caption small { margin-left: 0.4rem; font-size: inherit; letter-spacing: normal; text-transform: none; }
 
 .toolbar { position: fixed; inset: auto 0 1rem; display: flex; justify-content: center; gap: 0.7rem; pointer-events: none; }
 .toolbar > div { display: flex; gap: 0.2rem; padding: 0.25rem; border: 1px solid var(--edge); border-radius: 0.8rem; background: #141c31; pointer-events: auto; }
@@ -51,17 +52,18 @@ dialog.beds::backdrop { background: none; backdrop-filter: none; }
 .bed small { text-align: right; white-space: nowrap; color: var(--quiet); }
 
 .title svg { display: block; margin-top: 2px; overflow: visible; fill: none; stroke: var(--edge); }
-.title polyline { stroke: #ffb347; stroke-width: 1.5; stroke-linejoin: round; }
+.title polyline { stroke: #ffb347; stroke-width: 1.5; stroke-linejoin: round; vector-effect: non-scaling-stroke; }
 .title polyline.dashed { stroke: var(--kept); stroke-dasharray: 3 3; }
 
-.comparison { position: absolute; top: calc(100% - 3.3rem); left: 32.5rem; font-size: 0.85rem; line-height: 1.15rem; white-space: nowrap; font-variant-numeric: tabular-nums; }
-.comparison p { margin: 0; }
+.comparison { position: absolute; bottom: 0; left: 32.5rem; padding: 0.15rem 0.5rem; border-radius: 0.5rem; background: var(--panel); font-size: 0.85rem; line-height: 1.15rem; font-variant-numeric: tabular-nums; }
+.comparison p { margin: 0; white-space: nowrap; }
 .key { font-size: 0.7rem; color: var(--quiet); }
 .key i { display: inline-block; width: 1rem; margin-right: 0.25rem; border-top: 2px solid #ffb347; vertical-align: middle; }
 .key i.dashed { margin-left: 0.25rem; border-top: 2px dashed var(--kept); }
 
-.notes { position: fixed; left: max(7vw, 50px); right: 2.5vw; display: flex; gap: 0.6rem; margin-top: 23px; font-size: 0.8rem; line-height: 1rem; white-space: nowrap; pointer-events: none; user-select: none; }
-.notes p { margin: 0; }
+.notes { position: fixed; left: max(7vw, 50px); right: 2.5vw; display: flex; gap: 0.6rem; margin-top: 23px; font-size: 0.8rem; line-height: 1rem; pointer-events: none; user-select: none; }
+.notes p { margin: 0; white-space: nowrap; }
+.notes .stretch { margin-left: auto; color: var(--quiet); }
 .notes [role=alert] { color: #ffd479; }
 
 .nameplate { position: fixed; left: 0; display: flex; justify-content: end; min-width: max-content; pointer-events: none; user-select: none; }
@@ -79,7 +81,7 @@ dialog.beds::backdrop { background: none; backdrop-filter: none; }
   .title dt { letter-spacing: 0.02em; }
   .title dd { font-size: 1rem; }
   .title svg { width: min(120px, 22vw); }
-  .comparison { position: static; display: flex; gap: 0.7rem; margin-top: 0.25rem; font-size: 0.7rem; }
+  .comparison { position: static; display: flex; gap: 0.7rem; padding: 0; background: none; font-size: 0.7rem; line-height: 1rem; }
 }
 
 /* In a narrow one, the legend goes under the figures. */
@@ -100,11 +102,12 @@ dialog.beds::backdrop { background: none; backdrop-filter: none; }
   .bed { grid-template-columns: 1.4rem 6.5rem 1fr auto; }
 }
 
-/* A phone needs a second row for the kept run's buttons. */
+/* A phone needs a second row for the kept run's buttons, whose tips mustn't block the first. */
 @media (max-width: 560px) {
   .toolbar { flex-wrap: wrap; bottom: 0.4rem; }
   .toolbar button { width: 11.2vw; }
   .toolbar .keeping button { flex-direction: row; gap: 0.3rem; width: 24vw; height: 2.1rem; }
+  [role=tooltip] { pointer-events: none; }
 }
 
 /* A short window needs all of its height for the sand. */

@@ -28,7 +28,7 @@ fn Camera.header(self) -> Area {
   size = if @is_short() {
     vec2(0, min(@window.y * 0.15, 130))
   } else if @is_narrow() {
-    vec2(@window.x, if @has_kept { 158 } else { 146 })
+    vec2(@window.x, if @has_kept { 160 } else { 146 })
   } else if @window.x <= 1120 {
     vec2(470, if @has_kept { 160 } else { 140 })
   } else {

@@ -1,6 +1,6 @@
 // The words and figures that are laid over the picture.
 import shading { Vec2, vec2 }
-import ./camera { Area, Camera }
+import ./camera { Area, Camera, Projection }
 import ./erosion { surface_under }
 import ./force_chart { ForceChart }
 import ./kept_readout { Comparison }
@@ -48,14 +48,25 @@ pub view StripCaption(world: World) {
   live corner = world.camera.on_strip().to_window(vec2(0, world.camera.depth))
 
   <p class="caption" style.left="{@corner.x.round()}px" style.top="{@corner.y.round()}px">
-    "Where it all lay"
+    "Where it all lay "
+    if stretch_note(world.camera.on_strip()) is some(note) { <small>{note}</small> }
   </p>
 }
+
+fn stretch_note(view: Projection) -> Text? {
+  percent = (view.scale.y / view.scale.x * 100).round().to_int_clamped()
+  if percent > 100 { "Heights stretched {(F64(percent) / 100.0).to_fixed(2)}×" } else { none }
+}
+
+expect stretch_note(Projection { origin: vec2(0, 0), scale: vec2(0.5, 1.2) })
+  == "Heights stretched 2.40×"
+expect stretch_note(Projection { origin: vec2(0, 0), scale: vec2(2, 2) }) is none
 
 // A line under the live box.
 pub view Notes(world: World, is_unsaved: Bool) {
   <div class="notes" style.top="{world.camera.on_box().origin.y.round()}px">
     if is_unsaved { <p role="alert">"Couldn't save. Kept until this page closes."</p> }
+    if stretch_note(world.camera.on_box()) is some(note) { <p class="stretch">{note}</p> }
   </div>
 }
 

@@ -1,6 +1,5 @@
 import random { Rng }
 import ./beds { Bed, Recipe }
-import ./camera { Projection }
 import ./comparison { beside_the_plain_run }
 import ./erosion { cut_by_blade }
 import ./panels { Panel }

@@ -1,6 +1,6 @@
 // Opens the page, keeps a run, and comes back to it.
 import shading
-import test_tabs { BrowserTab, css, open_blank_tab, role, wait }
+import test_tabs { BrowserTab, css, role, wait }
 import ./looking { nudge, open_flat_page, open_page, push_all_the_way }
 import ./readout { flat_world, paint, push_to }
 import ./saving { to_text }
@@ -15,6 +15,13 @@ fn reload(tab: BrowserTab) {
   tab.reload()
   tab.set_gpu_drawing(false)
   wait(200ms)
+}
+
+pub fn open_beside(saved: Str) -> BrowserTab {
+  tab = open_page()
+  tab.store(:local, key, saved)
+  reload(tab)
+  tab
 }
 
 // The page has opened on its usual range, and is pushing it on by itself.
@@ -34,9 +41,7 @@ fn windy_run(pushes: Int) -> Text {
 
 test "a kept run outlasts a reload with its wind and its marker, until it's forgotten" {
   set_time_limit(8m)
-  tab = open_page()
-  tab.store(:local, key, windy_run(150))
-  reload(tab)
+  tab = open_beside(windy_run(150))
 
   // The page itself saves it again, after it has been live.
   tab.click("Swap")

@@ -1,0 +1,113 @@
+// Measures the page in the two windows that it has to fit.
+import shading { vec2 }
+import test_tabs { BoundingBox, BrowserTab, css, wait }
+import ./beds { Recipe }
+import ./camera { Area, Camera, thickest_beds }
+import ./looking { open_page, push_all_the_way }
+import ./readout { flat_world, notch, paint, push_to }
+import ./saving { to_text }
+import ./tomorrow { open_beside }
+import ./world { World }
+
+with test_tabs
+
+const windows = [(1280, 720), (390, 800)]
+
+fn holds(area: Area, box: BoundingBox) -> Bool {
+  F64(area.from.x) <= box.x
+    and box.x + box.width <= F64(area.to.x)
+    and F64(area.from.y) <= box.y
+    and box.y + box.height <= F64(area.to.y)
+}
+
+// Nothing is out of the window or on top of anything else. The header and the legend are within
+// what the camera allows them, and camera.tests has the ranges clear of that.
+fn expect_fit(tab: BrowserTab, width: Int, height: Int) {
+  var camera = Camera.new()
+  camera.window = vec2(F32(width), F32(height))
+  (camera.beds, camera.has_kept) = (tab.count(css(".legend li")), tab.is_enabled("Forget"))
+  allowed = camera.figures()
+  for box in tab.bounding_boxes(css(".title dl > div, .chart, .comparison p")) {
+    expect holds(allowed[0], box)
+  }
+
+  expect holds(allowed[1], tab.bounding_box(css(".legend")))
+  parts = tab.bounding_boxes(
+    css(
+      ".title dl > div, .comparison p, .nameplate p, .legend, .notes p, .caption, .tag, .toolbar button"
+    )
+  )
+
+  for k, part in parts {
+    expect holds(Area { from: vec2(0, 0), to: camera.window }, part)
+    expect parts[..k].filter(other => other.overlaps(part)) == []
+  }
+}
+
+fn resize(tab: BrowserTab, width: Int, height: Int) {
+  tab.resize(width, height)
+  wait(1s)
+}
+
+test "one box fits each window, and the page says how much its heights are stretched" {
+  set_time_limit(8m)
+  tab = open_page()
+  tab.click("Pause")
+  for ((width, height), box, strip) in [
+    (windows[0], "Heights stretched 1.07×", "Where it all lay"),
+    (windows[1], "Heights stretched 2.40×", "Where it all lay Heights stretched 3.88×"),
+  ] {
+    resize(tab, width, height)
+    expect_fit(tab, width, height)
+    expect tab.texts(css(".stretch")) == [box] and tab.texts(css(".caption")) == [strip]
+  }
+}
+
+test "Salt floor beside Two stories fits each window" {
+  set_time_limit(8m)
+  var world = World.new(Recipe.two_stories.beds(), travel: 150)
+  tab = open_beside(to_text(world.run()))
+  for button in ["Beds", "Salt floor", "Done"] { tab.click(button) }
+  wait(3s)
+  resize(tab, 390, 800)
+  expect tab.has_text(css(".stretch"), "Heights stretched 1.")
+
+  // Keep's tip lies over this button.
+  tab.hover("Keep")
+  wait(2s)
+  expect tab.has_text(css("[role=tooltip]"), "It replaces")
+  push_all_the_way(tab)
+  for (width, height) in windows {
+    resize(tab, width, height)
+    expect_fit(tab, width, height)
+  }
+}
+
+test "eight beds, eight labels, a trace and the longest figures all fit each window" {
+  set_time_limit(8m)
+  var world = flat_world(thickest_beds(:slippery))
+  for row in [F32(60), 80, 100, 120] { paint(edit world, [vec2(0, row), vec2(900, row)]) }
+  push_to(edit world, 40)
+  for column in [100, 125, 150, 175, 200] { notch(edit world, column, 3) }
+  tab = open_beside(to_text(world.run()))
+  tab.click("Swap")
+  tab.set_storage_full(true)
+  tab.click("Keep")
+  for key in ["right", "right"] { tab.press(key) }
+  for (width, height) in windows {
+    resize(tab, width, height)
+    expect tab.count(css(".marker")) == 8 and tab.has_text(css(".nameplate"), "Ends at")
+    expect_fit(tab, width, height)
+
+    // This is high in each box's beds, where a tag that's straight above would cover a figure.
+    for base in tab.bounding_boxes(css(".nameplate p")) {
+      tab.point_at(css("canvas"), base.x + base.width - 20.0, base.y - 45.0)
+      wait(200ms)
+      trace = tab.bounding_box(css(".trace"))
+      expect not tab.bounding_boxes(css(".title dl > div, .comparison, .nameplate.kept p, .legend"))
+        .any(figure => figure.overlaps(trace))
+    }
+
+    tab.hover("Trace")
+  }
+}
