@@ -37,6 +37,8 @@ fn opening_world() -> World {
 }
 
 fn carry_out(order: Order) {
+  // With no GPU there are no buttons, and a stray key mustn't replace a run that can't be seen.
+  if @has_gpu == false { return }
   end_tour()
   keepings = @world.keepings
   obey(edit @world, order)

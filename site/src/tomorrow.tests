@@ -1,6 +1,6 @@
 // Opens the page, keeps a run, and comes back to it.
 import shading
-import test_tabs { BrowserTab, css, role, wait }
+import test_tabs { BrowserTab, css, open_blank_tab, role, wait }
 import ./looking { nudge, open_flat_page, open_page, push_all_the_way }
 import ./readout { flat_world, paint, push_to }
 import ./saving { to_text }
@@ -115,4 +115,13 @@ test "another tab's Keep, Swap or Forget counts only at the next reload" {
 
   reload(first)
   expect_tour(first)
+}
+
+test "in a browser with no GPU, a key doesn't change the saved run" {
+  (tab, saved) = (open_blank_tab(), windy_run(2))
+  tab.store(:local, key, saved)
+  tab.visit("/")
+  wait(1s)
+  tab.press("s")
+  expect tab.is_visible("This page needs WebGPU.") and tab.stored(:local, key) == saved
 }
