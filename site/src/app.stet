@@ -125,11 +125,7 @@ view Page() {
       <Legend world={@world} on.single_out={@world.single_out(value)}/>
       <MarkerTags world={@world}/>
       <TraceTag world={@world}/>
-      <Toolbar
-        world={@world}
-        on.order={carry_out(value)}
-        on.open_beds={@is_laying_beds = true}
-      />
+      <Toolbar world={@world} on.order={carry_out(value)} on.open_beds={@is_laying_beds = true}/>
     }
     if @is_laying_beds {
       <BedEditor

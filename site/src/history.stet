@@ -77,7 +77,8 @@ pub fn History.slip_of(self, push: Int) -> read Slip {
 
 // Whether pulling another history's wall back could have left this one.
 pub spec fn History.is_start_of(self, longer: History) -> Bool {
-  @stages.size <= longer.stages.size and every k, stage in @stages { stage == longer.stages[k] }
+  @stages.size <= longer.stages.size
+    and every k, stage in @stages { identical(stage, longer.stages[k]) }
 }
 
 // Pushes or rewinds, until the wall has moved in by this many columns.

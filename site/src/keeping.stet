@@ -1,15 +1,25 @@
 // The part of the world that keeps a run. Nothing else changes which run is kept.
 part of world
 
+// Whether two worlds have the very same run kept, or neither has one.
+pub spec fn keeps_the_same_run(a: World, b: World) -> Bool {
+  match (a.kept, b.kept) {
+    (some(one), some(other)) => identical(one.run, other.run)
+    (none, none) => true
+    else => false
+  }
+}
+
 // Starts with a run that was kept before, and its beds lying flat and still in the same laying.
 pub fn World.beside(run: Run) -> World {
   claim result.kept is some(kept) and kept.run.value == run
-  claim is_as_laid(result.timeline.box()) and is_same_laying(result.timeline.box(), run.history.box())
+  claim is_as_laid(result.timeline.box())
+    and is_same_laying(result.timeline.box(), run.history.box())
   claim not result.timeline.is_windy and result.drive is :hand(0)
 
   var world = World { timeline: Timeline.new(run.history.box().as_laid()), drive: :hand(0) }
   world.paint_borehole()
-  world.set_kept(Kept.new(run, 0))
+  world.set_kept(run)
   world.aim_camera(long_ago)
   world
 }
@@ -29,7 +39,7 @@ pub fn World.keep(edit self) {
     identical(self, old self)
   }
 
-  if @can_keep() { @set_kept(Kept.new(@run(), @timeline.travel)) }
+  if @can_keep() { @set_kept(@run()) }
 }
 
 pub fn World.forget(edit self) {
@@ -50,18 +60,20 @@ pub fn World.swap(edit self) {
 
   var incoming = copy (@kept else return)
   (outgoing, end) = (@run(), incoming.last_push())
-  incoming.follow(F32(end))
+  incoming.follow(F32(sandbox.full_travel))
   (@timeline, @paintwork, @drive) = (incoming.timeline, incoming.paintwork, :hand(end))
   (@grip, @singled_out, @dust, @since_pour) = (none, none, Dust.new(), long_ago)
-  @runs += 1
-  @set_kept(Kept.new(outgoing, @timeline.travel))
+  @kept = Kept.new(outgoing, @timeline.travel)
+  (@runs, @keepings) = (@runs + 1, @keepings + 1)
   @aim_camera(long_ago)
 }
 
 // The live box moves when another comes or goes. That mustn't move a held wall, or drag the blade
 // or the brush through the sand.
-fn World.set_kept(edit self, take kept: Kept?) {
-  (was, has_kept) = (@camera.on_box(), kept is not none)
+fn World.set_kept(edit self, run: read Run?) {
+  proved require if run is some(other) { other.history.box().laying == @timeline.box().laying }
+
+  (was, has_kept) = (@camera.on_box(), run is not none)
   if has_kept != @camera.has_kept {
     @camera.has_kept = has_kept
     if @pointer is some(at) and @grip is some(:wall(offset)) {
@@ -72,6 +84,6 @@ fn World.set_kept(edit self, take kept: Kept?) {
     }
   }
 
-  @kept = kept
+  @kept = if run is some(other) { Kept.new(other, @timeline.travel) } else { none }
   @keepings += 1
 }

@@ -92,7 +92,10 @@ pub fn drag(tab: BrowserTab, from: (Int, Int), to: (Int, Int)) {
 // Moves the wall by the arrow keys, and waits until it has got there.
 pub fn nudge(tab: BrowserTab, columns: Int) {
   tab.set_gpu_drawing(false)
-  for _ in 0..columns.abs() { tab.press(if columns > 0 { "right" } else { "left" }) }
+  for _ in 0..columns.abs() {
+    tab.press(if columns > 0 { "right" } else { "left" })
+  }
+
   wait(1s + 25ms * columns.abs())
 }
 

@@ -36,8 +36,8 @@ pub fn Marker.add(edit self, cell: Cell, neighbors: [Cell]) -> Bool {
   true
 }
 
-// Each cell, and then the earlier ones that it was painted touching. Adding those in turn makes this
-// marker again.
+// Each cell, and then the earlier ones that it was painted touching. Adding those in turn makes
+// this marker again.
 pub fn Marker.touches(self) -> List<List<Cell>> {
   var touches = @cells.map(cell => List<Cell>.filled(1, cell))
   for (earlier, later) in @bonds { touches[later].push(@cells[earlier]) }

@@ -18,6 +18,8 @@ pub fn World.point(edit self, at: Vec2?, id: Int = 0) {
 }
 
 pub fn World.press(edit self, at: Vec2, id: Int = 0) {
+  claim keeps_the_same_run(self, old self)
+
   if @ignores(id) { return }
   (@pointer, @holder) = (at, id)
   if @is_at_wall() {
@@ -32,6 +34,8 @@ pub fn World.press(edit self, at: Vec2, id: Int = 0) {
 }
 
 pub fn World.release(edit self, id: Int = 0) {
+  claim keeps_the_same_run(self, old self)
+
   if @ignores(id) { return }
   @pull_wall()
   @use_brush()
@@ -109,7 +113,11 @@ pub fn World.traced_cell(self) -> Cell? {
 }
 
 pub fn World.trace(self) -> Trace? {
-  if @traced_cell() is some(cell) { trace_of(@timeline, cell) } else { Trace { bed: try @singled_out } }
+  if @traced_cell() is some(cell) {
+    trace_of(@timeline, cell)
+  } else {
+    Trace { bed: try @singled_out }
+  }
 }
 
 // The pixels at which that cell is ringed, in each box that has it.

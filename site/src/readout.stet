@@ -60,12 +60,15 @@ fn stretch_note(view: Projection) -> Text? {
 
 expect stretch_note(Projection { origin: vec2(0, 0), scale: vec2(0.5, 1.2) })
   == "Heights stretched 2.40×"
+
 expect stretch_note(Projection { origin: vec2(0, 0), scale: vec2(2, 2) }) is none
 
 // A line under the live box.
 pub view Notes(world: World, is_unsaved: Bool) {
   <div class="notes" style.top="{world.camera.on_box().origin.y.round()}px">
-    if is_unsaved { <p role="alert">"Couldn't save. Kept until this page closes."</p> }
+    if is_unsaved {
+      <p role="alert">"Couldn't save. Kept until this page closes."</p>
+    }
     if stretch_note(world.camera.on_box()) is some(note) { <p class="stretch">{note}</p> }
   </div>
 }

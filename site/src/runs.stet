@@ -15,11 +15,12 @@ pub type Kept {
 }
   // At each push, a kept run shows exactly the box that it had there, with the paint that it had.
   claim @timeline.history.is_start_of(@run.history)
-  claim @paintwork.markers == @run.markers and @timeline.is_windy == @run.is_windy
+  claim identical(@paintwork.markers, @run.markers) and @timeline.is_windy == @run.is_windy
 
 // Shows a run beside a wall that has moved this far.
 pub fn Kept.new(run: Run, travel: F32) -> Kept {
   claim result.run.value == run
+  claim result.timeline.pushes() == min(pushes_begun(travel), run.history.pushes())
 
   var timeline = Timeline.new(run.history.stages[0].box)
   timeline.is_windy = run.is_windy

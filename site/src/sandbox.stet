@@ -75,10 +75,20 @@ pub spec fn is_same_laying(a: Sandbox, b: Sandbox) -> Bool {
   a.beds == b.beds and a.laying == b.laying and a.strengths == b.strengths
 }
 
-// So long as the laying is the same, the same beds start as the same box, cell for cell.
-pub proof fn same_beds_start_alike(a: Sandbox, b: Sandbox) {
+// So long as the laying is the same, the same beds are just as strong, cell for cell.
+pub proof fn same_beds_are_alike(a: Sandbox, b: Sandbox) {
   require a.beds == b.beds and a.laying == b.laying
-  claim a.as_laid() == b.as_laid()
+  claim is_same_laying(a, b)
+
+  prove every cell, strength in a.strengths { strength == b.strengths[cell] } by {
+    prove every index in 0..a.beds.size {
+      every other in 0..a.beds.size {
+        if is_row_of(a.beds, index, home_row(cell)) and is_row_of(a.beds, other, home_row(cell)) {
+          index == other
+        }
+      }
+    }
+  }
 }
 
 // The box as it was before anything was pushed or shaved.

@@ -17,14 +17,15 @@ pub fn Shape.find_room(self, wanted: Vec2, taken: [Area], camera: Camera) -> Vec
   if @is_clear(own, in_the_way) { return own }
 
   reach = @size.x / 2
-  xs = in_the_way.flat_map(area => [(area.from.x - reach).floor(), (area.to.x + reach).ceil()])
-  ys = in_the_way.flat_map(area => {
+  xs = [own.x]
+    + in_the_way.flat_map(area => [(area.from.x - reach).floor(), (area.to.x + reach).ceil()])
+  ys = [own.y] + in_the_way.flat_map(area => {
     [area.from.y.floor() + @lift, area.to.y.ceil() + @lift + @size.y]
   })
 
   var free = List<Vec2>()
-  for x in xs + [own.x] {
-    for y in ys + [own.y] {
+  for x in xs {
+    for y in ys {
       place = @in_view(vec2(x, y), camera.window)
       if @is_clear(place, in_the_way) { free.push(place) }
     }

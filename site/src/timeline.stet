@@ -108,26 +108,33 @@ pub fn Timeline.move_to(edit self, goal: F32) {
     @show(history, before)
   }
 
-  if @is_between_pushes() and @upcoming is none and @box().can_push() {
-    @upcoming = @box().next_slip()
-  }
+  @foretell()
 }
 
-// Moves the wall through pushes that were made before, and no farther than the last of them.
+// The same, but through pushes that were made before, and no farther than the last of them.
 pub fn Timeline.retrace(edit self, made: History, goal: F32) {
   proved require @history.is_start_of(made)
   claim @history.is_start_of(made) and @is_windy == old @is_windy
   claim @pushes() == min(pushes_begun(goal), made.pushes())
   claim @box() == old @box() or @edition > old @edition
 
+  @travel = goal.clamp(0, F32(made.pushes()))
   pushes = min(pushes_begun(goal), made.pushes())
-  if pushes > @pushes() {
+  if pushes != @pushes() {
     var history = copy made
     history.go_to(pushes, @is_windy)
-    @show(history, if pushes == @pushes() + 1 { @after } else { poses_at(history, pushes - 1) })
+    before = if pushes == @pushes() + 1 { @after } else { poses_at(history, max(pushes - 1, 0)) }
+    @show(history, before)
   }
 
-  @move_to(min(goal, F32(pushes)))
+  @foretell()
+}
+
+// Finds the coming slip, once the wall has come to rest.
+fn Timeline.foretell(edit self) {
+  if @is_between_pushes() and @upcoming is none and @box().can_push() {
+    @upcoming = @box().next_slip()
+  }
 }
 
 pub fn Timeline.shave(edit self, keeps: [Size]) {

@@ -3,7 +3,7 @@ import icons { Icon }
 import widgets/shortcuts { Command }
 import ./sandbox { full_travel }
 import ./tools { Tool }
-import ./world { World }
+import ./world { World, keeps_the_same_run }
 
 pub type Order =
   | toggle_motor
@@ -31,6 +31,9 @@ pub const commands: List<Command<Order>> = [
 ]
 
 pub fn obey(edit world: World, order: Order) {
+  // Only Keep, Swap and Forget change the kept run.
+  claim order is (:keep | :swap | :forget) or keeps_the_same_run(world, old world)
+
   match order {
     :toggle_motor => world.toggle_motor()
     :rewind => world.rewind()

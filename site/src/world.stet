@@ -14,7 +14,7 @@ import ./rig { Rig }
 import ./runs { Kept, Run }
 import ./sand { Cell, home_row }
 import ./sandbox { Sandbox, is_as_laid, is_same_laying }
-import ./timeline { Timeline }
+import ./timeline { Timeline, pushes_begun }
 import ./tools { Tool }
 import ./tracing { Trace, trace_at, trace_of }
 
@@ -50,6 +50,10 @@ pub type World {
   claim if @grip is some(:brush(_, _)) { @tool is :paint }
   // The two runs always have one laying.
   claim if @kept is some(kept) { kept.run.history.box().laying == @timeline.box().laying }
+  // The kept wall is where the live one is, or at its own last push.
+  claim if @kept is some(kept) {
+    kept.timeline.pushes() == min(pushes_begun(@timeline.travel), kept.last_push())
+  }
 
 // Starts with the wall already pushed in by `travel` columns.
 pub fn World.new(beds: [Bed], travel: F32 = 0) -> World {
@@ -62,6 +66,7 @@ pub fn World.new(beds: [Bed], travel: F32 = 0) -> World {
 
 // Starts a new experiment, with the wall standing at the end of the box.
 pub fn World.lay(edit self, beds: [Bed]) {
+  claim keeps_the_same_run(self, old self) and @timeline.box().beds == beds
   claim (@timeline.box().laying == old @timeline.box().laying) == (@kept is not none)
 
   // While a run is kept, each place gets the same flaw again, so that the test is fair.
@@ -141,6 +146,8 @@ pub fn World.step(edit self, seconds: F32) {
     is_as_laid(@timeline.box()) and is_same_laying(@timeline.box(), old @timeline.box())
   }
 
+  claim keeps_the_same_run(self, old self)
+
   @time += seconds
   @since_pour += seconds
   (shaved, poses) = (@timeline.box().sand.shaved.size, copy @timeline.after)
@@ -159,10 +166,12 @@ pub fn World.step(edit self, seconds: F32) {
 // Only a Rewind that runs to its end undoes the shaving that came before the first push.
 fn World.move_wall(edit self, seconds: F32) {
   @timeline.move_to(@drive.advance(@timeline.travel, seconds))
+  if @timeline.travel == F32(@drive.goal()) {
+    if @drive is :rewind { @timeline.start_over() }
+    @drive = :hand(@drive.goal())
+  }
+
   if edit @kept is some(kept) { kept.follow(@timeline.travel) }
-  if @timeline.travel != F32(@drive.goal()) { return }
-  if @drive is :rewind { @timeline.start_over() }
-  @drive = :hand(@drive.goal())
 }
 
 // A held wall stays under the pointer, so it would move if the camera did. The camera therefore
