@@ -242,6 +242,9 @@ type Gesture =
   | wind
   | wipe
   | lay(bed: Bed)
+  | keep
+  | swap
+  | forget
   | resize(width: u8, height: u8)
 
 fn make(edit world: World, gesture: Gesture) {
@@ -257,6 +260,9 @@ fn make(edit world: World, gesture: Gesture) {
     :wind => world.toggle_wind()
     :wipe => world.paintwork.wipe()
     :lay(bed) => world.pour([bed])
+    :keep => world.keep()
+    :swap => world.swap()
+    :forget => world.forget()
     :resize(width, height) => world.resize(vec2(F32(width), F32(height)) * 8 + 1)
   }
 }
@@ -269,7 +275,7 @@ test "whatever a person does, each cell is shown in one place or counted as shav
   for gesture in gestures {
     make(edit world, gesture)
     world.step(0.1)
-    _ = (world.trace(), world.blade())
+    _ = (world.trace(), world.blade(), world.rings())
   }
 
   shown =
@@ -278,19 +284,39 @@ test "whatever a person does, each cell is shown in one place or counted as shav
   expect shown.size == world.timeline.tallies.sum(tally => tally.in_box)
 }
 
+// All that the kept box's picture is worked out from.
+fn kept_look(world: World) -> (Frozen<Poses>, List<shading.Rgb>)? {
+  kept = try world.kept
+  (kept.timeline.after, kept.paintwork.cell_colors(kept.timeline))
+}
+
+test "whatever a person does, the kept box's picture is never left as it was before" (
+  gestures: [Gesture; 12],
+) {
+  set_time_limit(4m)
+  var world = World.new(two_beds, travel: 3)
+  world.keep()
+  for gesture in gestures {
+    (edition, look) = (world.kept_edition(), kept_look(world))
+    make(edit world, gesture)
+    world.step(0.3)
+    expect kept_look(world) == look or world.kept_edition() != edition
+  }
+}
+
 test "whatever a person has done, Rewind gives back the box as it was laid, and keeps the paint" (
   gestures: [Gesture; 8],
   keeps: [u8; 4],
 ) {
   set_time_limit(4m)
-  var world = World.new(two_beds)
+  var world = World.new(two_beds), laying: u32 = 1
   shave(edit world, keeps.map(keep => Size(keep % 24)))
   for gesture in gestures[..] + [Gesture.release] {
+    if gesture is :lay(_) and world.kept is none { laying += 1 }
     make(edit world, gesture)
     world.step(0.3)
   }
 
-  laying = u32(1 + gestures.count(gesture => gesture is :lay(_)))
   (laid, painted) = (Sandbox.new(world.timeline.box().beds, laying), copy world.paintwork.markers)
   world.rewind()
   run_for(edit world, 2)
