@@ -18,15 +18,16 @@ pub fn Projection.to_box(self, pixel: Vec2) -> Vec2 {
 // This much sky stays in view above the sand, in millimeters.
 const over_peak: F32 = 16
 
-// The camera shows the box from `left` to its far end, and up to `top`. The sand reaches `peak`,
-// and was laid `depth` deep. Those are in millimeters, and `window` is in pixels. `beds` is how
-// many the legend lists.
+// The camera shows the box from `left` to its far end, and up to `top`. The sand now reaches
+// `summit`, which `peak` eases toward, and was laid `depth` deep. Those are in millimeters, and
+// `window` is in pixels. `beds` is how many the legend lists.
 pub type Camera {
   pub window: Vec2 = vec2(1280, 800),
   pub has_kept: Bool = false,
   pub beds: Size = 6,
   pub readonly left: F32 = 0,
   top: F32 = 0,
+  pub summit: F32 = 0,
   peak: F32 = 0,
   pub readonly depth: F32 = 60,
 }
@@ -34,13 +35,13 @@ pub type Camera {
 pub fn Camera.new() -> Camera { Camera {} }
 
 // `height` is that of the glass.
-pub fn Camera.follow(edit self, left: F32, peak: F32, height: F32, depth: F32, seconds: F32) {
+pub fn Camera.follow(edit self, left: F32, height: F32, depth: F32, seconds: F32) {
   ease = 1 - exp(-seconds * 2.5)
 
   // It draws back faster than it closes in, to keep up with a rewind.
   @left = mix(@left, left, if left < @left { 1 - exp(-seconds * 14) } else { ease })
-  @top = mix(@top, max(peak, height) + over_peak, ease)
-  @peak = mix(@peak, peak, ease)
+  @top = mix(@top, max(@summit, height) + over_peak, ease)
+  @peak = mix(@peak, @summit, ease)
   @depth = depth
 }
 
@@ -59,26 +60,37 @@ fn Camera.story(self) -> F32 {
   max(if @has_kept { (height - nameplate_height) / 2 } else { height }, 1)
 }
 
-// The live box as it is now. One box keeps its peak under the legend. Two stay beside it, and have
-// so little height that they give up their stretch before any width.
-pub fn Camera.on_box(self) -> Projection {
-  span = box_mm - @left
-  var headroom = min(@story() / max(@top, 1), max(@story() - @label_room(), 1) / max(@peak, 1))
-  var right = @margin() + @room()
-  if @corner_legend() is some(legend) {
-    if @has_kept {
-      right = legend.from.x
-    } else {
-      headroom = min(headroom, max(@floor() - legend.to.y, 1) / max(@peak, 1))
-    }
+// The pixels that a peak may rise. One box keeps its peak under the legend, and two stay beside
+// that.
+fn Camera.clearance(self) -> F32 {
+  if @corner_legend() is some(legend) and not @has_kept {
+    return (@floor() - legend.to.y).clamp(1, @story())
   }
 
+  @story()
+}
+
+// The live box as it is now. Two boxes have so little height that they give up their stretch before
+// any width.
+pub fn Camera.on_box(self) -> Projection {
+  span = box_mm - @left
+  right = if @corner_legend() is some(legend) and @has_kept {
+    legend.from.x
+  } else {
+    @margin() + @room()
+  }
+
+  under_label = max(min(@clearance(), @story() - @label_room()), 1)
+  headroom = min(@story() / max(@top, 1), under_label / max(@peak, 1))
   least_stretch = if @has_kept { 1 } else { @exaggeration() }
   scale = min((right - @margin()) / span, headroom / least_stretch)
   wall = min(@margin() + (@room() - span * scale) / 2, right - span * scale)
+
+  // A peak can outgrow the view while the camera keeps still, and then only its heights can give.
+  tallest = min(headroom, @clearance() / max(@summit + 1, 1))
   Projection {
     origin: vec2(wall - @left * scale, @floor()),
-    scale: vec2(scale, min(scale * @exaggeration(), headroom)),
+    scale: vec2(scale, min(scale * @exaggeration(), tallest)),
   }
 }
 

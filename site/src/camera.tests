@@ -20,18 +20,18 @@ fn expect_in_view(camera: Camera, view: Projection, timeline: Timeline, ceiling:
   }
 }
 
+fn expect_ranges_in_view(world: World) {
+  (camera, live, kept) = (world.camera, world.camera.on_box(), world.camera.on_kept())
+  if world.kept is none { return expect_in_view(camera, live, world.timeline, 0) }
+  expect live.scale == kept.scale and live.origin.x == kept.origin.x
+  expect_in_view(camera, kept, kept_of(world).timeline, 0)
+  expect_in_view(camera, live, world.timeline, kept.origin.y + nameplate_height)
+}
+
 fn expect_both_in_view(edit world: World) {
   for window in [vec2(1280, 720), vec2(390, 800)] {
     world.resize(window)
-    (camera, live, kept) = (world.camera, world.camera.on_box(), world.camera.on_kept())
-    if world.kept is none {
-      expect_in_view(camera, live, world.timeline, 0)
-      continue
-    }
-
-    expect live.scale == kept.scale and live.origin.x == kept.origin.x
-    expect_in_view(camera, kept, kept_of(world).timeline, 0)
-    expect_in_view(camera, live, world.timeline, kept.origin.y + nameplate_height)
+    expect_ranges_in_view(world)
   }
 }
 
@@ -62,4 +62,35 @@ test "alone or beside any other, a range is wholly in view, even if the other ha
 
   world.swap()
   expect_both_in_view(edit world)
+}
+
+// Their peak ends up far above the glass.
+const towering_beds = [
+  Bed { dye: :brick, kind: :strong, thickness: 16 },
+  Bed { dye: :cream, kind: :strong, thickness: 3 },
+  Bed { dye: :teal, kind: :strong, thickness: 15 },
+  Bed { dye: :ochre, kind: :strong, thickness: 6 },
+  Bed { dye: :plum, kind: :weak, thickness: 14 },
+  Bed { dye: :coral, kind: :weak, thickness: 11 },
+  Bed { dye: :moss, kind: :slippery, thickness: 16 },
+  Bed { dye: :ice, kind: :strong, thickness: 9 },
+]
+
+test "a range stays in view while it's raised by one long drag, for which the camera keeps still" {
+  set_time_limit(4m)
+  var world = flat_world(towering_beds)
+  world.resize(each(vec2(1280, 720), vec2(390, 800)))
+  push_to(edit world, 0)
+  if each(false, true) {
+    push_to(edit world, 150)
+    world.keep()
+    push_to(edit world, 0)
+  }
+
+  world.press(world.rig().knob())
+  world.point(world.camera.window)
+  while world.timeline.travel < 150 {
+    world.step(0.1)
+    expect_ranges_in_view(world)
+  }
 }

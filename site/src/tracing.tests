@@ -8,7 +8,7 @@ fn pushed_box() -> (Timeline, Camera) {
   ]
   var timeline = Timeline.new(Sandbox.new(beds, 1)), camera = Camera.new()
   timeline.move_to(30)
-  camera.follow(90, 60, 60, 16, 60)
+  camera.follow(90, 60, 16, 60)
   (timeline, camera)
 }
 

@@ -178,7 +178,6 @@ fn World.move_wall(edit self, seconds: F32) {
 // keeps still, except to draw back when the pointer has no more room to pull.
 fn World.aim_camera(edit self, seconds: F32) {
   is_held = @grip is some(:wall(_))
-  if is_held and not @is_at_left_edge() { return }
   (box, rig) = (@timeline.box(), @rig())
   var left = if is_held { min(rig.wall, @camera.left) } else { rig.wall }
   var peak = box.sand.peak(), height = rig.height
@@ -188,8 +187,9 @@ fn World.aim_camera(edit self, seconds: F32) {
     peak = max(peak, kept.timeline.box().sand.peak())
   }
 
-  @camera.beds = box.beds.size
-  @camera.follow(left, F32(peak), height, F32(box.sand.depth), seconds)
+  (@camera.beds, @camera.summit) = (box.beds.size, F32(peak))
+  if is_held and not @is_at_left_edge() { return }
+  @camera.follow(left, height, F32(box.sand.depth), seconds)
 }
 
 // Turns all but the first `known` shaved cells to dust, at the places that they had in `poses`.
