@@ -21,18 +21,20 @@ The header's **Width** runs from the wall to the far side of the last column tha
 
 ## Comparing two runs
 
-- **Keep** (K) copies the run so far: its beds, its box after every push, its markers and its wind switch. A push that's under way counts as made. It needs a first push, and it replaces any run that's kept already. **Forget** drops the kept run.
-- **The kept box** lies above the live one, at the same scale. Its wall follows the live wall both ways, and it shows what pulling its own wall back to there would have shown. Past its last push it stands still, and says where it ends. The blade, the brush, the wind, Wipe and Rewind act only on the live run, which the legend and the strip describe.
+- **Keep** (K) copies the run so far: its beds, its box after every push, its markers and its wind switch. A push that's under way counts as made. It needs a first push, and it replaces any run that's kept already. When the second box comes or goes, the live one moves, so a cut or a stroke ends. A held wall stays where it is. **Forget** drops the kept run.
+- **The kept box** lies above the live one, at the same scale. Its wall follows the live wall both ways, and it shows what pulling its own wall back to there would have shown. Past its last push it stands still, and says where it ends. The blade, the brush, the wind, Wipe and Rewind act only on the live run, which the legend and the strip describe. With two boxes, each marker's label is one line above its box's peak, and a kept one has a dashed edge.
 - **The chart** draws the kept run's work as a dashed line, on the live one's scale. "60% of kept" compares the work of the current push, if both have made it. "First slipped differently at 4.8 cm" is the shortening after the first push whose two paths differ at all, among those that both have made up to the wall.
 - **It's a fair test.** While a run is kept, new beds or a recipe reuse its *laying*, so each place gets the same flaw. After Forget, each laying is fresh again.
 - **Trace** rings, in both boxes, the cell that was laid at one place, and gives each one's bed and journey.
 - **Swap** (S) exchanges the two runs whole. The wall goes to the last push of the run that's now live, the motor stops, and any drag ends.
-- **The kept run outlasts a reload.** The page then opens with no tour and no wind, the wall out, and the kept run's beds lying flat in the live box, in the same laying. A saved run that can't be read is ignored. If the browser won't save a run, the page says so and keeps it until it closes. Another tab's Keep, Swap or Forget counts only at the next reload.
+- **The kept run outlasts a reload.** The page then opens with no tour and no wind, the wall out, and the kept run's beds lying flat in the live box, in the same laying. A saved run that can't be read is ignored. If the browser won't save a run, the page says so and keeps it until it closes, and the run that it replaced doesn't come back. Another tab's Keep, Swap or Forget counts only at the next reload.
 
 ## Limits
 
 - Wipe, a change to the beds, a recipe, a fifth marker, Forget and a second Keep can't be undone, and a reload loses the live run. The marker that's there at the start counts toward the four, and so does a single dab.
 - The blade, the brush and tracing a single cell need a pointer. Keys can shave by the wind, follow the marker that's there at the start, and trace a whole bed from the legend, which a short window hides.
+- A window that's 520 pixels high or less hides the header's figures, the chart and the comparison. On a phone, several labels in one box can leave no room but over its sand.
+- A saved run is made again, push by push, as the page opens. That takes about half a second longer than the usual opening, and three seconds longer for the thickest beds under four coats of paint. If a later version changes how the sand moves, a run that no longer comes out the same is ignored.
 - Wear stays with the cell and not with the place, so a path isn't weaker after every push. Now and then the friction along it rises a little.
 
 ## How it moves
@@ -65,9 +67,15 @@ These are proved for any beds, and for any order of pushes, shaves and rewinds, 
 - **A finished Rewind leaves every cell where it was laid, unworn,** whatever was pushed or shaved, and each cell is as strong as it was (world.stet). It's only tested that a Rewind does finish, that its button is enabled at the right times, and that nothing else fills the first notch.
 - **A tear is measured only through paint that's still in the box** (markers.stet). Its two ends are joined by a short chain of cells that were painted touching, and none of those has been shaved. Which cells touched is only tested.
 - **Any tie joins two of the marker's cells that are in the box, and its width is their distance** (markers.stet). The search for a gap finds one just when it's given two related pieces, and that gap runs from a cell of one to a cell of the other (gaps.stet). Finding the pieces and which are related, that no tear is missed, that it's the right tear or gap, and the label are only tested.
+- **A kept run shows, at each push, exactly the box that it had there,** with its own markers, so the rules above hold for it too (runs.stet). It shows the push that the live wall has begun, or its own last one (world.stet). Its gliding, and that its picture and labels keep up, are only tested.
+- **Only Keep, Swap and Forget change the kept run.** No other button or key does, nor a press, a drag, new beds or the passing of time (toolbar.stet, world.stet, pointer.stet). Keep copies the live run just when it has a push, Swap exchanges the two, and Keep and Forget leave the live run alone (keeping.stet).
+- **While a run is kept, the two runs have one laying,** and with none kept, new beds get a different one from the last (world.stet). The same beds in the same laying are just as strong, cell for cell (sandbox.stet). That the same pushes and shaving then give the same box is only tested.
+- **The first push whose paths differ is the one that's reported,** and the percentage is within half a percent of the two works' ratio (comparison.stet). The width ends at the last column that's higher than the beds were laid (sand.stet). A traced place has a bed in just those runs that laid a cell there (tracing.stet). Turning these into words is only tested.
 
 The rest is only tested:
 
+- A run that's saved and read back has the same cells, wear and slip at every push, and the same markers. That's tested on drawn runs and on the largest, whose text is 3.3 MB. Each reading checks that every push comes out with the heights, the work and the count of shavings that were saved.
+- With one box or two, at 1280 by 720 and 390 by 800, the ranges and the buttons are in view, and no tag covers the chart or a figure. That's tested on a few stacks of beds, from the thinnest to the thickest, and on drawn markers.
 - **No step is over 10 mm after any push.** That's tested on the recipes, on Thrust belt with Teal slippery and Brick weak or strong, and on drawn stacks of beds. **The tallest that's left is 6 mm,** in 300 layings of each of those seven, and in 3,000 drawn stacks, half of them in the wind or under the blade. A jam is a cost and not a ban, so a taller one isn't ruled out.
 - Faults break one after another, and shaving moves the next fault. Each is tested on a few examples. Shaving doesn't always move it, and on Two stories it seldom does.
 - A slippery floor tends to make a longer and lower range, which is tested on each recipe after 60 pushes. It's only a tendency. It may not show in the first 30 pushes or so, and now and then it's reversed later. Once the range meets the far end, it can only grow upward: Thrust belt on a slippery bed is lower at 40, 75 and 110 pushes, but at 150 it's 144 mm against 137.
@@ -78,10 +86,13 @@ The rest is only tested:
 
 ## The code
 
-It's all in site/src. The rules are in whole numbers, in sand, slopes, beds, folds, effort, paths, slip, sandbox and census. history.stet keeps the box after each push, timeline.stet glides through those, and world.stet has all that changes as the page runs. scene.stet draws that, and app.stet is the page.
+It's all in site/src. The rules are in whole numbers, in sand, slopes, beds, folds, effort, paths, slip, sandbox and census. history.stet keeps the box after each push, timeline.stet glides through those, and world.stet has all that changes as the page runs. runs.stet shows a kept run through a timeline of its own, and saving.stet writes one as text. scene.stet draws all that, and app.stet is the page.
 
-The page uses Stet's look, icons, dialog, tooltips, shortcuts and extra/sortable. It leaves out three parts that might have fit:
+The page uses Stet's look, icons, dialog, tooltips, shortcuts and extra/sortable. It leaves out these parts that might have fit:
 
 - extra/data_table, because the legend is a list of buttons that has to stay in the order of the beds.
 - extra/undo, because the picture glides between the last two stages, and a History doesn't show its earlier ones.
 - extra/zoomable, because the camera follows the wall by itself, and dragging belongs to the tools.
+- extra/panes, because the two boxes are in one picture and must keep one scale.
+- widgets/toasts, because a failed save has to be said for as long as it's true, without covering a button.
+- storage.slot, because it follows other tabs, and the kept run mustn't.
