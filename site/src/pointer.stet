@@ -14,6 +14,8 @@ pub fn World.live_pointer(self) -> Vec2? {
 }
 
 pub fn World.point(edit self, at: Vec2?, id: Int = 0) {
+  claim keeps_the_same_run(self, old self)
+
   if not @ignores(id) { @pointer = at }
 }
 

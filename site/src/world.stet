@@ -82,6 +82,8 @@ pub fn World.lay(edit self, beds: [Bed]) {
 
 // The same, but the sand is seen to fall in.
 pub fn World.pour(edit self, beds: [Bed]) {
+  claim keeps_the_same_run(self, old self)
+
   @lay(beds)
   @since_pour = 0
 }
@@ -165,6 +167,11 @@ pub fn World.step(edit self, seconds: F32) {
 
 // Only a Rewind that runs to its end undoes the shaving that came before the first push.
 fn World.move_wall(edit self, seconds: F32) {
+  claim is_same_laying(@timeline.box(), old @timeline.box())
+  claim if old @drive is :rewind and (@timeline.travel == 0 or @drive is not :rewind) {
+    is_as_laid(@timeline.box())
+  }
+
   @timeline.move_to(@drive.advance(@timeline.travel, seconds))
   if @timeline.travel == F32(@drive.goal()) {
     if @drive is :rewind { @timeline.start_over() }
