@@ -104,8 +104,9 @@ test "eight beds, eight labels, a trace and the longest figures all fit each win
       tab.point_at(css("canvas"), base.x + base.width - 20.0, base.y - 45.0)
       wait(200ms)
       trace = tab.bounding_box(css(".trace"))
-      expect not tab.bounding_boxes(css(".title dl > div, .comparison, .nameplate.kept p, .legend"))
-        .any(figure => figure.overlaps(trace))
+      expect not tab.bounding_boxes(
+        css(".title dl > div, .comparison, .nameplate.kept p, .legend, .marker")
+      ).any(figure => figure.overlaps(trace))
     }
 
     tab.hover("Trace")

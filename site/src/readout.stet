@@ -82,8 +82,9 @@ pub view TraceTag(world: World) {
 
   shape = Shape { size: vec2(244, 8 + 36 * F32(stories.size)) }
   rings = world.rings().map(ring => Area { from: ring - ring_radius, to: ring + ring_radius })
+  labels = marker_labels(world).map(label => label.shape.at(label.at))
 
-  <Tag at={shape.find_room(at, rings, world.camera)} shape={shape} class="trace">
+  <Tag at={shape.find_room(at, rings + labels, world.camera)} shape={shape} class="trace">
     for k, (bed, fate) in stories key k { <span>"{bed} " <small>{fate}</small></span> }
   </Tag>
 }
