@@ -8,9 +8,10 @@ A geology teacher's squeeze box, drawn in the browser by WebGPU. A wall pushes i
 
 Left alone, and with no run kept, it tours five recipes. At any time you can take over:
 
-- **Push.** Drag the brass knob, run the motor (P), or use the arrow keys. Pulling the wall back undoes the pushes and any shaving since. Held at the window's left edge, the wall runs all the way out. A notch that was cut before the first push stays, so that one valley can be tried again.
-- **Rewind** (R). It gives back the box just as it was laid, with nothing shaved. If it's interrupted, that first notch stays. It's disabled only when the wall is all the way out and nothing is shaved.
-- **Lay beds.** Stack up to eight strong, weak and slippery ones, or pour a recipe.
+- **Push.** Drag the brass knob, run the motor (P), or use the arrow keys. Pulling the wall back undoes the pushes, and any shaving, wetting or drying since. Held at the window's left edge, the wall runs all the way out. A notch that was cut before the first push stays, so that one valley can be tried again, and so does a bed that was wetted then.
+- **Rewind** (R). It gives back the box just as it was laid, with nothing shaved and every bed dry. If it's interrupted, that first notch or wetting stays. It's disabled only when the wall is all the way out and nothing is shaved or wet.
+- **Lay beds.** Stack up to eight strong, weak and slippery ones, or pour a recipe. That starts the box afresh, with every bed dry.
+- **Wet** a bed, by its switch in Beds, which Tab reaches and Space works. The run goes on from where it is.
 - **Trace** (1). Point at a bed in the box, the strip or the legend. Threads lead back to where it lay.
 - **Shave** (2). Drag the blade across the peaks, and the next fault jumps. The wind (W) shaves a little at each push.
 - **Paint** (3). Draw a marker. It's labeled with how far its pieces have been torn apart, or with the gap that's left between them. Paint stays on through a rewind, also on the cells that come back. There are four paints, and while all are in use, the hint says that the next marker replaces the oldest.
@@ -18,6 +19,14 @@ Left alone, and with no run kept, it tours five recipes. At any time you can tak
 While one finger has hold of the wall, the blade or the brush, any others are ignored. Picking another tool ends a cut or a stroke.
 
 The header's **Width** runs from the wall to the far side of the last column that's higher than the beds were laid. Wherever heights are stretched, in the boxes or in the strip, the page says by how much.
+
+## Wetting a bed
+
+- A wet bed is as slippery as a slippery one. That goes for all of its cells, wherever they've got to, and each keeps its flaw and its wear. The water doesn't spread. Switched off, the bed is of its own kind again. Any number can be wet, except one that was laid slippery, whose switch is disabled.
+- It counts from the next push, and one that's under way finishes as it began. With the wall standing still, the glowing line shows the new coming slip at once. The wall, the motor, the wind, the markers and the chart so far are left alone.
+- The water is part of the box, as a notch is, and isn't a setting like the wind. So a bed that was wetted after push 40 is still wet when the wall is pulled back to 40, and dry at 39. Pushing on from there leaves it dry. The switches follow the box.
+- The legend and the trace say "wet" in place of the bed's kind. Wet sand is darker and glistens, in the box and in the strip.
+- Only the live run can be wetted. A kept run has its beds wet at just the pushes where they were, also after a Swap or a reload.
 
 ## Comparing two runs
 
@@ -27,7 +36,7 @@ The header's **Width** runs from the wall to the far side of the last column tha
 - **It's a fair test.** While a run is kept, new beds or a recipe reuse its *laying*, so each place gets the same flaw. After Forget, each laying is fresh again.
 - **Trace** rings, in both boxes, the cell that was laid at one place, and gives each one's bed and journey.
 - **Swap** (S) exchanges the two runs whole. The wall goes to the last push of the run that's now live, the motor stops, and any drag ends.
-- **The kept run outlasts a reload.** The page then opens with no tour and no wind, the wall out, and the kept run's beds lying flat in the live box, in the same laying. A saved run that can't be read is ignored. If the browser won't save a run, the page says so and keeps it until it closes, and the run that it replaced doesn't come back. Another tab's Keep, Swap or Forget counts only at the next reload.
+- **The kept run outlasts a reload.** The page then opens with no tour and no wind, the wall out, and the kept run's beds lying flat and dry in the live box, in the same laying. A saved run that can't be read is ignored. If the browser won't save a run, the page says so and keeps it until it closes, and the run that it replaced doesn't come back. Another tab's Keep, Swap or Forget counts only at the next reload.
 
 ## Limits
 
