@@ -28,6 +28,9 @@ pub type Thickness = Int where thinnest <= it <= thickest
 pub data Bed { key dye: Dye, kind: Kind, thickness: Thickness }
 pub Bed is Json
 
+// Water can't make a slippery bed any more so.
+pub fn Bed.can_be_wet(self) -> Bool { @kind is not :slippery }
+
 // Beds are listed from the floor up. This is the lowest row of one, or for `beds.size`, the number
 // of rows in all.
 pub fn first_row(beds: [Bed], bed: Size) -> Size {

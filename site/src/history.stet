@@ -3,7 +3,7 @@
 import ./erosion { cut_by_wind, gust_height }
 import ./paths { is_easiest, work_from }
 import ./sand { Cell, restacked }
-import ./sandbox { Sandbox, full_travel, is_same_laying, is_shaved_from, is_worn_by }
+import ./sandbox { Sandbox, full_travel, is_as_strong, is_same_laying, is_shaved_from, is_worn_by }
 import ./slip { Slip }
 import ./slopes { settled }
 
@@ -37,12 +37,16 @@ pub spec fn follows(stage: Stage, box: Sandbox) -> Bool {
 }
 
 // Whether it came by the slip that was foretold, and has lost just what the wind took, if any blew.
+// It has the same beds wet.
 pub spec fn is_fresh_from(stage: Stage, box: Sandbox, is_windy: Bool) -> Bool {
   slip = stage.slip else return false
   (heaps, sand) = (heaped(box.sand.columns, slip.cuts()), stage.box.sand)
-  slip == box.next_slip() and sand.columns.size == heaps.size and every x, column in sand.columns {
-    column.size == heaps[x].size - Int(is_windy and heaps[x].size > gust_height(sand))
-  }
+  slip == box.next_slip()
+    and is_as_strong(stage.box, box)
+    and sand.columns.size == heaps.size
+    and every x, column in sand.columns {
+      column.size == heaps[x].size - Int(is_windy and heaps[x].size > gust_height(sand))
+    }
 }
 
 // The whole of one push, as the page makes it.

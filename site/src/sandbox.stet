@@ -1,6 +1,6 @@
 // The experiment: beds of sand in a box, and a wall that pushes them.
 import shading
-import ./beds { Bed, bed_of_each_row, first_row, is_row_of }
+import ./beds { Bed, Kind, bed_of_each_row, first_row, is_row_of }
 import ./effort { Footing, Friction }
 import ./folds
 import ./paths { is_easiest, work_from }
@@ -13,10 +13,12 @@ pub const full_travel = 150
 
 const floor_friction = 36
 
-// For each cell, `strengths` has the friction that it was laid with, and `slips` counts the times
-// that it has slid over what was under it. `laying` decides the flaw at each place.
+// For each cell, `strengths` has its friction before any wear, and `slips` counts the times that it
+// has slid over what was under it. `laying` decides the flaw at each place. `beds` are as they were
+// laid, and `wet` says which of them are wet now.
 pub type Sandbox {
   pub readonly beds: List<Bed>,
+  pub readonly wet: List<Bool>,
   pub readonly laying: u32,
   pub readonly sand: Sand,
   pub readonly slips: List<Size>,
@@ -24,12 +26,15 @@ pub type Sandbox {
 }
   claim @sand.depth == first_row(@beds, @beds.size)
   claim @slips.size == @sand.depth * length and @strengths.size == @slips.size
-  // Each cell is as strong as its bed's kind, give or take the flaw that this laying has there.
-  claim every cell, strength in @strengths { is_strength_of(@beds, @laying, cell, strength) }
+  claim @wet.size == @beds.size
+  // Each cell is as strong as its bed's kind, or as a slippery one while that bed is wet, give or
+  // take the flaw that this laying has there.
+  claim every cell, strength in @strengths { is_strength_of(@beds, @wet, @laying, cell, strength) }
 
-spec fn is_strength_of(beds: [Bed], laying: u32, cell: Cell, strength: Int) -> Bool {
+spec fn is_strength_of(beds: [Bed], wet: [Bool], laying: u32, cell: Cell, strength: Int) -> Bool {
   any index, bed in beds {
-    is_row_of(beds, index, home_row(cell)) and strength == bed.kind.friction + flaw(laying, cell)
+    kind = if wet.get(index) == true { Kind.slippery } else { bed.kind }
+    is_row_of(beds, index, home_row(cell)) and strength == kind.friction + flaw(laying, cell)
   }
 }
 
@@ -40,29 +45,39 @@ fn flaw(laying: u32, cell: Cell) -> Int {
   (shading.random(Int(laying) * 65_536 + cell) * 5).to_int_clamped(0, 4) - 2
 }
 
-pub fn Sandbox.new(beds: [Bed], laying: u32) -> Sandbox {
-  claim result.beds == beds and result.sand == Sand.new(first_row(beds, beds.size))
-  claim result.laying == laying
-  claim every count in result.slips { count == 0 }
+fn strengths_of(beds: [Bed], wet: [Bool], laying: u32) -> Frozen<List<Friction>> {
+  require wet.size == beds.size
 
   rows = bed_of_each_row(beds)
-  strengths = List<Friction>.filled_by(rows.size * length, cell => {
-    beds[rows[home_row(cell)]].kind.friction + flaw(laying, cell)
-  })
+  Frozen.of(List<Friction>.filled_by(rows.size * length, cell => {
+    bed = rows[home_row(cell)]
+    kind = if wet[bed] { Kind.slippery } else { beds[bed].kind }
+    kind.friction + flaw(laying, cell)
+  }))
+}
 
+pub fn Sandbox.new(beds: [Bed], laying: u32) -> Sandbox {
+  claim result.beds == beds and result.sand == Sand.new(first_row(beds, beds.size))
+  claim result.laying == laying and not result.wet.has(true)
+  claim every count in result.slips { count == 0 }
+
+  wet = List.filled(beds.size, false)
+  strengths = strengths_of(beds, wet, laying)
   Sandbox {
     beds,
+    wet,
     laying,
-    sand: Sand.new(rows.size),
+    sand: Sand.new(first_row(beds, beds.size)),
     slips: List.filled(strengths.size, 0),
-    strengths: Frozen.of(strengths),
+    strengths,
   }
 }
 
-// Whether every cell is in the box, just where it was laid, and has never slipped.
+// Whether every cell is in the box, just where it was laid, dry, and has never slipped.
 pub spec fn is_as_laid(box: Sandbox) -> Bool {
   box.sand.wall() == 0
     and box.sand.shaved.is_empty()
+    and not box.wet.has(true)
     and box.slips.all(count => count == 0)
     and every x, column in box.sand.columns {
       column.size == box.sand.depth
@@ -72,13 +87,18 @@ pub spec fn is_as_laid(box: Sandbox) -> Bool {
 
 // Whether two boxes hold the same beds, with the same flaws.
 pub spec fn is_same_laying(a: Sandbox, b: Sandbox) -> Bool {
-  a.beds == b.beds and a.laying == b.laying and a.strengths == b.strengths
+  a.beds == b.beds and a.laying == b.laying
 }
 
-// So long as the laying is the same, the same beds are just as strong, cell for cell.
+// Whether they also have the same beds wet, and each cell is as strong in one as in the other.
+pub spec fn is_as_strong(a: Sandbox, b: Sandbox) -> Bool {
+  is_same_laying(a, b) and a.wet == b.wet and a.strengths == b.strengths
+}
+
+// In one laying, the same beds with the same ones wet are just as strong, cell for cell.
 pub proof fn same_beds_are_alike(a: Sandbox, b: Sandbox) {
-  require a.beds == b.beds and a.laying == b.laying
-  claim is_same_laying(a, b)
+  require is_same_laying(a, b) and a.wet == b.wet
+  claim is_as_strong(a, b)
 
   prove every cell, strength in a.strengths { strength == b.strengths[cell] } by {
     prove every index in 0..a.beds.size {
@@ -91,11 +111,31 @@ pub proof fn same_beds_are_alike(a: Sandbox, b: Sandbox) {
   }
 }
 
-// The box as it was before anything was pushed or shaved.
+// The box as it was before anything was pushed, shaved or wetted.
 pub fn Sandbox.as_laid(self) -> Sandbox {
   claim is_as_laid(result) and is_same_laying(result, self)
 
-  Sandbox { ..self, sand: Sand.new(@sand.depth), slips: List.filled(@slips.size, 0) }
+  Sandbox.new(@beds, @laying)
+}
+
+// Whether wetting or drying one bed left `after` where there was `before`. No cell has moved or
+// changed its wear, and the water hasn't spread.
+pub spec fn is_wetted_from(after: Sandbox, before: Sandbox, bed: Size, is_wet: Bool) -> Bool {
+  is_same_laying(after, before)
+    and after.sand == before.sand
+    and after.slips == before.slips
+    and every other, was_wet in before.wet {
+      after.wet[other] == (if other == bed { is_wet } else { was_wet })
+    }
+}
+
+// Wets or dries all of a bed's cells, wherever they've got to.
+pub fn Sandbox.set_wet(edit self, bed: Size, is_wet: Bool) {
+  require bed < @beds.size and @beds[bed].can_be_wet()
+  claim is_wetted_from(self, old self, bed, is_wet)
+
+  @wet[bed] = is_wet
+  @strengths = strengths_of(@beds, @wet, @laying)
 }
 
 // What's left of a friction after some slips. The first takes off the most.
@@ -215,6 +255,7 @@ pub fn Sandbox.push(edit self) -> Slip {
   claim is_easiest(old @ground(), result.path) and result == old @next_slip()
   claim @sand.wall() == old @sand.wall() + 1 and @beds == old @beds
   claim @sand.shaved == old @sand.shaved and is_worn_by(self, old self, result.cuts())
+  claim is_as_strong(self, old self)
   claim every x, column in @sand.columns {
     column == sand.restacked(old @sand.columns, result.cuts(), x)
   }
@@ -266,9 +307,7 @@ fn wear(edit slips: List<Size>, cells: [Cell]) {
 
 // Whether two boxes differ only in where their cells are. Each has the same beds, and each cell has
 // the same strength and wear.
-spec fn has_same_cells(a: Sandbox, b: Sandbox) -> Bool {
-  is_same_laying(a, b) and a.slips == b.slips
-}
+spec fn has_same_cells(a: Sandbox, b: Sandbox) -> Bool { is_as_strong(a, b) and a.slips == b.slips }
 
 // Lets steep slopes slump a little.
 pub fn Sandbox.settle(edit self) {

@@ -127,3 +127,29 @@ test "in one laying, each place has the same flaw, whatever is laid there" (layi
 
   expect flaws[0] == flaws[1] and Set.of(flaws[0]) == Set.of([-2, -1, 0, 1, 2])
 }
+
+test "a wet bed has a slippery one's friction with its own flaws and wear, until it's dried" (
+  laying: u32,
+) {
+  var box = Sandbox.new(small_beds, laying), slick_beds: List<Bed> = small_beds
+  _ = push_times(edit box, 12)
+  (bed, dry) = (each(0, 1), copy box)
+  slick_beds[bed].kind = :slippery
+  slick = Sandbox { ..Sandbox.new(slick_beds, laying), sand: dry.sand, slips: dry.slips }
+
+  box.set_wet(bed, true)
+  expect box.sand == dry.sand and box.slips == dry.slips and box.beds == dry.beds
+  expect box.ground() == slick.ground() and box.ground() != dry.ground()
+  expect box.as_laid() == Sandbox.new(small_beds, laying)
+  box.set_wet(bed, false)
+  expect box == dry
+}
+
+test "drying one bed leaves another wet" {
+  var both = Sandbox.new(small_beds, 1), one = Sandbox.new(small_beds, 1)
+  for bed in [0, 1] { both.set_wet(bed, true) }
+  expect both.strengths.all(strength => 11 <= strength <= 15)
+  both.set_wet(0, false)
+  one.set_wet(1, true)
+  expect both == one and both.wet == [false, true]
+}
