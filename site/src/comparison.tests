@@ -4,13 +4,13 @@ import ./readout { flat_world, notch, paint, push_to }
 import ./runs { beside_a_notched_run, kept_of, rewind, shallow_beds }
 import ./world { World }
 
-fn compare(world: World) -> (Int?, Int?) {
+pub fn compare(world: World) -> (Int?, Int?) {
   (live, kept) = (world.timeline.history, kept_of(world).run.history)
   (first_difference(live, kept), percent_of_kept(live, kept))
 }
 
 // The highest peak and the width in millimeters, live and then kept.
-fn sizes(world: World) -> List<(Int, Int)> {
+pub fn sizes(world: World) -> List<(Int, Int)> {
   sands = [world.timeline.box().sand, kept_of(world).timeline.box().sand]
   sands.map(sand => (sand.peak(), sand.range_width() * 3))
 }
@@ -25,7 +25,7 @@ pub fn beside_the_plain_run() -> World {
   world
 }
 
-fn thrust_belt_with(dye: Dye, kind: Kind) -> List<Bed> {
+pub fn thrust_belt_with(dye: Dye, kind: Kind) -> List<Bed> {
   Recipe.thrust_belt.beds().map(bed => if bed.dye == dye { Bed { ..bed, kind } } else { bed })
 }
 

@@ -3,7 +3,7 @@
 import ./erosion { cut_by_wind, gust_height }
 import ./paths { is_easiest, work_from }
 import ./sand { Cell, restacked }
-import ./sandbox { Sandbox, full_travel, is_as_strong, is_same_laying, is_shaved_from, is_worn_by }
+import ./sandbox { Sandbox, full_travel, is_as_strong, is_same_laying, is_shaved_from, is_wetted_from, is_worn_by }
 import ./slip { Slip }
 import ./slopes { settled }
 
@@ -24,7 +24,7 @@ spec fn heaped(columns: [List<Cell>], cuts: [Size]) -> [List<Cell>] {
 }
 
 // Whether a stage came from a box by one push along its easiest path, which wore that path and
-// nothing else, and then by slumping and any amount of shaving.
+// nothing else, and then by slumping and any amount of shaving, wetting and drying.
 pub spec fn follows(stage: Stage, box: Sandbox) -> Bool {
   slip = stage.slip else return false
   (heaps, sand) = (heaped(box.sand.columns, slip.cuts()), stage.box.sand)
@@ -107,5 +107,17 @@ pub fn History.shave(edit self, keeps: [Size]) {
 
   var box = copy @box()
   box.shave(keeps)
+  @stages[@pushes()] = Frozen.of(Stage { box, slip: @stages[@pushes()].slip })
+}
+
+// Wets or dries a bed in the latest stage, so going back past that undoes it. The slip that led
+// there stays, so a push that's under way finishes as it began.
+pub fn History.set_wet(edit self, bed: Size, is_wet: Bool) {
+  claim @pushes() == old @pushes() and is_wetted_from(@box(), old @box(), bed, is_wet)
+  claim every k in 0..@pushes() { @stages[k] == (old @stages)[k] }
+  claim @stages[@pushes()].slip == (old @stages)[@pushes()].slip
+
+  var box = copy @box()
+  box.set_wet(bed, is_wet)
   @stages[@pushes()] = Frozen.of(Stage { box, slip: @stages[@pushes()].slip })
 }

@@ -4,7 +4,7 @@ import ./census { Tally, is_tally_of, tally_all }
 import ./history { History, is_fresh_from }
 import ./poses { Poses, are_true, only_shavings_are_nowhere }
 import ./sand { Cell }
-import ./sandbox { Sandbox, full_travel, is_as_laid, is_same_laying, is_shaved_from }
+import ./sandbox { Sandbox, full_travel, is_as_laid, is_same_laying, is_shaved_from, is_wetted_from }
 import ./slip { Slip }
 
 // `travel` is how many columns the wall has moved. It's somewhere on its way from the stage before
@@ -147,8 +147,22 @@ pub fn Timeline.shave(edit self, keeps: [Size]) {
   if history.box().sand.shaved.size != @box().sand.shaved.size { @show(history, @before) }
 }
 
-// Puts the wall all the way out, and every cell back where it was laid. Going back to the first
-// stage doesn't do that, since the blade may have cut that one too.
+pub fn Timeline.set_wet(edit self, bed: Size, is_wet: Bool) {
+  claim @pushes() == old @pushes() and is_wetted_from(@box(), old @box(), bed, is_wet)
+  claim every k in 0..@pushes() { @history.stages[k] == (old @history).stages[k] }
+  claim @history.stages[@pushes()].slip == (old @history).stages[@pushes()].slip
+  claim identical(@travel, old @travel) and @works == old @works and @is_windy == old @is_windy
+  claim @edition > old @edition
+  claim if @is_between_pushes() and @box().can_push() { @upcoming is not none }
+
+  var history = copy @history
+  history.set_wet(bed, is_wet)
+  @show(history, @before)
+  @foretell()
+}
+
+// Puts the wall all the way out, and every cell back as it was laid. Going back to the first stage
+// doesn't do that, since that one may have been cut or wetted too.
 pub fn Timeline.start_over(edit self) {
   claim @travel == 0 and is_as_laid(@box()) and is_same_laying(@box(), old @box())
   claim @edition > old @edition

@@ -13,7 +13,7 @@ import ./poses { Poses }
 import ./rig { Rig }
 import ./runs { Kept, Run }
 import ./sand { Cell, home_row }
-import ./sandbox { Sandbox, is_as_laid, is_same_laying }
+import ./sandbox { Sandbox, is_as_laid, is_same_laying, is_wetted_from }
 import ./timeline { Timeline, pushes_begun }
 import ./tools { Tool }
 import ./tracing { Trace, trace_at, trace_of }
@@ -67,6 +67,7 @@ pub fn World.new(beds: [Bed], travel: F32 = 0) -> World {
 // Starts a new experiment, with the wall standing at the end of the box.
 pub fn World.lay(edit self, beds: [Bed]) {
   claim keeps_the_same_run(self, old self) and @timeline.box().beds == beds
+  claim is_as_laid(@timeline.box())
   claim (@timeline.box().laying == old @timeline.box().laying) == (@kept is not none)
 
   // While a run is kept, each place gets the same flaw again, so that the test is fair.
@@ -126,10 +127,19 @@ pub fn World.pick(edit self, tool: Tool) {
 
 pub fn World.toggle_wind(edit self) { @timeline.is_windy = not @timeline.is_windy }
 
+// Wets or dries one of the live run's beds, and leaves all else alone.
+pub fn World.set_wet(edit self, bed: Size, is_wet: Bool) {
+  claim is_wetted_from(@timeline.box(), old @timeline.box(), bed, is_wet)
+  claim identical(self, World { ..old self, timeline: @timeline })
+
+  @timeline.set_wet(bed, is_wet)
+}
+
 pub fn World.rewind(edit self) { @drive = :rewind }
 
 pub fn World.can_rewind(self) -> Bool {
-  @timeline.pushes() > 0 or not @timeline.box().sand.shaved.is_empty()
+  box = @timeline.box()
+  @timeline.pushes() > 0 or not box.sand.shaved.is_empty() or box.wet.has(true)
 }
 
 // Stops the wall this many columns on from the end of the push that it's making.
@@ -141,8 +151,8 @@ pub fn World.nudge(edit self, columns: Int) {
 // ## Time
 
 pub fn World.step(edit self, seconds: F32) {
-  // A finished Rewind leaves every cell where it was laid, unworn, whatever was pushed or shaved. A
-  // hand on the wall interrupts it.
+  // A finished Rewind leaves every cell where it was laid, unworn and dry, whatever was pushed,
+  // shaved or wetted. A hand on the wall interrupts it.
   spec is_rewinding = old @drive is :rewind and old @grip is not some(:wall(_))
   claim if is_rewinding and (@timeline.travel == 0 or @drive is not :rewind) {
     is_as_laid(@timeline.box()) and is_same_laying(@timeline.box(), old @timeline.box())
@@ -165,7 +175,7 @@ pub fn World.step(edit self, seconds: F32) {
   @spotlight.follow(@trace().map(trace => trace.rows(@timeline)), seconds)
 }
 
-// Only a Rewind that runs to its end undoes the shaving that came before the first push.
+// Only a Rewind that runs to its end undoes the shaving and wetting from before the first push.
 fn World.move_wall(edit self, seconds: F32) {
   claim is_same_laying(@timeline.box(), old @timeline.box())
   claim if old @drive is :rewind and (@timeline.travel == 0 or @drive is not :rewind) {

@@ -10,6 +10,13 @@ fn run_for(edit world: World, seconds: Int) {
 // Lets other tests shave to exact heights, without going through the pointer.
 pub fn shave(edit world: World, keeps: [Size]) { world.timeline.shave(keeps) }
 
+// Works one bed's switch, unless it's disabled. Any number picks a bed.
+pub fn flip_wet(edit world: World, number: Size) {
+  box = world.timeline.box()
+  bed = number % box.beds.size
+  if box.beds[bed].can_be_wet() { world.set_wet(bed, not box.wet[bed]) }
+}
+
 fn still_world(travel: F32) -> World {
   var world = World.new(two_beds, travel: travel)
   world.toggle_motor()
@@ -241,6 +248,7 @@ type Gesture =
   | motor
   | wind
   | wipe
+  | wet(bed: u8)
   | lay(bed: Bed)
   | keep
   | swap
@@ -259,6 +267,7 @@ fn make(edit world: World, gesture: Gesture) {
     :motor => world.toggle_motor()
     :wind => world.toggle_wind()
     :wipe => world.paintwork.wipe()
+    :wet(bed) => flip_wet(edit world, bed)
     :lay(bed) => world.pour([bed])
     :keep => world.keep()
     :swap => world.swap()
