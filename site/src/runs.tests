@@ -3,7 +3,7 @@ import shading { vec2 }
 import ./beds { Bed, Dye, Recipe }
 import ./readout { flat_world, notch, paint, push_to }
 import ./tools { Tool }
-import ./world { World }
+import ./world { World, flip_wet }
 import ./effort { Footing }
 import ./places
 
@@ -21,12 +21,13 @@ pub fn rewind(edit world: World) {
 
 // Does one thing to the live run, near enough to the wall that these all meet the same sand.
 pub fn disturb(edit world: World, edit rng: Rng) {
-  match rng.below(10) {
+  match rng.below(13) {
     0 | 1 | 2 => push_to(edit world, rng.below(14))
     3 | 4 => notch(edit world, rng.below(40), rng.between(3, 16))
     5 | 6 => paint(edit world, List.filled_by(2, _ => places.middle(rng.below(50), rng.below(16))))
     7 => world.toggle_wind()
     8 => if rng.chance(0.5) { world.paintwork.wipe() } else { rewind(edit world) }
+    9 | 10 | 11 => flip_wet(edit world, rng.below(2))
     else => world.lay(if rng.chance(0.5) { shallow_beds[..1] } else { shallow_beds[..] })
   }
 }
@@ -110,16 +111,18 @@ test "Rewind leaves the kept run its notch, and past its last push it stands sti
   expect kept_of(world) == at_its_end and at_its_end.timeline.travel == 40
 }
 
-test "while a run is kept, the same beds with the same pushes and shaving give the same box" (
+test "while a run is kept, the same beds with the same pushes, shaving and water give one box" (
   seed: u32,
 ) {
   set_time_limit(4m)
   var rng = random.new(seed), world = flat_world(shallow_beds)
   for _ in 0..rng.below(3) { world.lay(shallow_beds) }
   moves = List.filled_by(4, _ => (rng.below(40), rng.between(3, 16), rng.between(1, 14)))
+  switches = List.filled_by(4, _ => rng.below(4))
   for is_first in [true, false] {
-    for (column, height, pushes) in moves {
+    for k, (column, height, pushes) in moves {
       notch(edit world, column, height)
+      if switches[k] < shallow_beds.size { flip_wet(edit world, switches[k]) }
       push_to(edit world, pushes)
     }
 

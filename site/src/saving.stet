@@ -1,7 +1,7 @@
 // A run as the text that outlasts a reload. Its boxes would fill the browser's storage, so the text
 // has just enough to make the same pushes again, and to tell that they came out the same.
 import json { Json }
-import ./beds { Bed }
+import ./beds { Bed, Dye }
 import ./history { History }
 import ./markers { Marker, Paint }
 import ./runs { Run }
@@ -9,8 +9,8 @@ import ./sand { Cell }
 import ./sandbox { Sandbox, full_travel }
 
 // `heights` are those of the columns after any shaving, and `work` is that of the push that led
-// here.
-data SavedStage { heights: List<Size>, shaved: Size, work: Int? }
+// here. `wet` has the beds that are wet for the next one.
+data SavedStage { heights: List<Size>, shaved: Size, work: Int?, wet: List<Dye> = [] }
 data SavedMarker { paint: Paint, touches: List<List<Cell>> }
 
 data SavedRun {
@@ -47,6 +47,7 @@ fn describe(run: Run) -> SavedRun {
       heights: stage.box.sand.columns.map(column => column.size),
       shaved: stage.box.sand.shaved.size,
       work: stage.slip?.work,
+      wet: wet_dyes(stage.box),
     }),
     markers: run.markers.map(marker => SavedMarker {
       paint: marker.paint,
@@ -54,6 +55,15 @@ fn describe(run: Run) -> SavedRun {
     }),
     is_windy: run.is_windy,
   }
+}
+
+fn wet_dyes(box: Sandbox) -> List<Dye> {
+  var dyes = List<Dye>()
+  for index, bed in box.beds {
+    if box.wet[index] { dyes.push(bed.dye) }
+  }
+
+  dyes
 }
 
 // The wind and the blade only ever take the tops of columns, so the heights stand for them both.
@@ -67,6 +77,12 @@ fn replay(saved: SavedRun) -> History? {
     history.go_to(pushes, false)
     if stage.heights.size != history.box().sand.columns.size { return none }
     history.shave(stage.heights)
+    for index, bed in saved.beds {
+      is_wet = stage.wet.has(bed.dye)
+      if is_wet == history.box().wet[index] { continue }
+      if not bed.can_be_wet() { return none }
+      history.set_wet(index, is_wet)
+    }
   }
 
   history

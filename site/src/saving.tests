@@ -4,6 +4,7 @@ import ./beds { Kind }
 import ./camera { thickest_beds }
 import ./readout { flat_world, paint, push_to }
 import ./runs { drawn_world, kept_of }
+import ./wetting { set_wet }
 import ./world { World }
 
 // The shavings are a heap, so their order is left out.
@@ -15,6 +16,7 @@ fn expect_same(read_back: Run?, run: Run) {
     (box, other) = (stage.box, again.history.stages[k].box)
     expect again.history.stages[k].slip == stage.slip and other.as_laid() == box.as_laid()
     expect other.sand.columns == box.sand.columns and other.slips == box.slips
+    expect other.wet == box.wet
     expect other.sand.shaved.sorted() == box.sand.shaved.sorted()
   }
 }
@@ -28,6 +30,39 @@ test "a run that's read back has the same box at every push, and the same marker
   set_time_limit(4m)
   run = drawn_run(seed)
   expect_same(from_text(to_text(run)), run)
+}
+
+test "a run is read back with its beds wet before its first push, partway, and after its last" {
+  var world = flat_world(runs.shallow_beds)
+  for (pushes, dye, is_wet) in [(0, Dye.teal, true), (3, Dye.brick, true), (6, Dye.teal, false)] {
+    push_to(edit world, pushes)
+    set_wet(edit world, dye, is_wet)
+  }
+
+  push_to(edit world, 9)
+  set_wet(edit world, :teal, true)
+  expect_same(from_text(to_text(world.run())), world.run())
+  expect World.beside(world.run()).timeline.box() == Sandbox.new(runs.shallow_beds, 1)
+}
+
+test "a run that was saved before beds could be wetted still opens, and is dry" {
+  (flat, pushed) =
+    (List.filled(320, 14), List.filled(6, 15) + List.filled(4, 16) + List.filled(309, 14))
+  text = json.fill(
+    `{"beds":[{"dye":"brick","kind":"weak","thickness":7},{"dye":"teal","kind":"strong","thickness":7}],"laying":1,"stages":[{"heights":?,"shaved":0},{"heights":?,"shaved":0,"work":191426}],"markers":[],"is_windy":false}`,
+    flat,
+    pushed,
+  )
+
+  var world = flat_world(runs.shallow_beds)
+  push_to(edit world, 1)
+  expect_same(from_text(text), world.run())
+}
+
+test "a run in which a slippery bed is wet isn't read" {
+  var saved = describe(flat_world(thickest_beds(:slippery)).run())
+  saved.stages[0].wet.push(:brick)
+  expect from_text(json.encode(saved)) is none
 }
 
 test "a run with no push is read back too, since Swap can keep one" {
@@ -60,7 +95,7 @@ test "a run that the page couldn't have made, or whose pushes come out otherwise
   paint(edit world, [vec2(50, 5), vec2(60, 5)])
   push_to(edit world, 150)
   var saved = describe(world.run())
-  match each(0..13) {
+  match each(0..16) {
     0 => saved.beds.clear()
     1 => saved.beds[1].dye = saved.beds[0].dye
     2 => saved.beds[0].thickness += 1
@@ -73,6 +108,9 @@ test "a run that the page couldn't have made, or whose pushes come out otherwise
     9 => saved.stages[0].heights.fill(0)
     10 => saved.markers.push(saved.markers[0])
     11 => saved.markers[0].touches.push([14 * 320])
+    12 => saved.stages[3].wet.push(:brick)
+    13 => saved.stages[150].wet.push(:moss)
+    14 => saved.stages[150].wet = [:teal, :teal]
     else => saved.markers[0].touches.push([])
   }
 
