@@ -1,7 +1,7 @@
 @import "stet/look";
 @palette { color: #f0b04a; gray: cool }
 
-:root { color-scheme: dark; --panel: rgb(10 16 34 / 0.86); --edge: rgb(190 210 255 / 0.14); --quiet: #a3b3d1; --kept: #bfe3f2; --font-size: 15px; }
+:root { color-scheme: dark; --panel: rgb(10 16 34 / 0.86); --edge: rgb(190 210 255 / 0.14); --quiet: #a3b3d1; --kept: #bfe3f2; --wet: #7fd0ff; --font-size: 15px; }
 html, body { margin: 0; height: 100%; overflow: hidden; color: #eef2fb; background: #0b101d; }
 
 canvas { position: fixed; inset: 0; width: 100%; height: 100%; touch-action: none; }
@@ -33,6 +33,7 @@ canvas.at-wall { cursor: ew-resize; }
 .legend i { width: 1.4rem; height: 0.7rem; border-radius: 2px; }
 .legend b { margin-left: auto; padding-left: 1rem; font-weight: 400; font-variant-numeric: tabular-nums; }
 .legend small, .tag small { font-size: 0.8rem; color: var(--quiet); }
+.legend .wet span small { color: var(--wet); }
 
 .tag { position: fixed; margin: 0; padding: 0.2rem 0.55rem; border: 1px solid var(--edge); border-radius: 0.5rem; background: rgb(10 16 34 / 0.88); font-size: 0.85rem; line-height: 1.3; white-space: nowrap; pointer-events: none; translate: -50% -100%; }
 .tag small { display: block; }
@@ -42,14 +43,17 @@ canvas.at-wall { cursor: ew-resize; }
 button[aria-pressed=true] { color: #ffd479; background: rgb(255 212 121 / 0.14); }
 
 /* The box stays in plain sight beside the drawer. */
-dialog.beds { width: min(26rem, 100vw); background: #0d1326; --card: #18213a; }
+dialog.beds { width: min(28rem, 100vw); background: #0d1326; --card: #18213a; }
 dialog.beds::backdrop { background: none; backdrop-filter: none; }
 .beds h2 { font: 400 1.5rem Georgia, serif; letter-spacing: normal; color: #fbeed2; }
 .recipes { display: flex; flex-wrap: wrap; gap: 0.4rem; }
-.bed { display: grid; flex: 1; grid-template-columns: 1.8rem 6.5rem 1fr 3rem auto; align-items: center; gap: 0.5rem; min-width: 0; }
+.bed { display: grid; flex: 1; grid-template-columns: 1.8rem 6.5rem 1fr 3rem auto auto; align-items: center; gap: 0.5rem; min-width: 0; }
 .bed i { border-radius: 2px; }
 .bed input { min-width: 0; }
 .bed small { text-align: right; white-space: nowrap; color: var(--quiet); }
+.bed label { display: grid; justify-items: center; gap: 0; font-size: 0.7rem; color: var(--quiet); }
+.bed label:has(:checked) { color: var(--wet); }
+.bed label:has(:disabled) { opacity: 0.5; }
 
 .title svg { display: block; margin-top: 2px; overflow: visible; fill: none; stroke: var(--edge); }
 .title polyline { stroke: #ffb347; stroke-width: 1.5; stroke-linejoin: round; vector-effect: non-scaling-stroke; }
@@ -93,13 +97,16 @@ dialog.beds::backdrop { background: none; backdrop-filter: none; }
   .has-kept .legend { top: 10.1rem; }
   .notes { left: 0.6rem; font-size: 0.7rem; }
   .nameplate p { gap: 0.6rem; font-size: 0.7rem; }
+  .legend h2 { margin-inline: 0.2rem; }
   .legend ul { columns: 2; column-gap: 0; }
   .legend button, .legend small { gap: 0.3rem; font-size: 0.7rem; line-height: 1.2rem; }
+  .legend button { padding: 0 0.2rem; white-space: nowrap; }
+  .legend .wet, .legend .wet small { gap: 0.2rem; font-size: 0.65rem; }
   .legend i { width: 0.7rem; flex: none; }
-  .legend b { padding-left: 0; white-space: nowrap; }
-  .legend span small, .bed small { display: none; }
+  .legend b { padding-left: 0; }
+  .legend button:not(.wet) span small, .bed small { display: none; }
   dialog.beds { max-width: none; padding: 1rem; }
-  .bed { grid-template-columns: 1.4rem 6.5rem 1fr auto; }
+  .bed { grid-template-columns: 1.4rem 6.5rem 1fr auto auto; }
 }
 
 /* A phone needs a second row for the kept run's buttons, whose tips mustn't block the first. */

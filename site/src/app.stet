@@ -130,8 +130,10 @@ view Page() {
     if @is_laying_beds {
       <BedEditor
         beds={@world.timeline.box().beds}
+        wet={@world.timeline.box().wet}
         on.lay={@world.lay(value)}
         on.pour={@world.pour(value)}
+        on.wet={@world.set_wet(value.0, value.1)}
         on.close={@is_laying_beds = false}
       />
     }

@@ -1,10 +1,19 @@
-// A drawer for laying down beds. Each change lays the box afresh, so it shows at once.
+// A drawer for laying down beds. Each change but a Wet switch lays the box afresh, so it shows at
+// once.
 import icons { Icon }
 import extra/sortable { Sortable }
 import widgets/dialog
 import ./beds { Bed, Dye, Kind, Recipe, Thickness, thickest, thinnest, with_new_bed }
 
-pub view BedEditor(beds: [Bed], on.lay: List<Bed>, on.pour: List<Bed>, on.close) {
+// `wet` says which of the beds are wet, and `on.wet` gives a bed's place among them and its switch.
+pub view BedEditor(
+  beds: [Bed],
+  wet: [Bool],
+  on.lay: List<Bed>,
+  on.pour: List<Bed>,
+  on.wet: (Size, Bool),
+  on.close,
+) {
   fn replace_bed(changed: Bed) {
     on.lay(beds.map(bed => if bed.dye == changed.dye { changed } else { bed }))
   }
@@ -19,7 +28,7 @@ pub view BedEditor(beds: [Bed], on.lay: List<Bed>, on.pour: List<Bed>, on.close)
   <dialog.Sheet side={:right} class="beds" aria-label="Lay down beds" on.close={on.close()}>
     <h2>"Lay down beds"</h2>
     <p class="muted">
-      "Faults cut steeply up through strong beds, and run along slippery ones. Any change starts the box afresh."
+      "Faults cut steeply up through strong beds, and run along slippery ones. Wet makes a bed slippery from the next push on, and keeps the range. Any other change starts the box afresh, with every bed dry."
     </p>
     <div class="recipes" role="group" aria-label="Recipes">
       for recipe in Recipe.all key recipe {
@@ -37,10 +46,14 @@ pub view BedEditor(beds: [Bed], on.lay: List<Bed>, on.pour: List<Bed>, on.close)
       on.move={reorder(value)}
     >
       view row(bed) {
+        index = beds.find_where(laid => laid.dye == bed.dye) else return
+
         <BedRow
           bed={bed}
+          is_wet={wet[index]}
           is_last={beds.size == 1}
           on.change={replace_bed(value)}
+          on.wet={on.wet((index, value))}
           on.remove={on.lay(beds.filter(other => other.dye != bed.dye))}
         />
       }
@@ -54,7 +67,7 @@ pub view BedEditor(beds: [Bed], on.lay: List<Bed>, on.pour: List<Bed>, on.close)
   </dialog.Sheet>
 }
 
-view BedRow(bed: Bed, is_last: Bool, on.change: Bed, on.remove) {
+view BedRow(bed: Bed, is_wet: Bool, is_last: Bool, on.change: Bed, on.wet: Bool, on.remove) {
   name = bed.dye.label
 
   <div class="bed">
@@ -75,6 +88,17 @@ view BedRow(bed: Bed, is_last: Bool, on.change: Bed, on.remove) {
       on.input={on.change(Bed { ..bed, thickness: value })}
     />
     <small>"{bed.thickness} mm"</small>
+    <label>
+      "Wet"
+      <input
+        type="checkbox"
+        role="switch"
+        aria-label="Wet {name}"
+        checked={is_wet}
+        disabled={not bed.can_be_wet()}
+        on.change={on.wet(checked)}
+      />
+    </label>
     <button
       class="ghost icon small"
       aria-label="Remove {name}"

@@ -7,7 +7,7 @@ import ./looking { open_page, push_all_the_way }
 import ./readout { flat_world, notch, paint, push_to }
 import ./saving { to_text }
 import ./tomorrow { open_beside }
-import ./world { World }
+import ./world { World, shave }
 
 with test_tabs
 
@@ -110,5 +110,37 @@ test "eight beds, eight labels, a trace and the longest figures all fit each win
     }
 
     tab.hover("Trace")
+  }
+}
+
+test "on a phone, the legend says that a bed is wet, and each bed's controls are in reach" {
+  set_time_limit(8m)
+  tab = open_page(width: 390, height: 800)
+  for button in ["Beds", "Salt floor", "Wet Plum"] { tab.click(button) }
+  wait(1s)
+  controls = tab.bounding_boxes(css(".beds li :is(button, select, input, .sortable-handle)"))
+  expect controls.size == 6 * 5
+  for k, control in controls {
+    expect holds(Area { from: vec2(0, 0), to: vec2(390, 800) }, control) and control.width >= 20.0
+    expect not controls[..k].any(other => other.overlaps(control))
+  }
+
+  tab.click("Done")
+  expect tab.texts(css(".legend span")) == ["Ochre", "Brick", "Cream", "Coral", "Plum wet", "Ice"]
+}
+
+test "eight wet beds with the longest counts fit the legend in each window" {
+  set_time_limit(8m)
+  var world = flat_world(thickest_beds(:strong))
+  shave(edit world, List.filled(160, 0))
+  for bed in 0..8 { world.set_wet(bed, true) }
+  tab = open_beside(to_text(world.run()))
+  tab.click("Swap")
+  for (width, height) in windows {
+    resize(tab, width, height)
+    expect tab.texts(css(".legend li")).count(row => row.ends_with("wet 2,560 + 2,560 shaved")) == 8
+    expect_fit(tab, width, height)
+    (rows, counts) = (tab.bounding_boxes(css(".legend li")), tab.bounding_boxes(css(".legend b")))
+    expect every k, row in rows { counts[k].x + counts[k].width <= row.x + row.width }
   }
 }

@@ -3,7 +3,9 @@
 import ./erosion { cut_by_wind, gust_height }
 import ./paths { is_easiest, work_from }
 import ./sand { Cell, restacked }
-import ./sandbox { Sandbox, full_travel, is_as_strong, is_same_laying, is_shaved_from, is_wetted_from, is_worn_by }
+import ./sandbox {
+  Sandbox, full_travel, is_as_strong, is_same_laying, is_shaved_from, is_wetted_from, is_worn_by,
+}
 import ./slip { Slip }
 import ./slopes { settled }
 

@@ -3,6 +3,7 @@ import ./world { World }
 
 pub view Legend(world: World, on.single_out: Size?) {
   live beds = world.timeline.box().beds
+  live wet = world.timeline.box().wet
   live tallies = world.timeline.tallies
   live traced = world.trace()?.bed
 
@@ -15,13 +16,16 @@ pub view Legend(world: World, on.single_out: Size?) {
           <button
             class="plain"
             class.traced={@traced == index}
+            class.wet={@wet[index]}
             on.pointerenter={on.single_out(index)}
             on.pointerleave={on.single_out(none)}
             on.focus={on.single_out(index)}
             on.blur={on.single_out(none)}
           >
             <i style.background-color={bed.dye.css}></i>
-            <span>"{bed.dye.label} " <small>"{bed.kind.name} "</small></span>
+            <span>
+              "{bed.dye.label} " <small>"{world.timeline.box().kind_name(index)} "</small>
+            </span>
             <b>
               {tally.in_box.with_commas()}
               if tally.shaved > 0 { <small>" + {tally.shaved.with_commas()} shaved"</small> }

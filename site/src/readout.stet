@@ -99,8 +99,8 @@ fn trace_stories(world: World) -> List<(Text, Text)> {
 
 fn story(timeline: Timeline, cell: Cell) -> (Text, Text) {
   trace = trace_of(timeline, cell) else return ("no bed", "This run laid no cell there")
-  bed = timeline.box().beds[trace.bed]
-  ("{bed.dye.label}, a {bed.kind.name} bed", journey(places.home(cell), timeline.place_of(cell)))
+  (dye, kind) = (timeline.box().beds[trace.bed].dye, timeline.box().kind_name(trace.bed))
+  ("{dye.label}, a {kind} bed", journey(places.home(cell), timeline.place_of(cell)))
 }
 
 fn journey(home: Vec2, now: Vec2?) -> Text {

@@ -5,6 +5,7 @@ import ./erosion { cut_by_blade }
 import ./panels { Panel }
 import ./plain_marker { PlainMarker, squared_distance }
 import ./runs { kept_of }
+import ./wetting { wetted_after }
 import ./world { shave }
 
 pub fn flat_world(beds: [Bed]) -> World {
@@ -364,4 +365,15 @@ test "each run gives the bed that it laid at the traced place" {
   world.point(world.camera.on_kept().to_window(places.middle(200, 3)))
   expect trace_stories(world).map(told => told.0)
     == ["Kept: Brick, a weak bed", "Live: Teal, a strong bed"]
+}
+
+test "a wet bed is traced as wet, in just the run where it is" {
+  set_time_limit(4m)
+  var world = wetted_after(75, [:teal])
+  push_to(edit world, 100)
+  world.point(pixel_of(world.timeline, world.camera.on_box(), sand.cell_from(100, 25)))
+  expect trace_stories(world) == [
+    ("Kept: Teal, a weak bed", "Carried 15.9 cm, and raised 1.6 cm"),
+    ("Live: Teal, a wet bed", "Carried 14.4 cm, and raised 1.6 cm"),
+  ]
 }

@@ -118,6 +118,11 @@ pub fn Sandbox.as_laid(self) -> Sandbox {
   Sandbox.new(@beds, @laying)
 }
 
+// What a bed is called now: "wet", or else the kind that it was laid as.
+pub fn Sandbox.kind_name(self, bed: Size) -> Text {
+  if @wet[bed] { "wet" } else { @beds[bed].kind.name }
+}
+
 // Whether wetting or drying one bed left `after` where there was `before`. No cell has moved or
 // changed its wear, and the water hasn't spread.
 pub spec fn is_wetted_from(after: Sandbox, before: Sandbox, bed: Size, is_wet: Bool) -> Bool {

@@ -4,7 +4,9 @@ import ./census { Tally, is_tally_of, tally_all }
 import ./history { History, is_fresh_from }
 import ./poses { Poses, are_true, only_shavings_are_nowhere }
 import ./sand { Cell }
-import ./sandbox { Sandbox, full_travel, is_as_laid, is_same_laying, is_shaved_from, is_wetted_from }
+import ./sandbox {
+  Sandbox, full_travel, is_as_laid, is_same_laying, is_shaved_from, is_wetted_from,
+}
 import ./slip { Slip }
 
 // `travel` is how many columns the wall has moved. It's somewhere on its way from the stage before

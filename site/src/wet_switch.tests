@@ -1,0 +1,82 @@
+// Opens the page, and works the Wet switches in Beds.
+import test_tabs { BrowserTab, css, wait }
+import ./looking { nudge, open_flat_page, push_all_the_way }
+import ./two_boxes { compared, header_figures }
+
+with test_tabs
+
+fn flip(tab: BrowserTab, dye: Str) {
+  for button in ["Beds", "Wet {dye}", "Done"] { tab.click(button) }
+}
+
+fn legend(tab: BrowserTab) -> List<Text> { tab.texts(css(".legend li")) }
+fn wet_rows(tab: BrowserTab) -> List<Text> { legend(tab).filter(row => row.contains("wet")) }
+
+test "a switch wets and dries a bed beside the plain run, and leaves the range standing" {
+  set_time_limit(8m)
+  tab = open_flat_page()
+  push_all_the_way(tab)
+  for button in ["Keep", "Rewind"] { tab.click(button) }
+  wait(6s)
+  nudge(tab, 40)
+  flip(tab, "Brick")
+  expect header_figures(tab) == ["12.0 cm 13%", "11.5 cm", "21.3 cm"]
+  expect compared(tab) == ["100% of kept", "Same slips so far"]
+  expect wet_rows(tab) == ["Brick wet 3,200"]
+  nudge(tab, 1)
+  expect compared(tab) == ["66% of kept", "First slipped differently at 12.3 cm"]
+  expect header_figures(tab)[2] == "30.9 cm"
+
+  nudge(tab, 39)
+  flip(tab, "Brick")
+  expect compared(tab)[0] == "67% of kept" and legend(tab)[5] == "Brick weak 3,200"
+  nudge(tab, 1)
+  expect compared(tab)[0] == "95% of kept"
+}
+
+test "Tab and Space work a switch, and the motor and the wind carry on" {
+  set_time_limit(8m)
+  tab = open_flat_page()
+  for button in ["Wind", "Push", "Beds"] { tab.click(button) }
+  expect tab.has_text(css(".beds .muted"), "Any other change starts the box afresh")
+  tab.focus("Thickness of Teal")
+  tab.press("tab")
+  for is_wet in [true, false, true] {
+    tab.press("space")
+    wait(1s)
+    expect tab.is_focused("Wet Teal") and tab.is_checked("Wet Teal") == is_wet
+  }
+
+  tab.click("Done")
+  expect wet_rows(tab) == ["Teal wet 3,200"] and tab.is_visible("Pause")
+  expect tab.attribute("Wind", "aria-pressed") == "true"
+}
+
+test "any other change in Beds lays the box flat and dry, and a slippery bed can't be wetted" {
+  set_time_limit(8m)
+  tab = open_flat_page()
+  nudge(tab, 40)
+  for button in ["Beds", "Wet Brick"] { tab.click(button) }
+  tab.type("Thickness of Coral", "12")
+  expect tab.count(css(".beds input:checked")) == 0
+  tab.click("Done")
+  expect header_figures(tab) == ["0.0 cm 0%", "6.2 cm", "0.0 cm"] and wet_rows(tab).is_empty()
+
+  for button in ["Beds", "Wet Plum", "Salt floor"] { tab.click(button) }
+  expect tab.count(css(".beds input:checked")) == 0 and tab.is_disabled("Wet Ice")
+  expect ["Plum", "Coral", "Cream", "Brick", "Ochre"].all(dye => tab.is_enabled("Wet {dye}"))
+}
+
+test "the switches follow the box when the wall is pulled back, and Rewind dries the first" {
+  set_time_limit(8m)
+  tab = open_flat_page()
+  flip(tab, "Teal")
+  nudge(tab, 2)
+  flip(tab, "Brick")
+  nudge(tab, -2)
+  tab.click("Beds")
+  expect tab.is_checked("Wet Teal") and not tab.is_checked("Wet Brick")
+  for button in ["Done", "Rewind"] { tab.click(button) }
+  wait(200ms)
+  expect wet_rows(tab).is_empty() and tab.is_disabled("Rewind")
+}
