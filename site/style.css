@@ -97,10 +97,10 @@ dialog.beds::backdrop { background: none; backdrop-filter: none; }
   .has-kept .legend { top: 10.1rem; }
   .notes { left: 0.6rem; font-size: 0.7rem; }
   .nameplate p { gap: 0.6rem; font-size: 0.7rem; }
-  .legend h2 { margin-inline: 0.2rem; }
-  .legend ul { columns: 2; column-gap: 0; }
+  .legend h2 { margin-inline: 0.1rem; }
+  .legend ul { columns: 2; column-gap: 0.5rem; }
   .legend button, .legend small { gap: 0.3rem; font-size: 0.7rem; line-height: 1.2rem; }
-  .legend button { padding: 0 0.2rem; white-space: nowrap; }
+  .legend button { padding: 0 0.1rem; white-space: nowrap; }
   .legend .wet, .legend .wet small { gap: 0.2rem; font-size: 0.65rem; }
   .legend i { width: 0.7rem; flex: none; }
   .legend b { padding-left: 0; }

@@ -1,18 +1,28 @@
 // Draws the sand, with a quad for each cell.
 import graphics as g
 import shading { Quad, Rgb, Rgba, Vec2, exp, mix, noise, rgb, saturate, smoothstep, vec2 }
+import ./beds { bed_of_each_row }
 import ./camera { Projection }
 import ./places { box_mm, column_mm }
 import ./poses { Pose }
+import ./sand { home_row }
 import ./timeline { Timeline }
 
 // `cover` is how many cells lie on this one.
-pub data Grain { before: Pose, after: Pose, home: Vec2, color: Rgb, cover: F32 }
+pub data Grain {
+  before: Pose,
+  after: Pose,
+  home: Vec2,
+  color: Rgb,
+  cover: F32,
+  is_wet: Bool = false,
+}
 
 // A grain's skirt has to be covered by whatever is under it. So each column is listed from the top
 // down, and the sand that's moving comes before the sand that it rides over.
 pub fn list_grains(timeline: Timeline, colors: [Rgb]) -> List<Grain> {
   box = timeline.box()
+  wet_rows = bed_of_each_row(box.beds).map(bed => box.wet[bed])
   var moving = List<Grain>(), still = List<Grain>()
   for column in box.sand.columns {
     for y, cell in reverse column {
@@ -24,6 +34,7 @@ pub fn list_grains(timeline: Timeline, colors: [Rgb]) -> List<Grain> {
         home: places.home(cell),
         color: colors[cell],
         cover: F32(column.size - 1 - y),
+        is_wet: wet_rows[home_row(cell)],
       }
 
       if before.at == after.at { still.push(grain) } else { moving.push(grain) }
@@ -50,8 +61,8 @@ pub fn Spotlight.follow(edit self, rows: (Size, Size)?, seconds: F32) {
 }
 
 // A dark bed needs more light to stand out. The rest fade to slate, since dim dyes look muddy.
-fn Spotlight.color_of(self, grain: Grain) -> Rgb {
-  dye = grain.color
+fn Spotlight.color_of(self, grain: Grain, spot: Vec2) -> Rgb {
+  dye = if grain.is_wet { soaked(grain.color, spot) } else { grain.color }
   lit = dye * max(0.6 / max(max(dye.r, dye.g), dye.b), 1.1)
   faded = rgb(0.5, 0.68, 1.2) * (0.045 + 0.05 * (dye.r + dye.g + dye.b)) + dye * 0.07
   dye.mix(if @bottom < grain.home.y < @top { lit } else { faded }, @strength)
@@ -107,7 +118,9 @@ pub fn Grain.color_in_box(
   below_top = pixel.uv.y * skirt
   lit = 0.74 + 0.26 * exp(-@cover / 45) + 0.3 * smoothstep(2.5, 0, @cover)
   spot = @home + vec2((pixel.uv.x - 0.5) * column_mm, 1 - below_top)
-  (spotlight.color_of(self) * (lit * texture(spot))).with_alpha(saturate(below_top * view.scale.y))
+  (spotlight.color_of(self, spot) * (lit * texture(spot))).with_alpha(
+    saturate(below_top * view.scale.y)
+  )
 }
 
 pub fn Grain.quad_in_strip(self, view: Projection) -> Quad {
@@ -120,7 +133,8 @@ pub fn Grain.color_in_strip(
   view: Projection,
   spotlight: Spotlight,
 ) -> Rgba? {
-  (spotlight.color_of(self) * (0.8 * texture(view.to_box(pixel.position_2d())))).opaque()
+  spot = view.to_box(pixel.position_2d())
+  (spotlight.color_of(self, spot) * (0.8 * texture(spot))).opaque()
 }
 
 pub fn Grain.color_as_shaving(self, pixel: g.Fragment) -> Rgba? {
@@ -133,4 +147,10 @@ fn texture(spot: Vec2) -> F32 {
   speckle = noise(spot * 1.15)
   laminae = noise(vec2(spot.x * 0.012, spot.y * 0.55))
   0.72 + speckle * 0.3 + laminae * 0.26
+}
+
+// Wet sand is a darker shade of its dye, with glints of water that fold along with it.
+fn soaked(dye: Rgb, spot: Vec2) -> Rgb {
+  glint = smoothstep(0.74, 0.92, noise(spot * vec2(0.12, 0.75)))
+  (dye * 0.75).mix(rgb(0.3, 0.68, 1), 0.85 * glint)
 }

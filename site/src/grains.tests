@@ -44,3 +44,16 @@ test "each cell has one grain, which has its bed's color, its home and its place
     expect grain.after.at == (timeline.place_of(cell) else grain.home)
   }
 }
+
+test "a wet bed's grains are wet wherever they've got to, and no others are" {
+  beds = [
+    Bed { dye: :brick, kind: :weak, thickness: 5 },
+    Bed { dye: :teal, kind: :strong, thickness: 4 },
+  ]
+  var timeline = Timeline.new(Sandbox.new(beds, 1))
+  timeline.move_to(12)
+  timeline.set_wet(0, true)
+  grains = list_grains(timeline, List.filled(9 * length, rgb(1, 1, 1)))
+  expect grains.all(grain => grain.is_wet == (grain.home.y < 5))
+  expect grains.any(grain => grain.is_wet and grain.after.at.y > 9)
+}

@@ -8,7 +8,7 @@ import ./looking {
 with test_tabs
 
 // In the usual window, the kept box's floor is at this height.
-const kept_y = 265
+pub const kept_y = 265
 
 test "the kept box lies above the live one with its own sand and paint, until it's forgotten" {
   set_time_limit(8m)

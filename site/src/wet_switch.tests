@@ -1,7 +1,10 @@
 // Opens the page, and works the Wet switches in Beds.
 import test_tabs { BrowserTab, css, wait }
-import ./looking { nudge, open_flat_page, push_all_the_way }
-import ./two_boxes { compared, header_figures }
+import ./looking {
+  color, dye_at, find_across, floor_y, is_white, look_after, nudge, open_flat_page,
+  push_all_the_way, strip_y,
+}
+import ./two_boxes { compared, header_figures, kept_y }
 
 with test_tabs
 
@@ -79,4 +82,40 @@ test "the switches follow the box when the wall is pulled back, and Rewind dries
   for button in ["Done", "Rewind"] { tab.click(button) }
   wait(200ms)
   expect wet_rows(tab).is_empty() and tab.is_disabled("Rewind")
+}
+
+// Whether a row of pixels through Brick has glints of water in it. Most of it is Brick either way.
+fn glistens(tab: BrowserTab, y: Int) -> Bool {
+  columns = List.filled_by(30, k => 200 + 8 * k)
+  expect columns.count(x => dye_at(tab, x, y) == :brick) > 15
+  columns.any(x => color(tab, x, y).b > color(tab, x, y).r)
+}
+
+test "a wet bed glistens in its own color, in the strip and in the box of the run that has it" {
+  set_time_limit(8m)
+  tab = open_flat_page()
+  nudge(tab, 1)
+  tab.click("Keep")
+  rows = [kept_y - 4, floor_y - 4, strip_y - 5]
+  flip(tab, "Brick")
+  look_after(tab, 2s)
+  expect rows.map(y => glistens(tab, y)) == [false, true, true]
+
+  tab.set_gpu_drawing(false)
+  tab.click("Swap")
+  look_after(tab, 0s)
+  expect rows.map(y => glistens(tab, y)) == [true, false, false]
+}
+
+test "with the wall standing still, the glowing line moves out as soon as the floor is wet" {
+  set_time_limit(8m)
+  tab = open_flat_page()
+  nudge(tab, 40)
+  look_after(tab, 3s)
+  dry = find_across(tab, floor_y - 35, 56, 780, is_white) else panic("the line glows")
+  tab.set_gpu_drawing(false)
+  flip(tab, "Brick")
+  look_after(tab, 0s)
+  wet = find_across(tab, floor_y - 35, 56, 780, is_white) else panic("the line glows")
+  expect (dry, wet) == (165, 281)
 }
