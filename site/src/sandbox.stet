@@ -101,12 +101,14 @@ pub proof fn same_beds_are_alike(a: Sandbox, b: Sandbox) {
   claim is_as_strong(a, b)
 
   prove every cell, strength in a.strengths { strength == b.strengths[cell] } by {
-    prove every index in 0..a.beds.size {
-      every other in 0..a.beds.size {
-        if is_row_of(a.beds, index, home_row(cell)) and is_row_of(a.beds, other, home_row(cell)) {
-          index == other
-        }
-      }
+    rows_are_in_one_bed(a.beds, home_row(cell))
+  }
+}
+
+proof fn rows_are_in_one_bed(beds: [Bed], row: Int) {
+  claim every index in 0..beds.size {
+    every other in 0..beds.size {
+      if is_row_of(beds, index, row) and is_row_of(beds, other, row) { index == other }
     }
   }
 }
@@ -141,6 +143,33 @@ pub fn Sandbox.set_wet(edit self, bed: Size, is_wet: Bool) {
 
   @wet[bed] = is_wet
   @strengths = strengths_of(@beds, @wet, @laying)
+}
+
+// Each cell of a wet bed is exactly as strong as it is in any box of that laying that has a
+// slippery bed there.
+pub proof fn wet_is_slippery(box: Sandbox, bed: Size, other: Sandbox, slippery: Size, cell: Cell) {
+  require is_row_of(box.beds, bed, home_row(cell)) and box.wet[bed]
+  require is_row_of(other.beds, slippery, home_row(cell)) and other.beds[slippery].kind is :slippery
+  require other.laying == box.laying
+  claim box.strengths[cell] == other.strengths[cell]
+}
+
+// Each cell of a dry bed is exactly as strong as it was laid, whatever is wet or has been.
+pub proof fn dry_is_as_laid(box: Sandbox, bed: Size, cell: Cell) {
+  require is_row_of(box.beds, bed, home_row(cell)) and not box.wet[bed]
+  claim box.strengths[cell] == Sandbox.new(box.beds, box.laying).strengths[cell]
+}
+
+// Water never makes a cell stronger, and never changes one of another bed.
+pub proof fn water_only_weakens_its_bed(after: Sandbox, before: Sandbox, bed: Size, cell: Cell) {
+  require is_wetted_from(after, before, bed, true) and cell < before.strengths.size
+  claim after.strengths[cell] <= before.strengths[cell]
+  claim is_row_of(before.beds, bed, home_row(cell))
+    or after.strengths[cell] == before.strengths[cell]
+
+  rows_are_in_one_bed(before.beds, home_row(cell))
+  prove is_strength_of(before.beds, before.wet, before.laying, cell, before.strengths[cell])
+  prove is_strength_of(before.beds, after.wet, before.laying, cell, after.strengths[cell])
 }
 
 // What's left of a friction after some slips. The first takes off the most.
