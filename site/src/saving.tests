@@ -84,6 +84,17 @@ test "the largest run, with every cell under four paints, fits in a browser's 5 
   expect_same(from_text(text), world.run())
 }
 
+test "the thickest beds are read back, with every switch worked at every push" {
+  set_time_limit(4m)
+  var world = flat_world(thickest_beds(Kind.strong))
+  for pushes in 0..=150 {
+    push_to(edit world, pushes)
+    for bed in 0..8 { world.set_wet(bed, (pushes + bed) % 2 == 0) }
+  }
+
+  expect_same(from_text(to_text(world.run())), world.run())
+}
+
 test "text that's cut short or is nonsense isn't a run" (share: u8, nonsense: Text) {
   text = to_text(drawn_run(1))
   expect from_text(text[..text.size * share / 256]) is none

@@ -104,7 +104,7 @@ fn drawn_beds(edit rng: Rng) -> List<Bed> {
 }
 
 // The tallest step in an experiment that's all drawn from the seed. Half of them are never shaved.
-fn tallest_in_drawn(seed: u32) -> Int {
+fn tallest_in_drawn(seed: u32, has_water: Bool = false) -> Int {
   var rng = random.new(seed), tallest = 0
   var box = Sandbox.new(drawn_beds(edit rng), seed)
   (is_windy, has_blade) = (seed % 4 == 2, seed % 4 == 3)
@@ -112,6 +112,11 @@ fn tallest_in_drawn(seed: u32) -> Int {
     if has_blade and rng.chance(0.07) {
       blade = places.middle(box.sand.wall() + rng.below(120), rng.below(box.sand.peak()))
       box.shave(cut_by_blade(box.sand, blade, 999))
+    }
+
+    if has_water and rng.chance(0.05) {
+      bed = rng.below(box.beds.size)
+      if box.beds[bed].can_be_wet() { box.set_wet(bed, not box.wet[bed]) }
     }
 
     _ = box.push()
@@ -128,4 +133,9 @@ test "no stack of beds ever has a step over 10 mm, even in the wind or under the
 ) {
   set_time_limit(4m)
   expect tallest_in_drawn(seed) <= 10
+}
+
+test "no step passes 10 mm when beds are wetted and dried on the way" (seed: u32) {
+  set_time_limit(4m)
+  expect tallest_in_drawn(seed, has_water: true) <= 10
 }

@@ -125,3 +125,15 @@ test "in a browser with no GPU, a key doesn't change the saved run" {
   tab.press("s")
   expect tab.is_visible("This page needs WebGPU.") and tab.stored(:local, key) == saved
 }
+
+test "a kept run's wet bed outlasts a reload, and the live beds open dry" {
+  set_time_limit(8m)
+  tab = open_flat_page()
+  for button in ["Beds", "Wet Brick", "Done"] { tab.click(button) }
+  nudge(tab, 2)
+  tab.click("Keep")
+  reload(tab)
+  expect tab.texts(css(".legend li"))[5] == "Brick weak 3,200" and tab.is_disabled("Rewind")
+  tab.click("Swap")
+  expect tab.texts(css(".legend li"))[5] == "Brick wet 3,200"
+}
