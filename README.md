@@ -40,10 +40,10 @@ The header's **Width** runs from the wall to the far side of the last column tha
 
 ## Limits
 
-- Wipe, a change to the beds, a recipe, a fifth marker, Forget and a second Keep can't be undone, and a reload loses the live run. The marker that's there at the start counts toward the four, and so does a single dab.
+- Wipe, any change in Beds but a Wet switch, a recipe, a fifth marker, Forget and a second Keep can't be undone, and a reload loses the live run. The marker that's there at the start counts toward the four, and so does a single dab.
 - The blade, the brush and tracing a single cell need a pointer. Keys can shave by the wind, follow the marker that's there at the start, and trace a whole bed from the legend, which a short window hides.
 - A window that's 520 pixels high or less hides the header's figures, the chart and the comparison. On a phone, several labels in one box can leave no room but over its sand.
-- A saved run is made again, push by push, as the page opens. That takes about half a second longer than the usual opening, and three seconds longer for the thickest beds under four coats of paint. If a later version changes how the sand moves, a run that no longer comes out the same is ignored.
+- A saved run is made again, push by push, as the page opens. That takes about half a second longer than the usual opening, and three seconds longer for the thickest beds under four coats of paint. Each wetting or drying in it adds a few milliseconds. If a later version changes how the sand moves, a run that no longer comes out the same is ignored.
 - Wear stays with the cell and not with the place, so a path isn't weaker after every push. Now and then the friction along it rises a little.
 
 ## How it moves
@@ -63,35 +63,37 @@ A *piece* is ten or more painted cells that still hold together. Two pieces are 
 
 ## The rules
 
-These are proved for any beds, and for any order of pushes, shaves and rewinds, with or without the wind. The proofs are about calls that return, and don't rule out a panic.
+These are proved for any beds, and for any order of pushes, shaves, wettings, dryings and rewinds, with or without the wind. The proofs are about calls that return, and don't rule out a panic.
 
 - **Every cell remembers its original position.** A cell is just the number of the place where it was laid. Each one is always in exactly one place, in the box or among the shavings (sand.stet).
 - **Each cell is said to be just where it is,** and a shaved one to be nowhere (poses.stet, timeline.stet). The cell that's found at a column and row is the one that's there, or in the strip, the one that was laid there (panels.stet). The bed that's traced from a cell is the one that it was laid in (tracing.stet). Gliding and leaning, and turning pixels into places, are only tested.
 - **Every bed keeps its exact number of cells,** counting any that were shaved off. One of its two figures counts its cells in the box, and the other its cells among the shavings (census.stet).
 - **Each push uses the easiest path.** No path of the kind described above takes less work than the one that's chosen (paths.stet, slip.stet). The push moves just the sand that's above that path (sandbox.stet). Less friction always makes a cell easier to slide, but otherwise the formulas for work are only tested, and so is finding where the sand is jammed.
-- **Each slip weakens its path** (sandbox.stet). A push adds one slip to each cell that lies on its path, and to no other. The next push is chosen on the steps, and on the friction under each cell, which is that of the weaker of the two things that meet there, worn by that cell's slips. So a cell that has slipped always has less than if it never had, wherever it has got to. Later slips never add to its friction, but may take nothing more off it. The wear goes with the cell and not with the place, so its friction can rise if it comes to lie on stronger sand. That wear levels off, at 45%, is only tested.
+- **Each slip weakens its path** (sandbox.stet). A push adds one slip to each cell that lies on its path, and to no other. The next push is chosen on the steps, and on the friction under each cell, which is that of the weaker of the two things that meet there, worn by that cell's slips. So a cell that has slipped always has less than if it never had, wherever it has got to. Later slips never add to its friction, but may take nothing more off it. The wear goes with the cell and not with the place, so its friction can rise if it comes to lie on stronger sand, or if a bed is dried. That wear levels off, at 45%, is only tested.
+- **Wetting or drying a bed moves no cell, and changes no cell's wear** (sandbox.stet). It switches just that bed. The earlier boxes, the slip that's under way, the wall, the motor, the wind, the markers, the chart so far and the kept run stay as they were (timeline.stet, world.stet). A push, a slump or a shave wets and dries nothing, and new beds are all dry. That each switch works its own bed, and what the page says and draws of the water, are only tested.
+- **A wet bed is exactly as strong as a slippery one laid in its place, and a dry one exactly as strong as it was laid,** cell for cell, whatever is wet or has been (sandbox.stet). Water never makes a cell stronger, or changes the strength of another bed's. With the wall standing still, the coming slip is at once the easiest for the box as it now is (timeline.stet).
 - **A slump moves only the top cell of a ledge that's over three cells high,** onto the lower side, one ledge after another from the wall (slopes.stet, sand.stet). It leaves all but the top two cells of each column in place. If every slope can stand, nothing moves, and otherwise the sand ends up lower on the whole.
 - **A shave takes just the tops of columns,** and adds them to the shavings (sandbox.stet). The blade cuts a flat notch with sloping sides, and never bares the floor or cuts below where it's held. If it touches no sand, it takes none, and the pointer only holds the blade or the brush while that tool is picked (world.stet). The wind takes one cell off each column that's higher than its gust, and never reaches the plain (erosion.stet). The gusts' exact heights are only tested. Neither a shave nor a slump changes the beds, or any cell's strength or wear.
-- **The page's push is that push, then three slumps, then the wind if it's on** (history.stet). Pulling the wall back restores the very box that the wall left at that place, with its wear and its shavings. The places, tallies, works and coming slip that the timeline keeps are never out of date (timeline.stet). Which goal the keys, the motor and the pointer give the wall is only tested.
-- **A finished Rewind leaves every cell where it was laid, unworn,** whatever was pushed or shaved, and each cell is as strong as it was (world.stet). It's only tested that a Rewind does finish, that its button is enabled at the right times, and that nothing else fills the first notch.
+- **The page's push is that push, then three slumps, then the wind if it's on** (history.stet). Pulling the wall back restores the very box that the wall left at that place, with its wear, its shavings and its wet beds. The places, tallies, works and coming slip that the timeline keeps are never out of date (timeline.stet). Which goal the keys, the motor and the pointer give the wall is only tested.
+- **A finished Rewind leaves every cell where it was laid, unworn and dry,** whatever was pushed, shaved or wetted, and each cell is as strong as it was laid (world.stet). It's only tested that a Rewind does finish, that its button is enabled at the right times, and that nothing else fills the first notch.
 - **A tear is measured only through paint that's still in the box** (markers.stet). Its two ends are joined by a short chain of cells that were painted touching, and none of those has been shaved. Which cells touched is only tested.
 - **Any tie joins two of the marker's cells that are in the box, and its width is their distance** (markers.stet). The search for a gap finds one just when it's given two related pieces, and that gap runs from a cell of one to a cell of the other (gaps.stet). Finding the pieces and which are related, that no tear is missed, that it's the right tear or gap, and the label are only tested.
 - **A kept run shows, at each push, exactly the box that it had there,** with its own markers, so the rules above hold for it too (runs.stet). It shows the push that the live wall has begun, or its own last one (world.stet). Its gliding, and that its picture and labels keep up, are only tested.
 - **Only Keep, Swap and Forget change the kept run.** No other button or key does, nor a press, a drag, new beds or the passing of time (toolbar.stet, world.stet, pointer.stet). Keep copies the live run just when it has a push, Swap exchanges the two, and Keep and Forget leave the live run alone (keeping.stet).
-- **While a run is kept, the two runs have one laying,** and with none kept, new beds get a different one from the last (world.stet). The same beds in the same laying are just as strong, cell for cell (sandbox.stet). That the same pushes and shaving then give the same box is only tested.
+- **While a run is kept, the two runs have one laying,** and with none kept, new beds get a different one from the last (world.stet). The same beds in the same laying, with the same ones wet, are just as strong, cell for cell (sandbox.stet). That the same pushes, shaving and wetting then give the same box is only tested.
 - **The first push whose paths differ is the one that's reported,** and the percentage is within half a percent of the two works' ratio (comparison.stet). The width ends at the last column that's higher than the beds were laid (sand.stet). A traced place has a bed in just those runs that laid a cell there (tracing.stet). Turning these into words is only tested.
 
 The rest is only tested:
 
-- A run that's saved and read back has the same cells, wear and slip at every push, and the same markers. That's tested on drawn runs and on the largest, whose text is 3.3 MB. Each reading checks that every push comes out with the heights, the work and the count of shavings that were saved.
+- A run that's saved and read back has the same cells, wear, wet beds and slip at every push, and the same markers. One that was saved before beds could be wetted still opens. That's tested on drawn runs and on the largest, whose text is 3.3 MB. Each reading checks that every push comes out with the heights, the work and the count of shavings that were saved.
 - With one box or two, at 1280 by 720 and 390 by 800, the ranges and the buttons are in view, and no tag covers the chart or a figure. That's tested on a few stacks of beds, from the thinnest to the thickest, and on drawn markers.
-- **No step is over 10 mm after any push.** That's tested on the recipes, on Thrust belt with Teal slippery and Brick weak or strong, and on drawn stacks of beds. **The tallest that's left is 6 mm,** in 300 layings of each of those seven, and in 3,000 drawn stacks, half of them in the wind or under the blade. A jam is a cost and not a ban, so a taller one isn't ruled out.
+- **No step is over 10 mm after any push.** That's tested on the recipes, on Thrust belt with Teal slippery and Brick weak or strong, and on drawn stacks of beds, some of them wetted and dried on the way. **The tallest that's left is 6 mm,** in 300 layings of each of those seven, and in 3,000 drawn stacks, half of them in the wind or under the blade, and in 1,000 more with water. A jam is a cost and not a ban, so a taller one isn't ruled out.
 - Faults break one after another, and shaving moves the next fault. Each is tested on a few examples. Shaving doesn't always move it, and on Two stories it seldom does.
 - A slippery floor tends to make a longer and lower range, which is tested on each recipe after 60 pushes. It's only a tendency. It may not show in the first 30 pushes or so, and now and then it's reversed later. Once the range meets the far end, it can only grow upward: Thrust belt on a slippery bed is lower at 40, 75 and 110 pushes, but at 150 it's 144 mm against 137.
 - A marker's pieces, each of its tears, its gap and its label are compared with a slow model, after random strokes, pushes, shaves and rewinds, and on random patches of paint under ragged faults.
 - A held wall goes just as far as the pointer does, a second finger changes nothing, and the markers' labels stay in view and apart. Each is tested on random gestures or windows.
 - Paint stays on through a rewind, and the labels and the picture follow each change to the sand or the paint.
-- All that the page shows. app.tests opens it with a GPU that's drawn in software, reads its text, and looks in the picture for the beds, faults, wall, threads, blade, dust and paint. It hasn't been run on a real GPU.
+- All that the page shows. app.tests opens it with a GPU that's drawn in software, reads its text, and looks in the picture for the beds, faults, wall, threads, blade, dust and paint, as wet_switch.tests does for the water. It hasn't been run on a real GPU.
 
 ## The code
 
