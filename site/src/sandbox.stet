@@ -168,8 +168,6 @@ pub proof fn water_only_weakens_its_bed(after: Sandbox, before: Sandbox, bed: Si
     or after.strengths[cell] == before.strengths[cell]
 
   rows_are_in_one_bed(before.beds, home_row(cell))
-  prove is_strength_of(before.beds, before.wet, before.laying, cell, before.strengths[cell])
-  prove is_strength_of(before.beds, after.wet, before.laying, cell, after.strengths[cell])
 }
 
 // What's left of a friction after some slips. The first takes off the most.
