@@ -63,25 +63,25 @@ A *piece* is ten or more painted cells that still hold together. Two pieces are 
 
 ## The rules
 
-These are proved for any beds, and for any order of pushes, shaves, wettings, dryings and rewinds, with or without the wind. The proofs are about calls that return, and don't rule out a panic.
+These are proved for any beds, and for any order of pushes, shaves, wettings, dryings and rewinds, with or without the wind. The proofs don't rule out a crash, and they stop short of the page itself. So for every rule here, it's only tested that each button, key, switch and drag asks for the right thing, and that the words and the picture show the result.
 
 - **Every cell remembers its original position.** A cell is just the number of the place where it was laid. Each one is always in exactly one place, in the box or among the shavings (sand.stet).
-- **Each cell is said to be just where it is,** and a shaved one to be nowhere (poses.stet, timeline.stet). The cell that's found at a column and row is the one that's there, or in the strip, the one that was laid there (panels.stet). The bed that's traced from a cell is the one that it was laid in (tracing.stet). Gliding and leaning, and turning pixels into places, are only tested.
+- **The place that's recorded for each cell is just where it is,** and a shaved one has none (poses.stet, timeline.stet). The cell that's found at a column and row is the one that's there, or in the strip, the one that was laid there (panels.stet). The bed that's traced from a cell is the one that it was laid in (tracing.stet). How cells glide and lean between pushes, and how far the trace says that one has come, are only tested.
 - **Every bed keeps its exact number of cells,** counting any that were shaved off. One of its two figures counts its cells in the box, and the other its cells among the shavings (census.stet).
 - **Each push uses the easiest path.** No path of the kind described above takes less work than the one that's chosen (paths.stet, slip.stet). The push moves just the sand that's above that path (sandbox.stet). Less friction always makes a cell easier to slide, but otherwise the formulas for work are only tested, and so is finding where the sand is jammed.
-- **Each slip weakens its path** (sandbox.stet). A push adds one slip to each cell that lies on its path, and to no other. The next push is chosen on the steps, and on the friction under each cell, which is that of the weaker of the two things that meet there, worn by that cell's slips. So a cell that has slipped always has less than if it never had, wherever it has got to. Later slips never add to its friction, but may take nothing more off it. The wear goes with the cell and not with the place, so its friction can rise if it comes to lie on stronger sand, or if a bed is dried. That wear levels off, at 45%, is only tested.
-- **Wetting or drying a bed moves no cell, and changes no cell's wear** (sandbox.stet). It switches just that bed. The earlier boxes, the slip that's under way, the wall, the motor, the wind, the markers, the chart so far and the kept run stay as they were (timeline.stet, world.stet). A push, a slump or a shave wets and dries nothing, and new beds are all dry. That each switch works its own bed, and what the page says and draws of the water, are only tested.
+- **Each slip weakens its path** (sandbox.stet). A push adds one slip to each cell that lies on its path, and to no other. The friction under a cell is that of the cell or of what it lies on, whichever is weaker, less the wear from its own slips. The next push is chosen on that friction. So a cell that has slipped always slides more easily than if it never had, wherever it has got to. Later slips never add to its friction, but may take nothing more off it. The wear goes with the cell and not with the place, so its friction can rise if it comes to lie on stronger sand, or if a bed is dried. That wear levels off, at 45%, is only tested.
+- **Wetting or drying a bed moves no cell, and changes no cell's wear** (sandbox.stet). It switches just that bed. The earlier boxes, the slip that's under way, the wall, the motor, the wind, the markers, the chart so far and the kept run stay as they were (timeline.stet, world.stet). A push, a slump or a shave wets and dries nothing, and new beds are all dry.
 - **A wet bed is exactly as strong as a slippery one laid in its place, and a dry one exactly as strong as it was laid,** cell for cell, whatever is wet or has been (sandbox.stet). Water never makes a cell stronger, or changes the strength of another bed's. With the wall standing still, the coming slip is at once the easiest for the box as it now is (timeline.stet).
-- **A slump moves only the top cell of a ledge that's over three cells high,** onto the lower side, one ledge after another from the wall (slopes.stet, sand.stet). It leaves all but the top two cells of each column in place. If every slope can stand, nothing moves, and otherwise the sand ends up lower on the whole.
+- **A slump moves only the top cell of a ledge that's over three cells high,** onto the lower side, one ledge after another from the wall (slopes.stet, sand.stet). It leaves all but the top two cells of each column in place. If there's no such ledge, nothing moves, and otherwise the sand ends up lower on the whole.
 - **A shave takes just the tops of columns,** and adds them to the shavings (sandbox.stet). The blade cuts a flat notch with sloping sides, and never bares the floor or cuts below where it's held. If it touches no sand, it takes none, and the pointer only holds the blade or the brush while that tool is picked (world.stet). The wind takes one cell off each column that's higher than its gust, and never reaches the plain (erosion.stet). The gusts' exact heights are only tested. Neither a shave nor a slump changes the beds, or any cell's strength or wear.
-- **The page's push is that push, then three slumps, then the wind if it's on** (history.stet). Pulling the wall back restores the very box that the wall left at that place, with its wear, its shavings and its wet beds. The places, tallies, works and coming slip that the timeline keeps are never out of date (timeline.stet). Which goal the keys, the motor and the pointer give the wall is only tested.
-- **A finished Rewind leaves every cell where it was laid, unworn and dry,** whatever was pushed, shaved or wetted, and each cell is as strong as it was laid (world.stet). It's only tested that a Rewind does finish, that its button is enabled at the right times, and that nothing else fills the first notch.
+- **Each push is one slip, then three slumps, then the wind if it's on** (history.stet). Pulling the wall back restores the very box that the wall left at that place, with its wear, its shavings and its wet beds. The cells' places, the beds' counts, the chart's figures and the coming slip are never out of date (timeline.stet). How far the keys, the motor and a drag move the wall is only tested.
+- **A finished Rewind leaves every cell where it was laid, unworn and dry,** whatever was pushed, shaved or wetted, and each cell is as strong as it was laid (world.stet). It's only tested that a Rewind does finish, and that pulling the wall out by hand leaves a notch that was cut before the first push.
 - **A tear is measured only through paint that's still in the box** (markers.stet). Its two ends are joined by a short chain of cells that were painted touching, and none of those has been shaved. Which cells touched is only tested.
-- **Any tie joins two of the marker's cells that are in the box, and its width is their distance** (markers.stet). The search for a gap finds one just when it's given two related pieces, and that gap runs from a cell of one to a cell of the other (gaps.stet). Finding the pieces and which are related, that no tear is missed, that it's the right tear or gap, and the label are only tested.
-- **A kept run shows, at each push, exactly the box that it had there,** with its own markers, so the rules above hold for it too (runs.stet). It shows the push that the live wall has begun, or its own last one (world.stet). Its gliding, and that its picture and labels keep up, are only tested.
-- **Only Keep, Swap and Forget change the kept run.** No other button or key does, nor a press, a drag, new beds or the passing of time (toolbar.stet, world.stet, pointer.stet). Keep copies the live run just when it has a push, Swap exchanges the two, and Keep and Forget leave the live run alone (keeping.stet).
-- **While a run is kept, the two runs have one laying,** and with none kept, new beds get a different one from the last (world.stet). The same beds in the same laying, with the same ones wet, are just as strong, cell for cell (sandbox.stet). That the same pushes, shaving and wetting then give the same box is only tested.
-- **The first push whose paths differ is the one that's reported,** and the percentage is within half a percent of the two works' ratio (comparison.stet). The width ends at the last column that's higher than the beds were laid (sand.stet). A traced place has a bed in just those runs that laid a cell there (tracing.stet). Turning these into words is only tested.
+- **The width of a tear or a gap is the distance between two of the marker's cells that are in the box** (markers.stet). The search for a gap finds one just when it's given two related pieces, and that gap runs from a cell of one to a cell of the other (gaps.stet). Finding the pieces and which are related, that no tear is missed, and that the label gives the right tear or gap are only tested.
+- **A kept run shows, at each push, exactly the box that it had there,** with its own markers, so the rules above hold for it too (runs.stet). It shows the push that the live wall has begun, or its own last one (world.stet).
+- **While the page is open, only Keep, Swap and Forget change the kept run.** No other command does, nor a press, a drag, new beds, water or the passing of time (toolbar.stet, world.stet, pointer.stet). Keep copies the live run just when it has a push, Swap exchanges the two, and Keep and Forget leave the live run alone (keeping.stet). That it outlasts a reload is only tested, and a Swap or another tab replaces the copy that's saved.
+- **While a run is kept, each place has the same flaw in both runs** (world.stet). So the same beds, with the same ones wet, are just as strong, cell for cell (sandbox.stet). It's only tested that the same pushes, shaving and wetting then give the same box, and that with no run kept, new beds get different flaws.
+- **The first push whose paths differ is the one that's reported,** and "60% of kept" is the live push's work as a share of the kept one's, to the nearest percent (comparison.stet). The width ends at the last column that's higher than the beds were laid (sand.stet). A traced place has a bed in just those runs that laid a cell there (tracing.stet).
 
 The rest is only tested:
 
