@@ -80,7 +80,7 @@ These are proved for any beds, and for any order of pushes, shaves, wettings, dr
 - **The width of a tear or a gap is the distance between two of the marker's cells that are in the box** (markers.stet). The search for a gap finds one just when it's given two related pieces, and that gap runs from a cell of one to a cell of the other (gaps.stet). Finding the pieces and which are related, that no tear is missed, and that the label gives the right tear or gap are only tested.
 - **A kept run shows, at each push, exactly the box that it had there,** with its own markers, so the rules above hold for it too (runs.stet). It shows the push that the live wall has begun, or its own last one (world.stet).
 - **While the page is open, only Keep, Swap and Forget change the kept run.** No other command does, nor a press, a drag, new beds, water or the passing of time (toolbar.stet, world.stet, pointer.stet). Keep copies the live run just when it has a push, Swap exchanges the two, and Keep and Forget leave the live run alone (keeping.stet). That it outlasts a reload is only tested, and a Swap or another tab replaces the copy that's saved.
-- **While a run is kept, each place has the same flaw in both runs** (world.stet). So the same beds, with the same ones wet, are just as strong, cell for cell (sandbox.stet). It's only tested that the same pushes, shaving and wetting then give the same box, and that with no run kept, new beds get different flaws.
+- **While a run is kept, each place has the same flaw in both runs** (world.stet). A flaw is a small random change to the strength of the cell that's laid there. So the same beds, with the same ones wet, are just as strong, cell for cell (sandbox.stet). It's only tested that the same pushes, shaving and wetting then give the same box, and that with no run kept, new beds get different flaws.
 - **The first push whose paths differ is the one that's reported,** and "60% of kept" is the live push's work as a share of the kept one's, to the nearest percent (comparison.stet). The width ends at the last column that's higher than the beds were laid (sand.stet). A traced place has a bed in just those runs that laid a cell there (tracing.stet).
 
 The rest is only tested:
