@@ -34,3 +34,38 @@ README.md allows each of these, but each could cost a user something.
 - **Should a Wet switch stay as it's set when the wall goes back?** Push 40 times, wet Brick, and press Left and then Right. The wall is where it was, but Brick is dry. Or press Rewind at 150, and wet Teal during the four seconds that it takes, as someone who's trying the ticket's case 4 might. The switch turns itself off at once. The ticket only says that its switch or a change in Beds dries a bed.
 - **Should Swap give up the only saved run for an empty one?** Keep a run, reload, and press Swap to look at it or carry on. The flat box with no push is now what's saved, though Keep would refuse it. After another reload the run is gone for good, and nothing warned of that.
 - **Is shaving's effect strong enough?** SPEC.md says that it changes where the next fault breaks. I took off the top half of the range after 20, 40, 75, 110 and 140 pushes. On Two stories the coming slip was the same all five times, and on Thrust belt it only moved the last two times. The blade's hint invites a class to watch for it.
+
+## 2027-01-09, a second review, of c253c1e
+
+The code hasn't changed since the review above, so its bugs and questions still stand. I looked where it didn't: the tour, doing things twice, near misses, the browser's own settings, tablets, phones on their sides, and deep cuts. I used Chromium, with a GPU drawn in software and an emulated touch screen. Nothing was run on a real phone.
+
+These went right:
+
+- The figures that I read back from the ticket's cases 2, 3, 5 and 6, with case 3's trace.
+- Storage that's denied, leaving the page and coming Back, six minutes of the tour, keys after the focused button is disabled, and a cut that's let go over the buttons, over the legend or outside the window.
+- A bed that's dragged back to its own place, Enter held down on Beds, and a quick double tap on Beds or Done.
+- 53 runs to the end, 30 of them with trenches cut as deep as the blade goes. There was no panic, no step was over 6 mm, every push took some work, and no sand topped the far end.
+
+### Bugs
+
+1. **On a phone, a tap that just misses a Wet switch throws the range away.**
+   - *Input:* On a touch screen of 390 by 800, Rewind, push 40 times and open Beds. Tap 6 pixels to the left of Teal's Wet switch, in the blank before its slider. The switch is only 24 by 14 pixels.
+   - *Right:* Teal is wetted, as it is by a tap 3 pixels off, or else nothing happens. The ticket asks for a switch that keeps the range, and that's in reach at this size. A fingertip is far wider than this miss.
+   - *Seen:* Teal goes from 10 mm to 16, and stays dry. The box lies flat at "0.0 cm", out of sight behind the drawer, and that can't be undone. No swipe is needed, so mending the first bug above may not mend this one.
+2. **With the browser's text set larger, the legend hides the comparison.**
+   - *Input:* Set Chromium's font size to 24 pixels, which is its "Very large", and open the page at 1280 by 720. Rewind, push 60 times, Keep, Rewind, turn the wind on, and push 60 times.
+   - *Right:* "116% of kept" and "First slipped differently at 4.8 cm" can be read, as they can at the usual size. They're the experiment's result, and are given nowhere else.
+   - *Seen:* The legend lies over both lines, and leaves "11" and "Fi". It covers the far end of the kept box too. At 20 pixels, which is "Large", it covers the last 28 pixels of the comparison.
+3. **During the tour, pointing at a bed in the legend traces other beds.**
+   - *Input:* Open the page with nothing saved. Rest the mouse on Coral in the legend for 40 seconds, and don't click.
+   - *Right:* Coral stays traced. README.md says that you can take over at any time, and lists pointing at a bed in the legend as one way. The page's first hint invites pointing too.
+   - *Seen:* Coral is traced until the wall is all the way in, after about 25 seconds. Then nothing is, and then Brick, Cream, Teal and the rest in turn, with the mouse still on Coral. Moving onto Coral just then doesn't trace it either. Then the range is rewound.
+
+### For the owner to decide
+
+- **Should a wobble on the knob undo the shaving?** At 1280 by 720, push 40 times, shave the peak down to 8.5 cm, and wet Brick. Take the knob, slip 3 pixels to the left, and come back. The wall is where it was, but the peak is 11.5 cm again, nothing is shaved, and Brick is dry. It's the rule that the review above asks about, but it takes no deliberate pull, and shaving and then dragging is the spec's own experiment.
+- **Should Beds open with the focus on a recipe?** Push 40 times, click Beds and press Space, or reach Beds by keys and press Enter twice. That pours Thrust belt, and the range is gone, though those were its beds already.
+- **Should Forget and a second Keep ask first, or be undoable?** At 844 by 390, Done lies right over Forget, and a second tap on it after about half a second deleted the saved run. At 390 by 664, such a tap on Beds removed Cream, and the range with it. After a reload, Right and then K replaced a saved run of 150 pushes with a run of one.
+- **Should the rows in Beds show their beds' names?** The legend, the trace and the ticket all say "Brick" or "Coral", but a row shows only a swatch. On a phone the drawer covers the legend, so wetting a named bed means telling its color from memory.
+- **Should a short window lose every live figure?** At 1093 by 500, which is about what a 1366 by 768 laptop leaves at 125%, there's no peak, width, chart, comparison or legend. So nothing outside Beds and the trace says "wet", or counts the cells.
+- **Should a stroke that starts under the box paint it?** At 1280 by 720, a stroke from y = 528 up through all the beds paints a marker. One from y = 532, which is still well above the strip, paints nothing.
