@@ -137,3 +137,36 @@ test "a kept run's wet bed outlasts a reload, and the live beds open dry" {
   tab.click("Swap")
   expect tab.texts(css(".legend li"))[5] == "Brick wet 3,200"
 }
+
+test "a Swap that's made just to look at the saved run doesn't lose it" {
+  set_time_limit(8m)
+  tab = open_flat_page()
+  push_all_the_way(tab)
+  tab.click("Keep")
+  for _ in 0..2 {
+    reload(tab)
+    tab.click("Swap")
+    expect header_figures(tab) == ["45.0 cm 47%", "13.7 cm", "47.4 cm"]
+    expect kept_figures(tab)
+      == ["Kept", "Peak 6.0 cm", "Width 0.0 cm", "0 shaved", "Ends at 0.0 cm"]
+  }
+}
+
+test "a run that's swapped in and pushed on is saved as it was, until another Swap or Forget" {
+  set_time_limit(8m)
+  tab = open_flat_page()
+  nudge(tab, 40)
+  for button in ["Keep", "Rewind"] { tab.click(button) }
+  wait(3s)
+  tab.click("Swap")
+  nudge(tab, 20)
+
+  last = each("Trace", "Swap", "Forget")
+  tab.click(last)
+  reload(tab)
+  if last == "Forget" { return expect_tour(tab) }
+  tab.click("Swap")
+  at_40: List<Text> = ["12.0 cm 13%", "11.5 cm", "21.3 cm"]
+  at_60: List<Text> = ["18.0 cm 19%", "12.9 cm", "28.5 cm"]
+  expect header_figures(tab) == (if last == "Swap" { at_60 } else { at_40 })
+}
