@@ -26,6 +26,8 @@ var is_unsaved = false
 // It's only read as the page opens, so what another tab keeps counts at the next reload.
 const kept_key = "kept run"
 
+claim never uses Storage.set except [carry_out]
+
 // With no run from before, the page opens partway through an experiment, so that there's a range to
 // see at once.
 fn opening_world() -> World {
@@ -37,6 +39,14 @@ fn opening_world() -> World {
 }
 
 fn carry_out(order: Order) {
+  // Only Forget, or a run that has a push being kept in its place, gives up the saved run. No other
+  // run is ever saved.
+  claim before Storage.set(_, _, text) {
+    (text is none and order is :forget) or any saving.to_text(run) returned saved {
+      order is (:keep | :swap) and run.history.pushes() > 0 and (text is none or text == saved)
+    }
+  }
+
   // With no GPU there are no buttons, and a stray key mustn't replace a run that can't be seen.
   if @has_gpu == false { return }
   end_tour()
