@@ -35,7 +35,7 @@ The header's **Width** runs from the wall to the far side of the last column tha
 - **The chart** draws the kept run's work as a dashed line, on the live one's scale. "60% of kept" compares the work of the current push, if both have made it. "First slipped differently at 4.8 cm" is the shortening after the first push whose two paths differ at all, among those that both have made up to the wall.
 - **It's a fair test.** While a run is kept, new beds or a recipe reuse its *laying*, so each place gets the same flaw. After Forget, each laying is fresh again.
 - **Trace** rings, in both boxes, the cell that was laid at one place, and gives each one's bed and journey.
-- **Swap** (S) exchanges the two runs whole. The wall goes to the last push of the run that's now live, the motor stops, and any drag ends.
+- **Swap** (S) exchanges the two runs whole. The wall goes to the last push of the run that's now live, the motor stops, and any drag ends. The newly kept run is saved if it has a push. Otherwise what's saved stays as it was.
 - **The kept run outlasts a reload.** The page then opens with no tour and no wind, the wall out, and the kept run's beds lying flat and dry in the live box, in the same laying. A saved run that can't be read is ignored. If the browser won't save a run, the page says so and keeps it until it closes, and the run that it replaced doesn't come back. Another tab's Keep, Swap or Forget counts only at the next reload.
 
 ## Limits
@@ -79,7 +79,8 @@ These are proved for any beds, and for any order of pushes, shaves, wettings, dr
 - **A tear is measured only through paint that's still in the box** (markers.stet). Its two ends are joined by a short chain of cells that were painted touching, and none of those has been shaved. Which cells touched is only tested.
 - **The width of a tear or a gap is the distance between two of the marker's cells that are in the box** (markers.stet). The search for a gap finds one just when it's given two related pieces, and that gap runs from a cell of one to a cell of the other (gaps.stet). Finding the pieces and which are related, that no tear is missed, and that the label gives the right tear or gap are only tested.
 - **A kept run shows, at each push, exactly the box that it had there,** with its own markers, so the rules above hold for it too (runs.stet). It shows the push that the live wall has begun, or its own last one (world.stet).
-- **While the page is open, only Keep, Swap and Forget change the kept run.** No other command does, nor a press, a drag, new beds, water or the passing of time (toolbar.stet, world.stet, pointer.stet). Keep copies the live run just when it has a push, Swap exchanges the two, and Keep and Forget leave the live run alone (keeping.stet). That it outlasts a reload is only tested, and a Swap or another tab replaces the copy that's saved.
+- **While the page is open, only Keep, Swap and Forget change the kept run.** No other command does, nor a press, a drag, new beds, water or the passing of time (toolbar.stet, world.stet, pointer.stet). Keep copies the live run just when it has a push, Swap exchanges the two, and Keep and Forget leave the live run alone (keeping.stet).
+- **Only Forget, or a Keep or Swap that saves a run with a push, gives up the saved run,** and a run with no push is never saved (app.stet). If the browser refuses the new run, the old one goes all the same, and another tab can do any of this too. That the run that's saved is the kept one, and that it outlasts a reload, are only tested.
 - **While a run is kept, each place has the same flaw in both runs** (world.stet). A flaw is a small random change to the strength of the cell that's laid there. So the same beds, with the same ones wet, are just as strong, cell for cell (sandbox.stet). It's only tested that the same pushes, shaving and wetting then give the same box, and that with no run kept, new beds get different flaws.
 - **The first push whose paths differ is the one that's reported,** and "60% of kept" is the live push's work as a share of the kept one's, to the nearest percent (comparison.stet). The width ends at the last column that's higher than the beds were laid (sand.stet). A traced place has a bed in just those runs that laid a cell there (tracing.stet).
 

@@ -10,6 +10,7 @@ import ./beds { Recipe }
 import ./kept_readout { Nameplates }
 import ./legend { Legend }
 import ./readout { Header, MarkerTags, Notes, StripCaption, TraceTag }
+import ./runs { Run }
 import ./saving
 import ./scene { Scene }
 import ./toolbar { Order, Toolbar, commands, obey }
@@ -52,14 +53,23 @@ fn carry_out(order: Order) {
   end_tour()
   keepings = @world.keepings
   obey(edit @world, order)
-  if @world.keepings != keepings { save_kept_run() }
+  if @world.keepings == keepings { return }
+  match order {
+    :keep | :swap => if @world.kept is some(kept) and kept.last_push() > 0 { save(kept.run) }
+    :forget => forget_saved_run()
+    else => {}
+  }
 }
 
 // If a run can't be saved, the one that it replaced mustn't come back in its place.
-fn save_kept_run() {
-  text = @world.kept.map(kept => saving.to_text(kept.run))
-  @is_unsaved = text is some(saved) and not Storage.set(:local, kept_key, saved)
-  if text is none or @is_unsaved { _ = Storage.set(:local, kept_key, none) }
+fn save(run: Run) {
+  @is_unsaved = not Storage.set(:local, kept_key, saving.to_text(run))
+  if @is_unsaved { _ = Storage.set(:local, kept_key, none) }
+}
+
+fn forget_saved_run() {
+  _ = Storage.set(:local, kept_key, none)
+  @is_unsaved = false
 }
 
 // A browser may take its GPU away, as after a long sleep, and then have none for a while.
