@@ -8,9 +8,10 @@ pub const floor_y = 392
 pub const strip_y = 516
 
 // The GPU is drawn in software, so it only draws when a test is about to look.
-pub fn open_page(width: Int = 800, height: Int = 600) -> BrowserTab {
+pub fn open_page(width: Int = 800, height: Int = 600, has_touch: Bool = false) -> BrowserTab {
   tab = open_blank_tab()
   tab.add_gpu()
+  if has_touch { tab.add_touch_screen() }
   tab.resize(width, height)
   tab.set_frame_rate(10)
   tab.visit("/")
@@ -106,8 +107,8 @@ pub fn push_all_the_way(tab: BrowserTab) {
 }
 
 // The sand that the page opens with, after a Rewind and a Wipe.
-pub fn open_flat_page(width: Int = 800, height: Int = 600) -> BrowserTab {
-  tab = open_page(width: width, height: height)
+pub fn open_flat_page(width: Int = 800, height: Int = 600, has_touch: Bool = false) -> BrowserTab {
+  tab = open_page(width: width, height: height, has_touch: has_touch)
   tab.click("Rewind")
   wait(4s)
   tab.click("Wipe")
