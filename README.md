@@ -10,7 +10,7 @@ Left alone, and with no run kept, it tours five recipes. At any time you can tak
 
 - **Push.** Drag the brass knob, run the motor (P), or use the arrow keys. Pulling the wall back undoes the pushes, and any shaving, wetting or drying since. Held at the window's left edge, the wall runs all the way out. A notch that was cut before the first push stays, so that one valley can be tried again, and so does a bed that was wetted then.
 - **Rewind** (R). It gives back the box just as it was laid, with nothing shaved and every bed dry. If it's interrupted, that first notch or wetting stays. It's disabled only when the wall is all the way out and nothing is shaved or wet.
-- **Lay beds.** Stack up to eight strong, weak and slippery ones, or pour a recipe. That starts the box afresh, with every bed dry.
+- **Lay beds.** Stack up to eight strong, weak and slippery ones, or pour a recipe. That starts the box afresh, with every bed dry. A swipe that goes mainly up or down changes nothing, unless it starts on a row's handle, and nor does a tap that stops the drawer's scrolling. So a thickness that a finger sets counts only when it lifts.
 - **Wet** a bed, by its switch in Beds, which Tab reaches and Space works. The run goes on from where it is.
 - **Trace** (1). Point at a bed in the box, the strip or the legend. Threads lead back to where it lay.
 - **Shave** (2). Drag the blade across the peaks, and the next fault jumps. The wind (W) shaves a little at each push.

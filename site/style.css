@@ -43,7 +43,7 @@ canvas.at-wall { cursor: ew-resize; }
 button[aria-pressed=true] { color: #ffd479; background: rgb(255 212 121 / 0.14); }
 
 /* The box stays in plain sight beside the drawer. */
-dialog.beds { width: min(28rem, 100vw); background: #0d1326; --card: #18213a; }
+dialog.beds { width: min(28rem, 100vw); overscroll-behavior: contain; background: #0d1326; --card: #18213a; }
 dialog.beds::backdrop { background: none; backdrop-filter: none; }
 .beds h2 { font: 400 1.5rem Georgia, serif; letter-spacing: normal; color: #fbeed2; }
 .recipes { display: flex; flex-wrap: wrap; gap: 0.4rem; }
@@ -54,6 +54,12 @@ dialog.beds::backdrop { background: none; backdrop-filter: none; }
 .bed label { display: grid; justify-items: center; gap: 0; font-size: 0.7rem; color: var(--quiet); }
 .bed label:has(:checked) { color: var(--wet); }
 .bed label:has(:disabled) { opacity: 0.5; }
+
+/* A browser gives a touch to the nearest thing that answers one, so a swipe that started beside a
+   handle would drag its row. This lies behind the handle, and answers by having an :active style. */
+.beds li { position: relative; isolation: isolate; }
+.around-handle { position: absolute; inset: -0.5rem auto -0.5rem -1rem; z-index: -1; width: 6rem; }
+.around-handle:active { cursor: default; }
 
 .title svg { display: block; margin-top: 2px; overflow: visible; fill: none; stroke: var(--edge); }
 .title polyline { stroke: #ffb347; stroke-width: 1.5; stroke-linejoin: round; vector-effect: non-scaling-stroke; }

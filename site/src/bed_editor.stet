@@ -1,9 +1,11 @@
 // A drawer for laying down beds. Each change but a Wet switch lays the box afresh, so it shows at
 // once.
 import icons { Icon }
+import shading { Vec2, vec2 }
 import extra/sortable { Sortable }
 import widgets/dialog
 import ./beds { Bed, Dye, Kind, Recipe, Thickness, thickest, thinnest, with_new_bed }
+import ./slide { Slide }
 
 // `wet` says which of the beds are wet, and `on.wet` gives a bed's place among them and its switch.
 pub view BedEditor(
@@ -14,6 +16,21 @@ pub view BedEditor(
   on.wet: (Size, Bool),
   on.close,
 ) {
+  var is_scrolling = false
+
+  action await_rest() {
+    restart if running
+
+    await sleep(200ms)
+    @is_scrolling = false
+  }
+
+  // One jump, as when the focus moves, doesn't count.
+  fn note_scroll() {
+    @is_scrolling = await_rest.running
+    await_rest()
+  }
+
   fn replace_bed(changed: Bed) {
     on.lay(beds.map(bed => if bed.dye == changed.dye { changed } else { bed }))
   }
@@ -25,7 +42,13 @@ pub view BedEditor(
     on.lay(top_down.reversed())
   }
 
-  <dialog.Sheet side={:right} class="beds" aria-label="Lay down beds" on.close={on.close()}>
+  <dialog.Sheet
+    side={:right}
+    class="beds"
+    aria-label="Lay down beds"
+    on.scroll={note_scroll()}
+    on.close={on.close()}
+  >
     <h2>"Lay down beds"</h2>
     <p class="muted">
       "Faults cut steeply up through strong beds, and run along slippery ones. Wet makes a bed slippery from the next push on, and keeps the range. Any other change starts the box afresh, with every bed dry."
@@ -52,6 +75,7 @@ pub view BedEditor(
           bed={bed}
           is_wet={wet[index]}
           is_last={beds.size == 1}
+          is_scrolling={@is_scrolling}
           on.change={replace_bed(value)}
           on.wet={on.wet((index, value))}
           on.remove={on.lay(beds.filter(other => other.dye != bed.dye))}
@@ -67,11 +91,45 @@ pub view BedEditor(
   </dialog.Sheet>
 }
 
-view BedRow(bed: Bed, is_wet: Bool, is_last: Bool, on.change: Bed, on.wet: Bool, on.remove) {
+fn pixel_of(event: PointerEvent) -> Vec2 { vec2(F32(event.client_x), F32(event.client_y)) }
+
+view BedRow(
+  bed: Bed,
+  is_wet: Bool,
+  is_last: Bool,
+  is_scrolling: Bool,
+  on.change: Bed,
+  on.wet: Bool,
+  on.remove,
+) {
+  // A browser moves a slider's thumb as soon as a finger lands, before it knows whether that's a
+  // scroll. So what a finger sets is only a draft until it lifts.
+  var is_touched = false
+  var draft: Thickness? = none
+  var slide: Slide? = none
+  live thickness = @draft else bed.thickness
+
+  fn set_thickness(wanted: Thickness) {
+    if @is_touched { @draft = wanted } else { on.change(Bed { ..bed, thickness: wanted }) }
+  }
+
+  fn end_slide() {
+    ended = @slide.take() else return
+    if not ended.is_scroll() and @thickness != bed.thickness {
+      on.change(Bed { ..bed, thickness: @thickness })
+    }
+  }
+
+  fn end_touch() { (@is_touched, @draft) = (false, none) }
+
   name = bed.dye.label
 
-  <div class="bed">
-    <i style.background-color={bed.dye.css} style.height="{bed.thickness * 2}px"></i>
+  <div
+    class="bed"
+    on.pointermove={if edit @slide is some(slide) { slide.move_to(pixel_of(event)) }}
+  >
+    <span class="around-handle"></span>
+    <i style.background-color={bed.dye.css} style.height="{@thickness * 2}px"></i>
     <select
       aria-label="Kind of {name}"
       value={bed.kind}
@@ -84,10 +142,16 @@ view BedRow(bed: Bed, is_wet: Bool, is_last: Bool, on.change: Bed, on.wet: Bool,
       aria-label="Thickness of {name}"
       min={thinnest}
       max={thickest}
-      value={bed.thickness}
-      on.input={on.change(Bed { ..bed, thickness: value })}
+      value={@thickness}
+      on.input={set_thickness(value)}
+      on.pointerdown={@slide = Slide.new(pixel_of(event), is_scrolling)}
+      on.pointerup={end_slide()}
+      on.pointercancel={(@slide, @draft) = (none, none)}
+      on.touchstart={@is_touched = true}
+      on.touchend={end_touch()}
+      on.touchcancel={end_touch()}
     />
-    <small>"{bed.thickness} mm"</small>
+    <small>"{@thickness} mm"</small>
     <label>
       "Wet"
       <input

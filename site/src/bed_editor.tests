@@ -21,12 +21,15 @@ fn expect_range_kept(tab: BrowserTab) {
 }
 
 // Rests a finger on a pixel of the window, slides it through some places that are measured from
-// there, and lifts it.
+// there, as far as the drawer's sides, and lifts it.
 fn touch(tab: BrowserTab, x: F64, y: F64, path: [(F64, F64)] = [], rest: Duration = 0s) {
-  left = tab.bounding_box(css(drawer)).x
-  tab.finger_down(css(drawer), x - left, y)
+  sheet = tab.bounding_box(css(drawer))
+  tab.finger_down(css(drawer), x - sheet.x, y)
   wait(rest)
-  for (right, down) in path { tab.finger_move(css(drawer), x - left + right, y + down) }
+  for (right, down) in path {
+    tab.finger_move(css(drawer), (x - sheet.x + right).clamp(1.0, sheet.width - 1.0), y + down)
+  }
+
   tab.finger_up()
   wait(500ms)
 }
@@ -91,4 +94,49 @@ test "wherever it starts but on a handle, a swipe that's mainly up or down chang
       expect tab.screen() == before
     }
   }
+}
+
+test "a slider follows a finger and lays the box when that lifts, and the mouse and keys at once" {
+  set_time_limit(8m)
+  tab = open_beds_at_40(1280, 720)
+  (teal, slider) = ("Thickness of Teal", tab.bounding_box("Thickness of Teal"))
+  tab.finger_down(teal, slider.width / 2.0, 10.0)
+  tab.finger_move(teal, slider.width + 20.0, 20.0)
+  expect tab.texts(css(".bed small"))[3] == "16 mm" and header_figures(tab)[1] == "11.5 cm"
+  tab.cancel_touch()
+  expect_range_kept(tab)
+
+  touch(tab, slider.x + slider.width / 2.0, slider.y + 10.0, path: [(slider.width, 10.0)])
+  expect header_figures(tab) == ["0.0 cm 0%", "6.6 cm", "0.0 cm"]
+  tab.press_in(teal, "left")
+  expect header_figures(tab)[1] == "6.5 cm"
+
+  tab.point_at(teal, 1.0, 10.0)
+  tab.pointer_down()
+  expect header_figures(tab)[1] == "5.3 cm"
+  tab.point_at(teal, slider.width + 20.0, 90.0)
+  expect header_figures(tab)[1] == "6.6 cm"
+}
+
+test "a tap on a slider sets nothing while the drawer is still moving" {
+  set_time_limit(8m)
+  tab = open_beds_at_40(390, 664)
+  for _ in 0..2 {
+    tab.scroll_by(css(drawer), 0.0, 10.0)
+    wait(100ms)
+  }
+
+  slider = tab.bounding_box("Thickness of Teal")
+  touch(tab, slider.x + 1.0, slider.y + 10.0)
+  expect_range_kept(tab)
+  touch(tab, slider.x + 1.0, slider.y + 10.0)
+  expect header_figures(tab)[1] == "5.3 cm"
+}
+
+test "a finger on a row's handle still moves the row" {
+  set_time_limit(8m)
+  tab = open_beds_at_40(390, 664)
+  handle = tab.bounding_box("Move Plum")
+  touch(tab, handle.x + handle.width - 2.0, handle.y + 2.0, path: [(0.0, -60.0)])
+  expect tab.name_of(css(".beds li:first-child .sortable-handle")) == "Move Plum"
 }
