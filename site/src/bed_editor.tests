@@ -140,3 +140,27 @@ test "a finger on a row's handle still moves the row" {
   touch(tab, handle.x + handle.width - 2.0, handle.y + 2.0, path: [(0.0, -60.0)])
   expect tab.name_of(css(".beds li:first-child .sortable-handle")) == "Move Plum"
 }
+
+fn wet_count(tab: BrowserTab) -> Int { tab.count(css(".beds input:checked")) }
+
+test "a tap that just misses a Wet switch keeps the range, and a finger can still set a thickness" {
+  set_time_limit(8m)
+  (width, height) = each((390, 800), (360, 640))
+  tab = open_beds_at_40(width, height)
+  wet = tab.bounding_box("Wet Teal")
+  (x, y) = (wet.x + wet.width / 2.0, wet.y + wet.height / 2.0)
+  for miss in [6.0, 10.0] {
+    (across, along) = (wet.width / 2.0 + miss, wet.height / 2.0 + miss)
+    for (right, down) in [(-across, 0.0), (across, 0.0), (0.0, -along), (0.0, along)] {
+      touch(tab, x + right, y + down)
+      expect_range_kept(tab)
+      expect wet_count(tab) == (if tab.is_checked("Wet Teal") { 1 } else { 0 })
+    }
+  }
+
+  slider = tab.bounding_box("Thickness of Teal")
+  for (along, peak) in [(1.0, "5.3 cm"), (slider.width - 1.0, "6.6 cm")] {
+    touch(tab, slider.x + along, slider.y + slider.height / 2.0)
+    expect header_figures(tab) == ["0.0 cm 0%", peak, "0.0 cm"]
+  }
+}
