@@ -1,6 +1,6 @@
 // Works Beds by finger, in the middle of a run.
 import test_tabs { BoundingBox, BrowserTab, css, wait }
-import ./looking { nudge, open_flat_page }
+import ./looking { nudge, open_flat_page, open_page }
 import ./two_boxes { header_figures }
 
 with test_tabs
@@ -163,4 +163,49 @@ test "a tap that just misses a Wet switch keeps the range, and a finger can stil
     touch(tab, slider.x + along, slider.y + slider.height / 2.0)
     expect header_figures(tab) == ["0.0 cm 0%", peak, "0.0 cm"]
   }
+}
+
+// Chromium gives a wide fingertip to a control that's up to this many pixels from its middle.
+const fingertip = 16.0
+
+fn grown(box: BoundingBox, by: F64) -> BoundingBox {
+  BoundingBox {
+    x: box.x - by,
+    y: box.y - by,
+    width: box.width + 2.0 * by,
+    height: box.height + 2.0 * by,
+  }
+}
+
+test "in any window, no other control is under a fingertip that's within 10 pixels of a switch" {
+  set_time_limit(8m)
+  tab = open_page(has_touch: each(true, false))
+  for button in ["Beds", "Layer cake"] { tab.click(button) }
+  for width in [320, 360, 390, 430, 760, 761, 1280] {
+    tab.resize(width, 1000)
+    wait(1s)
+    controls = tab.bounding_boxes(css(".beds :is(button, select, [type=range], label)"))
+    switches = tab.bounding_boxes(css(".beds [role=switch]"))
+    expect switches.size == 8 and not tab.overflows_horizontally(css(drawer))
+    for wet in switches {
+      near = controls.filter(control => control.overlaps(grown(wet, 10.0 + fingertip)))
+      expect near == controls.filter(label => label.overlaps(wet)) and near.size == 1
+    }
+  }
+}
+
+test "a finger can set every thickness, also on the narrowest phone" {
+  set_time_limit(8m)
+  tab = open_page(width: each(320, 360), height: 800, has_touch: true)
+  tab.click("Beds")
+  wait(1s)
+  (teal, width) = ("Thickness of Teal", tab.bounding_box("Thickness of Teal").width)
+  var seen = Set<Text>()
+  for x in 0..width.to_int_clamped() {
+    tab.finger_down(teal, F64(x) + 0.5, 10.0)
+    tab.finger_up()
+    seen.add(tab.value(teal))
+  }
+
+  expect every thickness in thinnest..=thickest { seen.has("{thickness}") }
 }
