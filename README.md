@@ -11,7 +11,7 @@ Left alone, and with no run kept, it tours five recipes. At any time you can tak
 - **Push.** Drag the brass knob, run the motor (P), or use the arrow keys. Pulling the wall back undoes the pushes, and any shaving, wetting or drying since. Held at the window's left edge, the wall runs all the way out. A notch that was cut before the first push stays, so that one valley can be tried again, and so does a bed that was wetted then.
 - **Rewind** (R). It gives back the box just as it was laid, with nothing shaved and every bed dry. If it's interrupted, that first notch or wetting stays. It's disabled only when the wall is all the way out and nothing is shaved or wet.
 - **Lay beds.** Stack up to eight strong, weak and slippery ones, or pour a recipe. That starts the box afresh, with every bed dry. A swipe that goes mainly up or down changes nothing, unless it starts on a row's handle, and nor does a tap that stops the drawer's scrolling. So a thickness that a finger sets counts only when it lifts.
-- **Wet** a bed, by its switch in Beds, which Tab reaches and Space works. The run goes on from where it is.
+- **Wet** a bed, by its switch in Beds, which Tab reaches and Space works. The run goes on from where it is. A tap up to 10 pixels outside a switch works that switch or does nothing.
 - **Trace** (1). Point at a bed in the box, the strip or the legend. Threads lead back to where it lay.
 - **Shave** (2). Drag the blade across the peaks, and the next fault jumps. The wind (W) shaves a little at each push.
 - **Paint** (3). Draw a marker. It's labeled with how far its pieces have been torn apart, or with the gap that's left between them. Paint stays on through a rewind, also on the cells that come back. There are four paints, and while all are in use, the hint says that the next marker replaces the oldest.

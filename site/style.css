@@ -47,19 +47,22 @@ dialog.beds { width: min(28rem, 100vw); overscroll-behavior: contain; background
 dialog.beds::backdrop { background: none; backdrop-filter: none; }
 .beds h2 { font: 400 1.5rem Georgia, serif; letter-spacing: normal; color: #fbeed2; }
 .recipes { display: flex; flex-wrap: wrap; gap: 0.4rem; }
-.bed { display: grid; flex: 1; grid-template-columns: 1.8rem 6.5rem 1fr 3rem auto auto; align-items: center; gap: 0.5rem; min-width: 0; }
+.bed { display: grid; flex: 1; grid-template-columns: 1.8rem 6.5rem 1fr 3rem auto auto; align-items: center; gap: 0.25rem; min-width: 0; }
 .bed i { border-radius: 2px; }
 .bed input { min-width: 0; }
+.bed [type=range] { width: auto; margin-left: 0.25rem; }
 .bed small { text-align: right; white-space: nowrap; color: var(--quiet); }
-.bed label { display: grid; justify-items: center; gap: 0; font-size: 0.7rem; color: var(--quiet); }
+
+/* The padding keeps the slider and Remove out from under a finger that just misses the switch. */
+.bed label { display: grid; justify-items: center; gap: 0; padding: 0 23px 0 4px; font-size: 0.7rem; color: var(--quiet); }
 .bed label:has(:checked) { color: var(--wet); }
 .bed label:has(:disabled) { opacity: 0.5; }
 
-/* A browser gives a touch to the nearest thing that answers one, so a swipe that started beside a
-   handle would drag its row. This lies behind the handle, and answers by having an :active style. */
-.beds li { position: relative; isolation: isolate; }
-.around-handle { position: absolute; inset: -0.5rem auto -0.5rem -1rem; z-index: -1; width: 6rem; }
-.around-handle:active { cursor: default; }
+/* A browser gives a touch to the nearest thing that answers one, such as a row's handle or the next
+   row's switch. A mat lies behind each row to take such touches, and answers by its :active style. */
+.beds li { position: relative; isolation: isolate; padding-right: 0.15rem; }
+.mat { position: absolute; inset: -0.5rem 0 -0.5rem -1rem; z-index: -1; }
+.mat:active { cursor: default; }
 
 .title svg { display: block; margin-top: 2px; overflow: visible; fill: none; stroke: var(--edge); }
 .title polyline { stroke: #ffb347; stroke-width: 1.5; stroke-linejoin: round; vector-effect: non-scaling-stroke; }
@@ -112,7 +115,16 @@ dialog.beds::backdrop { background: none; backdrop-filter: none; }
   .legend b { padding-left: 0; }
   .legend button:not(.wet) span small, .bed small { display: none; }
   dialog.beds { max-width: none; padding: 1rem; }
-  .bed { grid-template-columns: 1.4rem 6.5rem 1fr auto auto; }
+  .beds ul { margin-inline: -0.5rem; }
+  .bed { grid-template-columns: 1rem 6.5rem 1fr auto 1.75rem; }
+  .bed label { padding-left: 23px; }
+  .bed button { width: 100%; min-width: 0; }
+}
+
+/* On the narrowest phones, a bed's kind gives up its arrow to leave the slider some length. */
+@media (max-width: 350px) {
+  .bed { grid-template-columns: 1rem 4.75rem 1fr auto 1.75rem; }
+  .bed select { padding-inline: 0.35rem; background-image: none; }
 }
 
 /* A phone needs a second row for the kept run's buttons, whose tips mustn't block the first. */

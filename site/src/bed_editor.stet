@@ -128,7 +128,7 @@ view BedRow(
     class="bed"
     on.pointermove={if edit @slide is some(slide) { slide.move_to(pixel_of(event)) }}
   >
-    <span class="around-handle"></span>
+    <span class="mat"></span>
     <i style.background-color={bed.dye.css} style.height="{@thickness * 2}px"></i>
     <select
       aria-label="Kind of {name}"

@@ -27,7 +27,9 @@ fn touch(tab: BrowserTab, x: F64, y: F64, path: [(F64, F64)] = [], rest: Duratio
   tab.finger_down(css(drawer), x - sheet.x, y)
   wait(rest)
   for (right, down) in path {
-    tab.finger_move(css(drawer), (x - sheet.x + right).clamp(1.0, sheet.width - 1.0), y + down)
+    // The drawer itself follows a finger that sets off to the right, so it's measured again.
+    to = (x + right).clamp(sheet.x + 1.0, sheet.x + sheet.width - 1.0)
+    tab.finger_move(css(drawer), to - tab.bounding_box(css(drawer)).x, y + down)
   }
 
   tab.finger_up()
@@ -177,20 +179,39 @@ fn grown(box: BoundingBox, by: F64) -> BoundingBox {
   }
 }
 
-test "in any window, no other control is under a fingertip that's within 10 pixels of a switch" {
+test "in any window, nothing that lays beds is under a fingertip within 10 pixels of a switch" {
   set_time_limit(8m)
   tab = open_page(has_touch: each(true, false))
   for button in ["Beds", "Layer cake"] { tab.click(button) }
   for width in [320, 360, 390, 430, 760, 761, 1280] {
     tab.resize(width, 1000)
     wait(1s)
-    controls = tab.bounding_boxes(css(".beds :is(button, select, [type=range], label)"))
+    controls = tab.bounding_boxes(css(".beds :is(button, select, [type=range])"))
     switches = tab.bounding_boxes(css(".beds [role=switch]"))
     expect switches.size == 8 and not tab.overflows_horizontally(css(drawer))
     for wet in switches {
-      near = controls.filter(control => control.overlaps(grown(wet, 10.0 + fingertip)))
-      expect near == controls.filter(label => label.overlaps(wet)) and near.size == 1
+      expect controls.filter(control => control.overlaps(grown(wet, 10.0 + fingertip))) == []
     }
+  }
+}
+
+// A laptop with a touch screen has the closer rows that a mouse gets.
+test "a tap 10 pixels off any side or corner of a switch works no other, even if it's disabled" {
+  set_time_limit(8m)
+  tab = open_page(width: 390, height: 800, has_touch: each(true, false))
+  for button in ["Beds", "Two stories"] { tab.click(button) }
+  wait(1s)
+  for name in ["Wet Teal", "Wet Ice"] {
+    around = grown(tab.bounding_box(name), 10.0)
+    for across in [0.0, 0.5, 1.0] {
+      for down in [0.0, 0.5, 1.0] {
+        touch(tab, around.x + across * around.width, around.y + down * around.height)
+        expect wet_count(tab) == (if tab.is_checked(name) { 1 } else { 0 })
+      }
+    }
+
+    expect tab.attribute("Two stories", "aria-pressed") == "true"
+    if tab.is_checked(name) { tab.tap(name) }
   }
 }
 
