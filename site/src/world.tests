@@ -356,6 +356,47 @@ test "a held wall goes as far as the pointer has, however the box was moving whe
   }
 }
 
+type Wobble = i8 where it >= -10
+
+test "wherever and whenever the wall is taken, no wobble of up to 10 pixels left undoes anything" (
+  gestures: [Gesture; 4],
+  beside_knob: u8,
+  wobbles: [Wobble; 6],
+) {
+  set_time_limit(4m)
+  var world = World.new(two_beds[..1], travel: 12)
+  world.resize(vec2(390, 800))
+  for gesture in gestures[..] + [Gesture.release] {
+    make(edit world, gesture)
+    world.step(0.1)
+  }
+
+  shave(edit world, List.filled(9, 2))
+  flip_wet(edit world, 0)
+  (before, start) =
+    (copy world.timeline.history, world.rig().knob() - vec2(F32(beside_knob % 29), 0))
+  world.press(start)
+  for wobble in wobbles {
+    world.point(start + vec2(F32(wobble), 0))
+    world.step(0.1)
+    expect world.timeline.history.stages.get(before.pushes())?.box == before.box()
+  }
+
+  world.release()
+  run_for(edit world, 1)
+  expect world.timeline.history.stages.get(before.pushes())?.box == before.box()
+}
+
+test "a wall that's taken too near a phone's edge to be pulled 10 pixels still runs out there" {
+  var world = still_world(40)
+  world.resize(vec2(390, 800))
+  (taken, held) = each<(F32, F32)>((20, 11), (10, 0), (4, 1))
+  world.press(vec2(taken, world.rig().knob().y))
+  world.point(vec2(held, 300))
+  run_for(edit world, 6)
+  expect world.timeline.travel == 0
+}
+
 type Touch = down | move | up | leave
 
 test "while one finger holds the wall, the blade or the brush, no other changes anything" (
