@@ -8,7 +8,7 @@ A geology teacher's squeeze box, drawn in the browser by WebGPU. A wall pushes i
 
 Left alone, and with no run kept, it tours five recipes. At any time you can take over:
 
-- **Push.** Drag the brass knob, run the motor (P), or use the arrow keys. Pulling the wall back undoes the pushes, and any shaving, wetting or drying since. Held at the window's left edge, the wall runs all the way out. A notch that was cut before the first push stays, so that one valley can be tried again, and so does a bed that was wetted then.
+- **Push.** Drag the brass knob, run the motor (P), or use the arrow keys. Pulling the wall back undoes the pushes, and any shaving, wetting or drying since. A wobble doesn't: until the pointer has first been more than 10 pixels left of where it took hold, the wall goes no farther back than where it was taken, and a push that was under way is finished. Held at the window's left edge, the wall runs all the way out. If it was taken too near the edge to be pulled that far, that starts after a second. A notch that was cut before the first push stays, so that one valley can be tried again, and so does a bed that was wetted then.
 - **Rewind** (R). It gives back the box just as it was laid, with nothing shaved and every bed dry. If it's interrupted, that first notch or wetting stays. It's disabled only when the wall is all the way out and nothing is shaved or wet.
 - **Lay beds.** Stack up to eight strong, weak and slippery ones, or pour a recipe. That starts the box afresh, with every bed dry. A swipe that goes mainly up or down changes nothing, unless it starts on a row's handle, and nor does a tap that stops the drawer's scrolling. So a thickness that a finger sets counts only when it lifts.
 - **Wet** a bed, by its switch in Beds, which Tab reaches and Space works. The run goes on from where it is. A tap up to 10 pixels outside a switch works that switch or does nothing.
@@ -92,7 +92,7 @@ The rest is only tested:
 - Faults break one after another, and shaving moves the next fault. Each is tested on a few examples. Shaving doesn't always move it, and on Two stories it seldom does.
 - A slippery floor tends to make a longer and lower range, which is tested on each recipe after 60 pushes. It's only a tendency. It may not show in the first 30 pushes or so, and now and then it's reversed later. Once the range meets the far end, it can only grow upward: Thrust belt on a slippery bed is lower at 40, 75 and 110 pushes, but at 150 it's 144 mm against 137.
 - A marker's pieces, each of its tears, its gap and its label are compared with a slow model, after random strokes, pushes, shaves and rewinds, and on random patches of paint under ragged faults.
-- A held wall goes just as far as the pointer does, a second finger changes nothing, and the markers' labels stay in view and apart. Each is tested on random gestures or windows.
+- A wobble on the knob undoes nothing, a held wall otherwise goes just as far as the pointer does, a second finger changes nothing, and the markers' labels stay in view and apart. Each is tested on random gestures or windows.
 - Paint stays on through a rewind, and the labels and the picture follow each change to the sand or the paint.
 - All that the page shows. app.tests opens it with a GPU that's drawn in software, reads its text, and looks in the picture for the beds, faults, wall, threads, blade, dust and paint, as wet_switch.tests does for the water. It hasn't been run on a real GPU.
 

@@ -76,8 +76,8 @@ fn World.set_kept(edit self, run: read Run?) {
   (was, has_kept) = (@camera.on_box(), run is not none)
   if has_kept != @camera.has_kept {
     @camera.has_kept = has_kept
-    if @pointer is some(at) and @grip is some(:wall(offset)) {
-      @grip = :wall(@camera.on_box().to_window(was.to_box(at + vec2(offset, 0))).x - at.x)
+    if @pointer is some(at) and @grip is some(:wall(offset, slack)) {
+      @grip = :wall(@camera.on_box().to_window(was.to_box(at + vec2(offset, 0))).x - at.x, slack)
     } else {
       @grip = none
       @paintwork.lift_brush()

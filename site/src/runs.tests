@@ -259,5 +259,5 @@ test "a second box that comes or goes doesn't move a held wall, or drag a tool t
   before = world.run()
   if world.kept is none { world.keep() } else { world.forget() }
   world.step(1)
-  expect world.run() == before and (world.grip is some(:wall(_))) == (world.tool is :trace)
+  expect world.run() == before and (world.grip is some(:wall(_, _))) == (world.tool is :trace)
 }

@@ -153,7 +153,7 @@ pub fn World.nudge(edit self, columns: Int) {
 pub fn World.step(edit self, seconds: F32) {
   // A finished Rewind leaves every cell where it was laid, unworn and dry, whatever was pushed,
   // shaved or wetted. A hand on the wall interrupts it.
-  spec is_rewinding = old @drive is :rewind and old @grip is not some(:wall(_))
+  spec is_rewinding = old @drive is :rewind and old @grip is not some(:wall(_, _))
   claim if is_rewinding and (@timeline.travel == 0 or @drive is not :rewind) {
     is_as_laid(@timeline.box()) and is_same_laying(@timeline.box(), old @timeline.box())
   }
@@ -163,6 +163,7 @@ pub fn World.step(edit self, seconds: F32) {
   @time += seconds
   @since_pour += seconds
   (shaved, poses) = (@timeline.box().sand.shaved.size, copy @timeline.after)
+  @take_up_slack(seconds)
   @pull_wall()
   @use_blade(seconds)
   @use_brush()
@@ -194,7 +195,7 @@ fn World.move_wall(edit self, seconds: F32) {
 // A held wall stays under the pointer, so it would move if the camera did. The camera therefore
 // keeps still, except to draw back when the pointer has no more room to pull.
 fn World.aim_camera(edit self, seconds: F32) {
-  is_held = @grip is some(:wall(_))
+  is_held = @grip is some(:wall(_, _))
   (box, rig) = (@timeline.box(), @rig())
   var left = if is_held { min(rig.wall, @camera.left) } else { rig.wall }
   var peak = box.sand.peak(), height = rig.height
@@ -205,7 +206,8 @@ fn World.aim_camera(edit self, seconds: F32) {
   }
 
   (@camera.beds, @camera.summit) = (box.beds.size, F32(peak))
-  if is_held and not @is_at_left_edge() { return }
+  is_out_of_room = @grip is some(:wall(_, none)) and @is_at_left_edge()
+  if is_held and not is_out_of_room { return }
   @camera.follow(left, height, F32(box.sand.depth), seconds)
 }
 

@@ -61,6 +61,7 @@ test "a wall that's pulled back by two columns stays there, and keeps the shavin
   run_for(edit world, 5)
   (knob, shaved) = (world.rig().knob(), copy world.timeline.box().sand.shaved)
   world.press(knob)
+  world.point(knob - vec2(11, 0))
   world.point(knob - world.camera.on_box().stretch(vec2(2 * column_mm, 0)))
   run_for(edit world, 3)
   expect world.timeline.travel == 38
@@ -346,13 +347,15 @@ test "a held wall goes as far as the pointer has, however the box was moving whe
 
   (knob, travel) = (world.rig().knob(), world.timeline.travel)
   column_pixels = column_mm * world.camera.on_box().scale.x
+  var least = travel.ceil()
   world.press(knob)
   for drag in drags {
     // The pointer keeps clear of the window's edge, where it would pull the wall all the way out.
     x = max(knob.x + F32(drag) / 10 * column_pixels, 15)
     world.point(vec2(x, knob.y))
     run_for(edit world, 2)
-    expect (world.timeline.travel - max(travel + (x - knob.x) / column_pixels, 0)).abs() < 0.55
+    if x < knob.x - 10 { least = 0 }
+    expect (world.timeline.travel - max(travel + (x - knob.x) / column_pixels, least)).abs() < 0.55
   }
 }
 
@@ -430,7 +433,7 @@ test "while one finger holds the wall, the blade or the brush, no other changes 
   // Once it has let go, another can take over.
   crowded.release(id: 1)
   crowded.press(crowded.rig().knob(), id: 2)
-  expect crowded.grip is some(:wall(_))
+  expect crowded.grip is some(:wall(_, _))
 }
 
 test "the thickest and strongest beds can be pushed all the way" {
