@@ -20,6 +20,8 @@ While one finger has hold of the wall, the blade or the brush, any others are ig
 
 The header's **Width** runs from the wall to the far side of the last column that's higher than the beds were laid. Wherever heights are stretched, in the boxes or in the strip, the page says by how much.
 
+On a phone, from 360 to 430 pixels wide and 500 to 800 high, any recipe's sand spans at least half of the window's width once the view is at rest, and no button covers the strip. To make room in a narrow window, the legend gives way first, then the hint, and then the figures. That goes by the window and the number of boxes and beds, so nothing comes or goes as the wall moves.
+
 ## Wetting a bed
 
 - A wet bed is as slippery as a slippery one. That goes for all of its cells, wherever they've got to, and each keeps its flaw and its wear. The water doesn't spread. Switched off, the bed is of its own kind again. Any number can be wet, except one that was laid slippery, whose switch is disabled.
@@ -41,8 +43,8 @@ The header's **Width** runs from the wall to the far side of the last column tha
 ## Limits
 
 - Wipe, any change in Beds but a Wet switch, a recipe, a fifth marker, Forget and a second Keep can't be undone, and a reload loses the live run. The marker that's there at the start counts toward the four, and so does a single dab.
-- The blade, the brush and tracing a single cell need a pointer. Keys can shave by the wind, follow the marker that's there at the start, and trace a whole bed from the legend, which a short window hides.
-- A window that's 520 pixels high or less hides the header's figures, the chart and the comparison. On a phone, several labels in one box can leave no room but over its sand.
+- The blade, the brush and tracing a single cell need a pointer. Keys can shave by the wind, follow the marker that's there at the start, and trace a whole bed from the legend, which a short window or a small phone hides.
+- A window that's 520 pixels high or less hides the header's figures, the chart and the comparison. Two boxes on a phone can need their room up to about 570 pixels. Where the hint has given way, only Paint's tip warns of a fifth marker. On a phone, a tall range or several labels can leave a label no room but over the sand, and beds that are deeper than any recipe's can span less than half of the width.
 - A saved run is made again, push by push, as the page opens. That takes about half a second longer than the usual opening, and three seconds longer for the thickest beds under four coats of paint. Each wetting or drying in it adds a few milliseconds. If a later version changes how the sand moves, a run that no longer comes out the same is ignored.
 - Wear stays with the cell and not with the place, so a path isn't weaker after every push. Now and then the friction along it rises a little.
 
@@ -88,6 +90,7 @@ The rest is only tested:
 
 - A run that's saved and read back has the same cells, wear, wet beds and slip at every push, and the same markers. One that was saved before beds could be wetted still opens. That's tested on drawn runs and on the largest, whose text is 3.3 MB. Each reading checks that every push comes out with the heights, the work and the count of shavings that were saved.
 - With one box or two, at 1280 by 720 and 390 by 800, the ranges and the buttons are in view, and no tag covers the chart or a figure. That's tested on a few stacks of beds, from the thinnest to the thickest, and on drawn markers.
+- On a phone, the sand fills half of the width and the strip is clear. That's tested at every height and at eight widths, on each recipe and on drawn peaks of up to 21 cm. The tallest in 300 layings of the recipes was 20 cm.
 - **No step is over 10 mm after any push.** That's tested on the recipes, on Thrust belt with Teal slippery and Brick weak or strong, and on drawn stacks of beds, some of them wetted and dried on the way. **The tallest that's left is 6 mm,** in 300 layings of each of those seven, and in 3,000 drawn stacks, half of them in the wind or under the blade, and in 1,000 more with water. A jam is a cost and not a ban, so a taller one isn't ruled out.
 - Faults break one after another, and shaving moves the next fault. Each is tested on a few examples. Shaving doesn't always move it, and on Two stories it seldom does.
 - A slippery floor tends to make a longer and lower range, which is tested on each recipe after 60 pushes. It's only a tendency. It may not show in the first 30 pushes or so, and now and then it's reversed later. Once the range meets the far end, it can only grow upward: Thrust belt on a slippery bed is lower at 40, 75 and 110 pushes, but at 150 it's 144 mm against 137.

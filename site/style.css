@@ -135,6 +135,9 @@ dialog.beds::backdrop { background: none; backdrop-filter: none; }
   [role=tooltip] { pointer-events: none; }
 }
 
+/* The camera says what has to give way to the boxes, in layout.stet. */
+.no-legend .legend, .no-hint .hint, .no-figures :is(.title dl, .comparison) { display: none; }
+
 /* A short window needs all of its height for the sand. */
 @media (max-height: 520px) {
   .title { top: 0.5rem; }

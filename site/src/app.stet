@@ -114,10 +114,14 @@ fn place_of(event: PointerEvent) -> Vec2 { vec2(F32(event.x), F32(event.y)) }
 view Page() {
   var keys = shortcuts.Listener()
   var is_laying_beds = false
+  live shown = @world.camera.shown()
 
   <main
     class="dark"
     class.has-kept={@world.kept is not none}
+    class.no-legend={not @shown.has_legend}
+    class.no-hint={not @shown.has_hint}
+    class.no-figures={not @shown.has_figures}
     on.pointerdown={end_tour()}
     on.keydown={
       end_tour()

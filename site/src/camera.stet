@@ -1,6 +1,7 @@
 // Lays the box out in the window, and closes in on the sand as the wall leaves less of it.
 import shading { Vec2, exp, mix, vec2 }
-import ./places { box_mm }
+import ./places { box_mm, column_mm }
+import ./sandbox { full_travel }
 
 part layout
 
@@ -55,8 +56,10 @@ fn Camera.room(self) -> F32 { max(@window.x * 0.975 - @margin(), 1) }
 // How far down the window the live box's floor is, and the pixels above it that each box may fill.
 fn Camera.floor(self) -> F32 { @on_strip().to_window(vec2(0, @depth)).y - bench_height }
 
-fn Camera.story(self) -> F32 {
-  height = @floor() - @ceiling()
+fn Camera.story(self) -> F32 { @story_under(@shown()) }
+
+fn Camera.story_under(self, shown: Shown) -> F32 {
+  height = @floor() - @ceiling(shown)
   max(if @has_kept { (height - nameplate_height) / 2 } else { height }, 1)
 }
 
@@ -70,8 +73,8 @@ fn Camera.clearance(self) -> F32 {
   @story()
 }
 
-// The live box as it is now. Two boxes have so little height that they give up their stretch before
-// any width.
+// The live box as it is now. Two boxes, or one in a narrow window, have so little height that they
+// give up their stretch before any width.
 pub fn Camera.on_box(self) -> Projection {
   span = box_mm - @left
   right = if @corner_legend() is some(legend) and @has_kept {
@@ -82,7 +85,7 @@ pub fn Camera.on_box(self) -> Projection {
 
   under_label = max(min(@clearance(), @story() - @label_room()), 1)
   headroom = min(@story() / max(@top, 1), under_label / max(@peak, 1))
-  least_stretch = if @has_kept { 1 } else { @exaggeration() }
+  least_stretch = if @has_kept or @is_narrow() { 1 } else { @exaggeration() }
   scale = min((right - @margin()) / span, headroom / least_stretch)
   wall = min(@margin() + (@room() - span * scale) / 2, right - span * scale)
 
@@ -109,7 +112,7 @@ pub fn Camera.is_over_kept(self, pixel: Vec2) -> Bool {
 pub fn Camera.on_strip(self) -> Projection {
   scale = @room() / box_mm
   Projection {
-    origin: vec2(@margin(), max(@window.y - @toolbar_height(), @window.y * 0.8)),
+    origin: vec2(@margin(), @window.y - @toolbar_height()),
     scale: vec2(scale, @window.y * 0.1 / @depth),
   }
 }

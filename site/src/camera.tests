@@ -14,7 +14,10 @@ fn expect_in_view(camera: Camera, view: Projection, timeline: Timeline, ceiling:
   for x, column in sand.columns {
     top = view.to_window(places.middle(sand.wall() + x, column.size))
     expect 0 < top.x < camera.window.x and ceiling < top.y
-    for part in [camera.header(), camera.legend() else panic("there's a legend")] {
+    for part in [
+      camera.header(:everything),
+      camera.legend(:everything) else panic("there's a legend"),
+    ] {
       expect not (part.from.x < top.x < part.to.x and top.y < part.to.y)
     }
   }
@@ -109,7 +112,7 @@ fn expect_room_on_phones(take camera: Camera, wall: F32) {
       expect camera.on_strip().origin.y <= F32(height) - phone_buttons
 
       highest = if camera.has_kept { camera.on_kept() } else { view }
-      expect highest.to_window(vec2(0, camera.summit)).y > camera.ceiling()
+      expect highest.to_window(vec2(0, camera.summit)).y > camera.ceiling(camera.shown())
     }
   }
 }

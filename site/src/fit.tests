@@ -1,9 +1,9 @@
-// Measures the page in the two windows that it has to fit.
+// Measures the page in the two windows in which it all has to fit, and on smaller phones.
 import shading { vec2 }
 import test_tabs { BoundingBox, BrowserTab, css, wait }
 import ./beds { Recipe }
 import ./camera { Area, Camera, thickest_beds }
-import ./looking { open_page, push_all_the_way }
+import ./looking { nudge, open_page, push_all_the_way }
 import ./readout { flat_world, notch, paint, push_to }
 import ./saving { to_text }
 import ./tomorrow { open_beside }
@@ -20,12 +20,18 @@ fn holds(area: Area, box: BoundingBox) -> Bool {
     and box.y + box.height <= F64(area.to.y)
 }
 
+fn camera_for(tab: BrowserTab, width: Int, height: Int, beds: Size) -> Camera {
+  var camera = Camera.new()
+  (camera.window, camera.beds) = (vec2(F32(width), F32(height)), beds)
+  camera.has_kept = tab.is_enabled("Forget")
+  camera
+}
+
 // Nothing is out of the window or on top of anything else. The header and the legend are within
 // what the camera allows them, and camera.tests has the ranges clear of that.
 fn expect_fit(tab: BrowserTab, width: Int, height: Int) {
-  var camera = Camera.new()
-  camera.window = vec2(F32(width), F32(height))
-  (camera.beds, camera.has_kept) = (tab.count(css(".legend li")), tab.is_enabled("Forget"))
+  camera = camera_for(tab, width, height, tab.count(css(".legend li")))
+  expect tab.is_visible(css(".hint"))
   allowed = camera.figures()
   for box in tab.bounding_boxes(css(".title dl > div, .chart, .comparison p")) {
     expect holds(allowed[0], box)
@@ -143,4 +149,32 @@ test "eight wet beds with the longest counts fit the legend in each window" {
     (rows, counts) = (tab.bounding_boxes(css(".legend li")), tab.bounding_boxes(css(".legend b")))
     expect every k, row in rows { counts[k].x + counts[k].width <= row.x + row.width }
   }
+}
+
+test "on a smaller phone the legend, the hint and then the figures give way, and the rest fits" {
+  set_time_limit(8m)
+  tab = open_page(has_touch: each(true, false))
+  for button in ["Beds", "Layer cake", "Done"] { tab.click(button) }
+  nudge(tab, 20)
+  var seen = Set<List<Bool>>()
+  for has_kept in [false, true] {
+    if has_kept { tab.click("Keep") }
+    for width in [360, 430] {
+      for height in [500, 521, 560, 640, 720, 800] {
+        resize(tab, width, height)
+        camera = camera_for(tab, width, height, 8)
+        ceiling = F64(camera.figures()[if tab.is_visible(css(".legend")) { 1 } else { 0 }].to.y)
+        for words in tab.bounding_boxes(css(".title, .legend")) {
+          expect words.y + words.height <= ceiling
+        }
+
+        expect tab.bounding_box(css(".toolbar")).y >= F64(camera.on_strip().origin.y)
+        if height > 520 {
+          seen.add([".legend", ".hint", ".title dl"].map(part => tab.is_visible(css(part))))
+        }
+      }
+    }
+  }
+
+  expect seen.size == 4 and every shows in seen { shows == shows.sorted() }
 }

@@ -13,10 +13,11 @@ fn floors(tab: BrowserTab) -> List<Int> {
   tab.bounding_boxes(css(".nameplate")).map(plate => plate.y.to_int_clamped())
 }
 
-// How far the sand reaches along a row of pixels. The brass knob could pass for Ochre or Cream.
-fn sand_width(tab: BrowserTab, y: Int) -> Int {
+// How far the sand reaches along a floor. The brass knob could pass for Ochre or Cream, so those
+// don't count, and it looks at two heights.
+fn sand_width(tab: BrowserTab, floor: Int) -> Int {
   sand = List.filled_by(90, k => 4 * k).filter(x => {
-    dye_at(tab, x, y) is some(:brick | :teal | :plum | :coral | :moss)
+    [8, 13].any(up => dye_at(tab, x, floor - up) is some(:brick | :teal | :plum | :coral | :moss))
   })
 
   (sand.last() else return 0) - sand[0]
@@ -25,7 +26,7 @@ fn sand_width(tab: BrowserTab, y: Int) -> Int {
 fn expect_boxes(tab: BrowserTab, count: Int, least_width: Int) {
   look_after(tab, 3s)
   expect floors(tab).size == count
-  for floor in floors(tab) { expect sand_width(tab, floor - 8) >= least_width }
+  for floor in floors(tab) { expect sand_width(tab, floor) >= least_width }
   tab.set_gpu_drawing(false)
 }
 
