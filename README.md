@@ -44,7 +44,10 @@ On a phone, from 360 to 430 pixels wide and 500 to 800 high, any recipe's sand s
 
 - Wipe, any change in Beds but a Wet switch, a recipe, a fifth marker, Forget and a second Keep can't be undone, and a reload loses the live run. The marker that's there at the start counts toward the four, and so does a single dab.
 - The blade, the brush and tracing a single cell need a pointer. Keys can shave by the wind, follow the marker that's there at the start, and trace a whole bed from the legend, which a short window or a small phone hides.
-- A window that's 520 pixels high or less hides the header's figures, the chart and the comparison. Two boxes on a phone can need their room up to about 570 pixels. Where the hint has given way, only Paint's tip warns of a fifth marker. On a phone, a tall range or several labels can leave a label no room but over the sand, and beds that are deeper than any recipe's can span less than half of the width.
+- A window that's 520 pixels high or less hides the header's figures, the chart and the comparison. With two boxes, so can a phone's that's up to about 570. Where the hint has given way, only Paint's tip warns of a fifth marker. On a phone, a tall range or several labels can leave a label no room but over the sand, and beds that are deeper than any recipe's can span less than half of the width.
+- The layout counts on the browser's usual font size. At 1280 by 720, the legend covers the end of the comparison when that's "Large", and nearly all of it and the far end of the kept box when it's "Very large".
+- Pointing at a bed in the legend doesn't end the tour, which goes on to trace other beds and rewind. A click or a key does end it.
+- A swipe that sets off sideways from a slider and then turns up or down changes nothing, but the browser doesn't scroll for it either.
 - A saved run is made again, push by push, as the page opens. That takes about half a second longer than the usual opening, and three seconds longer for the thickest beds under four coats of paint. Each wetting or drying in it adds a few milliseconds. If a later version changes how the sand moves, a run that no longer comes out the same is ignored.
 - Wear stays with the cell and not with the place, so a path isn't weaker after every push. Now and then the friction along it rises a little.
 
@@ -90,24 +93,26 @@ The rest is only tested:
 
 - A run that's saved and read back has the same cells, wear, wet beds and slip at every push, and the same markers. One that was saved before beds could be wetted still opens. That's tested on drawn runs and on the largest, whose text is 3.3 MB. Each reading checks that every push comes out with the heights, the work and the count of shavings that were saved.
 - With one box or two, at 1280 by 720 and 390 by 800, the ranges and the buttons are in view, and no tag covers the chart or a figure. That's tested on a few stacks of beds, from the thinnest to the thickest, and on drawn markers.
-- On a phone, the sand fills half of the width and the strip is clear. That's tested at every height and at eight widths, on each recipe and on drawn peaks of up to 21 cm. The tallest in 300 layings of the recipes was 20 cm.
+- On a phone, the sand fills half of the width and the strip is clear. That's tested at every height and at eight widths, on each recipe and on drawn peaks of up to 21 cm. The tallest in 295 layings of the recipes was 20 cm.
 - **No step is over 10 mm after any push.** That's tested on the recipes, on Thrust belt with Teal slippery and Brick weak or strong, and on drawn stacks of beds, some of them wetted and dried on the way. **The tallest that's left is 6 mm,** in 300 layings of each of those seven, and in 3,000 drawn stacks, half of them in the wind or under the blade, and in 1,000 more with water. A jam is a cost and not a ban, so a taller one isn't ruled out.
 - Faults break one after another, and shaving moves the next fault. Each is tested on a few examples. Shaving doesn't always move it, and on Two stories it seldom does.
 - A slippery floor tends to make a longer and lower range, which is tested on each recipe after 60 pushes. It's only a tendency. It may not show in the first 30 pushes or so, and now and then it's reversed later. Once the range meets the far end, it can only grow upward: Thrust belt on a slippery bed is lower at 40, 75 and 110 pushes, but at 150 it's 144 mm against 137.
 - A marker's pieces, each of its tears, its gap and its label are compared with a slow model, after random strokes, pushes, shaves and rewinds, and on random patches of paint under ragged faults.
 - A wobble on the knob undoes nothing, a held wall otherwise goes just as far as the pointer does, a second finger changes nothing, and the markers' labels stay in view and apart. Each is tested on random gestures or windows.
+- Scrolling Beds, or aiming at a Wet switch, never starts the box afresh. That's tested with swipes of six shapes from every part of a row, and with taps all round a switch. A finger can set every thickness in a window as narrow as 320 pixels.
 - Paint stays on through a rewind, and the labels and the picture follow each change to the sand or the paint.
-- All that the page shows. app.tests opens it with a GPU that's drawn in software, reads its text, and looks in the picture for the beds, faults, wall, threads, blade, dust and paint, as wet_switch.tests does for the water. It hasn't been run on a real GPU.
+- All that the page shows. app.tests opens it with a GPU that's drawn in software, reads its text, and looks in the picture for the beds, faults, wall, threads, blade, dust and paint, as wet_switch.tests does for the water. It hasn't been run on a real GPU or a real phone, and touch has only been tried in Chromium.
 
 ## The code
 
-It's all in site/src. The rules are in whole numbers, in sand, slopes, beds, folds, effort, paths, slip, sandbox and census. history.stet keeps the box after each push, timeline.stet glides through those, and world.stet has all that changes as the page runs. runs.stet shows a kept run through a timeline of its own, and saving.stet writes one as text. scene.stet draws all that, and app.stet is the page.
+It's all in site/src. The rules are in whole numbers, in sand, slopes, beds, folds, effort, paths, slip, sandbox and census. history.stet keeps the box after each push, timeline.stet glides through those, and world.stet has all that changes as the page runs. runs.stet shows a kept run through a timeline of its own, and saving.stet writes one as text. scene.stet draws all that where camera.stet and layout.stet put it, and app.stet is the page.
 
 The page uses Stet's look, icons, dialog, tooltips, shortcuts and extra/sortable. It leaves out these parts that might have fit:
 
 - extra/data_table, because the legend is a list of buttons that has to stay in the order of the beds.
 - extra/undo, because the picture glides between the last two stages, and a History doesn't show its earlier ones.
 - extra/zoomable, because the camera follows the wall by itself, and dragging belongs to the tools.
+- extra/gestures and extra/sortable/dragging, for a finger on a thickness slider, because the browser has to keep both its own slider and its scrolling.
 - extra/panes, because the two boxes are in one picture and must keep one scale.
 - widgets/toasts, because a failed save has to be said for as long as it's true, without covering a button.
 - storage.slot, because it follows other tabs, and the kept run mustn't.

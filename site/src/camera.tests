@@ -98,7 +98,7 @@ test "a range stays in view while it's raised by one long drag, for which the ca
   }
 }
 
-// On a touch screen, a phone's buttons take up this many pixels. fit.tests measures them.
+// On a touch screen, a phone's buttons take up this many pixels.
 const phone_buttons: F32 = 119.2
 
 // In every phone's window, the sand spans half of the width from `wall`, with its heights at least
@@ -135,7 +135,7 @@ test "on any phone, each recipe fills half of the width, alone or beside a longe
   }
 }
 
-// In 300 layings of the recipes, half of them with water, the tallest was 200 mm.
+// In 295 layings of the recipes, over half of them with water, the tallest was 200 mm.
 type Peak = Int where 0 <= it <= 210
 type Pushes = Int where 0 <= it <= 150
 
