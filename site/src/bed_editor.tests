@@ -230,3 +230,22 @@ test "a finger can set every thickness, also on the narrowest phone" {
 
   expect every thickness in thinnest..=thickest { seen.has("{thickness}") }
 }
+
+test "a row that's been lifted by a tap isn't dropped by a tap on or near a Wet switch" {
+  set_time_limit(8m)
+  tab = open_page(width: each(390, 820), height: 800, has_touch: true)
+  for button in ["Pause", "Beds"] { tab.click(button) }
+  wait(1s)
+  around = grown(tab.bounding_box("Wet Coral"), 10.0)
+  for across in [0.5, 0.0, 1.0] {
+    for down in [0.5, 0.0, 1.0] {
+      tab.tap("Move Teal")
+      touch(tab, around.x + across * around.width, around.y + down * around.height)
+      expect header_figures(tab)[0] == "22.8 cm 24%"
+      if tab.attribute("Move Teal", "aria-pressed") == "true" { tab.tap("Move Teal") }
+    }
+  }
+
+  for control in ["Move Teal", "Move Coral"] { tab.tap(control) }
+  expect tab.name_of(css(".beds li:first-child .sortable-handle")) == "Move Teal"
+}
