@@ -47,14 +47,14 @@ dialog.beds { width: min(28rem, 100vw); overscroll-behavior: contain; background
 dialog.beds::backdrop { background: none; backdrop-filter: none; }
 .beds h2 { font: 400 1.5rem Georgia, serif; letter-spacing: normal; color: #fbeed2; }
 .recipes { display: flex; flex-wrap: wrap; gap: 0.4rem; }
-.bed { display: grid; flex: 1; grid-template-columns: 1.8rem 6.5rem 1fr 3rem auto auto; align-items: center; gap: 0.25rem; min-width: 0; }
+.bed { display: grid; flex: 1; grid-template-columns: 1.8rem 6.5rem 1fr 2.75rem auto auto; align-items: center; gap: 0.25rem; min-width: 0; }
 .bed i { border-radius: 2px; }
 .bed input { min-width: 0; }
 .bed [type=range] { width: auto; margin-left: 0.25rem; }
 .bed small { text-align: right; white-space: nowrap; color: var(--quiet); }
 
 /* The padding keeps the slider and Remove out from under a finger that just misses the switch. */
-.bed label { display: grid; justify-items: center; gap: 0; padding: 0 23px 0 4px; font-size: 0.7rem; color: var(--quiet); }
+.bed label { display: grid; justify-items: center; gap: 0; margin-bottom: -12px; padding: 0 23px 12px 12px; font-size: 0.7rem; color: var(--quiet); }
 .bed label:has(:checked) { color: var(--wet); }
 .bed label:has(:disabled) { opacity: 0.5; }
 

@@ -1,5 +1,6 @@
 // A drawer for laying down beds. Each change but a Wet switch lays the box afresh, so it shows at
 // once.
+import browser
 import icons { Icon }
 import shading { Vec2, vec2 }
 import extra/sortable { Sortable }
@@ -17,6 +18,9 @@ pub view BedEditor(
   on.close,
 ) {
   var is_scrolling = false
+
+  // A tap on a handle lifts its row, and the next tap drops it, even if that's on a Wet switch.
+  var is_aiming_at_switch = false
 
   action await_rest() {
     restart if running
@@ -37,6 +41,7 @@ pub view BedEditor(
 
   // The list on the page runs from the top down, as the beds are seen.
   fn reorder(move: sortable.Move<Dye>) {
+    if @is_aiming_at_switch { return }
     var top_down = beds.reversed()
     move.apply(edit top_down, bed => bed.dye)
     on.lay(top_down.reversed())
@@ -46,6 +51,8 @@ pub view BedEditor(
     side={:right}
     class="beds"
     aria-label="Lay down beds"
+    on.pointerdown={@is_aiming_at_switch = is_on_switch(event)}
+    on.keydown={@is_aiming_at_switch = false}
     on.scroll={note_scroll()}
     on.close={on.close()}
   >
@@ -89,6 +96,10 @@ pub view BedEditor(
       <button class="primary" on.click={on.close()}>"Done"</button>
     </footer>
   </dialog.Sheet>
+}
+
+fn is_on_switch(event: PointerEvent) -> Bool {
+  browser.event_of(event.handle)?.target_element?.closest(".bed label") is not none
 }
 
 fn pixel_of(event: PointerEvent) -> Vec2 { vec2(F32(event.client_x), F32(event.client_y)) }

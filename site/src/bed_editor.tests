@@ -233,7 +233,8 @@ test "a finger can set every thickness, also on the narrowest phone" {
 
 test "a row that's been lifted by a tap isn't dropped by a tap on or near a Wet switch" {
   set_time_limit(8m)
-  tab = open_page(width: each(390, 820), height: 800, has_touch: true)
+  width = each(390, 820)
+  tab = open_page(width: width, height: 800, has_touch: true)
   for button in ["Pause", "Beds"] { tab.click(button) }
   wait(1s)
   around = grown(tab.bounding_box("Wet Coral"), 10.0)
@@ -246,6 +247,13 @@ test "a row that's been lifted by a tap isn't dropped by a tap on or near a Wet 
     }
   }
 
-  for control in ["Move Teal", "Move Coral"] { tab.tap(control) }
-  expect tab.name_of(css(".beds li:first-child .sortable-handle")) == "Move Teal"
+  // A row can still be moved after that, by taps or by keys.
+  if width == 390 {
+    for control in ["Move Plum", "Move Coral"] { tab.tap(control) }
+  } else {
+    tab.focus("Move Plum")
+    for key in ["space", "up", "space"] { tab.press(key) }
+  }
+
+  expect tab.name_of(css(".beds li:first-child .sortable-handle")) == "Move Plum"
 }
