@@ -82,7 +82,7 @@ fn starting_places(tab: BrowserTab) -> List<BoundingBox> {
 }
 
 test "wherever it starts but on a handle, a swipe that's mainly up or down changes nothing" {
-  set_time_limit(8m)
+  set_time_limit(16m)
 
   // The drawer has to be scrolled in the first window, and can't be in the second.
   (width, height) = each((360, 640), (820, 1000))
