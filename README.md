@@ -47,6 +47,8 @@ On a phone, from 360 to 430 pixels wide and 500 to 800 high, any recipe's sand s
 - A window that's 520 pixels high or less hides the header's figures, the chart and the comparison. With two boxes, so can a phone's that's up to about 570. Where the hint has given way, only Paint's tip warns of a fifth marker. On a phone, a tall range or several labels can leave a label no room but over the sand, and beds that are deeper than any recipe's can span less than half of the width.
 - The layout counts on the browser's usual font size. At 1280 by 720, the legend covers the end of the comparison when that's "Large", and nearly all of it and the far end of the kept box when it's "Very large".
 - Pointing at a bed in the legend doesn't end the tour, which goes on to trace other beds and rewind. A click or a key does end it.
+- Beds opens with the focus on the first recipe, so Space pours that, and the range is gone.
+- A stroke that starts more than 30 pixels under the box doesn't paint the box, even if it goes on up through the beds.
 - A swipe that sets off sideways from a slider and then turns up or down changes nothing, but the browser doesn't scroll for it either.
 - A saved run is made again, push by push, as the page opens. That takes about half a second longer than the usual opening, and three seconds longer for the thickest beds under four coats of paint. Each wetting or drying in it adds a few milliseconds. If a later version changes how the sand moves, a run that no longer comes out the same is ignored.
 - Wear stays with the cell and not with the place, so a path isn't weaker after every push. Now and then the friction along it rises a little.
