@@ -1,7 +1,7 @@
 import test_tabs { css, open_tab, wait }
 import ./beds { Dye }
 import ./looking {
-  color, drag, dye_at, dyes_up, find_across, is_dark, is_magenta, is_white, floor_y, look,
+  color, drag, dye_at, dyes_up, find_across, floor_y, is_dark, is_magenta, is_white, look,
   look_after, open_page, point_at, strip_y,
 }
 

@@ -1,12 +1,9 @@
 import ./beds { Bed, Dye, Kind, Recipe }
 import ./readout { flat_world, push_to }
 import ./runs { kept_of }
+import ./stacks { thickest_beds }
 import ./timeline { Timeline }
 import ./world { World }
-
-pub fn thickest_beds(kind: Kind) -> List<Bed> {
-  Dye.all.map(dye => Bed { dye, kind, thickness: 16 })
-}
 
 // Each column is in the window, under `ceiling`, and clear of the header and the legend.
 fn expect_in_view(camera: Camera, view: Projection, timeline: Timeline, ceiling: F32) {

@@ -1,13 +1,7 @@
-import ./beds { Bed }
+import ./stacks { two_beds }
 
 test "shaved cells are counted against the beds that they came from" {
-  var box = Sandbox.new(
-    [
-      Bed { dye: :brick, kind: :weak, thickness: 5 },
-      Bed { dye: :teal, kind: :strong, thickness: 3 },
-    ],
-    1,
-  )
+  var box = Sandbox.new(two_beds(5, teal: 3), 1)
   box.shave(List<Size>.filled(200, 8) + [4, 6])
   for _ in 0..20 {
     _ = box.push()

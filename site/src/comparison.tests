@@ -1,7 +1,8 @@
 import shading { vec2 }
 import ./beds { Bed, Dye, Kind, Recipe }
 import ./readout { flat_world, notch, paint, push_to }
-import ./runs { beside_a_notched_run, kept_of, rewind, shallow_beds }
+import ./runs { beside_a_notched_run, kept_of, rewind }
+import ./stacks { thrust_belt_with, two_beds }
 import ./world { World }
 
 pub fn compare(world: World) -> (Int?, Int?) {
@@ -25,10 +26,6 @@ pub fn beside_the_plain_run() -> World {
   world
 }
 
-pub fn thrust_belt_with(dye: Dye, kind: Kind) -> List<Bed> {
-  Recipe.thrust_belt.beds().map(bed => if bed.dye == dye { Bed { ..bed, kind } } else { bed })
-}
-
 test "the wind takes cells for three pushes before a slip differs, and leaves a smaller range" {
   set_time_limit(4m)
   var world = beside_the_plain_run()
@@ -50,10 +47,10 @@ test "the wind takes cells for three pushes before a slip differs, and leaves a 
 test "a slippery bed changes the slips, and making it weak again gives the kept run's back" {
   set_time_limit(4m)
   var world = beside_the_plain_run()
-  world.lay(thrust_belt_with(:teal, :slippery))
+  world.lay(thrust_belt_with(teal: :slippery))
   push_to(edit world, 150)
   expect compare(world).0 == 23 and sizes(world).map(size => size.0) == [176, 137]
-  world.lay(thrust_belt_with(:teal, :weak))
+  world.lay(thrust_belt_with(teal: :weak))
   for pushes in 1..=150 {
     push_to(edit world, pushes)
     expect compare(world) == (none, 100)
@@ -63,7 +60,7 @@ test "a slippery bed changes the slips, and making it weak again gives the kept 
 test "a slippery floor differs from the first push, and makes a wider and lower range" {
   set_time_limit(4m)
   var world = beside_the_plain_run()
-  world.lay(thrust_belt_with(:brick, :slippery))
+  world.lay(thrust_belt_with(brick: :slippery))
   push_to(edit world, 60)
   expect compare(world) == (1, 68) and sizes(world) == [(102, 420), (129, 285)]
 }
@@ -78,7 +75,7 @@ test "there's no percentage past the kept run's last push" {
 }
 
 test "a push that only the live run has made is no difference" {
-  var world = flat_world(shallow_beds)
+  var world = flat_world(two_beds(7))
   push_to(edit world, 5)
   world.keep()
   notch(edit world, 12, 3)

@@ -2,10 +2,11 @@
 import shading { vec2 }
 import test_tabs { BoundingBox, BrowserTab, css, wait }
 import ./beds { Recipe }
-import ./camera { Area, Camera, thickest_beds }
+import ./camera { Area, Camera }
 import ./looking { nudge, open_page, push_all_the_way }
 import ./readout { flat_world, notch, paint, push_to }
 import ./saving { to_text }
+import ./stacks { thickest_beds }
 import ./tomorrow { open_beside }
 import ./world { World, shave }
 

@@ -1,6 +1,7 @@
 import ./beds { Bed, row_colors }
 import ./sand { length }
 import ./sandbox { Sandbox }
+import ./stacks { two_beds }
 
 const view = Projection { origin: vec2(0, 100), scale: vec2(2, 2) }
 const landed = Pour { seconds: 60, depth: 10 }
@@ -25,10 +26,7 @@ test "a grain on a ramp leans up it" {
 }
 
 test "each cell has one grain, which has its bed's color, its home and its place" {
-  beds = [
-    Bed { dye: :brick, kind: :weak, thickness: 5 },
-    Bed { dye: :teal, kind: :strong, thickness: 4 },
-  ]
+  beds = two_beds(5, teal: 4)
   var timeline = Timeline.new(Sandbox.new(beds, 1))
   timeline.move_to(12)
   timeline.shave([9, 9, 2])
@@ -46,10 +44,7 @@ test "each cell has one grain, which has its bed's color, its home and its place
 }
 
 test "a wet bed's grains are wet wherever they've got to, and no others are" {
-  beds = [
-    Bed { dye: :brick, kind: :weak, thickness: 5 },
-    Bed { dye: :teal, kind: :strong, thickness: 4 },
-  ]
+  beds = two_beds(5, teal: 4)
   var timeline = Timeline.new(Sandbox.new(beds, 1))
   timeline.move_to(12)
   timeline.set_wet(0, true)

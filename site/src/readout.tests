@@ -5,6 +5,7 @@ import ./erosion { cut_by_blade }
 import ./panels { Panel }
 import ./plain_marker { PlainMarker, squared_distance }
 import ./runs { kept_of }
+import ./stacks { two_beds }
 import ./wetting { wetted_after }
 import ./world { shave }
 
@@ -163,11 +164,6 @@ test "a blade that only just cuts through an arch leaves a gap, and not a tear" 
   expect read_labels(edit world) == [("Gap of 0.9 cm", "2 pieces, ends lost")]
 }
 
-const thin_beds = [
-  Bed { dye: :brick, kind: :weak, thickness: 14 },
-  Bed { dye: :teal, kind: :strong, thickness: 14 },
-]
-
 // Pushes, rewinds or shaves, near enough to the wall that these all meet the same sand.
 fn disturb(edit world: World, edit rng: Rng) {
   match rng.below(6) {
@@ -205,7 +201,7 @@ test "a marker has a true label just when it has related pieces, whatever is don
   seed: u32,
 ) {
   set_time_limit(4m)
-  var world = flat_world(thin_beds), rng = random.new(seed)
+  var world = flat_world(two_beds(14)), rng = random.new(seed)
   for _ in 0..rng.below(3) { disturb(edit world, edit rng) }
   panel = if rng.chance(0.2) { Panel.strip } else { :box }
   corners = List.filled_by(rng.between(2, 5), _ => places.middle(rng.below(120), rng.below(32)))
@@ -220,7 +216,7 @@ test "a marker has a true label just when it has related pieces, whatever is don
 
 test "a bed that's painted from end to end has a true label all through a push in the wind" {
   set_time_limit(4m)
-  var world = flat_world(thin_beds)
+  var world = flat_world(two_beds(14))
   paint(edit world, [vec2(0, 20), vec2(960, 20)])
   plain = PlainMarker.new(world.paintwork.markers[0].cells, world.timeline.box().sand, :box)
   world.toggle_wind()
@@ -239,7 +235,7 @@ test "in any window, each torn marker's label is wholly in view and clear of the
   seed: u32,
 ) {
   set_time_limit(4m)
-  var world = flat_world(thin_beds), rng = random.new(seed)
+  var world = flat_world(two_beds(14)), rng = random.new(seed)
   for _ in 0..4 {
     (from, row) = (rng.below(50), rng.between(3, 25))
     paint(edit world, [places.middle(from, row), places.middle(from + 40, row)])
@@ -357,10 +353,10 @@ test "a cell that only one run laid is traced in that one, whichever it is" {
 }
 
 test "each run gives the bed that it laid at the traced place" {
-  var world = flat_world(thin_beds)
+  var world = flat_world(two_beds(14))
   push_to(edit world, 1)
   world.keep()
-  world.lay(thin_beds.reversed())
+  world.lay(two_beds(14).reversed())
   world.step(60)
   world.point(world.camera.on_kept().to_window(places.middle(200, 3)))
   expect trace_stories(world).map(told => told.0)

@@ -1,16 +1,12 @@
 import random { Rng }
 import shading { vec2 }
 import ./beds { Bed, Dye, Recipe }
-import ./readout { flat_world, notch, paint, push_to }
-import ./tools { Tool }
-import ./world { World, flip_wet }
 import ./effort { Footing }
 import ./places
-
-pub const shallow_beds = [
-  Bed { dye: :brick, kind: :weak, thickness: 7 },
-  Bed { dye: :teal, kind: :strong, thickness: 7 },
-]
+import ./readout { flat_world, notch, paint, push_to }
+import ./stacks { thickest_beds, two_beds }
+import ./tools { Tool }
+import ./world { World, flip_wet }
 
 pub fn kept_of(world: World) -> read Kept { world.kept else panic("no run is kept") }
 
@@ -28,13 +24,13 @@ pub fn disturb(edit world: World, edit rng: Rng) {
     7 => world.toggle_wind()
     8 => if rng.chance(0.5) { world.paintwork.wipe() } else { rewind(edit world) }
     9 | 10 | 11 => flip_wet(edit world, rng.below(2))
-    else => world.lay(if rng.chance(0.5) { shallow_beds[..1] } else { shallow_beds[..] })
+    else => world.lay(two_beds(7)[..if rng.chance(0.5) { 1 } else { 2 }])
   }
 }
 
 // A world whose run has at least one push.
 pub fn drawn_world(edit rng: Rng) -> World {
-  var world = flat_world(shallow_beds)
+  var world = flat_world(two_beds(7))
   for _ in 0..8 { disturb(edit world, edit rng) }
   push_to(edit world, world.timeline.pushes() + 1)
   world
@@ -66,7 +62,7 @@ test "whatever is done to the live run, the kept box shows what pulling its wall
 }
 
 test "Keep needs a first push, and counts one that's under way as made" {
-  var world = flat_world(shallow_beds)
+  var world = flat_world(two_beds(7))
   notch(edit world, 10, 5)
   world.keep()
   expect not world.can_keep() and world.kept is none
@@ -77,7 +73,7 @@ test "Keep needs a first push, and counts one that's under way as made" {
 }
 
 test "keeping again replaces the kept run, and Forget drops it" {
-  var world = flat_world(shallow_beds)
+  var world = flat_world(two_beds(7))
   for pushes in [9, 4] {
     push_to(edit world, pushes)
     world.keep()
@@ -115,14 +111,14 @@ test "while a run is kept, the same beds with the same pushes, shaving and water
   seed: u32,
 ) {
   set_time_limit(4m)
-  var rng = random.new(seed), world = flat_world(shallow_beds)
-  for _ in 0..rng.below(3) { world.lay(shallow_beds) }
+  var rng = random.new(seed), world = flat_world(two_beds(7))
+  for _ in 0..rng.below(3) { world.lay(two_beds(7)) }
   moves = List.filled_by(4, _ => (rng.below(40), rng.between(3, 16), rng.between(1, 14)))
   switches = List.filled_by(4, _ => rng.below(4))
   for is_first in [true, false] {
     for k, (column, height, pushes) in moves {
       notch(edit world, column, height)
-      if switches[k] < shallow_beds.size { flip_wet(edit world, switches[k]) }
+      if switches[k] < 2 { flip_wet(edit world, switches[k]) }
       push_to(edit world, pushes)
     }
 
@@ -130,14 +126,14 @@ test "while a run is kept, the same beds with the same pushes, shaving and water
     world.keep()
     for _ in 0..4 { disturb(edit world, edit rng) }
     if world.timeline.is_windy { world.toggle_wind() }
-    world.pour(shallow_beds)
+    world.pour(two_beds(7))
   }
 
   expect world.timeline.history == kept_of(world).run.history
 }
 
 test "before Keep and after Forget, no laying comes again" {
-  var world = flat_world(shallow_beds), seen = List<List<List<Footing>>>()
+  var world = flat_world(two_beds(7)), seen = List<List<List<Footing>>>()
   for round in 0..6 {
     ground = world.timeline.box().ground()
     expect not seen.has(ground)
@@ -145,11 +141,11 @@ test "before Keep and after Forget, no laying comes again" {
     if round % 2 == 1 {
       push_to(edit world, 1)
       world.keep()
-      world.lay(shallow_beds)
+      world.lay(two_beds(7))
       world.forget()
     }
 
-    world.lay(shallow_beds)
+    world.lay(two_beds(7))
   }
 }
 
@@ -196,11 +192,11 @@ test "a run that's swapped back in goes on just as if it had never been kept" (s
 }
 
 test "Swap ends a Rewind, a drag of any kind, and the trace of a bed that may not be there" {
-  var world = flat_world(shallow_beds[..1])
+  var world = flat_world(two_beds(7)[..1])
   push_to(edit world, 5)
   world.keep()
   kept = world.run()
-  world.lay(shallow_beds)
+  world.lay(two_beds(7))
   push_to(edit world, 9)
   world.single_out(1)
   world.pick(each(Tool.all))
@@ -217,7 +213,7 @@ test "Swap ends a Rewind, a drag of any kind, and the trace of a bed that may no
 }
 
 test "Swap and Forget need a kept run" {
-  var world = World.new(shallow_beds, travel: 3)
+  var world = World.new(two_beds(7), travel: 3)
   before = copy world
   world.swap()
   world.forget()
@@ -228,10 +224,10 @@ test "dragging the blade or the brush over the kept box changes neither run" {
   var world = beside_a_notched_run()
   if each(false, true) {
     // The camera has yet to make room for these, so at first they reach up behind the kept box.
-    world = flat_world(shallow_beds[..1])
+    world = flat_world(two_beds(7)[..1])
     push_to(edit world, 1)
     world.keep()
-    world.lay(Dye.all.map(dye => Bed { dye, kind: :weak, thickness: 16 }))
+    world.lay(thickest_beds(:weak))
   }
 
   (live, kept) = (world.run(), copy kept_of(world))

@@ -1,9 +1,5 @@
 import ./beds { Recipe }
-
-const small_beds = [
-  Bed { dye: :brick, kind: :weak, thickness: 8 },
-  Bed { dye: :teal, kind: :strong, thickness: 8 },
-]
+import ./stacks { two_beds }
 
 // Pushes and settles, and returns the column of the box where each slip came out.
 fn push_times(edit box: Sandbox, times: Size) -> List<Int> {
@@ -17,7 +13,7 @@ fn push_times(edit box: Sandbox, times: Size) -> List<Int> {
 }
 
 test "each cell has its bed's friction, or the weaker one where two things meet" {
-  ground = Sandbox.new(small_beds + [Bed { dye: :ice, kind: :slippery, thickness: 3 }], 1).ground()
+  ground = Sandbox.new(two_beds(8) + [Bed { dye: :ice, kind: :slippery, thickness: 3 }], 1).ground()
   for footings in ground {
     column = footings.map(footing => footing.friction)
     expect column[0] == floor_friction
@@ -42,7 +38,7 @@ test "a slip weakens its path, so the next push is easier and takes the same ram
 }
 
 test "wedges stack up along one fault after another, each farther from the wall" {
-  var box = Sandbox.new(small_beds, 1)
+  var box = Sandbox.new(two_beds(8), 1)
   tips = push_times(edit box, 60)
   breaks = List.filled_by(59, k => tips[k + 1] - tips[k]).count(jump => jump >= 5)
   expect 4 <= breaks <= 15
@@ -51,8 +47,9 @@ test "wedges stack up along one fault after another, each farther from the wall"
 }
 
 test "a slippery floor makes a lower and longer range" {
-  var rough = Sandbox.new(small_beds, 1)
-  var slick = Sandbox.new([Bed { ..small_beds[0], kind: :slippery }, small_beds[1]], 1)
+  beds = two_beds(8)
+  var rough = Sandbox.new(beds, 1)
+  var slick = Sandbox.new([Bed { ..beds[0], kind: :slippery }, beds[1]], 1)
   expect push_times(edit slick, 60)[59] > push_times(edit rough, 60)[59]
   expect slick.sand.peak() < rough.sand.peak()
 }
@@ -93,7 +90,7 @@ test "a range on a slippery floor piles up once it meets the far end, and can en
 }
 
 test "shaving the peaks brings the next fault back toward the wall" {
-  var box = Sandbox.new(small_beds, 1)
+  var box = Sandbox.new(two_beds(8), 1)
   _ = push_times(edit box, 40)
   reach = box.next_slip().path.size
   box.shave(List.filled(reach, 14))
@@ -108,7 +105,7 @@ test "the wall can push the thinnest bed all the way, even after it's shaved to 
 }
 
 test "a push wears the cells that lay on its path, and no others" {
-  var box = Sandbox.new(small_beds, 1)
+  var box = Sandbox.new(two_beds(8), 1)
   pushed = box.push()
   cuts = pushed.cuts()
   expect box.slips.sum() == cuts.size
@@ -131,7 +128,7 @@ test "in one laying, each place has the same flaw, whatever is laid there" (layi
 test "a wet bed has a slippery one's friction with its own flaws and wear, until it's dried" (
   laying: u32,
 ) {
-  var box = Sandbox.new(small_beds, laying), slick_beds: List<Bed> = small_beds
+  var box = Sandbox.new(two_beds(8), laying), slick_beds = two_beds(8)
   _ = push_times(edit box, 12)
   (bed, dry) = (each(0, 1), copy box)
   slick_beds[bed].kind = :slippery
@@ -140,13 +137,13 @@ test "a wet bed has a slippery one's friction with its own flaws and wear, until
   box.set_wet(bed, true)
   expect box.sand == dry.sand and box.slips == dry.slips and box.beds == dry.beds
   expect box.ground() == slick.ground() and box.ground() != dry.ground()
-  expect box.as_laid() == Sandbox.new(small_beds, laying)
+  expect box.as_laid() == Sandbox.new(two_beds(8), laying)
   box.set_wet(bed, false)
   expect box == dry
 }
 
 test "drying one bed leaves another wet" {
-  var both = Sandbox.new(small_beds, 1), one = Sandbox.new(small_beds, 1)
+  var both = Sandbox.new(two_beds(8), 1), one = Sandbox.new(two_beds(8), 1)
   for bed in [0, 1] { both.set_wet(bed, true) }
   expect both.strengths.all(strength => 11 <= strength <= 15)
   both.set_wet(0, false)

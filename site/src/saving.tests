@@ -1,9 +1,9 @@
 import random
 import shading { vec2 }
 import ./beds { Kind }
-import ./camera { thickest_beds }
 import ./readout { flat_world, paint, push_to }
 import ./runs { drawn_world, kept_of }
+import ./stacks { thickest_beds, two_beds }
 import ./wetting { set_wet }
 import ./world { World }
 
@@ -33,7 +33,7 @@ test "a run that's read back has the same box at every push, and the same marker
 }
 
 test "a run is read back with its beds wet before its first push, partway, and after its last" {
-  var world = flat_world(runs.shallow_beds)
+  var world = flat_world(two_beds(7))
   for (pushes, dye, is_wet) in [(0, Dye.teal, true), (3, Dye.brick, true), (6, Dye.teal, false)] {
     push_to(edit world, pushes)
     set_wet(edit world, dye, is_wet)
@@ -42,7 +42,7 @@ test "a run is read back with its beds wet before its first push, partway, and a
   push_to(edit world, 9)
   set_wet(edit world, :teal, true)
   expect_same(from_text(to_text(world.run())), world.run())
-  expect World.beside(world.run()).timeline.box() == Sandbox.new(runs.shallow_beds, 1)
+  expect World.beside(world.run()).timeline.box() == Sandbox.new(two_beds(7), 1)
 }
 
 test "a run that was saved before beds could be wetted still opens, and is dry" {
@@ -54,7 +54,7 @@ test "a run that was saved before beds could be wetted still opens, and is dry" 
     pushed,
   )
 
-  var world = flat_world(runs.shallow_beds)
+  var world = flat_world(two_beds(7))
   push_to(edit world, 1)
   expect_same(from_text(text), world.run())
 }
@@ -102,7 +102,7 @@ test "text that's cut short or is nonsense isn't a run" (share: u8, nonsense: Te
 }
 
 test "a run that the page couldn't have made, or whose pushes come out otherwise, isn't read" {
-  var world = flat_world(runs.shallow_beds)
+  var world = flat_world(two_beds(7))
   paint(edit world, [vec2(50, 5), vec2(60, 5)])
   push_to(edit world, 150)
   var saved = describe(world.run())
@@ -144,8 +144,8 @@ test "whichever digit is changed, the text is refused or gives a run that can be
 }
 
 test "beside a run from before, the same beds lie flat and still, and keep its laying" {
-  var first = flat_world(runs.shallow_beds)
-  first.lay(runs.shallow_beds.reversed())
+  var first = flat_world(two_beds(7))
+  first.lay(two_beds(7).reversed())
   push_to(edit first, 9)
   first.toggle_wind()
 
@@ -153,7 +153,7 @@ test "beside a run from before, the same beds lie flat and still, and keep its l
   world.step(5)
   expect world.timeline.travel == 0 and not world.timeline.is_windy
   expect world.timeline.box() == first.timeline.history.stages[0].box
-  world.lay(runs.shallow_beds.reversed())
+  world.lay(two_beds(7).reversed())
   push_to(edit world, 9)
   expect world.timeline.history == first.timeline.history
   world.swap()

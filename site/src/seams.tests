@@ -5,6 +5,7 @@ import ./erosion { cut_by_blade, cut_by_wind }
 import ./places
 import ./sand { Sand, home_column, home_row, length }
 import ./sandbox { Sandbox, full_travel }
+import ./stacks { thrust_belt_with }
 
 // A step is ten cells in a row up one column, whose neighbors as laid are ten in a row up the next.
 // Its height is how far the two rows have slid past each other.
@@ -68,17 +69,10 @@ fn tallest_on_the_way(edit box: Sandbox) -> Int {
   tallest
 }
 
-fn with_slippery_teal(brick: Kind) -> List<Bed> {
-  Recipe.thrust_belt.beds().map(bed => match bed.dye {
-    :brick => Bed { ..bed, kind: brick }
-    :teal => Bed { ..bed, kind: :slippery }
-    else => bed
-  })
-}
-
 test "over a slippery bed that's partway up, sand folds without upright steps or square blocks" {
   set_time_limit(4m)
-  var box = Sandbox.new(with_slippery_teal(each(Kind.strong, :weak)), each(1, 2, 3, 4))
+  beds = thrust_belt_with(brick: each(Kind.strong, :weak), teal: :slippery)
+  var box = Sandbox.new(beds, each(1, 2, 3, 4))
   expect tallest_on_the_way(edit box) <= 10
   expect tallest_edge(box) <= 10
 }

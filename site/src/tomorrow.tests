@@ -1,11 +1,11 @@
 // Opens the page, keeps a run, and comes back to it.
 import shading
 import test_tabs { BrowserTab, css, open_blank_tab, role, wait }
+import ./beds
 import ./looking { nudge, open_flat_page, open_page, push_all_the_way }
 import ./readout { flat_world, paint, push_to }
 import ./saving { to_text }
 import ./two_boxes { compared, header_figures, kept_figures }
-import ./beds
 
 with test_tabs
 

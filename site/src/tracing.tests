@@ -1,11 +1,8 @@
-import ./beds { Bed }
 import ./sandbox { Sandbox }
+import ./stacks { two_beds }
 
 fn pushed_box() -> (Timeline, Camera) {
-  beds = [
-    Bed { dye: :brick, kind: :weak, thickness: 10 },
-    Bed { dye: :teal, kind: :strong, thickness: 6 },
-  ]
+  beds = two_beds(10, teal: 6)
   var timeline = Timeline.new(Sandbox.new(beds, 1)), camera = Camera.new()
   timeline.move_to(30)
   camera.follow(90, 60, 16, 60)

@@ -1,8 +1,9 @@
 // Wets beds partway through a run.
 import ./beds { Dye, Recipe }
-import ./comparison { beside_the_plain_run, compare, sizes, thrust_belt_with }
+import ./comparison { beside_the_plain_run, compare, sizes }
 import ./readout { flat_world, push_to }
-import ./runs { kept_of, rewind, shallow_beds }
+import ./runs { kept_of, rewind }
+import ./stacks { thrust_belt_with, two_beds }
 import ./world { World }
 
 pub fn set_wet(edit world: World, dye: Dye, is_wet: Bool) {
@@ -65,7 +66,7 @@ test "a wet bed that's partway up eases the same slips for a while before it cha
 
 test "a bed that's wetted before the first push goes just as one that's laid slippery" {
   set_time_limit(4m)
-  var (wet, slick) = (wetted_after(0, [:teal]), flat_world(thrust_belt_with(:teal, :slippery)))
+  var (wet, slick) = (wetted_after(0, [:teal]), flat_world(thrust_belt_with(teal: :slippery)))
   push_to(edit wet, 150)
   push_to(edit slick, 150)
   expect compare(wet).0 == 23 and sizes(wet)[0].0 == 176
@@ -122,7 +123,7 @@ test "a push that's under way finishes as it began, and the motor goes on to a w
 }
 
 test "pulling the wall back undoes the wetting and drying since, and a kept run shows each as it was" {
-  var world = flat_world(shallow_beds)
+  var world = flat_world(two_beds(7))
   for (pushes, is_wet) in [(4, true), (8, false)] {
     push_to(edit world, pushes)
     set_wet(edit world, :brick, is_wet)
@@ -141,7 +142,7 @@ test "pulling the wall back undoes the wetting and drying since, and a kept run 
 }
 
 test "a bed that's wetted before the first push stays wet at the wall's start, until a Rewind" {
-  var world = flat_world(shallow_beds)
+  var world = flat_world(two_beds(7))
   laid = copy world.timeline.box()
   set_wet(edit world, :teal, true)
   for pushes in [5, 0] { push_to(edit world, pushes) }
@@ -151,7 +152,7 @@ test "a bed that's wetted before the first push stays wet at the wall's start, u
 }
 
 test "Swap takes each run's water with it, and new beds are dry" {
-  var world = flat_world(shallow_beds)
+  var world = flat_world(two_beds(7))
   push_to(edit world, 5)
   world.keep()
   set_wet(edit world, :teal, true)
@@ -160,6 +161,6 @@ test "Swap takes each run's water with it, and new beds are dry" {
   set_wet(edit world, :brick, true)
   expect world.timeline.box().wet == [true, false]
   expect kept_of(world).timeline.box().wet == [false, true]
-  world.lay(shallow_beds)
+  world.lay(two_beds(7))
   expect world.timeline.box().wet == [false, false]
 }

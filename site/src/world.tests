@@ -1,7 +1,4 @@
-const two_beds = [
-  Bed { dye: :brick, kind: :weak, thickness: 10 },
-  Bed { dye: :teal, kind: :strong, thickness: 10 },
-]
+import ./stacks { thickest_beds, two_beds }
 
 fn run_for(edit world: World, seconds: Int) {
   for _ in 0..seconds * 10 { world.step(0.1) }
@@ -18,13 +15,13 @@ pub fn flip_wet(edit world: World, number: Size) {
 }
 
 fn still_world(travel: F32) -> World {
-  var world = World.new(two_beds, travel: travel)
+  var world = World.new(two_beds(10), travel: travel)
   world.toggle_motor()
   world
 }
 
 test "the motor pushes steadily, and stops at the end of a push" {
-  var world = World.new(two_beds)
+  var world = World.new(two_beds(10))
   world.step(0.5)
   expect world.timeline.travel == 1.5
   world.toggle_motor()
@@ -170,7 +167,7 @@ test "a click in the empty space behind the wall shaves nothing" {
 }
 
 test "the wind keeps a range lower" {
-  var calm = World.new(two_beds), windy = World.new(two_beds)
+  var calm = World.new(two_beds(10)), windy = World.new(two_beds(10))
   windy.toggle_wind()
   run_for(edit calm, 30)
   run_for(edit windy, 30)
@@ -178,18 +175,18 @@ test "the wind keeps a range lower" {
 }
 
 test "laying new beds forgets the old experiment, even one that's in the middle of a trace" {
-  var world = World.new(two_beds, travel: 20)
+  var world = World.new(two_beds(10), travel: 20)
   world.single_out(1)
   edition = world.edition()
-  world.lay(two_beds[..1])
+  world.lay(two_beds(10)[..1])
   run_for(edit world, 1)
   expect world.timeline.travel == 0 and world.trace() is none and world.edition() != edition
 }
 
 test "the wind keeps blowing when new beds are laid" {
-  var world = World.new(two_beds)
+  var world = World.new(two_beds(10))
   world.toggle_wind()
-  world.lay(two_beds)
+  world.lay(two_beds(10))
   expect world.timeline.is_windy
 }
 
@@ -227,8 +224,8 @@ test "after any two changes, neither the picture nor a survey is left as it was 
       :shave => shave(edit world, List.filled(200, 15))
       :paint => stroke_at(edit world, 300)
       :wipe => world.paintwork.wipe()
-      :lay => world.lay(two_beds)
-      :swap_beds => world.lay(two_beds.reversed())
+      :lay => world.lay(two_beds(10))
+      :swap_beds => world.lay(two_beds(10).reversed())
     }
 
     world.step(1)
@@ -281,7 +278,7 @@ test "whatever a person does, each cell is shown in one place or counted as shav
   gestures: [Gesture; 12],
 ) {
   set_time_limit(4m)
-  var world = World.new(two_beds, travel: 3)
+  var world = World.new(two_beds(10), travel: 3)
   for gesture in gestures {
     make(edit world, gesture)
     world.step(0.1)
@@ -304,7 +301,7 @@ test "whatever a person does, the kept box's picture is never left as it was bef
   gestures: [Gesture; 12],
 ) {
   set_time_limit(4m)
-  var world = World.new(two_beds, travel: 3)
+  var world = World.new(two_beds(10), travel: 3)
   world.keep()
   for gesture in gestures {
     (edition, look) = (world.kept_edition(), kept_look(world))
@@ -319,7 +316,7 @@ test "whatever a person has done, Rewind gives back the box as it was laid, and 
   keeps: [u8; 4],
 ) {
   set_time_limit(4m)
-  var world = World.new(two_beds), laying: u32 = 1
+  var world = World.new(two_beds(10)), laying: u32 = 1
   shave(edit world, keeps.map(keep => Size(keep % 24)))
   for gesture in gestures[..] + [Gesture.release] {
     if gesture is :lay(_) and world.kept is none { laying += 1 }
@@ -339,7 +336,7 @@ test "a held wall goes as far as the pointer has, however the box was moving whe
   drags: [i8; 2],
 ) {
   set_time_limit(4m)
-  var world = World.new(two_beds[..1], travel: 12)
+  var world = World.new(two_beds(10)[..1], travel: 12)
   for gesture in gestures[..] + [Gesture.release] {
     make(edit world, gesture)
     world.step(0.1)
@@ -367,7 +364,7 @@ test "wherever and whenever the wall is taken, no wobble of up to 10 pixels left
   wobbles: [Wobble; 6],
 ) {
   set_time_limit(4m)
-  var world = World.new(two_beds[..1], travel: 12)
+  var world = World.new(two_beds(10)[..1], travel: 12)
   world.resize(vec2(390, 800))
   for gesture in gestures[..] + [Gesture.release] {
     make(edit world, gesture)
@@ -438,7 +435,7 @@ test "while one finger holds the wall, the blade or the brush, no other changes 
 
 test "the thickest and strongest beds can be pushed all the way" {
   set_time_limit(4m)
-  world = World.new(beds.Dye.all.map(dye => Bed { dye, kind: :strong, thickness: 16 }), travel: 150)
+  world = World.new(thickest_beds(:strong), travel: 150)
   expect world.timeline.tallies.all(tally => tally.in_box == 16 * 320)
   peak = vec2(0, F32(world.timeline.box().sand.peak()))
   expect world.camera.on_box().to_window(peak).y > 100
