@@ -1,9 +1,8 @@
 import ./beds { Bed, Dye, Kind, Recipe }
-import ./readout { flat_world, push_to }
-import ./runs { kept_of }
 import ./stacks { thickest_beds }
 import ./timeline { Timeline }
 import ./world { World }
+import ./worlds { flat_world, kept_of, push_to }
 
 // Each column is in the window, under `ceiling`, and clear of the header and the legend.
 fn expect_in_view(camera: Camera, view: Projection, timeline: Timeline, ceiling: F32) {

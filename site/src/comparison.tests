@@ -1,29 +1,6 @@
-import shading { vec2 }
-import ./beds { Bed, Dye, Kind, Recipe }
-import ./readout { flat_world, notch, paint, push_to }
-import ./runs { beside_a_notched_run, kept_of, rewind }
 import ./stacks { thrust_belt_with, two_beds }
-import ./world { World }
-
-pub fn compare(world: World) -> (Int?, Int?) {
-  (live, kept) = (world.timeline.history, kept_of(world).run.history)
-  (first_difference(live, kept), percent_of_kept(live, kept))
-}
-
-// The highest peak and the width in millimeters, live and then kept.
-pub fn sizes(world: World) -> List<(Int, Int)> {
-  sands = [world.timeline.box().sand, kept_of(world).timeline.box().sand]
-  sands.map(sand => (sand.peak(), sand.range_width() * 3))
-}
-
-// Keeps the ticket's plain run, with a level stroke on it, and rewinds.
-pub fn beside_the_plain_run() -> World {
-  var world = flat_world(Recipe.thrust_belt.beds())
-  paint(edit world, [vec2(0, 30), vec2(700, 30)])
-  push_to(edit world, 150)
-  world.keep()
-  rewind(edit world)
-  world
+import ./worlds {
+  beside_a_notched_run, beside_the_plain_run, compare, flat_world, kept_of, notch, push_to, sizes,
 }
 
 test "the wind takes cells for three pushes before a slip differs, and leaves a smaller range" {

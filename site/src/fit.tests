@@ -4,11 +4,11 @@ import test_tabs { BoundingBox, BrowserTab, css, wait }
 import ./beds { Recipe }
 import ./camera { Area, Camera }
 import ./looking { nudge, open_page, push_all_the_way }
-import ./readout { flat_world, notch, paint, push_to }
 import ./saving { to_text }
 import ./stacks { thickest_beds }
 import ./tomorrow { open_beside }
-import ./world { World, shave }
+import ./world { World }
+import ./worlds { flat_world, notch, paint, push_to }
 
 with test_tabs
 
@@ -139,7 +139,7 @@ test "on a phone, the legend says that a bed is wet, and each bed's controls are
 test "eight wet beds with the longest counts fit the legend in each window" {
   set_time_limit(8m)
   var world = flat_world(thickest_beds(:strong))
-  shave(edit world, List.filled(160, 0))
+  world.shave(List.filled(160, 0))
   for bed in 0..8 { world.set_wet(bed, true) }
   tab = open_beside(to_text(world.run()))
   tab.click("Swap")

@@ -3,15 +3,15 @@ import shading { Vec2, vec2 }
 import test_tabs { css, wait }
 import ./beds { Recipe }
 import ./looking { nudge, open_flat_page }
-import ./readout { flat_world, push_to }
 import ./two_boxes { header_figures }
-import ./world { World, shave }
+import ./world { World }
+import ./worlds { flat_world, push_to }
 
 fn shaved_and_wet(window: Vec2) -> World {
   var world = flat_world(Recipe.thrust_belt.beds())
   world.resize(window)
   push_to(edit world, 40)
-  shave(edit world, List.filled(100, 85))
+  world.shave(List.filled(100, 85))
   world.set_wet(0, true)
   world.step(60)
   world

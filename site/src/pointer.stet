@@ -103,7 +103,7 @@ pub fn World.blade(self) -> Vec2? {
 fn World.use_blade(edit self, seconds: F32) {
   (some(at), some(:blade)) = (@live_pointer(), @grip) else return
   bite = (blade_speed * seconds).ceil().to_int_clamped(0, 999)
-  @timeline.shave(cut_by_blade(@timeline.box().sand, @camera.on_box().to_box(at), bite))
+  @shave(cut_by_blade(@timeline.box().sand, @camera.on_box().to_box(at), bite))
 }
 
 // ## Painting

@@ -1,41 +1,11 @@
 import random { Rng }
 import ./beds { Bed, Recipe }
-import ./comparison { beside_the_plain_run }
-import ./erosion { cut_by_blade }
+import ./drawn { Mischief, disturb }
 import ./panels { Panel }
 import ./plain_marker { PlainMarker, squared_distance }
-import ./runs { kept_of }
 import ./stacks { two_beds }
-import ./wetting { wetted_after }
-import ./world { shave }
-
-pub fn flat_world(beds: [Bed]) -> World {
-  var world = World.new(beds)
-  world.paintwork.wipe()
-  world
-}
-
-// Paints one marker through these places.
-pub fn paint(edit world: World, places: [Vec2], panel: Panel = :box) {
-  for k in 1..places.size {
-    world.paintwork.brush(world.timeline.box().sand, panel, places[k - 1], places[k])
-  }
-
-  world.paintwork.lift_brush()
-}
-
-pub fn push_to(edit world: World, pushes: Int) {
-  world.nudge(pushes - world.timeline.pushes())
-  world.step(60)
-}
-
-// Shaves this many of the columns that are nearest the wall.
-fn level(edit world: World, columns: Size, height: Size) {
-  shave(edit world, List.filled(columns, height))
-}
-
-pub fn notch(edit world: World, column: Int, height: Int) {
-  shave(edit world, cut_by_blade(world.timeline.box().sand, places.middle(column, height), 999))
+import ./worlds {
+  beside_the_plain_run, flat_world, kept_of, level, notch, paint, push_to, wetted_after,
 }
 
 fn labels_now(edit world: World) -> List<MarkerLabel> {
@@ -88,7 +58,7 @@ test "a tear is measured from what's left of its ends, and not through cells tha
 
 test "a narrow cut through a torn marker isn't tied as a tear" {
   var world = torn_bed()
-  shave(edit world, List<Size>.filled(130, 999) + List.filled(6, 10))
+  world.shave(List<Size>.filled(130, 999) + List.filled(6, 10))
   expect read_labels(edit world) == [("Torn 6.7 cm apart", "3 pieces")]
   expect tied_columns(world).size == 1
 }
@@ -164,14 +134,12 @@ test "a blade that only just cuts through an arch leaves a gap, and not a tear" 
   expect read_labels(edit world) == [("Gap of 0.9 cm", "2 pieces, ends lost")]
 }
 
-// Pushes, rewinds or shaves, near enough to the wall that these all meet the same sand.
-fn disturb(edit world: World, edit rng: Rng) {
-  match rng.below(6) {
-    0 | 1 => push_to(edit world, rng.below(25))
-    2 | 3 => notch(edit world, rng.below(100), rng.between(3, 30))
-    4 => level(edit world, rng.below(200), rng.between(15, 40))
-    else => world.toggle_wind()
-  }
+// These move the sand of `two_beds(14)` and take some away, but leave the paint alone.
+const pushes_and_shaves = Mischief {
+  deeds: [:push, :push, :notch, :notch, :level, :wind],
+  pushes: 25,
+  columns: 100,
+  rows: 30,
 }
 
 fn expect_right_label(edit world: World, plain: PlainMarker) {
@@ -202,14 +170,14 @@ test "a marker has a true label just when it has related pieces, whatever is don
 ) {
   set_time_limit(4m)
   var world = flat_world(two_beds(14)), rng = random.new(seed)
-  for _ in 0..rng.below(3) { disturb(edit world, edit rng) }
+  for _ in 0..rng.below(3) { disturb(edit world, edit rng, mischief: pushes_and_shaves) }
   panel = if rng.chance(0.2) { Panel.strip } else { :box }
   corners = List.filled_by(rng.between(2, 5), _ => places.middle(rng.below(120), rng.below(32)))
   paint(edit world, corners, panel: panel)
   marker = world.paintwork.markers.first() else return
   plain = PlainMarker.new(marker.cells, world.timeline.box().sand, panel)
   for _ in 0..6 {
-    disturb(edit world, edit rng)
+    disturb(edit world, edit rng, mischief: pushes_and_shaves)
     expect_right_label(edit world, plain)
   }
 }

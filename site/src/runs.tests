@@ -1,40 +1,12 @@
 import random { Rng }
 import shading { vec2 }
 import ./beds { Bed, Dye, Recipe }
+import ./drawn { disturb, drawn_world }
 import ./effort { Footing }
-import ./places
-import ./readout { flat_world, notch, paint, push_to }
 import ./stacks { thickest_beds, two_beds }
 import ./tools { Tool }
-import ./world { World, flip_wet }
-
-pub fn kept_of(world: World) -> read Kept { world.kept else panic("no run is kept") }
-
-pub fn rewind(edit world: World) {
-  world.rewind()
-  world.step(60)
-}
-
-// Does one thing to the live run, near enough to the wall that these all meet the same sand.
-pub fn disturb(edit world: World, edit rng: Rng) {
-  match rng.below(13) {
-    0 | 1 | 2 => push_to(edit world, rng.below(14))
-    3 | 4 => notch(edit world, rng.below(40), rng.between(3, 16))
-    5 | 6 => paint(edit world, List.filled_by(2, _ => places.middle(rng.below(50), rng.below(16))))
-    7 => world.toggle_wind()
-    8 => if rng.chance(0.5) { world.paintwork.wipe() } else { rewind(edit world) }
-    9 | 10 | 11 => flip_wet(edit world, rng.below(2))
-    else => world.lay(two_beds(7)[..if rng.chance(0.5) { 1 } else { 2 }])
-  }
-}
-
-// A world whose run has at least one push.
-pub fn drawn_world(edit rng: Rng) -> World {
-  var world = flat_world(two_beds(7))
-  for _ in 0..8 { disturb(edit world, edit rng) }
-  push_to(edit world, world.timeline.pushes() + 1)
-  world
-}
+import ./world { World }
+import ./worlds { beside_a_notched_run, flat_world, flip_wet, kept_of, notch, push_to, rewind }
 
 test "whatever is done to the live run, the kept box shows what pulling its wall back would have" (
   seed: u32,
@@ -82,16 +54,6 @@ test "keeping again replaces the kept run, and Forget drops it" {
 
   world.forget()
   expect world.kept is none and world.timeline.pushes() == 4
-}
-
-// The ticket's case 5, up to its Rewind.
-pub fn beside_a_notched_run() -> World {
-  var world = flat_world(Recipe.thrust_belt.beds())
-  notch(edit world, 100, 40)
-  push_to(edit world, 40)
-  world.keep()
-  rewind(edit world)
-  world
 }
 
 test "Rewind leaves the kept run its notch, and past its last push it stands still" {

@@ -1,11 +1,10 @@
 import random
 import shading { vec2 }
 import ./beds { Kind }
-import ./readout { flat_world, paint, push_to }
-import ./runs { drawn_world, kept_of }
+import ./drawn { drawn_world }
 import ./stacks { thickest_beds, two_beds }
-import ./wetting { set_wet }
 import ./world { World }
+import ./worlds { flat_world, kept_of, paint, push_to, set_wet }
 
 // The shavings are a heap, so their order is left out.
 fn expect_same(read_back: Run?, run: Run) {

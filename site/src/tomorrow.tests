@@ -3,9 +3,9 @@ import shading
 import test_tabs { BrowserTab, css, open_blank_tab, role, wait }
 import ./beds
 import ./looking { nudge, open_flat_page, open_page, push_all_the_way }
-import ./readout { flat_world, paint, push_to }
 import ./saving { to_text }
 import ./two_boxes { compared, header_figures, kept_figures }
+import ./worlds { flat_world, paint, push_to }
 
 with test_tabs
 
@@ -30,7 +30,7 @@ fn expect_tour(tab: BrowserTab) {
   expect header_figures(tab)[0].starts_with("22.")
 }
 
-// The ticket's windy run with its marker, whose stroke is more exact than a pointer's.
+// Thrust belt in the wind, with a level stroke that's more exact than a pointer's.
 fn windy_run(pushes: Int) -> Text {
   var world = flat_world(beds.Recipe.thrust_belt.beds())
   paint(edit world, [shading.vec2(0, 30), shading.vec2(700, 30)])

@@ -1,23 +1,8 @@
 // Wets beds partway through a run.
 import ./beds { Dye, Recipe }
-import ./comparison { beside_the_plain_run, compare, sizes }
-import ./readout { flat_world, push_to }
-import ./runs { kept_of, rewind }
 import ./stacks { thrust_belt_with, two_beds }
 import ./world { World }
-
-pub fn set_wet(edit world: World, dye: Dye, is_wet: Bool) {
-  bed = world.timeline.box().beds.find_where(bed => bed.dye == dye) else panic("that bed is laid")
-  world.set_wet(bed, is_wet)
-}
-
-// Beside the plain run, pushes this many times and then wets some beds.
-pub fn wetted_after(pushes: Int, dyes: [Dye]) -> World {
-  var world = beside_the_plain_run()
-  push_to(edit world, pushes)
-  for dye in dyes { set_wet(edit world, dye, true) }
-  world
-}
+import ./worlds { compare, flat_world, kept_of, push_to, rewind, set_wet, sizes, wetted_after }
 
 // In millimeters from the wall.
 fn end_of_glow(world: World) -> Int {

@@ -135,6 +135,8 @@ pub fn World.set_wet(edit self, bed: Size, is_wet: Bool) {
   @timeline.set_wet(bed, is_wet)
 }
 
+pub fn World.shave(edit self, keeps: [Size]) { @timeline.shave(keeps) }
+
 pub fn World.rewind(edit self) { @drive = :rewind }
 
 pub fn World.can_rewind(self) -> Bool {

@@ -1,24 +1,6 @@
+import ./drawn { Gesture, make }
 import ./stacks { thickest_beds, two_beds }
-
-fn run_for(edit world: World, seconds: Int) {
-  for _ in 0..seconds * 10 { world.step(0.1) }
-}
-
-// Lets other tests shave to exact heights, without going through the pointer.
-pub fn shave(edit world: World, keeps: [Size]) { world.timeline.shave(keeps) }
-
-// Works one bed's switch, unless it's disabled. Any number picks a bed.
-pub fn flip_wet(edit world: World, number: Size) {
-  box = world.timeline.box()
-  bed = number % box.beds.size
-  if box.beds[bed].can_be_wet() { world.set_wet(bed, not box.wet[bed]) }
-}
-
-fn still_world(travel: F32) -> World {
-  var world = World.new(two_beds(10), travel: travel)
-  world.toggle_motor()
-  world
-}
+import ./worlds { flip_wet, run_for, still_world }
 
 test "the motor pushes steadily, and stops at the end of a push" {
   var world = World.new(two_beds(10))
@@ -53,7 +35,7 @@ test "holding the wall at the window's edge pulls it all the way out" {
 
 test "a wall that's pulled back by two columns stays there, and keeps the shaving before that" {
   var world = still_world(30)
-  shave(edit world, List.filled(40, 25))
+  world.shave(List.filled(40, 25))
   world.nudge(10)
   run_for(edit world, 5)
   (knob, shaved) = (world.rig().knob(), copy world.timeline.box().sand.shaved)
@@ -68,7 +50,7 @@ test "a wall that's pulled back by two columns stays there, and keeps the shavin
 fn notched_world() -> World {
   var world = World.new(beds.Recipe.thrust_belt.beds())
   world.toggle_motor()
-  shave(edit world, cut_by_blade(world.timeline.box().sand, places.middle(100, 40), 999))
+  world.shave(cut_by_blade(world.timeline.box().sand, places.middle(100, 40), 999))
   world
 }
 
@@ -221,7 +203,7 @@ test "after any two changes, neither the picture nor a survey is left as it was 
       :push => world.nudge(1)
       :pull => world.nudge(-1)
       :rewind => world.rewind()
-      :shave => shave(edit world, List.filled(200, 15))
+      :shave => world.shave(List.filled(200, 15))
       :paint => stroke_at(edit world, 300)
       :wipe => world.paintwork.wipe()
       :lay => world.lay(two_beds(10))
@@ -234,43 +216,6 @@ test "after any two changes, neither the picture nor a survey is left as it was 
     expect looks_the_same or world.edition() != edition
     expect world.paintwork.surveys
       == world.paintwork.markers.map(marker => marker.survey(world.timeline.after))
-  }
-}
-
-type Gesture =
-  | point(x: u8, y: u8)
-  | press(x: u8, y: u8)
-  | release
-  | pick(Tool)
-  | rewind
-  | motor
-  | wind
-  | wipe
-  | wet(bed: u8)
-  | lay(bed: Bed)
-  | keep
-  | swap
-  | forget
-  | resize(width: u8, height: u8)
-
-fn make(edit world: World, gesture: Gesture) {
-  // The pointer can go a little way outside the window.
-  window = world.camera.window
-  match gesture {
-    :point(x, y) => world.point((vec2(F32(x), F32(y)) / 200 - 0.1) * window)
-    :press(x, y) => world.press(vec2(F32(x), F32(y)) / 255 * window)
-    :release => world.release()
-    :pick(tool) => world.pick(tool)
-    :rewind => world.rewind()
-    :motor => world.toggle_motor()
-    :wind => world.toggle_wind()
-    :wipe => world.paintwork.wipe()
-    :wet(bed) => flip_wet(edit world, bed)
-    :lay(bed) => world.pour([bed])
-    :keep => world.keep()
-    :swap => world.swap()
-    :forget => world.forget()
-    :resize(width, height) => world.resize(vec2(F32(width), F32(height)) * 8 + 1)
   }
 }
 
@@ -317,7 +262,7 @@ test "whatever a person has done, Rewind gives back the box as it was laid, and 
 ) {
   set_time_limit(4m)
   var world = World.new(two_beds(10)), laying: u32 = 1
-  shave(edit world, keeps.map(keep => Size(keep % 24)))
+  world.shave(keeps.map(keep => Size(keep % 24)))
   for gesture in gestures[..] + [Gesture.release] {
     if gesture is :lay(_) and world.kept is none { laying += 1 }
     make(edit world, gesture)
@@ -371,7 +316,7 @@ test "wherever and whenever the wall is taken, no wobble of up to 10 pixels left
     world.step(0.1)
   }
 
-  shave(edit world, List.filled(9, 2))
+  world.shave(List.filled(9, 2))
   flip_wet(edit world, 0)
   (before, start) =
     (copy world.timeline.history, world.rig().knob() - vec2(F32(beside_knob % 29), 0))
