@@ -1,9 +1,10 @@
 import test_tabs { css, open_tab, wait }
 import ./beds { Dye }
 import ./looking {
-  color, drag, dye_at, dyes_up, find_across, floor_y, is_dark, is_magenta, is_white, look,
-  look_after, open_page, point_at, strip_y,
+  color, dye_at, dyes_up, find_across, floor_y, is_dark, is_magenta, is_white, look, look_after,
+  strip_y,
 }
+import ./pages { drag, header_figures, legend_rows, open_flat_page, open_page, point_at, resize }
 
 const thrust_belt: List<Dye> = [:brick, :cream, :teal, :ochre, :plum, :coral]
 
@@ -48,7 +49,7 @@ test "rewinding lays the beds flat, and dragging the wall crumples them again" w
   tab = open_page()
   tab.click("Rewind")
   look_after(tab, 4s)
-  expect tab.texts(css(".title dd"))[..3] == ["0.0 cm 0%", "6.0 cm", "0.0 cm"]
+  expect header_figures(tab) == ["0.0 cm 0%", "6.0 cm", "0.0 cm"]
   expect dyes_up(tab, 250, floor_y, 300) == thrust_belt
   expect dye_at(tab, 190, 305) is none
 
@@ -58,7 +59,7 @@ test "rewinding lays the beds flat, and dragging the wall crumples them again" w
   // The box is 724 pixels long, so this is a tenth of it.
   drag(tab, (30, 320), (102, 320))
   look_after(tab, 0s)
-  expect tab.texts(css(".title dd"))[0] == "9.6 cm 10%"
+  expect header_figures(tab)[0] == "9.6 cm 10%"
   expect dye_at(tab, 190, 305) is not none
 }
 
@@ -71,13 +72,13 @@ test "a second finger on the glass doesn't move a wall that the first is holding
   tab.finger_down(css("canvas"), 600.0, 430.0, finger: 2)
   tab.finger_move(css("canvas"), 36.0, 290.0)
   wait(1s)
-  expect tab.texts(css(".title dd"))[0] == "22.8 cm 24%"
+  expect header_figures(tab)[0] == "22.8 cm 24%"
 
   // Nor does lifting it let go of the wall. A column is three pixels wide here.
   tab.finger_up(finger: 2)
   tab.finger_move(css("canvas"), 66.0, 290.0)
   wait(2s)
-  expect tab.texts(css(".title dd"))[0] == "25.8 cm 27%"
+  expect header_figures(tab)[0] == "25.8 cm 27%"
 }
 
 test "the motor and the keys move the wall" with test_tabs {
@@ -85,14 +86,14 @@ test "the motor and the keys move the wall" with test_tabs {
   tab = open_page()
   tab.click("Pause")
   wait(1s)
-  expect tab.has_text(css(".title dd"), "22.8 cm")
+  expect header_figures(tab)[0] == "22.8 cm 24%"
   for key in ["right", "right", "left"] { tab.press(key) }
   wait(1s)
-  expect tab.has_text(css(".title dd"), "23.1 cm")
+  expect header_figures(tab)[0] == "23.1 cm 24%"
   expect (tab.attribute(css("polyline"), "points") else "").words().list().size == 77
   tab.click("Push")
   wait(950ms)
-  expect tab.has_text(css(".title dd"), "24.0 cm")
+  expect header_figures(tab)[0] == "24.0 cm 25%"
 }
 
 test "pointing at a bed dims the others, and says how far its cell has come" with test_tabs {
@@ -117,7 +118,7 @@ test "pointing at a bed dims the others, and says how far its cell has come" wit
 test "the legend counts each bed's cells, and traces the one that's pointed at" with test_tabs {
   set_time_limit(8m)
   tab = open_page()
-  rows = tab.texts(css(".legend li"))
+  rows = legend_rows(tab)
   expect rows.size == 6 and rows[0] == "Coral strong 3,200" and rows[5] == "Brick weak 3,200"
   tab.hover("Ochre strong 3,200")
   look_after(tab, 500ms)
@@ -157,10 +158,7 @@ test "shaving the peaks raises dust, marks the strip, and moves the next fault" 
 
 test "a painted marker shows in both panels, and says how far it's torn" with test_tabs {
   set_time_limit(8m)
-  tab = open_page()
-  tab.click("Rewind")
-  wait(4s)
-  tab.click("Wipe")
+  tab = open_flat_page()
   tab.click("Paint")
   drag(tab, (135, 320), (135, floor_y))
   look(tab)
@@ -185,10 +183,7 @@ test "a painted marker shows in both panels, and says how far it's torn" with te
 
 test "a marker that the blade cuts through is tied across its widest gap" with test_tabs {
   set_time_limit(8m)
-  tab = open_page()
-  tab.click("Rewind")
-  wait(4s)
-  tab.click("Wipe")
+  tab = open_flat_page()
   tab.click("Paint")
   drag(tab, (130, 333), (660, 333))
   tab.click("Shave")
@@ -208,10 +203,7 @@ test "a marker that the blade cuts through is tied across its widest gap" with t
 test "Rewind, by its button or by R, undoes shaving that came before the first push"
     with test_tabs {
   set_time_limit(8m)
-  tab = open_page()
-  tab.click("Rewind")
-  wait(4s)
-  tab.click("Wipe")
+  tab = open_flat_page()
   tab.click("Paint")
   drag(tab, (130, 333), (660, 333))
   tab.click("Shave")
@@ -262,7 +254,7 @@ test "beds can be changed, added, removed and put in another order" with test_ta
   for key in ["space", "down", "space"] { tab.press(key) }
   tab.click("Done")
   look_after(tab, 2s)
-  expect tab.texts(css(".legend li"))
+  expect legend_rows(tab)
     == ["Plum weak 3,200", "Cream weak 2,560", "Teal slippery 5,120", "Brick weak 3,200"]
   expect dyes_up(tab, 250, floor_y, 330) == [:brick, :teal, :cream, :plum]
 }
@@ -312,8 +304,7 @@ test "on a phone, either way up, each of four markers' labels can be read" with 
   tab.click("Paint")
   for x in [110, 130, 150] { drag(tab, (x, strip_y - 60), (x, strip_y)) }
   for (width, height) in [(844, 390), (390, 800)] {
-    tab.resize(width, height)
-    wait(1s)
+    resize(tab, width, height)
     labels = tab.bounding_boxes(css(".marker"))
     expect labels.size == 4
     for k, a in labels {

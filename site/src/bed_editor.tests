@@ -1,7 +1,6 @@
 // Works Beds by finger, in the middle of a run.
 import test_tabs { BoundingBox, BrowserTab, css, wait }
-import ./looking { nudge, open_flat_page, open_page }
-import ./two_boxes { header_figures }
+import ./pages { header_figures, nudge, open_flat_page, open_page, resize }
 
 with test_tabs
 
@@ -184,8 +183,7 @@ test "in any window, nothing that lays beds is under a fingertip within 10 pixel
   tab = open_page(has_touch: each(true, false))
   for button in ["Beds", "Layer cake"] { tab.click(button) }
   for width in [320, 360, 390, 430, 760, 761, 1280] {
-    tab.resize(width, 1000)
-    wait(1s)
+    resize(tab, width, 1000)
     controls = tab.bounding_boxes(css(".beds :is(button, select, [type=range])"))
     switches = tab.bounding_boxes(css(".beds [role=switch]"))
     expect switches.size == 8 and not tab.overflows_horizontally(css(drawer))

@@ -3,10 +3,9 @@ import shading { vec2 }
 import test_tabs { BoundingBox, BrowserTab, css, wait }
 import ./beds { Recipe }
 import ./camera { Area, Camera }
-import ./looking { nudge, open_page, push_all_the_way }
+import ./pages { legend_rows, nudge, open_beside, open_page, push_all_the_way, resize }
 import ./saving { to_text }
 import ./stacks { thickest_beds }
-import ./tomorrow { open_beside }
 import ./world { World }
 import ./worlds { flat_world, notch, paint, push_to }
 
@@ -49,11 +48,6 @@ fn expect_fit(tab: BrowserTab, width: Int, height: Int) {
     expect holds(Area { from: vec2(0, 0), to: camera.window }, part)
     expect parts[..k].filter(other => other.overlaps(part)) == []
   }
-}
-
-fn resize(tab: BrowserTab, width: Int, height: Int) {
-  tab.resize(width, height)
-  wait(1s)
 }
 
 test "one box fits each window, and the page says how much its heights are stretched" {
@@ -145,7 +139,7 @@ test "eight wet beds with the longest counts fit the legend in each window" {
   tab.click("Swap")
   for (width, height) in windows {
     resize(tab, width, height)
-    expect tab.texts(css(".legend li")).count(row => row.ends_with("wet 2,560 + 2,560 shaved")) == 8
+    expect legend_rows(tab).count(row => row.ends_with("wet 2,560 + 2,560 shaved")) == 8
     expect_fit(tab, width, height)
     (rows, counts) = (tab.bounding_boxes(css(".legend li")), tab.bounding_boxes(css(".legend b")))
     expect every k, row in rows { counts[k].x + counts[k].width <= row.x + row.width }

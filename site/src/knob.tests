@@ -2,8 +2,7 @@
 import shading { Vec2, vec2 }
 import test_tabs { css, wait }
 import ./beds { Recipe }
-import ./looking { nudge, open_flat_page }
-import ./two_boxes { header_figures }
+import ./pages { header_figures, nudge, open_flat_page }
 import ./world { World }
 import ./worlds { flat_world, push_to }
 

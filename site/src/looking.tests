@@ -1,24 +1,13 @@
-// Helpers for the tests that open the page and look at its picture.
+// Helpers that look at the page's picture.
 import shading { Rgb }
-import test_tabs { BrowserTab, TestColor, css, open_blank_tab, wait }
+import test_tabs { BrowserTab, TestColor, css, wait }
 import ./beds { Dye }
 
-// In this window, the box's floor and the bottom of the strip are at these heights, in pixels.
+// In the window that `open_page` gives, the kept box's floor, the live one's and the bottom of the
+// strip are this many pixels down.
+pub const kept_y = 265
 pub const floor_y = 392
 pub const strip_y = 516
-
-// The GPU is drawn in software, so it only draws when a test is about to look.
-pub fn open_page(width: Int = 800, height: Int = 600, has_touch: Bool = false) -> BrowserTab {
-  tab = open_blank_tab()
-  tab.add_gpu()
-  if has_touch { tab.add_touch_screen() }
-  tab.resize(width, height)
-  tab.set_frame_rate(10)
-  tab.visit("/")
-  tab.set_gpu_drawing(false)
-  wait(200ms)
-  tab
-}
 
 pub fn look(tab: BrowserTab) {
   tab.set_gpu_drawing(true)
@@ -76,41 +65,3 @@ pub fn find_across(
 pub fn is_white(seen: TestColor) -> Bool { seen.r > 235 and seen.g > 235 and seen.b > 215 }
 pub fn is_magenta(seen: TestColor) -> Bool { seen.r > 190 and seen.g < 80 and seen.b > 150 }
 pub fn is_dark(seen: TestColor) -> Bool { seen.r < 130 and seen.g < 130 and seen.b < 130 }
-
-pub fn point_at(tab: BrowserTab, x: Int, y: Int) { tab.point_at(css("canvas"), F64(x), F64(y)) }
-
-// Presses at one place, and holds the pointer at another for two seconds.
-pub fn drag(tab: BrowserTab, from: (Int, Int), to: (Int, Int)) {
-  tab.set_gpu_drawing(false)
-  point_at(tab, from.0, from.1)
-  tab.pointer_down()
-  wait(100ms)
-  point_at(tab, to.0, to.1)
-  wait(2s)
-  tab.pointer_up()
-}
-
-// Moves the wall by the arrow keys, and waits until it has got there.
-pub fn nudge(tab: BrowserTab, columns: Int) {
-  tab.set_gpu_drawing(false)
-  for _ in 0..columns.abs() {
-    tab.press(if columns > 0 { "right" } else { "left" })
-  }
-
-  wait(1s + 25ms * columns.abs())
-}
-
-pub fn push_all_the_way(tab: BrowserTab) {
-  tab.set_gpu_drawing(false)
-  tab.click("Push")
-  wait(51s)
-}
-
-// The sand that the page opens with, after a Rewind and a Wipe.
-pub fn open_flat_page(width: Int = 800, height: Int = 600, has_touch: Bool = false) -> BrowserTab {
-  tab = open_page(width: width, height: height, has_touch: has_touch)
-  tab.click("Rewind")
-  wait(4s)
-  tab.click("Wipe")
-  tab
-}

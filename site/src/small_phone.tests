@@ -1,6 +1,7 @@
 // Looks at the page in about the room that a small phone's browser leaves.
 import test_tabs { BrowserTab, css, wait }
-import ./looking { dye_at, look_after, nudge, open_flat_page, point_at, push_all_the_way }
+import ./looking { dye_at, look_after }
+import ./pages { nudge, open_flat_page, point_at, push_all_the_way }
 
 with test_tabs
 

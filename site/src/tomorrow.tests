@@ -2,27 +2,14 @@
 import shading
 import test_tabs { BrowserTab, css, open_blank_tab, role, wait }
 import ./beds
-import ./looking { nudge, open_flat_page, open_page, push_all_the_way }
+import ./pages {
+  compared, header_figures, kept_figures, legend_rows, nudge, open_beside, open_flat_page,
+  open_page, push_all_the_way, reload, saved_key,
+}
 import ./saving { to_text }
-import ./two_boxes { compared, header_figures, kept_figures }
 import ./worlds { flat_world, paint, push_to }
 
 with test_tabs
-
-const key = "kept run"
-
-fn reload(tab: BrowserTab) {
-  tab.reload()
-  tab.set_gpu_drawing(false)
-  wait(200ms)
-}
-
-pub fn open_beside(saved: Str) -> BrowserTab {
-  tab = open_page()
-  tab.store(:local, key, saved)
-  reload(tab)
-  tab
-}
 
 // The page has opened on its usual range, and is pushing it on by itself.
 fn expect_tour(tab: BrowserTab) {
@@ -68,7 +55,7 @@ test "a saved run that's cut short or is nonsense is ignored" {
   set_time_limit(8m)
   (tab, whole) = (open_page(), windy_run(3))
   for text in [whole[..whole.size - 1], "sand"] {
-    tab.store(:local, key, text)
+    tab.store(:local, saved_key, text)
     reload(tab)
     expect_tour(tab)
   }
@@ -79,18 +66,18 @@ test "a run that the browser won't save is kept until the page closes, and the p
   tab = open_flat_page()
   nudge(tab, 1)
   tab.click("Keep")
-  expect tab.count(role(:alert)) == 0 and tab.stored(:local, key) is not none
+  expect tab.count(role(:alert)) == 0 and tab.stored(:local, saved_key) is not none
 
   tab.set_storage_full(true)
   nudge(tab, 1)
   tab.click("Keep")
   nudge(tab, 1)
   expect tab.texts(role(:alert)) == ["Couldn't save. Kept until this page closes."]
-  expect kept_figures(tab).last() == "Ends at 0.6 cm" and tab.stored(:local, key) is none
+  expect kept_figures(tab).last() == "Ends at 0.6 cm" and tab.stored(:local, saved_key) is none
 
   tab.set_storage_full(false)
   tab.click("Swap")
-  expect tab.count(role(:alert)) == 0 and tab.stored(:local, key) is not none
+  expect tab.count(role(:alert)) == 0 and tab.stored(:local, saved_key) is not none
 }
 
 test "another tab's Keep, Swap or Forget counts only at the next reload" {
@@ -119,11 +106,11 @@ test "another tab's Keep, Swap or Forget counts only at the next reload" {
 
 test "in a browser with no GPU, a key doesn't change the saved run" {
   (tab, saved) = (open_blank_tab(), windy_run(2))
-  tab.store(:local, key, saved)
+  tab.store(:local, saved_key, saved)
   tab.visit("/")
   wait(1s)
   tab.press("s")
-  expect tab.is_visible("This page needs WebGPU.") and tab.stored(:local, key) == saved
+  expect tab.is_visible("This page needs WebGPU.") and tab.stored(:local, saved_key) == saved
 }
 
 test "a kept run's wet bed outlasts a reload, and the live beds open dry" {
@@ -133,9 +120,9 @@ test "a kept run's wet bed outlasts a reload, and the live beds open dry" {
   nudge(tab, 2)
   tab.click("Keep")
   reload(tab)
-  expect tab.texts(css(".legend li"))[5] == "Brick weak 3,200" and tab.is_disabled("Rewind")
+  expect legend_rows(tab)[5] == "Brick weak 3,200" and tab.is_disabled("Rewind")
   tab.click("Swap")
-  expect tab.texts(css(".legend li"))[5] == "Brick wet 3,200"
+  expect legend_rows(tab)[5] == "Brick wet 3,200"
 }
 
 test "a Swap that's made just to look at the saved run doesn't lose it" {

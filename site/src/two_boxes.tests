@@ -1,14 +1,11 @@
 // Opens the page, and keeps a run there.
 import test_tabs { BrowserTab, css, wait }
-import ./looking {
-  color, drag, dyes_up, find_across, floor_y, is_magenta, is_white, look_after, nudge,
-  open_flat_page, point_at, push_all_the_way,
+import ./looking { color, dyes_up, find_across, floor_y, is_magenta, is_white, kept_y, look_after }
+import ./pages {
+  compared, drag, header_figures, kept_figures, nudge, open_flat_page, point_at, push_all_the_way,
 }
 
 with test_tabs
-
-// In the usual window, the kept box's floor is at this height.
-pub const kept_y = 265
 
 test "the kept box lies above the live one with its own sand and paint, until it's forgotten" {
   set_time_limit(8m)
@@ -30,7 +27,7 @@ test "the kept box lies above the live one with its own sand and paint, until it
   tab.set_gpu_drawing(false)
   tab.press("s")
   look_after(tab, 0s)
-  expect tab.texts(css(".title dd"))[0] == "6.0 cm 6%" and tab.count(css(".legend li")) == 6
+  expect header_figures(tab)[0] == "6.0 cm 6%" and tab.count(css(".legend li")) == 6
   expect dyes_up(tab, 300, kept_y, 220) == [:brick, :ochre, :plum, :coral]
   expect is_magenta(color(tab, 405, floor_y - 8)) and not is_magenta(color(tab, 405, kept_y - 8))
 
@@ -50,12 +47,8 @@ test "K keeps a run, and the S that picks a kind of bed doesn't swap it" {
   tab.click("Beds")
   tab.press_in("Kind of Teal", "s")
   wait(1s)
-  expect tab.texts(css(".title dd"))[0] != "0.6 cm 1%"
+  expect header_figures(tab)[0] != "0.6 cm 1%"
 }
-
-pub fn header_figures(tab: BrowserTab) -> List<Text> { tab.texts(css(".title dd"))[..3] }
-pub fn kept_figures(tab: BrowserTab) -> List<Text> { tab.texts(css(".nameplate.kept p > *")) }
-pub fn compared(tab: BrowserTab) -> List<Text> { tab.texts(css(".percent, .slips")) }
 
 // How far down the chart each of a line's points is.
 fn chart_line(tab: BrowserTab, selector: Str) -> List<F64> {

@@ -1,10 +1,7 @@
 // Opens the page, and works the Wet switches in Beds.
 import test_tabs { BrowserTab, css, wait }
-import ./looking {
-  color, dye_at, find_across, floor_y, is_white, look_after, nudge, open_flat_page,
-  push_all_the_way, strip_y,
-}
-import ./two_boxes { compared, header_figures, kept_y }
+import ./looking { color, dye_at, find_across, floor_y, is_white, kept_y, look_after, strip_y }
+import ./pages { compared, header_figures, legend_rows, nudge, open_flat_page, push_all_the_way }
 
 with test_tabs
 
@@ -12,8 +9,7 @@ fn flip(tab: BrowserTab, dye: Str) {
   for button in ["Beds", "Wet {dye}", "Done"] { tab.click(button) }
 }
 
-fn legend(tab: BrowserTab) -> List<Text> { tab.texts(css(".legend li")) }
-fn wet_rows(tab: BrowserTab) -> List<Text> { legend(tab).filter(row => row.contains("wet")) }
+fn wet_rows(tab: BrowserTab) -> List<Text> { legend_rows(tab).filter(row => row.contains("wet")) }
 
 test "a switch wets and dries a bed beside the plain run, and leaves the range standing" {
   set_time_limit(8m)
@@ -32,7 +28,7 @@ test "a switch wets and dries a bed beside the plain run, and leaves the range s
 
   nudge(tab, 39)
   flip(tab, "Brick")
-  expect compared(tab)[0] == "67% of kept" and legend(tab)[5] == "Brick weak 3,200"
+  expect compared(tab)[0] == "67% of kept" and legend_rows(tab)[5] == "Brick weak 3,200"
   nudge(tab, 1)
   expect compared(tab)[0] == "95% of kept"
 }
