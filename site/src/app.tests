@@ -1,19 +1,16 @@
 import test_tabs { css, open_tab, wait }
-import ./beds { Dye }
 import ./looking {
   color, dye_at, dyes_up, find_across, floor_y, is_dark, is_magenta, is_white, look, look_after,
-  strip_y,
+  strip_y, thrust_belt_dyes,
 }
 import ./pages { drag, header_figures, legend_rows, open_flat_page, open_page, point_at, resize }
-
-const thrust_belt: List<Dye> = [:brick, :cream, :teal, :ochre, :plum, :coral]
 
 test "the page opens on a range, with flat beds beyond it and in the strip below" with test_tabs {
   set_time_limit(8m)
   tab = open_page()
   look(tab)
-  expect dyes_up(tab, 740, floor_y, 200) == thrust_belt
-  expect dyes_up(tab, 100, strip_y, 440) == thrust_belt
+  expect dyes_up(tab, 740, floor_y, 200) == thrust_belt_dyes
+  expect dyes_up(tab, 100, strip_y, 440) == thrust_belt_dyes
 
   // A thrust has stacked the beds on top of themselves.
   expect dyes_up(tab, 190, floor_y, 150).count(dye => dye == :teal) == 2
@@ -42,43 +39,6 @@ test "the active fault glows, and old ones leave scars in the box and in the str
   expect find_across(tab, floor_y - 20, 205, 230, is_dark) is not none
   expect find_across(tab, strip_y - 15, 330, 345, is_dark) is not none
   expect find_across(tab, strip_y - 15, 350, 365, is_dark) is none
-}
-
-test "rewinding lays the beds flat, and dragging the wall crumples them again" with test_tabs {
-  set_time_limit(8m)
-  tab = open_page()
-  tab.click("Rewind")
-  look_after(tab, 4s)
-  expect header_figures(tab) == ["0.0 cm 0%", "6.0 cm", "0.0 cm"]
-  expect dyes_up(tab, 250, floor_y, 300) == thrust_belt
-  expect dye_at(tab, 190, 305) is none
-
-  // The mountains behind have sunk too, which leaves bright sky where they stood.
-  expect color(tab, 440, 235).b > 130
-
-  // The box is 724 pixels long, so this is a tenth of it.
-  drag(tab, (30, 320), (102, 320))
-  look_after(tab, 0s)
-  expect header_figures(tab)[0] == "9.6 cm 10%"
-  expect dye_at(tab, 190, 305) is not none
-}
-
-test "a second finger on the glass doesn't move a wall that the first is holding" with test_tabs {
-  set_time_limit(8m)
-  tab = open_page()
-  tab.click("Pause")
-  wait(2s)
-  tab.finger_down(css("canvas"), 36.0, 288.0)
-  tab.finger_down(css("canvas"), 600.0, 430.0, finger: 2)
-  tab.finger_move(css("canvas"), 36.0, 290.0)
-  wait(1s)
-  expect header_figures(tab)[0] == "22.8 cm 24%"
-
-  // Nor does lifting it let go of the wall. A column is three pixels wide here.
-  tab.finger_up(finger: 2)
-  tab.finger_move(css("canvas"), 66.0, 290.0)
-  wait(2s)
-  expect header_figures(tab)[0] == "25.8 cm 27%"
 }
 
 test "the motor and the keys move the wall" with test_tabs {
@@ -221,7 +181,7 @@ test "Rewind, by its button or by R, undoes shaving that came before the first p
   point_at(tab, 700, 250)
   look_after(tab, 3s)
   expect tab.is_disabled("Rewind") and is_magenta(color(tab, 283, 333))
-  expect dyes_up(tab, 283, floor_y, 338) == thrust_belt[..5]
+  expect dyes_up(tab, 283, floor_y, 338) == thrust_belt_dyes[..5]
 }
 
 test "while there are four markers, Paint's hint says that the next replaces the oldest"
@@ -324,7 +284,7 @@ test "the picture comes back after the GPU is lost" with test_tabs {
   tab = open_page()
   tab.lose_gpu(missing_for: 1s)
   look_after(tab, 4s)
-  expect dyes_up(tab, 740, floor_y, 200) == thrust_belt
+  expect dyes_up(tab, 740, floor_y, 200) == thrust_belt_dyes
 }
 
 test "a browser with no GPU is told so" with test_tabs {

@@ -9,6 +9,8 @@ pub const kept_y = 265
 pub const floor_y = 392
 pub const strip_y = 516
 
+pub const thrust_belt_dyes: List<Dye> = [:brick, :cream, :teal, :ochre, :plum, :coral]
+
 pub fn look(tab: BrowserTab) {
   tab.set_gpu_drawing(true)
   wait(200ms)

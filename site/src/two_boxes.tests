@@ -1,6 +1,8 @@
 // Opens the page, and keeps a run there.
 import test_tabs { BrowserTab, css, wait }
-import ./looking { color, dyes_up, find_across, floor_y, is_magenta, is_white, kept_y, look_after }
+import ./looking {
+  color, dyes_up, find_across, floor_y, is_magenta, is_white, kept_y, look_after, thrust_belt_dyes,
+}
 import ./pages {
   compared, drag, header_figures, kept_figures, nudge, open_flat_page, point_at, push_all_the_way,
 }
@@ -21,7 +23,7 @@ test "the kept box lies above the live one with its own sand and paint, until it
   for button in ["Beds", "Remove Cream", "Remove Teal", "Done", "Wipe"] { tab.click(button) }
   look_after(tab, 3s)
   expect dyes_up(tab, 300, floor_y, 350) == [:brick, :ochre, :plum, :coral]
-  expect dyes_up(tab, 300, kept_y, 220) == [:brick, :cream, :teal, :ochre, :plum, :coral]
+  expect dyes_up(tab, 300, kept_y, 220) == thrust_belt_dyes
   expect is_magenta(color(tab, 405, kept_y - 8)) and not is_magenta(color(tab, 405, floor_y - 8))
 
   tab.set_gpu_drawing(false)

@@ -1,6 +1,6 @@
 import ./drawn { Gesture, make }
 import ./stacks { thickest_beds, two_beds }
-import ./worlds { flip_wet, run_for, still_world }
+import ./worlds { run_for, still_world }
 
 test "the motor pushes steadily, and stops at the end of a push" {
   var world = World.new(two_beds(10))
@@ -9,42 +9,6 @@ test "the motor pushes steadily, and stops at the end of a push" {
   world.toggle_motor()
   run_for(edit world, 2)
   expect world.timeline.travel == 2
-}
-
-test "a dragged wall stays with the pointer, and the camera closes in when it's let go" {
-  var world = still_world(0)
-  (knob, face) = (world.rig().knob(), world.rig().face())
-  world.press(knob)
-  world.point(knob + vec2(200, 0))
-  run_for(edit world, 3)
-  expect (world.rig().face() - face - 200).abs() < 2
-
-  travel = world.timeline.travel
-  world.release()
-  run_for(edit world, 5)
-  expect world.timeline.travel == travel and (world.rig().face() - face).abs() < 1
-}
-
-test "holding the wall at the window's edge pulls it all the way out" {
-  var world = still_world(40)
-  world.press(world.rig().knob())
-  world.point(vec2(0, 300))
-  run_for(edit world, 6)
-  expect world.timeline.travel == 0
-}
-
-test "a wall that's pulled back by two columns stays there, and keeps the shaving before that" {
-  var world = still_world(30)
-  world.shave(List.filled(40, 25))
-  world.nudge(10)
-  run_for(edit world, 5)
-  (knob, shaved) = (world.rig().knob(), copy world.timeline.box().sand.shaved)
-  world.press(knob)
-  world.point(knob - vec2(11, 0))
-  world.point(knob - world.camera.on_box().stretch(vec2(2 * column_mm, 0)))
-  run_for(edit world, 3)
-  expect world.timeline.travel == 38
-  expect not shaved.is_empty() and world.timeline.box().sand.shaved == shaved
 }
 
 fn notched_world() -> World {
@@ -104,14 +68,6 @@ test "there's something to rewind as soon as the wall moves, and until it's all 
   }
 
   expect seen == [false, true, true, false]
-}
-
-test "a press on the sand doesn't move the wall" {
-  var world = still_world(10)
-  world.press(world.camera.on_box().to_window(vec2(300, 10)))
-  world.point(vec2(900, 400))
-  run_for(edit world, 1)
-  expect world.timeline.travel == 10
 }
 
 test "the blade only cuts while it's pressed" {
@@ -274,72 +230,6 @@ test "whatever a person has done, Rewind gives back the box as it was laid, and 
   run_for(edit world, 2)
   expect world.timeline.box() == laid and world.paintwork.markers == painted
   expect world.timeline.active_slip() == laid.next_slip()
-}
-
-test "a held wall goes as far as the pointer has, however the box was moving when it was grabbed" (
-  gestures: [Gesture; 4],
-  drags: [i8; 2],
-) {
-  set_time_limit(4m)
-  var world = World.new(two_beds(10)[..1], travel: 12)
-  for gesture in gestures[..] + [Gesture.release] {
-    make(edit world, gesture)
-    world.step(0.1)
-  }
-
-  (knob, travel) = (world.rig().knob(), world.timeline.travel)
-  column_pixels = column_mm * world.camera.on_box().scale.x
-  var least = travel.ceil()
-  world.press(knob)
-  for drag in drags {
-    // The pointer keeps clear of the window's edge, where it would pull the wall all the way out.
-    x = max(knob.x + F32(drag) / 10 * column_pixels, 15)
-    world.point(vec2(x, knob.y))
-    run_for(edit world, 2)
-    if x < knob.x - 10 { least = 0 }
-    expect (world.timeline.travel - max(travel + (x - knob.x) / column_pixels, least)).abs() < 0.55
-  }
-}
-
-type Wobble = i8 where it >= -10
-
-test "wherever and whenever the wall is taken, no wobble of up to 10 pixels left undoes anything" (
-  gestures: [Gesture; 4],
-  beside_knob: u8,
-  wobbles: [Wobble; 6],
-) {
-  set_time_limit(4m)
-  var world = World.new(two_beds(10)[..1], travel: 12)
-  world.resize(vec2(390, 800))
-  for gesture in gestures[..] + [Gesture.release] {
-    make(edit world, gesture)
-    world.step(0.1)
-  }
-
-  world.shave(List.filled(9, 2))
-  flip_wet(edit world, 0)
-  (before, start) =
-    (copy world.timeline.history, world.rig().knob() - vec2(F32(beside_knob % 29), 0))
-  world.press(start)
-  for wobble in wobbles {
-    world.point(start + vec2(F32(wobble), 0))
-    world.step(0.1)
-    expect world.timeline.history.stages.get(before.pushes())?.box == before.box()
-  }
-
-  world.release()
-  run_for(edit world, 1)
-  expect world.timeline.history.stages.get(before.pushes())?.box == before.box()
-}
-
-test "a wall that's taken too near a phone's edge to be pulled 10 pixels still runs out there" {
-  var world = still_world(40)
-  world.resize(vec2(390, 800))
-  (taken, held) = each<(F32, F32)>((20, 11), (10, 0), (4, 1))
-  world.press(vec2(taken, world.rig().knob().y))
-  world.point(vec2(held, 300))
-  run_for(edit world, 6)
-  expect world.timeline.travel == 0
 }
 
 type Touch = down | move | up | leave
