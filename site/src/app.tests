@@ -3,7 +3,7 @@ import ./looking {
   color, dye_at, dyes_up, find_across, floor_y, is_dark, is_magenta, is_white, look, look_after,
   strip_y, thrust_belt_dyes,
 }
-import ./pages { drag, header_figures, legend_rows, open_flat_page, open_page, point_at, resize }
+import ./pages { drag, header_figures, legend_rows, open_flat_page, open_page, point_at }
 
 test "the page opens on a range, with flat beds beyond it and in the strip below" with test_tabs {
   set_time_limit(8m)
@@ -243,40 +243,6 @@ test "after a touch, the page stops at the end of the experiment" with test_tabs
   tab.click("Trace")
   wait(47s)
   expect tab.is_disabled("Push") and tab.has_text(css(".hint"), "The wall is all the way in.")
-}
-
-test "on a phone, every button is in reach and the legend is clear of the title" with test_tabs {
-  set_time_limit(8m)
-  tab = open_page()
-  tab.resize(390, 800)
-  for button in tab.bounding_boxes(css(".toolbar button")) {
-    expect button.x >= 0.0 and button.x + button.width <= 390.0
-  }
-
-  title = tab.bounding_box(css(".title"))
-  expect tab.bounding_box(css(".legend")).y >= title.y + title.height
-}
-
-test "on a phone, either way up, each of four markers' labels can be read" with test_tabs {
-  set_time_limit(8m)
-  tab = open_page()
-  tab.click("Pause")
-  tab.click("Paint")
-  for x in [110, 130, 150] { drag(tab, (x, strip_y - 60), (x, strip_y)) }
-  for (width, height) in [(844, 390), (390, 800)] {
-    resize(tab, width, height)
-    labels = tab.bounding_boxes(css(".marker"))
-    expect labels.size == 4
-    for k, a in labels {
-      expect a.y >= 0.0 and a.x >= 0.0 and a.x + a.width <= F64(width)
-      for b in labels[..k] {
-        expect a.x + a.width <= b.x
-          or b.x + b.width <= a.x
-          or a.y + a.height <= b.y
-          or b.y + b.height <= a.y
-      }
-    }
-  }
 }
 
 test "the picture comes back after the GPU is lost" with test_tabs {

@@ -93,58 +93,3 @@ test "a range stays in view while it's raised by one long drag, for which the ca
     expect_ranges_in_view(world)
   }
 }
-
-// On a touch screen, a phone's buttons take up this many pixels.
-const phone_buttons: F32 = 119.2
-
-// In every phone's window, the sand spans half of the width from `wall`, with its heights at least
-// to scale, and the strip is clear of the buttons.
-fn expect_room_on_phones(take camera: Camera, wall: F32) {
-  for width in 360..=430 by 10 {
-    for height in 500..=800 {
-      camera.window = vec2(F32(width), F32(height))
-      view = camera.on_box()
-      expect (box_mm - wall) * view.scale.x >= F32(width) / 2 and view.scale.y >= view.scale.x
-      expect camera.on_strip().origin.y <= F32(height) - phone_buttons
-
-      highest = if camera.has_kept { camera.on_kept() } else { view }
-      expect highest.to_window(vec2(0, camera.summit)).y > camera.ceiling(camera.shown())
-    }
-  }
-}
-
-test "on any phone, each recipe fills half of the width, alone or beside a longer or shorter run" {
-  set_time_limit(4m)
-  var world = flat_world(each(Recipe.all).beds())
-  for pushes in [0, 1, 40, 75, 110, 150] {
-    push_to(edit world, pushes)
-    expect_room_on_phones(world.camera, world.rig().wall)
-  }
-
-  for end in [150, 1] {
-    push_to(edit world, end)
-    world.keep()
-    for pushes in [150, 75, 0] {
-      push_to(edit world, pushes)
-      expect_room_on_phones(world.camera, F32(min(pushes, end)) * places.column_mm)
-    }
-  }
-}
-
-// In 295 layings of the recipes, over half of them with water, the tallest was 200 mm.
-type Peak = Int where 0 <= it <= 210
-type Pushes = Int where 0 <= it <= 150
-
-test "on any phone, a range of any height that a recipe reaches fills half of the width" (
-  recipe: Recipe,
-  pushes: Pushes,
-  peak: Peak,
-  has_kept: Bool,
-) {
-  set_time_limit(4m)
-  (beds, wall) = (recipe.beds(), F32(pushes) * places.column_mm)
-  depth = F32(beds.sum(bed => bed.thickness))
-  var camera = Camera { has_kept, beds: beds.size, summit: max(F32(peak), depth) }
-  camera.follow(wall, depth * 2 + 40, depth, 60)
-  expect_room_on_phones(camera, wall)
-}

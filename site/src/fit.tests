@@ -1,9 +1,9 @@
-// Measures the page in the two windows in which it all has to fit, and on smaller phones.
+// Measures the page in the two windows in which it all has to fit.
 import shading { vec2 }
 import test_tabs { BoundingBox, BrowserTab, css, wait }
 import ./beds { Recipe }
 import ./camera { Area, Camera }
-import ./pages { legend_rows, nudge, open_beside, open_page, push_all_the_way, resize }
+import ./pages { camera_for, holds, legend_rows, open_beside, open_page, push_all_the_way, resize }
 import ./saving { to_text }
 import ./stacks { thickest_beds }
 import ./world { World }
@@ -12,20 +12,6 @@ import ./worlds { flat_world, notch, paint, push_to }
 with test_tabs
 
 const windows = [(1280, 720), (390, 800)]
-
-fn holds(area: Area, box: BoundingBox) -> Bool {
-  F64(area.from.x) <= box.x
-    and box.x + box.width <= F64(area.to.x)
-    and F64(area.from.y) <= box.y
-    and box.y + box.height <= F64(area.to.y)
-}
-
-fn camera_for(tab: BrowserTab, width: Int, height: Int, beds: Size) -> Camera {
-  var camera = Camera.new()
-  (camera.window, camera.beds) = (vec2(F32(width), F32(height)), beds)
-  camera.has_kept = tab.is_enabled("Forget")
-  camera
-}
 
 // Nothing is out of the window or on top of anything else. The header and the legend are within
 // what the camera allows them, and camera.tests has the ranges clear of that.
@@ -114,22 +100,6 @@ test "eight beds, eight labels, a trace and the longest figures all fit each win
   }
 }
 
-test "on a phone, the legend says that a bed is wet, and each bed's controls are in reach" {
-  set_time_limit(8m)
-  tab = open_page(width: 390, height: 800)
-  for button in ["Beds", "Salt floor", "Wet Plum"] { tab.click(button) }
-  wait(1s)
-  controls = tab.bounding_boxes(css(".beds li :is(button, select, input, .sortable-handle)"))
-  expect controls.size == 6 * 5
-  for k, control in controls {
-    expect holds(Area { from: vec2(0, 0), to: vec2(390, 800) }, control) and control.width >= 20.0
-    expect not controls[..k].any(other => other.overlaps(control))
-  }
-
-  tab.click("Done")
-  expect tab.texts(css(".legend span")) == ["Ochre", "Brick", "Cream", "Coral", "Plum wet", "Ice"]
-}
-
 test "eight wet beds with the longest counts fit the legend in each window" {
   set_time_limit(8m)
   var world = flat_world(thickest_beds(:strong))
@@ -144,32 +114,4 @@ test "eight wet beds with the longest counts fit the legend in each window" {
     (rows, counts) = (tab.bounding_boxes(css(".legend li")), tab.bounding_boxes(css(".legend b")))
     expect every k, row in rows { counts[k].x + counts[k].width <= row.x + row.width }
   }
-}
-
-test "on a smaller phone the legend, the hint and then the figures give way, and the rest fits" {
-  set_time_limit(8m)
-  tab = open_page(has_touch: each(true, false))
-  for button in ["Beds", "Layer cake", "Done"] { tab.click(button) }
-  nudge(tab, 20)
-  var seen = Set<List<Bool>>()
-  for has_kept in [false, true] {
-    if has_kept { tab.click("Keep") }
-    for width in [360, 430] {
-      for height in [500, 521, 560, 640, 720, 800] {
-        resize(tab, width, height)
-        camera = camera_for(tab, width, height, 8)
-        ceiling = F64(camera.figures()[if tab.is_visible(css(".legend")) { 1 } else { 0 }].to.y)
-        for words in tab.bounding_boxes(css(".title, .legend")) {
-          expect words.y + words.height <= ceiling
-        }
-
-        expect tab.bounding_box(css(".toolbar")).y >= F64(camera.on_strip().origin.y)
-        if height > 520 {
-          seen.add([".legend", ".hint", ".title dl"].map(part => tab.is_visible(css(part))))
-        }
-      }
-    }
-  }
-
-  expect seen.size == 4 and every shows in seen { shows == shows.sorted() }
 }

@@ -88,7 +88,7 @@ fn Camera.legend(self, shown: Shown) -> Area? {
 }
 
 // Below this, nothing is in the way but a legend that's in the corner.
-fn Camera.ceiling(self, shown: Shown) -> F32 {
+pub fn Camera.ceiling(self, shown: Shown) -> F32 {
   if @is_narrow() and @legend(shown) is some(legend) { legend.to.y } else { @header(shown).to.y }
 }
 

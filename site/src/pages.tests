@@ -1,5 +1,7 @@
 // Helpers that open the page, work it, and read its words.
-import test_tabs { BrowserTab, css, open_blank_tab, wait }
+import shading { vec2 }
+import test_tabs { BoundingBox, BrowserTab, css, open_blank_tab, wait }
+import ./camera { Area, Camera }
 
 // ## Opening it
 
@@ -86,3 +88,21 @@ pub fn kept_figures(tab: BrowserTab) -> List<Text> { tab.texts(css(".nameplate.k
 pub fn compared(tab: BrowserTab) -> List<Text> { tab.texts(css(".percent, .slips")) }
 
 pub fn legend_rows(tab: BrowserTab) -> List<Text> { tab.texts(css(".legend li")) }
+
+// ## Measuring it
+
+// Whether all of a part of the page is in an area.
+pub fn holds(area: Area, box: BoundingBox) -> Bool {
+  F64(area.from.x) <= box.x
+    and box.x + box.width <= F64(area.to.x)
+    and F64(area.from.y) <= box.y
+    and box.y + box.height <= F64(area.to.y)
+}
+
+// A camera that lays things out as the page's own does.
+pub fn camera_for(tab: BrowserTab, width: Int, height: Int, beds: Size) -> Camera {
+  var camera = Camera.new()
+  (camera.window, camera.beds) = (vec2(F32(width), F32(height)), beds)
+  camera.has_kept = tab.is_enabled("Forget")
+  camera
+}
