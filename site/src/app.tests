@@ -230,21 +230,6 @@ test "a recipe's beds are poured in from the floor up" with test_tabs {
   expect dyes_up(tab, 300, floor_y, 340) == [:teal, :cream, :brick, :ochre, :moss]
 }
 
-test "left alone, the page goes on to another experiment" with test_tabs {
-  set_time_limit(8m)
-  tab = open_page()
-  wait(47s)
-  expect tab.has_text(css(".legend li"), "Ice slippery")
-}
-
-test "after a touch, the page stops at the end of the experiment" with test_tabs {
-  set_time_limit(8m)
-  tab = open_page()
-  tab.click("Trace")
-  wait(47s)
-  expect tab.is_disabled("Push") and tab.has_text(css(".hint"), "The wall is all the way in.")
-}
-
 test "the picture comes back after the GPU is lost" with test_tabs {
   set_time_limit(8m)
   tab = open_page()

@@ -64,7 +64,7 @@ test "a run in which a slippery bed is wet isn't read" {
   expect from_text(json.encode(saved)) is none
 }
 
-test "a run with no push is read back too, since Swap can keep one" {
+test "a run with no push is read back too, since an older page may have saved one" {
   run = flat_world(thickest_beds(:weak)).run()
   expect_same(from_text(to_text(run)), run)
 }

@@ -1,4 +1,4 @@
-// Opens the page, keeps a run, and comes back to it.
+// Keeps a run on the page, and comes back to it after a reload.
 import shading
 import test_tabs { BrowserTab, css, open_blank_tab, role, wait }
 import ./beds
