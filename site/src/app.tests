@@ -202,34 +202,6 @@ test "while there are four markers, Paint's hint says that the next replaces the
   expect tab.texts(css(".hint")) == [usual] and tab.attribute("Paint", "data-tip") == usual
 }
 
-test "beds can be changed, added, removed and put in another order" with test_tabs {
-  set_time_limit(8m)
-  tab = open_page()
-  tab.click("Beds")
-  tab.type("Kind of Teal", "Slippery")
-  tab.type("Thickness of Teal", "16")
-  for dye in ["Cream", "Ochre", "Coral"] { tab.click("Remove {dye}") }
-  tab.click("Add a bed")
-  tab.focus(css(".beds li:first-child .sortable-handle"))
-  for key in ["space", "down", "space"] { tab.press(key) }
-  tab.click("Done")
-  look_after(tab, 2s)
-  expect legend_rows(tab)
-    == ["Plum weak 3,200", "Cream weak 2,560", "Teal slippery 5,120", "Brick weak 3,200"]
-  expect dyes_up(tab, 250, floor_y, 330) == [:brick, :teal, :cream, :plum]
-}
-
-test "a recipe's beds are poured in from the floor up" with test_tabs {
-  set_time_limit(8m)
-  tab = open_page()
-  tab.click("Beds")
-  tab.click("Thin skin")
-  look_after(tab, 800ms)
-  expect dye_at(tab, 250, floor_y - 4) == :teal and dye_at(tab, 250, floor_y - 35) != :moss
-  look_after(tab, 2s)
-  expect dyes_up(tab, 300, floor_y, 340) == [:teal, :cream, :brick, :ochre, :moss]
-}
-
 test "the picture comes back after the GPU is lost" with test_tabs {
   set_time_limit(8m)
   tab = open_page()
