@@ -3,7 +3,7 @@ import ./looking {
   color, dye_at, dyes_up, find_across, floor_y, is_dark, is_magenta, is_white, look, look_after,
   strip_y, thrust_belt_dyes,
 }
-import ./pages { drag, header_figures, legend_rows, open_flat_page, open_page, point_at }
+import ./pages { drag, open_flat_page, open_page, point_at }
 
 test "the page opens on a range, with flat beds beyond it and in the strip below" with test_tabs {
   set_time_limit(8m)
@@ -41,21 +41,6 @@ test "the active fault glows, and old ones leave scars in the box and in the str
   expect find_across(tab, strip_y - 15, 350, 365, is_dark) is none
 }
 
-test "the motor and the keys move the wall" with test_tabs {
-  set_time_limit(8m)
-  tab = open_page()
-  tab.click("Pause")
-  wait(1s)
-  expect header_figures(tab)[0] == "22.8 cm 24%"
-  for key in ["right", "right", "left"] { tab.press(key) }
-  wait(1s)
-  expect header_figures(tab)[0] == "23.1 cm 24%"
-  expect (tab.attribute(css("polyline"), "points") else "").words().list().size == 77
-  tab.click("Push")
-  wait(950ms)
-  expect header_figures(tab)[0] == "24.0 cm 25%"
-}
-
 test "pointing at a bed dims the others, and says how far its cell has come" with test_tabs {
   set_time_limit(8m)
   tab = open_page()
@@ -73,19 +58,6 @@ test "pointing at a bed dims the others, and says how far its cell has come" wit
   point_at(tab, 64, floor_y - 60)
   wait(200ms)
   expect tab.has_text(css(".trace"), "Carried 22.8 cm")
-}
-
-test "the legend counts each bed's cells, and traces the one that's pointed at" with test_tabs {
-  set_time_limit(8m)
-  tab = open_page()
-  rows = legend_rows(tab)
-  expect rows.size == 6 and rows[0] == "Coral strong 3,200" and rows[5] == "Brick weak 3,200"
-  tab.hover("Ochre strong 3,200")
-  look_after(tab, 500ms)
-  expect dyes_up(tab, 62, strip_y, 456) == [:ochre]
-
-  // The bed's threads cross the dark gap between the box and the strip.
-  expect find_across(tab, 430, 700, 735, seen => seen.r > 80) is not none
 }
 
 test "shaving the peaks raises dust, marks the strip, and moves the next fault" with test_tabs {

@@ -1,9 +1,12 @@
 // Measures the page in the two windows in which it all has to fit.
 import shading { vec2 }
-import test_tabs { BoundingBox, BrowserTab, css, wait }
+import test_tabs { BoundingBox, BrowserTab, css, open_tab, wait }
 import ./beds { Recipe }
 import ./camera { Area, Camera }
-import ./pages { camera_for, holds, legend_rows, open_beside, open_page, push_all_the_way, resize }
+import ./pages {
+  camera_for, holds, kept_figures, legend_rows, nudge, open_beside, open_flat_page, open_page,
+  push_all_the_way, resize,
+}
 import ./saving { to_text }
 import ./stacks { thickest_beds }
 import ./world { World }
@@ -113,5 +116,30 @@ test "eight wet beds with the longest counts fit the legend in each window" {
     expect_fit(tab, width, height)
     (rows, counts) = (tab.bounding_boxes(css(".legend li")), tab.bounding_boxes(css(".legend b")))
     expect every k, row in rows { counts[k].x + counts[k].width <= row.x + row.width }
+  }
+}
+
+test "a short window has only the title, the hint and the kept box's figures" {
+  set_time_limit(8m)
+  tab = open_flat_page(width: 1280, height: 720)
+  nudge(tab, 40)
+  tab.click("Keep")
+  parts = [".title h1", ".hint", ".title dl", ".comparison", ".legend"]
+  for (width, height) in [(1093, 521), (1093, 520), (844, 390)] {
+    resize(tab, width, height)
+    shown = parts.filter(part => tab.is_visible(css(part)))
+    expect shown == parts[..if height > 520 { 5 } else { 2 }]
+
+    expect tab.is_visible(css(".nameplate.kept p"))
+    expect kept_figures(tab) == ["Kept", "Peak 11.5 cm", "Width 21.3 cm", "0 shaved"]
+  }
+}
+
+test "with no GPU, a short window hides the figures too, but a narrow one hides nothing" {
+  tab = open_tab("/")
+  for (width, height) in [(1093, 521), (1093, 520), (360, 521), (360, 400)] {
+    resize(tab, width, height)
+    expect tab.is_visible("This page needs WebGPU.") and tab.is_visible(css(".hint"))
+    expect tab.is_visible(css(".title dl")) == (height > 520)
   }
 }
