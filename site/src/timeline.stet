@@ -103,13 +103,7 @@ pub fn Timeline.move_to(edit self, goal: F32) {
 
   @travel = goal.clamp(0, F32(full_travel))
   pushes = pushes_begun(@travel)
-  if pushes != @pushes() {
-    var history = copy @history
-    history.go_to(pushes, @is_windy)
-    before = if pushes == @pushes() + 1 { @after } else { poses_at(history, max(pushes - 1, 0)) }
-    @show(history, before)
-  }
-
+  if pushes != @pushes() { @go_through(copy @history, pushes) }
   @foretell()
 }
 
@@ -122,14 +116,18 @@ pub fn Timeline.retrace(edit self, made: History, goal: F32) {
 
   @travel = goal.clamp(0, F32(made.pushes()))
   pushes = min(pushes_begun(goal), made.pushes())
-  if pushes != @pushes() {
-    var history = copy made
-    history.go_to(pushes, @is_windy)
-    before = if pushes == @pushes() + 1 { @after } else { poses_at(history, max(pushes - 1, 0)) }
-    @show(history, before)
-  }
-
+  if pushes != @pushes() { @go_through(made, pushes) }
   @foretell()
+}
+
+// Shows the stage after this many pushes, of a history that goes on from the one that's shown. Any
+// pushes that it lacks are made now.
+fn Timeline.go_through(edit self, take history: History, pushes: Size) {
+  proved require @history.is_start_of(history) and pushes <= full_travel
+
+  history.go_to(pushes, @is_windy)
+  before = if pushes == @pushes() + 1 { @after } else { poses_at(history, max(pushes - 1, 0)) }
+  @show(history, before)
 }
 
 // Finds the coming slip, once the wall has come to rest.
