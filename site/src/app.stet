@@ -51,9 +51,7 @@ fn carry_out(order: Order) {
   // With no GPU there are no buttons, and a stray key mustn't replace a run that can't be seen.
   if @has_gpu == false { return }
   end_tour()
-  keepings = @world.keepings
-  obey(edit @world, order)
-  if @world.keepings == keepings { return }
+  if not obey(edit @world, order) { return }
   match order {
     :keep | :swap => if @world.kept is some(kept) and kept.last_push() > 0 { save(kept.run) }
     :forget => forget_saved_run()
@@ -153,8 +151,8 @@ view Page() {
     }
     if @is_laying_beds {
       <BedEditor
-        beds={@world.timeline.box().beds}
-        wet={@world.timeline.box().wet}
+        beds={@world.live.timeline.box().beds}
+        wet={@world.live.timeline.box().wet}
         on.lay={@world.lay(value)}
         on.pour={@world.pour(value)}
         on.wet={@world.set_wet(value.0, value.1)}

@@ -21,10 +21,10 @@ fn expect_in_view(camera: Camera, view: Projection, timeline: Timeline, ceiling:
 
 fn expect_ranges_in_view(world: World) {
   (camera, live, kept) = (world.camera, world.camera.on_box(), world.camera.on_kept())
-  if world.kept is none { return expect_in_view(camera, live, world.timeline, 0) }
+  if world.kept is none { return expect_in_view(camera, live, world.live.timeline, 0) }
   expect live.scale == kept.scale and live.origin.x == kept.origin.x
-  expect_in_view(camera, kept, kept_of(world).timeline, 0)
-  expect_in_view(camera, live, world.timeline, kept.origin.y + nameplate_height)
+  expect_in_view(camera, kept, kept_of(world).exhibit.timeline, 0)
+  expect_in_view(camera, live, world.live.timeline, kept.origin.y + nameplate_height)
 }
 
 fn expect_both_in_view(edit world: World) {
@@ -88,7 +88,7 @@ test "a range stays in view while it's raised by one long drag, for which the ca
 
   world.press(world.rig().knob())
   world.point(world.camera.window)
-  while world.timeline.travel < 150 {
+  while world.live.timeline.travel < 150 {
     world.step(0.1)
     expect_ranges_in_view(world)
   }

@@ -9,14 +9,14 @@ test "the wind takes cells for three pushes before a slip differs, and leaves a 
   world.toggle_wind()
   expect compare(world) == (none, none)
   push_to(edit world, 13)
-  expect not world.timeline.box().sand.shaved.is_empty()
+  expect not world.live.timeline.box().sand.shaved.is_empty()
   push_to(edit world, 15)
   expect compare(world).0 is none
   push_to(edit world, 16)
   expect compare(world).0 == 16
   push_to(edit world, 150)
   expect compare(world) == (16, 60) and sizes(world) == [(126, 390), (137, 474)]
-  expect kept_of(world).timeline.box().sand.shaved.is_empty()
+  expect kept_of(world).exhibit.timeline.box().sand.shaved.is_empty()
   push_to(edit world, 15)
   expect compare(world).0 is none
 }

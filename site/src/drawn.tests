@@ -6,7 +6,7 @@ import ./places
 import ./stacks { two_beds }
 import ./tools { Tool }
 import ./world { World }
-import ./worlds { flat_world, flip_wet, level, notch, paint, push_to, rewind }
+import ./worlds { flat_world, flip_wet, level, notch, push_to, rewind }
 
 // ## Disturbing the live run
 
@@ -35,10 +35,10 @@ pub fn disturb(edit world: World, edit rng: Rng, mischief: Mischief = every_deed
     :level => level(edit world, rng.below(2 * columns), rng.between(rows / 2, rows + 10))
     :paint => {
       ends = List.filled_by(2, _ => places.middle(rng.below(columns + 10), rng.below(rows)))
-      paint(edit world, ends)
+      world.paint(ends)
     }
     :wind => world.toggle_wind()
-    :wipe_or_rewind => if rng.chance(0.5) { world.paintwork.wipe() } else { rewind(edit world) }
+    :wipe_or_rewind => if rng.chance(0.5) { world.wipe() } else { rewind(edit world) }
     :wet => flip_wet(edit world, rng.below(2))
     :lay => world.lay(two_beds(7)[..if rng.chance(0.5) { 1 } else { 2 }])
   }
@@ -48,7 +48,7 @@ pub fn disturb(edit world: World, edit rng: Rng, mischief: Mischief = every_deed
 pub fn drawn_world(edit rng: Rng) -> World {
   var world = flat_world(two_beds(7))
   for _ in 0..8 { disturb(edit world, edit rng) }
-  push_to(edit world, world.timeline.pushes() + 1)
+  push_to(edit world, world.live.timeline.pushes() + 1)
   world
 }
 
@@ -81,7 +81,7 @@ pub fn make(edit world: World, gesture: Gesture) {
     :rewind => world.rewind()
     :motor => world.toggle_motor()
     :wind => world.toggle_wind()
-    :wipe => world.paintwork.wipe()
+    :wipe => world.wipe()
     :wet(bed) => flip_wet(edit world, bed)
     :lay(bed) => world.pour([bed])
     :keep => world.keep()

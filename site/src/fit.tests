@@ -3,14 +3,11 @@ import shading { vec2 }
 import test_tabs { BoundingBox, BrowserTab, css, open_tab, wait }
 import ./beds { Recipe }
 import ./camera { Area, Camera }
-import ./pages {
-  camera_for, holds, kept_figures, legend_rows, nudge, open_beside, open_flat_page, open_page,
-  push_all_the_way, resize,
-}
+import ./pages { camera_for, holds, kept_figures, legend_rows, nudge, open_beside, open_flat_page, open_page, push_all_the_way, resize }
 import ./saving { to_text }
 import ./stacks { thickest_beds }
 import ./world { World }
-import ./worlds { flat_world, notch, paint, push_to }
+import ./worlds { flat_world, notch, push_to }
 
 with test_tabs
 
@@ -56,7 +53,7 @@ test "one box fits each window, and the page says how much its heights are stret
 test "Salt floor beside Two stories fits each window" {
   set_time_limit(8m)
   var world = World.new(Recipe.two_stories.beds(), travel: 150)
-  tab = open_beside(to_text(world.run()))
+  tab = open_beside(to_text(world.live.run()))
   for button in ["Beds", "Salt floor", "Done"] { tab.click(button) }
   wait(3s)
   resize(tab, 390, 800)
@@ -76,10 +73,10 @@ test "Salt floor beside Two stories fits each window" {
 test "eight beds, eight labels, a trace and the longest figures all fit each window" {
   set_time_limit(8m)
   var world = flat_world(thickest_beds(:slippery))
-  for row in [F32(60), 80, 100, 120] { paint(edit world, [vec2(0, row), vec2(900, row)]) }
+  for row in [F32(60), 80, 100, 120] { world.paint([vec2(0, row), vec2(900, row)]) }
   push_to(edit world, 40)
   for column in [100, 125, 150, 175, 200] { notch(edit world, column, 3) }
-  tab = open_beside(to_text(world.run()))
+  tab = open_beside(to_text(world.live.run()))
   tab.click("Swap")
   tab.set_storage_full(true)
   tab.click("Keep")
@@ -108,7 +105,7 @@ test "eight wet beds with the longest counts fit the legend in each window" {
   var world = flat_world(thickest_beds(:strong))
   world.shave(List.filled(160, 0))
   for bed in 0..8 { world.set_wet(bed, true) }
-  tab = open_beside(to_text(world.run()))
+  tab = open_beside(to_text(world.live.run()))
   tab.click("Swap")
   for (width, height) in windows {
     resize(tab, width, height)

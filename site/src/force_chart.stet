@@ -6,8 +6,8 @@ import ./world { World }
 const height = 30
 
 pub view ForceChart(world: World) {
-  live works = world.timeline.works
-  live kept_works = world.kept.map(kept => kept.timeline.works)
+  live works = world.live.timeline.works
+  live kept_works = world.kept.map(kept => kept.exhibit.timeline.works)
   live hardest = (@works + (@kept_works else [])).max() else 1
   live line = points(@works, @hardest)
   live kept_line = @kept_works.map(works => points(works, @hardest))

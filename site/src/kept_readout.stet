@@ -9,7 +9,7 @@ import ./world { World }
 // It stands by the chart, and is its key too.
 pub view Comparison(world: World) {
   kept = world.kept else return
-  (live_history, kept_history) = (world.timeline.history, kept.run.history)
+  (live_history, kept_history) = (world.live.timeline.history, kept.run.history)
 
   <div class="comparison">
     <p class="key"><i></i>"Live " <i class="dashed"></i>"Kept"</p>
@@ -29,14 +29,14 @@ pub view Comparison(world: World) {
 // Says which box is which, and gives the kept one's figures.
 pub view Nameplates(world: World) {
   kept = world.kept else return
-  sand = kept.timeline.box().sand
+  sand = kept.exhibit.timeline.box().sand
 
   <Nameplate box={world.camera.on_kept()} class="kept">
     <b>"Kept "</b>
     <span>"Peak {in_cm(F32(sand.peak()))} "</span>
     <span>"Width {columns_in_cm(sand.range_width())} "</span>
     <span>"{sand.shaved.size.with_commas()} shaved "</span>
-    if world.timeline.pushes() > kept.last_push() {
+    if world.live.timeline.pushes() > kept.last_push() {
       <em>"Ends at {columns_in_cm(kept.last_push())}"</em>
     }
   </Nameplate>

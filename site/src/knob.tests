@@ -20,10 +20,10 @@ test "a dragged wall stays with the pointer, and the camera closes in when it's 
   run_for(edit world, 3)
   expect (world.rig().face() - face - 200).abs() < 2
 
-  travel = world.timeline.travel
+  travel = world.live.timeline.travel
   world.release()
   run_for(edit world, 5)
-  expect world.timeline.travel == travel and (world.rig().face() - face).abs() < 1
+  expect world.live.timeline.travel == travel and (world.rig().face() - face).abs() < 1
 }
 
 test "a held wall goes as far as the pointer has, however the box was moving when it was grabbed" (
@@ -37,7 +37,7 @@ test "a held wall goes as far as the pointer has, however the box was moving whe
     world.step(0.1)
   }
 
-  (knob, travel) = (world.rig().knob(), world.timeline.travel)
+  (knob, travel) = (world.rig().knob(), world.live.timeline.travel)
   column_pixels = column_mm * world.camera.on_box().scale.x
   var least = travel.ceil()
   world.press(knob)
@@ -47,7 +47,7 @@ test "a held wall goes as far as the pointer has, however the box was moving whe
     world.point(vec2(x, knob.y))
     run_for(edit world, 2)
     if x < knob.x - 10 { least = 0 }
-    expect (world.timeline.travel - max(travel + (x - knob.x) / column_pixels, least)).abs() < 0.55
+    expect (world.live.timeline.travel - max(travel + (x - knob.x) / column_pixels, least)).abs() < 0.55
   }
 }
 
@@ -56,7 +56,7 @@ test "a press on the sand doesn't move the wall" {
   world.press(world.camera.on_box().to_window(vec2(300, 10)))
   world.point(vec2(900, 400))
   run_for(edit world, 1)
-  expect world.timeline.travel == 10
+  expect world.live.timeline.travel == 10
 }
 
 test "a wall that's pulled back by two columns stays there, and keeps the shaving before that" {
@@ -64,13 +64,13 @@ test "a wall that's pulled back by two columns stays there, and keeps the shavin
   world.shave(List.filled(40, 25))
   world.nudge(10)
   run_for(edit world, 5)
-  (knob, shaved) = (world.rig().knob(), copy world.timeline.box().sand.shaved)
+  (knob, shaved) = (world.rig().knob(), copy world.live.timeline.box().sand.shaved)
   world.press(knob)
   world.point(knob - vec2(11, 0))
   world.point(knob - world.camera.on_box().stretch(vec2(2 * column_mm, 0)))
   run_for(edit world, 3)
-  expect world.timeline.travel == 38
-  expect not shaved.is_empty() and world.timeline.box().sand.shaved == shaved
+  expect world.live.timeline.travel == 38
+  expect not shaved.is_empty() and world.live.timeline.box().sand.shaved == shaved
 }
 
 test "holding the wall at the window's edge pulls it all the way out" {
@@ -78,7 +78,7 @@ test "holding the wall at the window's edge pulls it all the way out" {
   world.press(world.rig().knob())
   world.point(vec2(0, 300))
   run_for(edit world, 6)
-  expect world.timeline.travel == 0
+  expect world.live.timeline.travel == 0
 }
 
 test "a wall that's taken too near a phone's edge to be pulled 10 pixels still runs out there" {
@@ -88,7 +88,7 @@ test "a wall that's taken too near a phone's edge to be pulled 10 pixels still r
   world.press(vec2(taken, world.rig().knob().y))
   world.point(vec2(held, 300))
   run_for(edit world, 6)
-  expect world.timeline.travel == 0
+  expect world.live.timeline.travel == 0
 }
 
 // ## Wobbles, after shaving and wetting that a pull would undo
@@ -106,10 +106,10 @@ fn shaved_and_wet(window: Vec2) -> World {
 // Holds the pointer at a pixel for half a second, and gives the fewest pushes that were shown.
 fn hold_at(edit world: World, pixel: Vec2) -> Int {
   world.point(pixel)
-  var fewest = world.timeline.pushes()
+  var fewest = world.live.timeline.pushes()
   for _ in 0..5 {
     world.step(0.1)
-    fewest = min(fewest, world.timeline.pushes())
+    fewest = min(fewest, world.live.timeline.pushes())
   }
 
   fewest
@@ -124,16 +124,16 @@ test "a wobble on the knob leaves the shaving and the wetting" {
   )
 
   var world = shaved_and_wet(window)
-  (before, knob) = (world.run(), world.rig().knob())
+  (before, knob) = (world.live.run(), world.rig().knob())
   world.press(knob)
   for offset in wobble { expect hold_at(edit world, knob + vec2(offset, 0)) >= 40 }
   world.release()
   world.step(60)
-  expect world.run() == before and world.timeline.travel == 40
+  expect world.live.run() == before and world.live.timeline.travel == 40
 }
 
 fn is_whole_and_dry(world: World) -> Bool {
-  box = world.timeline.box()
+  box = world.live.timeline.box()
   box.sand.peak() == 115 and box.sand.shaved.is_empty() and not box.wet.has(true)
 }
 
@@ -142,11 +142,11 @@ test "a pull undoes them, and after that the wall follows the least move" {
   knob = world.rig().knob()
   world.press(knob)
   _ = hold_at(edit world, knob - vec2(20, 0))
-  expect world.timeline.travel == 35 and world.timeline.box().sand.peak() == 105
+  expect world.live.timeline.travel == 35 and world.live.timeline.box().sand.peak() == 105
   _ = hold_at(edit world, knob)
-  expect world.timeline.travel == 40 and is_whole_and_dry(world)
+  expect world.live.timeline.travel == 40 and is_whole_and_dry(world)
   _ = hold_at(edit world, knob - vec2(5, 0))
-  expect world.timeline.travel == 39
+  expect world.live.timeline.travel == 39
 }
 
 test "Left and then Right undo them too" {
@@ -156,7 +156,7 @@ test "Left and then Right undo them too" {
     world.step(1)
   }
 
-  expect world.timeline.travel == 40 and is_whole_and_dry(world)
+  expect world.live.timeline.travel == 40 and is_whole_and_dry(world)
 }
 
 type Wobble = i8 where it >= -10
@@ -177,17 +177,17 @@ test "wherever and whenever the wall is taken, no wobble of up to 10 pixels left
   world.shave(List.filled(9, 2))
   flip_wet(edit world, 0)
   (before, start) =
-    (copy world.timeline.history, world.rig().knob() - vec2(F32(beside_knob % 29), 0))
+    (copy world.live.timeline.history, world.rig().knob() - vec2(F32(beside_knob % 29), 0))
   world.press(start)
   for wobble in wobbles {
     world.point(start + vec2(F32(wobble), 0))
     world.step(0.1)
-    expect world.timeline.history.stages.get(before.pushes())?.box == before.box()
+    expect world.live.timeline.history.stages.get(before.pushes())?.box == before.box()
   }
 
   world.release()
   run_for(edit world, 1)
-  expect world.timeline.history.stages.get(before.pushes())?.box == before.box()
+  expect world.live.timeline.history.stages.get(before.pushes())?.box == before.box()
 }
 
 // ## On the page

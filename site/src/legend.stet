@@ -2,9 +2,9 @@
 import ./world { World }
 
 pub view Legend(world: World, on.single_out: Size?) {
-  live beds = world.timeline.box().beds
-  live wet = world.timeline.box().wet
-  live tallies = world.timeline.tallies
+  live beds = world.live.timeline.box().beds
+  live wet = world.live.timeline.box().wet
+  live tallies = world.live.timeline.tallies
   live traced = world.trace()?.bed
 
   <section class="legend" aria-label="Cells in each bed">
@@ -24,7 +24,7 @@ pub view Legend(world: World, on.single_out: Size?) {
           >
             <i style.background-color={bed.dye.css}></i>
             <span>
-              "{bed.dye.label} " <small>"{world.timeline.box().kind_name(index)} "</small>
+              "{bed.dye.label} " <small>"{world.live.timeline.box().kind_name(index)} "</small>
             </span>
             <b>
               {tally.in_box.with_commas()}

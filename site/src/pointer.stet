@@ -27,7 +27,7 @@ pub fn World.press(edit self, at: Vec2, id: Int = 0) {
   if @ignores(id) { return }
   (@pointer, @holder) = (at, id)
   if @is_at_wall() {
-    @grip = :wall(@rig().face() - at.x, Slack { taken_x: at.x, pushes: @timeline.pushes() })
+    @grip = :wall(@rig().face() - at.x, Slack { taken_x: at.x, pushes: @live.timeline.pushes() })
   } else if @blade() is not none {
     @grip = :blade
   } else if @tool is :paint {
@@ -43,7 +43,7 @@ pub fn World.release(edit self, id: Int = 0) {
   if @ignores(id) { return }
   @pull_wall()
   @use_brush()
-  @paintwork.lift_brush()
+  @live.paintwork.lift_brush()
   @grip = none
 }
 
@@ -97,13 +97,13 @@ pub fn World.blade(self) -> Vec2? {
   }
 
   place = view.to_box(at)
-  view.to_window(vec2(place.x, max(place.y, F32(surface_under(@timeline.box().sand, place)))))
+  view.to_window(vec2(place.x, max(place.y, F32(surface_under(@live.timeline.box().sand, place)))))
 }
 
 fn World.use_blade(edit self, seconds: F32) {
   (some(at), some(:blade)) = (@live_pointer(), @grip) else return
   bite = (blade_speed * seconds).ceil().to_int_clamped(0, 999)
-  @shave(cut_by_blade(@timeline.box().sand, @camera.on_box().to_box(at), bite))
+  @shave(cut_by_blade(@live.timeline.box().sand, @camera.on_box().to_box(at), bite))
 }
 
 // ## Painting
@@ -113,7 +113,7 @@ fn World.use_brush(edit self) {
   view = panel.view(@camera)
   place = view.to_box(at)
   if not (@camera.is_over_kept(at) and @camera.is_over_kept(view.to_window(last))) {
-    @paintwork.brush(@timeline.box().sand, panel, last, place)
+    @live.paintwork.brush(@live.timeline.box().sand, panel, last, place)
   }
 
   @grip = :brush(panel, place)
@@ -129,15 +129,15 @@ pub fn World.traced_cell(self) -> Cell? {
   if @tool is not :trace or @grip is not none { return none }
   at = try @pointer
   if @kept is some(kept) and @camera.is_over_kept(at) {
-    return trace_at(kept.timeline, @camera, at)?.cell
+    return trace_at(kept.exhibit.timeline, @camera, at)?.cell
   }
 
-  trace_at(@timeline, @camera, at)?.cell
+  trace_at(@live.timeline, @camera, at)?.cell
 }
 
 pub fn World.trace(self) -> Trace? {
   if @traced_cell() is some(cell) {
-    trace_of(@timeline, cell)
+    trace_of(@live.timeline, cell)
   } else {
     Trace { bed: try @singled_out }
   }
@@ -147,8 +147,8 @@ pub fn World.trace(self) -> Trace? {
 pub fn World.rings(self) -> List<Vec2> {
   cell = @traced_cell() else return []
   var rings = List<Vec2>()
-  if ring_in(@timeline, @camera.on_box(), cell) is some(ring) { rings.push(ring) }
-  if @kept is some(kept) and ring_in(kept.timeline, @camera.on_kept(), cell) is some(ring) {
+  if ring_in(@live.timeline, @camera.on_box(), cell) is some(ring) { rings.push(ring) }
+  if @kept is some(kept) and ring_in(kept.exhibit.timeline, @camera.on_kept(), cell) is some(ring) {
     rings.push(ring)
   }
 

@@ -18,17 +18,17 @@ pub fn in_cm(millimeters: F32) -> Text { "{F64(millimeters / 10).to_fixed(1)} cm
 pub fn columns_in_cm(columns: Int) -> Text { in_cm(F32(columns) * column_mm) }
 
 pub view Header(world: World) {
-  live pushed = F32(world.timeline.pushes()) * column_mm
-  live peak = F32(world.timeline.box().sand.peak())
-  live width = world.timeline.box().sand.range_width()
+  live pushed = F32(world.live.timeline.pushes()) * column_mm
+  live peak = F32(world.live.timeline.box().sand.peak())
+  live width = world.live.timeline.box().sand.range_width()
 
   <header class="title">
     <h1>"Crumpling Sand Into Mountains"</h1>
     <p class="hint">
-      if world.tool is :trace and not world.timeline.box().can_push() {
+      if world.tool is :trace and not world.live.timeline.box().can_push() {
         "The wall is all the way in. Trace a bed, rewind, or lay new beds."
       } else {
-        {world.tool.hint(world.paintwork)}
+        {world.tool.hint(world.live.paintwork)}
       }
     </p>
     <dl>
@@ -92,8 +92,8 @@ pub view TraceTag(world: World) {
 // The traced cell's bed and journey. With a kept run, there's one for each, in the boxes' order.
 fn trace_stories(world: World) -> List<(Text, Text)> {
   cell = world.traced_cell() else return []
-  live = story(world.timeline, cell)
-  kept = story((world.kept else return [live]).timeline, cell)
+  live = story(world.live.timeline, cell)
+  kept = story((world.kept else return [live]).exhibit.timeline, cell)
   [("Kept: {kept.0}", kept.1), ("Live: {live.0}", live.1)]
 }
 
@@ -133,9 +133,15 @@ fn MarkerLabel.footnote(self) -> Text {
 
 fn marker_labels(world: World) -> List<MarkerLabel> {
   var labels = List<MarkerLabel>()
-  add_labels(edit labels, world.timeline, world.paintwork, world.camera, is_kept: false)
+  add_labels(edit labels, world.live.timeline, world.live.paintwork, world.camera, is_kept: false)
   if world.kept is some(kept) {
-    add_labels(edit labels, kept.timeline, kept.paintwork, world.camera, is_kept: true)
+    add_labels(
+      edit labels,
+      kept.exhibit.timeline,
+      kept.exhibit.paintwork,
+      world.camera,
+      is_kept: true,
+    )
   }
 
   labels

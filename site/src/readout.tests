@@ -4,12 +4,10 @@ import ./drawn { Mischief, disturb }
 import ./panels { Panel }
 import ./plain_marker { PlainMarker, squared_distance }
 import ./stacks { two_beds }
-import ./worlds {
-  beside_the_plain_run, flat_world, kept_of, level, notch, paint, push_to, wetted_after,
-}
+import ./worlds { beside_the_plain_run, flat_world, kept_of, level, notch, push_to, wetted_after }
 
 fn labels_now(edit world: World) -> List<MarkerLabel> {
-  world.paintwork.survey(world.timeline)
+  world.step(0)
   marker_labels(world)
 }
 
@@ -19,15 +17,15 @@ pub fn read_labels(edit world: World) -> List<(Text, Text)> {
 
 // The columns at the two ends of each tie.
 fn tied_columns(world: World) -> List<List<Int>> {
-  world.paintwork.surveys[0].ties().map(tie => {
-    ends = [tie.from, tie.to].filter_map(cell => world.timeline.place_of(cell))
+  world.live.paintwork.surveys[0].ties().map(tie => {
+    ends = [tie.from, tie.to].filter_map(cell => world.live.timeline.place_of(cell))
     ends.map(end => places.column_and_row(end).0).sorted()
   })
 }
 
 fn torn_bed() -> World {
   var world = flat_world(Recipe.thrust_belt.beds())
-  paint(edit world, [vec2(0, 25), vec2(700, 25)])
+  world.paint([vec2(0, 25), vec2(700, 25)])
   push_to(edit world, 20)
   world
 }
@@ -66,7 +64,7 @@ test "a narrow cut through a torn marker isn't tied as a tear" {
 test "a tear's figure owes nothing to the paint that the wind has taken" {
   set_time_limit(4m)
   var world = flat_world(Recipe.thrust_belt.beds())
-  paint(edit world, [vec2(0, 30), vec2(700, 30)])
+  world.paint([vec2(0, 30), vec2(700, 30)])
   world.toggle_wind()
   push_to(edit world, 150)
   expect read_labels(edit world) == [("Torn 17.1 cm apart", "5 pieces")]
@@ -74,7 +72,7 @@ test "a tear's figure owes nothing to the paint that the wind has taken" {
 
 test "a marker that the blade cuts through is labeled with its widest gap" {
   var world = flat_world(Recipe.thrust_belt.beds())
-  paint(edit world, [vec2(100, 55), vec2(800, 55)])
+  world.paint([vec2(100, 55), vec2(800, 55)])
   notch(edit world, 100, 40)
   expect read_labels(edit world) == [("Gap of 6.6 cm", "2 pieces, ends lost")]
   expect tied_columns(world) == [[89, 111]]
@@ -89,38 +87,38 @@ test "a marker that the blade cuts through is labeled with its widest gap" {
 
 test "Rewind fills a notch that was cut before the first push, and makes its marker whole" {
   var world = flat_world(Recipe.thrust_belt.beds())
-  paint(edit world, [vec2(100, 55), vec2(800, 55)])
+  world.paint([vec2(100, 55), vec2(800, 55)])
   notch(edit world, 100, 40)
-  expect world.timeline.tallies.map(tally => tally.shaved) == [0, 0, 0, 0, 174, 240]
+  expect world.live.timeline.tallies.map(tally => tally.shaved) == [0, 0, 0, 0, 174, 240]
   expect read_labels(edit world) == [("Gap of 6.6 cm", "2 pieces, ends lost")]
 
-  painted = copy world.paintwork.markers
+  painted = copy world.live.paintwork.markers
   world.rewind()
   world.step(0.1)
-  expect world.timeline.tallies.map(tally => tally.in_box) == List.filled(6, 3200)
-  expect world.paintwork.markers == painted and world.paintwork.surveys[0].pieces == 1
+  expect world.live.timeline.tallies.map(tally => tally.in_box) == List.filled(6, 3200)
+  expect world.live.paintwork.markers == painted and world.live.paintwork.surveys[0].pieces == 1
   expect marker_labels(world).is_empty()
 }
 
 test "a stroke across a valley has no label" {
   var world = flat_world(Recipe.thrust_belt.beds())
   notch(edit world, 100, 40)
-  paint(edit world, [vec2(100, 55), vec2(800, 55)])
-  expect read_labels(edit world).is_empty() and world.paintwork.surveys[0].pieces == 2
+  world.paint([vec2(100, 55), vec2(800, 55)])
+  expect read_labels(edit world).is_empty() and world.live.paintwork.surveys[0].pieces == 2
   expect tied_columns(world).is_empty()
 }
 
 test "a marker with one piece left has no label" {
   var world = torn_bed()
   level(edit world, 50, 10)
-  expect read_labels(edit world).is_empty() and world.paintwork.surveys[0].pieces == 1
+  expect read_labels(edit world).is_empty() and world.live.paintwork.surveys[0].pieces == 1
   expect tied_columns(world).is_empty()
 }
 
 test "a gap is only measured to a related piece, even if another is nearer" {
   var world = flat_world(Recipe.thrust_belt.beds())
   notch(edit world, 100, 40)
-  paint(edit world, [vec2(100, 55), vec2(900, 55)])
+  world.paint([vec2(100, 55), vec2(900, 55)])
   notch(edit world, 200, 20)
   notch(edit world, 260, 40)
   expect read_labels(edit world) == [("Gap of 10.8 cm", "4 pieces, ends lost")]
@@ -129,7 +127,7 @@ test "a gap is only measured to a related piece, even if another is nearer" {
 
 test "a blade that only just cuts through an arch leaves a gap, and not a tear" {
   var world = flat_world(Recipe.thrust_belt.beds())
-  paint(edit world, [vec2(270, 10), vec2(300, 50), vec2(330, 10)])
+  world.paint([vec2(270, 10), vec2(300, 50), vec2(330, 10)])
   notch(edit world, 100, 40)
   expect read_labels(edit world) == [("Gap of 0.9 cm", "2 pieces, ends lost")]
 }
@@ -144,9 +142,9 @@ const pushes_and_shaves = Mischief {
 
 fn expect_right_label(edit world: World, plain: PlainMarker) {
   labels = labels_now(edit world)
-  survey = world.paintwork.surveys[0]
-  plain.expect_survey(survey, world.timeline.box().sand)
-  spots = plain.spots(world.timeline.box().sand)
+  survey = world.live.paintwork.surveys[0]
+  plain.expect_survey(survey, world.live.timeline.box().sand)
+  spots = plain.spots(world.live.timeline.box().sand)
   gap = plain.squared_gaps(spots).max() else {
     expect labels.is_empty() and survey.ties().is_empty()
     return
@@ -173,9 +171,9 @@ test "a marker has a true label just when it has related pieces, whatever is don
   for _ in 0..rng.below(3) { disturb(edit world, edit rng, mischief: pushes_and_shaves) }
   panel = if rng.chance(0.2) { Panel.strip } else { :box }
   corners = List.filled_by(rng.between(2, 5), _ => places.middle(rng.below(120), rng.below(32)))
-  paint(edit world, corners, panel: panel)
-  marker = world.paintwork.markers.first() else return
-  plain = PlainMarker.new(marker.cells, world.timeline.box().sand, panel)
+  world.paint(corners, panel: panel)
+  marker = world.live.paintwork.markers.first() else return
+  plain = PlainMarker.new(marker.cells, world.live.timeline.box().sand, panel)
   for _ in 0..6 {
     disturb(edit world, edit rng, mischief: pushes_and_shaves)
     expect_right_label(edit world, plain)
@@ -185,8 +183,9 @@ test "a marker has a true label just when it has related pieces, whatever is don
 test "a bed that's painted from end to end has a true label all through a push in the wind" {
   set_time_limit(4m)
   var world = flat_world(two_beds(14))
-  paint(edit world, [vec2(0, 20), vec2(960, 20)])
-  plain = PlainMarker.new(world.paintwork.markers[0].cells, world.timeline.box().sand, :box)
+  world.paint([vec2(0, 20), vec2(960, 20)])
+  plain =
+    PlainMarker.new(world.live.paintwork.markers[0].cells, world.live.timeline.box().sand, :box)
   world.toggle_wind()
   for pushes in [10, 60, 150] {
     push_to(edit world, pushes)
@@ -195,7 +194,7 @@ test "a bed that's painted from end to end has a true label all through a push i
 
   // There are several tears to choose the label's figure from.
   expect Set.of(
-    plain.squared_tears(plain.spots(world.timeline.box().sand)).map(tear => tear.2)
+    plain.squared_tears(plain.spots(world.live.timeline.box().sand)).map(tear => tear.2)
   ).size > 3
 }
 
@@ -206,7 +205,7 @@ test "in any window, each torn marker's label is wholly in view and clear of the
   var world = flat_world(two_beds(14)), rng = random.new(seed)
   for _ in 0..4 {
     (from, row) = (rng.below(50), rng.between(3, 25))
-    paint(edit world, [places.middle(from, row), places.middle(from + 40, row)])
+    world.paint([places.middle(from, row), places.middle(from + 40, row)])
   }
 
   push_to(edit world, 30)
@@ -214,7 +213,7 @@ test "in any window, each torn marker's label is wholly in view and clear of the
     window = vec2(F32(rng.between(320, 1400)), F32(rng.between(320, 900)))
     world.resize(window)
     labels = labels_now(edit world)
-    expect labels.size == world.paintwork.surveys.count(survey => not survey.ties().is_empty())
+    expect labels.size == world.live.paintwork.surveys.count(survey => not survey.ties().is_empty())
 
     // On the page, the longest is 133 by 43 pixels, and it's drawn 16 pixels above its place.
     for k, label in labels {
@@ -234,7 +233,7 @@ test "each box has its own labels, and Wipe takes only the live ones" {
   expect read_labels(edit world)
     == [("Torn 17.1 cm apart", "5 pieces"), ("Torn 10.7 cm apart", "6 pieces")]
   expect labels_now(edit world).map(label => label.is_kept) == [false, true]
-  world.paintwork.wipe()
+  world.wipe()
   expect read_labels(edit world) == [("Torn 10.7 cm apart", "6 pieces")]
 }
 
@@ -246,7 +245,7 @@ test "with one box or two, a label is by its own box, and covers no figure and n
   var world = flat_world(Recipe.all[rng.below(Recipe.all.size)].beds())
   for _ in 0..4 {
     (from, row) = (rng.below(50), rng.between(3, 33))
-    paint(edit world, [places.middle(from, row), places.middle(from + 40, row)])
+    world.paint([places.middle(from, row), places.middle(from + 40, row)])
   }
 
   push_to(edit world, 12)
@@ -277,8 +276,8 @@ test "a cell is traced in both runs, from either box or the strip, unless it has
   world.toggle_wind()
   push_to(edit world, 100)
   (teal, coral) = (sand.cell_from(100, 25), sand.cell_from(30, 55))
-  in_live = pixel_of(world.timeline, world.camera.on_box(), teal)
-  in_kept = pixel_of(kept_of(world).timeline, world.camera.on_kept(), teal)
+  in_live = pixel_of(world.live.timeline, world.camera.on_box(), teal)
+  in_kept = pixel_of(kept_of(world).exhibit.timeline, world.camera.on_kept(), teal)
   for at in [in_live, in_kept, world.camera.on_strip().to_window(places.home(teal))] {
     world.point(at)
     expect world.rings() == [in_live, in_kept]
@@ -288,7 +287,7 @@ test "a cell is traced in both runs, from either box or the strip, unless it has
     ]
   }
 
-  survivor = pixel_of(kept_of(world).timeline, world.camera.on_kept(), coral)
+  survivor = pixel_of(kept_of(world).exhibit.timeline, world.camera.on_kept(), coral)
   for at in [survivor, world.camera.on_strip().to_window(places.home(coral))] {
     world.point(at)
     expect world.rings() == [survivor]
@@ -305,7 +304,7 @@ test "a cell that only one run laid is traced in that one, whichever it is" {
   world.lay(Recipe.thrust_belt.beds()[..5])
   push_to(edit world, 100)
   cell = sand.cell_from(150, 55)
-  at = pixel_of(kept_of(world).timeline, world.camera.on_kept(), cell)
+  at = pixel_of(kept_of(world).exhibit.timeline, world.camera.on_kept(), cell)
   world.point(at)
   world.step(0)
   expect world.rings() == [at] and world.trace() is none
@@ -315,7 +314,7 @@ test "a cell that only one run laid is traced in that one, whichever it is" {
   ]
 
   world.swap()
-  world.point(pixel_of(world.timeline, world.camera.on_box(), cell))
+  world.point(pixel_of(world.live.timeline, world.camera.on_box(), cell))
   expect world.rings().size == 1
   expect trace_stories(world).map(told => told.0) == ["Kept: no bed", "Live: Coral, a strong bed"]
 }
@@ -335,7 +334,7 @@ test "a wet bed is traced as wet, in just the run where it is" {
   set_time_limit(4m)
   var world = wetted_after(75, [:teal])
   push_to(edit world, 100)
-  world.point(pixel_of(world.timeline, world.camera.on_box(), sand.cell_from(100, 25)))
+  world.point(pixel_of(world.live.timeline, world.camera.on_box(), sand.cell_from(100, 25)))
   expect trace_stories(world) == [
     ("Kept: Teal, a weak bed", "Carried 15.9 cm, and raised 1.6 cm"),
     ("Live: Teal, a wet bed", "Carried 14.4 cm, and raised 1.6 cm"),

@@ -2,12 +2,9 @@
 import shading
 import test_tabs { BrowserTab, css, open_blank_tab, role, wait }
 import ./beds
-import ./pages {
-  compared, header_figures, kept_figures, legend_rows, nudge, open_beside, open_flat_page,
-  open_page, push_all_the_way, reload, saved_key,
-}
+import ./pages { compared, header_figures, kept_figures, legend_rows, nudge, open_beside, open_flat_page, open_page, push_all_the_way, reload, saved_key }
 import ./saving { to_text }
-import ./worlds { flat_world, paint, push_to }
+import ./worlds { flat_world, push_to }
 
 with test_tabs
 
@@ -20,10 +17,10 @@ fn expect_tour(tab: BrowserTab) {
 // Thrust belt in the wind, with a level stroke that's more exact than a pointer's.
 fn windy_run(pushes: Int) -> Text {
   var world = flat_world(beds.Recipe.thrust_belt.beds())
-  paint(edit world, [shading.vec2(0, 30), shading.vec2(700, 30)])
+  world.paint([shading.vec2(0, 30), shading.vec2(700, 30)])
   world.toggle_wind()
   push_to(edit world, pushes)
-  to_text(world.run())
+  to_text(world.live.run())
 }
 
 test "a kept run outlasts a reload with its wind and its marker, until it's forgotten" {

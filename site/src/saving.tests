@@ -4,7 +4,7 @@ import ./beds { Kind }
 import ./drawn { drawn_world }
 import ./stacks { thickest_beds, two_beds }
 import ./world { World }
-import ./worlds { flat_world, kept_of, paint, push_to, set_wet }
+import ./worlds { flat_world, kept_of, push_to, set_wet }
 
 // The shavings are a heap, so their order is left out.
 fn expect_same(read_back: Run?, run: Run) {
@@ -22,7 +22,7 @@ fn expect_same(read_back: Run?, run: Run) {
 
 fn drawn_run(seed: u32) -> Run {
   var rng = random.new(seed)
-  drawn_world(edit rng).run()
+  drawn_world(edit rng).live.run()
 }
 
 test "a run that's read back has the same box at every push, and the same markers" (seed: u32) {
@@ -40,8 +40,8 @@ test "a run is read back with its beds wet before its first push, partway, and a
 
   push_to(edit world, 9)
   set_wet(edit world, :teal, true)
-  expect_same(from_text(to_text(world.run())), world.run())
-  expect World.beside(world.run()).timeline.box() == Sandbox.new(two_beds(7), 1)
+  expect_same(from_text(to_text(world.live.run())), world.live.run())
+  expect World.beside(world.live.run()).live.timeline.box() == Sandbox.new(two_beds(7), 1)
 }
 
 test "a run that was saved before beds could be wetted still opens, and is dry" {
@@ -55,17 +55,17 @@ test "a run that was saved before beds could be wetted still opens, and is dry" 
 
   var world = flat_world(two_beds(7))
   push_to(edit world, 1)
-  expect_same(from_text(text), world.run())
+  expect_same(from_text(text), world.live.run())
 }
 
 test "a run in which a slippery bed is wet isn't read" {
-  var saved = describe(flat_world(thickest_beds(:slippery)).run())
+  var saved = describe(flat_world(thickest_beds(:slippery)).live.run())
   saved.stages[0].wet.push(:brick)
   expect from_text(json.encode(saved)) is none
 }
 
 test "a run with no push is read back too, since an older page may have saved one" {
-  run = flat_world(thickest_beds(:weak)).run()
+  run = flat_world(thickest_beds(:weak)).live.run()
   expect_same(from_text(to_text(run)), run)
 }
 
@@ -75,12 +75,12 @@ test "the largest run, with every cell under four paints, fits in a browser's 5 
   world.toggle_wind()
   push_to(edit world, 150)
   zigzag = List.filled_by(48, k => vec2(F32((k + 1) / 2 % 2 * 960), F32(k / 2 * 6)))
-  for _ in 0..4 { paint(edit world, zigzag, panel: :strip) }
-  expect world.paintwork.markers.map(marker => marker.cells.size) == List.filled(4, 128 * 320)
+  for _ in 0..4 { world.paint(zigzag, panel: :strip) }
+  expect world.live.paintwork.markers.map(marker => marker.cells.size) == List.filled(4, 128 * 320)
 
-  text = to_text(world.run())
+  text = to_text(world.live.run())
   expect text.size < 4_000_000
-  expect_same(from_text(text), world.run())
+  expect_same(from_text(text), world.live.run())
 }
 
 test "the thickest beds are read back, with every switch worked at every push" {
@@ -91,7 +91,7 @@ test "the thickest beds are read back, with every switch worked at every push" {
     for bed in 0..8 { world.set_wet(bed, (pushes + bed) % 2 == 0) }
   }
 
-  expect_same(from_text(to_text(world.run())), world.run())
+  expect_same(from_text(to_text(world.live.run())), world.live.run())
 }
 
 test "text that's cut short or is nonsense isn't a run" (share: u8, nonsense: Text) {
@@ -102,9 +102,9 @@ test "text that's cut short or is nonsense isn't a run" (share: u8, nonsense: Te
 
 test "a run that the page couldn't have made, or whose pushes come out otherwise, isn't read" {
   var world = flat_world(two_beds(7))
-  paint(edit world, [vec2(50, 5), vec2(60, 5)])
+  world.paint([vec2(50, 5), vec2(60, 5)])
   push_to(edit world, 150)
-  var saved = describe(world.run())
+  var saved = describe(world.live.run())
   match each(0..16) {
     0 => saved.beds.clear()
     1 => saved.beds[1].dye = saved.beds[0].dye
@@ -139,7 +139,7 @@ test "whichever digit is changed, the text is refused or gives a run that can be
   bytes[digits[digits.size - 1 - from_end]] = u8(48 + rng.below(10))
   var world = World.beside(from_text(bytes.utf8_lossy()) else return)
   push_to(edit world, 15)
-  expect kept_of(world).paintwork.cell_colors(kept_of(world).timeline).size > 0
+  expect kept_of(world).exhibit.paintwork.cell_colors(kept_of(world).exhibit.timeline).size > 0
 }
 
 test "beside a run from before, the same beds lie flat and still, and keep its laying" {
@@ -148,13 +148,13 @@ test "beside a run from before, the same beds lie flat and still, and keep its l
   push_to(edit first, 9)
   first.toggle_wind()
 
-  var world = World.beside(first.run())
+  var world = World.beside(first.live.run())
   world.step(5)
-  expect world.timeline.travel == 0 and not world.timeline.is_windy
-  expect world.timeline.box() == first.timeline.history.stages[0].box
+  expect world.live.timeline.travel == 0 and not world.live.timeline.is_windy
+  expect world.live.timeline.box() == first.live.timeline.history.stages[0].box
   world.lay(two_beds(7).reversed())
   push_to(edit world, 9)
-  expect world.timeline.history == first.timeline.history
+  expect world.live.timeline.history == first.live.timeline.history
   world.swap()
-  expect world.timeline.is_windy
+  expect world.live.timeline.is_windy
 }

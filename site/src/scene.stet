@@ -10,12 +10,13 @@ import ./grains { Grain, Pour, Spotlight, list_grains, list_shavings }
 import ./paintwork { Paintwork }
 import ./panels { panel_at }
 import ./rig { Rig }
+import ./runs { Edition, Exhibit }
 import ./sandbox
 import ./shapes { Stroke, add_ring, draw_plates, draw_strokes }
 import ./timeline { Timeline }
 import ./tools { add_brush, blade_plates }
 import ./tracing { ring_radius }
-import ./world { Edition, World, long_ago }
+import ./world { World, long_ago }
 
 // One run's grains and scars, which are only worked out again when its sand has changed.
 type Pile {
@@ -25,33 +26,33 @@ type Pile {
   edition: Edition,
 }
 
-fn Pile.new(timeline: Timeline, paintwork: Paintwork, edition: Edition) -> Pile {
-  colors = paintwork.cell_colors(timeline)
+fn Pile.new(exhibit: Exhibit) -> Pile {
+  (timeline, colors) = (exhibit.timeline, exhibit.paintwork.cell_colors(exhibit.timeline))
   Pile {
     grains: gpu.Buffer.of(list_grains(timeline, colors)),
     shavings: gpu.Buffer.of(list_shavings(timeline, colors)),
     scars: find_scars(timeline.box()),
-    edition,
+    edition: exhibit.edition(),
   }
 }
 
 pub type Scene { live: Pile, kept: Pile? = none }
 
 pub fn Scene.new(world: World) -> Scene {
-  Scene { live: Pile.new(world.timeline, world.paintwork, world.edition()) }
+  Scene { live: Pile.new(world.live) }
 }
 
 fn Scene.catch_up(edit self, world: World) {
-  if @live.edition != world.edition() {
-    @live = Pile.new(world.timeline, world.paintwork, world.edition())
+  if @live.edition != world.live.edition() {
+    @live = Pile.new(world.live)
   }
 
-  (some(kept), some(edition)) = (world.kept, world.kept_edition()) else {
+  kept = world.kept else {
     @kept = none
     return
   }
 
-  if @kept?.edition != edition { @kept = Pile.new(kept.timeline, kept.paintwork, edition) }
+  if @kept?.edition != kept.exhibit.edition() { @kept = Pile.new(kept.exhibit) }
 }
 
 pub fn Scene.draw(edit self, world: World, canvas: HTMLCanvasElement) {
@@ -59,7 +60,7 @@ pub fn Scene.draw(edit self, world: World, canvas: HTMLCanvasElement) {
   rig = world.rig()
   backdrop = Backdrop {
     horizon: rig.view.origin.y,
-    uplift: world.timeline.travel / F32(sandbox.full_travel),
+    uplift: world.live.timeline.travel / F32(sandbox.full_travel),
     time: world.time,
   }
 
@@ -67,10 +68,10 @@ pub fn Scene.draw(edit self, world: World, canvas: HTMLCanvasElement) {
     pass.camera = Camera2d { top_left: Vec2.zero(), size: world.camera.window }
     pass.fill(pixel => backdrop.color_at(pixel.position_2d()))
     if @kept is some(pile) and world.kept is some(kept) {
-      pile.draw_box(edit pass, kept.timeline, world.camera.on_kept(), long_ago, Spotlight {})
+      pile.draw_box(edit pass, kept.exhibit.timeline, world.camera.on_kept(), long_ago, Spotlight {})
     }
 
-    @live.draw_box(edit pass, world.timeline, rig.view, world.since_pour, world.spotlight)
+    @live.draw_box(edit pass, world.live.timeline, rig.view, world.since_pour, world.spotlight)
     @live.draw_strip(edit pass, world.camera.on_strip(), world.spotlight)
     draw_plates(edit pass, rig.handle())
     draw_strokes(edit pass, @strokes(world))
@@ -118,34 +119,34 @@ fn Scene.strokes(self, world: World) -> List<Stroke> {
   var all = List<Stroke>()
   if @kept is some(pile) and world.kept is some(kept) {
     view = world.camera.on_kept()
-    for scar in pile.scars { scar.add_to_box(edit all, kept.timeline, view) }
-    add_active_fault(edit all, kept.timeline, view, world.time)
-    kept.paintwork.add_ties(edit all, kept.timeline, view)
+    for scar in pile.scars { scar.add_to_box(edit all, kept.exhibit.timeline, view) }
+    add_active_fault(edit all, kept.exhibit.timeline, view, world.time)
+    kept.exhibit.paintwork.add_ties(edit all, kept.exhibit.timeline, view)
   }
 
   for scar in @live.scars {
-    scar.add_to_box(edit all, world.timeline, box)
+    scar.add_to_box(edit all, world.live.timeline, box)
     scar.add_to_strip(edit all, strip)
   }
 
   if world.since_pour > grains.pour_seconds {
-    add_active_fault(edit all, world.timeline, box, world.time)
+    add_active_fault(edit all, world.live.timeline, box, world.time)
   }
 
   world.rig().add_markings(edit all)
-  world.paintwork.add_ties(edit all, world.timeline, box)
+  world.live.paintwork.add_ties(edit all, world.live.timeline, box)
   if world.tool is :paint and not world.is_at_wall() and world.live_pointer() is some(at) {
     add_brush(
       edit all,
       at,
       panel_at(world.camera, at).view(world.camera),
-      world.paintwork.next_paint(),
+      world.live.paintwork.next_paint(),
     )
   }
 
   world.dust.add_to(edit all, box)
   if world.trace() is some(trace) {
-    trace.add_threads(edit all, world.timeline, world.camera, world.time)
+    trace.add_threads(edit all, world.live.timeline, world.camera, world.time)
   }
 
   for ring in world.rings() {

@@ -30,9 +30,17 @@ pub const commands: List<Command<Order>> = [
   Command { id: :swap, label: "Swap the two runs", keys: "s" },
 ]
 
-pub fn obey(edit world: World, order: Order) {
-  // Only Keep, Swap and Forget change the kept run.
+// Returns whether the kept run was replaced or dropped.
+pub fn obey(edit world: World, order: Order) -> Bool {
+  // Only Keep, Swap and Forget change the kept run, and they say when they have.
   claim order is (:keep | :swap | :forget) or keeps_the_same_run(world, old world)
+  claim result or keeps_the_same_run(world, old world)
+
+  changes_kept = match order {
+    :keep => world.can_keep()
+    :swap | :forget => world.kept is not none
+    else => false
+  }
 
   match order {
     :toggle_motor => world.toggle_motor()
@@ -40,17 +48,19 @@ pub fn obey(edit world: World, order: Order) {
     :push => world.nudge(1)
     :pull => world.nudge(-1)
     :pick(tool) => world.pick(tool)
-    :wipe => world.paintwork.wipe()
+    :wipe => world.wipe()
     :toggle_wind => world.toggle_wind()
     :keep => world.keep()
     :swap => world.swap()
     :forget => world.forget()
   }
+
+  changes_kept
 }
 
 pub view Toolbar(world: World, on.order: Order, on.open_beds) {
   live is_running = world.drive is :motor
-  live pushes = world.timeline.pushes()
+  live pushes = world.live.timeline.pushes()
 
   <footer class="toolbar">
     <div role="group" aria-label="Wall">
@@ -82,7 +92,7 @@ pub view Toolbar(world: World, on.order: Order, on.open_beds) {
         <button
           class="ghost"
           aria-pressed={world.tool == tool}
-          data-tip={tool.hint(world.paintwork)}
+          data-tip={tool.hint(world.live.paintwork)}
           data-tip-keys="{index + 1}"
           on.click={on.order(:pick(tool))}
         >
@@ -98,7 +108,7 @@ pub view Toolbar(world: World, on.order: Order, on.open_beds) {
     <div role="group" aria-label="Experiment">
       <button
         class="ghost"
-        disabled={world.paintwork.markers.is_empty()}
+        disabled={world.live.paintwork.markers.is_empty()}
         data-tip="Wipe off all the markers"
         on.click={on.order(:wipe)}
       >
@@ -106,7 +116,7 @@ pub view Toolbar(world: World, on.order: Order, on.open_beds) {
       </button>
       <button
         class="ghost"
-        aria-pressed={world.timeline.is_windy}
+        aria-pressed={world.live.timeline.is_windy}
         data-tip="Shave the highest peaks a little at each push"
         data-tip-keys="W"
         on.click={on.order(:toggle_wind)}

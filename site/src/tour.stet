@@ -31,7 +31,7 @@ fn Tour.begin(edit self, act: Act) { (@act, @seconds) = (act, 0) }
 
 // The finished range is left alone for a moment before the first bed, and after the last.
 fn Tour.trace_beds(edit self, edit world: World) {
-  count = world.timeline.box().beds.size
+  count = world.live.timeline.box().beds.size
   bed = (@seconds / seconds_per_bed).to_int_clamped(0, 99) - 2
   world.single_out(if 0 <= bed < count { some(bed) } else { none })
   if bed > count {

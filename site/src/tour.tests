@@ -8,14 +8,14 @@ test "the tour traces each bed of a finished range, rewinds it, and pushes the n
     tour.step(edit world, 0.1)
     world.step(0.1)
     if world.trace() is some(trace) {
-      expect world.timeline.travel == 150
+      expect world.live.timeline.travel == 150
       _ = traced.add(trace.bed)
     }
   }
 
   expect traced == Set<Size>.of([0, 1, 2, 3, 4])
-  expect world.timeline.box().beds == Recipe.layer_cake.beds()
-  expect world.drive is :motor and world.timeline.travel > 1
+  expect world.live.timeline.box().beds == Recipe.layer_cake.beds()
+  expect world.drive is :motor and world.live.timeline.travel > 1
 }
 
 test "left alone, the page goes on to another experiment" with test_tabs {

@@ -6,7 +6,7 @@ import ./worlds { compare, flat_world, kept_of, push_to, rewind, set_wet, sizes,
 
 // In millimeters from the wall.
 fn end_of_glow(world: World) -> Int {
-  (world.timeline.active_slip() else panic("a slip is coming")).cuts().size * 3
+  (world.live.timeline.active_slip() else panic("a slip is coming")).cuts().size * 3
 }
 
 test "a floor that's wetted after 40 pushes moves the next fault out, and makes a wider range" {
@@ -55,8 +55,8 @@ test "a bed that's wetted before the first push goes just as one that's laid sli
   push_to(edit wet, 150)
   push_to(edit slick, 150)
   expect compare(wet).0 == 23 and sizes(wet)[0].0 == 176
-  expect wet.timeline.box().sand == slick.timeline.box().sand
-  expect wet.timeline.works == slick.timeline.works
+  expect wet.live.timeline.box().sand == slick.live.timeline.box().sand
+  expect wet.live.timeline.works == slick.live.timeline.works
 }
 
 test "a bed that's wetted and dried between two pushes leaves no trace" {
@@ -68,7 +68,7 @@ test "a bed that's wetted and dried between two pushes leaves no trace" {
     expect compare(world) == (none, 100)
   }
 
-  expect world.timeline.history == kept_of(world).run.history
+  expect world.live.timeline.history == kept_of(world).run.history
 }
 
 test "two beds can be wet at once" {
@@ -87,7 +87,7 @@ test "the wind goes on blowing over a wet bed" {
   push_to(edit world, 40)
   set_wet(edit world, :brick, true)
   push_to(edit world, 150)
-  shaved = world.timeline.tallies.map(tally => tally.shaved)
+  shaved = world.live.timeline.tallies.map(tally => tally.shaved)
   expect sizes(world)[0] == (109, 426) and [shaved[5], shaved[1], shaved[0]] == [1_779, 36, 0]
 }
 
@@ -96,15 +96,19 @@ test "a push that's under way finishes as it began, and the motor goes on to a w
   var dry = copy wet
   set_wet(edit wet, :brick, true)
   for _ in 0..2 {
-    expect wet.timeline.travel == dry.timeline.travel < 40 and wet.drive is :motor
-    expect wet.timeline.active_slip() == dry.timeline.active_slip()
-    expect every cell in 0..60 * 320 { wet.timeline.place_of(cell) == dry.timeline.place_of(cell) }
+    expect wet.live.timeline.travel == dry.live.timeline.travel < 40 and wet.drive is :motor
+    expect wet.live.timeline.active_slip() == dry.live.timeline.active_slip()
+    expect every cell in 0..60 * 320 {
+      wet.live.timeline.place_of(cell) == dry.live.timeline.place_of(cell)
+    }
+
     wet.step(0.1)
     dry.step(0.1)
   }
 
-  expect wet.timeline.pushes() == 41 and wet.timeline.works[..40] == dry.timeline.works[..40]
-  expect wet.timeline.works[40] < dry.timeline.works[40]
+  expect wet.live.timeline.pushes() == 41
+    and wet.live.timeline.works[..40] == dry.live.timeline.works[..40]
+  expect wet.live.timeline.works[40] < dry.live.timeline.works[40]
 }
 
 test "pulling the wall back undoes the wetting and drying since, and a kept run shows each as it was" {
@@ -118,8 +122,8 @@ test "pulling the wall back undoes the wetting and drying since, and a kept run 
   var live = List<Bool>(), kept = List<Bool>()
   for pushes in [8, 7, 4, 3, 4, 7, 8] {
     push_to(edit world, pushes)
-    live.push(world.timeline.box().wet[0])
-    kept.push(kept_of(world).timeline.box().wet[0])
+    live.push(world.live.timeline.box().wet[0])
+    kept.push(kept_of(world).exhibit.timeline.box().wet[0])
   }
 
   expect live == [false, true, true, false, false, false, false]
@@ -128,12 +132,12 @@ test "pulling the wall back undoes the wetting and drying since, and a kept run 
 
 test "a bed that's wetted before the first push stays wet at the wall's start, until a Rewind" {
   var world = flat_world(two_beds(7))
-  laid = copy world.timeline.box()
+  laid = copy world.live.timeline.box()
   set_wet(edit world, :teal, true)
   for pushes in [5, 0] { push_to(edit world, pushes) }
-  expect world.timeline.box().wet == [false, true] and world.can_rewind()
+  expect world.live.timeline.box().wet == [false, true] and world.can_rewind()
   rewind(edit world)
-  expect world.timeline.box() == laid and not world.can_rewind()
+  expect world.live.timeline.box() == laid and not world.can_rewind()
 }
 
 test "Swap takes each run's water with it, and new beds are dry" {
@@ -141,11 +145,11 @@ test "Swap takes each run's water with it, and new beds are dry" {
   push_to(edit world, 5)
   world.keep()
   set_wet(edit world, :teal, true)
-  expect kept_of(world).timeline.box().wet == [false, false]
+  expect kept_of(world).exhibit.timeline.box().wet == [false, false]
   world.swap()
   set_wet(edit world, :brick, true)
-  expect world.timeline.box().wet == [true, false]
-  expect kept_of(world).timeline.box().wet == [false, true]
+  expect world.live.timeline.box().wet == [true, false]
+  expect kept_of(world).exhibit.timeline.box().wet == [false, true]
   world.lay(two_beds(7))
-  expect world.timeline.box().wet == [false, false]
+  expect world.live.timeline.box().wet == [false, false]
 }

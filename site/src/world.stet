@@ -11,7 +11,7 @@ import ./panels { Panel, panel_at }
 import ./places { column_mm }
 import ./poses { Poses }
 import ./rig { Rig }
-import ./runs { Kept, Run }
+import ./runs { Exhibit, Kept, Run }
 import ./sand { Cell, home_row }
 import ./sandbox { Sandbox, is_as_laid, is_same_laying, is_wetted_from }
 import ./timeline { Timeline, pushes_begun }
@@ -24,16 +24,15 @@ part pointer
 // After this many seconds, all that moves by itself has come to rest.
 pub const long_ago: F32 = 60
 
-// `pointer` is in pixels, and `holder` is the id of the pointer that has the grip. `runs` counts
-// the runs that have been live, and `since_pour` is the seconds since beds were last poured in from
-// above. `keepings` counts the times that the kept run has been replaced or dropped.
+// `pointer` is in pixels, and `holder` is the id of the pointer that has the grip. `last_serial` is
+// that of the newest exhibit, and `since_pour` is the seconds since beds were last poured in from
+// above.
 pub type World {
-  pub readonly timeline: Timeline,
+  pub readonly live: Exhibit,
   pub readonly kept: Kept? = none,
-  pub readonly keepings: Int = 0,
+  last_serial: Int = 0,
   pub readonly camera: Camera = Camera.new(),
   pub readonly drive: Drive = :motor,
-  pub paintwork: Paintwork = Paintwork.new(),
   pub readonly tool: Tool = :trace,
   pub readonly pointer: Vec2? = none,
   pub readonly grip: Grip? = none,
@@ -42,40 +41,39 @@ pub type World {
   singled_out: Size? = none,
   pub readonly dust: Dust = Dust.new(),
   pub readonly time: F32 = 0,
-  runs: Int = 1,
   pub readonly since_pour: F32 = long_ago,
 }
   // The pointer only cuts or paints with the tool that's picked, which is the one that's shown.
   claim if @grip is some(:blade) { @tool is :shave }
   claim if @grip is some(:brush(_, _)) { @tool is :paint }
   // The two runs always have one laying.
-  claim if @kept is some(kept) { kept.run.history.box().laying == @timeline.box().laying }
+  claim if @kept is some(kept) { kept.run.history.box().laying == @live.timeline.box().laying }
   // The kept wall is where the live one is, or at its own last push.
   claim if @kept is some(kept) {
-    kept.timeline.pushes() == min(pushes_begun(@timeline.travel), kept.last_push())
+    kept.exhibit.timeline.pushes() == min(pushes_begun(@live.timeline.travel), kept.last_push())
   }
 
 // Starts with the wall already pushed in by `travel` columns.
 pub fn World.new(beds: [Bed], travel: F32 = 0) -> World {
-  var world = World { timeline: Timeline.new(Sandbox.new(beds, 1)) }
+  var world = World { live: Exhibit { serial: 0, timeline: Timeline.new(Sandbox.new(beds, 1)) } }
   world.paint_borehole()
-  world.timeline.move_to(travel)
+  world.live.timeline.move_to(travel)
   world.aim_camera(long_ago)
   world
 }
 
 // Starts a new experiment, with the wall standing at the end of the box.
 pub fn World.lay(edit self, beds: [Bed]) {
-  claim keeps_the_same_run(self, old self) and @timeline.box().beds == beds
-  claim is_as_laid(@timeline.box())
-  claim (@timeline.box().laying == old @timeline.box().laying) == (@kept is not none)
+  claim keeps_the_same_run(self, old self) and @live.timeline.box().beds == beds
+  claim is_as_laid(@live.timeline.box())
+  claim (@live.timeline.box().laying == old @live.timeline.box().laying) == (@kept is not none)
 
   // While a run is kept, each place gets the same flaw again, so that the test is fair.
-  laying = @timeline.box().laying +% (if @kept is none { 1 } else { 0 })
-  @runs += 1
+  laying = @live.timeline.box().laying +% (if @kept is none { 1 } else { 0 })
+  @last_serial += 1
   var timeline = Timeline.new(Sandbox.new(beds, laying))
-  timeline.is_windy = @timeline.is_windy
-  (@timeline, @paintwork, @drive) = (timeline, Paintwork.new(), :hand(0))
+  timeline.is_windy = @live.timeline.is_windy
+  (@live, @drive) = (Exhibit { serial: @last_serial, timeline }, :hand(0))
   if edit @kept is some(kept) { kept.follow(0) }
   (@grip, @singled_out) = (none, none)
   @paint_borehole()
@@ -94,24 +92,13 @@ pub fn World.pour(edit self, beds: [Bed]) {
 const borehole_mm: F32 = 523.5
 
 fn World.paint_borehole(edit self) {
-  sand = @timeline.box().sand
-  @paintwork.brush(sand, :strip, vec2(borehole_mm, 0), vec2(borehole_mm, F32(sand.depth)))
-  @paintwork.lift_brush()
-}
-
-// This changes whenever the sand or its paint does.
-pub type Edition = (Int, Int, Int)
-
-pub fn World.edition(self) -> Edition { (@runs, @timeline.edition, @paintwork.edition) }
-
-pub fn World.kept_edition(self) -> Edition? {
-  kept = try @kept
-  (@keepings, kept.timeline.edition, kept.paintwork.edition)
+  depth = F32(@live.timeline.box().sand.depth)
+  @paint([vec2(borehole_mm, 0), vec2(borehole_mm, depth)], panel: :strip)
 }
 
 pub fn World.resize(edit self, window: Vec2) { @camera.window = window }
 
-pub fn World.rig(self) -> Rig { Rig.around(@timeline, @camera.on_box()) }
+pub fn World.rig(self) -> Rig { Rig.around(@live.timeline, @camera.on_box()) }
 
 // ## The controls
 
@@ -125,28 +112,42 @@ pub fn World.pick(edit self, tool: Tool) {
   @tool = tool
 }
 
-pub fn World.toggle_wind(edit self) { @timeline.is_windy = not @timeline.is_windy }
+pub fn World.toggle_wind(edit self) { @live.timeline.is_windy = not @live.timeline.is_windy }
 
 // Wets or dries one of the live run's beds, and leaves all else alone.
 pub fn World.set_wet(edit self, bed: Size, is_wet: Bool) {
-  claim is_wetted_from(@timeline.box(), old @timeline.box(), bed, is_wet)
-  claim identical(self, World { ..old self, timeline: @timeline })
+  claim is_wetted_from(@live.timeline.box(), old @live.timeline.box(), bed, is_wet)
+  claim identical(self, World {
+    ..old self,
+    live: Exhibit { ..old @live, timeline: @live.timeline },
+  })
 
-  @timeline.set_wet(bed, is_wet)
+  @live.timeline.set_wet(bed, is_wet)
 }
 
-pub fn World.shave(edit self, keeps: [Size]) { @timeline.shave(keeps) }
+pub fn World.shave(edit self, keeps: [Size]) { @live.timeline.shave(keeps) }
+
+// Paints one marker through these places, which are in millimeters.
+pub fn World.paint(edit self, route: [Vec2], panel: Panel = :box) {
+  for k in 1..route.size {
+    @live.paintwork.brush(@live.timeline.box().sand, panel, route[k - 1], route[k])
+  }
+
+  @live.paintwork.lift_brush()
+}
+
+pub fn World.wipe(edit self) { @live.paintwork.wipe() }
 
 pub fn World.rewind(edit self) { @drive = :rewind }
 
 pub fn World.can_rewind(self) -> Bool {
-  box = @timeline.box()
-  @timeline.pushes() > 0 or not box.sand.shaved.is_empty() or box.wet.has(true)
+  box = @live.timeline.box()
+  @live.timeline.pushes() > 0 or not box.sand.shaved.is_empty() or box.wet.has(true)
 }
 
 // Stops the wall this many columns on from the end of the push that it's making.
 pub fn World.nudge(edit self, columns: Int) {
-  from = if @drive is :hand(_) { @drive.goal() } else { @timeline.pushes() }
+  from = if @drive is :hand(_) { @drive.goal() } else { @live.timeline.pushes() }
   @drive = :hand(from + columns)
 }
 
@@ -156,55 +157,56 @@ pub fn World.step(edit self, seconds: F32) {
   // A finished Rewind leaves every cell where it was laid, unworn and dry, whatever was pushed,
   // shaved or wetted. A hand on the wall interrupts it.
   spec is_rewinding = old @drive is :rewind and old @grip is not some(:wall(_, _))
-  claim if is_rewinding and (@timeline.travel == 0 or @drive is not :rewind) {
-    is_as_laid(@timeline.box()) and is_same_laying(@timeline.box(), old @timeline.box())
+  claim if is_rewinding and (@live.timeline.travel == 0 or @drive is not :rewind) {
+    is_as_laid(@live.timeline.box())
+      and is_same_laying(@live.timeline.box(), old @live.timeline.box())
   }
 
   claim keeps_the_same_run(self, old self)
 
   @time += seconds
   @since_pour += seconds
-  (shaved, poses) = (@timeline.box().sand.shaved.size, copy @timeline.after)
+  (shaved, poses) = (@live.timeline.box().sand.shaved.size, copy @live.timeline.after)
   @take_up_slack(seconds)
   @pull_wall()
   @use_blade(seconds)
   @use_brush()
   @move_wall(seconds)
 
-  @paintwork.survey(@timeline)
+  @live.survey()
   @raise_dust(shaved, poses)
   @dust.step(seconds, @time)
   @aim_camera(seconds)
-  @spotlight.follow(@trace().map(trace => trace.rows(@timeline)), seconds)
+  @spotlight.follow(@trace().map(trace => trace.rows(@live.timeline)), seconds)
 }
 
 // Only a Rewind that runs to its end undoes the shaving and wetting from before the first push.
 fn World.move_wall(edit self, seconds: F32) {
-  claim is_same_laying(@timeline.box(), old @timeline.box())
-  claim if old @drive is :rewind and (@timeline.travel == 0 or @drive is not :rewind) {
-    is_as_laid(@timeline.box())
+  claim is_same_laying(@live.timeline.box(), old @live.timeline.box())
+  claim if old @drive is :rewind and (@live.timeline.travel == 0 or @drive is not :rewind) {
+    is_as_laid(@live.timeline.box())
   }
 
-  @timeline.move_to(@drive.advance(@timeline.travel, seconds))
-  if @timeline.travel == F32(@drive.goal()) {
-    if @drive is :rewind { @timeline.start_over() }
+  @live.timeline.move_to(@drive.advance(@live.timeline.travel, seconds))
+  if @live.timeline.travel == F32(@drive.goal()) {
+    if @drive is :rewind { @live.timeline.start_over() }
     @drive = :hand(@drive.goal())
   }
 
-  if edit @kept is some(kept) { kept.follow(@timeline.travel) }
+  if edit @kept is some(kept) { kept.follow(@live.timeline.travel) }
 }
 
 // A held wall stays under the pointer, so it would move if the camera did. The camera therefore
 // keeps still, except to draw back when the pointer has no more room to pull.
 fn World.aim_camera(edit self, seconds: F32) {
   is_held = @grip is some(:wall(_, _))
-  (box, rig) = (@timeline.box(), @rig())
+  (box, rig) = (@live.timeline.box(), @rig())
   var left = if is_held { min(rig.wall, @camera.left) } else { rig.wall }
   var peak = box.sand.peak(), height = rig.height
   if @kept is some(kept) {
-    other = Rig.around(kept.timeline, @camera.on_kept())
+    other = Rig.around(kept.exhibit.timeline, @camera.on_kept())
     (left, height) = (min(left, other.wall), max(height, other.height))
-    peak = max(peak, kept.timeline.box().sand.peak())
+    peak = max(peak, kept.exhibit.timeline.box().sand.peak())
   }
 
   (@camera.beds, @camera.summit) = (box.beds.size, F32(peak))
@@ -215,7 +217,7 @@ fn World.aim_camera(edit self, seconds: F32) {
 
 // Turns all but the first `known` shaved cells to dust, at the places that they had in `poses`.
 fn World.raise_dust(edit self, known: Size, poses: Poses) {
-  box = @timeline.box()
+  box = @live.timeline.box()
   if box.sand.shaved.size <= known { return }
   colors = row_colors(box.beds)
   for cell in box.sand.shaved[known..] {

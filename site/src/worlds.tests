@@ -14,7 +14,7 @@ import ./world { World }
 // It has no marker, and its motor is about to start.
 pub fn flat_world(beds: [Bed]) -> World {
   var world = World.new(beds)
-  world.paintwork.wipe()
+  world.wipe()
   world
 }
 
@@ -28,7 +28,7 @@ pub fn still_world(travel: F32) -> World {
 // rewinds.
 pub fn beside_the_plain_run() -> World {
   var world = flat_world(Recipe.thrust_belt.beds())
-  paint(edit world, [vec2(0, 30), vec2(700, 30)])
+  world.paint([vec2(0, 30), vec2(700, 30)])
   push_to(edit world, 150)
   world.keep()
   rewind(edit world)
@@ -60,7 +60,7 @@ pub fn run_for(edit world: World, seconds: Int) {
 }
 
 pub fn push_to(edit world: World, pushes: Int) {
-  world.nudge(pushes - world.timeline.pushes())
+  world.nudge(pushes - world.live.timeline.pushes())
   world.step(60)
 }
 
@@ -69,7 +69,7 @@ pub fn rewind(edit world: World) {
   world.step(60)
 }
 
-// ## Shaving, painting and wetting
+// ## Shaving and wetting
 
 // Shaves this many of the columns that are nearest the wall.
 pub fn level(edit world: World, columns: Size, height: Size) {
@@ -77,26 +77,17 @@ pub fn level(edit world: World, columns: Size, height: Size) {
 }
 
 pub fn notch(edit world: World, column: Int, height: Int) {
-  world.shave(cut_by_blade(world.timeline.box().sand, places.middle(column, height), 999))
-}
-
-// Paints one marker through these places.
-pub fn paint(edit world: World, places: [Vec2], panel: Panel = :box) {
-  for k in 1..places.size {
-    world.paintwork.brush(world.timeline.box().sand, panel, places[k - 1], places[k])
-  }
-
-  world.paintwork.lift_brush()
+  world.shave(cut_by_blade(world.live.timeline.box().sand, places.middle(column, height), 999))
 }
 
 pub fn set_wet(edit world: World, dye: Dye, is_wet: Bool) {
-  bed = world.timeline.box().beds.find_where(bed => bed.dye == dye) else panic("that bed is laid")
+  bed = world.live.timeline.box().beds.find_where(bed => bed.dye == dye) else panic("that bed is laid")
   world.set_wet(bed, is_wet)
 }
 
 // Works one bed's switch, unless it's disabled. Any number picks a bed.
 pub fn flip_wet(edit world: World, number: Size) {
-  box = world.timeline.box()
+  box = world.live.timeline.box()
   bed = number % box.beds.size
   if box.beds[bed].can_be_wet() { world.set_wet(bed, not box.wet[bed]) }
 }
@@ -106,12 +97,12 @@ pub fn flip_wet(edit world: World, number: Size) {
 pub fn kept_of(world: World) -> read Kept { world.kept else panic("no run is kept") }
 
 pub fn compare(world: World) -> (Int?, Int?) {
-  (live, kept) = (world.timeline.history, kept_of(world).run.history)
+  (live, kept) = (world.live.timeline.history, kept_of(world).run.history)
   (first_difference(live, kept), percent_of_kept(live, kept))
 }
 
 // The highest peak and the width in millimeters, live and then kept.
 pub fn sizes(world: World) -> List<(Int, Int)> {
-  sands = [world.timeline.box().sand, kept_of(world).timeline.box().sand]
+  sands = [world.live.timeline.box().sand, kept_of(world).exhibit.timeline.box().sand]
   sands.map(sand => (sand.peak(), sand.range_width() * 3))
 }
