@@ -86,7 +86,7 @@ task find_gpu {
 task play {
   run while @has_gpu == true and @screen is some(canvas)
 
-  var scene = Scene.new(@world)
+  var scene = Scene.new()
   var last_frame = await Window.next_frame()
   loop {
     now = await Window.next_frame()

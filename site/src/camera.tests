@@ -1,4 +1,4 @@
-import ./beds { Bed, Dye, Kind, Recipe }
+import ./beds { Bed, Recipe }
 import ./stacks { thickest_beds }
 import ./timeline { Timeline }
 import ./world { World }

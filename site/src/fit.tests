@@ -1,9 +1,12 @@
 // Measures the page in the two windows in which it all has to fit.
 import shading { vec2 }
-import test_tabs { BoundingBox, BrowserTab, css, open_tab, wait }
+import test_tabs { BrowserTab, css, open_tab, wait }
 import ./beds { Recipe }
-import ./camera { Area, Camera }
-import ./pages { camera_for, holds, kept_figures, legend_rows, nudge, open_beside, open_flat_page, open_page, push_all_the_way, resize }
+import ./camera { Area }
+import ./pages {
+  camera_for, holds, kept_figures, legend_rows, nudge, open_beside, open_flat_page, open_page,
+  push_all_the_way, resize,
+}
 import ./saving { to_text }
 import ./stacks { thickest_beds }
 import ./world { World }

@@ -1,4 +1,4 @@
-import ./beds { Bed, row_colors }
+import ./beds { row_colors }
 import ./sand { length }
 import ./sandbox { Sandbox }
 import ./stacks { two_beds }

@@ -47,7 +47,8 @@ test "a held wall goes as far as the pointer has, however the box was moving whe
     world.point(vec2(x, knob.y))
     run_for(edit world, 2)
     if x < knob.x - 10 { least = 0 }
-    expect (world.live.timeline.travel - max(travel + (x - knob.x) / column_pixels, least)).abs() < 0.55
+    expect (world.live.timeline.travel - max(travel + (x - knob.x) / column_pixels, least)).abs()
+      < 0.55
   }
 }
 

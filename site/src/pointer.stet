@@ -146,16 +146,5 @@ pub fn World.trace(self) -> Trace? {
 // The pixels at which that cell is ringed, in each box that has it.
 pub fn World.rings(self) -> List<Vec2> {
   cell = @traced_cell() else return []
-  var rings = List<Vec2>()
-  if ring_in(@live.timeline, @camera.on_box(), cell) is some(ring) { rings.push(ring) }
-  if @kept is some(kept) and ring_in(kept.exhibit.timeline, @camera.on_kept(), cell) is some(ring) {
-    rings.push(ring)
-  }
-
-  rings
-}
-
-fn ring_in(timeline: Timeline, view: Projection, cell: Cell) -> Vec2? {
-  if cell >= timeline.after.size { return none }
-  view.to_window(try timeline.place_of(cell))
+  @showcases().filter_map(showcase => showcase.pixel_of(cell))
 }

@@ -5,13 +5,12 @@ import ./erosion { surface_under }
 import ./force_chart { ForceChart }
 import ./kept_readout { Comparison }
 import ./markers { Paint }
-import ./paintwork { Paintwork }
 import ./places { box_mm, column_mm }
 import ./sand { Cell }
 import ./tags { Shape, Tag }
 import ./timeline { Timeline }
 import ./tracing { ring_radius, trace_of }
-import ./world { World }
+import ./world { Showcase, World }
 
 pub fn in_cm(millimeters: F32) -> Text { "{F64(millimeters / 10).to_fixed(1)} cm" }
 
@@ -92,9 +91,11 @@ pub view TraceTag(world: World) {
 // The traced cell's bed and journey. With a kept run, there's one for each, in the boxes' order.
 fn trace_stories(world: World) -> List<(Text, Text)> {
   cell = world.traced_cell() else return []
-  live = story(world.live.timeline, cell)
-  kept = story((world.kept else return [live]).exhibit.timeline, cell)
-  [("Kept: {kept.0}", kept.1), ("Live: {live.0}", live.1)]
+  world.showcases().reversed().map(showcase => {
+    (bed, fate) = story(showcase.exhibit.timeline, cell)
+    run = if world.kept is none { "" } else if showcase.is_kept { "Kept: " } else { "Live: " }
+    ("{run}{bed}", fate)
+  })
 }
 
 fn story(timeline: Timeline, cell: Cell) -> (Text, Text) {
@@ -133,31 +134,15 @@ fn MarkerLabel.footnote(self) -> Text {
 
 fn marker_labels(world: World) -> List<MarkerLabel> {
   var labels = List<MarkerLabel>()
-  add_labels(edit labels, world.live.timeline, world.live.paintwork, world.camera, is_kept: false)
-  if world.kept is some(kept) {
-    add_labels(
-      edit labels,
-      kept.exhibit.timeline,
-      kept.exhibit.paintwork,
-      world.camera,
-      is_kept: true,
-    )
-  }
-
+  for showcase in world.showcases() { add_labels(edit labels, showcase, world.camera) }
   labels
 }
 
 // Each marker with a tie has a label above the sand that's over its widest one, or as near to that
 // as there's room.
-fn add_labels(
-  edit labels: List<MarkerLabel>,
-  timeline: Timeline,
-  paintwork: Paintwork,
-  camera: Camera,
-  is_kept: Bool,
-) {
-  (sand, view) = (timeline.box().sand, if is_kept { camera.on_kept() } else { camera.on_box() })
-  for survey in paintwork.surveys {
+fn add_labels(edit labels: List<MarkerLabel>, showcase: Showcase, camera: Camera) {
+  (timeline, sand) = (showcase.exhibit.timeline, showcase.exhibit.timeline.box().sand)
+  for survey in showcase.exhibit.paintwork.surveys {
     tie = survey.ties().max_by(tie => tie.width) else continue
     (some(from), some(to)) = (timeline.place_of(tie.from), timeline.place_of(tie.to)) else continue
     (middle, is_gap) = (from.mix(to, 0.5), survey.gap is not none)
@@ -170,8 +155,8 @@ fn add_labels(
     (shape, taken) = (label_shape(camera, is_gap), labels.map(other => other.shape.at(other.at)))
     labels.push(MarkerLabel {
       paint: survey.paint,
-      is_kept,
-      at: shape.find_room(view.to_window(vec2(middle.x, height)), taken, camera),
+      is_kept: showcase.is_kept,
+      at: shape.find_room(showcase.view.to_window(vec2(middle.x, height)), taken, camera),
       shape,
       width: tie.width,
       pieces: survey.pieces,

@@ -1,5 +1,5 @@
-import random { Rng }
-import ./beds { Bed, Recipe }
+import random
+import ./beds { Recipe }
 import ./drawn { Mischief, disturb }
 import ./panels { Panel }
 import ./plain_marker { PlainMarker, squared_distance }

@@ -1,6 +1,6 @@
-import random { Rng }
+import random
 import shading { vec2 }
-import ./beds { Bed, Dye, Recipe }
+import ./beds { Recipe }
 import ./drawn { disturb, drawn_world }
 import ./effort { Footing }
 import ./stacks { thickest_beds, two_beds }

@@ -2,7 +2,10 @@
 import shading
 import test_tabs { BrowserTab, css, open_blank_tab, role, wait }
 import ./beds
-import ./pages { compared, header_figures, kept_figures, legend_rows, nudge, open_beside, open_flat_page, open_page, push_all_the_way, reload, saved_key }
+import ./pages {
+  compared, header_figures, kept_figures, legend_rows, nudge, open_beside, open_flat_page,
+  open_page, push_all_the_way, reload, saved_key,
+}
 import ./saving { to_text }
 import ./worlds { flat_world, push_to }
 

@@ -7,16 +7,15 @@ import ./backdrop { Backdrop }
 import ./camera { Projection }
 import ./faults { Scar, add_active_fault, find_scars }
 import ./grains { Grain, Pour, Spotlight, list_grains, list_shavings }
-import ./paintwork { Paintwork }
 import ./panels { panel_at }
-import ./rig { Rig }
+import ./rig
 import ./runs { Edition, Exhibit }
 import ./sandbox
 import ./shapes { Stroke, add_ring, draw_plates, draw_strokes }
-import ./timeline { Timeline }
+import ./timeline
 import ./tools { add_brush, blade_plates }
 import ./tracing { ring_radius }
-import ./world { World, long_ago }
+import ./world { Showcase, World }
 
 // One run's grains and scars, which are only worked out again when its sand has changed.
 type Pile {
@@ -36,28 +35,25 @@ fn Pile.new(exhibit: Exhibit) -> Pile {
   }
 }
 
-pub type Scene { live: Pile, kept: Pile? = none }
+// There's a pile for each of the world's showcases, in their order, so the first is the live run's.
+pub type Scene { piles: List<Pile> = [] }
 
-pub fn Scene.new(world: World) -> Scene {
-  Scene { live: Pile.new(world.live) }
-}
+pub fn Scene.new() -> Scene { Scene {} }
 
-fn Scene.catch_up(edit self, world: World) {
-  if @live.edition != world.live.edition() {
-    @live = Pile.new(world.live)
+fn Scene.catch_up(edit self, showcases: [Showcase]) {
+  @piles.truncate(showcases.size)
+  for k, showcase in showcases {
+    if k == @piles.size {
+      @piles.push(Pile.new(showcase.exhibit))
+    } else if @piles[k].edition != showcase.exhibit.edition() {
+      @piles[k] = Pile.new(showcase.exhibit)
+    }
   }
-
-  kept = world.kept else {
-    @kept = none
-    return
-  }
-
-  if @kept?.edition != kept.exhibit.edition() { @kept = Pile.new(kept.exhibit) }
 }
 
 pub fn Scene.draw(edit self, world: World, canvas: HTMLCanvasElement) {
-  @catch_up(world)
-  rig = world.rig()
+  (showcases, rig) = (world.showcases(), world.rig())
+  @catch_up(showcases)
   backdrop = Backdrop {
     horizon: rig.view.origin.y,
     uplift: world.live.timeline.travel / F32(sandbox.full_travel),
@@ -67,28 +63,18 @@ pub fn Scene.draw(edit self, world: World, canvas: HTMLCanvasElement) {
   g.Frame.new(canvas).render_to_screen(black, (edit pass) => {
     pass.camera = Camera2d { top_left: Vec2.zero(), size: world.camera.window }
     pass.fill(pixel => backdrop.color_at(pixel.position_2d()))
-    if @kept is some(pile) and world.kept is some(kept) {
-      pile.draw_box(edit pass, kept.exhibit.timeline, world.camera.on_kept(), long_ago, Spotlight {})
-    }
-
-    @live.draw_box(edit pass, world.live.timeline, rig.view, world.since_pour, world.spotlight)
-    @live.draw_strip(edit pass, world.camera.on_strip(), world.spotlight)
+    for k, showcase in reverse showcases { @piles[k].draw_box(edit pass, showcase) }
+    @piles[0].draw_strip(edit pass, world.camera.on_strip(), world.spotlight)
     draw_plates(edit pass, rig.handle())
-    draw_strokes(edit pass, @strokes(world))
+    draw_strokes(edit pass, @strokes(world, showcases))
     if world.blade() is some(edge) { draw_plates(edit pass, blade_plates(edge, rig.view)) }
   })
 }
 
-fn Pile.draw_box(
-  self,
-  edit pass: g.RenderPass,
-  timeline: Timeline,
-  view: Projection,
-  since_pour: F32,
-  spotlight: Spotlight,
-) {
-  (rig, progress) = (Rig.around(timeline, view), timeline.progress())
-  pour = Pour { seconds: since_pour, depth: F32(timeline.box().sand.depth) }
+fn Pile.draw_box(self, edit pass: g.RenderPass, showcase: Showcase) {
+  (timeline, view, spotlight) = (showcase.exhibit.timeline, showcase.view, showcase.spotlight)
+  (rig, progress) = (showcase.rig(), timeline.progress())
+  pour = Pour { seconds: showcase.since_pour, depth: F32(timeline.box().sand.depth) }
   draw_plates(edit pass, [rig.pane()])
   pass.draw_quads(
     @grains,
@@ -114,27 +100,23 @@ fn Pile.draw_strip(self, edit pass: g.RenderPass, strip: Projection, spotlight: 
   )
 }
 
-fn Scene.strokes(self, world: World) -> List<Stroke> {
+// Adds the faults and the ties that lie over its box.
+fn Pile.add_to_box(self, edit strokes: List<Stroke>, showcase: Showcase, time: F32) {
+  (timeline, view) = (showcase.exhibit.timeline, showcase.view)
+  for scar in @scars { scar.add_to_box(edit strokes, timeline, view) }
+  if showcase.since_pour > grains.pour_seconds {
+    add_active_fault(edit strokes, timeline, view, time)
+  }
+
+  if not showcase.is_kept { showcase.rig().add_markings(edit strokes) }
+  showcase.exhibit.paintwork.add_ties(edit strokes, timeline, view)
+}
+
+fn Scene.strokes(self, world: World, showcases: [Showcase]) -> List<Stroke> {
   (box, strip) = (world.camera.on_box(), world.camera.on_strip())
   var all = List<Stroke>()
-  if @kept is some(pile) and world.kept is some(kept) {
-    view = world.camera.on_kept()
-    for scar in pile.scars { scar.add_to_box(edit all, kept.exhibit.timeline, view) }
-    add_active_fault(edit all, kept.exhibit.timeline, view, world.time)
-    kept.exhibit.paintwork.add_ties(edit all, kept.exhibit.timeline, view)
-  }
-
-  for scar in @live.scars {
-    scar.add_to_box(edit all, world.live.timeline, box)
-    scar.add_to_strip(edit all, strip)
-  }
-
-  if world.since_pour > grains.pour_seconds {
-    add_active_fault(edit all, world.live.timeline, box, world.time)
-  }
-
-  world.rig().add_markings(edit all)
-  world.live.paintwork.add_ties(edit all, world.live.timeline, box)
+  for k, showcase in reverse showcases { @piles[k].add_to_box(edit all, showcase, world.time) }
+  for scar in @piles[0].scars { scar.add_to_strip(edit all, strip) }
   if world.tool is :paint and not world.is_at_wall() and world.live_pointer() is some(at) {
     add_brush(
       edit all,

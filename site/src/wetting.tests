@@ -1,5 +1,5 @@
 // Wets beds partway through a run.
-import ./beds { Dye, Recipe }
+import ./beds { Recipe }
 import ./stacks { thrust_belt_with, two_beds }
 import ./world { World }
 import ./worlds { compare, flat_world, kept_of, push_to, rewind, set_wet, sizes, wetted_after }

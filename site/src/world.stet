@@ -6,9 +6,8 @@ import ./drive { Drive }
 import ./dust { Dust }
 import ./erosion { cut_by_blade, surface_under }
 import ./grains { Spotlight }
-import ./paintwork { Paintwork }
 import ./panels { Panel, panel_at }
-import ./places { column_mm }
+import ./places { box_mm, column_mm }
 import ./poses { Poses }
 import ./rig { Rig }
 import ./runs { Exhibit, Kept, Run }
@@ -20,6 +19,7 @@ import ./tracing { Trace, trace_at, trace_of }
 
 part keeping
 part pointer
+part showcases
 
 // After this many seconds, all that moves by itself has come to rest.
 pub const long_ago: F32 = 60
@@ -200,15 +200,14 @@ fn World.move_wall(edit self, seconds: F32) {
 // keeps still, except to draw back when the pointer has no more room to pull.
 fn World.aim_camera(edit self, seconds: F32) {
   is_held = @grip is some(:wall(_, _))
-  (box, rig) = (@live.timeline.box(), @rig())
-  var left = if is_held { min(rig.wall, @camera.left) } else { rig.wall }
-  var peak = box.sand.peak(), height = rig.height
-  if @kept is some(kept) {
-    other = Rig.around(kept.exhibit.timeline, @camera.on_kept())
-    (left, height) = (min(left, other.wall), max(height, other.height))
-    peak = max(peak, kept.exhibit.timeline.box().sand.peak())
+  var left = if is_held { @camera.left } else { box_mm }, height: F32 = 0, peak: Size = 0
+  for showcase in @showcases() {
+    rig = showcase.rig()
+    (left, height) = (min(left, rig.wall), max(height, rig.height))
+    peak = max(peak, showcase.exhibit.timeline.box().sand.peak())
   }
 
+  box = @live.timeline.box()
   (@camera.beds, @camera.summit) = (box.beds.size, F32(peak))
   is_out_of_room = @grip is some(:wall(_, none)) and @is_at_left_edge()
   if is_held and not is_out_of_room { return }

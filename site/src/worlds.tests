@@ -1,9 +1,8 @@
 // Helpers that make a world, work it and read it, without a page.
-import shading { Vec2, vec2 }
+import shading { vec2 }
 import ./beds { Bed, Dye, Recipe }
 import ./comparison { first_difference, percent_of_kept }
 import ./erosion { cut_by_blade }
-import ./panels { Panel }
 import ./places
 import ./runs { Kept }
 import ./stacks { two_beds }
@@ -81,7 +80,8 @@ pub fn notch(edit world: World, column: Int, height: Int) {
 }
 
 pub fn set_wet(edit world: World, dye: Dye, is_wet: Bool) {
-  bed = world.live.timeline.box().beds.find_where(bed => bed.dye == dye) else panic("that bed is laid")
+  bed = world.live.timeline.box().beds.find_where(bed => bed.dye == dye)
+    else panic("that bed is laid")
   world.set_wet(bed, is_wet)
 }
 
