@@ -107,7 +107,7 @@ fn end_tour() {
   if @tour.take() is not none { @world.single_out(none) }
 }
 
-fn place_of(event: PointerEvent) -> Vec2 { vec2(F32(event.x), F32(event.y)) }
+fn pixel_of(event: PointerEvent) -> Vec2 { vec2(F32(event.x), F32(event.y)) }
 
 view Page() {
   var keys = shortcuts.Listener()
@@ -131,8 +131,8 @@ view Page() {
       aria-label="Colored beds of sand in a glass box, which a wall pushes into mountains"
       class.at-wall={@world.is_at_wall()}
       on.mount={@screen = element}
-      on.pointerdown={if event.button == 0 { @world.press(place_of(event), id: event.id) }}
-      on.pointermove={@world.point(place_of(event), id: event.id)}
+      on.pointerdown={if event.button == 0 { @world.press(pixel_of(event), id: event.id) }}
+      on.pointermove={@world.point(pixel_of(event), id: event.id)}
       on.pointerup={@world.release(id: event.id)}
       on.pointercancel={@world.release(id: event.id)}
       on.pointerleave={@world.point(none, id: event.id)}

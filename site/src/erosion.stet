@@ -1,4 +1,4 @@
-// Two ways to shave the peaks. Each says how many cells every column keeps.
+// Two ways to shave the peaks. Each says how many cells high it leaves every column.
 import shading { Vec2 }
 import ./places
 import ./sand { Sand, steepest_step }
@@ -40,24 +40,24 @@ pub fn cut_by_blade(sand: Sand, blade: Vec2, bite: Size) -> List<Size> {
   spec sunk = max(max(held, lowest_cut), surface_under(sand, blade) - bite)
   claim result.size == sand.columns.size
   claim if sunk < surface_under(sand, blade) {
-    every x, keep in result {
-      keep == min(sand.columns[x].size, sunk + columns_beside(sand, blade, x) * steepest_step)
+    every x, height in result {
+      height == min(sand.columns[x].size, sunk + columns_beside(sand, blade, x) * steepest_step)
     }
   } else {
-    every x, keep in result { keep == sand.columns[x].size }
+    every x, height in result { height == sand.columns[x].size }
   }
 
   // It never bares the floor, or takes a cell that's lower than it's held.
-  claim every x, keep in result { keep >= min(sand.columns[x].size, max(held, 3)) }
+  claim every x, height in result { height >= min(sand.columns[x].size, max(held, 3)) }
 
   // It only takes sand, from anywhere, if some of the sand that's under it reaches its edge.
-  claim if any x, keep in result { keep < sand.columns[x].size } {
+  claim if any x, height in result { height < sand.columns[x].size } {
     any x, column in sand.columns { columns_beside(sand, blade, x) == 0 and column.size > held }
   }
 
   // No column that's under it loses more than one bite.
-  claim every x, keep in result {
-    if columns_beside(sand, blade, x) == 0 { keep >= sand.columns[x].size - bite }
+  claim every x, height in result {
+    if columns_beside(sand, blade, x) == 0 { height >= sand.columns[x].size - bite }
   }
 
   (column, row) = places.column_and_row(blade)

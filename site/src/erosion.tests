@@ -6,7 +6,7 @@ test "the blade cuts a flat notch with sloping sides, a bite at a time" {
 
 test "the blade takes nothing from the air, and never bares the floor" {
   sand = Sand.new(20)
-  expect cut_by_blade(sand, places.middle(100, 20), 99).all(keep => keep == 20)
+  expect cut_by_blade(sand, places.middle(100, 20), 99).all(height => height == 20)
   expect cut_by_blade(sand, places.middle(100, -40), 99).min() == 3
 }
 

@@ -103,12 +103,12 @@ pub fn History.go_to(edit self, pushes: Size, is_windy: Bool) {
 }
 
 // Shaves the latest stage, so going back past that brings the sand back.
-pub fn History.shave(edit self, keeps: [Size]) {
-  claim @pushes() == old @pushes() and is_shaved_from(@box(), old @box(), keeps)
+pub fn History.shave(edit self, heights: [Size]) {
+  claim @pushes() == old @pushes() and is_shaved_from(@box(), old @box(), heights)
   claim every k in 0..@pushes() { @stages[k] == (old @stages)[k] }
 
   var box = copy @box()
-  box.shave(keeps)
+  box.shave(heights)
   @stages[@pushes()] = Frozen.of(Stage { box, slip: @stages[@pushes()].slip })
 }
 

@@ -72,8 +72,8 @@ fn World.set_kept(edit self, run: read Run?) {
   (was, has_kept) = (@camera.on_box(), run is not none)
   if has_kept != @camera.has_kept {
     @camera.has_kept = has_kept
-    if @pointer is some(at) and @grip is some(:wall(offset, slack)) {
-      @grip = :wall(@camera.on_box().to_window(was.to_box(at + vec2(offset, 0))).x - at.x, slack)
+    if @pointer is some(at) and @grip is some(:wall(offset, wobble)) {
+      @grip = :wall(@camera.on_box().to_window(was.to_box(at + vec2(offset, 0))).x - at.x, wobble)
     } else {
       @grip = none
       @live.paintwork.lift_brush()

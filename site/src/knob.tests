@@ -160,12 +160,12 @@ test "Left and then Right undo them too" {
   expect world.live.timeline.travel == 40 and is_whole_and_dry(world)
 }
 
-type Wobble = i8 where it >= -10
+type WobblePixels = i8 where it >= -10
 
 test "wherever and whenever the wall is taken, no wobble of up to 10 pixels left undoes anything" (
   gestures: [Gesture; 4],
   beside_knob: u8,
-  wobbles: [Wobble; 6],
+  wobbles: [WobblePixels; 6],
 ) {
   set_time_limit(4m)
   var world = World.new(two_beds(10)[..1], travel: 12)

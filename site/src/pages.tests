@@ -52,7 +52,7 @@ pub fn resize(tab: BrowserTab, width: Int, height: Int) {
 
 pub fn point_at(tab: BrowserTab, x: Int, y: Int) { tab.point_at(css("canvas"), F64(x), F64(y)) }
 
-// Presses at one place, and holds the pointer at another for two seconds.
+// Presses at one pixel, and holds the pointer at another for two seconds.
 pub fn drag(tab: BrowserTab, from: (Int, Int), to: (Int, Int)) {
   tab.set_gpu_drawing(false)
   point_at(tab, from.0, from.1)

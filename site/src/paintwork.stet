@@ -13,40 +13,41 @@ import ./timeline { Timeline }
 pub const brush_radius: F32 = 5
 
 // `edition` changes whenever the paint does, and `surveyed` has the paint's and the timeline's
-// editions at the last survey.
+// editions at the last survey. `is_mid_stroke` says that the brush is still adding to the last
+// marker.
 pub type Paintwork {
   pub readonly markers: List<Marker> = [],
   pub readonly surveys: List<Survey> = [],
   pub readonly edition: Int = 0,
-  is_wet: Bool = false,
+  is_mid_stroke: Bool = false,
   surveyed: (Int, Int) = (0, 0),
 }
 
 pub fn Paintwork.new() -> Paintwork { Paintwork {} }
 
-// Markers that are dry, and have yet to be surveyed.
+// Markers that are finished, and have yet to be surveyed.
 pub fn Paintwork.of(markers: [Marker]) -> Paintwork { Paintwork { markers, edition: 1 } }
 
 // The paints are used in turn, and using one again wipes off its old marker.
 pub fn Paintwork.next_paint(self) -> Paint {
   latest = @markers.last() else return Paint.all[0]
-  if @is_wet { return latest.paint }
+  if @is_mid_stroke { return latest.paint }
   Paint.all[(Int(latest.paint) + 1) % Paint.all.size]
 }
 
 // The marker that's being painted. A stroke only starts one when it meets some sand.
-fn Paintwork.wet_marker(edit self) -> edit Marker {
-  if not @is_wet {
+fn Paintwork.marker_in_hand(edit self) -> edit Marker {
+  if not @is_mid_stroke {
     paint = @next_paint()
     @markers.retain(marker => marker.paint != paint)
     @markers.push(Marker.new(paint))
-    @is_wet = true
+    @is_mid_stroke = true
   }
 
   @markers[@markers.size - 1]
 }
 
-pub fn Paintwork.lift_brush(edit self) { @is_wet = false }
+pub fn Paintwork.lift_brush(edit self) { @is_mid_stroke = false }
 
 pub fn Paintwork.wipe(edit self) {
   @markers.clear()
@@ -69,7 +70,7 @@ fn Paintwork.dab(edit self, sand: Sand, panel: Panel, center: Vec2) {
       cell = panel.cell_at(sand, x, y) else continue
       beside = [(x - 1, y), (x + 1, y), (x, y - 1), (x, y + 1)]
       neighbors = beside.filter_map(((column, row)) => panel.cell_at(sand, column, row))
-      if @wet_marker().add(cell, neighbors) { @edition += 1 }
+      if @marker_in_hand().add(cell, neighbors) { @edition += 1 }
     }
   }
 }

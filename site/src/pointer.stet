@@ -3,7 +3,7 @@ part of world
 
 // What a pressed pointer is doing. The wall's face stays `offset` pixels to its right. The brush
 // stays in one panel, and was last at a place there.
-pub type Grip = wall(offset: F32, slack: Slack?) | blade | brush(panel: Panel, last: Vec2)
+pub type Grip = wall(offset: F32, wobble: Wobble?) | blade | brush(panel: Panel, last: Vec2)
 
 // Each finger has an id of its own. While one has a grip, the others are ignored.
 fn World.ignores(self, id: Int) -> Bool { @grip is not none and id != @holder }
@@ -18,7 +18,7 @@ pub fn World.point(edit self, at: Vec2?, id: Int = 0) {
 
   if @ignores(id) { return }
   @pointer = at
-  @take_up_slack(0)
+  @watch_for_pull(0)
 }
 
 pub fn World.press(edit self, at: Vec2, id: Int = 0) {
@@ -27,7 +27,7 @@ pub fn World.press(edit self, at: Vec2, id: Int = 0) {
   if @ignores(id) { return }
   (@pointer, @holder) = (at, id)
   if @is_at_wall() {
-    @grip = :wall(@rig().face() - at.x, Slack { taken_x: at.x, pushes: @live.timeline.pushes() })
+    @grip = :wall(@rig().face() - at.x, Wobble { taken_x: at.x, pushes: @live.timeline.pushes() })
   } else if @blade() is not none {
     @grip = :blade
   } else if @tool is :paint {
@@ -61,27 +61,27 @@ fn World.is_at_left_edge(self) -> Bool { @pointer is some(at) and at.x < edge_pi
 
 // A pull undoes shaving and wetting, and a wobble mustn't. So until the pointer has pulled in
 // earnest from `taken_x`, the wall keeps the `pushes` that it had made or begun when it was taken.
-pub data Slack { taken_x: F32, pushes: Int, seconds_at_edge: F32 = 0 }
+pub data Wobble { taken_x: F32, pushes: Int, seconds_at_edge: F32 = 0 }
 
-// It's a hair over 10, since a pointer's place has been rounded.
+// It's a hair over 10, since a pointer's pixel has been rounded.
 const wobble_pixels: F32 = 10.001
 
 // A wall that's taken near the window's edge can't be pulled that far, but a wobble can reach the
 // edge too. So the pointer has to stay there this long.
 const edge_seconds: F32 = 1
 
-fn World.take_up_slack(edit self, seconds: F32) {
-  (some(at), some(:wall(offset, some(slack)))) = (@pointer, @grip) else return
-  seconds_at_edge = if @is_at_left_edge() { slack.seconds_at_edge + seconds } else { 0 }
-  is_pull = slack.taken_x - at.x > wobble_pixels or seconds_at_edge > edge_seconds
-  @grip = :wall(offset, if is_pull { none } else { Slack { ..slack, seconds_at_edge } })
+fn World.watch_for_pull(edit self, seconds: F32) {
+  (some(at), some(:wall(offset, some(wobble)))) = (@pointer, @grip) else return
+  seconds_at_edge = if @is_at_left_edge() { wobble.seconds_at_edge + seconds } else { 0 }
+  is_pull = wobble.taken_x - at.x > wobble_pixels or seconds_at_edge > edge_seconds
+  @grip = :wall(offset, if is_pull { none } else { Wobble { ..wobble, seconds_at_edge } })
 }
 
 fn World.pull_wall(edit self) {
-  (some(at), some(:wall(offset, slack))) = (@pointer, @grip) else return
+  (some(at), some(:wall(offset, wobble))) = (@pointer, @grip) else return
   face = @camera.on_box().to_box(at + vec2(offset, 0)).x
   wanted = (face / column_mm).round().to_int_clamped(0, sandbox.full_travel)
-  @drive = :hand(max(wanted, slack?.pushes else 0))
+  @drive = :hand(max(wanted, wobble?.pushes else 0))
 }
 
 // ## Shaving

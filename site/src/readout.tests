@@ -215,7 +215,7 @@ test "in any window, each torn marker's label is wholly in view and clear of the
     labels = labels_now(edit world)
     expect labels.size == world.live.paintwork.surveys.count(survey => not survey.ties().is_empty())
 
-    // On the page, the longest is 133 by 43 pixels, and it's drawn 16 pixels above its place.
+    // On the page, the longest is 133 by 43 pixels, and it's drawn 16 pixels above its anchor.
     for k, label in labels {
       expect 67 <= label.at.x <= window.x - 67 and 43 + 16 <= label.at.y <= window.y + 16
       for other in labels[..k] {

@@ -171,16 +171,16 @@ fn tumble(edit columns: List<List<Cell>>, from: Size, to: Size) {
   columns[to].push(cell)
 }
 
-// Takes all but the lowest `keep` cells of a column out of the box.
-pub fn Sand.shave(edit self, x: Size, keep: Size) {
+// Takes all but the lowest `height` cells of a column out of the box.
+pub fn Sand.shave(edit self, x: Size, height: Size) {
   require x < @columns.size
-  spec kept = min(keep, old @columns[x].size)
+  spec left = min(height, old @columns[x].size)
   claim @wall() == old @wall() and @depth == old @depth
-  claim @columns[x] == (old @columns)[x][..kept]
-  claim @shaved == old @shaved + (old @columns)[x][kept..]
+  claim @columns[x] == (old @columns)[x][..left]
+  claim @shaved == old @shaved + (old @columns)[x][left..]
   claim every other, column in @columns { other == x or column == (old @columns)[other] }
 
-  if keep >= @columns[x].size { return }
-  @shaved.extend(@columns[x][keep..])
-  @columns[x].truncate(keep)
+  if height >= @columns[x].size { return }
+  @shaved.extend(@columns[x][height..])
+  @columns[x].truncate(height)
 }

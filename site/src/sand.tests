@@ -36,7 +36,7 @@ test "a step of three cells stands, and one of four loses its top cell" {
   expect homes(sand.columns[6]) == [(6, 0), (6, 1), (6, 2), (6, 3), (5, 7)]
 }
 
-type Move = slide(cuts: List<u8>) | slump | shave(x: u8, keep: u8)
+type Move = slide(cuts: List<u8>) | slump | shave(x: u8, height: u8)
 
 test "no cell is lost or copied" (moves: List<Move>) {
   var sand = Sand.new(5)
@@ -44,7 +44,7 @@ test "no cell is lost or copied" (moves: List<Move>) {
     match move {
       :slide(cuts) => sand.slide([0] + cuts[..min(cuts.size, 20)].map(cut => Size(cut % 8)))
       :slump => sand.slump()
-      :shave(x, keep) => sand.shave(x % 20, keep % 8)
+      :shave(x, height) => sand.shave(x % 20, height % 8)
     }
   }
 

@@ -350,34 +350,37 @@ pub fn Sandbox.settle(edit self) {
 }
 
 // How many of its cells column x has left after a shave.
-spec fn kept(columns: [List<Cell>], keeps: [Size], x: Int) -> Int {
+spec fn height_left(columns: [List<Cell>], heights: [Size], x: Int) -> Int {
   require 0 <= x < columns.size
 
-  if x < keeps.size { min(keeps[x], columns[x].size) } else { columns[x].size }
+  if x < heights.size { min(heights[x], columns[x].size) } else { columns[x].size }
 }
 
 // The cells that a shave takes from its first `count` columns.
-spec fn shavings(columns: [List<Cell>], keeps: [Size], count: Int) -> [Cell] {
+spec fn shavings(columns: [List<Cell>], heights: [Size], count: Int) -> [Cell] {
   require 0 <= count <= columns.size
   decreases count
 
   if count == 0 { return [] }
-  shavings(columns, keeps, count - 1) + columns[count - 1][kept(columns, keeps, count - 1)..]
+  shavings(columns, heights, count - 1)
+    + columns[count - 1][height_left(columns, heights, count - 1)..]
 }
 
 // Whether a shave left `after` where there was `before`.
-pub spec fn is_shaved_from(after: Sandbox, before: Sandbox, keeps: [Size]) -> Bool {
+pub spec fn is_shaved_from(after: Sandbox, before: Sandbox, heights: [Size]) -> Bool {
   columns = before.sand.columns
   has_same_cells(after, before)
-    and keeps.size <= columns.size == after.sand.columns.size
-    and after.sand.shaved == before.sand.shaved + shavings(columns, keeps, keeps.size)
-    and every x, column in after.sand.columns { column == columns[x][..kept(columns, keeps, x)] }
+    and heights.size <= columns.size == after.sand.columns.size
+    and after.sand.shaved == before.sand.shaved + shavings(columns, heights, heights.size)
+    and every x, column in after.sand.columns {
+      column == columns[x][..height_left(columns, heights, x)]
+    }
 }
 
-// Takes away all but the lowest cells of each column. `keeps` says how many, from the wall on.
-pub fn Sandbox.shave(edit self, keeps: [Size]) {
-  require keeps.size <= @sand.columns.size
-  claim is_shaved_from(self, old self, keeps)
+// Takes away all but the lowest cells of each column. `heights` says how many, from the wall on.
+pub fn Sandbox.shave(edit self, heights: [Size]) {
+  require heights.size <= @sand.columns.size
+  claim is_shaved_from(self, old self, heights)
 
-  for x, keep in keeps { @sand.shave(x, keep) }
+  for x, height in heights { @sand.shave(x, height) }
 }

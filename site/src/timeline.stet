@@ -23,7 +23,7 @@ pub type Timeline {
   pub is_windy: Bool = false,
   upcoming: Slip? = none,
 }
-  // Nothing that's kept for the page to show is ever out of date.
+  // Nothing that's worked out for the page to show is ever out of date.
   claim are_true(@after, @history.box().sand)
   claim if @history.pushes() > 0 {
     are_true(@before, @history.stages[@history.pushes() - 1].box.sand)
@@ -137,13 +137,13 @@ fn Timeline.foretell(edit self) {
   }
 }
 
-pub fn Timeline.shave(edit self, keeps: [Size]) {
-  claim @pushes() == old @pushes() and is_shaved_from(@box(), old @box(), keeps)
+pub fn Timeline.shave(edit self, heights: [Size]) {
+  claim @pushes() == old @pushes() and is_shaved_from(@box(), old @box(), heights)
   claim every k in 0..@pushes() { @history.stages[k] == (old @history).stages[k] }
   claim @box() == old @box() or @edition > old @edition
 
   var history = copy @history
-  history.shave(keeps)
+  history.shave(heights)
   if history.box().sand.shaved.size != @box().sand.shaved.size { @show(history, @before) }
 }
 

@@ -125,7 +125,7 @@ pub fn World.set_wet(edit self, bed: Size, is_wet: Bool) {
   @live.timeline.set_wet(bed, is_wet)
 }
 
-pub fn World.shave(edit self, keeps: [Size]) { @live.timeline.shave(keeps) }
+pub fn World.shave(edit self, heights: [Size]) { @live.timeline.shave(heights) }
 
 // Paints one marker through these places, which are in millimeters.
 pub fn World.paint(edit self, route: [Vec2], panel: Panel = :box) {
@@ -167,7 +167,7 @@ pub fn World.step(edit self, seconds: F32) {
   @time += seconds
   @since_pour += seconds
   (shaved, poses) = (@live.timeline.box().sand.shaved.size, copy @live.timeline.after)
-  @take_up_slack(seconds)
+  @watch_for_pull(seconds)
   @pull_wall()
   @use_blade(seconds)
   @use_brush()

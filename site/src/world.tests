@@ -220,11 +220,11 @@ test "whatever a person does, the kept box's picture is never left as it was bef
 
 test "whatever a person has done, Rewind gives back the box as it was laid, and keeps the paint" (
   gestures: [Gesture; 8],
-  keeps: [u8; 4],
+  heights: [u8; 4],
 ) {
   set_time_limit(4m)
   var world = World.new(two_beds(10)), laying: u32 = 1
-  world.shave(keeps.map(keep => Size(keep % 24)))
+  world.shave(heights.map(height => Size(height % 24)))
   for gesture in gestures[..] + [Gesture.release] {
     if gesture is :lay(_) and world.kept is none { laying += 1 }
     make(edit world, gesture)
