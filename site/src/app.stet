@@ -7,14 +7,16 @@ import widgets/shortcuts
 import widgets/tooltips
 import ./bed_editor { BedEditor }
 import ./beds { Recipe }
-import ./kept_readout { Nameplates }
+import ./captions { Nameplates, Notes, StripCaption }
+import ./header { Header }
 import ./legend { Legend }
-import ./readout { Header, MarkerTags, Notes, StripCaption, TraceTag }
+import ./marker_labels { MarkerTags }
 import ./runs { Run }
 import ./saving
 import ./scene { Scene }
 import ./toolbar { Order, Toolbar, commands, obey }
 import ./tour { Tour }
+import ./trace_tag { TraceTag }
 import ./world { World }
 
 var screen: HTMLCanvasElement? = none
