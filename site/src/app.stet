@@ -11,10 +11,9 @@ import ./captions { Nameplates, Notes, StripCaption }
 import ./header { Header }
 import ./legend { Legend }
 import ./marker_labels { MarkerTags }
-import ./runs { Run }
-import ./saving
+import ./saved_run
 import ./scene { Scene }
-import ./toolbar { Order, Toolbar, commands, obey }
+import ./toolbar { Order, Toolbar, commands }
 import ./tour { Tour }
 import ./trace_tag { TraceTag }
 import ./world { World }
@@ -24,52 +23,22 @@ var has_gpu: Bool? = none
 
 var world = opening_world()
 var tour: Tour? = if @world.kept is none { Tour.new(:thrust_belt) } else { none }
-var is_unsaved = false
 
-// It's only read as the page opens, so what another tab keeps counts at the next reload.
-const kept_key = "kept run"
-
-claim never uses Storage.set except [carry_out]
+// Nothing else writes to storage, so the claim on that function covers the whole page.
+claim never uses Storage.set except [saved_run.obey_and_save]
 
 // With no run from before, the page opens partway through an experiment, so that there's a range to
 // see at once.
 fn opening_world() -> World {
-  if Storage.get(:local, kept_key) is some(text) and saving.from_text(text) is some(run) {
-    return World.beside(run)
-  }
-
+  if saved_run.load() is some(run) { return World.beside(run) }
   World.new(Recipe.thrust_belt.beds(), travel: 75)
 }
 
 fn carry_out(order: Order) {
-  // Only Forget, or a run that has a push being kept in its place, gives up the saved run. No other
-  // run is ever saved.
-  claim before Storage.set(_, _, text) {
-    (text is none and order is :forget) or any saving.to_text(run) returned saved {
-      order is (:keep | :swap) and run.history.pushes() > 0 and (text is none or text == saved)
-    }
-  }
-
   // With no GPU there are no buttons, and a stray key mustn't replace a run that can't be seen.
   if @has_gpu == false { return }
   end_tour()
-  if not obey(edit @world, order) { return }
-  match order {
-    :keep | :swap => if @world.kept is some(kept) and kept.last_push() > 0 { save(kept.run) }
-    :forget => forget_saved_run()
-    else => {}
-  }
-}
-
-// If a run can't be saved, the one that it replaced mustn't come back in its place.
-fn save(run: Run) {
-  @is_unsaved = not Storage.set(:local, kept_key, saving.to_text(run))
-  if @is_unsaved { _ = Storage.set(:local, kept_key, none) }
-}
-
-fn forget_saved_run() {
-  _ = Storage.set(:local, kept_key, none)
-  @is_unsaved = false
+  saved_run.obey_and_save(edit @world, order)
 }
 
 // A browser may take its GPU away, as after a long sleep, and then have none for a while.
@@ -145,7 +114,7 @@ view Page() {
     } else {
       <StripCaption world={@world}/>
       <Nameplates world={@world}/>
-      <Notes world={@world} is_unsaved={@is_unsaved}/>
+      <Notes world={@world} is_unsaved={saved_run.is_unsaved}/>
       <Legend world={@world} on.single_out={@world.single_out(value)}/>
       <MarkerTags world={@world}/>
       <TraceTag world={@world}/>
