@@ -8,7 +8,8 @@ canvas { position: fixed; inset: 0; width: 100%; height: 100%; touch-action: non
 canvas.at-wall { cursor: ew-resize; }
 .no-gpu { position: fixed; inset: 45% 1rem auto; text-align: center; font-size: 1.2rem; }
 
-/* The words over the picture let the pointer through to it. */
+/* The words over the picture let the pointer through to it. layout.stet has the room that each of
+   them takes up, and the windows' sizes too, so change it with them. */
 .title, .caption { position: fixed; margin: 0; pointer-events: none; user-select: none; }
 .title { top: 1.3rem; left: 1.7rem; text-shadow: 0 1px 6px #070d22; }
 .title h1 { margin: 0; font: 400 clamp(1.15rem, 2.3vw, 2rem) / 1.2 Georgia, serif; letter-spacing: normal; color: #fbeed2; }
@@ -135,12 +136,11 @@ dialog.beds::backdrop { background: none; backdrop-filter: none; }
   [role=tooltip] { pointer-events: none; }
 }
 
-/* The camera says what has to give way to the boxes, in layout.stet. */
+/* What's hidden, in a narrow window or a short one, is decided by Camera.shown in layout.stet. */
 .no-legend .legend, .no-hint .hint, .no-figures :is(.title dl, .comparison) { display: none; }
 
-/* A short window needs all of its height for the sand. */
+/* In a short window, the title and the hint close up. */
 @media (max-height: 520px) {
   .title { top: 0.5rem; }
-  .title dl, .comparison, .legend { display: none; }
   .hint { margin: 0; font-size: 0.8rem; }
 }

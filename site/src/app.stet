@@ -3,6 +3,7 @@ import browser
 import gpu
 import graphics
 import shading { Vec2, vec2 }
+import viewport
 import widgets/shortcuts
 import widgets/tooltips
 import ./bed_editor { BedEditor }
@@ -71,6 +72,15 @@ task play {
     @world.step(seconds)
     scene.draw(@world, canvas)
   }
+}
+
+// With no GPU, no frame measures the window, but a short one still has to hide the figures. Its
+// width only matters to the boxes.
+task follow_height {
+  run while @has_gpu != true
+  restart on viewport.height
+
+  @world.resize(vec2(@world.camera.window.x, F32(max(viewport.height, 1))))
 }
 
 // The bed that the tour was tracing mustn't stay lit.

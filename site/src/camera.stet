@@ -20,8 +20,8 @@ pub fn Projection.to_box(self, pixel: Vec2) -> Vec2 {
 const over_peak: F32 = 16
 
 // The camera shows the box from `left` to its far end, and up to `top`. The sand now reaches
-// `summit`, which `peak` eases toward, and was laid `depth` deep. Those are in millimeters, and
-// `window` is in pixels. `beds` is how many the legend lists.
+// `summit`, and was laid `depth` deep. Those are in millimeters, and `window` is in pixels.
+// `beds` is how many the legend lists.
 pub type Camera {
   pub window: Vec2 = vec2(1280, 800),
   pub has_kept: Bool = false,
@@ -29,7 +29,7 @@ pub type Camera {
   pub readonly left: F32 = 0,
   top: F32 = 0,
   pub summit: F32 = 0,
-  peak: F32 = 0,
+  eased_summit: F32 = 0,
   pub readonly depth: F32 = 60,
 }
 
@@ -42,77 +42,56 @@ pub fn Camera.follow(edit self, left: F32, height: F32, depth: F32, seconds: F32
   // It draws back faster than it closes in, to keep up with a rewind.
   @left = mix(@left, left, if left < @left { 1 - exp(-seconds * 14) } else { ease })
   @top = mix(@top, max(@summit, height) + over_peak, ease)
-  @peak = mix(@peak, @summit, ease)
+  @eased_summit = mix(@eased_summit, @summit, ease)
   @depth = depth
 }
 
 // A tall window would show only a sliver of sand, so there the beds are drawn thicker.
-fn Camera.exaggeration(self) -> F32 { (1.9 * @window.y / @window.x).clamp(1, 2.4) }
+fn Camera.wanted_stretch(self) -> F32 { (1.9 * @window.y / @window.x).clamp(1, 2.4) }
 
-// The pixels that are kept for the wall and its knob, and the pixels that are left for the sand.
-fn Camera.margin(self) -> F32 { max(@window.x * 0.07, 50) }
-fn Camera.room(self) -> F32 { max(@window.x * 0.975 - @margin(), 1) }
-
-// How far down the window the live box's floor is, and the pixels above it that each box may fill.
-fn Camera.floor(self) -> F32 { @on_strip().to_window(vec2(0, @depth)).y - bench_height }
-
-fn Camera.story(self) -> F32 { @story_under(@shown()) }
-
-fn Camera.story_under(self, shown: Shown) -> F32 {
-  height = @floor() - @ceiling(shown)
-  max(if @has_kept { (height - nameplate_height) / 2 } else { height }, 1)
+// Two boxes, or one in a narrow window, have so little height that they give up their stretch
+// before any width. Any other box shrinks as a whole.
+fn Camera.least_stretch(self) -> F32 {
+  if @has_kept or @is_narrow() { 1 } else { @wanted_stretch() }
 }
 
-// The pixels that a peak may rise. One box keeps its peak under the legend, and two stay beside
-// that.
-fn Camera.clearance(self) -> F32 {
-  if @corner_legend() is some(legend) and not @has_kept {
-    return (@floor() - legend.to.y).clamp(1, @story())
-  }
-
-  @story()
-}
-
-// The live box as it is now. Two boxes, or one in a narrow window, have so little height that they
-// give up their stretch before any width.
+// The live box as it is now. It's as large as four limits allow.
 pub fn Camera.on_box(self) -> Projection {
-  span = box_mm - @left
-  right = if @corner_legend() is some(legend) and @has_kept {
-    legend.from.x
-  } else {
-    @margin() + @room()
-  }
+  (room, margin, span) = (@room(), @margin(), box_mm - @left)
 
-  under_label = max(min(@clearance(), @story() - @label_room()), 1)
-  headroom = min(@story() / max(@top, 1), under_label / max(@peak, 1))
-  least_stretch = if @has_kept or @is_narrow() { 1 } else { @exaggeration() }
-  scale = min((right - @margin()) / span, headroom / least_stretch)
-  wall = min(@margin() + (@room() - span * scale) / 2, right - span * scale)
+  // Each limit is the most pixels to a millimeter at which one thing fits, so the least wins.
+  length_fits = (room.right - margin) / span
+  glass_fits = room.height / max(@top, 1)
+  label_fits = room.for_labeled_peak / max(@eased_summit, 1)
+  summit_fits = room.for_peak / max(@summit + 1, 1)
 
-  // A peak can outgrow the view while the camera keeps still, and then only its heights can give.
-  tallest = min(headroom, @clearance() / max(@summit + 1, 1))
-  Projection {
-    origin: vec2(wall - @left * scale, @floor()),
-    scale: vec2(scale, min(scale * @exaggeration(), tallest)),
-  }
+  // The first three follow the camera's easing, so they can set the width. The last doesn't, and
+  // only flattens a peak that outgrows the view while the camera keeps still for a held wall.
+  height_fits = min(glass_fits, label_fits)
+  across = min(length_fits, height_fits / @least_stretch())
+  up = min(across * @wanted_stretch(), min(height_fits, summit_fits))
+
+  // A box that doesn't fill the length is in the middle of it, or as near as the legend allows.
+  wall = min(margin + (@length() - span * across) / 2, room.right - span * across)
+  Projection { origin: vec2(wall - @left * across, @floor()), scale: vec2(across, up) }
 }
 
 // The kept box lies straight above the live one, at the same scale.
 pub fn Camera.on_kept(self) -> Projection {
   live = @on_box()
-  Projection { ..live, origin: live.origin - vec2(0, @story() + nameplate_height) }
+  Projection { ..live, origin: live.origin - vec2(0, @box_height(@shown()) + nameplate_height) }
 }
 
 // Whether a pixel is level with the kept box and its base, or above them.
 pub fn Camera.is_over_kept(self, pixel: Vec2) -> Bool {
-  @has_kept and pixel.y < @floor() - @story()
+  @has_kept and pixel.y < @floor() - @box_height(@shown())
 }
 
 // The strip under the box, which shows the beds as they were laid. It's always the same height.
 pub fn Camera.on_strip(self) -> Projection {
-  scale = @room() / box_mm
+  scale = @length() / box_mm
   Projection {
     origin: vec2(@margin(), @window.y - @toolbar_height()),
-    scale: vec2(scale, @window.y * 0.1 / @depth),
+    scale: vec2(scale, @window.y * strip_share / @depth),
   }
 }

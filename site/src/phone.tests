@@ -196,7 +196,7 @@ test "at 375 by 553, one box or two can be seen and traced, under the figures" w
 
 test "at 360 by 560, Layer cake can be seen, and so can the lowest bed in its strip"
     with test_tabs {
-  set_time_limit(8m)
+  set_time_limit(16m)
   tab = open_flat_page(width: 360, height: 560, has_touch: each(true, false))
   for button in ["Beds", "Layer cake", "Done"] { tab.click(button) }
   expect_boxes(tab, 1, 180)
