@@ -55,12 +55,11 @@ dialog.beds::backdrop { background: none; backdrop-filter: none; }
 .bed small { text-align: right; white-space: nowrap; color: var(--quiet); }
 
 /* The padding keeps the slider and Remove out from under a finger that just misses the switch. */
-.bed label { display: grid; justify-items: center; gap: 0; margin-bottom: -12px; padding: 0 23px 12px 12px; font-size: 0.7rem; color: var(--quiet); }
-.bed label:has(:checked) { color: var(--wet); }
-.bed label:has(:disabled) { opacity: 0.5; }
+.bed .wet-switch { display: grid; justify-items: center; gap: 0; margin-bottom: -12px; padding: 0 23px 12px 12px; font-size: 0.7rem; color: var(--quiet); }
+.bed .wet-switch:has(:checked) { color: var(--wet); }
+.bed .wet-switch:has(:disabled) { opacity: 0.5; }
 
-/* A browser gives a touch to the nearest thing that answers one, such as a row's handle or the next
-   row's switch. A mat lies behind each row to take such touches, and answers by its :active style. */
+/* See Mat in bed_editor.stet, which needs its :active style. */
 .beds li { position: relative; isolation: isolate; padding-right: 0.15rem; }
 .mat { position: absolute; inset: -0.5rem 0 -0.5rem -1rem; z-index: -1; }
 .mat:active { cursor: default; }
@@ -118,7 +117,7 @@ dialog.beds::backdrop { background: none; backdrop-filter: none; }
   dialog.beds { max-width: none; padding: 1rem; }
   .beds ul { margin-inline: -0.5rem; }
   .bed { grid-template-columns: 1rem 6.5rem 1fr auto 1.75rem; }
-  .bed label { padding-left: 23px; }
+  .bed .wet-switch { padding-left: 23px; }
   .bed button { width: 100%; min-width: 0; }
 }
 

@@ -1,14 +1,14 @@
 // A drawer for laying down beds. Each change but a Wet switch lays the box afresh, so it shows at
-// once.
+// once. fingers.stet decides when a touch counts.
 import browser
 import icons { Icon }
 import shading { Vec2, vec2 }
 import extra/sortable { Sortable }
 import widgets/dialog
 import ./beds { Bed, Dye, Kind, Recipe, Thickness, thickest, thinnest, with_new_bed }
-import ./slide { Slide }
+import ./fingers { Drawer, Finger, Target }
 
-// `wet` says which of the beds are wet, and `on.wet` gives a bed's place among them and its switch.
+// `wet` says which of the beds are wet, and `on.wet` gives a bed's index among them and its switch.
 pub view BedEditor(
   beds: [Bed],
   wet: [Bool],
@@ -17,22 +17,14 @@ pub view BedEditor(
   on.wet: (Size, Bool),
   on.close,
 ) {
-  var is_scrolling = false
+  var drawer = Drawer.new()
 
-  // A tap on a handle lifts its row, and the next tap drops it, even if that's on a Wet switch.
-  var is_aiming_at_switch = false
-
-  action await_rest() {
+  action note_scroll() {
     restart if running
 
-    await sleep(200ms)
-    @is_scrolling = false
-  }
-
-  // One jump, as when the focus moves, doesn't count.
-  fn note_scroll() {
-    @is_scrolling = await_rest.running
-    await_rest()
+    @drawer.scroll()
+    await sleep(fingers.rest_time)
+    @drawer.come_to_rest()
   }
 
   fn replace_bed(changed: Bed) {
@@ -41,7 +33,7 @@ pub view BedEditor(
 
   // The list on the page runs from the top down, as the beds are seen.
   fn reorder(move: sortable.Move<Dye>) {
-    if @is_aiming_at_switch { return }
+    if not @drawer.may_drop_row() { return }
     var top_down = beds.reversed()
     move.apply(edit top_down, bed => bed.dye)
     on.lay(top_down.reversed())
@@ -51,8 +43,8 @@ pub view BedEditor(
     side={:right}
     class="beds"
     aria-label="Lay down beds"
-    on.pointerdown={@is_aiming_at_switch = is_on_switch(event)}
-    on.keydown={@is_aiming_at_switch = false}
+    on.pointerdown={@drawer.aim_at(target_of(event))}
+    on.keydown={@drawer.aim_at(:other)}
     on.scroll={note_scroll()}
     on.close={on.close()}
   >
@@ -82,7 +74,7 @@ pub view BedEditor(
           bed={bed}
           is_wet={wet[index]}
           is_last={beds.size == 1}
-          is_scrolling={@is_scrolling}
+          drawer={@drawer}
           on.change={replace_bed(value)}
           on.wet={on.wet((index, value))}
           on.remove={on.lay(beds.filter(other => other.dye != bed.dye))}
@@ -98,48 +90,35 @@ pub view BedEditor(
   </dialog.Sheet>
 }
 
-fn is_on_switch(event: PointerEvent) -> Bool {
-  browser.event_of(event.handle)?.target_element?.closest(".bed label") is not none
-}
-
-fn pixel_of(event: PointerEvent) -> Vec2 { vec2(F32(event.client_x), F32(event.client_y)) }
-
 view BedRow(
   bed: Bed,
   is_wet: Bool,
   is_last: Bool,
-  is_scrolling: Bool,
+  drawer: Drawer,
   on.change: Bed,
   on.wet: Bool,
   on.remove,
 ) {
-  // A browser moves a slider's thumb as soon as a finger lands, before it knows whether that's a
-  // scroll. So what a finger sets is only a draft until it lifts.
-  var is_touched = false
-  var draft: Thickness? = none
-  var slide: Slide? = none
-  live thickness = @draft else bed.thickness
+  // The finger that's on the slider. With none, as for the mouse and the keys, it acts at once.
+  var finger: Finger? = none
+  live thickness = @finger?.draft else bed.thickness
 
   fn set_thickness(wanted: Thickness) {
-    if @is_touched { @draft = wanted } else { on.change(Bed { ..bed, thickness: wanted }) }
-  }
-
-  fn end_slide() {
-    ended = @slide.take() else return
-    if not ended.is_scroll() and @thickness != bed.thickness {
-      on.change(Bed { ..bed, thickness: @thickness })
+    if edit @finger is some(finger) {
+      finger.draft = wanted
+    } else {
+      on.change(Bed { ..bed, thickness: wanted })
     }
   }
 
-  fn end_touch() { (@is_touched, @draft) = (false, none) }
+  fn lift_finger() {
+    if @finger.take()?.lift() is some(wanted) and wanted != bed.thickness { set_thickness(wanted) }
+  }
 
   name = bed.dye.label
 
-  <div
-    class="bed"
-    on.pointermove={if edit @slide is some(slide) { slide.move_to(pixel_of(event)) }}
-  >
-    <span class="mat"></span>
+  <div class="bed">
+    <Mat/>
     <i style.background-color={bed.dye.css} style.height="{@thickness * 2}px"></i>
     <select
       aria-label="Kind of {name}"
@@ -155,15 +134,14 @@ view BedRow(
       max={thickest}
       value={@thickness}
       on.input={set_thickness(value)}
-      on.pointerdown={@slide = Slide.new(pixel_of(event), is_scrolling)}
-      on.pointerup={end_slide()}
-      on.pointercancel={(@slide, @draft) = (none, none)}
-      on.touchstart={@is_touched = true}
-      on.touchend={end_touch()}
-      on.touchcancel={end_touch()}
+      on.touchstart={@finger = Finger.land(landing_of(event), drawer, draft: @finger?.draft)}
+      on.pointermove={if edit @finger is some(finger) { finger.move_to(pixel_of(event)) }}
+      on.pointercancel={if edit @finger is some(finger) { finger.yield_to_browser() }}
+      on.touchend={lift_finger()}
+      on.touchcancel={@finger = none}
     />
     <small>"{@thickness} mm"</small>
-    <label>
+    <label class="wet-switch">
       "Wet"
       <input
         type="checkbox"
@@ -183,4 +161,24 @@ view BedRow(
       <Icon name={icons.x}/>
     </button>
   </div>
+}
+
+// It lies behind a row and a little beyond it, and takes the touches that just miss a control,
+// which the browser would otherwise give to a handle or the next row's switch. Its :active style is
+// what makes it count as something that answers a touch.
+view Mat() { <span class="mat"></span> }
+
+// ## Reading events
+
+fn target_of(event: PointerEvent) -> Target {
+  label = browser.event_of(event.handle)?.target_element?.closest(".wet-switch")
+  if label is none { :other } else { :wet_switch }
+}
+
+fn pixel_of(event: PointerEvent) -> Vec2 { vec2(F32(event.client_x), F32(event.client_y)) }
+
+fn landing_of(event: BasicEvent) -> Vec2 {
+  touch = browser.event_of(event.handle)?.as<TouchEvent>()?.changed_touches.first()
+    else panic("a touchstart has a touch")
+  vec2(F32(touch.client_x), F32(touch.client_y))
 }

@@ -3,7 +3,35 @@ import test_tabs { BoundingBox, BrowserTab, css, wait }
 import ./beds { Recipe, thickest, thinnest }
 import ./pages { header_figures, nudge, open_flat_page, open_page, resize }
 
-with test_tabs
+test "a touch is a scroll if it has gone mainly up or down, or if it's a tap that stops one" {
+  (path, at_rest, in_a_glide) = each<(List<Vec2>, Bool, Bool)>(
+    ([vec2(1, -3)], false, true),
+    ([vec2(1, -8)], true, true),
+    ([vec2(-30, 20)], false, false),
+    ([vec2(30, 0), vec2(2, 9)], false, false),
+    ([vec2(24, 0), vec2(24, 90), vec2(24, 0)], true, true),
+  )
+
+  // It takes a second scroll to make a glide.
+  var sheet = Drawer.new()
+  for is_scroll in [at_rest, at_rest, in_a_glide] {
+    var finger = Finger.land(vec2(200, 500), sheet, draft: 7)
+    for offset in path { finger.move_to(vec2(200, 500) + offset) }
+    expect finger.lift() == (if is_scroll { none } else { some(7) })
+    sheet.scroll()
+  }
+}
+
+test "once the browser scrolls for a finger, it sets nothing, however it goes on" {
+  var finger = Finger.land(vec2(200, 500), Drawer.new(), draft: 7)
+  finger.yield_to_browser()
+  expect finger.draft is none
+  finger.move_to(vec2(300, 500))
+  finger.draft = 16
+  expect finger.lift() is none
+}
+
+// ## On the page
 
 const drawer = "dialog.beds"
 
@@ -41,7 +69,8 @@ fn scroll_to_top(tab: BrowserTab) {
   wait(500ms)
 }
 
-test "a swipe up from a thickness slider brings Done into reach, and keeps the range" {
+test "a swipe up from a thickness slider brings Done into reach, and keeps the range"
+    with test_tabs {
   set_time_limit(8m)
   tab = open_beds_at_40(390, 664)
   tab.tap("Wet Plum")
@@ -81,7 +110,8 @@ fn starting_places(tab: BrowserTab) -> List<BoundingBox> {
   tab.bounding_boxes(css(parts)) + blanks
 }
 
-test "wherever it starts but on a handle, a swipe that's mainly up or down changes nothing" {
+test "wherever it starts but on a handle, a swipe that's mainly up or down changes nothing"
+    with test_tabs {
   set_time_limit(16m)
 
   // The drawer has to be scrolled in the first window, and can't be in the second.
@@ -98,7 +128,8 @@ test "wherever it starts but on a handle, a swipe that's mainly up or down chang
   }
 }
 
-test "a slider follows a finger and lays the box when that lifts, and the mouse and keys at once" {
+test "a slider follows a finger and lays the box when that lifts, and the mouse and keys at once"
+    with test_tabs {
   set_time_limit(8m)
   tab = open_beds_at_40(1280, 720)
   (teal, slider) = ("Thickness of Teal", tab.bounding_box("Thickness of Teal"))
@@ -120,7 +151,7 @@ test "a slider follows a finger and lays the box when that lifts, and the mouse 
   expect header_figures(tab)[1] == "6.6 cm"
 }
 
-test "a tap on a slider sets nothing while the drawer is still moving" {
+test "a tap on a slider sets nothing while the drawer is still moving" with test_tabs {
   set_time_limit(8m)
   tab = open_beds_at_40(390, 664)
   for _ in 0..2 {
@@ -135,7 +166,7 @@ test "a tap on a slider sets nothing while the drawer is still moving" {
   expect header_figures(tab)[1] == "5.3 cm"
 }
 
-test "a finger on a row's handle still moves the row" {
+test "a finger on a row's handle still moves the row" with test_tabs {
   set_time_limit(8m)
   tab = open_beds_at_40(390, 664)
   handle = tab.bounding_box("Move Plum")
@@ -145,7 +176,8 @@ test "a finger on a row's handle still moves the row" {
 
 fn wet_count(tab: BrowserTab) -> Int { tab.count(css(".beds input:checked")) }
 
-test "a tap that just misses a Wet switch keeps the range, and a finger can still set a thickness" {
+test "a tap that just misses a Wet switch keeps the range, and a finger can still set a thickness"
+    with test_tabs {
   set_time_limit(8m)
   (width, height) = each((390, 800), (360, 640))
   tab = open_beds_at_40(width, height)
@@ -179,7 +211,8 @@ fn grown(box: BoundingBox, by: F64) -> BoundingBox {
   }
 }
 
-test "in any window, nothing that lays beds is under a fingertip within 10 pixels of a switch" {
+test "in any window, nothing that lays beds is under a fingertip within 10 pixels of a switch"
+    with test_tabs {
   set_time_limit(8m)
   tab = open_page(has_touch: each(true, false))
   for button in ["Beds", "Layer cake"] { tab.click(button) }
@@ -195,7 +228,8 @@ test "in any window, nothing that lays beds is under a fingertip within 10 pixel
 }
 
 // A laptop with a touch screen has the closer rows that a mouse gets.
-test "a tap 10 pixels off any side or corner of a switch works no other, even if it's disabled" {
+test "a tap 10 pixels off any side or corner of a switch works no other, even if it's disabled"
+    with test_tabs {
   set_time_limit(8m)
   tab = open_page(width: 390, height: 800, has_touch: each(true, false))
   for button in ["Beds", "Two stories"] { tab.click(button) }
@@ -214,7 +248,7 @@ test "a tap 10 pixels off any side or corner of a switch works no other, even if
   }
 }
 
-test "a finger can set every thickness, also on the narrowest phone" {
+test "a finger can set every thickness, also on the narrowest phone" with test_tabs {
   set_time_limit(8m)
   tab = open_page(width: each(320, 360), height: 800, has_touch: true)
   tab.click("Beds")
@@ -230,7 +264,8 @@ test "a finger can set every thickness, also on the narrowest phone" {
   expect every thickness in thinnest..=thickest { seen.has("{thickness}") }
 }
 
-test "a row that's been lifted by a tap isn't dropped by a tap on or near a Wet switch" {
+test "a row that's been lifted by a tap isn't dropped by a tap on or near a Wet switch"
+    with test_tabs {
   set_time_limit(8m)
   width = each(390, 820)
   tab = open_page(width: width, height: 800, has_touch: true)

@@ -239,10 +239,10 @@ test "whatever a person has done, Rewind gives back the box as it was laid, and 
   expect world.live.timeline.active_slip() == laid.next_slip()
 }
 
-type Touch = down | move | up | leave
+type StrayEvent = down | move | up | leave
 
 test "while one finger holds the wall, the blade or the brush, no other changes anything" (
-  strays: [(Touch, u8, u8); 4],
+  strays: [(StrayEvent, u8, u8); 4],
 ) {
   set_time_limit(4m)
   var alone = still_world(3)
