@@ -3,7 +3,10 @@ import ./looking {
   color, dye_at, dyes_up, find_across, floor_y, is_dark, is_magenta, is_white, look, look_after,
   strip_y, thrust_belt_dyes,
 }
-import ./pages { drag, open_flat_page, open_page, point_at }
+import ./pages {
+  compared, drag, header_figures, kept_figures, legend_rows, open_flat_page, open_page, point_at,
+  push_all_the_way,
+}
 
 test "the page opens on a range, with flat beds beyond it and in the strip below" with test_tabs {
   set_time_limit(8m)
@@ -186,4 +189,24 @@ test "a browser with no GPU is told so" with test_tabs {
   tab = open_tab("/")
   wait(1s)
   expect tab.is_visible("This page needs WebGPU.")
+}
+
+test "README.md's first experiment shows the figures that it gives" with test_tabs {
+  set_time_limit(8m)
+  tab = open_page(width: 1280, height: 720)
+  wait(30s)
+  tab.click("Rewind")
+  wait(5s)
+  expect tab.texts(css(".title dt"))[..3] == ["Shortened", "Highest peak", "Width"]
+  expect header_figures(tab) == ["0.0 cm 0%", "6.0 cm", "0.0 cm"]
+  push_all_the_way(tab)
+  expect header_figures(tab) == ["45.0 cm 47%", "13.7 cm", "47.4 cm"]
+  for button in ["Keep", "Rewind"] { tab.click(button) }
+  wait(5s)
+  tab.click("Wind")
+  push_all_the_way(tab)
+  expect header_figures(tab) == ["45.0 cm 47%", "12.6 cm", "39.0 cm"]
+  expect kept_figures(tab) == ["Kept", "Peak 13.7 cm", "Width 47.4 cm", "0 shaved"]
+  expect compared(tab) == ["60% of kept", "First slipped differently at 4.8 cm"]
+  expect legend_rows(tab)[0] == "Coral strong 1,857 + 1,343 shaved"
 }
