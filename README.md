@@ -70,13 +70,13 @@ The sand is 320 columns of cells, each 3 mm wide and 1 mm high. A *slip path* st
 - **Trace** (1) follows the bed that you point at in the box, the strip or the legend back to where it lay, and says how far the cell has come. *Proved:* The cell that's found at a column and row is the one that's there, or in the strip, the one that was laid there, and its bed is the one that it was laid in (panels, tracing).
 - **Shave** (2) drags a blade across the peaks. *Proved:* A shave moves just the tops of columns to the shavings. The blade cuts a flat notch with sloping sides, never bares the floor or cuts below where it's held, and takes no sand unless it touches some (sandbox, erosion).
 - **Wind** (W) shaves a little at each push. *Proved:* It takes one cell off each column that's higher than its gust, and never reaches the plain (erosion).
-- **Paint** (3) draws a marker. There are four paints, and while all are in use, the hint says that the next marker replaces the oldest. The marker that's there at the start counts, and so does a single dab.
+- **Paint** (3) draws a marker. There are four paints, and while all are in use, the hint says that the next marker replaces the oldest. The marker that's there at the start counts, and so does a single dab. **Wipe** takes off all of the live run's markers.
 - *Proved:* The pointer only holds the blade or the brush while that tool is picked, so picking another ends a cut or a stroke (world).
 
 ### The figures and the labels
 
 - *Proved:* The cells' places, the beds' counts, the chart's figures and the coming slip are never out of date. **Width** runs from the wall to the far side of the last column that's higher than the beds were laid (timeline, sand).
-- Wherever heights are stretched, in the boxes or in the strip, the page says by how much.
+- The labels and the picture follow each change to the sand or the paint. Wherever heights are stretched, in the boxes or in the strip, the page says by how much.
 - A marker's *piece* is ten or more painted cells that still hold together. Two pieces are *related* if unbroken paint joined them, by any route, when it was painted, so the parts of a stroke that crossed a valley aren't. A marker has a label just when it has two related pieces in the box. The label measures a tie between the middles of two cells, and counts all of the pieces.
 - **"Torn 6.7 cm apart"** gives the widest tear that can still be measured. A wider one may have lost its ends. The tear between two pieces is the least distance between two of their cells that were painted touching, and a crumb stands in for the nearest cell of a piece, up to four cells along the paint. A shaved cell is no crumb, so shaving some of a tear's end can widen it.
 - **"Gap of 1.7 cm",** with "ends lost", means that no tear can be measured, because the torn ends are gone or the blade alone cut the marker. Each piece has a shortest distance to a related piece, and the gap is the largest of those. It isn't how far the fault slipped.

@@ -1,4 +1,4 @@
-// Works Beds by finger, in the middle of a run.
+// Tries the rules for a touch, and then works Beds by finger, in the middle of a run.
 import test_tabs { BoundingBox, BrowserTab, css, wait }
 import ./beds { Recipe, thickest, thinnest }
 import ./pages { header_figures, nudge, open_flat_page, open_page, resize }
